@@ -1,0 +1,56 @@
+// The command: it reads the two files and prints the result. No other module uses a port.
+import cli
+import io
+import system
+import ./input
+import ./network { Station }
+
+// Divides the histories of ground stations into episodes of swelling, pause and sudden sinking.
+data Options {
+  positions: cli.File,  // CSV with the columns station, date and up_mm
+  log: cli.File,        // CSV with the columns station, date and event
+}
+
+Options is cli.Cli { positions as "POSITIONS", log as "LOG" }
+
+data Failure { exit_code: u8, message: Text }
+
+fn read_text(file: cli.File) -> Text {
+  io.read_text(file.path()) catch e { fail Failure { exit_code: 2, message: "{e.unquoted()}" } }
+}
+
+fn bad_input(file: cli.File, problem: Str) -> Failure {
+  Failure { exit_code: 1, message: "{file.text()}: {problem}" }
+}
+
+fn read_stations(options: Options) -> List<Station> {
+  positions = read_text(options.positions)
+  log = read_text(options.log)
+  var stations = input.read_positions(positions) catch e {
+    fail bad_input(options.positions, "{e}")
+  }
+
+  unknown = input.read_log(log, edit stations) catch e { fail bad_input(options.log, "{e}") }
+  for name in unknown {
+    Log.line("groundswell: warning: the log has a swap at {name}, which has no positions")
+  }
+
+  stations
+}
+
+fn run(options: Options) {
+  stations = read_stations(options)
+  output = "{stations.size} stations, {network.observed_days(stations).size} days\n"
+  io.with_stdout(print => print(output)) catch e {
+    fail Failure { exit_code: 3, message: "the output is incomplete: {e.text()}" }
+  }
+}
+
+fn main() -> u8 {
+  options = cli.read<Options>("groundswell") catch e { return cli.report(e) }
+  run(options) catch failure {
+    return io.report(failure.exit_code, "groundswell: {system.unquoted_line(failure.message)}")
+  }
+
+  0
+}

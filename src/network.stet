@@ -1,0 +1,42 @@
+// The ground stations and what they measured.
+import time
+
+pub type Day = time.DayNumber
+
+// In micrometers, from any fixed level within 10,000 km, so even the Earth's center will do. Whole
+// numbers let the jump of an antenna swap cancel exactly.
+pub type Height = Int where -10_000_000_000_000 <= it <= 10_000_000_000_000
+
+pub data Reading { day: Day, height: Height }
+
+pub data Station {
+  name: Text,
+  readings: List<Reading>,  // in order, and at most one a day
+  swaps: List<Day> = [],    // the days when equipment was changed, in any order
+}
+
+// Returns each day on which any station has a reading, in order.
+pub fn observed_days(stations: [Station]) -> List<Day> {
+  var days = Set<Day>()
+  for station in stations {
+    for reading in station.readings { days.add(reading.day) }
+  }
+
+  days.keys().sorted()
+}
+
+pub fn date(day: Day) -> time.Date { time.Date.from_day_number(day) }
+
+test "a day is observed once, however many stations saw it" {
+  a = Station {
+    name: "A",
+    readings: [Reading { day: 3, height: 0 }, Reading { day: 7, height: 0 }],
+  }
+
+  b = Station {
+    name: "B",
+    readings: [Reading { day: 1, height: 0 }, Reading { day: 3, height: 0 }],
+  }
+
+  expect observed_days([a, b]) == [1, 3, 7]
+}
