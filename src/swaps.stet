@@ -1,0 +1,60 @@
+// Removes the steps that equipment changes cause. The rest of the analysis sees a station's heights
+// only through `moves`.
+import ./network { Day, Reading }
+
+// The way from one reading to the next. Its rise is in micrometers, or none if a swap spoils it.
+pub data Move { from: Day, to: Day, rise: Int? }
+
+// A reading on the day of a swap mixes the old antenna with the new, so it's compared with neither
+// of its neighbors. A jump is never estimated and subtracted, since any error would become
+// movement.
+pub fn moves(readings: [Reading], swaps: [Day]) -> List<Move> {
+  claim result.size == max(readings.size - 1, 0)
+  claim every i, move in result {
+    move.from == readings[i].day and move.to == readings[i + 1].day
+  }
+
+  claim every move in result {
+    (move.rise is none) == any day in swaps { move.from <= day <= move.to }
+  }
+
+  claim every i, move in result {
+    if move.rise is some(rise) { rise == readings[i + 1].height - readings[i].height }
+  }
+
+  List.filled_by(max(readings.size - 1, 0), i => {
+    from = readings[i]
+    to = readings[i + 1]
+    has_swap = swaps.any(day => from.day <= day <= to.day)
+    Move { from: from.day, to: to.day, rise: if has_swap { none } else { to.height - from.height } }
+  })
+}
+
+// A logged swap may shift all later readings by any amount, and turn its own day's into anything,
+// and the moves are still the same.
+pub proof fn jump_is_ignored(
+  plain: [Reading],
+  jumped: [Reading],
+  swaps: [Day],
+  swap_day: Day,
+  jump: Int,
+) {
+  require swaps.has(swap_day), plain.size == jumped.size
+  require every i in 1..plain.size { plain[i - 1].day < plain[i].day }
+  require every i, reading in plain {
+    jumped[i].day == reading.day
+      and (if reading.day < swap_day { jumped[i].height == reading.height })
+      and (if reading.day > swap_day { jumped[i].height == reading.height + jump })
+  }
+
+  claim moves(jumped, swaps) == moves(plain, swaps)
+}
+
+test "only the moves that touch a swap lose their rise" {
+  readings = [(1, 10), (2, 12), (3, 500), (4, 916), (5, 918), (9, 30), (10, 29)].map(
+    ((day, height)) => Reading { day, height }
+  )
+  expect moves(readings, [7, 3, 99]).map(move => move.rise) == [2, none, none, 2, none, -1]
+}
+
+expect moves([], [1]).is_empty()
