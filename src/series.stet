@@ -1,0 +1,83 @@
+// Prepares one station's heights for fitting: how noisy they are, and which of them are blunders.
+import sorted
+import ./network { Day }
+import ./swaps { Move }
+
+// A run is the readings between two swaps. Heights are in millimeters above the run's first, so
+// only those in the same run can be compared.
+pub data Point { day: Day, height: F64, run: Int }
+
+// `noise` is the standard deviation of one reading, in millimeters.
+pub data Series { points: List<Point>, noise: F64 }
+
+// No daily height is better than this. Without a floor, rounding in smooth data would be fitted.
+const least_noise = 1.0
+
+// A difference of this many times the noise isn't chance.
+const significant = 5.0
+
+pub fn Series.new(moves: [Move]) -> Series {
+  all = points(moves)
+  noise = noise_of(all)
+  Series { points: without_spikes(all, significant * noise), noise }
+}
+
+// Returns the smallest difference in height that can't be noise.
+pub fn Series.resolution(self) -> F64 { significant * @noise }
+
+fn points(moves: [Move]) -> List<Point> {
+  first = moves.first() else return []
+  var all: List<Point> = [Point { day: first.from, height: 0.0, run: 0 }]
+  var micrometers = 0, run = 0
+  for move in moves {
+    if move.rise is some(rise) {
+      micrometers += rise
+    } else {
+      micrometers = 0
+      run += 1
+    }
+
+    all.push(Point { day: move.to, height: F64(micrometers) / 1000.0, run })
+  }
+
+  all
+}
+
+// Steady movement cancels in a second difference, and the median ignores the few sudden changes.
+fn noise_of(all: [Point]) -> F64 {
+  var bends = List<F64>()
+  for i in 2..all.size {
+    if all[i - 2].run != all[i].run { continue }
+    bends.push((all[i].height - 2.0 * all[i - 1].height + all[i - 2].height).abs())
+  }
+
+  medians = sorted.quantiles(bends, [0.5]) else return least_noise
+
+  // A normal variable's median size is 0.6745 deviations, and a bend has 6 times the variance.
+  max(medians[0] / 0.6745 / 6.0.sqrt(), least_noise)
+}
+
+// Snow on an antenna or a bad solution throws a reading or two far off, and then the station is
+// back where it was. After a real step it stays away.
+fn is_spike(before: Point, inside: [Point], after: Point, threshold: F64) -> Bool {
+  margin = max(threshold, (after.height - before.height).abs())
+  above = max(before.height, after.height) + margin
+  below = min(before.height, after.height) - margin
+  before.run == after.run and inside.all(point => point.height > above or point.height < below)
+}
+
+fn without_spikes(all: [Point], threshold: F64) -> List<Point> {
+  var kept = List<Point>(), at = 0
+  while at < all.size {
+    before = all[at]
+    kept.push(before)
+    at += 1
+    width = [2, 1].first_where(n => {
+      at + n < all.size and is_spike(before, all[at..at + n], all[at + n], threshold)
+    })
+
+    at += width else 0
+  }
+
+  kept
+}

@@ -1,0 +1,36 @@
+import random
+
+fn daily(heights: [F64]) -> List<Point> {
+  List.filled_by(heights.size, day => Point { day, height: heights[day], run: 0 })
+}
+
+fn kept_days(heights: [F64]) -> List<Int> {
+  without_spikes(daily(heights), 10.0).map(point => Int(point.day))
+}
+
+test "each run is measured from its own first reading" {
+  moves = [
+    Move { from: 1, to: 2, rise: 1500 },
+    Move { from: 2, to: 5, rise: none },
+    Move { from: 5, to: 6, rise: -250 },
+  ]
+  expect Series(moves).points.map(point => (point.height, point.run))
+    == [(0.0, 0), (1.5, 0), (0.0, 1), (-0.25, 1)]
+  expect Series([]) == Series { points: [], noise: 1.0 }
+}
+
+test "the noise is found under swelling and sinking" {
+  var rng = random.new(1)
+  heights = List.filled_by(3000, day => 8.0 * F64(day % 100) + 4.0 * rng.normal())
+  expect 3.7 < noise_of(daily(heights)) < 4.4
+}
+
+test "one or two wild readings are dropped" {
+  expect kept_days([0.0, 1.0, 60.0, 2.0, 3.0]) == [0, 1, 3, 4]
+  expect kept_days([0.0, -50.0, -70.0, 2.0, 3.0]) == [0, 3, 4]
+}
+
+test "a peak, a trough and a drop in the newest reading are kept" {
+  expect kept_days([0.0, 20.0, 40.0, -60.0, -40.0, -20.0, 0.0]).size == 7
+  expect kept_days([0.0, 1.0, 0.0, -80.0]).size == 4
+}
