@@ -1,0 +1,147 @@
+// Fits straight stretches to one station's heights.
+import ./series { Point, Series }
+
+// Running sums for a least-squares line. Each run of points gets its own level, and all share one
+// slope, so a line can cross a swap without knowing the size of its jump.
+data Sums {
+  run: Int = -1,
+  run_count: F64 = 0.0,
+  mean_day: F64 = 0.0,  // of the latest run, as is mean_height
+  mean_height: F64 = 0.0,
+  day_day: F64 = 0.0,  // products of the distances from each run's means
+  day_height: F64 = 0.0,
+  height_height: F64 = 0.0,
+}
+
+// This is Welford's update, which stays accurate over decades of readings.
+fn Sums.add(edit self, point: Point) {
+  day = F64(point.day)
+  if point.run != @run {
+    self = Sums { ..self, run: point.run, run_count: 1.0, mean_day: day, mean_height: point.height }
+    return
+  }
+
+  day_offset = day - @mean_day
+  height_offset = point.height - @mean_height
+  @run_count += 1.0
+  share = 1.0 / @run_count
+  @mean_day += day_offset * share
+  @mean_height += height_offset * share
+  @day_day += day_offset * day_offset * (1.0 - share)
+  @day_height += day_offset * height_offset * (1.0 - share)
+  @height_height += height_offset * height_offset * (1.0 - share)
+}
+
+fn Sums.of(points: [Point]) -> Sums {
+  var sums = Sums {}
+  for point in points { sums.add(point) }
+  sums
+}
+
+// With no two points in one run, every slope fits, and this chooses a level line.
+fn Sums.slope(self) -> F64 {
+  if @day_day > 0.0 { @day_height / @day_day } else { 0.0 }
+}
+
+fn Sums.squared_error(self) -> F64 { @height_height - @slope() * @day_height }
+
+// A line through the points `from..to` of a series.
+pub data Stretch {
+  from: Size,
+  to: Size,
+  rate: F64,          // in millimeters a day
+  rate_error: F64,    // the rate's standard error, which is infinite if it's unknown
+  first_height: F64,  // of the line, on the day and in the run of its first point
+  last_height: F64,
+}
+
+fn Stretch.fitted(series: Series, from: Size, to: Size) -> Stretch {
+  points = series.points[from..to]
+  sums = Sums.of(points)
+  rate = sums.slope()
+  Stretch {
+    from,
+    to,
+    rate,
+    rate_error: series.noise / sums.day_day.sqrt(),
+    first_height: height_on(points[0], points, rate),
+    last_height: height_on(points[points.size - 1], points, rate),
+  }
+}
+
+// Returns the height, on the day of `point`, of the line with this rate through its run.
+fn height_on(point: Point, points: [Point], rate: F64) -> F64 {
+  run = Sums.of(points.filter(each => each.run == point.run))
+  run.mean_height + rate * (F64(point.day) - run.mean_day)
+}
+
+// Returns how much squared error one more stretch has to save. It's Schwarz's criterion for a
+// stretch's three numbers: its start, its level and its rate.
+fn penalty(series: Series) -> F64 {
+  3.0 * F64(max(series.points.size, 2)).ln() * series.noise * series.noise
+}
+
+// A place where the last stretch may begin, and the least cost of all that comes before it.
+data Candidate { from: Size, cost_before: F64, sums: Sums = Sums {} }
+
+fn Candidate.cost(self) -> F64 { @cost_before + @sums.squared_error() }
+
+// Returns the cuts, from 0 to `points.size`, with the least squared error plus `penalty` for each
+// stretch. This is PELT (Killick, Fearnhead and Eckley, 2012).
+fn best_cuts(points: [Point], penalty: F64) -> List<Size> {
+  var candidates = List<Candidate>(), last_cut = List<Size>(), cost_before = 0.0
+  for at, point in points {
+    candidates.push(Candidate { from: at, cost_before })
+    for edit candidate in candidates { candidate.sums.add(point) }
+    best = candidates.min_by(each => each.cost()) else panic("one was just added")
+    last_cut.push(best.from)
+    cost_before = best.cost() + penalty
+
+    // A candidate that's already worse than cutting here can never catch up.
+    candidates.retain(each => each.cost() <= cost_before)
+  }
+
+  var cuts: List<Size> = [points.size], end: Size = points.size
+  while end > 0 {
+    end = last_cut[end - 1]
+    cuts.push(end)
+  }
+
+  cuts.reversed()
+}
+
+// Returns the day on which the two lines meet, or none if a swap hides their difference in level.
+fn meeting_day(points: [Point], left: Stretch, right: Stretch) -> F64? {
+  last = points[left.to - 1]
+  first = points[right.from]
+  if last.run != first.run or left.rate == right.rate { return none }
+  right_height = right.first_height - right.rate * F64(first.day - last.day)
+  F64(last.day) + (right_height - left.last_height) / (left.rate - right.rate)
+}
+
+// Where the ground only changes its rate, many cuts fit about equally well, and noise chooses among
+// them. The day when the lines meet is a far better estimate, so use it unless it spoils the fit.
+fn sharpened_cut(series: Series, from: Size, cut: Size, to: Size) -> Size {
+  points = series.points[..]
+  left = Stretch.fitted(series, from, cut)
+  right = Stretch.fitted(series, cut, to)
+  day = meeting_day(points, left, right) else return cut
+  moved = points.partition_point(point => F64(point.day) <= day + 0.5)
+  if not (from + 2 <= moved <= to - 2) { return cut }
+  loss = split_error(points, from, moved, to) - split_error(points, from, cut, to)
+  if loss < penalty(series) { moved } else { cut }
+}
+
+fn split_error(points: [Point], from: Size, cut: Size, to: Size) -> F64 {
+  Sums.of(points[from..cut]).squared_error() + Sums.of(points[cut..to]).squared_error()
+}
+
+// Returns stretches that hold each point once, in order.
+pub fn stretches(series: Series) -> List<Stretch> {
+  var cuts = best_cuts(series.points, penalty(series))
+  for i in 1..cuts.size - 1 {
+    cuts[i] = sharpened_cut(series, cuts[i - 1], cuts[i], cuts[i + 1])
+  }
+
+  List.filled_by(cuts.size - 1, i => Stretch.fitted(series, cuts[i], cuts[i + 1]))
+}
