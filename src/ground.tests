@@ -1,0 +1,55 @@
+// Made-up ground and stations, for the tests of other modules. Day 0 is 1970-01-01.
+import random
+import ./network { Reading, Station }
+
+// Returns the heights, in millimeters, of ground that starts at 0 on day 0 and then moves for each
+// number of days at its rate.
+pub fn ground(spells: [(Int, F64)]) -> List<F64> {
+  var heights: List<F64> = [0.0]
+  for (days, rate) in spells {
+    for _ in 0..days { heights.push(heights[heights.size - 1] + rate) }
+  }
+
+  heights
+}
+
+fn micrometers(mm: F64) -> Int {
+  (mm * 1000.0).round().to_int() else panic("a height is finite")
+}
+
+// Returns a station that feels this share of the ground's movement.
+pub fn station(name: Str, heights: [F64], share: F64 = 1.0) -> Station {
+  Station {
+    name,
+    readings: List.filled_by(heights.size, day => Reading {
+      day,
+      height: micrometers(heights[day] * share),
+    }),
+  }
+}
+
+pub fn with_noise(take noisy: Station, mm: F64, seed: Int) -> Station {
+  var rng = random.new(seed)
+  for edit reading in noisy.readings { reading.height += micrometers(mm * rng.normal()) }
+  noisy
+}
+
+// The days `first` and `last` are both missing.
+pub fn with_gap(take broken: Station, first: Int, last: Int) -> Station {
+  broken.readings.retain(reading => not (first <= reading.day <= last))
+  broken
+}
+
+// The jump shows from `day` on, and isn't logged.
+pub fn with_jump(take shifted: Station, day: Int, mm: F64) -> Station {
+  for edit reading in shifted.readings {
+    if reading.day >= day { reading.height += micrometers(mm) }
+  }
+
+  shifted
+}
+
+pub fn with_swap(take serviced: Station, day: Int, mm: F64) -> Station {
+  serviced.swaps.push(day)
+  with_jump(serviced, day, mm)
+}

@@ -1,0 +1,142 @@
+// Says what one station's ground did from each reading to the next.
+import ./fit { Stretch }
+import ./network { Day, Station }
+import ./series { Series }
+import ./swaps
+
+pub type Motion = swelling | pause | sinking
+
+// Rates are in millimeters a day.
+pub data Thresholds {
+  swelling_rate: F64 = 0.5,  // faster than the seasons and the melting glaciers lift Iceland
+  sinking_rate: F64 = 5.0,
+  movement: F64 = 20.0,  // the least total, in millimeters, for a swelling or a sinking
+}
+
+// The fitted movement on the days after `from`, up to and including `to`.
+pub data Leg {
+  from: Day,
+  to: Day,
+  rise: F64?,              // in millimeters, or none if a swap made it unknowable
+  motion: Motion? = none,  // none if the readings don't say
+  has_swap: Bool = false,
+  is_hidden: Bool = false,  // it happened somewhere in a gap, and not throughout
+}
+
+// A trend is trusted across this many days that weren't measured, such as those around a swap.
+pub const trusted_days = 7
+
+// Fewer readings than this don't make a trend.
+const trend_readings = 5
+
+fn Leg.days(self) -> F64 { F64(@to - @from) }
+
+fn motion_of(stretch: Stretch, thresholds: Thresholds) -> Motion? {
+  if stretch.rate <= -thresholds.sinking_rate { return :sinking }
+  if stretch.to - stretch.from < trend_readings { return none }
+  if stretch.rate >= thresholds.swelling_rate { return :swelling }
+
+  // A short or noisy stretch may look level while the ground swells.
+  if stretch.rate_error <= thresholds.swelling_rate { :pause } else { none }
+}
+
+// Returns the leg that leads to the point `at`, whose stretch also holds the point before.
+fn leg_within(series: Series, at: Size, stretch: Stretch, thresholds: Thresholds) -> Leg {
+  from = series.points[at - 1]
+  to = series.points[at]
+  motion = motion_of(stretch, thresholds)
+  rise = stretch.rate * F64(to.day - from.day)
+  if from.run == to.run { return Leg { from: from.day, to: to.day, rise, motion } }
+
+  // Nothing is known across a swap, but a steady trend is likely to have gone on.
+  is_bridged = motion is some(:swelling | :pause) and to.day - from.day <= trusted_days
+  Leg { from: from.day, to: to.day, rise: if is_bridged { rise } else { none }, has_swap: true }
+}
+
+// Returns the leg from the last point of one stretch to the first of the next.
+fn leg_between(series: Series, left: Stretch, right: Stretch, thresholds: Thresholds) -> Leg {
+  from = series.points[left.to - 1]
+  to = series.points[right.from]
+  if from.run != to.run {
+    return Leg { from: from.day, to: to.day, rise: none, has_swap: true }
+  }
+
+  days = F64(to.day - from.day)
+  rise = right.first_height - left.last_height
+  before = motion_of(left, thresholds)
+  after = motion_of(right, thresholds)
+  least = least_movement(series, thresholds)
+
+  // Two lines may be a step apart where the ground only bent, so the readings have to show it too.
+  is_step = (to.height - from.height) * rise >= rise * rise / 2.0
+  slow_fall = min(min(rate_if(:pause, left, before), rate_if(:pause, right, after)), 0.0) * days
+  steady_rise = min(rate_if(:swelling, left, before), rate_if(:swelling, right, after)) * days
+
+  motion: Motion? = if is_step and rise - slow_fall <= -series.resolution() / 2.0 {
+    :sinking
+  } else if days > F64(trusted_days) and steady_rise > 0.0 and steady_rise - rise >= least {
+    :pause  // The swelling stalled in the gap. It may have sunk too, but nothing shows that.
+  } else if is_step and rise >= max(least, thresholds.swelling_rate * days) {
+    :swelling
+  } else if before == after and before is not some(:sinking) {
+    before
+  } else if days > 1.0 {
+    none
+  } else if (rise - left.rate).abs() <= (rise - right.rate).abs() {
+    before
+  } else {
+    after
+  }
+
+  Leg { from: from.day, to: to.day, rise, motion }
+}
+
+fn rate_if(wanted: Motion, stretch: Stretch, motion: Motion?) -> F64 {
+  if motion == wanted { stretch.rate } else { 0.0 }
+}
+
+fn least_movement(series: Series, thresholds: Thresholds) -> F64 {
+  max(thresholds.movement, series.resolution())
+}
+
+// A spell of swelling or sinking counts only if it adds up to `least`.
+fn forget_small_spells(edit all: [Leg], least: F64) {
+  var start = 0
+  while start < all.size {
+    motion = all[start].motion
+    end = start + (all[start..].find_where(leg => leg.motion != motion) else all.size - start)
+    total = all[start..end].filter_map(leg => leg.rise).sum()
+    if motion is some(:swelling | :sinking) and total.abs() < least {
+      for edit leg in all[start..end] { leg.motion = none }
+    }
+
+    start = end
+  }
+}
+
+// A gap is filled in only if the ground did the same thing before it, across it and after it.
+fn mark_hidden(edit all: [Leg]) {
+  for at in 0..all.size {
+    motion = all[at].motion
+    is_steady = 0 < at < all.size - 1 and all[at - 1].motion == motion == all[at + 1].motion
+    all[at].is_hidden = all[at].days() > 1.0 and not is_steady
+  }
+}
+
+// Returns a station's legs, in order. Each begins on the day that the one before it ends.
+pub fn legs(station: Station, thresholds: Thresholds) -> List<Leg> {
+  series = Series(swaps.moves(station.readings, station.swaps))
+  stretches = fit.stretches(series)
+  var all = List<Leg>()
+  for i, stretch in stretches {
+    if i > 0 {
+      all.push(leg_between(series, stretches[i - 1], stretch, thresholds))
+    }
+
+    for at in stretch.from + 1..stretch.to { all.push(leg_within(series, at, stretch, thresholds)) }
+  }
+
+  forget_small_spells(edit all, least_movement(series, thresholds))
+  mark_hidden(edit all)
+  all
+}
