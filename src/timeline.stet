@@ -1,0 +1,174 @@
+// Lays all stations' legs side by side, so that they can be compared day by day.
+import ./motion { Leg, Motion }
+import ./network { Day }
+
+// What one station did in one slot.
+pub data Mark {
+  motion: Motion? = none,
+  rise: F64? = none,          // in millimeters
+  is_inferred: Bool = false,  // the station's own readings don't tie the motion to this slot
+}
+
+// There's a slot for each observed day. It covers the time since the observed day before, so a gap
+// in the whole network is one slot, and nothing is known of slot 0.
+pub data Timeline {
+  days: List<Day>,
+  marks: List<List<Mark>>,  // by station, and then by slot
+}
+
+// Stations may date the same sinking this many days apart.
+pub const sinking_slack_days = 2
+
+// The slots `from..to`.
+data Span { from: Size, to: Size }
+
+// A station's movement that happened at some time in a span.
+data Hidden { station: Size, span: Span, motion: Motion, rise: F64 }
+
+// Takes the observed days, and each station's legs.
+pub fn Timeline.new(take days: List<Day>, legs: [List<Leg>]) -> Timeline {
+  marks = List.filled(legs.size, List.filled(days.size, Mark {}))
+  var timeline = Timeline { days, marks }, hidden = List<Hidden>()
+  for station, own_legs in legs {
+    for leg in own_legs {
+      if leg.is_hidden and leg.motion is some(motion) and leg.rise is some(rise) {
+        hidden.push(Hidden { station, span: timeline.span_of(leg), motion, rise })
+      } else {
+        timeline.spread(station, leg)
+      }
+    }
+  }
+
+  timeline.place(hidden)
+  timeline.align_sinkings()
+  timeline
+}
+
+// Returns the stations that have this motion in this slot, in order.
+pub fn Timeline.stations_in(self, motion: Motion, slot: Size) -> List<Size> {
+  var found = List<Size>()
+  for station, marks in @marks {
+    if marks[slot].motion == motion { found.push(station) }
+  }
+
+  found
+}
+
+fn Timeline.span_of(self, leg: Leg) -> Span {
+  Span {
+    from: @days.partition_point(day => day <= leg.from),
+    to: @days.partition_point(day => day <= leg.to),
+  }
+}
+
+fn Timeline.spread(edit self, station: Size, leg: Leg) {
+  span = @span_of(leg)
+  for slot in span.from..span.to {
+    share = F64(@days[slot] - @days[slot - 1]) / F64(leg.to - leg.from)
+    @marks[station][slot] = Mark { motion: leg.motion, rise: leg.rise.map(rise => rise * share) }
+  }
+}
+
+// Returns how far the stations were seen to go in this motion, all told, in each slot.
+fn Timeline.amounts(self, motion: Motion) -> List<F64> {
+  var amounts = List.filled(@days.size, 0.0)
+  for marks in @marks {
+    for slot, mark in marks {
+      if mark.motion == motion and mark.rise is some(rise) { amounts[slot] += rise.abs() }
+    }
+  }
+
+  amounts
+}
+
+// Returns the longest spans inside `within` whose slots all pass the test.
+fn spans_where(within: Span, passes: fn(Size) -> Bool) -> List<Span> {
+  var spans = List<Span>()
+  for slot in within.from..within.to {
+    if not passes(slot) { continue }
+    if edit spans.last() is some(span) and span.to == slot {
+      span.to += 1
+    } else {
+      spans.push(Span { from: slot, to: slot + 1 })
+    }
+  }
+
+  spans
+}
+
+fn greatest_spell(amounts: [F64], within: Span) -> Span? {
+  spells = spans_where(within, slot => amounts[slot] > 0.0)
+  spells.max_by(spell => amounts[spell.from..spell.to].sum())
+}
+
+// Puts each hidden movement in one place, so that a long gap can't vouch for all that happened in
+// it. That's where other stations saw most of the same. If nobody did, it's the last slot that's
+// shared with the most other gaps that hide the same.
+fn Timeline.place(edit self, hidden: [Hidden]) {
+  swelling = @amounts(:swelling)
+  sinking = @amounts(:sinking)
+  var unseen = List<Hidden>()
+  for movement in hidden {
+    swelled = greatest_spell(swelling, movement.span)
+    sank = greatest_spell(sinking, movement.span)
+    match (movement.motion, swelled, sank) {
+      (:swelling, some(spell), _) | (:sinking, _, some(spell)) => @infer(movement, spell)
+
+      // A stall in a gap is only a guess, which those who were watching overrule.
+      (:pause, some(_), _) | (:pause, _, some(_)) => {}
+      else => unseen.push(movement)
+    }
+  }
+
+  for _, group in unseen.group_by(movement => movement.motion) {
+    var gaps = List.filled(@days.size, 0)
+    for movement in group {
+      for slot in movement.span.from..movement.span.to { gaps[slot] += 1 }
+    }
+
+    for movement in group {
+      var best = movement.span.from
+      for slot in movement.span.from..movement.span.to {
+        if gaps[slot] >= gaps[best] { best = slot }
+      }
+
+      @infer(movement, Span { from: best, to: best + 1 })
+    }
+  }
+}
+
+fn Timeline.infer(edit self, hidden: Hidden, span: Span) {
+  rise = hidden.rise / F64(span.to - span.from)
+  mark = Mark { motion: hidden.motion, rise, is_inferred: true }
+  @marks[hidden.station][span.from..span.to].fill(mark)
+}
+
+// Returns the slots that are within the slack of a span.
+pub fn Timeline.slots_near(self, from: Size, to: Size) -> (Size, Size) {
+  (
+    @days.partition_point(day => day < @days[from] - sinking_slack_days),
+    @days.partition_point(day => day <= @days[to - 1] + sinking_slack_days),
+  )
+}
+
+// Stretches a sinking that only just misses another station's, so that the two overlap.
+fn Timeline.align_sinkings(edit self) {
+  sinkers = List.filled_by(@days.size, slot => @stations_in(:sinking, slot))
+  for station in 0..@marks.size {
+    all = Span { from: 0, to: @days.size }
+    for spell in spans_where(all, slot => sinkers[slot].has(station)) {
+      if sinkers[spell.from..spell.to].any(stations => stations.size >= 2) { continue }
+      (near_from, near_to) = @slots_near(spell.from, spell.to)
+      var from = spell.from, to = spell.to
+      for slot in near_from..near_to {
+        if sinkers[slot].all(other => other == station) { continue }
+        from = min(from, slot)
+        to = max(to, slot + 1)
+      }
+
+      for edit mark in @marks[station][from..to] {
+        if mark.motion != :sinking { mark = Mark { motion: :sinking, is_inferred: true } }
+      }
+    }
+  }
+}

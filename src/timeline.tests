@@ -1,0 +1,69 @@
+fn motion_of(letter: u8) -> Motion? {
+  match letter.lower_ascii() {
+    'u' => :swelling
+    'p' => :pause
+    'd' => :sinking
+    else => none
+  }
+}
+
+// Draws a station with a letter a day: u for up, p for pause and d for down. Dots before a letter
+// are a gap that hides it.
+fn drawn_legs(drawing: Str) -> List<Leg> {
+  var legs = List<Leg>(), from = 0
+  for at, letter in drawing.bytes {
+    if letter == '.' { continue }
+    to = at + 1
+    legs.push(Leg { from, to, rise: 12.0, motion: motion_of(letter), is_hidden: to - from > 1 })
+    from = to
+  }
+
+  legs
+}
+
+// Draws the marks in the same way, with a capital for one that's inferred.
+fn laid_out(drawings: [Str]) -> List<Text> {
+  days = List.filled_by(drawings[0].size + 1, day => Day(day))
+  Timeline(days, drawings.map(drawing => drawn_legs(drawing))).marks.map(marks => {
+    marks[1..]
+      .map(mark => {
+        letter = match mark.motion {
+          some(:swelling) => "u"
+          some(:pause) => "p"
+          some(:sinking) => "d"
+          none => "."
+        }
+
+        if mark.is_inferred { letter.upper_ascii() } else { copy letter }
+      })
+      .join("")
+  })
+}
+
+test "a hidden sinking goes where another station saw one" {
+  expect laid_out(["uuuduuuu", "u.....du"]) == ["uuuduuuu", "u..D...u"]
+}
+
+test "a long gap vouches for only the greatest sinking in it" {
+  expect laid_out(["uduuuudduuu", "..........d"])[1] == "......DD..."
+}
+
+test "gaps that hide the same thing meet on the last day that they share" {
+  expect laid_out(["u...duuu", "uuu...du", "pppppppp"]) == ["u...Duuu", "uuu.D..u", "pppppppp"]
+}
+
+test "a hidden stall is dropped if another station saw the ground move" {
+  expect laid_out(["u..pu", "uuuuu"])[0] == "u...u"
+  expect laid_out(["u..pu", "u..pu"])[0] == "u..Pu"
+}
+
+test "sinkings overlap if they are two days apart, but not three" {
+  expect laid_out(["uduuuu", "uuuduu"]) == ["udDDuu", "uDDduu"]
+  expect laid_out(["uduuuu", "uuuudu"]) == ["uduuuu", "uuuudu"]
+  expect laid_out(["uduu", "uduu", "uudu"]) == ["uduu", "uduu", "uDdu"]
+}
+
+test "a leg's rise is shared among its slots by their days" {
+  timeline = Timeline([0, 1, 4], [[Leg { from: 0, to: 4, rise: 8.0, motion: :swelling }]])
+  expect timeline.marks[0].map(mark => mark.rise) == [none, 2.0, 6.0]
+}
