@@ -9,6 +9,11 @@ pub data Mark {
   is_inferred: Bool = false,  // the station's own readings don't tie the motion to this slot
 }
 
+// Returns the motion, if the station's own readings show it in this slot.
+pub fn Mark.seen(self) -> Motion? {
+  if @is_inferred { none } else { @motion }
+}
+
 // There's a slot for each observed day. It covers the time since the observed day before, so a gap
 // in the whole network is one slot, and nothing is known of slot 0.
 pub data Timeline {
@@ -46,9 +51,18 @@ pub fn Timeline.new(take days: List<Day>, legs: [List<Leg>]) -> Timeline {
 
 // Returns the stations that have this motion in this slot, in order.
 pub fn Timeline.stations_in(self, motion: Motion, slot: Size) -> List<Size> {
+  @stations_where(slot, mark => mark.motion == motion)
+}
+
+// Returns the stations that swell or pause in this slot, in order.
+pub fn Timeline.stations_not_sinking(self, slot: Size) -> List<Size> {
+  @stations_where(slot, mark => mark.motion is some(:swelling | :pause))
+}
+
+fn Timeline.stations_where(self, slot: Size, passes: fn(Mark) -> Bool) -> List<Size> {
   var found = List<Size>()
   for station, marks in @marks {
-    if marks[slot].motion == motion { found.push(station) }
+    if passes(marks[slot]) { found.push(station) }
   }
 
   found

@@ -1,30 +1,8 @@
-fn motion_of(letter: u8) -> Motion? {
-  match letter.lower_ascii() {
-    'u' => :swelling
-    'p' => :pause
-    'd' => :sinking
-    else => none
-  }
-}
+import ./drawing { drawn }
 
-// Draws a station with a letter a day: u for up, p for pause and d for down. Dots before a letter
-// are a gap that hides it.
-fn drawn_legs(drawing: Str) -> List<Leg> {
-  var legs = List<Leg>(), from = 0
-  for at, letter in drawing.bytes {
-    if letter == '.' { continue }
-    to = at + 1
-    legs.push(Leg { from, to, rise: 12.0, motion: motion_of(letter), is_hidden: to - from > 1 })
-    from = to
-  }
-
-  legs
-}
-
-// Draws the marks in the same way, with a capital for one that's inferred.
+// Draws the marks of a drawn timeline, with a capital for one that's inferred.
 fn laid_out(drawings: [Str]) -> List<Text> {
-  days = List.filled_by(drawings[0].size + 1, day => Day(day))
-  Timeline(days, drawings.map(drawing => drawn_legs(drawing))).marks.map(marks => {
+  drawn(drawings).marks.map(marks => {
     marks[1..]
       .map(mark => {
         letter = match mark.motion {

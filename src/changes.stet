@@ -1,0 +1,150 @@
+// Joins what several stations did at once into the changes that begin episodes.
+import ./motion { Motion, Thresholds }
+import ./timeline { Timeline }
+
+// The ground took up a motion somewhere in the slots `earliest..=slot`, as the witnesses show.
+pub data Change { motion: Motion, earliest: Size, slot: Size, witnesses: List<Size> }
+
+// Stations resume a few days apart after a sinking, and that isn't a pause.
+const shortest_pause_days = 5
+
+data Agreement { motion: Motion, witnesses: List<Size> }
+
+// This is the only way to a change.
+fn agreement(motion: Motion, take witnesses: List<Size>) -> Agreement? {
+  if witnesses.size >= 2 { Agreement { motion, witnesses } } else { none }
+}
+
+// What's known of the episode that's under way.
+data Watch {
+  motion: Motion? = none,
+  movers: Map<Size, F64> = Map(),  // how far each station has gone in that motion
+  // the slot from which a station's swelling counts again
+  overruled_until: Map<Size, Size> = Map(),
+}
+
+fn Watch.note(edit self, timeline: Timeline, slot: Size, motion: Motion) {
+  if @motion != motion { @movers.clear() }
+  @motion = motion
+  for station in timeline.stations_in(motion, slot) {
+    @movers.get_or_insert(station, 0.0) += (timeline.marks[station][slot].rise else 0.0).abs()
+  }
+}
+
+fn Watch.weight(self, stations: [Size]) -> F64 {
+  stations.sum(station => @movers.get(station) else 0.0)
+}
+
+// Returns the motion that this slot establishes, if it establishes one. Only stations that moved in
+// an episode can end it, since distant ones look still whatever happens.
+fn Watch.decide(edit self, timeline: Timeline, slot: Size, thresholds: Thresholds) -> Agreement? {
+  if agreement(:sinking, timeline.stations_in(:sinking, slot)) is some(sinking) { return sinking }
+  rising = timeline.stations_in(:swelling, slot)
+    .filter(station => slot >= (@overruled_until.get(station) else 0))
+  still = timeline.stations_in(:pause, slot)
+  match @motion {
+    none => agreement(:swelling, rising)
+      else agreement(:pause, still)
+      else agreement(:pause, timeline.stations_not_sinking(slot))
+    some(:pause) => agreement(:swelling, rising)
+    some(:sinking) => {
+      recovered = timeline.stations_not_sinking(slot).filter(station => @movers.has(station))
+      agreement(:swelling, rising) else agreement(:pause, recovered)
+    }
+    some(:swelling) => {
+      pause = try agreement(:pause, still.filter(station => @movers.has(station)))
+      if rising.size < 2 or @overrule(timeline, slot, pause.witnesses, rising, thresholds) {
+        return pause
+      }
+
+      none
+    }
+  }
+}
+
+// A station that barely feels the swelling can miss a short pause, or be late to see one. So those
+// that stopped overrule those that rise on, if they moved more, and unless two of the others go on
+// to rise too far to be mistaken.
+fn Watch.overrule(
+  edit self,
+  timeline: Timeline,
+  slot: Size,
+  stopped: [Size],
+  rising: [Size],
+  thresholds: Thresholds,
+) -> Bool {
+  if @weight(stopped) <= @weight(rising) { return false }
+  resumed = next_movement(timeline, slot, stopped)
+  var mistaken = Map<Size, Size>()
+  for station in rising {
+    marks = timeline.marks[station][slot..resumed]
+    spell =
+      marks[..marks.find_where(mark => mark.motion is some(:pause | :sinking)) else marks.size]
+    rise = spell.filter_map(mark => mark.rise).sum()
+    if rise < 2.0 * thresholds.movement { mistaken[station] = slot + spell.size }
+  }
+
+  if rising.size - mistaken.size >= 2 {
+    // The swelling goes on without those that stopped, so they have no say in its end.
+    @movers.retain((station, _) => not stopped.has(station))
+    return false
+  }
+
+  @overruled_until = mistaken
+  true
+}
+
+// Returns the first slot from `slot` on in which two of these stations move, or else the end.
+fn next_movement(timeline: Timeline, slot: Size, stations: [Size]) -> Size {
+  for later in slot..timeline.days.size {
+    moving = stations.count(station => {
+      timeline.marks[station][later].motion is some(:swelling | :sinking)
+    })
+
+    if moving >= 2 { return later }
+  }
+
+  timeline.days.size
+}
+
+// Says whether this slot shows that the motion hadn't yet begun.
+fn is_too_early(timeline: Timeline, slot: Size, agreed: Agreement) -> Bool {
+  sinking = timeline.marks.count(marks => marks[slot].seen() == :sinking)
+  sinking >= 2 or agreed.witnesses.any(station => {
+    timeline.marks[station][slot].seen() is some(motion) and motion != agreed.motion
+  })
+}
+
+// Adds a change, unless it only goes on with the motion of the last one.
+fn add_change(edit changes: List<Change>, timeline: Timeline, slot: Size, take agreed: Agreement) {
+  if changes.last() is some(last) and last.motion == :pause {
+    longest = timeline.days[slot] - timeline.days[last.earliest - 1] - 1
+    if longest < shortest_pause_days { changes.truncate(changes.size - 1) }
+  }
+
+  var floor: Size = 1
+  if changes.last() is some(last) {
+    if last.motion == agreed.motion { return }
+    floor = last.earliest
+  }
+
+  var earliest = slot
+  while earliest > floor and not is_too_early(timeline, earliest - 1, agreed) { earliest -= 1 }
+  changes.push(Change { motion: agreed.motion, earliest, slot, witnesses: agreed.witnesses })
+}
+
+// Returns the changes in order. There are none if no two stations ever agree.
+pub fn shared_changes(timeline: Timeline, thresholds: Thresholds) -> List<Change> {
+  var changes = List<Change>(), watch = Watch {}
+  for slot in 1..timeline.days.size {
+    var motion = watch.motion
+    if watch.decide(timeline, slot, thresholds) is some(agreed) and motion != agreed.motion {
+      motion = agreed.motion
+      add_change(edit changes, timeline, slot, agreed)
+    }
+
+    if motion is some(current) { watch.note(timeline, slot, current) }
+  }
+
+  changes
+}

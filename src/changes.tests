@@ -1,0 +1,64 @@
+import ./drawing { drawn }
+
+// Describes each change by its motion, days and witnesses.
+fn changes_in(drawings: [Str]) -> Text {
+  described = shared_changes(drawn(drawings), Thresholds {}).map(change => {
+    since = if change.earliest < change.slot { "{change.earliest}.." } else { "" }
+    witnesses = change.witnesses.map(station => "{Char(u8('A' + station))}").join("")
+    "{change.motion.name} {since}{change.slot} {witnesses}"
+  })
+
+  described.join(", ")
+}
+
+test "two stations establish each change" {
+  expect changes_in(["pppppuuddupppp", "pppppuuddupppp", "pppppppppppppp"])
+    == "pause 1 ABC, swelling 6 AB, sinking 8 AB, swelling 10 AB, pause 11 AB"
+}
+
+test "one station establishes nothing" {
+  expect changes_in(["ppuuuddpp"]) == ""
+  expect changes_in(["ppuuuddpp", "ppppppppp"]) == "pause 1 AB"
+  expect changes_in(["uuudpppppp", "uuuuuuuuuu", "pppppppppp"]) == "swelling 1 AB"
+  expect changes_in(["uuuuuu", "pppppp"]) == "pause 1 AB"
+}
+
+test "distant stations don't make a pause while the near ones are silent" {
+  expect changes_in(["uu????????", "uu????????", "pppppppppp", "pppppppppp"]) == "swelling 1 AB"
+}
+
+test "a change in the witnesses' gap has the gap as its range" {
+  expect changes_in(["ppppp...uu", "pppp....uu", "pppppppppp", "pppppppppp"])
+    == "pause 1 ABCD, swelling 6..9 AB"
+  expect changes_in(["uu...duu", "uu...duu"]) == "swelling 1 AB, sinking 3..6 AB, swelling 3..7 AB"
+  expect changes_in(["uu......puu", "uu......puu"])
+    == "swelling 1 AB, pause 3..9 AB, swelling 3..10 AB"
+}
+
+test "one station may date a sinking that another's gap confirms" {
+  expect changes_in(["uuuduuuu", "uu...duu"]) == "swelling 1 AB, sinking 4 AB, swelling 5..7 AB"
+}
+
+test "a sinking ends when its stations stop falling, even if they then disagree" {
+  expect changes_in(["uuduuuuuu", "uudpppppp"]) == "swelling 1 AB, sinking 3 AB, pause 4 AB"
+}
+
+test "a pause of under five days isn't an episode" {
+  expect changes_in(["uuppppuu", "uuppppuu"]) == "swelling 1 AB"
+  expect changes_in(["uupppppuu", "uupppppuu"]) == "swelling 1 AB, pause 3 AB, swelling 8 AB"
+}
+
+test "weak stations that miss a pause are overruled" {
+  expect changes_in(["uupppppuu", "uupppppuu", "wwwwwwwww", "wwwwwwwww"])
+    == "swelling 1 ABCD, pause 3 AB, swelling 8 ABCD"
+}
+
+test "weak stations that stop don't end a swelling" {
+  expect changes_in(["uuuuuuuuu", "uuuuuuuuu", "wwppppppp", "wwppppppp"]) == "swelling 1 ABCD"
+}
+
+test "weak stations that rise on for long keep a swelling going" {
+  strong = "uu" + "p".repeat(60)
+  weak = "w".repeat(52) + "p".repeat(10)
+  expect changes_in([strong, strong, weak, weak]) == "swelling 1 ABCD, pause 53 CD"
+}
