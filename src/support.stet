@@ -1,0 +1,55 @@
+// Finds the stations that support an episode, and how far each of them moved in it.
+import ./changes { Change }
+import ./timeline { Mark, Timeline }
+
+pub data Supporter {
+  station: Size,
+  movement: F64,         // in millimeters, and negative if it's downward
+  is_approximate: Bool,  // part of the episode is missing or hidden in a gap
+}
+
+// Returns the supporters of the episode that runs from this change until the slot `end`.
+pub fn supporters(timeline: Timeline, change: Change, end: Size) -> List<Supporter> {
+  var found = List<Supporter>()
+  for station, marks in timeline.marks {
+    if change.witnesses.has(station) or agrees(marks[change.slot..end], change) {
+      found.push(measured(timeline, station, change, end))
+    }
+  }
+
+  found
+}
+
+fn agrees(marks: [Mark], change: Change) -> Bool {
+  alike = marks.count(mark => mark.motion == change.motion)
+  if change.motion == :sinking { return alike > 0 }
+  2 * alike > marks.count(mark => mark.motion is not none)
+}
+
+fn measured(timeline: Timeline, station: Size, change: Change, end: Size) -> Supporter {
+  marks = timeline.marks[station][..]
+  var from = change.slot, to = end
+  is_sinking = change.motion == :sinking
+  if is_sinking {
+    // A station's own fall may begin a little before the others', or end a little after.
+    (near_from, near_to) = timeline.slots_near(from, to)
+    while from > near_from and marks[from - 1].motion == :sinking { from -= 1 }
+    while to < near_to and marks[to].motion == :sinking { to += 1 }
+  }
+
+  // A fall outside a sinking episode is one station's alone, and is left out.
+  counted = marks[from..to].filter(mark => (mark.motion == :sinking) == is_sinking)
+  Supporter {
+    station,
+    movement: counted.filter_map(mark => mark.rise).sum(),
+    is_approximate: marks[change.earliest..end].any(mark => mark.rise is none or mark.is_inferred),
+  }
+}
+
+// Returns the median movement. Of two middle ones it takes the smaller, so that one station alone
+// can't make it large.
+pub fn typical_movement(all: [Supporter]) -> F64 {
+  require all.size > 0
+
+  all.map(supporter => supporter.movement).sorted_by(movement => movement.abs())[(all.size - 1) / 2]
+}
