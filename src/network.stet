@@ -3,6 +3,9 @@ import time
 
 pub type Day = time.DayNumber
 
+// Some day from `earliest` to `latest`, including both.
+pub data Range { earliest: Day, latest: Day } where earliest <= latest
+
 // In micrometers, from any fixed level within 10,000 km, so even the Earth's center will do. Whole
 // numbers let the jump of an antenna swap cancel exactly.
 pub type Height = Int where -10_000_000_000_000 <= it <= 10_000_000_000_000

@@ -1,0 +1,85 @@
+import ./ground { ground, station, with_gap, with_jump, with_noise, with_swap }
+
+fn days_of(range: Range) -> Text {
+  if range.earliest == range.latest { "{range.latest}" } else { "{range.earliest}..{range.latest}" }
+}
+
+// Describes each episode by its motion, start and end.
+fn outline(stations: [Station]) -> Text {
+  described = catalog(stations, Thresholds {})
+    .map(episode => "{episode.motion.name} {days_of(episode.start)} to {days_of(episode.end)}")
+  described.join(", ")
+}
+
+fn cycle() -> List<F64> { ground([(30, 0.0), (30, 4.0), (2, -50.0), (38, 4.0)]) }
+fn near() -> Station { station("NEAR", cycle()) }
+fn middle() -> Station { station("MIDDLE", cycle(), 0.5) }
+fn far() -> Station { station("FAR", cycle(), 0.0) }
+
+const whole_cycle = "pause 0 to 30, swelling 31 to 60, sinking 61 to 62, swelling 63 to 100"
+
+test "a cycle has its dates, movements and stations" {
+  stations = [far(), middle(), near()]
+  expect outline(stations) == whole_cycle
+  supporters = catalog(stations, Thresholds {}).map(episode => {
+    episode.supporters.map(each => (Int(each.station), each.movement.round()))
+  })
+
+  expect supporters == [
+    [(0, 0.0), (1, 0.0), (2, 0.0)],
+    [(1, 60.0), (2, 120.0)],
+    [(1, -50.0), (2, -100.0)],
+    [(1, 76.0), (2, 152.0)],
+  ]
+}
+
+test "one station's cycle is no episode" {
+  expect outline([near()]) == ""
+  expect outline([near(), far(), far()]) == "pause 0 to 100"
+}
+
+test "swaps at two stations on one day are a sinking only if they aren't logged" {
+  expect outline([with_swap(near(), 15, -80.0), with_swap(middle(), 15, -60.0)]) == whole_cycle
+  expect outline([with_jump(near(), 15, -80.0), with_jump(middle(), 15, -60.0)])
+    .starts_with("pause 0 to 14, sinking 15 to 15, pause 16 to 30")
+}
+
+test "a swap during a sinking takes that station out of it" {
+  stations = [near(), middle(), with_swap(with_gap(near(), 61, 62), 62, -500.0)]
+  expect outline(stations) == whole_cycle
+  expect catalog(stations, Thresholds {})[2].supporters.map(each => Int(each.station)) == [0, 1]
+}
+
+test "a sinking in a gap gets a range, whether or not distant stations watch" {
+  var stations: List<Station> = [with_gap(near(), 58, 65), with_gap(middle(), 58, 65)]
+  if each(false, true) { stations += [far(), far()] }
+  expect outline(stations)
+    == "pause 0 to 30, swelling 31 to 57..65, sinking 58..66 to 58..66, swelling 59..67 to 100"
+}
+
+test "a swelling that begins in a gap gets a range" {
+  // MIDDLE is back on day 37, but has risen too little by then to be a witness.
+  expect outline([with_gap(near(), 25, 36), with_gap(middle(), 25, 36)])
+    .starts_with("pause 0 to 24..37, swelling 25..38 to 60")
+}
+
+test "days that one station saw alone make the ends ranges" {
+  late = with_gap(with_gap(middle(), 0, 9), 91, 100)
+  expect outline([near(), late])
+    == "pause 0..11 to 30, swelling 31 to 60, sinking 61 to 62, swelling 63 to 90..100"
+}
+
+test "stations that are never read on the same day still agree" {
+  var even = near(), odd = middle()
+  even.readings.retain(reading => reading.day % 2 == 0)
+  odd.readings.retain(reading => reading.day % 2 == 1)
+  expect catalog([even, odd], Thresholds {}).map(episode => episode.motion)
+    == [:pause, :swelling, :sinking, :swelling]
+}
+
+test "noise alone is one pause" {
+  seed = each(0..10)
+  still = ground([(700, 0.0)])
+  stations = List.filled_by(6, i => with_noise(station("S", still), 5.0, seed * 10 + i))
+  expect catalog(stations, Thresholds {}).map(episode => episode.motion) == [:pause]
+}
