@@ -2,13 +2,24 @@
 import cli
 import io
 import system
+import ./catalog
 import ./input
+import ./motion { Thresholds }
 import ./network { Station }
+import ./report
+
+const usual = Thresholds {}
+
+type Positive = F64 where 0.0 < it < F64.infinity(), "must be a number above 0"
 
 // Divides the histories of ground stations into episodes of swelling, pause and sudden sinking.
 data Options {
-  positions: cli.File,  // CSV with the columns station, date and up_mm
-  log: cli.File,        // CSV with the columns station, date and event
+  positions: cli.File,                            // CSV with the columns station, date and up_mm
+  log: cli.File,                                  // CSV with the columns station, date and event
+  swelling_rate: Positive = usual.swelling_rate,  // the slowest rise that's swelling, in mm a day
+  sinking_rate: Positive = usual.sinking_rate,    // the slowest fall that's sudden, in mm a day
+  // the least that a station has to swell or sink in all, in mm
+  min_movement: Positive = usual.movement,
 }
 
 Options is cli.Cli { positions as "POSITIONS", log as "LOG" }
@@ -40,7 +51,21 @@ fn read_stations(options: Options) -> List<Station> {
 
 fn run(options: Options) {
   stations = read_stations(options)
-  output = "{stations.size} stations, {network.observed_days(stations).size} days\n"
+  thresholds = Thresholds {
+    swelling_rate: options.swelling_rate,
+    sinking_rate: options.sinking_rate,
+    movement: options.min_movement,
+  }
+
+  episodes = catalog.catalog(stations, thresholds)
+  if episodes.is_empty() {
+    fail bad_input(
+      options.positions,
+      "no two stations overlap for long enough to establish an episode",
+    )
+  }
+
+  output = report.as_table(episodes, stations)
   io.with_stdout(print => print(output)) catch e {
     fail Failure { exit_code: 3, message: "the output is incomplete: {e.text()}" }
   }

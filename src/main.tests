@@ -1,5 +1,7 @@
 // These tests run the real main on a simulated machine.
 import server/scenarios { CommandResult, run_command }
+import ./ground { ground, station, with_gap, with_jump }
+import ./network { date }
 
 const empty_log = "station,date,event\n"
 const two_days = """
@@ -10,6 +12,29 @@ const two_days = """
   B,2024-01-02,0
   """
 
+fn as_csv(stations: [Station]) -> Text {
+  var text = "station,date,up_mm\n"
+  for watched in stations {
+    for reading in watched.readings {
+      text.add("{watched.name},{date(reading.day)},{F64(reading.height) / 1000.0}\n")
+    }
+  }
+
+  text
+}
+
+// Two sinkings, of which the second is in a gap. THOB's antenna is swapped on January 16.
+fn two_cycles() -> Text {
+  heights = ground([(30, 0.0), (30, 4.0), (2, -50.0), (40, 4.0), (1, -200.0), (27, 4.0)])
+  as_csv([
+    with_gap(station("SENG", heights), 100, 105),
+    with_gap(with_jump(station("THOB", heights, 0.5), 15, 300.0), 100, 105),
+    station("REYK", heights, 0.0),
+  ])
+}
+
+const swap_log = "station,date,event\nTHOB,1970-01-16,antenna\n"
+
 fn with_files(positions: Str, log: Str, scene: fn()) {
   scenarios.run(main, autostart: false, files: [("positions", positions), ("log", log)], scene)
 }
@@ -18,8 +43,46 @@ fn refusal(exit_code: u8, message: Str) -> CommandResult {
   CommandResult { exit_code, stderr: "groundswell: {message}\n" }
 }
 
+test "the catalog is a table" with scenarios {
+  expected = """
+    KIND      START                   END                     MOVEMENT  STATIONS
+    pause     1970-01-01              1970-01-31                  0 mm  REYK 0, SENG 0, THOB 0
+    swelling  1970-02-01              1970-03-02                +60 mm  SENG +120, THOB +60
+    sinking   1970-03-03              1970-03-04                -50 mm  SENG -100, THOB -50
+    swelling  1970-03-05              1970-04-10..1970-04-16    +74 mm  SENG ~+148, THOB ~+74
+    sinking   1970-04-11..1970-04-17  1970-04-11..1970-04-17    -88 mm  SENG ~-176, THOB ~-88
+    swelling  1970-04-12..1970-04-18  ongoing                   +48 mm  SENG ~+96, THOB ~+48
+
+    """
+  with_files(two_cycles(), swap_log, () => {
+    expect run_command("positions log") == CommandResult { stdout: expected }
+  })
+}
+
+test "the thresholds can be changed" with scenarios {
+  with_files(two_cycles(), swap_log, () => {
+    expect not run_command("positions log --swelling-rate 3").stdout.contains("swelling")
+    expect not run_command("positions log --min-movement 500").stdout.contains("sinking")
+    expect run_command("positions log --min-movement {each("0", "-1", "NaN", "inf")}").exit_code
+      == 2
+  })
+}
+
+test "too little input for an episode exits with 1" with scenarios {
+  positions = match each(0..3) {
+    0 => as_csv([])
+    1 => as_csv([station("A", ground([(60, 4.0)]))])
+    else => copy two_days
+  }
+
+  with_files(positions, empty_log, () => {
+    expect run_command("positions log")
+      == refusal(1, "positions: no two stations overlap for long enough to establish an episode")
+  })
+}
+
 test "a swap at an unknown station gets a warning" with scenarios {
-  with_files(two_days, empty_log + "C,2024-01-01,antenna", () => {
+  with_files(two_cycles(), swap_log + "C,2024-01-01,antenna", () => {
     outcome = run_command("positions log")
     expect outcome.exit_code == 0
     expect outcome.stderr

@@ -20,7 +20,8 @@ expect_text() {
 
 printf 'station,date,up_mm\nA,2024-01-01,0\n' > positions
 printf 'station,date,event\n' > log
-expect_exit 0 "$PROGRAM" positions log
+expect_exit 1 "$PROGRAM" positions log
+expect_text err 'no two stations'
 
 expect_exit 2 "$PROGRAM" missing log
 expect_text err 'no such file or folder'
