@@ -44,6 +44,13 @@ test "swaps at two stations on one day are a sinking only if they aren't logged"
     .starts_with("pause 0 to 14, sinking 15 to 15, pause 16 to 30")
 }
 
+test "swaps that are logged a day off still aren't movement" {
+  logged = each(13, 14, 16)  // A swap on day 14 or 15 would first show in full on day 15.
+  stations =
+    [near(), middle()].map(plain => Station { ..with_jump(plain, 15, -80.0), swaps: [logged] })
+  expect outline(stations) == whole_cycle
+}
+
 test "a swap during a sinking takes that station out of it" {
   stations = [near(), middle(), with_swap(with_gap(near(), 61, 62), 62, -500.0)]
   expect outline(stations) == whole_cycle

@@ -19,7 +19,8 @@ const significant = 5.0
 pub fn Series.new(moves: [Move]) -> Series {
   all = points(moves)
   noise = noise_of(all)
-  Series { points: without_spikes(all, significant * noise), noise }
+  threshold = significant * noise
+  Series { points: without_loose_ends(without_spikes(all, threshold), threshold), noise }
 }
 
 // Returns the smallest difference in height that can't be noise.
@@ -77,6 +78,30 @@ fn without_spikes(all: [Point], threshold: F64) -> List<Point> {
     })
 
     at += width else 0
+  }
+
+  kept
+}
+
+fn is_loose(end: Point, next: Point, beyond: Point, threshold: F64) -> Bool {
+  end.run == beyond.run
+    and (end.height - next.height).abs() > threshold + (next.height - beyond.height).abs()
+}
+
+// A wild reading at the end of a run has only one side to be judged from. It may be a swap that was
+// logged a day off, so it's dropped. The newest reading is kept, as it may be the start of a
+// sinking.
+fn without_loose_ends(all: [Point], threshold: F64) -> List<Point> {
+  var kept = List<Point>()
+  for at, point in all {
+    is_first = at == 0 or all[at - 1].run != point.run
+    is_last = at + 1 < all.size and all[at + 1].run != point.run
+    if is_first and at + 2 < all.size and is_loose(point, all[at + 1], all[at + 2], threshold) {
+      continue
+    }
+
+    if is_last and at >= 2 and is_loose(point, all[at - 1], all[at - 2], threshold) { continue }
+    kept.push(point)
   }
 
   kept

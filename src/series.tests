@@ -34,3 +34,9 @@ test "a peak, a trough and a drop in the newest reading are kept" {
   expect kept_days([0.0, 20.0, 40.0, -60.0, -40.0, -20.0, 0.0]).size == 7
   expect kept_days([0.0, 1.0, 0.0, -80.0]).size == 4
 }
+
+test "a wild first reading is dropped, but not a wild newest one or a fast trend" {
+  expect without_loose_ends(daily([80.0, 0.0, 1.0, 0.0, -80.0]), 10.0).map(point => Int(point.day))
+    == [1, 2, 3, 4]
+  expect without_loose_ends(daily([0.0, 30.0, 60.0, 90.0]), 10.0).size == 4
+}
