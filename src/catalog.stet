@@ -1,7 +1,8 @@
 // Divides the observed days into episodes.
 import ./changes { Change }
-import ./motion { Motion, Thresholds }
+import ./motion { Leg, Motion, Thresholds }
 import ./network { Day, Range, Station }
+import ./peak { History, Recovery }
 import ./support { Supporter }
 import ./timeline { Timeline }
 
@@ -15,13 +16,34 @@ pub data Episode {
   start: Range,
   end: Range,
   supporters: List<Supporter>,
+  recovery: Recovery? = none,  // only a sinking has one
 }
 
 // Returns the episodes in order. There are none if no two stations overlap for long enough.
 pub fn catalog(stations: [Station], thresholds: Thresholds) -> List<Episode> {
   legs = stations.map(station => motion.legs(station, thresholds))
   timeline = Timeline(network.observed_days(stations), legs)
-  episodes(timeline, changes.shared_changes(timeline, thresholds))
+  with_recoveries(episodes(timeline, changes.shared_changes(timeline, thresholds)), legs)
+}
+
+fn Episode.possible_days(self) -> Range { Range { earliest: @start.earliest, latest: @last_day } }
+
+fn with_recoveries(all: [Episode], legs: [List<Leg>]) -> List<Episode> {
+  last = all.last() else return []
+  sinkings = all.filter(episode => episode.motion == :sinking)
+  history = History {
+    sinkings: sinkings.map(sinking => sinking.possible_days()),
+    today: last.last_day,
+  }
+
+  all.map(episode => Episode { ..episode, recovery: recovery(episode, history, legs) })
+}
+
+fn recovery(episode: Episode, history: History, legs: [List<Leg>]) -> Recovery? {
+  if episode.motion != :sinking { return none }
+  peak.shared_recovery(episode.supporters.map(supporter => {
+    history.station_recovery(legs[supporter.station], episode.possible_days())
+  }))
 }
 
 fn episodes(timeline: Timeline, all: [Change]) -> List<Episode> {

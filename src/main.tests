@@ -45,13 +45,13 @@ fn refusal(exit_code: u8, message: Str) -> CommandResult {
 
 test "the catalog is a table" with scenarios {
   expected = """
-    KIND      START                   END                     MOVEMENT  STATIONS
-    pause     1970-01-01              1970-01-31                  0 mm  REYK 0, SENG 0, THOB 0
-    swelling  1970-02-01              1970-03-02                +60 mm  SENG +120, THOB +60
-    sinking   1970-03-03              1970-03-04                -50 mm  SENG -100, THOB -50
-    swelling  1970-03-05              1970-04-10..1970-04-16    +74 mm  SENG ~+148, THOB ~+74
-    sinking   1970-04-11..1970-04-17  1970-04-11..1970-04-17    -88 mm  SENG ~-176, THOB ~-88
-    swelling  1970-04-12..1970-04-18  ongoing                   +48 mm  SENG ~+96, THOB ~+48
+    KIND      START                   END                     MOVEMENT  PEAK REGAINED  STATIONS
+    pause     1970-01-01              1970-01-31                  0 mm                 REYK 0, SENG 0, THOB 0
+    swelling  1970-02-01              1970-03-02                +60 mm                 SENG +120, THOB +60
+    sinking   1970-03-03              1970-03-04                -50 mm  1970-03-29     SENG -100, THOB -50
+    swelling  1970-03-05              1970-04-10..1970-04-16    +74 mm                 SENG ~+148, THOB ~+74
+    sinking   1970-04-11..1970-04-17  1970-04-11..1970-04-17    -88 mm  not yet        SENG ~-176, THOB ~-88
+    swelling  1970-04-12..1970-04-18  ongoing                   +48 mm                 SENG ~+96, THOB ~+48
 
     """
   with_files(two_cycles(), swap_log, () => {

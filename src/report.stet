@@ -2,11 +2,12 @@
 import unicode
 import ./catalog { Episode }
 import ./network { Range, Station, date }
+import ./peak { Recovery }
 import ./support { Supporter }
 
 // Returns a table for people, with a line for each episode.
 pub fn as_table(episodes: [Episode], stations: [Station]) -> Text {
-  var rows: List<List<Text>> = [["KIND", "START", "END", "MOVEMENT", "STATIONS"]]
+  var rows: List<List<Text>> = [["KIND", "START", "END", "MOVEMENT", "PEAK REGAINED", "STATIONS"]]
   for i, episode in episodes {
     movements = greatest_first(episode.supporters).map(supporter => {
       mark = if supporter.is_approximate { "~" } else { "" }
@@ -18,6 +19,7 @@ pub fn as_table(episodes: [Episode], stations: [Station]) -> Text {
       dates(episode.start),
       if i == episodes.size - 1 { open_end(episode.end) } else { dates(episode.end) },
       "{signed(support.typical_movement(episode.supporters))} mm",
+      recovery_text(episode.recovery),
       movements.join(", "),
     ])
   }
@@ -36,6 +38,15 @@ fn dates(range: Range) -> Text {
 
 fn open_end(end: Range) -> Text {
   if end.earliest == end.latest { "ongoing" } else { "{date(end.earliest)} or later" }
+}
+
+fn recovery_text(recovery: Recovery?) -> Text {
+  match recovery {
+    none => ""
+    some(:regained(range)) => dates(range)
+    some(:not_yet) => "not yet"
+    some(:unknown) => "unknown"
+  }
 }
 
 fn signed(mm: F64) -> Text {

@@ -1,0 +1,51 @@
+import ./ground { ground, station, with_gap, with_swap }
+import ./motion { Thresholds }
+import ./network { Station }
+
+fn on(day: Day) -> Range { Range { earliest: day, latest: day } }
+
+// The ground sinks on days 31 and 52, and the recovery is from the first of them.
+fn recovery_of(watched: Station) -> Recovery {
+  history = History { sinkings: [on(31), on(52)], today: 100 }
+  history.station_recovery(motion.legs(watched, Thresholds {}), on(31))
+}
+
+fn sinking_by(mm: F64) -> Station {
+  station("A", ground([(30, 4.0), (1, -mm), (20, 4.0), (1, -40.0), (48, 4.0)]))
+}
+
+test "a station regains its peak before the next sinking, after it or not at all" {
+  expect recovery_of(sinking_by(40.0)) == :regained(on(41))
+  expect recovery_of(sinking_by(100.0)) == :regained(on(67))
+  expect recovery_of(sinking_by(300.0)) == :not_yet
+}
+
+test "the peak may come well before the sinking" {
+  heights = ground([(10, 8.0), (20, -1.0), (1, -40.0), (69, 4.0)])
+  expect recovery_of(station("A", heights)) == :regained(on(46))
+}
+
+test "a return in a gap gets a range" {
+  expect recovery_of(with_gap(sinking_by(40.0), 39, 44))
+    == :regained(Range { earliest: 39, latest: 45 })
+}
+
+test "a swap doesn't bring the peak nearer" {
+  expect recovery_of(with_swap(sinking_by(100.0), 40, 500.0)) == :regained(on(67))
+}
+
+test "a station can't tell after a swap in a later sinking, or if it was silent" {
+  expect recovery_of(with_swap(sinking_by(100.0), 52, 0.0)) == :unknown
+  expect recovery_of(with_gap(sinking_by(300.0), 15, 33)) == :unknown
+  expect recovery_of(with_gap(sinking_by(300.0), 80, 100)) == :unknown
+}
+
+test "half of the stations decide, and at least two" {
+  (first, second, third) =
+    (Recovery.regained(on(1)), Recovery.regained(on(2)), Recovery.regained(on(3)))
+  expect shared_recovery([first, :unknown]) == :unknown
+  expect shared_recovery([first, :not_yet]) == :not_yet
+  expect shared_recovery([third, first, second, :unknown, :unknown]) == second
+  expect shared_recovery([third, first, second, :not_yet, :not_yet]) == third
+  expect shared_recovery([first, second, :not_yet, :not_yet, :not_yet]) == :not_yet
+}
