@@ -16,6 +16,7 @@ type Positive = F64 where 0.0 < it < F64.infinity(), "must be a number above 0"
 data Options {
   positions: cli.File,                            // CSV with the columns station, date and up_mm
   log: cli.File,                                  // CSV with the columns station, date and event
+  json: Bool,                                     // print JSON in place of a table
   swelling_rate: Positive = usual.swelling_rate,  // the slowest rise that's swelling, in mm a day
   sinking_rate: Positive = usual.sinking_rate,    // the slowest fall that's sudden, in mm a day
   // the least that a station has to swell or sink in all, in mm
@@ -65,7 +66,12 @@ fn run(options: Options) {
     )
   }
 
-  output = report.as_table(episodes, stations)
+  output = if options.json {
+    report.as_json(episodes, stations)
+  } else {
+    report.as_table(episodes, stations)
+  }
+
   io.with_stdout(print => print(output)) catch e {
     fail Failure { exit_code: 3, message: "the output is incomplete: {e.text()}" }
   }

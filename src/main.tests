@@ -1,4 +1,5 @@
 // These tests run the real main on a simulated machine.
+import json
 import server/scenarios { CommandResult, run_command }
 import ./ground { ground, station, with_gap, with_jump }
 import ./network { date }
@@ -56,6 +57,25 @@ test "the catalog is a table" with scenarios {
     """
   with_files(two_cycles(), swap_log, () => {
     expect run_command("positions log") == CommandResult { stdout: expected }
+  })
+}
+
+test "--json prints the same catalog" with scenarios {
+  hidden_sinking = """
+    \{"kind":"sinking","first_day":"1970-04-17","last_day":"1970-04-17",
+    "start":\{"earliest":"1970-04-11","latest":"1970-04-17"},
+    "end":\{"earliest":"1970-04-11","latest":"1970-04-17"},
+    "movement_mm":-88,"peak":\{"status":"not_yet"},"stations":[
+    \{"name":"SENG","movement_mm":-176,"is_approximate":true},
+    \{"name":"THOB","movement_mm":-88,"is_approximate":true}]}
+    """
+  with_files(two_cycles(), swap_log, () => {
+    output = run_command("positions log --json").stdout
+    document = json.parse(output)
+    expect document.at("episodes").items().map(episode => copy episode.at("kind").text())
+      == ["pause", "swelling", "sinking", "swelling", "sinking", "swelling"]
+    expect output.contains(hidden_sinking.replace("\n", ""))
+    expect output.contains(`{"status":"regained","earliest":"1970-03-29","latest":"1970-03-29"}`)
   })
 }
 

@@ -1,6 +1,9 @@
 // Writes the catalog out.
+import json { Json }
+import time
 import unicode
 import ./catalog { Episode }
+import ./motion { Motion }
 import ./network { Range, Station, date }
 import ./peak { Recovery }
 import ./support { Supporter }
@@ -55,3 +58,57 @@ fn signed(mm: F64) -> Text {
 }
 
 expect [12.5, 0.4, -0.4, -0.5].map(mm => signed(mm)) == ["+13", "0", "0", "-1"]
+
+data Dates { earliest: time.Date, latest: time.Date }
+data StationEntry { name: Text, movement_mm: F64, is_approximate: Bool }
+type PeakEntry = regained(Dates) | not_yet | unknown
+
+data EpisodeEntry {
+  kind: Motion,
+  first_day: time.Date,
+  last_day: time.Date,
+  start: Dates,
+  end: Dates,
+  movement_mm: F64,
+  peak: PeakEntry?,
+  stations: List<StationEntry>,
+}
+
+data Document { episodes: List<EpisodeEntry> }
+Document is Json
+PeakEntry is Json { tag = :member("status") }
+
+// Returns the same catalog for programs, with the days that are assigned to each episode.
+pub fn as_json(episodes: [Episode], stations: [Station]) -> Text {
+  entries = episodes.map(episode => EpisodeEntry {
+    kind: episode.motion,
+    first_day: date(episode.first_day),
+    last_day: date(episode.last_day),
+    start: Dates.of(episode.start),
+    end: Dates.of(episode.end),
+    movement_mm: to_tenths(support.typical_movement(episode.supporters)),
+    peak: episode.recovery.map(recovery => PeakEntry.of(recovery)),
+    stations: greatest_first(episode.supporters).map(supporter => StationEntry {
+      name: stations[supporter.station].name,
+      movement_mm: to_tenths(supporter.movement),
+      is_approximate: supporter.is_approximate,
+    }),
+  })
+
+  json.encode(Document { episodes: entries }) + "\n"
+}
+
+fn Dates.of(range: Range) -> Dates {
+  Dates { earliest: date(range.earliest), latest: date(range.latest) }
+}
+
+fn PeakEntry.of(recovery: Recovery) -> PeakEntry {
+  match recovery {
+    :regained(range) => :regained(Dates.of(range))
+    :not_yet => :not_yet
+    :unknown => :unknown
+  }
+}
+
+// Adding zero turns -0 into 0.
+fn to_tenths(mm: F64) -> F64 { (mm * 10.0).round() / 10.0 + 0.0 }
