@@ -1,5 +1,6 @@
 // Joins what several stations did at once into the changes that begin episodes.
 import ./motion { Motion, Thresholds }
+import ./network { is_rising }
 import ./timeline { Timeline }
 
 // The ground took up a motion somewhere in the slots `earliest..=slot`, as the witnesses show.
@@ -9,6 +10,30 @@ pub data Change { motion: Motion, earliest: Size, slot: Size, witnesses: List<Si
 const shortest_pause_days = 5
 
 data Agreement { motion: Motion, witnesses: List<Size> }
+
+// Two different stations moved in this way in this slot. For a pause, they were both watching and
+// neither was sinking.
+pub spec fn is_established(
+  timeline: Timeline,
+  slot: Size,
+  motion: Motion,
+  witnesses: [Size],
+) -> Bool {
+  witnesses.size >= 2 and is_rising(witnesses) and every station in witnesses {
+    timeline.has_mark(station, slot)
+      and (timeline.marks[station][slot].motion == motion
+        or (motion == :pause and timeline.marks[station][slot].motion == :swelling))
+  }
+}
+
+// The changes are in order, and several stations establish each of them.
+pub spec fn are_sound(changes: [Change], timeline: Timeline) -> Bool {
+  every j, change in changes {
+    1 <= change.earliest <= change.slot < timeline.days.size
+      and is_established(timeline, change.slot, change.motion, change.witnesses)
+      and every i in 0..j { changes[i].slot < change.slot }
+  }
+}
 
 // This is the only way to a change.
 fn agreement(motion: Motion, take witnesses: List<Size>) -> Agreement? {
@@ -38,6 +63,10 @@ fn Watch.weight(self, stations: [Size]) -> F64 {
 // Returns the motion that this slot establishes, if it establishes one. Only stations that moved in
 // an episode can end it, since distant ones look still whatever happens.
 fn Watch.decide(edit self, timeline: Timeline, slot: Size, thresholds: Thresholds) -> Agreement? {
+  claim if result is some(agreed) {
+    is_established(timeline, slot, agreed.motion, agreed.witnesses)
+  }
+
   if agreement(:sinking, timeline.stations_in(:sinking, slot)) is some(sinking) { return sinking }
   rising = timeline.stations_in(:swelling, slot)
     .filter(station => slot >= (@overruled_until.get(station) else 0))
@@ -117,6 +146,11 @@ fn is_too_early(timeline: Timeline, slot: Size, agreed: Agreement) -> Bool {
 
 // Adds a change, unless it only goes on with the motion of the last one.
 fn add_change(edit changes: List<Change>, timeline: Timeline, slot: Size, take agreed: Agreement) {
+  proved require are_sound(changes, timeline), every change in changes { change.slot < slot }
+  proved require 1 <= slot < timeline.days.size
+  proved require is_established(timeline, slot, agreed.motion, agreed.witnesses)
+  claim are_sound(changes, timeline) and every change in changes { change.slot <= slot }
+
   if changes.last() is some(last) and last.motion == :pause {
     longest = timeline.days[slot] - timeline.days[last.earliest - 1] - 1
     if longest < shortest_pause_days { changes.truncate(changes.size - 1) }
@@ -135,8 +169,12 @@ fn add_change(edit changes: List<Change>, timeline: Timeline, slot: Size, take a
 
 // Returns the changes in order. There are none if no two stations ever agree.
 pub fn shared_changes(timeline: Timeline, thresholds: Thresholds) -> List<Change> {
+  claim are_sound(result, timeline)
+
   var changes = List<Change>(), watch = Watch {}
   for slot in 1..timeline.days.size {
+    invariant are_sound(changes, timeline) and every change in changes { change.slot < slot }
+
     var motion = watch.motion
     if watch.decide(timeline, slot, thresholds) is some(agreed) and motion != agreed.motion {
       motion = agreed.motion

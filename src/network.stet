@@ -18,6 +18,12 @@ pub data Station {
   swaps: List<Day> = [],    // the days when equipment was changed, in any order
 }
 
+pub spec fn is_rising(numbers: [Int]) -> Bool {
+  every j in 0..numbers.size {
+    every i in 0..j { numbers[i] < numbers[j] }
+  }
+}
+
 // Returns each day on which any station has a reading, in order.
 pub fn observed_days(stations: [Station]) -> List<Day> {
   var days = Set<Day>()

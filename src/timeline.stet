@@ -1,6 +1,6 @@
 // Lays all stations' legs side by side, so that they can be compared day by day.
 import ./motion { Leg, Motion }
-import ./network { Day }
+import ./network { Day, is_rising }
 
 // What one station did in one slot.
 pub data Mark {
@@ -49,19 +49,38 @@ pub fn Timeline.new(take days: List<Day>, legs: [List<Leg>]) -> Timeline {
   timeline
 }
 
+pub spec fn Timeline.has_mark(self, station: Size, slot: Size) -> Bool {
+  station < @marks.size and slot < @marks[station].size
+}
+
 // Returns the stations that have this motion in this slot, in order.
 pub fn Timeline.stations_in(self, motion: Motion, slot: Size) -> List<Size> {
+  claim is_rising(result)
+  claim every station in result {
+    @has_mark(station, slot) and @marks[station][slot].motion == motion
+  }
+
   @stations_where(slot, mark => mark.motion == motion)
 }
 
 // Returns the stations that swell or pause in this slot, in order.
 pub fn Timeline.stations_not_sinking(self, slot: Size) -> List<Size> {
+  claim is_rising(result)
+  claim every station in result {
+    @has_mark(station, slot) and @marks[station][slot].motion is some(:swelling | :pause)
+  }
+
   @stations_where(slot, mark => mark.motion is some(:swelling | :pause))
 }
 
 fn Timeline.stations_where(self, slot: Size, passes: fn(Mark) -> Bool) -> List<Size> {
   var found = List<Size>()
   for station, marks in @marks {
+    invariant is_rising(found)
+    invariant every earlier in found {
+      earlier < station and @has_mark(earlier, slot) and passes(@marks[earlier][slot])
+    }
+
     if passes(marks[slot]) { found.push(station) }
   }
 
@@ -170,7 +189,7 @@ fn Timeline.align_sinkings(edit self) {
   sinkers = List.filled_by(@days.size, slot => @stations_in(:sinking, slot))
   for station in 0..@marks.size {
     all = Span { from: 0, to: @days.size }
-    for spell in spans_where(all, slot => sinkers[slot].has(station)) {
+    for spell in spans_where(all, slot => sinkers[slot].has(Size(station))) {
       if sinkers[spell.from..spell.to].any(stations => stations.size >= 2) { continue }
       (near_from, near_to) = @slots_near(spell.from, spell.to)
       var from = spell.from, to = spell.to
