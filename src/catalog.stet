@@ -1,7 +1,7 @@
 // Divides the observed days into episodes.
 import ./changes { Change }
 import ./motion { Leg, Motion, Thresholds }
-import ./network { Day, Range, Station }
+import ./network { Day, Range, Station, is_observed, is_rising }
 import ./peak { History, Recovery }
 import ./support { Supporter }
 import ./timeline { Timeline }
@@ -19,16 +19,65 @@ pub data Episode {
   recovery: Recovery? = none,  // only a sinking has one
 }
 
+spec fn holds(episode: Episode, day: Int) -> Bool { episode.first_day <= day <= episode.last_day }
+
+spec fn has_several_stations(episode: Episode, station_count: Int) -> Bool {
+  episode.supporters.size >= 2
+    and support.are_distinct(episode.supporters)
+    and every supporter in episode.supporters { supporter.station < station_count }
+}
+
+spec fn are_in_order(all: [Episode]) -> Bool {
+  every j, episode in all {
+    episode.first_day <= episode.last_day
+      and every i in 0..j { all[i].last_day < episode.first_day }
+  }
+}
+
 // Returns the episodes in order. There are none if no two stations overlap for long enough.
 pub fn catalog(stations: [Station], thresholds: Thresholds) -> List<Episode> {
+  // One station alone never establishes an episode.
+  claim every episode in result { has_several_stations(episode, stations.size) }
+
+  // Episodes never overlap.
+  claim are_in_order(result)
+
+  // Every observed day belongs to one.
+  claim every day: Day {
+    if result.size > 0 and is_observed(stations, day) {
+      any episode in result { holds(episode, day) }
+    }
+  }
+
+  // A change is never dated to a day inside a gap, or to the day that ends one.
+  claim every i in 1..result.size {
+    is_observed(stations, result[i].start.latest)
+      and if result[i].start.earliest == result[i].start.latest {
+        is_observed(stations, result[i].start.latest - 1)
+      }
+  }
+
   legs = stations.map(station => motion.legs(station, thresholds))
   timeline = Timeline(network.observed_days(stations), legs)
-  with_recoveries(episodes(timeline, changes.shared_changes(timeline, thresholds)), legs)
+  all = with_recoveries(episodes(timeline, changes.shared_changes(timeline, thresholds)), legs)
+  if all.size > 0 {
+    proof end_to_end_divides(all, timeline.days[0], timeline.days[timeline.days.size - 1])
+  }
+
+  all
 }
 
 fn Episode.possible_days(self) -> Range { Range { earliest: @start.earliest, latest: @last_day } }
 
 fn with_recoveries(all: [Episode], legs: [List<Leg>]) -> List<Episode> {
+  claim result.size == all.size
+  claim every i, episode in result {
+    episode.first_day == all[i].first_day
+      and episode.last_day == all[i].last_day
+      and episode.start == all[i].start
+      and identical(episode.supporters, all[i].supporters)
+  }
+
   last = all.last() else return []
   sinkings = all.filter(episode => episode.motion == :sinking)
   history = History {
@@ -47,33 +96,71 @@ fn recovery(episode: Episode, history: History, legs: [List<Leg>]) -> Recovery? 
 }
 
 fn episodes(timeline: Timeline, all: [Change]) -> List<Episode> {
+  proved require is_rising(timeline.days), changes.are_sound(all, timeline)
+  claim result.size == all.size
+  claim every episode in result { has_several_stations(episode, timeline.marks.size) }
+  claim if all.size > 0 {
+    are_end_to_end(result, timeline.days[0], timeline.days[timeline.days.size - 1])
+  }
+
+  claim every i in 1..result.size { is_dated_by(timeline.days, result[i].start) }
+
   days = timeline.days[..]
   starts = start_ranges(days, all)
-  List.filled_by(all.size, i => {
-    change = all[i]
-    is_last = i == all.size - 1
-    Episode {
+  var found = List<Episode>()
+  for i, change in all {
+    invariant found.size == i
+    invariant every episode in found { has_several_stations(episode, timeline.marks.size) }
+    invariant every j, episode in found {
+      episode.start == starts[j]
+        and episode.first_day == (if j == 0 { days[0] } else { starts[j].latest })
+        and episode.last_day
+          == (if j + 1 == all.size { days[days.size - 1] } else { starts[j + 1].latest - 1 })
+    }
+
+    end = if starts.get(i + 1) is some(next) {
+      Range { earliest: next.earliest - 1, latest: next.latest - 1 }
+    } else {
+      open_end(timeline, change, starts[i])
+    }
+
+    supporters = support.supporters(timeline, change, all.get(i + 1)?.slot else days.size)
+    prove change.witnesses[0] < change.witnesses[1]
+    prove supporters.size >= 2
+    found.push(Episode {
       motion: change.motion,
       first_day: if i == 0 { days[0] } else { starts[i].latest },
-      last_day: if is_last { days[days.size - 1] } else { starts[i + 1].latest - 1 },
+      last_day: end.latest,
       start: starts[i],
-      end: if is_last {
-        open_end(timeline, change, starts[i])
-      } else {
-        Range { earliest: starts[i + 1].earliest - 1, latest: starts[i + 1].latest - 1 }
-      },
-      supporters: support.supporters(
-        timeline,
-        change,
-        if is_last { days.size } else { all[i + 1].slot },
-      ),
-    }
-  })
+      end,
+      supporters,
+    })
+  }
+
+  found
 }
 
 fn start_ranges(days: [Day], all: [Change]) -> List<Range> {
+  proved require is_rising(days)
+  proved require every j, change in all {
+    1 <= change.earliest <= change.slot < days.size
+      and every i in 0..j { all[i].slot < change.slot }
+  }
+
+  claim result.size == all.size
+  claim every i in 1..all.size {
+    result[i].latest == days[all[i].slot] and is_dated_by(days, result[i])
+  }
+
   var starts = List<Range>()
-  for change in all {
+  for at, change in all {
+    invariant starts.size == at
+    invariant every i in 1..at {
+      starts[i].latest == days[all[i].slot] and is_dated_by(days, starts[i])
+    }
+
+    invariant if at > 0 { starts[at - 1].earliest <= days[all[at - 1].slot] }
+
     latest = days[change.slot]
     if starts.last() is some(previous) {
       // Two changes may share a gap, and then the first of them has at least a day of it.
@@ -101,4 +188,32 @@ fn open_end(timeline: Timeline, change: Change, start: Range) -> Range {
   }
 
   Range { earliest: start.earliest, latest }
+}
+
+// A range ends on an observed day, and is that day alone only if the day before was observed too.
+spec fn is_dated_by(days: [Day], start: Range) -> Bool {
+  days.has(start.latest)
+    and (start.earliest < start.latest or any day in days { day == start.latest - 1 })
+}
+
+spec fn are_end_to_end(all: [Episode], first: Int, last: Int) -> Bool {
+  all.size > 0
+    and all[0].first_day == first
+    and all[all.size - 1].last_day == last
+    and every i, episode in all {
+      episode.first_day <= episode.last_day
+        and (i == 0 or all[i - 1].last_day + 1 == episode.first_day)
+    }
+}
+
+proof fn end_to_end_divides(all: [Episode], first: Int, last: Int) {
+  require are_end_to_end(all, first, last)
+  claim are_in_order(all)
+  claim every day in first..=last {
+    any episode in all { holds(episode, day) }
+  }
+
+  if all.size > 1 {
+    end_to_end_divides(all[..all.size - 1], first, all[all.size - 2].last_day)
+  }
 }

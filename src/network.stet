@@ -24,11 +24,22 @@ pub spec fn is_rising(numbers: [Int]) -> Bool {
   }
 }
 
+pub spec fn is_observed(stations: [Station], day: Int) -> Bool {
+  any station in stations {
+    any reading in station.readings { reading.day == day }
+  }
+}
+
 // Returns each day on which any station has a reading, in order.
 pub fn observed_days(stations: [Station]) -> List<Day> {
+  claim is_rising(result)
+  claim every day: Day { result.has(day) == is_observed(stations, day) }
+
   var days = Set<Day>()
-  for station in stations {
-    for reading in station.readings { days.add(reading.day) }
+  for at, station in stations {
+    invariant every day: Day { days.has(day) == is_observed(stations[..at], day) }
+
+    days.extend(station.readings.map(reading => reading.day))
   }
 
   days.keys().sorted()

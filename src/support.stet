@@ -8,8 +8,22 @@ pub data Supporter {
   is_approximate: Bool,  // part of the episode is missing or hidden in a gap
 }
 
+pub spec fn are_distinct(all: [Supporter]) -> Bool {
+  every j in 0..all.size {
+    every i in 0..j { all[i].station < all[j].station }
+  }
+}
+
 // Returns the supporters of the episode that runs from this change until the slot `end`.
 pub fn supporters(timeline: Timeline, change: Change, end: Size) -> List<Supporter> {
+  claim are_distinct(result)
+  claim every supporter in result { supporter.station < timeline.marks.size }
+  claim every witness in change.witnesses {
+    if witness < timeline.marks.size {
+      any supporter in result { supporter.station == witness }
+    }
+  }
+
   var found = List<Supporter>()
   for station, marks in timeline.marks {
     if change.witnesses.has(station) or agrees(marks[change.slot..end], change) {

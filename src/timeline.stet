@@ -32,6 +32,8 @@ data Hidden { station: Size, span: Span, motion: Motion, rise: F64 }
 
 // Takes the observed days, and each station's legs.
 pub fn Timeline.new(take days: List<Day>, legs: [List<Leg>]) -> Timeline {
+  claim result.days == old days and result.marks.size == legs.size
+
   marks = List.filled(legs.size, List.filled(days.size, Mark {}))
   var timeline = Timeline { days, marks }, hidden = List<Hidden>()
   for station, own_legs in legs {
