@@ -1,4 +1,5 @@
 import ./ground { ground, station, with_gap, with_jump, with_noise, with_swap }
+import ./network { Reading }
 
 fn days_of(range: Range) -> Text {
   if range.earliest == range.latest { "{range.latest}" } else { "{range.earliest}..{range.latest}" }
@@ -89,4 +90,86 @@ test "noise alone is one pause" {
   still = ground([(700, 0.0)])
   stations = List.filled_by(6, i => with_noise(station("S", still), 5.0, seed * 10 + i))
   expect catalog(stations, Thresholds {}).map(episode => episode.motion) == [:pause]
+}
+
+type Seed = Int where 0 <= it < 1_000_000
+type CycleDay = Int where 0 <= it <= 100
+type Jump = Int where -1_000_000 <= it <= 1_000_000
+
+test "the size of a logged jump changes nothing" (day: CycleDay, jumps: [Jump; 2], seed: Seed) {
+  stations = [with_noise(near(), 3.0, seed), with_noise(middle(), 3.0, seed + 1)]
+  jumped = List.filled_by(2, i => with_swap(stations[i], day, F64(jumps[i])))
+  level = stations.map(plain => with_swap(plain, day, 0.0))
+  expect catalog(jumped, Thresholds {}) == catalog(level, Thresholds {})
+}
+
+test "swaps on still ground leave one pause" (swaps: [(CycleDay, Jump); 4]) {
+  var stations = [far(), far()]
+  for (day, jump) in swaps {
+    for edit serviced in stations { serviced = with_swap(serviced, day, F64(jump)) }
+  }
+
+  [only] = catalog(stations, Thresholds {}) else panic("expected one episode")
+  expect only.motion == :pause and only.supporters.all(each => each.movement == 0.0)
+}
+
+type SpellDays = Int where 1 <= it <= 25
+
+test "whatever one station does, still ground is one pause" (spells: [(SpellDays, i8); 6]) {
+  wild = station("WILD", ground(spells.map(((days, rate)) => (Int(days), F64(rate)))))
+  expect catalog([far(), wild, far()], Thresholds {}).map(episode => episode.motion) == [:pause]
+}
+
+type GapDays = Int where 1 <= it <= 15
+
+test "wherever a gap falls, each change is within its range" (
+  first: CycleDay,
+  days: GapDays,
+  has_distant_stations: Bool,
+) {
+  heights = ground([(30, 0.0), (30, 4.0), (2, -100.0), (30, 4.0), (40, 0.0)])
+  var stations =
+    [1.0, 0.6].map(share => with_gap(station("S", heights, share), first, first + days - 1))
+  if has_distant_stations { stations += List.filled(2, station("FAR", heights, 0.0)) }
+  found = catalog(stations, Thresholds {})
+  expect found.map(episode => episode.motion) == [:pause, :swelling, :sinking, :swelling, :pause]
+  for i, day in [31, 61, 63, 93] {
+    expect found[i + 1].start.earliest <= day <= found[i + 1].start.latest
+  }
+}
+
+table Wait | days: Int {
+  day      | 1
+  two_days | 2
+  week     | 8
+  ages     | 40_000
+}
+
+// Each step waits, moves the ground, and says which stations are read and which are swapped.
+data Step { wait: Wait, rise: i16, repeats: SpellDays, read_at: [Bool; 3], swapped_at: u8 }
+
+test "any history has a consistent catalog" (steps: [Step; 6], starts_in_year_zero: Bool) {
+  var stations = List.filled(3, Station { name: "S", readings: [] })
+  var day = if starts_in_year_zero { -719_529 } else { 0 }, height = 0
+  for step in steps {
+    for turn in 0..step.repeats {
+      day += if turn == 0 { step.wait.days } else { 1 }
+      height += 10 * Int(step.rise)
+      for i, is_read in step.read_at {
+        if is_read { stations[i].readings.push(Reading { day, height }) }
+      }
+    }
+
+    if edit stations.get(step.swapped_at) is some(serviced) { serviced.swaps.push(day) }
+  }
+
+  found = catalog(stations, Thresholds {})
+  for i, episode in found {
+    expect i == 0 or found[i - 1].motion != episode.motion
+    expect episode.start.earliest <= episode.end.earliest
+      and episode.start.latest <= episode.end.latest
+    expect episode.supporters.all(supporter => supporter.movement.is_finite())
+    if episode.motion == :sinking { expect episode.supporters.all(each => each.movement < 0.0) }
+    if episode.recovery is some(:regained(range)) { expect range.latest > episode.start.earliest }
+  }
 }

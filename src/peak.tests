@@ -49,3 +49,8 @@ test "half of the stations decide, and at least two" {
   expect shared_recovery([third, first, second, :not_yet, :not_yet]) == third
   expect shared_recovery([first, second, :not_yet, :not_yet, :not_yet]) == :not_yet
 }
+
+test "a sinking isn't mistaken for one just before it" {
+  heights = ground([(28, 0.0), (1, -40.0), (1, 100.0), (1, -200.0), (69, 0.0)])
+  expect recovery_of(station("A", heights)) == :not_yet
+}
