@@ -1,4 +1,5 @@
 // Divides the observed days into episodes.
+import parallel
 import ./changes { Change }
 import ./motion { Leg, Motion, Thresholds }
 import ./network { Day, Range, Station, is_observed, is_rising }
@@ -57,7 +58,7 @@ pub fn catalog(stations: [Station], thresholds: Thresholds) -> List<Episode> {
       }
   }
 
-  legs = stations.map(station => motion.legs(station, thresholds))
+  legs = parallel.map(stations, station => motion.legs(station, thresholds))
   timeline = Timeline(network.observed_days(stations), legs)
   all = with_recoveries(episodes(timeline, changes.shared_changes(timeline, thresholds)), legs)
   if all.size > 0 {

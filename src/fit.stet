@@ -81,24 +81,35 @@ fn penalty(series: Series) -> F64 {
   3.0 * F64(max(series.points.size, 2)).ln() * series.noise * series.noise
 }
 
-// A place where the last stretch may begin, and the least cost of all that comes before it.
-data Candidate { from: Size, cost_before: F64, sums: Sums = Sums {} }
-
-fn Candidate.cost(self) -> F64 { @cost_before + @sums.squared_error() }
+// A place where the last stretch may begin, with the least cost of all that comes before it, and
+// the cost with that stretch included.
+data Candidate { from: Size, cost_before: F64, cost: F64 = 0.0, sums: Sums = Sums {} }
 
 // Returns the cuts, from 0 to `points.size`, with the least squared error plus `penalty` for each
-// stretch. This is PELT (Killick, Fearnhead and Eckley, 2012).
+// stretch. This is PELT (Killick, Fearnhead and Eckley, 2012). Its time grows with the square of
+// the longest stretch, and nearly all of the program's time is spent here.
 fn best_cuts(points: [Point], penalty: F64) -> List<Size> {
   var candidates = List<Candidate>(), last_cut = List<Size>(), cost_before = 0.0
   for at, point in points {
     candidates.push(Candidate { from: at, cost_before })
-    for edit candidate in candidates { candidate.sums.add(point) }
-    best = candidates.min_by(each => each.cost()) else panic("one was just added")
-    last_cut.push(best.from)
-    cost_before = best.cost() + penalty
+    var least = F64.infinity(), best: Size = 0, most = 0.0
+    for edit candidate in candidates {
+      candidate.sums.add(point)
+      candidate.cost = candidate.cost_before + candidate.sums.squared_error()
+      if candidate.cost > most { most = candidate.cost }
+      if candidate.cost < least {
+        least = candidate.cost
+        best = candidate.from
+      }
+    }
+
+    last_cut.push(best)
+    cost_before = least + penalty
 
     // A candidate that's already worse than cutting here can never catch up.
-    candidates.retain(each => each.cost() <= cost_before)
+    if most > cost_before {
+      candidates.retain(candidate => candidate.cost <= cost_before)
+    }
   }
 
   var cuts: List<Size> = [points.size], end: Size = points.size
