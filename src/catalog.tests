@@ -173,3 +173,15 @@ test "any history has a consistent catalog" (steps: [Step; 6], starts_in_year_ze
     if episode.recovery is some(:regained(range)) { expect range.latest > episode.start.earliest }
   }
 }
+
+test "a gentle change in an outage keeps its range in noise" {
+  seed = each(0..20)
+  heights = ground([(100, 0.0), (100, 1.5), (100, 0.0)])
+  stations = List.filled_by(3, i => {
+    with_noise(with_gap(with_gap(station("S", heights), 100, 105), 196, 201), 4.0, seed * 10 + i)
+  })
+
+  [_, swelling, pause] = catalog(stations, Thresholds {}) else panic("expected three episodes")
+  expect swelling.start.earliest <= 101 <= swelling.start.latest
+  expect pause.start.earliest <= 201 <= pause.start.latest
+}

@@ -26,6 +26,9 @@ pub data Leg {
 // A trend is trusted across this many days that weren't measured, such as those around a swap.
 pub const trusted_days = 7
 
+// A gap of at least this many days is an outage, and not just a missed reading or two.
+const outage_days = 3
+
 // Fewer readings than this don't make a trend.
 const trend_readings = 5
 
@@ -114,6 +117,24 @@ fn forget_small_spells(edit all: [Leg], least: F64) {
   }
 }
 
+fn Leg.is_outage(self) -> Bool { @to - @from > outage_days }
+
+// The day of a gentle bend is only an estimate. If an outage is so near that the ground may have
+// bent in it, the legs from the bend to the outage say nothing, and the date becomes a range.
+fn doubt_bend(edit all: [Leg], left: Stretch, right: Stretch, series: Series) {
+  bend = right.from - 1
+  if all[bend].is_outage() or all[bend].motion == :sinking { return }
+
+  // For this many days, the two lines are too close to be told apart.
+  doubt = series.resolution() / 2.0 / (left.rate - right.rate).abs()
+  day = all[bend].to
+  for at in left.from..right.to - 1 {
+    distance = if at < bend { day - all[at].to } else { all[at].from - day }
+    if not all[at].is_outage() or F64(distance) > doubt + 1.0 { continue }
+    for edit leg in all[min(at + 1, bend)..max(at, bend + 1)] { leg.motion = none }
+  }
+}
+
 // A gap is filled in only if the ground did the same thing before it, across it and after it.
 fn mark_hidden(edit all: [Leg]) {
   for at in 0..all.size {
@@ -137,6 +158,13 @@ pub fn legs(station: Station, thresholds: Thresholds) -> List<Leg> {
   }
 
   forget_small_spells(edit all, least_movement(series, thresholds))
+  for i in 1..stretches.size {
+    motions = (motion_of(stretches[i - 1], thresholds), motion_of(stretches[i], thresholds))
+    if motions is (some(:swelling), some(:pause)) | (some(:pause), some(:swelling)) {
+      doubt_bend(edit all, stretches[i - 1], stretches[i], series)
+    }
+  }
+
   mark_hidden(edit all)
   all
 }
