@@ -11,6 +11,8 @@
   two stations ever overlap, there can be no catalog, and the input is refused.
 - **Which peak is the previous one?** It's taken to be the highest that the ground stood between the
   sinking before and this one, and not the highest ever.
+- **What counts as swelling, or as sudden?** The spec gives no numbers. The options' defaults are
+  guesses for Iceland, which someone with real measurements should check.
 
 ## Rules that must always hold
 
@@ -20,3 +22,29 @@
 4. A change that happened while nobody was measuring gets a date range, and never a made-up day.
 5. The ground isn't said to have regained its peak until several stations are back at theirs.
 6. A row that can't be understood stops the run. It's never skipped or guessed at.
+
+## Other rules that a user would notice
+
+- A swap of a station with no positions gets a warning, since its name may be misspelled.
+- A station's second position for one day is refused, even if the two agree.
+- A station can't see a sinking within a day of its own swap. Its trend is carried across a swap if
+  its readings on either side are at most 7 days apart.
+- One or two wild readings are dropped if the station then comes back. So is a wild first reading, or
+  one beside a swap. The newest is always kept, so a sinking on the last day may vanish the next.
+- A station's swelling or sinking also has to exceed five times its noise, taken as at least 1 mm.
+- A trend needs five readings, and a pause needs enough of them to rule out swelling.
+- Two stations' sinkings are the same one if they're at most 2 days apart.
+- Only stations that moved in a swelling or a sinking can end it with a pause, and it takes two.
+- Stations that stop swelling overrule weaker ones that rise on, unless two of those go on to rise
+  by twice `--min-movement`.
+- A pause that's followed by another episode within 5 days isn't listed.
+- If the stations disagree at the start of the record or after a sinking, that's a pause, and its
+  stations may include the one that swells alone.
+- A gap hides a sinking only if the ground is lower after it. A swelling that just falls short across
+  a gap of a week or more gets a pause there, though it may have sunk and recovered.
+- A station's gap supports only the greatest sinking or swelling that others saw in it. Its net change
+  goes to that episode, so a hidden sinking is understated, and its peak is the last one seen.
+- An episode's movement leaves out a fall that only one station saw. Of two middle stations, the
+  median takes the one that moved less.
+- A peak may be regained after further sinkings. A station can't tell if it was silent for over a week
+  before the sinking or at the end of the record, or if a swap breaks the comparison.

@@ -18,6 +18,11 @@ expect_text() {
   grep -qF -- "$2" "$1" || { echo "expected '$2' in $1, but got: $(cat "$1")"; exit 1; }
 }
 
+# The example prints the table that README.md shows.
+project=$(dirname "$0")/..
+expect_exit 0 "$PROGRAM" "$project/examples/positions.csv" "$project/examples/log.csv"
+grep -E '^(KIND|pause|swelling|sinking) ' "$project/README.md" | diff - out
+
 printf 'station,date,up_mm\nA,2024-01-01,0\n' > positions
 printf 'station,date,event\n' > log
 expect_exit 1 "$PROGRAM" positions log
