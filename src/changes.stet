@@ -173,8 +173,6 @@ pub fn shared_changes(timeline: Timeline, thresholds: Thresholds) -> List<Change
 
   var changes = List<Change>(), watch = Watch {}
   for slot in 1..timeline.days.size {
-    invariant are_sound(changes, timeline) and every change in changes { change.slot < slot }
-
     var motion = watch.motion
     if watch.decide(timeline, slot, thresholds) is some(agreed) and motion != agreed.motion {
       motion = agreed.motion

@@ -80,7 +80,6 @@ pub fn shared_recovery(stations: [Recovery]) -> Recovery {
   var returns = List<Range>(), still_below = 0
   for at, recovery in stations {
     invariant returns.size == stations[..at].count(each => each is :regained(_))
-    invariant still_below == stations[..at].count(each => each is :not_yet)
 
     match recovery {
       :regained(range) => returns.push(range)

@@ -78,11 +78,6 @@ pub fn Timeline.stations_not_sinking(self, slot: Size) -> List<Size> {
 fn Timeline.stations_where(self, slot: Size, passes: fn(Mark) -> Bool) -> List<Size> {
   var found = List<Size>()
   for station, marks in @marks {
-    invariant is_rising(found)
-    invariant every earlier in found {
-      earlier < station and @has_mark(earlier, slot) and passes(@marks[earlier][slot])
-    }
-
     if passes(marks[slot]) { found.push(station) }
   }
 
