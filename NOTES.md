@@ -27,7 +27,7 @@
 
 - A swap of a station with no positions gets a warning, since its name may be misspelled.
 - A station's second position for one day is refused, even if the two agree.
-- A station can't see a sinking within a day of its own swap. Its trend is carried across a swap if
+- A station can't see a sinking within a day or two of its own swap. Its trend is carried across it if
   its readings on either side are at most 7 days apart.
 - One or two wild readings are dropped if the station then comes back. So is a wild first reading, or
   one beside a swap. The newest is always kept, so a sinking on the last day may vanish the next.
@@ -37,7 +37,7 @@
 - Only stations that moved in a swelling or a sinking can end it with a pause, and it takes two.
 - Stations that stop swelling overrule weaker ones that rise on, unless two of those go on to rise
   by twice `--min-movement`.
-- A pause that's followed by another episode within 5 days isn't listed.
+- A pause of under 5 days isn't listed, unless it's the last episode.
 - If the stations disagree at the start of the record or after a sinking, that's a pause, and its
   stations may include the one that swells alone.
 - A gap hides a sinking only if the ground is lower after it. A swelling that just falls short across
