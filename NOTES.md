@@ -2,17 +2,7 @@
 
 ## Open questions about the spec
 
-- **Which way does the ground move?** Swelling and sinking are taken to be vertical, so only heights
-  are read. Using east and north would need the position of the source.
-- **What is slow subsidence?** The spec has three kinds of episode, and sinking is sudden. So a pause
-  is any time without shared swelling or sudden sinking, and its movement may be negative.
-- **What about days that only one station saw?** They can't establish an episode, yet they have to
-  belong to one. They stay with the episode that was under way, and its dates become a range. If no
-  two stations ever overlap, there can be no catalog, and the input is refused.
-- **Which peak is the previous one?** It's taken to be the highest that the ground stood between the
-  sinking before and this one, and not the highest ever.
-- **What counts as swelling, or as sudden?** The spec gives no numbers. The options' defaults are
-  guesses for Iceland, which someone with real measurements should check.
+None.
 
 ## Rules that must always hold
 
@@ -25,6 +15,13 @@
 
 ## Other rules that a user would notice
 
+- Swelling and sinking are vertical, so only heights are read.
+- Slow subsidence is a pause. A pause is any time without shared swelling or sudden sinking, and its
+  movement may be negative.
+- Days that only one station saw stay with the episode that was under way, and make its dates a range.
+  If no two stations ever overlap, there can be no catalog, and the input is refused.
+- The previous peak is the highest that the ground stood since the sinking before, not the highest ever.
+- The thresholds for swelling and for sudden sinking default to the values in README.md.
 - A swap of a station with no positions gets a warning, since its name may be misspelled.
 - A station's second position for one day is refused, even if the two agree.
 - A station can't see a sinking within a day or two of its own swap. Its trend is carried across it if
