@@ -35,6 +35,17 @@ spec fn are_in_order(all: [Episode]) -> Bool {
   }
 }
 
+// One of the episode's stations was seen moving its way on this day, or on a later day of it.
+spec fn is_seen_until(episode: Episode, day: Int, timeline: Timeline) -> Bool {
+  any supporter in episode.supporters {
+    any slot, seen_on in timeline.days {
+      day <= seen_on <= episode.last_day
+        and timeline.has_mark(supporter.station, slot)
+        and timeline.marks[supporter.station][slot].seen() == episode.motion
+    }
+  }
+}
+
 // Returns the episodes in order. There are none if no two stations overlap for long enough.
 pub fn catalog(stations: [Station], thresholds: Thresholds) -> List<Episode> {
   // One station alone never establishes an episode.
@@ -73,9 +84,11 @@ fn Episode.possible_days(self) -> Range { Range { earliest: @start.earliest, lat
 fn with_recoveries(all: [Episode], legs: [List<Leg>]) -> List<Episode> {
   claim result.size == all.size
   claim every i, episode in result {
-    episode.first_day == all[i].first_day
+    episode.motion == all[i].motion
+      and episode.first_day == all[i].first_day
       and episode.last_day == all[i].last_day
       and episode.start == all[i].start
+      and episode.end == all[i].end
       and identical(episode.supporters, all[i].supporters)
   }
 
@@ -105,6 +118,13 @@ fn episodes(timeline: Timeline, all: [Change]) -> List<Episode> {
   }
 
   claim every i in 1..result.size { is_dated_by(timeline.days, result[i].start) }
+
+  // The ground is never said to have surely moved on after its stations were last seen doing so.
+  claim every episode in result {
+    episode.motion == :pause
+      or episode.end.earliest <= episode.start.earliest
+      or is_seen_until(episode, episode.end.earliest, timeline)
+  }
 
   days = timeline.days[..]
   starts = start_ranges(days, all)

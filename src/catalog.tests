@@ -138,6 +138,27 @@ test "wherever a gap falls, each change is within its range" (
   }
 }
 
+type StillDays = Int where 0 <= it <= 25
+type OutageDays = Int where 0 <= it <= 40
+
+test "wherever one station is down, no end begins after the ground last moved" (
+  still: [StillDays; 2],
+  first: CycleDay,
+  days: OutageDays,
+) {
+  heights = ground([(30, 5.0), (still[0], 0.0), (2, -100.0), (still[1], 0.0), (60, 5.0)])
+  stations = [station("A", heights), with_gap(station("B", heights, 0.6), first, first + days - 1)]
+  for episode in catalog(stations, Thresholds {}) {
+    if episode.motion == :pause { continue }
+    sign = if episode.motion == :swelling { 1.0 } else { -1.0 }
+    var last_moved = episode.last_day
+    while sign * (heights[last_moved] - heights[last_moved - 1]) <= 0.0 { last_moved -= 1 }
+
+    // The fit can't tell one or two still days from the swelling before them.
+    expect episode.end.earliest <= last_moved + if episode.motion == :swelling { 2 } else { 0 }
+  }
+}
+
 table Wait | days: Int {
   day      | 1
   two_days | 2
