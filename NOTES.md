@@ -12,6 +12,8 @@ None.
 4. A change that happened while nobody was measuring gets a date range, and never a made-up day.
 5. The ground isn't said to have regained its peak until several stations are back at theirs.
 6. A row that can't be understood stops the run. It's never skipped or guessed at.
+7. The ground is never said to have surely been still sinking or swelling after the episode's stations
+   were last seen doing so.
 
 ## Other rules that a user would notice
 
@@ -41,6 +43,9 @@ None.
   a gap of a week or more gets a pause there, though it may have sunk and recovered.
 - A station's gap supports only the greatest sinking or swelling that others saw in it. Its net change
   goes to that episode, so a hidden sinking is understated, and its peak is the last one seen.
+- One and the same station has to carry the last sure day forward, and not one that was seen doing
+  something else on the day that it's carried from. A swap or an unclear day is a break. So is a gap,
+  unless the station did the same before, across and after it, and in a sinking any gap of 3 days is.
 - An episode's movement leaves out a fall that only one station saw. Of two middle stations, the
   median takes the one that moved less.
 - A peak may be regained after further sinkings. A station can't tell if it was silent for over a week

@@ -35,15 +35,21 @@ spec fn are_in_order(all: [Episode]) -> Bool {
   }
 }
 
-// One of the episode's stations was seen moving its way on this day, or on a later day of it.
-spec fn is_seen_until(episode: Episode, day: Int, timeline: Timeline) -> Bool {
-  any supporter in episode.supporters {
-    any slot, seen_on in timeline.days {
-      day <= seen_on <= episode.last_day
-        and timeline.has_mark(supporter.station, slot)
-        and timeline.marks[supporter.station][slot].seen() == episode.motion
-    }
+// The station was seen moving this way on some day from `first` to `last`.
+spec fn is_seen(timeline: Timeline, station: Size, motion: Motion, first: Int, last: Int) -> Bool {
+  any slot, day in timeline.days {
+    first <= day <= last
+      and timeline.has_mark(station, slot)
+      and timeline.marks[station][slot].seen() == motion
   }
+}
+
+spec fn ends_as_seen(episode: Episode, timeline: Timeline) -> Bool {
+  episode.motion == :pause
+    or episode.end.earliest <= episode.start.earliest
+    or any supporter in episode.supporters {
+      is_seen(timeline, supporter.station, episode.motion, episode.end.earliest, episode.last_day)
+    }
 }
 
 // Returns the episodes in order. There are none if no two stations overlap for long enough.
@@ -120,11 +126,7 @@ fn episodes(timeline: Timeline, all: [Change]) -> List<Episode> {
   claim every i in 1..result.size { is_dated_by(timeline.days, result[i].start) }
 
   // The ground is never said to have surely moved on after its stations were last seen doing so.
-  claim every episode in result {
-    episode.motion == :pause
-      or episode.end.earliest <= episode.start.earliest
-      or is_seen_until(episode, episode.end.earliest, timeline)
-  }
+  claim every episode in result { ends_as_seen(episode, timeline) }
 
   days = timeline.days[..]
   starts = start_ranges(days, all)
@@ -138,13 +140,19 @@ fn episodes(timeline: Timeline, all: [Change]) -> List<Episode> {
           == (if j + 1 == all.size { days[days.size - 1] } else { starts[j + 1].latest - 1 })
     }
 
-    end = if starts.get(i + 1) is some(next) {
+    var end = if starts.get(i + 1) is some(next) {
       Range { earliest: next.earliest - 1, latest: next.latest - 1 }
     } else {
       open_end(timeline, change, starts[i])
     }
 
-    supporters = support.supporters(timeline, change, all.get(i + 1)?.slot else days.size)
+    end_slot = all.get(i + 1)?.slot else days.size
+    supporters = support.supporters(timeline, change, end_slot)
+    if change.motion != :pause {
+      stations = supporters.map(supporter => supporter.station)
+      sure = last_sure_day(timeline, change, end_slot, stations, starts[i])
+      end.earliest = min(end.earliest, sure)
+    }
 
     // These are two different stations, and both are among the supporters.
     prove change.witnesses[0] < change.witnesses[1]
@@ -204,6 +212,42 @@ fn open_end(timeline: Timeline, change: Change, start: Range) -> Range {
   }
 
   Range { earliest: start.earliest, latest }
+}
+
+// Returns the last day on which a swelling or a sinking was surely still going on. Two of its
+// stations have to show it, and from there any one of them that goes on without a break.
+fn last_sure_day(
+  timeline: Timeline,
+  change: Change,
+  end_slot: Size,
+  stations: [Size],
+  start: Range,
+) -> Day {
+  proved require is_rising(timeline.days), change.slot < end_slot <= timeline.days.size
+  claim result == start.earliest or any station in stations {
+    is_seen(timeline, station, change.motion, result, timeline.days[end_slot - 1])
+  }
+
+  var shared = start.earliest
+  for slot in change.slot..end_slot {
+    moving = stations.count(station => timeline.marks[station][slot].shows(change.motion))
+    if moving >= 2 { shared = timeline.days[slot] }
+  }
+
+  var sure = shared
+  next = timeline.slot_after(shared)
+  for station in stations {
+    marks = timeline.marks[station][..]
+
+    // A station that was doing something else on that day starts anew, and doesn't go on.
+    if marks[next - 1].seen() is some(motion) and motion != change.motion { continue }
+    for slot in next..end_slot {
+      if not marks[slot].shows(change.motion) { break }
+      sure = max(sure, timeline.days[slot])
+    }
+  }
+
+  sure
 }
 
 // A range ends on an observed day, and is that day alone only if the day before was observed too.

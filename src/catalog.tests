@@ -1,3 +1,4 @@
+import ./drawing { drawn }
 import ./ground { ground, station, with_gap, with_jump, with_noise, with_swap }
 import ./network { Reading }
 
@@ -90,6 +91,57 @@ test "noise alone is one pause" {
   still = ground([(700, 0.0)])
   stations = List.filled_by(6, i => with_noise(station("S", still), 5.0, seed * 10 + i))
   expect catalog(stations, Thresholds {}).map(episode => episode.motion) == [:pause]
+}
+
+// Returns the first episode that has this motion, in a drawn timeline.
+fn drawn_episode(motion: Motion, drawings: [Str]) -> Episode {
+  timeline = drawn(drawings)
+  all = episodes(timeline, changes.shared_changes(timeline, Thresholds {}))
+  all.first_where(episode => episode.motion == motion) else panic("expected such an episode")
+}
+
+fn end_of(motion: Motion, drawings: [Str]) -> Text { days_of(drawn_episode(motion, drawings).end) }
+
+test "one station carries the last sure day forward until its first break" {
+  expect end_of(:swelling, ["uuuuuuuud", "uu??????d"]) == "8"
+  expect end_of(:swelling, ["uuuu{each("p", "?", "d")}uuud", "uu??????d"]) == "4..8"
+  expect end_of(:swelling, ["uuuu..uud", "uu??????d"]) == "4..8"
+  expect end_of(:sinking, ["udddppppu", "ud??????u"]) == "4..8"
+}
+
+test "two stations make a day sure again after a break" {
+  expect end_of(:swelling, ["uu??uuu?d", "uu??u???d"]) == "7..8"
+}
+
+test "stations don't take turns to carry the last sure day" {
+  expect end_of(:swelling, ["uuuu????d", "uu??uuuud"]) == "4..8"
+  expect end_of(:swelling, ["uuuu????d", "uuuu????d", "uuupuuuud"]) == "4..8"
+}
+
+test "only an episode's own stations make a day sure" {
+  expect end_of(:swelling, ["uu??????d", "uu??????d", "ppppppuup", "ppppppuup"]) == "2..8"
+  expect end_of(:swelling, ["uu??????", "uu??????", "ppppppuu", "ppppppuu"]) == "2..8"
+}
+
+test "if no two stations were seen moving, the last sure day is carried from the start" {
+  expect end_of(:sinking, ["uu..dpppu", "uu..d???u"]) == "3..8"
+  expect end_of(:sinking, ["uuddppppu", "uu...d??u"]) == "4..8"
+  expect end_of(:sinking, ["uudpu", "uuudu"]) == "4"
+}
+
+test "one station doesn't make an end begin later" {
+  expect end_of(:swelling, ["uuuuuuuu", "uu??????"]) == "2..8"
+  expect end_of(:sinking, ["uuddd?u", "uud???u"]) == "5..6"
+}
+
+test "a pause lasts until the next episode starts, however few stations saw it" {
+  expect end_of(:pause, ["ppppppppu", "pp??????u"]) == "8"
+}
+
+test "a station that's down for the end of a sinking doesn't stretch it over the outage" {
+  heights = ground([(30, 5.0), (2, -100.0), (9, 0.0), (60, 5.0)])
+  expect outline([station("A", heights), with_gap(station("B", heights, 0.6), 32, 38)])
+    == "swelling 0 to 30, sinking 31 to 32..41, swelling 42 to 101"
 }
 
 type Seed = Int where 0 <= it < 1_000_000

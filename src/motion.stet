@@ -117,7 +117,7 @@ fn forget_small_spells(edit all: [Leg], least: F64) {
   }
 }
 
-fn Leg.is_outage(self) -> Bool { @to - @from > outage_days }
+pub fn Leg.is_outage(self) -> Bool { @to - @from > outage_days }
 
 // The day of a gentle bend is only an estimate. If an outage is so near that the ground may have
 // bent in it, the legs from the bend to the outage say nothing, and the date becomes a range.

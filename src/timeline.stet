@@ -5,13 +5,20 @@ import ./network { Day, is_rising }
 // What one station did in one slot.
 pub data Mark {
   motion: Motion? = none,
-  rise: F64? = none,          // in millimeters
-  is_inferred: Bool = false,  // the station's own readings don't tie the motion to this slot
+  rise: F64? = none,           // in millimeters
+  is_inferred: Bool = false,   // the station's own readings don't tie the motion to this slot
+  is_filled_in: Bool = false,  // the station was down, and this is its average over the outage
 }
 
 // Returns the motion, if the station's own readings show it in this slot.
 pub fn Mark.seen(self) -> Motion? {
   if @is_inferred { none } else { @motion }
+}
+
+// Says whether the station was surely moving this way in this slot. A trend is trusted across an
+// outage, but a sinking is sudden, and may have been over at any time in it.
+pub fn Mark.shows(self, motion: Motion) -> Bool {
+  @seen() == motion and not (motion == :sinking and @is_filled_in)
 }
 
 // There's a slot for each observed day. It covers the time since the observed day before, so a gap
@@ -84,18 +91,22 @@ fn Timeline.stations_where(self, slot: Size, passes: fn(Mark) -> Bool) -> List<S
   found
 }
 
+// Returns the first slot that ends after this day, or the number of slots if none does.
+pub fn Timeline.slot_after(self, day: Day) -> Size { @days.partition_point(each => each <= day) }
+
 fn Timeline.span_of(self, leg: Leg) -> Span {
-  Span {
-    from: @days.partition_point(day => day <= leg.from),
-    to: @days.partition_point(day => day <= leg.to),
-  }
+  Span { from: @slot_after(leg.from), to: @slot_after(leg.to) }
 }
 
 fn Timeline.spread(edit self, station: Size, leg: Leg) {
   span = @span_of(leg)
   for slot in span.from..span.to {
     share = F64(@days[slot] - @days[slot - 1]) / F64(leg.to - leg.from)
-    @marks[station][slot] = Mark { motion: leg.motion, rise: leg.rise.map(rise => rise * share) }
+    @marks[station][slot] = Mark {
+      motion: leg.motion,
+      rise: leg.rise.map(rise => rise * share),
+      is_filled_in: leg.is_outage(),
+    }
   }
 }
 
