@@ -170,6 +170,28 @@ test "a swelling that goes on through an outage keeps its exact end" with scenar
   expect_output(two_stations([(39, 5.0), (1, -100.0), (15, 5.0)], (16, 36)), expected)
 }
 
+test "a station's later fall alone is no part of a sinking" with scenarios {
+  expected = """
+    KIND      START                   END                     MOVEMENT  PEAK REGAINED  STATIONS
+    swelling  2023-01-01              2023-01-20                +57 mm                 A +95, B +57
+    sinking   2023-01-21              2023-01-21..2023-02-08    -60 mm  2023-02-27     A -100, B -60
+    swelling  2023-02-07..2023-02-09  ongoing                   +66 mm                 A +110, B +66
+
+    """
+  spells = [(19, 5.0), (1, -100.0), (15, 5.0), (1, -80.0), (24, 5.0)]
+  expect_output(two_stations(spells, (21, 37)), expected)
+}
+
+test "a station's later subsidence is no part of a swelling" with scenarios {
+  expected = """
+    KIND      START       END                  MOVEMENT  PEAK REGAINED  STATIONS
+    pause     2023-01-01  2023-01-10               0 mm                 A 0, B 0
+    swelling  2023-01-11  2023-01-25 or later    +45 mm                 A +100, B ~+45
+
+    """
+  expect_output(two_stations([(9, 0.0), (20, 5.0), (30, -4.0)], (25, 59)), expected)
+}
+
 test "the thresholds can be changed" with scenarios {
   with_files(two_cycles(), swap_log, () => {
     expect not run_command("positions log --swelling-rate 3").stdout.contains("swelling")
