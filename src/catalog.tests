@@ -211,6 +211,49 @@ test "wherever one station is down, no end begins after the ground last moved" (
   }
 }
 
+table Deed | drawing: Str {
+  rise     | "u"
+  stand    | "p"
+  fall     | "d"
+  unclear  | "?"
+  gap      | "."
+}
+
+type FewDays = Int where 0 <= it <= 4
+
+test "a station that goes on alone adds to the movement until it stops, whatever it does next" (
+  is_sinking: Bool,
+  days_alone: FewDays,
+  afterwards: [Deed; 12],
+  is_last: Bool,
+) {
+  motion: Motion = if is_sinking { :sinking } else { :swelling }
+  (own, other, rise) = if is_sinking { ("d", "u", -30.0) } else { ("u", "d", 12.0) }
+  stop = each("p", other).repeat(2)
+  alone = own.repeat(days_alone) + stop + afterwards.map(deed => deed.drawing).join("") + "???"
+  drawings = [alone, "?".repeat(alone.size)].map(middle => {
+    "ppppp{own}{middle}{if is_last { "" } else { other }}"
+  })
+
+  expect drawn_episode(motion, drawings.map(drawing => drawing[..])).supporters
+      .map(each => each.movement)
+    == [rise * F64(1 + days_alone), rise]
+}
+
+// Two falls are the same sinking if they're at most two days apart.
+type DaysBetween = Int where 2 <= it <= 25
+type SlowRate = Int where -4 <= it <= 5
+
+test "a station's second fall alone never adds to a sinking" (
+  between: DaysBetween,
+  rate: SlowRate,
+) {
+  heights = ground([(20, 5.0), (1, -100.0), (between, F64(rate)), (1, -80.0), (20, 5.0)])
+  stations = [station("A", heights), with_gap(station("B", heights, 0.6), 22, 100)]
+  [_, sinking] = catalog(stations, Thresholds {}) else panic("expected two episodes")
+  expect sinking.supporters.map(each => each.movement.round()) == [-100.0, -60.0]
+}
+
 table Wait | days: Int {
   day      | 1
   two_days | 2
