@@ -2,7 +2,12 @@
 
 ## Open questions about the spec
 
-None.
+- **Should a station that stops before END's first day be cut off there too?** Rule 8 can be read so,
+  but the ticket that gave it cuts a station off only after END's first day, and the program does that.
+  So if A stops and slowly subsides while B swells on to an exact END, A's subsidence still counts.
+- **Should a station support an episode for what it did alone?** The supporting stations were to stay
+  as they were. So one that stood still and then fell alone within a sinking's END is listed with 0,
+  and that 0 takes part in the median.
 
 ## Rules that must always hold
 
@@ -14,6 +19,8 @@ None.
 6. A row that can't be understood stops the run. It's never skipped or guessed at.
 7. The ground is never said to have surely been still sinking or swelling after the episode's stations
    were last seen doing so.
+8. What one station does after it has stopped swelling or sinking, with no other to confirm it, never
+   changes that episode's movement. This applies after END's first day.
 
 ## Other rules that a user would notice
 
@@ -46,6 +53,9 @@ None.
 - One and the same station has to carry the last sure day forward, and not one that was seen doing
   something else on the day that it's carried from. A swap or an unclear day is a break. So is a gap,
   unless the station did the same before, across and after it, and in a sinking any gap of 3 days is.
+- One day's readings can show that a station has stopped sinking, but it takes a trend or a sudden fall
+  to show that it has stopped swelling. An outage shows neither.
+- A station's whole fall counts toward a sinking, even if it began a day or two before the others'.
 - An episode's movement leaves out a fall that only one station saw. Of two middle stations, the
   median takes the one that moved less.
 - A peak may be regained after further sinkings. A station can't tell if it was silent for over a week

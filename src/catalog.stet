@@ -147,12 +147,15 @@ fn episodes(timeline: Timeline, all: [Change]) -> List<Episode> {
     }
 
     end_slot = all.get(i + 1)?.slot else days.size
-    supporters = support.supporters(timeline, change, end_slot)
+    stations = support.stations(timeline, change, end_slot)
     if change.motion != :pause {
-      stations = supporters.map(supporter => supporter.station)
       sure = last_sure_day(timeline, change, end_slot, stations, starts[i])
       end.earliest = min(end.earliest, sure)
     }
+
+    supporters = stations.map(station => {
+      support.measured(timeline, station, change, end_slot, end.earliest)
+    })
 
     // These are two different stations, and both are among the supporters.
     prove change.witnesses[0] < change.witnesses[1]
@@ -240,7 +243,7 @@ fn last_sure_day(
     marks = timeline.marks[station][..]
 
     // A station that was doing something else on that day starts anew, and doesn't go on.
-    if marks[next - 1].seen() is some(motion) and motion != change.motion { continue }
+    if marks[next - 1].rules_out(change.motion) { continue }
     for slot in next..end_slot {
       if not marks[slot].shows(change.motion) { break }
       sure = max(sure, timeline.days[slot])

@@ -1,5 +1,6 @@
 // Finds the stations that support an episode, and how far each of them moved in it.
 import ./changes { Change }
+import ./network { Day, is_rising }
 import ./timeline { Mark, Timeline }
 
 pub data Supporter {
@@ -14,20 +15,18 @@ pub spec fn are_distinct(all: [Supporter]) -> Bool {
   }
 }
 
-// Returns the supporters of the episode that runs from this change until the slot `end`.
-pub fn supporters(timeline: Timeline, change: Change, end: Size) -> List<Supporter> {
-  claim are_distinct(result)
-  claim every supporter in result { supporter.station < timeline.marks.size }
+// Returns the stations that support the episode that runs from this change until the slot `end`.
+pub fn stations(timeline: Timeline, change: Change, end: Size) -> List<Size> {
+  claim is_rising(result)
+  claim every station in result { station < timeline.marks.size }
   claim every witness in change.witnesses {
-    if witness < timeline.marks.size {
-      any supporter in result { supporter.station == witness }
-    }
+    if witness < timeline.marks.size { result.has(witness) }
   }
 
-  var found = List<Supporter>()
+  var found = List<Size>()
   for station, marks in timeline.marks {
     if change.witnesses.has(station) or agrees(marks[change.slot..end], change) {
-      found.push(measured(timeline, station, change, end))
+      found.push(station)
     }
   }
 
@@ -40,7 +39,14 @@ fn agrees(marks: [Mark], change: Change) -> Bool {
   2 * alike > marks.count(mark => mark.motion is not none)
 }
 
-fn measured(timeline: Timeline, station: Size, change: Change, end: Size) -> Supporter {
+// Returns one station's part in that episode, which may have ended as early as `earliest_end`.
+pub fn measured(
+  timeline: Timeline,
+  station: Size,
+  change: Change,
+  end: Size,
+  earliest_end: Day,
+) -> Supporter {
   marks = timeline.marks[station][..]
   var from = change.slot, to = end
   is_sinking = change.motion == :sinking
@@ -49,6 +55,14 @@ fn measured(timeline: Timeline, station: Size, change: Change, end: Size) -> Sup
     (near_from, near_to) = timeline.slots_near(from, to)
     while from > near_from and marks[from - 1].motion == :sinking { from -= 1 }
     while to < near_to and marks[to].motion == :sinking { to += 1 }
+  }
+
+  // Once a swelling or a sinking may be over, a station that stops has no more part in it.
+  if change.motion != :pause {
+    in_doubt = max(timeline.slot_after(earliest_end), change.slot)
+    if marks[in_doubt..end].find_where(mark => mark.rules_out(change.motion)) is some(stop) {
+      to = in_doubt + stop
+    }
   }
 
   // A fall outside a sinking episode is one station's alone, and is left out.

@@ -1,10 +1,19 @@
 import ./drawing { drawn }
 import ./motion { Motion }
 
-// The first two stations are the witnesses.
-fn movements(drawings: [Str], motion: Motion, slot: Size, end: Size) -> List<Text> {
+// The first two stations are the witnesses. The episode's end is exact, unless `earliest_end` is
+// given.
+fn movements(
+  drawings: [Str],
+  motion: Motion,
+  slot: Size,
+  end: Size,
+  earliest_end: Day? = none,
+) -> List<Text> {
   change = Change { motion, earliest: slot, slot, witnesses: [0, 1] }
-  supporters(drawn(drawings), change, end).map(supporter => {
+  timeline = drawn(drawings)
+  stations(timeline, change, end).map(station => {
+    supporter = measured(timeline, station, change, end, earliest_end else end - 1)
     "{supporter.station}: {if supporter.is_approximate { "~" } else { "" }}{supporter.movement}"
   })
 }
@@ -24,6 +33,29 @@ test "one station's fall is no part of a swelling's movement" {
 
 test "a movement that was hidden in a gap is approximate" {
   expect movements(["uuduu", "u..du"], :sinking, 3, 4) == ["0: -30", "1: ~-30"]
+}
+
+test "a station that stops adds no more, once the episode may be over" {
+  expect movements(["uupuupuu", "uuuuu???"], :swelling, 1, 9, 5) == ["0: 48", "1: 60"]
+  expect movements(["uupuupuu", "uuuuu???"], :swelling, 1, 9, 6) == ["0: 72", "1: 60"]
+}
+
+test "a station that stops doesn't join the sinking again at its last day" {
+  expect movements(["dpppddu", "dppppuu"], :sinking, 1, 6, 1) == ["0: -30", "1: -30"]
+}
+
+test "an unclear day stops a sinking, but not a swelling" {
+  expect movements(["d???d", "d????"], :sinking, 1, 6, 1) == ["0: -30", "1: -30"]
+  expect movements(["u???u", "u????"], :swelling, 1, 6, 1) == ["0: 24", "1: 12"]
+}
+
+test "a station's outage doesn't stop it" {
+  expect movements(["d...d", "d????"], :sinking, 1, 6, 1) == ["0: ~-60", "1: -30"]
+  expect movements(["d...?d", "d?????"], :sinking, 1, 7, 1) == ["0: -60", "1: -30"]
+}
+
+test "a pause counts all of a station's rise" {
+  expect movements(["ppuupp", "pp????"], :pause, 1, 7, 2) == ["0: 24", "1: 0"]
 }
 
 test "one station can't make the typical movement large" {

@@ -21,6 +21,13 @@ pub fn Mark.shows(self, motion: Motion) -> Bool {
   @seen() == motion and not (motion == :sinking and @is_filled_in)
 }
 
+// Says whether the station was seen doing something other than this motion. It takes a trend to
+// rule out a swelling, but one day's readings rule out a sinking.
+pub fn Mark.rules_out(self, motion: Motion) -> Bool {
+  if @seen() is some(seen) { return seen != motion }
+  motion == :sinking and @rise is not none and not @is_inferred and not @is_filled_in
+}
+
 // There's a slot for each observed day. It covers the time since the observed day before, so a gap
 // in the whole network is one slot, and nothing is known of slot 0.
 pub data Timeline {
