@@ -144,6 +144,12 @@ test "a station that's down for the end of a sinking doesn't stretch it over the
     == "swelling 0 to 30, sinking 31 to 32..41, swelling 42 to 101"
 }
 
+test "a trend across an outage doesn't overrule a station that saw the swelling stop" {
+  heights = ground([(30, 5.0), (12, 0.0), (2, -100.0), (60, 5.0)])
+  expect outline([station("A", heights), with_gap(station("B", heights, 0.6), 2, 38)])
+    == "swelling 0 to 30..42, sinking 43 to 44, swelling 45 to 104"
+}
+
 type Seed = Int where 0 <= it < 1_000_000
 type CycleDay = Int where 0 <= it <= 100
 type Jump = Int where -1_000_000 <= it <= 1_000_000
