@@ -52,9 +52,11 @@
   goes to that episode, so a hidden sinking is understated, and its peak is the last one seen.
 - One and the same station has to carry the last sure day forward, and not one that was seen doing
   something else on the day that it's carried from. A swap or an unclear day is a break. So is a gap,
-  unless the station did the same before, across and after it, and in a sinking any gap of 3 days is.
+  unless the station did the same before, across and after it.
+- Even then, a station isn't seen sinking in an outage of 3 days or more. Nor is it seen swelling in
+  one while another of the episode's stations is seen doing something else.
 - One day's readings can show that a station has stopped sinking, but it takes a trend or a sudden fall
-  to show that it has stopped swelling. An outage shows neither.
+  to show that it has stopped swelling. What a gap hides shows neither.
 - A station's whole fall counts toward a sinking, even if it began a day or two before the others'.
 - An episode's movement leaves out a fall that only one station saw. Of two middle stations, the
   median takes the one that moved less.

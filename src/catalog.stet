@@ -231,23 +231,20 @@ fn last_sure_day(
     is_seen(timeline, station, change.motion, result, timeline.days[end_slot - 1])
   }
 
-  var shared = start.earliest
+  var sure = start.earliest
   for slot in change.slot..end_slot {
-    moving = stations.count(station => timeline.marks[station][slot].shows(change.motion))
-    if moving >= 2 { shared = timeline.days[slot] }
+    if timeline.seen_moving(stations, change.motion, slot).size >= 2 { sure = timeline.days[slot] }
   }
 
-  var sure = shared
-  next = timeline.slot_after(shared)
-  for station in stations {
-    marks = timeline.marks[station][..]
-
-    // A station that was doing something else on that day starts anew, and doesn't go on.
-    if marks[next - 1].rules_out(change.motion) { continue }
-    for slot in next..end_slot {
-      if not marks[slot].shows(change.motion) { break }
-      sure = max(sure, timeline.days[slot])
-    }
+  // A station that was doing something else on that day starts anew, and doesn't go on.
+  next = timeline.slot_after(sure)
+  var going_on =
+    stations.filter(station => not timeline.marks[station][next - 1].rules_out(change.motion))
+  for slot in next..end_slot {
+    moving = timeline.seen_moving(stations, change.motion, slot)
+    going_on.retain(station => moving.has(station))
+    if going_on.is_empty() { break }
+    sure = timeline.days[slot]
   }
 
   sure

@@ -150,6 +150,13 @@ test "a trend across an outage doesn't overrule a station that saw the swelling 
     == "swelling 0 to 30..42, sinking 43 to 44, swelling 45 to 104"
 }
 
+test "a station carries a swelling across its own outage if nobody saw otherwise" {
+  heights = ground([(50, 5.0), (2, -100.0), (30, 5.0)])
+  serviced = with_swap(with_gap(station("B", heights, 0.6), 16, 46), 30, 0.0)
+  expect outline([with_gap(station("A", heights), 25, 34), serviced])
+    == "swelling 0 to 50, sinking 51 to 52, swelling 53 to 82"
+}
+
 type Seed = Int where 0 <= it < 1_000_000
 type CycleDay = Int where 0 <= it <= 100
 type Jump = Int where -1_000_000 <= it <= 1_000_000
@@ -212,8 +219,9 @@ test "wherever one station is down, no end begins after the ground last moved" (
     var last_moved = episode.last_day
     while sign * (heights[last_moved] - heights[last_moved - 1]) <= 0.0 { last_moved -= 1 }
 
-    // The fit can't tell one or two still days from the swelling before them.
-    expect episode.end.earliest <= last_moved + if episode.motion == :swelling { 2 } else { 0 }
+    // Under five still days make no trend, and the fit may take two of a longer spell for swelling.
+    blur = if episode.motion == :sinking { 0 } else if still[0] < 5 { still[0] } else { 2 }
+    expect episode.end.earliest <= last_moved + blur
   }
 }
 

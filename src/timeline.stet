@@ -15,12 +15,6 @@ pub fn Mark.seen(self) -> Motion? {
   if @is_inferred { none } else { @motion }
 }
 
-// Says whether the station was surely moving this way in this slot. A trend is trusted across an
-// outage, but a sinking is sudden, and may have been over at any time in it.
-pub fn Mark.shows(self, motion: Motion) -> Bool {
-  @seen() == motion and not (motion == :sinking and @is_filled_in)
-}
-
 // Says whether the station was seen doing something other than this motion. It takes a trend to
 // rule out a swelling, but one day's readings rule out a sinking.
 pub fn Mark.rules_out(self, motion: Motion) -> Bool {
@@ -87,6 +81,19 @@ pub fn Timeline.stations_not_sinking(self, slot: Size) -> List<Size> {
   }
 
   @stations_where(slot, mark => mark.motion is some(:swelling | :pause))
+}
+
+// Returns those of these stations that were seen moving this way in this slot. A trend across an
+// outage is only a guess, which those who were watching overrule. A sinking across one isn't even
+// that, since it's sudden and may have been over at any time.
+pub fn Timeline.seen_moving(self, stations: [Size], motion: Motion, slot: Size) -> List<Size> {
+  trusts_outages =
+    motion != :sinking and not stations.any(station => @marks[station][slot].rules_out(motion))
+
+  stations.filter(station => {
+    mark = @marks[station][slot]
+    mark.seen() == motion and (trusts_outages or not mark.is_filled_in)
+  })
 }
 
 fn Timeline.stations_where(self, slot: Size, passes: fn(Mark) -> Bool) -> List<Size> {
