@@ -157,6 +157,15 @@ test "a station carries a swelling across its own outage if nobody saw otherwise
     == "swelling 0 to 50, sinking 51 to 52, swelling 53 to 82"
 }
 
+test "a station that only falls alone within a sinking's end supports it with no movement" {
+  heights = ground([(20, 5.0), (1, -100.0), (20, 0.0)])
+  late = station("C", ground([(30, 0.0), (1, -80.0), (10, 0.0)]))
+  stations = [station("A", heights), with_gap(station("B", heights, 0.6), 22, 41), late]
+  expect outline(stations) == "swelling 0 to 20, sinking 21 to 21..31, pause 32 to 41"
+  sinking = catalog(stations, Thresholds {})[1]
+  expect sinking.supporters.map(each => each.movement.round()) == [-100.0, -60.0, 0.0]
+}
+
 type Seed = Int where 0 <= it < 1_000_000
 type CycleDay = Int where 0 <= it <= 100
 type Jump = Int where -1_000_000 <= it <= 1_000_000
@@ -299,7 +308,15 @@ test "any history has a consistent catalog" (steps: [Step; 6], starts_in_year_ze
     expect episode.start.earliest <= episode.end.earliest
       and episode.start.latest <= episode.end.latest
     expect episode.supporters.all(supporter => supporter.movement.is_finite())
-    if episode.motion == :sinking { expect episode.supporters.all(each => each.movement < 0.0) }
+    if episode.motion == :sinking {
+      // A station that only fell alone, after the sinking may have ended, has no movement in it.
+      is_end_in_doubt = episode.end.earliest < episode.end.latest
+      expect episode.supporters.count(each => each.movement < 0.0) >= 2
+      expect episode.supporters.all(
+        each => each.movement < 0.0 or (is_end_in_doubt and each.movement == 0.0)
+      )
+    }
+
     if episode.recovery is some(:regained(range)) { expect range.latest > episode.start.earliest }
   }
 }
