@@ -57,7 +57,8 @@
   one while another of the episode's stations is seen doing something else.
 - One day's readings can show that a station has stopped sinking, but it takes a trend or a sudden fall
   to show that it has stopped swelling. What a gap hides shows neither.
-- A station's whole fall counts toward a sinking, even if it began a day or two before the others'.
+- A station's whole fall counts toward a sinking, even if it began a day or two before the others' and
+  so within the END of the episode before.
 - An episode's movement leaves out a fall that only one station saw. Of two middle stations, the
   median takes the one that moved less.
 - A peak may be regained after further sinkings. A station can't tell if it was silent for over a week
