@@ -46,6 +46,9 @@
 - A pause of under 5 days isn't listed, unless it's the last episode.
 - If the stations disagree at the start of the record or after a sinking, that's a pause, and its
   stations may include the one that swells alone.
+- A trend that's filled in across a gap doesn't date a change. A START ends on a day when one of the
+  stations that establish it has a reading. A filled-in rise before that day goes to the episode before,
+  and a filled-in fall within START goes to the sinking.
 - A gap hides a sinking only if the ground is lower after it. A swelling that just falls short across
   a gap of a week or more gets a pause there, though it may have sunk and recovered.
 - A station's gap supports only the greatest sinking or swelling that others saw in it. Its net change

@@ -332,3 +332,27 @@ test "a gentle change in an outage keeps its range in noise" {
   expect swelling.start.earliest <= 101 <= swelling.start.latest
   expect pause.start.earliest <= 201 <= pause.start.latest
 }
+
+// B moves alone from day 27, and A joins it on day 36, while both are down and FAR is watching.
+fn joined_in_outage(rate: F64) -> List<Station> {
+  moving = [(35, 10), (26, 19)].map(((still, days)) => {
+    with_gap(station("S", ground([(still, 0.0), (days, rate), (30, 0.0)])), 31, 40)
+  })
+
+  moving + [station("FAR", ground([(75, 0.0)]))]
+}
+
+test "a change isn't dated by a trend that's filled in across an outage" {
+  expect outline(joined_in_outage(10.0))
+    == "pause 0 to 30..40, swelling 31..41 to 45, pause 46 to 75"
+  expect outline(joined_in_outage(-10.0))
+    == "pause 0 to 30..40, sinking 31..41 to 45, pause 46 to 75"
+}
+
+test "a hidden movement, and any fall, goes to the episode that began in the outage" {
+  movements = [10.0, -10.0].map(rate => {
+    catalog(joined_in_outage(rate), Thresholds {})[1].supporters.map(each => each.movement.round())
+  })
+
+  expect movements == [[100.0, 50.0], [-100.0, -150.0]]
+}

@@ -136,12 +136,16 @@ fn next_movement(timeline: Timeline, slot: Size, stations: [Size]) -> Size {
   timeline.days.size
 }
 
-// Says whether this slot shows that the motion hadn't yet begun.
+// Says whether a reading in this slot shows that the motion hadn't yet begun.
 fn is_too_early(timeline: Timeline, slot: Size, agreed: Agreement) -> Bool {
-  sinking = timeline.marks.count(marks => marks[slot].seen() == :sinking)
-  sinking >= 2 or agreed.witnesses.any(station => {
+  sinking = timeline.stations_in(:sinking, slot)
+    .filter(station => not timeline.marks[station][slot].is_inferred)
+  otherwise = agreed.witnesses.filter(station => {
     timeline.marks[station][slot].seen() is some(motion) and motion != agreed.motion
   })
+
+  (sinking.size >= 2 and timeline.is_any_read(sinking, slot))
+    or timeline.is_any_read(otherwise, slot)
 }
 
 // Adds a change, unless it only goes on with the motion of the last one.
@@ -174,7 +178,11 @@ pub fn shared_changes(timeline: Timeline, thresholds: Thresholds) -> List<Change
   var changes = List<Change>(), watch = Watch {}
   for slot in 1..timeline.days.size {
     var motion = watch.motion
-    if watch.decide(timeline, slot, thresholds) is some(agreed) and motion != agreed.motion {
+
+    // A trend that's filled in across a gap can't date a change, so that waits for a reading.
+    if watch.decide(timeline, slot, thresholds) is some(agreed)
+        and motion != agreed.motion
+        and timeline.is_any_read(agreed.witnesses, slot) {
       motion = agreed.motion
       add_change(edit changes, timeline, slot, agreed)
     }

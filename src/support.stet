@@ -51,9 +51,14 @@ pub fn measured(
   var from = change.slot, to = end
   is_sinking = change.motion == :sinking
   if is_sinking {
-    // A station's own fall may begin a little before the others', or end a little after.
+    // A station's own fall may begin a little before the others', or end a little after. One that's
+    // filled in across an outage counts from the first day of START.
     (near_from, near_to) = timeline.slots_near(from, to)
-    while from > near_from and marks[from - 1].motion == :sinking { from -= 1 }
+    while from > 0 and marks[from - 1].motion == :sinking {
+      is_in_start = marks[from - 1].is_filled_in and from > change.earliest
+      if from > near_from or is_in_start { from -= 1 } else { break }
+    }
+
     while to < near_to and marks[to].motion == :sinking { to += 1 }
   }
 

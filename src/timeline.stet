@@ -26,7 +26,8 @@ pub fn Mark.rules_out(self, motion: Motion) -> Bool {
 // in the whole network is one slot, and nothing is known of slot 0.
 pub data Timeline {
   days: List<Day>,
-  marks: List<List<Mark>>,  // by station, and then by slot
+  marks: List<List<Mark>>,    // by station, and then by slot
+  is_read: List<List<Bool>>,  // likewise, and true if one of the station's legs ends on that day
 }
 
 // Stations may date the same sinking this many days apart.
@@ -43,7 +44,8 @@ pub fn Timeline.new(take days: List<Day>, legs: [List<Leg>]) -> Timeline {
   claim result.days == old days and result.marks.size == legs.size
 
   marks = List.filled(legs.size, List.filled(days.size, Mark {}))
-  var timeline = Timeline { days, marks }, hidden = List<Hidden>()
+  is_read = legs.map(own_legs => leg_ends(days, own_legs))
+  var timeline = Timeline { days, marks, is_read }, hidden = List<Hidden>()
   for station, own_legs in legs {
     for leg in own_legs {
       if leg.is_hidden and leg.motion is some(motion) and leg.rise is some(rise) {
@@ -57,6 +59,17 @@ pub fn Timeline.new(take days: List<Day>, legs: [List<Leg>]) -> Timeline {
   timeline.place(hidden)
   timeline.align_sinkings()
   timeline
+}
+
+// Says for each of these days whether a leg ends on it.
+fn leg_ends(days: [Day], legs: [Leg]) -> List<Bool> {
+  ends = Set.of(legs.map(leg => leg.to))
+  days.map(day => ends.has(day))
+}
+
+// Says whether any of these stations has a reading on the day that ends this slot.
+pub fn Timeline.is_any_read(self, stations: [Size], slot: Size) -> Bool {
+  stations.any(station => @is_read[station][slot])
 }
 
 pub spec fn Timeline.has_mark(self, station: Size, slot: Size) -> Bool {
@@ -167,7 +180,9 @@ fn Timeline.place(edit self, hidden: [Hidden]) {
     swelled = greatest_spell(swelling, movement.span)
     sank = greatest_spell(sinking, movement.span)
     match (movement.motion, swelled, sank) {
-      (:swelling, some(spell), _) | (:sinking, _, some(spell)) => @infer(movement, spell)
+      (:swelling, some(spell), _) | (:sinking, _, some(spell)) => {
+        @infer(movement, @from_first_reading(spell, movement.motion))
+      }
 
       // A stall in a gap is only a guess, which those who were watching overrule.
       (:pause, some(_), _) | (:pause, _, some(_)) => {}
@@ -190,6 +205,13 @@ fn Timeline.place(edit self, hidden: [Hidden]) {
       @infer(movement, Span { from: best, to: best + 1 })
     }
   }
+}
+
+// A spell may begin while the stations that have it are down, and then nobody saw its first slots.
+fn Timeline.from_first_reading(self, spell: Span, motion: Motion) -> Span {
+  var from = spell.from
+  while from + 1 < spell.to and not @is_any_read(@stations_in(motion, from), from) { from += 1 }
+  Span { from, to: spell.to }
 }
 
 fn Timeline.infer(edit self, hidden: Hidden, span: Span) {
