@@ -356,3 +356,11 @@ test "a hidden movement, and any fall, goes to the episode that began in the out
 
   expect movements == [[100.0, 50.0], [-100.0, -150.0]]
 }
+
+test "a station that's back in mid-fall doesn't turn the swelling before into a loss" {
+  heights = ground([(40, 0.0), (28, 4.0), (3, -60.0), (30, 0.0)])
+  stations = [station("A", heights), with_gap(station("B", heights, 0.6), 60, 69)]
+  [_, swelling, sinking, _] = catalog(stations, Thresholds {}) else panic("expected four episodes")
+  expect swelling.supporters.map(each => each.movement.round()) == [112.0, 46.0]
+  expect sinking.supporters.map(each => each.movement.round()) == [-180.0, -86.0]
+}

@@ -102,6 +102,17 @@ fn least_movement(series: Series, thresholds: Thresholds) -> F64 {
   max(thresholds.movement, series.resolution())
 }
 
+// A line fits any two readings, so the fit may make one slow stretch of a gap in which a fall began
+// or ended. If the station was lower after the gap, that's part of the fall beside it.
+fn join_gap_to_fall(edit all: [Leg], at: Size, series: Series) {
+  leg = all[at]
+  is_lower = leg.rise is some(rise) and rise <= -series.resolution() / 2.0
+  beside = all[max(at - 1, 0)..min(at + 2, all.size)]
+  if is_lower and not leg.has_swap and beside.any(each => each.motion == :sinking) {
+    all[at].motion = :sinking
+  }
+}
+
 // A spell of swelling or sinking counts only if it adds up to `least`.
 fn forget_small_spells(edit all: [Leg], least: F64) {
   var start = 0
@@ -155,6 +166,12 @@ pub fn legs(station: Station, thresholds: Thresholds) -> List<Leg> {
     }
 
     for at in stretch.from + 1..stretch.to { all.push(leg_within(series, at, stretch, thresholds)) }
+  }
+
+  for stretch in stretches {
+    if stretch.to - stretch.from == 2 and all[stretch.from].is_outage() {
+      join_gap_to_fall(edit all, stretch.from, series)
+    }
   }
 
   forget_small_spells(edit all, least_movement(series, thresholds))

@@ -54,3 +54,11 @@ test "a drop, a rise or a stall in a gap is hidden" {
   expect spells(with_gap(station("A", ground([(35, 4.0), (10, 0.0), (35, 4.0)])), 31, 49))
     == "1 swelling 120, 31 ~pause 40, 51 swelling 120"
 }
+
+test "a gap that ends lower is part of a fall beside it" {
+  heights = ground([(30, 4.0), (2, -60.0), (30, 4.0)])
+  expect spells(with_gap(station("A", heights), 21, 30))
+    == "1 swelling 80, 21 ~sinking -20, 32 sinking -60, 33 swelling 120"
+  expect spells(with_gap(station("A", heights), 32, 40))
+    == "1 swelling 120, 31 sinking -60, 32 ~sinking -24, 42 swelling 84"
+}
