@@ -5,6 +5,7 @@ import ./motion { Leg, Motion, Thresholds }
 import ./network { Day, Range, Station, is_observed, is_rising }
 import ./peak { History, Recovery }
 import ./support { Supporter }
+import ./swaps
 import ./timeline { Timeline }
 
 // A day's movement is the change since the day before, so a sinking starts on the first day that's
@@ -75,7 +76,7 @@ pub fn catalog(stations: [Station], thresholds: Thresholds) -> List<Episode> {
       }
   }
 
-  legs = parallel.map(stations, station => motion.legs(station, thresholds))
+  legs = all_legs(stations, thresholds)
   timeline = Timeline(network.observed_days(stations), legs)
   all = with_recoveries(episodes(timeline, changes.shared_changes(timeline, thresholds)), legs)
   if all.size > 0 {
@@ -83,6 +84,40 @@ pub fn catalog(stations: [Station], thresholds: Thresholds) -> List<Episode> {
   }
 
   all
+}
+
+// A logged antenna swap never counts as ground movement. The whole catalog is the same, whatever
+// the jumps at any number of swaps and stations.
+pub proof fn swaps_change_nothing(plain: [Station], jumped: [Station], thresholds: Thresholds) {
+  require plain.size == jumped.size
+  require every i, station in plain { swaps.differ_only_by_jumps(station, jumped[i]) }
+  claim if catalog(plain, thresholds) returns a and catalog(jumped, thresholds) returns b {
+    identical(a, b)
+  }
+
+  legs_ignore_swaps(plain, jumped, thresholds)
+  prove every day: Day { is_observed(jumped, day) == is_observed(plain, day) }
+  same_members_sorted(network.observed_days(jumped), network.observed_days(plain), (a, b) => a < b)
+}
+
+proof fn legs_ignore_swaps(plain: [Station], jumped: [Station], thresholds: Thresholds) {
+  require plain.size == jumped.size
+  require every i, station in plain { swaps.differ_only_by_jumps(station, jumped[i]) }
+  claim if all_legs(plain, thresholds) returns a and all_legs(jumped, thresholds) returns b {
+    identical(a, b)
+  }
+
+  prove every i, station in plain {
+    if motion.legs(station, thresholds) returns a and motion.legs(jumped[i], thresholds) returns b {
+      identical(a, b)
+    }
+  } by {
+    swaps.jumps_are_ignored(station, jumped[i])
+  }
+}
+
+fn all_legs(stations: [Station], thresholds: Thresholds) -> List<List<Leg>> {
+  parallel.map(stations, station => motion.legs(station, thresholds))
 }
 
 fn Episode.possible_days(self) -> Range { Range { earliest: @start.earliest, latest: @last_day } }

@@ -1,6 +1,6 @@
 // These tests run the real main on a simulated machine.
 import json
-import server/scenarios { CommandResult, run_command }
+import server/scenarios { CommandResult, run_command, write_file }
 import ./ground { ground, station, with_gap, with_jump }
 import ./network { date }
 
@@ -57,6 +57,34 @@ test "the catalog is a table" with scenarios {
     """
   with_files(two_cycles(), swap_log, () => {
     expect run_command("positions log") == CommandResult { stdout: expected }
+  })
+}
+
+type Day = Int where 0 <= it <= 130
+type Jump = Int where -1_000_000 <= it <= 1_000_000
+data Swap { day: Day, is_at_first: Bool, jump: Jump, own_day_error: Jump }
+
+// The stations are spelled in lower case in the log, and `scale` multiplies what each swap does.
+fn printed_with_swaps(swaps: [Swap], scale: F64) -> CommandResult {
+  heights = ground([(30, 0.0), (30, 4.0), (2, -50.0), (68, 4.0)])
+  var stations = [station("A", heights), station("B", heights, 0.6)], log = copy empty_log
+  for swap in swaps {
+    edit serviced = stations[if swap.is_at_first { 0 } else { 1 }]
+    serviced = with_jump(serviced, swap.day, scale * F64(swap.own_day_error))
+    serviced = with_jump(serviced, swap.day + 1, scale * F64(swap.jump))
+    log.add("{serviced.name.lower_ascii()},{date(swap.day)},antenna\n")
+  }
+
+  write_file("positions", as_csv(stations))
+  write_file("log", log)
+  run_command("positions log --json")
+}
+
+test "no logged jump changes what's printed" (swaps: [Swap; 3]) with scenarios {
+  scenarios.run(main, autostart: false, () => {
+    level = printed_with_swaps(swaps, 0.0)
+    expect level.exit_code == 0
+    expect printed_with_swaps(swaps, 1.0) == level
   })
 }
 

@@ -2,7 +2,7 @@
 import ./fit { Stretch }
 import ./network { Day, Station }
 import ./series { Series }
-import ./swaps
+import ./swaps { Move }
 
 pub type Motion = swelling | pause | sinking
 
@@ -157,7 +157,11 @@ fn mark_hidden(edit all: [Leg]) {
 
 // Returns a station's legs, in order. Each begins on the day that the one before it ends.
 pub fn legs(station: Station, thresholds: Thresholds) -> List<Leg> {
-  series = Series(swaps.moves(station.readings, station.swaps))
+  fitted_legs(swaps.moves(station.readings, station.swaps), thresholds)
+}
+
+fn fitted_legs(moves: [Move], thresholds: Thresholds) -> List<Leg> {
+  series = Series(moves)
   stretches = fit.stretches(series)
   var all = List<Leg>()
   for i, stretch in stretches {

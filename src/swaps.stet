@@ -1,6 +1,6 @@
 // Removes the steps that equipment changes cause. The rest of the analysis sees a station's heights
 // only through `moves`.
-import ./network { Day, Reading }
+import ./network { Day, Reading, Station }
 
 // The way from one reading to the next. Its rise is in micrometers, or none if a swap spoils it.
 pub data Move { from: Day, to: Day, rise: Int? }
@@ -28,6 +28,25 @@ pub fn moves(readings: [Reading], swaps: [Day]) -> List<Move> {
     has_swap = swaps.any(day => from.day <= day <= to.day)
     Move { from: from.day, to: to.day, rise: if has_swap { none } else { to.height - from.height } }
   })
+}
+
+// The two records have the same days and the same log, and every change in height from one reading
+// to the next is the same unless a swap touches it. So each swap may shift all later readings by
+// any amount, and turn its own day's into anything.
+pub spec fn differ_only_by_jumps(plain: Station, jumped: Station) -> Bool {
+  plain.swaps == jumped.swaps
+    and plain.readings.size == jumped.readings.size
+    and (every i, reading in plain.readings { jumped.readings[i].day == reading.day })
+    and every i in 1..plain.readings.size {
+      jumped.readings[i].height - jumped.readings[i - 1].height
+          == plain.readings[i].height - plain.readings[i - 1].height
+        or any day in plain.swaps { plain.readings[i - 1].day <= day <= plain.readings[i].day }
+    }
+}
+
+pub proof fn jumps_are_ignored(plain: Station, jumped: Station) {
+  require differ_only_by_jumps(plain, jumped)
+  claim moves(jumped.readings, jumped.swaps) == moves(plain.readings, plain.swaps)
 }
 
 // A logged swap may shift all later readings by any amount, and turn its own day's into anything,
