@@ -85,12 +85,24 @@ fn penalty(series: Series) -> F64 {
 // the cost with that stretch included.
 data Candidate { from: Size, cost_before: F64, cost: F64 = 0.0, sums: Sums = Sums {} }
 
+spec fn are_cuts(cuts: [Size], size: Int) -> Bool {
+  cuts.size > 0
+    and cuts[0] == 0
+    and cuts[cuts.size - 1] == size
+    and every i in 1..cuts.size { cuts[i - 1] < cuts[i] }
+}
+
 // Returns the cuts, from 0 to `points.size`, with the least squared error plus `penalty` for each
 // stretch. This is PELT (Killick, Fearnhead and Eckley, 2012). Its time grows with the square of
 // the longest stretch, and nearly all of the program's time is spent here.
 fn best_cuts(points: [Point], penalty: F64) -> List<Size> {
+  claim are_cuts(result, points.size)
+
   var candidates = List<Candidate>(), last_cut = List<Size>(), cost_before = 0.0
   for at, point in points {
+    invariant every candidate in candidates { candidate.from < at }
+    invariant last_cut.size == at and every i, cut in last_cut { cut <= i }
+
     candidates.push(Candidate { from: at, cost_before })
     var least = F64.infinity(), best: Size = 0, most = 0.0
     for edit candidate in candidates {
@@ -114,6 +126,9 @@ fn best_cuts(points: [Point], penalty: F64) -> List<Size> {
 
   var cuts: List<Size> = [points.size], end: Size = points.size
   while end > 0 {
+    invariant cuts.size > 0 and cuts[0] == points.size and cuts[cuts.size - 1] == end
+    invariant every i in 1..cuts.size { cuts[i] < cuts[i - 1] }
+
     end = last_cut[end - 1]
     cuts.push(end)
   }
@@ -133,6 +148,8 @@ fn meeting_day(points: [Point], left: Stretch, right: Stretch) -> F64? {
 // Where the ground only changes its rate, many cuts fit about equally well, and noise chooses among
 // them. The day when the lines meet is a far better estimate, so use it unless it spoils the fit.
 fn sharpened_cut(series: Series, from: Size, cut: Size, to: Size) -> Size {
+  claim result == cut or from < result < to
+
   points = series.points[..]
   left = Stretch.fitted(series, from, cut)
   right = Stretch.fitted(series, cut, to)
@@ -147,10 +164,20 @@ fn split_error(points: [Point], from: Size, cut: Size, to: Size) -> F64 {
   Sums.of(points[from..cut]).squared_error() + Sums.of(points[cut..to]).squared_error()
 }
 
-// Returns stretches that hold each point once, in order.
+// The stretches hold each of this many points once, in order.
+pub spec fn divides(all: [Stretch], size: Int) -> Bool {
+  size == (if all.size == 0 { 0 } else { all[all.size - 1].to }) and every i, stretch in all {
+    stretch.from < stretch.to and stretch.from == if i == 0 { 0 } else { all[i - 1].to }
+  }
+}
+
 pub fn stretches(series: Series) -> List<Stretch> {
+  claim divides(result, series.points.size)
+
   var cuts = best_cuts(series.points, penalty(series))
   for i in 1..cuts.size - 1 {
+    invariant are_cuts(cuts, series.points.size)
+
     cuts[i] = sharpened_cut(series, cuts[i - 1], cuts[i], cuts[i + 1])
   }
 

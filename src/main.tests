@@ -2,7 +2,7 @@
 import json
 import server/scenarios { CommandResult, run_command, write_file }
 import ./ground { ground, station, with_gap, with_jump }
-import ./network { date }
+import ./network { Reading, date }
 
 const empty_log = "station,date,event\n"
 const two_days = """
@@ -116,9 +116,11 @@ fn two_stations(spells: [(Int, F64)], down: (Int, Int)? = none) -> List<Station>
   [station("A", heights), b].map(each => in_2023(each))
 }
 
-fn in_2023(take moved: Station) -> Station {
-  for edit reading in moved.readings { reading.day += 19_358 }
-  moved
+fn in_2023(plain: Station) -> Station {
+  Station {
+    ..plain,
+    readings: plain.readings.map(each => Reading { ..each, day: each.day + 19_358 }),
+  }
 }
 
 fn expect_output(stations: [Station], expected: Str, options: Str = "") {

@@ -1,7 +1,7 @@
 // Says what one station's ground did from each reading to the next.
 import ./fit { Stretch }
 import ./network { Day, Station }
-import ./series { Series }
+import ./series { Point, Series }
 import ./swaps { Move }
 
 pub type Motion = swelling | pause | sinking
@@ -31,8 +31,6 @@ const outage_days = 3
 
 // Fewer readings than this don't make a trend.
 const trend_readings = 5
-
-fn Leg.days(self) -> F64 { F64(@to - @from) }
 
 fn motion_of(stretch: Stretch, thresholds: Thresholds) -> Motion? {
   if stretch.rate <= -thresholds.sinking_rate { return :sinking }
@@ -94,6 +92,28 @@ fn leg_between(series: Series, left: Stretch, right: Stretch, thresholds: Thresh
   Leg { from: from.day, to: to.day, rise, motion }
 }
 
+fn legs_along(series: Series, stretches: [Stretch], thresholds: Thresholds) -> List<Leg> {
+  proved require fit.divides(stretches, series.points.size)
+  claim joins(result, series.points)
+
+  var all = List<Leg>()
+  for i, stretch in stretches {
+    invariant all.size == if i == 0 { 0 } else { stretches[i - 1].to - 1 }
+
+    if i > 0 {
+      all.push(leg_between(series, stretches[i - 1], stretch, thresholds))
+    }
+
+    for at in stretch.from + 1..stretch.to {
+      invariant all.size == at - 1
+
+      all.push(leg_within(series, at, stretch, thresholds))
+    }
+  }
+
+  all
+}
+
 fn rate_if(wanted: Motion, stretch: Stretch, motion: Motion?) -> F64 {
   if motion == wanted { stretch.rate } else { 0.0 }
 }
@@ -102,9 +122,18 @@ fn least_movement(series: Series, thresholds: Thresholds) -> F64 {
   max(thresholds.movement, series.resolution())
 }
 
+// The legs have the same days and rises.
+spec fn are_alike(all: [Leg], before: [Leg]) -> Bool {
+  all.size == before.size and every i, leg in all {
+    leg.from == before[i].from and leg.to == before[i].to and identical(leg.rise, before[i].rise)
+  }
+}
+
 // A line fits any two readings, so the fit may make one slow stretch of a gap in which a fall began
 // or ended. If the station was lower after the gap, that's part of the fall beside it.
 fn join_gap_to_fall(edit all: [Leg], at: Size, series: Series) {
+  claim are_alike(all, old all)
+
   leg = all[at]
   is_lower = leg.rise is some(rise) and rise <= -series.resolution() / 2.0
   beside = all[max(at - 1, 0)..min(at + 2, all.size)]
@@ -115,6 +144,8 @@ fn join_gap_to_fall(edit all: [Leg], at: Size, series: Series) {
 
 // A spell of swelling or sinking counts only if it adds up to `least`.
 fn forget_small_spells(edit all: [Leg], least: F64) {
+  claim are_alike(all, old all)
+
   var start = 0
   while start < all.size {
     motion = all[start].motion
@@ -133,6 +164,8 @@ pub fn Leg.is_outage(self) -> Bool { @to - @from > outage_days }
 // The day of a gentle bend is only an estimate. If an outage is so near that the ground may have
 // bent in it, the legs from the bend to the outage say nothing, and the date becomes a range.
 fn doubt_bend(edit all: [Leg], left: Stretch, right: Stretch, series: Series) {
+  claim are_alike(all, old all)
+
   bend = right.from - 1
   if all[bend].is_outage() or all[bend].motion == :sinking { return }
 
@@ -148,31 +181,65 @@ fn doubt_bend(edit all: [Leg], left: Stretch, right: Stretch, series: Series) {
 
 // A gap is filled in only if the ground did the same thing before it, across it and after it.
 fn mark_hidden(edit all: [Leg]) {
+  claim are_alike(all, old all) and are_gaps_hidden(all)
+
   for at in 0..all.size {
     motion = all[at].motion
     is_steady = 0 < at < all.size - 1 and all[at - 1].motion == motion == all[at + 1].motion
-    all[at].is_hidden = all[at].days() > 1.0 and not is_steady
+    all[at].is_hidden = all[at].to - all[at].from > 1 and not is_steady
   }
 }
 
-// Returns a station's legs, in order. Each begins on the day that the one before it ends.
+// Each leg begins on the day that the one before it ends.
+pub spec fn are_end_to_end(all: [Leg]) -> Bool {
+  every j, leg in all {
+    leg.from < leg.to
+      and (j == 0 or all[j - 1].to == leg.from)
+      and every i in 0..j { all[i].to <= leg.from }
+  }
+}
+
+// There's a leg from each of these points to the next.
+spec fn joins(all: [Leg], points: [Point]) -> Bool {
+  all.size == max(points.size - 1, 0)
+    and every i, leg in all { leg.from == points[i].day and leg.to == points[i + 1].day }
+}
+
+// What a gap holds is hidden, unless the station did the same before it and after it.
+pub spec fn are_gaps_hidden(all: [Leg]) -> Bool {
+  every i, leg in all {
+    leg.is_hidden
+      == (leg.to - leg.from > 1
+        and (i == 0
+          or i == all.size - 1
+          or all[i - 1].motion != leg.motion
+          or all[i + 1].motion != leg.motion))
+  }
+}
+
+// Returns a station's legs, in order.
 pub fn legs(station: Station, thresholds: Thresholds) -> List<Leg> {
+  claim are_end_to_end(result) and are_gaps_hidden(result)
+  claim every leg in result {
+    station.has_reading(leg.from) and station.has_reading(leg.to)
+  }
+
   fitted_legs(swaps.moves(station.readings, station.swaps), thresholds)
 }
 
 fn fitted_legs(moves: [Move], thresholds: Thresholds) -> List<Leg> {
-  series = Series(moves)
-  stretches = fit.stretches(series)
-  var all = List<Leg>()
-  for i, stretch in stretches {
-    if i > 0 {
-      all.push(leg_between(series, stretches[i - 1], stretch, thresholds))
-    }
-
-    for at in stretch.from + 1..stretch.to { all.push(leg_within(series, at, stretch, thresholds)) }
+  proved require swaps.are_end_to_end(moves)
+  claim are_end_to_end(result) and are_gaps_hidden(result)
+  claim every leg in result {
+    swaps.is_an_end(moves, leg.from) and swaps.is_an_end(moves, leg.to)
   }
 
+  series = Series(moves)
+  stretches = fit.stretches(series)
+  var all = legs_along(series, stretches, thresholds)
   for stretch in stretches {
+    invariant joins(all, series.points)
+
     if stretch.to - stretch.from == 2 and all[stretch.from].is_outage() {
       join_gap_to_fall(edit all, stretch.from, series)
     }
@@ -180,6 +247,8 @@ fn fitted_legs(moves: [Move], thresholds: Thresholds) -> List<Leg> {
 
   forget_small_spells(edit all, least_movement(series, thresholds))
   for i in 1..stretches.size {
+    invariant joins(all, series.points)
+
     motions = (motion_of(stretches[i - 1], thresholds), motion_of(stretches[i], thresholds))
     if motions is (some(:swelling), some(:pause)) | (some(:pause), some(:swelling)) {
       doubt_bend(edit all, stretches[i - 1], stretches[i], series)

@@ -14,8 +14,12 @@ pub data Reading { day: Day, height: Height }
 
 pub data Station {
   name: Text,
-  readings: List<Reading>,  // in order, and at most one a day
-  swaps: List<Day> = [],    // the days when equipment was changed, in any order
+  readings: List<Reading>,
+  swaps: List<Day> = [],  // the days when equipment was changed, in any order
+} where every i in 1..readings.size { readings[i - 1].day < readings[i].day }
+
+pub spec fn Station.has_reading(self, day: Int) -> Bool {
+  any reading in @readings { reading.day == day }
 }
 
 pub spec fn is_rising(numbers: [Int]) -> Bool {
@@ -25,9 +29,7 @@ pub spec fn is_rising(numbers: [Int]) -> Bool {
 }
 
 pub spec fn is_observed(stations: [Station], day: Int) -> Bool {
-  any station in stations {
-    any reading in station.readings { reading.day == day }
-  }
+  any station in stations { station.has_reading(day) }
 }
 
 // Returns each day on which any station has a reading, in order.

@@ -16,7 +16,24 @@ const least_noise = 1.0
 // A difference of this many times the noise isn't chance.
 const significant = 5.0
 
+pub spec fn are_in_order(all: [Point]) -> Bool {
+  every j in 0..all.size {
+    every i in 0..j { all[i].day < all[j].day }
+  }
+}
+
+// The points are in order, and each is on the day of one of `all`.
+spec fn are_kept_from(kept: [Point], all: [Point]) -> Bool {
+  are_in_order(kept) and every point in kept {
+    any original in all { original.day == point.day }
+  }
+}
+
 pub fn Series.new(moves: [Move]) -> Series {
+  proved require swaps.are_end_to_end(moves)
+  claim are_in_order(result.points)
+  claim every point in result.points { swaps.is_an_end(moves, point.day) }
+
   all = points(moves)
   noise = noise_of(all)
   threshold = significant * noise
@@ -27,10 +44,16 @@ pub fn Series.new(moves: [Move]) -> Series {
 pub fn Series.resolution(self) -> F64 { significant * @noise }
 
 fn points(moves: [Move]) -> List<Point> {
+  proved require swaps.are_end_to_end(moves)
+  claim are_in_order(result) and every point in result { swaps.is_an_end(moves, point.day) }
+
   first = moves.first() else return []
   var all: List<Point> = [Point { day: first.from, height: 0.0, run: 0 }]
   var micrometers = 0, run = 0
-  for move in moves {
+  for at, move in moves {
+    invariant all.size == at + 1
+      and all[at].day == if at == 0 { first.from } else { moves[at - 1].to }
+
     if move.rise is some(rise) {
       micrometers += rise
     } else {
@@ -68,8 +91,15 @@ fn is_spike(before: Point, inside: [Point], after: Point, threshold: F64) -> Boo
 }
 
 fn without_spikes(all: [Point], threshold: F64) -> List<Point> {
+  proved require are_in_order(all)
+  claim are_kept_from(result, all)
+
   var kept = List<Point>(), at = 0
   while at < all.size {
+    invariant every point in kept {
+      every i in at..all.size { point.day < all[i].day }
+    }
+
     before = all[at]
     kept.push(before)
     at += 1
@@ -92,8 +122,15 @@ fn is_loose(end: Point, next: Point, beyond: Point, threshold: F64) -> Bool {
 // logged a day off, so it's dropped. The newest reading is kept, as it may be the start of a
 // sinking.
 fn without_loose_ends(all: [Point], threshold: F64) -> List<Point> {
+  proved require are_in_order(all)
+  claim are_kept_from(result, all)
+
   var kept = List<Point>()
   for at, point in all {
+    invariant every earlier in kept {
+      every i in at..all.size { earlier.day < all[i].day }
+    }
+
     is_first = at == 0 or all[at - 1].run != point.run
     is_last = at + 1 < all.size and all[at + 1].run != point.run
     if is_first and at + 2 < all.size and is_loose(point, all[at + 1], all[at + 2], threshold) {

@@ -5,6 +5,16 @@ import ./network { Day, Reading, Station }
 // The way from one reading to the next. Its rise is in micrometers, or none if a swap spoils it.
 pub data Move { from: Day, to: Day, rise: Int? }
 
+pub spec fn are_end_to_end(all: [Move]) -> Bool {
+  every i, move in all {
+    move.from < move.to and (i == 0 or all[i - 1].to == move.from)
+  }
+}
+
+pub spec fn is_an_end(all: [Move], day: Int) -> Bool {
+  any move in all { move.from == day or move.to == day }
+}
+
 // A reading on the day of a swap mixes the old antenna with the new, so it's compared with neither
 // of its neighbors. A jump is never estimated and subtracted, since any error would become
 // movement.
