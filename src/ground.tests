@@ -28,10 +28,10 @@ pub fn station(name: Str, heights: [F64], share: F64 = 1.0) -> Station {
   }
 }
 
-pub fn with_noise(take noisy: Station, mm: F64, seed: Int) -> Station {
-  var rng = random.new(seed)
-  for edit reading in noisy.readings { reading.height += micrometers(mm * rng.normal()) }
-  noisy
+pub fn with_noise(plain: Station, mm: F64, seed: Int) -> Station {
+  var rng = random.new(seed), readings = copy plain.readings
+  for edit reading in readings { reading.height += micrometers(mm * rng.normal()) }
+  Station { ..plain, readings }
 }
 
 // The days `first` and `last` are both missing.
@@ -41,12 +41,13 @@ pub fn with_gap(take broken: Station, first: Int, last: Int) -> Station {
 }
 
 // The jump shows from `day` on, and isn't logged.
-pub fn with_jump(take shifted: Station, day: Int, mm: F64) -> Station {
-  for edit reading in shifted.readings {
+pub fn with_jump(plain: Station, day: Int, mm: F64) -> Station {
+  var readings = copy plain.readings
+  for edit reading in readings {
     if reading.day >= day { reading.height += micrometers(mm) }
   }
 
-  shifted
+  Station { ..plain, readings }
 }
 
 pub fn with_swap(take serviced: Station, day: Int, mm: F64) -> Station {

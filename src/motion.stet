@@ -129,6 +129,11 @@ spec fn are_alike(all: [Leg], before: [Leg]) -> Bool {
   }
 }
 
+spec fn only_forgets(all: [Leg], before: [Leg]) -> Bool {
+  are_alike(all, before)
+    and every i, leg in all { leg.motion is none or leg.motion == before[i].motion }
+}
+
 // A line fits any two readings, so the fit may make one slow stretch of a gap in which a fall began
 // or ended. If the station was lower after the gap, that's part of the fall beside it.
 fn join_gap_to_fall(edit all: [Leg], at: Size, series: Series) {
@@ -142,16 +147,40 @@ fn join_gap_to_fall(edit all: [Leg], at: Size, series: Series) {
   }
 }
 
+fn total_rise(all: [Leg]) -> F64 { all.filter_map(leg => leg.rise).sum() }
+
+// The legs add up to at least `least` in the direction of this motion, and none has another.
+spec fn is_spell(all: [Leg], motion: Motion, least: F64) -> Bool {
+  (every leg in all { leg.motion is none or leg.motion == motion })
+    and if motion == :swelling { total_rise(all) >= least } else { -total_rise(all) >= least }
+}
+
+spec fn is_in_spell(all: [Leg], at: Int, motion: Motion, least: F64) -> Bool {
+  any from in 0..=at {
+    any to in at + 1..=all.size { is_spell(all[from..to], motion, least) }
+  }
+}
+
+// Wherever the station is said to swell or sink, its fitted height went that way by `least` in all.
+pub spec fn do_spells_add_up(all: [Leg], least: F64) -> Bool {
+  every at, leg in all {
+    if leg.motion is some(motion) and motion != :pause { is_in_spell(all, at, motion, least) }
+  }
+}
+
 // A spell of swelling or sinking counts only if it adds up to `least`.
 fn forget_small_spells(edit all: [Leg], least: F64) {
-  claim are_alike(all, old all)
+  claim are_alike(all, old all) and do_spells_add_up(all, least)
 
   var start = 0
   while start < all.size {
+    invariant are_alike(all, old all) and do_spells_add_up(all[..start], least)
+
     motion = all[start].motion
     end = start + (all[start..].find_where(leg => leg.motion != motion) else all.size - start)
-    total = all[start..end].filter_map(leg => leg.rise).sum()
-    if motion is some(:swelling | :sinking) and total.abs() < least {
+    total = total_rise(all[start..end])
+    is_enough = if motion == :swelling { total >= least } else { -total >= least }
+    if motion is some(:swelling | :sinking) and not is_enough {
       for edit leg in all[start..end] { leg.motion = none }
     }
 
@@ -164,7 +193,7 @@ pub fn Leg.is_outage(self) -> Bool { @to - @from > outage_days }
 // The day of a gentle bend is only an estimate. If an outage is so near that the ground may have
 // bent in it, the legs from the bend to the outage say nothing, and the date becomes a range.
 fn doubt_bend(edit all: [Leg], left: Stretch, right: Stretch, series: Series) {
-  claim are_alike(all, old all)
+  claim only_forgets(all, old all)
 
   bend = right.from - 1
   if all[bend].is_outage() or all[bend].motion == :sinking { return }
@@ -181,7 +210,7 @@ fn doubt_bend(edit all: [Leg], left: Stretch, right: Stretch, series: Series) {
 
 // A gap is filled in only if the ground did the same thing before it, across it and after it.
 fn mark_hidden(edit all: [Leg]) {
-  claim are_alike(all, old all) and are_gaps_hidden(all)
+  claim only_forgets(all, old all) and are_gaps_hidden(all)
 
   for at in 0..all.size {
     motion = all[at].motion
@@ -219,6 +248,9 @@ pub spec fn are_gaps_hidden(all: [Leg]) -> Bool {
 
 // Returns a station's legs, in order.
 pub fn legs(station: Station, thresholds: Thresholds) -> List<Leg> {
+  claim do_spells_add_up(result, thresholds.movement)
+
+  // A movement is only ever dated by the station's own readings.
   claim are_end_to_end(result) and are_gaps_hidden(result)
   claim every leg in result {
     station.has_reading(leg.from) and station.has_reading(leg.to)
@@ -229,6 +261,7 @@ pub fn legs(station: Station, thresholds: Thresholds) -> List<Leg> {
 
 fn fitted_legs(moves: [Move], thresholds: Thresholds) -> List<Leg> {
   proved require swaps.are_end_to_end(moves)
+  claim do_spells_add_up(result, thresholds.movement)
   claim are_end_to_end(result) and are_gaps_hidden(result)
   claim every leg in result {
     swaps.is_an_end(moves, leg.from) and swaps.is_an_end(moves, leg.to)
@@ -246,8 +279,9 @@ fn fitted_legs(moves: [Move], thresholds: Thresholds) -> List<Leg> {
   }
 
   forget_small_spells(edit all, least_movement(series, thresholds))
+  spec checked = all
   for i in 1..stretches.size {
-    invariant joins(all, series.points)
+    invariant only_forgets(all, checked)
 
     motions = (motion_of(stretches[i - 1], thresholds), motion_of(stretches[i], thresholds))
     if motions is (some(:swelling), some(:pause)) | (some(:pause), some(:swelling)) {
@@ -256,5 +290,31 @@ fn fitted_legs(moves: [Move], thresholds: Thresholds) -> List<Leg> {
   }
 
   mark_hidden(edit all)
+  proof spells_are_kept(all, checked, least_movement(series, thresholds), thresholds.movement)
   all
+}
+
+proof fn spells_are_kept(all: [Leg], before: [Leg], least: F64, less: F64) {
+  require only_forgets(all, before), do_spells_add_up(before, least)
+  require every total: F64 {
+    if total >= least { total >= less }
+  }
+
+  claim do_spells_add_up(all, less)
+
+  prove every from in 0..=all.size {
+    every to in from..=all.size {
+      identical(
+        all[from..to].filter_map(leg => leg.rise),
+        before[from..to].filter_map(leg => leg.rise),
+      )
+    }
+  } by {
+    same_rises(all[from..to], before[from..to])
+  }
+}
+
+proof fn same_rises(all: [Leg], before: [Leg]) {
+  require are_alike(all, before)
+  claim identical(all.filter_map(leg => leg.rise), before.filter_map(leg => leg.rise))
 }
