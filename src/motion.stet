@@ -94,7 +94,7 @@ fn leg_between(series: Series, left: Stretch, right: Stretch, thresholds: Thresh
 
 fn legs_along(series: Series, stretches: [Stretch], thresholds: Thresholds) -> List<Leg> {
   proved require fit.divides(stretches, series.points.size)
-  claim joins(result, series.points)
+  claim joins(result, series.points) and are_measured(result)
 
   var all = List<Leg>()
   for i, stretch in stretches {
@@ -125,7 +125,10 @@ fn least_movement(series: Series, thresholds: Thresholds) -> F64 {
 // The legs have the same days and rises.
 spec fn are_alike(all: [Leg], before: [Leg]) -> Bool {
   all.size == before.size and every i, leg in all {
-    leg.from == before[i].from and leg.to == before[i].to and identical(leg.rise, before[i].rise)
+    leg.from == before[i].from
+      and leg.to == before[i].to
+      and identical(leg.rise, before[i].rise)
+      and leg.has_swap == before[i].has_swap
   }
 }
 
@@ -137,7 +140,7 @@ spec fn only_forgets(all: [Leg], before: [Leg]) -> Bool {
 // A line fits any two readings, so the fit may make one slow stretch of a gap in which a fall began
 // or ended. If the station was lower after the gap, that's part of the fall beside it.
 fn join_gap_to_fall(edit all: [Leg], at: Size, series: Series) {
-  claim are_alike(all, old all)
+  claim are_alike(all, old all) and if are_measured(old all) { are_measured(all) }
 
   leg = all[at]
   is_lower = leg.rise is some(rise) and rise <= -series.resolution() / 2.0
@@ -147,12 +150,11 @@ fn join_gap_to_fall(edit all: [Leg], at: Size, series: Series) {
   }
 }
 
-fn total_rise(all: [Leg]) -> F64 { all.filter_map(leg => leg.rise).sum() }
-
 // The legs add up to at least `least` in the direction of this motion, and none has another.
 spec fn is_spell(all: [Leg], motion: Motion, least: F64) -> Bool {
+  total = all.filter_map(leg => leg.rise).sum()
   (every leg in all { leg.motion is none or leg.motion == motion })
-    and if motion == :swelling { total_rise(all) >= least } else { -total_rise(all) >= least }
+    and if motion == :swelling { total >= least } else { -total >= least }
 }
 
 spec fn is_in_spell(all: [Leg], at: Int, motion: Motion, least: F64) -> Bool {
@@ -161,25 +163,31 @@ spec fn is_in_spell(all: [Leg], at: Int, motion: Motion, least: F64) -> Bool {
   }
 }
 
-// Wherever the station is said to swell or sink, its fitted height went that way by `least` in all.
-pub spec fn do_spells_add_up(all: [Leg], least: F64) -> Bool {
-  every at, leg in all {
+// Each of these legs that swells or sinks is part of such a spell in `all`.
+spec fn are_in_spells(marked: [Leg], all: [Leg], least: F64) -> Bool {
+  every at, leg in marked {
     if leg.motion is some(motion) and motion != :pause { is_in_spell(all, at, motion, least) }
   }
 }
 
+// Wherever the station is said to swell or sink, its fitted height went that way by `least` in all.
+pub spec fn do_spells_add_up(all: [Leg], least: F64) -> Bool { are_in_spells(all, all, least) }
+
 // A spell of swelling or sinking counts only if it adds up to `least`.
 fn forget_small_spells(edit all: [Leg], least: F64) {
-  claim are_alike(all, old all) and do_spells_add_up(all, least)
+  claim only_forgets(all, old all) and are_in_spells(all, old all, least)
 
   var start = 0
   while start < all.size {
-    invariant are_alike(all, old all) and do_spells_add_up(all[..start], least)
+    invariant only_forgets(all, old all) and are_in_spells(all[..start], old all, least)
+    invariant identical(all[start..], (old all)[start..])
 
     motion = all[start].motion
     end = start + (all[start..].find_where(leg => leg.motion != motion) else all.size - start)
-    total = total_rise(all[start..end])
+    total = all[start..end].filter_map(leg => leg.rise).sum()
     is_enough = if motion == :swelling { total >= least } else { -total >= least }
+    prove identical(all[start..end], (old all)[start..end])
+    prove if is_enough and motion is some(kept) { is_spell((old all)[start..end], kept, least) }
     if motion is some(:swelling | :sinking) and not is_enough {
       for edit leg in all[start..end] { leg.motion = none }
     }
@@ -228,6 +236,13 @@ pub spec fn are_end_to_end(all: [Leg]) -> Bool {
   }
 }
 
+// A leg says nothing of the ground's motion if a swap is in it, or if its rise is unknown.
+pub spec fn are_measured(all: [Leg]) -> Bool {
+  every leg in all {
+    leg.motion is none or (leg.rise is not none and not leg.has_swap)
+  }
+}
+
 // There's a leg from each of these points to the next.
 spec fn joins(all: [Leg], points: [Point]) -> Bool {
   all.size == max(points.size - 1, 0)
@@ -248,7 +263,7 @@ pub spec fn are_gaps_hidden(all: [Leg]) -> Bool {
 
 // Returns a station's legs, in order.
 pub fn legs(station: Station, thresholds: Thresholds) -> List<Leg> {
-  claim do_spells_add_up(result, thresholds.movement)
+  claim are_measured(result) and do_spells_add_up(result, thresholds.movement)
 
   // A movement is only ever dated by the station's own readings.
   claim are_end_to_end(result) and are_gaps_hidden(result)
@@ -261,7 +276,7 @@ pub fn legs(station: Station, thresholds: Thresholds) -> List<Leg> {
 
 fn fitted_legs(moves: [Move], thresholds: Thresholds) -> List<Leg> {
   proved require swaps.are_end_to_end(moves)
-  claim do_spells_add_up(result, thresholds.movement)
+  claim are_measured(result) and do_spells_add_up(result, thresholds.movement)
   claim are_end_to_end(result) and are_gaps_hidden(result)
   claim every leg in result {
     swaps.is_an_end(moves, leg.from) and swaps.is_an_end(moves, leg.to)
@@ -271,13 +286,14 @@ fn fitted_legs(moves: [Move], thresholds: Thresholds) -> List<Leg> {
   stretches = fit.stretches(series)
   var all = legs_along(series, stretches, thresholds)
   for stretch in stretches {
-    invariant joins(all, series.points)
+    invariant joins(all, series.points) and are_measured(all)
 
     if stretch.to - stretch.from == 2 and all[stretch.from].is_outage() {
       join_gap_to_fall(edit all, stretch.from, series)
     }
   }
 
+  spec fitted = all
   forget_small_spells(edit all, least_movement(series, thresholds))
   spec checked = all
   for i in 1..stretches.size {
@@ -290,12 +306,12 @@ fn fitted_legs(moves: [Move], thresholds: Thresholds) -> List<Leg> {
   }
 
   mark_hidden(edit all)
-  proof spells_are_kept(all, checked, least_movement(series, thresholds), thresholds.movement)
+  proof spells_are_kept(all, fitted, least_movement(series, thresholds), thresholds.movement)
   all
 }
 
 proof fn spells_are_kept(all: [Leg], before: [Leg], least: F64, less: F64) {
-  require only_forgets(all, before), do_spells_add_up(before, least)
+  require only_forgets(all, before), are_in_spells(all, before, least)
   require every total: F64 {
     if total >= least { total >= less }
   }

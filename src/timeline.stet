@@ -39,15 +39,83 @@ data Span { from: Size, to: Size }
 // A station's movement that happened at some time in a span.
 data Hidden { station: Size, span: Span, motion: Motion, rise: F64 }
 
+// The leg has this motion, on this day or within the slack of it.
+pub spec fn shows(leg: Leg, motion: Motion, day: Int, slack: Int) -> Bool {
+  leg.motion == motion and leg.from - slack < day <= leg.to + slack
+}
+
+// The mark's motion is that of one of the station's own legs, on this day. It counts as seen only
+// if no gap hides that leg, and only a sinking that's inferred may be off, by at most `slack` days.
+pub spec fn is_backed(mark: Mark, day: Int, legs: [Leg], slack: Int) -> Bool {
+  if mark.motion is some(motion) {
+    any leg in legs {
+      if mark.is_inferred {
+        shows(leg, motion, day, if motion == :sinking { slack } else { 0 })
+      } else {
+        shows(leg, motion, day, 0) and not leg.is_hidden
+      }
+    }
+  }
+}
+
+pub spec fn Timeline.is_whole(self) -> Bool {
+  is_rising(@days) and every marks in @marks { marks.size == @days.size }
+}
+
+pub spec fn Timeline.is_backed_by(self, legs: [List<Leg>], slack: Int) -> Bool {
+  @is_whole() and @marks.size == legs.size and every station, marks in @marks {
+    every slot, mark in marks { is_backed(mark, @days[slot], legs[station], slack) }
+  }
+}
+
+// The station has a reading on the day that ends this slot.
+pub spec fn Timeline.has_reading(self, station: Size, slot: Size) -> Bool {
+  station < @is_read.size and slot < @is_read[station].size and @is_read[station][slot]
+}
+
+spec fn Timeline.is_in_a_leg(self, movement: Hidden, legs: [List<Leg>]) -> Bool {
+  movement.station < legs.size
+    and movement.span.from < movement.span.to <= @days.size
+    and any leg in legs[movement.station] {
+      every slot in movement.span.from..movement.span.to {
+        shows(leg, movement.motion, @days[slot], 0)
+      }
+    }
+}
+
+spec fn Timeline.has_same_days(self, before: Timeline) -> Bool {
+  @days == before.days and @is_read == before.is_read
+}
+
 // Takes the observed days, and each station's legs.
 pub fn Timeline.new(take days: List<Day>, legs: [List<Leg>]) -> Timeline {
+  proved require is_rising(days), every own_legs in legs { motion.are_measured(own_legs) }
+  proved require every own_legs in legs {
+    every leg in own_legs { leg.from < leg.to and days.has(leg.to) }
+  }
+
   claim result.days == old days and result.marks.size == legs.size
+
+  // No station is marked with a motion that its own readings don't show.
+  claim result.is_backed_by(legs, 2)
+  claim every station, own_legs in legs {
+    every slot, day in result.days {
+      result.has_reading(station, slot) == any leg in own_legs { leg.to == day }
+    }
+  }
 
   marks = List.filled(legs.size, List.filled(days.size, Mark {}))
   is_read = legs.map(own_legs => leg_ends(days, own_legs))
   var timeline = Timeline { days, marks, is_read }, hidden = List<Hidden>()
+  spec blank = timeline
   for station, own_legs in legs {
+    invariant timeline.has_same_days(blank) and timeline.is_backed_by(legs, 0)
+    invariant every movement in hidden { blank.is_in_a_leg(movement, legs) }
+
     for leg in own_legs {
+      invariant timeline.has_same_days(blank) and timeline.is_backed_by(legs, 0)
+      invariant every movement in hidden { blank.is_in_a_leg(movement, legs) }
+
       if leg.is_hidden and leg.motion is some(motion) and leg.rise is some(rise) {
         hidden.push(Hidden { station, span: timeline.span_of(leg), motion, rise })
       } else {
@@ -56,13 +124,17 @@ pub fn Timeline.new(take days: List<Day>, legs: [List<Leg>]) -> Timeline {
     }
   }
 
-  timeline.place(hidden)
-  timeline.align_sinkings()
+  timeline.place(hidden, proof_only(legs))
+  timeline.align_sinkings(proof_only(legs))
   timeline
 }
 
 // Says for each of these days whether a leg ends on it.
 fn leg_ends(days: [Day], legs: [Leg]) -> List<Bool> {
+  claim result.size == days.size and every slot, day in days {
+    result[slot] == any leg in legs { leg.to == day }
+  }
+
   ends = Set.of(legs.map(leg => leg.to))
   days.map(day => ends.has(day))
 }
@@ -119,15 +191,45 @@ fn Timeline.stations_where(self, slot: Size, passes: fn(Mark) -> Bool) -> List<S
 }
 
 // Returns the first slot that ends after this day, or the number of slots if none does.
-pub fn Timeline.slot_after(self, day: Day) -> Size { @days.partition_point(each => each <= day) }
+pub fn Timeline.slot_after(self, day: Day) -> Size {
+  claim result <= @days.size
+  claim if is_rising(@days) {
+    every slot, each in @days { (slot < result) == (each <= day) }
+  }
+
+  @days.partition_point(each => each <= day)
+}
 
 fn Timeline.span_of(self, leg: Leg) -> Span {
   Span { from: @slot_after(leg.from), to: @slot_after(leg.to) }
 }
 
 fn Timeline.spread(edit self, station: Size, leg: Leg) {
+  proved require @is_whole()
+  claim @has_same_days(old self) and @is_whole() and @marks.size == old @marks.size
+  claim every other, marks in @marks {
+    every slot, mark in marks {
+      if other == station and leg.from < @days[slot] <= leg.to {
+        mark.motion == leg.motion and not mark.is_inferred
+      } else {
+        identical(mark, (old @marks)[other][slot])
+      }
+    }
+  }
+
   span = @span_of(leg)
   for slot in span.from..span.to {
+    invariant @has_same_days(old self) and @is_whole() and @marks.size == old @marks.size
+    invariant every other, marks in @marks {
+      every each, mark in marks {
+        if other == station and span.from <= each < slot {
+          mark.motion == leg.motion and not mark.is_inferred
+        } else {
+          identical(mark, (old @marks)[other][each])
+        }
+      }
+    }
+
     share = F64(@days[slot] - @days[slot - 1]) / F64(leg.to - leg.from)
     @marks[station][slot] = Mark {
       motion: leg.motion,
@@ -151,8 +253,18 @@ fn Timeline.amounts(self, motion: Motion) -> List<F64> {
 
 // Returns the longest spans inside `within` whose slots all pass the test.
 fn spans_where(within: Span, passes: fn(Size) -> Bool) -> List<Span> {
+  claim every span in result {
+    within.from <= span.from < span.to <= within.to
+      and every slot in span.from..span.to { passes(slot) }
+  }
+
   var spans = List<Span>()
   for slot in within.from..within.to {
+    invariant every span in spans {
+      within.from <= span.from < span.to <= slot
+        and every each in span.from..span.to { passes(each) }
+    }
+
     if not passes(slot) { continue }
     if edit spans.last() is some(span) and span.to == slot {
       span.to += 1
@@ -165,6 +277,8 @@ fn spans_where(within: Span, passes: fn(Size) -> Bool) -> List<Span> {
 }
 
 fn greatest_spell(amounts: [F64], within: Span) -> Span? {
+  claim if result is some(spell) { within.from <= spell.from < spell.to <= within.to }
+
   spells = spans_where(within, slot => amounts[slot] > 0.0)
   spells.max_by(spell => amounts[spell.from..spell.to].sum())
 }
@@ -172,11 +286,17 @@ fn greatest_spell(amounts: [F64], within: Span) -> Span? {
 // Puts each hidden movement in one place, so that a long gap can't vouch for all that happened in
 // it. That's where other stations saw most of the same. If nobody did, it's the last slot that's
 // shared with the most other gaps that hide the same.
-fn Timeline.place(edit self, hidden: [Hidden]) {
+fn Timeline.place(edit self, hidden: [Hidden], legs: ProofOnly<List<List<Leg>>>) {
+  proved require @is_backed_by(legs, 0), every movement in hidden { @is_in_a_leg(movement, legs) }
+  claim @has_same_days(old self) and @is_backed_by(legs, 0)
+
   swelling = @amounts(:swelling)
   sinking = @amounts(:sinking)
   var unseen = List<Hidden>()
   for movement in hidden {
+    invariant @has_same_days(old self) and @is_backed_by(legs, 0)
+    invariant every each in unseen { (old self).is_in_a_leg(each, legs) }
+
     swelled = greatest_spell(swelling, movement.span)
     sank = greatest_spell(sinking, movement.span)
     match (movement.motion, swelled, sank) {
@@ -191,14 +311,21 @@ fn Timeline.place(edit self, hidden: [Hidden]) {
   }
 
   for _, group in unseen.group_by(movement => movement.motion) {
+    invariant @has_same_days(old self) and @is_backed_by(legs, 0)
+
     var gaps = List.filled(@days.size, 0)
     for movement in group {
       for slot in movement.span.from..movement.span.to { gaps[slot] += 1 }
     }
 
     for movement in group {
+      invariant @has_same_days(old self) and @is_backed_by(legs, 0)
+
+      prove (old self).is_in_a_leg(movement, legs)
       var best = movement.span.from
       for slot in movement.span.from..movement.span.to {
+        invariant movement.span.from <= best < movement.span.to
+
         if gaps[slot] >= gaps[best] { best = slot }
       }
 
@@ -209,12 +336,26 @@ fn Timeline.place(edit self, hidden: [Hidden]) {
 
 // A spell may begin while the stations that have it are down, and then nobody saw its first slots.
 fn Timeline.from_first_reading(self, spell: Span, motion: Motion) -> Span {
+  claim result.to == spell.to and (result.from == spell.from or spell.from < result.from < spell.to)
+
   var from = spell.from
   while from + 1 < spell.to and not @is_any_read(@stations_in(motion, from), from) { from += 1 }
   Span { from, to: spell.to }
 }
 
 fn Timeline.infer(edit self, hidden: Hidden, span: Span) {
+  proved require @is_whole()
+  claim @has_same_days(old self) and @is_whole() and @marks.size == old @marks.size
+  claim every station, marks in @marks {
+    every slot, mark in marks {
+      if station == hidden.station and span.from <= slot < span.to {
+        mark.motion == hidden.motion and mark.is_inferred
+      } else {
+        identical(mark, (old @marks)[station][slot])
+      }
+    }
+  }
+
   rise = hidden.rise / F64(span.to - span.from)
   mark = Mark { motion: hidden.motion, rise, is_inferred: true }
   @marks[hidden.station][span.from..span.to].fill(mark)
@@ -222,6 +363,13 @@ fn Timeline.infer(edit self, hidden: Hidden, span: Span) {
 
 // Returns the slots that are within the slack of a span.
 pub fn Timeline.slots_near(self, from: Size, to: Size) -> (Size, Size) {
+  claim if is_rising(@days) and from < to <= @days.size {
+    every slot, day in @days {
+      (slot >= result.0) == (day >= @days[from] - sinking_slack_days)
+        and (slot < result.1) == (day <= @days[to - 1] + sinking_slack_days)
+    }
+  }
+
   (
     @days.partition_point(day => day < @days[from] - sinking_slack_days),
     @days.partition_point(day => day <= @days[to - 1] + sinking_slack_days),
@@ -229,18 +377,36 @@ pub fn Timeline.slots_near(self, from: Size, to: Size) -> (Size, Size) {
 }
 
 // Stretches a sinking that only just misses another station's, so that the two overlap.
-fn Timeline.align_sinkings(edit self) {
+fn Timeline.align_sinkings(edit self, legs: ProofOnly<List<List<Leg>>>) {
+  proved require @is_backed_by(legs, 0)
+  claim @has_same_days(old self) and @is_backed_by(legs, sinking_slack_days)
+
   sinkers = List.filled_by(@days.size, slot => @stations_in(:sinking, slot))
   for station in 0..@marks.size {
+    invariant @has_same_days(old self) and @is_backed_by(legs, sinking_slack_days)
+
     all = Span { from: 0, to: @days.size }
     for spell in spans_where(all, slot => sinkers[slot].has(Size(station))) {
+      invariant @has_same_days(old self) and @is_backed_by(legs, sinking_slack_days)
+
       if sinkers[spell.from..spell.to].any(stations => stations.size >= 2) { continue }
       (near_from, near_to) = @slots_near(spell.from, spell.to)
       var from = spell.from, to = spell.to
       for slot in near_from..near_to {
+        invariant min(near_from, spell.from) <= from <= spell.from
+        invariant spell.to <= to <= max(near_to, spell.to)
+
         if sinkers[slot].all(other => other == station) { continue }
         from = min(from, slot)
         to = max(to, slot + 1)
+      }
+
+      prove every slot in spell.from..spell.to {
+        any leg in legs[station] { shows(leg, :sinking, @days[slot], 0) }
+      }
+
+      prove every slot in from..to {
+        any leg in legs[station] { shows(leg, :sinking, @days[slot], sinking_slack_days) }
       }
 
       for edit mark in @marks[station][from..to] {
