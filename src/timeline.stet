@@ -46,7 +46,7 @@ pub spec fn shows(leg: Leg, motion: Motion, day: Int, slack: Int) -> Bool {
 
 // The mark's motion is that of one of the station's own legs, on this day. It counts as seen only
 // if no gap hides that leg, and only a sinking that's inferred may be off, by at most `slack` days.
-pub spec fn is_backed(mark: Mark, day: Int, legs: [Leg], slack: Int) -> Bool {
+spec fn is_backed(mark: Mark, day: Int, legs: [Leg], slack: Int) -> Bool {
   if mark.motion is some(motion) {
     any leg in legs {
       if mark.is_inferred {
@@ -62,10 +62,31 @@ pub spec fn Timeline.is_whole(self) -> Bool {
   is_rising(@days) and every marks in @marks { marks.size == @days.size }
 }
 
-pub spec fn Timeline.is_backed_by(self, legs: [List<Leg>], slack: Int) -> Bool {
+spec fn Timeline.is_backed_by(self, legs: [List<Leg>], slack: Int) -> Bool {
   @is_whole() and @marks.size == legs.size and every station, marks in @marks {
     every slot, mark in marks { is_backed(mark, @days[slot], legs[station], slack) }
   }
+}
+
+// The mark says what these legs saw on this day, unless it was stretched to be part of a sinking.
+spec fn is_kept(mark: Mark, day: Int, legs: [Leg]) -> Bool {
+  every leg in legs {
+    if not leg.is_hidden and leg.from < day <= leg.to {
+      mark.motion == if mark.is_inferred { Motion.sinking } else { leg.motion }
+    }
+  }
+}
+
+spec fn Timeline.keeps(self, legs: [List<Leg>]) -> Bool {
+  every station, marks in @marks {
+    every slot, mark in marks {
+      if station < legs.size and slot < @days.size { is_kept(mark, @days[slot], legs[station]) }
+    }
+  }
+}
+
+pub spec fn Timeline.follows(self, legs: [List<Leg>], slack: Int) -> Bool {
+  @is_backed_by(legs, slack) and @keeps(legs)
 }
 
 // The station has a reading on the day that ends this slot.
@@ -77,7 +98,7 @@ spec fn Timeline.is_in_a_leg(self, movement: Hidden, legs: [List<Leg>]) -> Bool 
   movement.station < legs.size
     and movement.span.from < movement.span.to <= @days.size
     and any leg in legs[movement.station] {
-      every slot in movement.span.from..movement.span.to {
+      leg.is_hidden and every slot in movement.span.from..movement.span.to {
         shows(leg, movement.motion, @days[slot], 0)
       }
     }
@@ -89,15 +110,21 @@ spec fn Timeline.has_same_days(self, before: Timeline) -> Bool {
 
 // Takes the observed days, and each station's legs.
 pub fn Timeline.new(take days: List<Day>, legs: [List<Leg>]) -> Timeline {
-  proved require is_rising(days), every own_legs in legs { motion.are_measured(own_legs) }
+  proved require is_rising(days),
+    every own_legs in legs {
+      motion.are_measured(own_legs) and motion.are_end_to_end(own_legs)
+    }
+
   proved require every own_legs in legs {
-    every leg in own_legs { leg.from < leg.to and days.has(leg.to) }
+    every leg in own_legs { days.has(leg.to) }
   }
 
   claim result.days == old days and result.marks.size == legs.size
 
-  // No station is marked with a motion that its own readings don't show.
-  claim result.is_backed_by(legs, 2)
+  // No station is marked with a motion that its own readings don't show, and none that they
+  // show is lost.
+  claim result.follows(legs, 2)
+  claim result.is_read.size == legs.size
   claim every station, own_legs in legs {
     every slot, day in result.days {
       result.has_reading(station, slot) == any leg in own_legs { leg.to == day }
@@ -111,10 +138,20 @@ pub fn Timeline.new(take days: List<Day>, legs: [List<Leg>]) -> Timeline {
   for station, own_legs in legs {
     invariant timeline.has_same_days(blank) and timeline.is_backed_by(legs, 0)
     invariant every movement in hidden { blank.is_in_a_leg(movement, legs) }
+    invariant timeline.keeps(legs[..station])
 
-    for leg in own_legs {
+    for at, leg in own_legs {
       invariant timeline.has_same_days(blank) and timeline.is_backed_by(legs, 0)
       invariant every movement in hidden { blank.is_in_a_leg(movement, legs) }
+      invariant every other, row in timeline.marks {
+        every slot, mark in row {
+          if other < station {
+            is_kept(mark, blank.days[slot], legs[other])
+          } else if other == station {
+            is_kept(mark, blank.days[slot], own_legs[..at])
+          }
+        }
+      }
 
       if leg.is_hidden and leg.motion is some(motion) and leg.rise is some(rise) {
         hidden.push(Hidden { station, span: timeline.span_of(leg), motion, rise })
@@ -287,14 +324,15 @@ fn greatest_spell(amounts: [F64], within: Span) -> Span? {
 // it. That's where other stations saw most of the same. If nobody did, it's the last slot that's
 // shared with the most other gaps that hide the same.
 fn Timeline.place(edit self, hidden: [Hidden], legs: ProofOnly<List<List<Leg>>>) {
-  proved require @is_backed_by(legs, 0), every movement in hidden { @is_in_a_leg(movement, legs) }
-  claim @has_same_days(old self) and @is_backed_by(legs, 0)
+  proved require @follows(legs, 0), every movement in hidden { @is_in_a_leg(movement, legs) }
+  proved require every own_legs in legs { motion.are_end_to_end(own_legs) }
+  claim @has_same_days(old self) and @follows(legs, 0)
 
   swelling = @amounts(:swelling)
   sinking = @amounts(:sinking)
   var unseen = List<Hidden>()
   for movement in hidden {
-    invariant @has_same_days(old self) and @is_backed_by(legs, 0)
+    invariant @has_same_days(old self) and @follows(legs, 0)
     invariant every each in unseen { (old self).is_in_a_leg(each, legs) }
 
     swelled = greatest_spell(swelling, movement.span)
@@ -311,7 +349,7 @@ fn Timeline.place(edit self, hidden: [Hidden], legs: ProofOnly<List<List<Leg>>>)
   }
 
   for _, group in unseen.group_by(movement => movement.motion) {
-    invariant @has_same_days(old self) and @is_backed_by(legs, 0)
+    invariant @has_same_days(old self) and @follows(legs, 0)
 
     var gaps = List.filled(@days.size, 0)
     for movement in group {
@@ -319,7 +357,7 @@ fn Timeline.place(edit self, hidden: [Hidden], legs: ProofOnly<List<List<Leg>>>)
     }
 
     for movement in group {
-      invariant @has_same_days(old self) and @is_backed_by(legs, 0)
+      invariant @has_same_days(old self) and @follows(legs, 0)
 
       prove (old self).is_in_a_leg(movement, legs)
       var best = movement.span.from
@@ -378,16 +416,16 @@ pub fn Timeline.slots_near(self, from: Size, to: Size) -> (Size, Size) {
 
 // Stretches a sinking that only just misses another station's, so that the two overlap.
 fn Timeline.align_sinkings(edit self, legs: ProofOnly<List<List<Leg>>>) {
-  proved require @is_backed_by(legs, 0)
-  claim @has_same_days(old self) and @is_backed_by(legs, sinking_slack_days)
+  proved require @follows(legs, 0)
+  claim @has_same_days(old self) and @follows(legs, sinking_slack_days)
 
   sinkers = List.filled_by(@days.size, slot => @stations_in(:sinking, slot))
   for station in 0..@marks.size {
-    invariant @has_same_days(old self) and @is_backed_by(legs, sinking_slack_days)
+    invariant @has_same_days(old self) and @follows(legs, sinking_slack_days)
 
     all = Span { from: 0, to: @days.size }
     for spell in spans_where(all, slot => sinkers[slot].has(Size(station))) {
-      invariant @has_same_days(old self) and @is_backed_by(legs, sinking_slack_days)
+      invariant @has_same_days(old self) and @follows(legs, sinking_slack_days)
 
       if sinkers[spell.from..spell.to].any(stations => stations.size >= 2) { continue }
       (near_from, near_to) = @slots_near(spell.from, spell.to)
