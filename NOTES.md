@@ -49,6 +49,8 @@
 - A trend that's filled in across a gap doesn't date a change. A START ends on a day when one of the
   stations that establish it has a reading. A filled-in rise before that day goes to the episode before,
   and a filled-in fall within START goes to the sinking.
+- Two stations overlap only where both can tell what the ground did. If one sinks for all of that time
+  and the other doesn't, the input is refused.
 - A gap hides a sinking only if the ground is lower after it. A swelling that just falls short across
   a gap of a week or more gets a pause there, though it may have sunk and recovered.
 - An outage that ends lower, right before or after a station's fall, is part of that fall.

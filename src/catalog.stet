@@ -55,6 +55,21 @@ spec fn ends_as_seen(episode: Episode, timeline: Timeline) -> Bool {
 
 // Returns the episodes in order. There are none if no two stations overlap for long enough.
 pub fn catalog(stations: [Station], thresholds: Thresholds) -> List<Episode> {
+  spec timeline = timeline_of(stations, all_legs(stations, thresholds))
+
+  // There's a catalog exactly if two stations overlap.
+  claim (result.size > 0)
+    == any slot in 1..timeline.days.size { changes.do_two_overlap(timeline, slot) }
+
+  // No sinking that two stations share is missed.
+  claim every slot in 1..timeline.days.size {
+    if changes.is_shared_sinking(timeline, slot) {
+      any episode in result {
+        episode.motion == :sinking and holds(episode, timeline.days[slot])
+      }
+    }
+  }
+
   // One station alone never establishes an episode.
   claim every episode in result { has_several_stations(episode, stations.size) }
 
@@ -77,10 +92,10 @@ pub fn catalog(stations: [Station], thresholds: Thresholds) -> List<Episode> {
   }
 
   legs = all_legs(stations, thresholds)
-  timeline = Timeline(network.observed_days(stations), legs)
-  all = with_recoveries(episodes(timeline, changes.shared_changes(timeline, thresholds)), legs)
+  marked = timeline_of(stations, legs)
+  all = with_recoveries(episodes(marked, changes.shared_changes(marked, thresholds)), legs)
   if all.size > 0 {
-    proof end_to_end_divides(all, timeline.days[0], timeline.days[timeline.days.size - 1])
+    proof end_to_end_divides(all, marked.days[0], marked.days[marked.days.size - 1])
   }
 
   all
@@ -116,8 +131,36 @@ proof fn legs_ignore_swaps(plain: [Station], jumped: [Station], thresholds: Thre
   }
 }
 
+spec fn are_legs_of(legs: [List<Leg>], stations: [Station]) -> Bool {
+  legs.size == stations.size and every i, own_legs in legs {
+    motion.are_measured(own_legs) and motion.are_end_to_end(own_legs) and every leg in own_legs {
+      stations[i].has_reading(leg.from) and stations[i].has_reading(leg.to)
+    }
+  }
+}
+
 fn all_legs(stations: [Station], thresholds: Thresholds) -> List<List<Leg>> {
+  claim are_legs_of(result, stations)
+  claim every i, station in stations {
+    if motion.legs(station, thresholds) returns own_legs { identical(result[i], own_legs) }
+  }
+
+  claim every own_legs in result { motion.do_spells_add_up(own_legs, thresholds.movement) }
+
   parallel.map(stations, station => motion.legs(station, thresholds))
+}
+
+fn timeline_of(stations: [Station], legs: [List<Leg>]) -> Timeline {
+  proved require are_legs_of(legs, stations)
+  claim result.follows(legs, 2)
+  claim every day: Day { result.days.has(day) == is_observed(stations, day) }
+  claim every i, station in stations {
+    every slot, day in result.days {
+      if result.has_reading(i, slot) { station.has_reading(day) }
+    }
+  }
+
+  Timeline(network.observed_days(stations), legs)
 }
 
 fn Episode.possible_days(self) -> Range { Range { earliest: @start.earliest, latest: @last_day } }
@@ -159,6 +202,9 @@ fn episodes(timeline: Timeline, all: [Change]) -> List<Episode> {
   }
 
   claim every i in 1..result.size { is_dated_by(timeline.days, result[i].start) }
+  claim every i, episode in result {
+    episode.motion == all[i].motion and (i == 0 or episode.first_day == timeline.days[all[i].slot])
+  }
 
   // The ground is never said to have surely moved on after its stations were last seen doing so.
   claim every episode in result { ends_as_seen(episode, timeline) }
@@ -170,6 +216,7 @@ fn episodes(timeline: Timeline, all: [Change]) -> List<Episode> {
     invariant found.size == i
     invariant every j, episode in found {
       episode.start == starts[j]
+        and episode.motion == all[j].motion
         and episode.first_day == (if j == 0 { days[0] } else { starts[j].latest })
         and episode.last_day
           == (if j + 1 == all.size { days[days.size - 1] } else { starts[j + 1].latest - 1 })

@@ -187,6 +187,21 @@ test "swaps on still ground leave one pause" (swaps: [(CycleDay, Jump); 4]) {
   expect only.motion == :pause and only.supporters.all(each => each.movement == 0.0)
 }
 
+type SteadyRate = Int where -4 <= it <= 20
+
+test "two stations that overlap for a month get a catalog of all their days" (
+  rates: [SteadyRate; 2],
+  alone: [CycleDay; 2],
+) {
+  last_day = alone[0] + 30 + alone[1]
+  [a, b] = rates.map(rate => station("S", ground([(last_day, F64(rate))]))) else panic("two rates")
+  early = with_gap(a, last_day - alone[1] + 1, last_day)
+  late = with_gap(b, 0, alone[0] - 1)
+  found = catalog([early, late], Thresholds {})
+  expect found.map(episode => (episode.first_day, episode.last_day)) == [(0, last_day)]
+  expect found[0].motion == if rates.all(rate => rate > 0) { :swelling } else { :pause }
+}
+
 type SpellDays = Int where 1 <= it <= 25
 
 test "whatever one station does, still ground is one pause" (spells: [(SpellDays, i8); 6]) {

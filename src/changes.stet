@@ -31,7 +31,41 @@ pub spec fn are_sound(changes: [Change], timeline: Timeline) -> Bool {
   every j, change in changes {
     1 <= change.earliest <= change.slot < timeline.days.size
       and is_established(timeline, change.slot, change.motion, change.witnesses)
+      and (j == 0 or changes[j - 1].motion != change.motion)
       and every i in 0..j { changes[i].slot < change.slot }
+  }
+}
+
+pub spec fn do_two_sink(timeline: Timeline, slot: Size) -> Bool {
+  any b in 0..timeline.marks.size {
+    any a in 0..b {
+      timeline.is_marked(a, slot, :sinking) and timeline.is_marked(b, slot, :sinking)
+    }
+  }
+}
+
+// Two stations can tell what the ground did in this slot, and they agree on whether it sank.
+pub spec fn do_two_overlap(timeline: Timeline, slot: Size) -> Bool {
+  do_two_sink(timeline, slot) or any b in 0..timeline.marks.size {
+    any a in 0..b {
+      timeline.is_not_sinking(a, slot) and timeline.is_not_sinking(b, slot)
+    }
+  }
+}
+
+// Two stations sink in this slot, and one that does has a reading.
+pub spec fn is_shared_sinking(timeline: Timeline, slot: Size) -> Bool {
+  do_two_sink(timeline, slot) and any station in 0..timeline.marks.size {
+    timeline.is_marked(station, slot, :sinking) and timeline.has_reading(station, slot)
+  }
+}
+
+// The last change up to this slot is a sinking.
+pub spec fn is_in_sinking(changes: [Change], slot: Size) -> Bool {
+  changes.size > 0 and changes[0].slot <= slot and every j, change in changes {
+    if change.slot <= slot and (j + 1 == changes.size or slot < changes[j + 1].slot) {
+      change.motion == :sinking
+    }
   }
 }
 
@@ -65,6 +99,14 @@ fn Watch.weight(self, stations: [Size]) -> F64 {
 fn Watch.decide(edit self, timeline: Timeline, slot: Size, thresholds: Thresholds) -> Agreement? {
   claim if result is some(agreed) {
     is_established(timeline, slot, agreed.motion, agreed.witnesses)
+  }
+
+  claim @motion == old @motion
+  claim if @motion is none and do_two_overlap(timeline, slot) { result is not none }
+  claim if do_two_sink(timeline, slot) {
+    result is some(agreed)
+      and agreed.motion == :sinking
+      and agreed.witnesses == timeline.stations_in(:sinking, slot)
   }
 
   if agreement(:sinking, timeline.stations_in(:sinking, slot)) is some(sinking) { return sinking }
@@ -154,6 +196,10 @@ fn add_change(edit changes: List<Change>, timeline: Timeline, slot: Size, take a
   proved require 1 <= slot < timeline.days.size
   proved require is_established(timeline, slot, agreed.motion, agreed.witnesses)
   claim are_sound(changes, timeline) and every change in changes { change.slot <= slot }
+  claim changes.size > 0 and changes[changes.size - 1].motion == agreed.motion
+  claim every earlier in 0..slot {
+    if is_in_sinking(old changes, earlier) { is_in_sinking(changes, earlier) }
+  }
 
   if changes.last() is some(last) and last.motion == :pause {
     longest = timeline.days[slot] - timeline.days[last.earliest - 1] - 1
@@ -174,15 +220,27 @@ fn add_change(edit changes: List<Change>, timeline: Timeline, slot: Size, take a
 // Returns the changes in order. There are none if no two stations ever agree.
 pub fn shared_changes(timeline: Timeline, thresholds: Thresholds) -> List<Change> {
   claim are_sound(result, timeline)
+  claim (result.size > 0) == any slot in 1..timeline.days.size { do_two_overlap(timeline, slot) }
+  claim every slot in 1..timeline.days.size {
+    if is_shared_sinking(timeline, slot) { is_in_sinking(result, slot) }
+  }
 
   var changes = List<Change>(), watch = Watch {}
   for slot in 1..timeline.days.size {
+    invariant are_sound(changes, timeline) and every change in changes { change.slot < slot }
+    invariant watch.motion == changes.last()?.motion
+    invariant (changes.size > 0) == any earlier in 1..slot { do_two_overlap(timeline, earlier) }
+    invariant every earlier in 1..slot {
+      if is_shared_sinking(timeline, earlier) { is_in_sinking(changes, earlier) }
+    }
+
     var motion = watch.motion
 
-    // A trend that's filled in across a gap can't date a change, so that waits for a reading.
+    // A trend that's filled in across a gap can't date a change, so that waits for a reading. The
+    // first episode needs none, as it was already under way.
     if watch.decide(timeline, slot, thresholds) is some(agreed)
         and motion != agreed.motion
-        and timeline.is_any_read(agreed.witnesses, slot) {
+        and (motion is none or timeline.is_any_read(agreed.witnesses, slot)) {
       motion = agreed.motion
       add_change(edit changes, timeline, slot, agreed)
     }

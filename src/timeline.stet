@@ -178,6 +178,8 @@ fn leg_ends(days: [Day], legs: [Leg]) -> List<Bool> {
 
 // Says whether any of these stations has a reading on the day that ends this slot.
 pub fn Timeline.is_any_read(self, stations: [Size], slot: Size) -> Bool {
+  claim result == any station in stations { @has_reading(station, slot) }
+
   stations.any(station => @is_read[station][slot])
 }
 
@@ -185,12 +187,18 @@ pub spec fn Timeline.has_mark(self, station: Size, slot: Size) -> Bool {
   station < @marks.size and slot < @marks[station].size
 }
 
+pub spec fn Timeline.is_marked(self, station: Size, slot: Size, motion: Motion) -> Bool {
+  @has_mark(station, slot) and @marks[station][slot].motion == motion
+}
+
+pub spec fn Timeline.is_not_sinking(self, station: Size, slot: Size) -> Bool {
+  @is_marked(station, slot, :swelling) or @is_marked(station, slot, :pause)
+}
+
 // Returns the stations that have this motion in this slot, in order.
 pub fn Timeline.stations_in(self, motion: Motion, slot: Size) -> List<Size> {
   claim is_rising(result)
-  claim every station in result {
-    @has_mark(station, slot) and @marks[station][slot].motion == motion
-  }
+  claim every station: Size { result.has(station) == @is_marked(station, slot, motion) }
 
   @stations_where(slot, mark => mark.motion == motion)
 }
@@ -198,9 +206,7 @@ pub fn Timeline.stations_in(self, motion: Motion, slot: Size) -> List<Size> {
 // Returns the stations that swell or pause in this slot, in order.
 pub fn Timeline.stations_not_sinking(self, slot: Size) -> List<Size> {
   claim is_rising(result)
-  claim every station in result {
-    @has_mark(station, slot) and @marks[station][slot].motion is some(:swelling | :pause)
-  }
+  claim every station: Size { result.has(station) == @is_not_sinking(station, slot) }
 
   @stations_where(slot, mark => mark.motion is some(:swelling | :pause))
 }
