@@ -1,4 +1,6 @@
 // Divides the observed days into episodes.
+part rules
+
 import parallel
 import ./changes { Change }
 import ./motion { Leg, Motion, Thresholds }
@@ -19,38 +21,6 @@ pub data Episode {
   end: Range,
   supporters: List<Supporter>,
   recovery: Recovery? = none,  // only a sinking has one
-}
-
-spec fn holds(episode: Episode, day: Int) -> Bool { episode.first_day <= day <= episode.last_day }
-
-spec fn has_several_stations(episode: Episode, station_count: Int) -> Bool {
-  episode.supporters.size >= 2
-    and support.are_distinct(episode.supporters)
-    and every supporter in episode.supporters { supporter.station < station_count }
-}
-
-spec fn are_in_order(all: [Episode]) -> Bool {
-  every j, episode in all {
-    episode.first_day <= episode.last_day
-      and every i in 0..j { all[i].last_day < episode.first_day }
-  }
-}
-
-// The station was seen moving this way on some day from `first` to `last`.
-spec fn is_seen(timeline: Timeline, station: Size, motion: Motion, first: Int, last: Int) -> Bool {
-  any slot, day in timeline.days {
-    first <= day <= last
-      and timeline.has_mark(station, slot)
-      and timeline.marks[station][slot].seen() == motion
-  }
-}
-
-spec fn ends_as_seen(episode: Episode, timeline: Timeline) -> Bool {
-  episode.motion == :pause
-    or episode.end.earliest <= episode.start.earliest
-    or any supporter in episode.supporters {
-      is_seen(timeline, supporter.station, episode.motion, episode.end.earliest, episode.last_day)
-    }
 }
 
 // Returns the episodes in order. There are none if no two stations overlap for long enough.
@@ -209,49 +179,70 @@ fn episodes(timeline: Timeline, all: [Change]) -> List<Episode> {
   // The ground is never said to have surely moved on after its stations were last seen doing so.
   claim every episode in result { ends_as_seen(episode, timeline) }
 
-  days = timeline.days[..]
-  starts = start_ranges(days, all)
-  var found = List<Episode>()
-  for i, change in all {
-    invariant found.size == i
-    invariant every j, episode in found {
-      episode.start == starts[j]
-        and episode.motion == all[j].motion
-        and episode.first_day == (if j == 0 { days[0] } else { starts[j].latest })
-        and episode.last_day
-          == (if j + 1 == all.size { days[days.size - 1] } else { starts[j + 1].latest - 1 })
-    }
+  starts = start_ranges(timeline.days, all)
+  List.filled_by(all.size, i => {
+    episode_of(
+      timeline,
+      all[i],
+      all.get(i + 1)?.slot else timeline.days.size,
+      starts[i],
+      starts.get(i + 1),
+      i == 0,
+    )
+  })
+}
 
-    var end = if starts.get(i + 1) is some(next) {
-      Range { earliest: next.earliest - 1, latest: next.latest - 1 }
-    } else {
-      open_end(timeline, change, starts[i])
-    }
-
-    end_slot = all.get(i + 1)?.slot else days.size
-    stations = support.stations(timeline, change, end_slot)
-    if change.motion != :pause {
-      sure = last_sure_day(timeline, change, end_slot, stations, starts[i])
-      end.earliest = min(end.earliest, sure)
-    }
-
-    supporters = stations.map(station => {
-      support.measured(timeline, station, change, end_slot, end.earliest)
-    })
-
-    // These are two different stations, and both are among the supporters.
-    prove change.witnesses[0] < change.witnesses[1]
-    found.push(Episode {
-      motion: change.motion,
-      first_day: if i == 0 { days[0] } else { starts[i].latest },
-      last_day: end.latest,
-      start: starts[i],
-      end,
-      supporters,
-    })
+// Returns the episode that runs from this change until `end_slot`, where the next one starts.
+fn episode_of(
+  timeline: Timeline,
+  change: Change,
+  end_slot: Size,
+  start: Range,
+  next: Range?,
+  is_first: Bool,
+) -> Episode {
+  proved require is_rising(timeline.days), 1 <= change.slot < end_slot <= timeline.days.size
+  proved require changes.is_established(timeline, change.slot, change.motion, change.witnesses)
+  proved require if next is some(range) {
+    end_slot < timeline.days.size and range.latest == timeline.days[end_slot]
+  } else {
+    end_slot == timeline.days.size
   }
 
-  found
+  claim result.motion == change.motion and result.start == start
+  claim result.first_day == if is_first { timeline.days[0] } else { start.latest }
+  claim result.last_day
+    == if next is some(range) { range.latest - 1 } else { timeline.days[end_slot - 1] }
+  claim has_several_stations(result, timeline.marks.size) and ends_as_seen(result, timeline)
+
+  var end = if next is some(range) {
+    Range { earliest: range.earliest - 1, latest: range.latest - 1 }
+  } else {
+    open_end(timeline, change, start)
+  }
+
+  stations = support.stations(timeline, change, end_slot)
+  if change.motion != :pause {
+    sure = last_sure_day(timeline, change, end_slot, stations, start)
+    end.earliest = min(end.earliest, sure)
+  }
+
+  supporters = stations.map(station => {
+    support.measured(timeline, station, change, end_slot, end.earliest)
+  })
+
+  prove every k, supporter in supporters { supporter.station == stations[k] }
+
+  // These are two different stations, and both are among the supporters.
+  prove change.witnesses[0] < change.witnesses[1]
+  Episode {
+    motion: change.motion,
+    first_day: if is_first { timeline.days[0] } else { start.latest },
+    last_day: end.latest,
+    start,
+    end,
+    supporters,
+  }
 }
 
 fn start_ranges(days: [Day], all: [Change]) -> List<Range> {

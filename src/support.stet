@@ -47,6 +47,8 @@ pub fn measured(
   end: Size,
   earliest_end: Day,
 ) -> Supporter {
+  claim result.station == station
+
   marks = timeline.marks[station][..]
   var from = change.slot, to = end
   is_sinking = change.motion == :sinking
