@@ -1,5 +1,5 @@
 // Divides the observed days into episodes.
-part rules
+part rules, proofs/catalog
 
 import parallel
 import ./changes { Change }
@@ -32,13 +32,7 @@ pub fn catalog(stations: [Station], thresholds: Thresholds) -> List<Episode> {
     == any slot in 1..timeline.days.size { changes.do_two_overlap(timeline, slot) }
 
   // No sinking that two stations share is missed.
-  claim every slot in 1..timeline.days.size {
-    if changes.is_shared_sinking(timeline, slot) {
-      any episode in result {
-        episode.motion == :sinking and holds(episode, timeline.days[slot])
-      }
-    }
-  }
+  claim are_sinkings_found(result, timeline)
 
   // One station alone never establishes an episode.
   claim every episode in result { has_several_stations(episode, stations.size) }
@@ -61,9 +55,20 @@ pub fn catalog(stations: [Station], thresholds: Thresholds) -> List<Episode> {
       }
   }
 
+  // A START holds every day on which the episode may have begun, and an END keeps that doubt.
+  claim are_starts_bracketed(result, timeline) and do_ends_meet_starts(result)
+
+  // A start or an end is a single day only if the stations that took part were read on both sides.
+  claim are_exact_dates_read(result, stations)
+
   legs = all_legs(stations, thresholds)
   marked = timeline_of(stations, legs)
-  all = with_recoveries(episodes(marked, changes.shared_changes(marked, thresholds)), legs)
+  shared = changes.shared_changes(marked, thresholds)
+  all = with_recoveries(episodes(marked, shared), legs)
+  prove are_made_from(all, shared, marked)
+  proof sinkings_are_found(all, shared, marked)
+  prove are_starts_bracketed(all, marked) by { starts_are_bracketed(all, shared, marked) }
+  proof exact_dates_are_read(all, shared, marked, stations)
   if all.size > 0 {
     proof end_to_end_divides(all, marked.days[0], marked.days[marked.days.size - 1])
   }
@@ -83,22 +88,6 @@ pub proof fn swaps_change_nothing(plain: [Station], jumped: [Station], threshold
   legs_ignore_swaps(plain, jumped, thresholds)
   prove every day: Day { is_observed(jumped, day) == is_observed(plain, day) }
   same_members_sorted(network.observed_days(jumped), network.observed_days(plain), (a, b) => a < b)
-}
-
-proof fn legs_ignore_swaps(plain: [Station], jumped: [Station], thresholds: Thresholds) {
-  require plain.size == jumped.size
-  require every i, station in plain { swaps.differ_only_by_jumps(station, jumped[i]) }
-  claim if all_legs(plain, thresholds) returns a and all_legs(jumped, thresholds) returns b {
-    identical(a, b)
-  }
-
-  prove every i, station in plain {
-    if motion.legs(station, thresholds) returns a and motion.legs(jumped[i], thresholds) returns b {
-      identical(a, b)
-    }
-  } by {
-    swaps.jumps_are_ignored(station, jumped[i])
-  }
 }
 
 spec fn are_legs_of(legs: [List<Leg>], stations: [Station]) -> Bool {
@@ -124,11 +113,7 @@ fn timeline_of(stations: [Station], legs: [List<Leg>]) -> Timeline {
   proved require are_legs_of(legs, stations)
   claim result.follows(legs, 2)
   claim every day: Day { result.days.has(day) == is_observed(stations, day) }
-  claim every i, station in stations {
-    every slot, day in result.days {
-      if result.has_reading(i, slot) { station.has_reading(day) }
-    }
-  }
+  claim reads_only_readings(result, stations)
 
   Timeline(network.observed_days(stations), legs)
 }
@@ -172,9 +157,7 @@ fn episodes(timeline: Timeline, all: [Change]) -> List<Episode> {
   }
 
   claim every i in 1..result.size { is_dated_by(timeline.days, result[i].start) }
-  claim every i, episode in result {
-    episode.motion == all[i].motion and (i == 0 or episode.first_day == timeline.days[all[i].slot])
-  }
+  claim are_made_from(result, all, timeline) and do_ends_meet_starts(result)
 
   // The ground is never said to have surely moved on after its stations were last seen doing so.
   claim every episode in result { ends_as_seen(episode, timeline) }
@@ -214,6 +197,13 @@ fn episode_of(
   claim result.last_day
     == if next is some(range) { range.latest - 1 } else { timeline.days[end_slot - 1] }
   claim has_several_stations(result, timeline.marks.size) and ends_as_seen(result, timeline)
+  claim has_its_stations(result, change, end_slot, timeline)
+  claim result.end.latest == result.last_day
+  claim if next is some(range) { result.end.earliest < range.earliest }
+  claim if start.earliest <= timeline.days[change.slot]
+      and (if next is some(range) { start.earliest < range.earliest }) {
+    start.earliest <= result.end.earliest
+  }
 
   var end = if next is some(range) {
     Range { earliest: range.earliest - 1, latest: range.latest - 1 }
@@ -254,7 +244,15 @@ fn start_ranges(days: [Day], all: [Change]) -> List<Range> {
 
   claim result.size == all.size
   claim every i in 1..all.size {
-    result[i].latest == days[all[i].slot] and is_dated_by(days, result[i])
+    result[i].latest == days[all[i].slot]
+      and is_dated_by(days, result[i])
+      and result[i].earliest == max(days[all[i].earliest - 1], result[i - 1].earliest) + 1
+  }
+
+  claim if all.size > 0 {
+    result[0].earliest == days[0]
+      and result[0].latest
+        == if days[all[0].slot] == days[0] + 1 { days[0] } else { days[all[0].slot] }
   }
 
   var starts = List<Range>()
@@ -300,6 +298,7 @@ fn last_sure_day(
   start: Range,
 ) -> Day {
   proved require is_rising(timeline.days), change.slot < end_slot <= timeline.days.size
+  claim result >= min(start.earliest, timeline.days[change.slot])
   claim result == start.earliest or any station in stations {
     is_seen(timeline, station, change.motion, result, timeline.days[end_slot - 1])
   }
@@ -321,32 +320,4 @@ fn last_sure_day(
   }
 
   sure
-}
-
-// A range ends on an observed day, and is that day alone only if the day before was observed too.
-spec fn is_dated_by(days: [Day], start: Range) -> Bool {
-  days.has(start.latest)
-    and (start.earliest < start.latest or any day in days { day == start.latest - 1 })
-}
-
-spec fn are_end_to_end(all: [Episode], first: Int, last: Int) -> Bool {
-  all.size > 0
-    and all[0].first_day == first
-    and all[all.size - 1].last_day == last
-    and every i, episode in all {
-      episode.first_day <= episode.last_day
-        and (i == 0 or all[i - 1].last_day + 1 == episode.first_day)
-    }
-}
-
-proof fn end_to_end_divides(all: [Episode], first: Int, last: Int) {
-  require are_end_to_end(all, first, last)
-  claim are_in_order(all)
-  claim every day in first..=last {
-    any episode in all { holds(episode, day) }
-  }
-
-  if all.size > 1 {
-    end_to_end_divides(all[..all.size - 1], first, all[all.size - 2].last_day)
-  }
 }

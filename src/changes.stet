@@ -26,12 +26,38 @@ pub spec fn is_established(
   }
 }
 
+// One of these stations has a reading in this slot that shows it doing something else.
+pub spec fn is_read_otherwise(
+  timeline: Timeline,
+  slot: Size,
+  motion: Motion,
+  stations: [Size],
+) -> Bool {
+  any station in stations {
+    timeline.has_reading(station, slot) and timeline.is_seen_otherwise(station, slot, motion)
+  }
+}
+
+// Readings show that the change came by its last slot, and after the slot before its first, unless
+// it shares that with the change before. No witness has a reading that would narrow the range.
+pub spec fn is_bracketed(change: Change, before: Change, timeline: Timeline) -> Bool {
+  (any station in change.witnesses { timeline.has_reading(station, change.slot) })
+    and change.earliest >= 1
+    and (change.earliest == before.earliest
+      or is_read_otherwise(timeline, change.earliest - 1, change.motion, change.witnesses)
+      or is_shared_sinking(timeline, change.earliest - 1))
+    and every slot in change.earliest..change.slot {
+      not is_read_otherwise(timeline, slot, change.motion, change.witnesses)
+    }
+}
+
 // The changes are in order, and several stations establish each of them.
 pub spec fn are_sound(changes: [Change], timeline: Timeline) -> Bool {
   every j, change in changes {
     1 <= change.earliest <= change.slot < timeline.days.size
       and is_established(timeline, change.slot, change.motion, change.witnesses)
       and (j == 0 or changes[j - 1].motion != change.motion)
+      and (j == 0 or is_bracketed(change, changes[j - 1], timeline))
       and every i in 0..j { changes[i].slot < change.slot }
   }
 }
@@ -180,6 +206,10 @@ fn next_movement(timeline: Timeline, slot: Size, stations: [Size]) -> Size {
 
 // Says whether a reading in this slot shows that the motion hadn't yet begun.
 fn is_too_early(timeline: Timeline, slot: Size, agreed: Agreement) -> Bool {
+  spec is_contradicted = is_read_otherwise(timeline, slot, agreed.motion, agreed.witnesses)
+  claim if is_contradicted { result }
+  claim if result { is_contradicted or is_shared_sinking(timeline, slot) }
+
   sinking = timeline.stations_in(:sinking, slot)
     .filter(station => not timeline.marks[station][slot].is_inferred)
   otherwise = agreed.witnesses.filter(station => {
@@ -194,6 +224,8 @@ fn is_too_early(timeline: Timeline, slot: Size, agreed: Agreement) -> Bool {
 fn add_change(edit changes: List<Change>, timeline: Timeline, slot: Size, take agreed: Agreement) {
   proved require are_sound(changes, timeline), every change in changes { change.slot < slot }
   proved require 1 <= slot < timeline.days.size
+  proved require changes.size == 0
+    or any station in agreed.witnesses { timeline.has_reading(station, slot) }
   proved require is_established(timeline, slot, agreed.motion, agreed.witnesses)
   claim are_sound(changes, timeline) and every change in changes { change.slot <= slot }
   claim changes.size > 0 and changes[changes.size - 1].motion == agreed.motion
@@ -213,7 +245,15 @@ fn add_change(edit changes: List<Change>, timeline: Timeline, slot: Size, take a
   }
 
   var earliest = slot
-  while earliest > floor and not is_too_early(timeline, earliest - 1, agreed) { earliest -= 1 }
+  while earliest > floor and not is_too_early(timeline, earliest - 1, agreed) {
+    invariant floor <= earliest <= slot
+    invariant every later in earliest..slot {
+      not is_read_otherwise(timeline, later, agreed.motion, agreed.witnesses)
+    }
+
+    earliest -= 1
+  }
+
   changes.push(Change { motion: agreed.motion, earliest, slot, witnesses: agreed.witnesses })
 }
 

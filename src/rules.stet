@@ -32,3 +32,85 @@ spec fn ends_as_seen(episode: Episode, timeline: Timeline) -> Bool {
       is_seen(timeline, supporter.station, episode.motion, episode.end.earliest, episode.last_day)
     }
 }
+
+spec fn Episode.stations(self) -> [Size] { @supporters.map(supporter => supporter.station) }
+
+// One of the episode's own stations has a reading on this day.
+spec fn is_read(episode: Episode, stations: [Station], day: Int) -> Bool {
+  any supporter in episode.supporters {
+    supporter.station < stations.size and stations[supporter.station].has_reading(day)
+  }
+}
+
+// By START's last day, two of the episode's stations had taken up its motion, and one was read.
+// Neither of the two was read doing something else earlier in START.
+spec fn had_begun(episode: Episode, timeline: Timeline) -> Bool {
+  any slot, day in timeline.days {
+    day == episode.start.latest
+      and (any station in episode.stations() { timeline.has_reading(station, slot) })
+      and any a in episode.stations() {
+        any b in episode.stations() {
+          changes.is_established(timeline, slot, episode.motion, [a, b])
+            and every earlier in 0..slot {
+              timeline.days[earlier] < episode.start.earliest
+                or not changes.is_read_otherwise(timeline, earlier, episode.motion, [a, b])
+            }
+        }
+      }
+  }
+}
+
+// On the day before START, one of the episode's stations was read doing something else, or an
+// earlier sinking was going on.
+spec fn had_not_begun(episode: Episode, timeline: Timeline) -> Bool {
+  any slot, day in timeline.days {
+    day == episode.start.earliest - 1
+      and (changes.is_read_otherwise(timeline, slot, episode.motion, episode.stations())
+        or changes.is_shared_sinking(timeline, slot))
+  }
+}
+
+// START leaves just one day for the episode before, whose own start is as much in doubt.
+spec fn shares_doubt(all: [Episode], i: Int) -> Bool {
+  0 < i < all.size
+    and (all[i].start.earliest == all[i - 1].start.earliest + 1
+      or (i == 1 and all[1].start.earliest <= all[0].start.latest))
+}
+
+spec fn are_starts_bracketed(all: [Episode], timeline: Timeline) -> Bool {
+  every i in 1..all.size {
+    had_begun(all[i], timeline) and (had_not_begun(all[i], timeline) or shares_doubt(all, i))
+  }
+}
+
+// Each END has all the doubt of the START that follows it.
+spec fn do_ends_meet_starts(all: [Episode]) -> Bool {
+  every i, episode in all {
+    episode.end.latest == episode.last_day
+      and episode.start.earliest <= episode.end.earliest
+      and (i + 1 == all.size
+        or (episode.end.earliest < all[i + 1].start.earliest
+          and episode.end.latest + 1 == all[i + 1].start.latest))
+  }
+}
+
+spec fn are_exact_dates_read(all: [Episode], stations: [Station]) -> Bool {
+  every i in 1..all.size {
+    is_read(all[i], stations, all[i].start.latest)
+      and if all[i].start.earliest == all[i].start.latest
+          or all[i - 1].end.earliest == all[i - 1].end.latest {
+            is_read(all[i], stations, all[i].start.latest - 1)
+              or is_read(all[i - 1], stations, all[i].start.latest - 1)
+          }
+  }
+}
+
+spec fn are_sinkings_found(all: [Episode], timeline: Timeline) -> Bool {
+  every slot in 1..timeline.days.size {
+    if changes.is_shared_sinking(timeline, slot) {
+      any episode in all {
+        episode.motion == :sinking and holds(episode, timeline.days[slot])
+      }
+    }
+  }
+}

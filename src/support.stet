@@ -23,6 +23,14 @@ pub fn stations(timeline: Timeline, change: Change, end: Size) -> List<Size> {
     if witness < timeline.marks.size { result.has(witness) }
   }
 
+  claim every station in 0..timeline.marks.size {
+    every slot in change.slot..end {
+      if change.motion == :sinking and timeline.is_marked(station, slot, :sinking) {
+        result.has(station)
+      }
+    }
+  }
+
   var found = List<Size>()
   for station, marks in timeline.marks {
     if change.witnesses.has(station) or agrees(marks[change.slot..end], change) {

@@ -191,6 +191,18 @@ pub spec fn Timeline.is_marked(self, station: Size, slot: Size, motion: Motion) 
   @has_mark(station, slot) and @marks[station][slot].motion == motion
 }
 
+// The station's own readings tie this motion to this slot.
+pub spec fn Timeline.is_seen(self, station: Size, slot: Size, motion: Motion) -> Bool {
+  @is_marked(station, slot, motion) and not @marks[station][slot].is_inferred
+}
+
+pub spec fn Timeline.is_seen_otherwise(self, station: Size, slot: Size, motion: Motion) -> Bool {
+  @has_mark(station, slot)
+    and @marks[station][slot].motion is some(other)
+    and other != motion
+    and not @marks[station][slot].is_inferred
+}
+
 pub spec fn Timeline.is_not_sinking(self, station: Size, slot: Size) -> Bool {
   @is_marked(station, slot, :swelling) or @is_marked(station, slot, :pause)
 }

@@ -1,0 +1,194 @@
+// Why a catalog's claims follow from how each of its episodes is built.
+part of catalog
+
+// The change's witnesses support the episode, and so does every station that sinks in a sinking.
+spec fn has_its_stations(
+  episode: Episode,
+  change: Change,
+  end_slot: Int,
+  timeline: Timeline,
+) -> Bool {
+  (every witness in change.witnesses { episode.stations().has(witness) })
+    and every station in 0..timeline.marks.size {
+      every slot in change.slot..end_slot {
+        if change.motion == :sinking and timeline.is_marked(station, slot, :sinking) {
+          episode.stations().has(station)
+        }
+      }
+    }
+}
+
+// Each episode has the motion, the dates and the stations of its change.
+spec fn are_made_from(found: [Episode], all: [Change], timeline: Timeline) -> Bool {
+  days = timeline.days
+  found.size == all.size
+    and (every change in all { 1 <= change.earliest <= change.slot < days.size })
+    and every i, episode in found {
+      episode.motion == all[i].motion
+        and has_its_stations(
+          episode,
+          all[i],
+          if i + 1 == all.size { days.size } else { all[i + 1].slot },
+          timeline,
+        )
+        and episode.last_day
+          == (if i + 1 == all.size { days[days.size - 1] } else { days[all[i + 1].slot] - 1 })
+        and if i == 0 {
+          episode.first_day == episode.start.earliest == days[0]
+            and episode.start.latest
+              == if days[all[0].slot] == days[0] + 1 { days[0] } else { days[all[0].slot] }
+        } else {
+          episode.first_day == episode.start.latest == days[all[i].slot]
+            and episode.start.earliest
+              == max(days[all[i].earliest - 1], found[i - 1].start.earliest) + 1
+        }
+    }
+}
+
+// Every slot that two stations sink in comes under a change to sinking.
+spec fn are_complete(all: [Change], timeline: Timeline) -> Bool {
+  is_rising(timeline.days)
+    and changes.are_sound(all, timeline)
+    and every slot in 1..timeline.days.size {
+      if changes.is_shared_sinking(timeline, slot) { changes.is_in_sinking(all, slot) }
+    }
+}
+
+proof fn sinkings_are_found(found: [Episode], all: [Change], timeline: Timeline) {
+  require are_made_from(found, all, timeline), are_complete(all, timeline)
+  claim are_sinkings_found(found, timeline)
+
+  prove every slot in 1..timeline.days.size {
+    if changes.is_shared_sinking(timeline, slot) {
+      any episode in found {
+        episode.motion == :sinking and holds(episode, timeline.days[slot])
+      }
+    }
+  } by {
+    if all.find_last_where(change => change.slot <= slot) is some(i) {
+      prove found[i].motion == :sinking and holds(found[i], timeline.days[slot])
+    }
+  }
+}
+
+proof fn starts_are_bracketed(found: [Episode], all: [Change], timeline: Timeline) {
+  require are_made_from(found, all, timeline), are_complete(all, timeline)
+  claim are_starts_bracketed(found, timeline)
+
+  prove every i in 1..all.size { had_begun(found[i], timeline) } by {
+    begins_by_latest(found[i], all[i], all[i - 1], timeline)
+  }
+
+  prove every i in 1..all.size { had_not_begun(found[i], timeline) or shares_doubt(found, i) } by {
+    spec slot = all[i].earliest - 1
+    if all[i].earliest == all[i - 1].earliest
+        or timeline.days[slot] <= found[i - 1].start.earliest {
+      prove shares_doubt(found, i)
+    } else {
+      prove timeline.days[slot] == found[i].start.earliest - 1
+      prove changes.is_read_otherwise(timeline, slot, found[i].motion, found[i].stations())
+        or changes.is_shared_sinking(timeline, slot)
+    }
+  }
+}
+
+proof fn begins_by_latest(episode: Episode, change: Change, before: Change, timeline: Timeline) {
+  require is_rising(timeline.days), 1 <= change.earliest <= change.slot < timeline.days.size
+  require changes.is_established(timeline, change.slot, change.motion, change.witnesses)
+  require changes.is_bracketed(change, before, timeline), episode.motion == change.motion
+  require every witness in change.witnesses { episode.stations().has(witness) }
+  require episode.start.latest == timeline.days[change.slot],
+    episode.start.earliest > timeline.days[change.earliest - 1]
+  claim had_begun(episode, timeline)
+
+  spec pair = [change.witnesses[0], change.witnesses[1]]
+  prove changes.is_established(timeline, change.slot, change.motion, pair)
+  prove every slot in change.earliest..change.slot {
+    not changes.is_read_otherwise(timeline, slot, change.motion, pair)
+  }
+}
+
+spec fn reads_only_readings(timeline: Timeline, stations: [Station]) -> Bool {
+  timeline.marks.size == stations.size and every i, station in stations {
+    every slot, day in timeline.days {
+      if timeline.has_reading(i, slot) { station.has_reading(day) }
+    }
+  }
+}
+
+proof fn exact_dates_are_read(
+  found: [Episode],
+  all: [Change],
+  timeline: Timeline,
+  stations: [Station],
+) {
+  require are_made_from(found, all, timeline), are_complete(all, timeline)
+  require reads_only_readings(timeline, stations), do_ends_meet_starts(found)
+  claim are_exact_dates_read(found, stations)
+
+  prove every i in 1..all.size { is_read(found[i], stations, found[i].start.latest) }
+  prove every i in 1..all.size {
+    if found[i].start.earliest == found[i].start.latest {
+      is_read(found[i], stations, found[i].start.latest - 1)
+        or is_read(found[i - 1], stations, found[i].start.latest - 1)
+    }
+  } by {
+    spec slot = all[i].slot - 1
+    if all[i].earliest < all[i].slot {
+      prove i > 1 and found[i - 1].start.latest == found[i].start.latest - 1
+    } else {
+      prove timeline.days[slot] == found[i].start.latest - 1
+      if changes.is_shared_sinking(timeline, slot) {
+        prove all[i - 1].motion == :sinking
+        prove is_read(found[i - 1], stations, timeline.days[slot])
+      } else {
+        prove changes.is_read_otherwise(timeline, slot, all[i].motion, all[i].witnesses)
+        prove is_read(found[i], stations, timeline.days[slot])
+      }
+    }
+  }
+}
+
+proof fn legs_ignore_swaps(plain: [Station], jumped: [Station], thresholds: Thresholds) {
+  require plain.size == jumped.size
+  require every i, station in plain { swaps.differ_only_by_jumps(station, jumped[i]) }
+  claim if all_legs(plain, thresholds) returns a and all_legs(jumped, thresholds) returns b {
+    identical(a, b)
+  }
+
+  prove every i, station in plain {
+    if motion.legs(station, thresholds) returns a and motion.legs(jumped[i], thresholds) returns b {
+      identical(a, b)
+    }
+  } by {
+    swaps.jumps_are_ignored(station, jumped[i])
+  }
+}
+
+// A range ends on an observed day, and is that day alone only if the day before was observed too.
+spec fn is_dated_by(days: [Day], start: Range) -> Bool {
+  days.has(start.latest)
+    and (start.earliest < start.latest or any day in days { day == start.latest - 1 })
+}
+
+spec fn are_end_to_end(all: [Episode], first: Int, last: Int) -> Bool {
+  all.size > 0
+    and all[0].first_day == first
+    and all[all.size - 1].last_day == last
+    and every i, episode in all {
+      episode.first_day <= episode.last_day
+        and (i == 0 or all[i - 1].last_day + 1 == episode.first_day)
+    }
+}
+
+proof fn end_to_end_divides(all: [Episode], first: Int, last: Int) {
+  require are_end_to_end(all, first, last)
+  claim are_in_order(all)
+  claim every day in first..=last {
+    any episode in all { holds(episode, day) }
+  }
+
+  if all.size > 1 {
+    end_to_end_divides(all[..all.size - 1], first, all[all.size - 2].last_day)
+  }
+}
