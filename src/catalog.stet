@@ -3,6 +3,7 @@ part rules, proofs/catalog
 
 import parallel
 import ./changes { Change }
+import ./ending
 import ./motion { Leg, Motion, Thresholds }
 import ./network { Day, Range, Station, is_observed, is_rising }
 import ./peak { History, Recovery }
@@ -57,6 +58,12 @@ pub fn catalog(stations: [Station], thresholds: Thresholds) -> List<Episode> {
 
   // A START holds every day on which the episode may have begun, and an END keeps that doubt.
   claim are_starts_bracketed(result, timeline) and do_ends_meet_starts(result)
+
+  // The ground is never said to have surely moved on after its stations were last seen doing so.
+  claim every episode in result { ends_as_seen(episode, timeline) }
+
+  // Each END begins exactly where README.md says, no later and no earlier.
+  claim every i, episode in result { has_exact_end(episode, result.get(i + 1)?.start, timeline) }
 
   // A start or an end is a single day only if the stations that took part were read on both sides.
   claim are_exact_dates_read(result, stations)
@@ -159,8 +166,8 @@ fn episodes(timeline: Timeline, all: [Change]) -> List<Episode> {
   claim every i in 1..result.size { is_dated_by(timeline.days, result[i].start) }
   claim are_made_from(result, all, timeline) and do_ends_meet_starts(result)
 
-  // The ground is never said to have surely moved on after its stations were last seen doing so.
   claim every episode in result { ends_as_seen(episode, timeline) }
+  claim every i, episode in result { has_exact_end(episode, result.get(i + 1)?.start, timeline) }
 
   starts = start_ranges(timeline.days, all)
   List.filled_by(all.size, i => {
@@ -192,6 +199,10 @@ fn episode_of(
     end_slot == timeline.days.size
   }
 
+  proved require timeline.days[0] <= start.earliest
+  proved require start.latest == timeline.days[change.slot]
+    or (change.slot == 1 and start.latest == timeline.days[0])
+  claim has_exact_end(result, next, timeline)
   claim result.motion == change.motion and result.start == start
   claim result.first_day == if is_first { timeline.days[0] } else { start.latest }
   claim result.last_day
@@ -200,20 +211,20 @@ fn episode_of(
   claim has_its_stations(result, change, end_slot, timeline)
   claim result.end.latest == result.last_day
   claim if next is some(range) { result.end.earliest < range.earliest }
-  claim if start.earliest <= timeline.days[change.slot]
-      and (if next is some(range) { start.earliest < range.earliest }) {
+  claim if (if next is some(range) { start.earliest < range.earliest }) {
     start.earliest <= result.end.earliest
   }
 
   var end = if next is some(range) {
     Range { earliest: range.earliest - 1, latest: range.latest - 1 }
   } else {
-    open_end(timeline, change, start)
+    ending.open_end(timeline, change, start)
   }
 
   stations = support.stations(timeline, change, end_slot)
   if change.motion != :pause {
-    sure = last_sure_day(timeline, change, end_slot, stations, start)
+    shared = ending.last_shared_day(timeline, change, end_slot, stations, start)
+    sure = ending.last_sure_day(timeline, change.motion, end_slot, stations, shared)
     end.earliest = min(end.earliest, sure)
   }
 
@@ -221,7 +232,7 @@ fn episode_of(
     support.measured(timeline, station, change, end_slot, end.earliest)
   })
 
-  prove every k, supporter in supporters { supporter.station == stations[k] }
+  prove supporters.map(supporter => supporter.station) == stations
 
   // These are two different stations, and both are among the supporters.
   prove change.witnesses[0] < change.witnesses[1]
@@ -274,50 +285,4 @@ fn start_ranges(days: [Day], all: [Change]) -> List<Range> {
   }
 
   starts
-}
-
-// The last episode is known to have lasted for as long as two stations showed it.
-fn open_end(timeline: Timeline, change: Change, start: Range) -> Range {
-  latest = timeline.days[timeline.days.size - 1]
-  for slot in reverse change.slot..timeline.days.size {
-    if timeline.marks.count(marks => marks[slot].seen() == change.motion) >= 2 {
-      return Range { earliest: timeline.days[slot], latest }
-    }
-  }
-
-  Range { earliest: start.earliest, latest }
-}
-
-// Returns the last day on which a swelling or a sinking was surely still going on. Two of its
-// stations have to show it, and from there any one of them that goes on without a break.
-fn last_sure_day(
-  timeline: Timeline,
-  change: Change,
-  end_slot: Size,
-  stations: [Size],
-  start: Range,
-) -> Day {
-  proved require is_rising(timeline.days), change.slot < end_slot <= timeline.days.size
-  claim result >= min(start.earliest, timeline.days[change.slot])
-  claim result == start.earliest or any station in stations {
-    is_seen(timeline, station, change.motion, result, timeline.days[end_slot - 1])
-  }
-
-  var sure = start.earliest
-  for slot in change.slot..end_slot {
-    if timeline.seen_moving(stations, change.motion, slot).size >= 2 { sure = timeline.days[slot] }
-  }
-
-  // A station that was doing something else on that day starts anew, and doesn't go on.
-  next = timeline.slot_after(sure)
-  var going_on =
-    stations.filter(station => not timeline.marks[station][next - 1].rules_out(change.motion))
-  for slot in next..end_slot {
-    moving = timeline.seen_moving(stations, change.motion, slot)
-    going_on.retain(station => moving.has(station))
-    if going_on.is_empty() { break }
-    sure = timeline.days[slot]
-  }
-
-  sure
 }

@@ -210,8 +210,7 @@ fn is_too_early(timeline: Timeline, slot: Size, agreed: Agreement) -> Bool {
   claim if is_contradicted { result }
   claim if result { is_contradicted or is_shared_sinking(timeline, slot) }
 
-  sinking = timeline.stations_in(:sinking, slot)
-    .filter(station => not timeline.marks[station][slot].is_inferred)
+  sinking = timeline.stations_seen(:sinking, slot)
   otherwise = agreed.witnesses.filter(station => {
     timeline.marks[station][slot].seen() is some(motion) and motion != agreed.motion
   })

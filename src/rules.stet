@@ -33,6 +33,44 @@ spec fn ends_as_seen(episode: Episode, timeline: Timeline) -> Bool {
     }
 }
 
+// END begins on the last sure day, or else on `in_doubt` if that's earlier or this is a pause.
+spec fn ends_when_sure(episode: Episode, in_doubt: Int, timeline: Timeline) -> Bool {
+  if episode.motion == :pause { return episode.end.earliest == in_doubt }
+  any shared: Day {
+    any sure: Day {
+      ending.is_last_shared(
+        timeline,
+        episode.stations(),
+        episode.motion,
+        episode.start.earliest,
+        episode.start.latest,
+        episode.last_day,
+        shared,
+      )
+        and ending.is_last_carried(
+          timeline,
+          episode.stations(),
+          episode.motion,
+          shared,
+          episode.last_day,
+          sure,
+        )
+        and episode.end.earliest == min(sure, in_doubt)
+    }
+  }
+}
+
+// An episode is in doubt from the day before the next one's START, and the last one from when two
+// stations last confirmed it.
+spec fn has_exact_end(episode: Episode, next: Range?, timeline: Timeline) -> Bool {
+  if next is some(start) { return ends_when_sure(episode, start.earliest - 1, timeline) }
+  any confirmed: Day {
+    ending.is_last_confirmed(
+      timeline, episode.motion, episode.start.earliest, episode.start.latest, confirmed,
+    ) and ends_when_sure(episode, confirmed, timeline)
+  }
+}
+
 spec fn Episode.stations(self) -> [Size] { @supporters.map(supporter => supporter.station) }
 
 // One of the episode's own stations has a reading on this day.

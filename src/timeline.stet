@@ -203,6 +203,30 @@ pub spec fn Timeline.is_seen_otherwise(self, station: Size, slot: Size, motion: 
     and not @marks[station][slot].is_inferred
 }
 
+// The station was seen doing something else. To rule out a sinking, it's enough that it measured
+// the slot's rise, even if that's too little to make a trend.
+pub spec fn Timeline.is_stopped(self, station: Size, slot: Size, motion: Motion) -> Bool {
+  @is_seen_otherwise(station, slot, motion)
+    or (motion == :sinking
+      and @has_mark(station, slot)
+      and @marks[station][slot]
+        is Mark { motion: none, rise: some(_), is_inferred: false, is_filled_in: false })
+}
+
+// The station, which is one of `stations`, was seen moving this way. Across its own outage that can
+// only be a swelling, and only if none of the others had stopped.
+pub spec fn Timeline.is_seen_moving(
+  self,
+  stations: [Size],
+  station: Size,
+  slot: Size,
+  motion: Motion,
+) -> Bool {
+  @is_seen(station, slot, motion)
+    and (not @marks[station][slot].is_filled_in
+      or (motion != :sinking and every other in stations { not @is_stopped(other, slot, motion) }))
+}
+
 pub spec fn Timeline.is_not_sinking(self, station: Size, slot: Size) -> Bool {
   @is_marked(station, slot, :swelling) or @is_marked(station, slot, :pause)
 }
@@ -213,6 +237,14 @@ pub fn Timeline.stations_in(self, motion: Motion, slot: Size) -> List<Size> {
   claim every station: Size { result.has(station) == @is_marked(station, slot, motion) }
 
   @stations_where(slot, mark => mark.motion == motion)
+}
+
+// Returns the stations whose own readings show this motion in this slot, in order.
+pub fn Timeline.stations_seen(self, motion: Motion, slot: Size) -> List<Size> {
+  claim is_rising(result)
+  claim every station: Size { result.has(station) == @is_seen(station, slot, motion) }
+
+  @stations_where(slot, mark => mark.seen() == motion)
 }
 
 // Returns the stations that swell or pause in this slot, in order.
@@ -227,6 +259,12 @@ pub fn Timeline.stations_not_sinking(self, slot: Size) -> List<Size> {
 // outage is only a guess, which those who were watching overrule. A sinking across one isn't even
 // that, since it's sudden and may have been over at any time.
 pub fn Timeline.seen_moving(self, stations: [Size], motion: Motion, slot: Size) -> List<Size> {
+  claim if is_rising(stations) { is_rising(result) }
+  claim every station: Size {
+    result.has(station)
+      == (stations.has(station) and @is_seen_moving(stations, station, slot, motion))
+  }
+
   trusts_outages =
     motion != :sinking and not stations.any(station => @marks[station][slot].rules_out(motion))
 
