@@ -37,6 +37,10 @@ pub fn catalog(stations: [Station], thresholds: Thresholds) -> List<Episode> {
 
   // One station alone never establishes an episode.
   claim every episode in result { has_several_stations(episode, stations.size) }
+  claim every episode in result { is_shared(episode, timeline) }
+
+  // Each supporting station moved that way, by the fit to its own readings.
+  claim every episode in result { did_stations_move(episode, all_legs(stations, thresholds)) }
 
   // Episodes never overlap.
   claim are_in_order(result)
@@ -73,6 +77,7 @@ pub fn catalog(stations: [Station], thresholds: Thresholds) -> List<Episode> {
   shared = changes.shared_changes(marked, thresholds)
   all = with_recoveries(episodes(marked, shared), legs)
   prove are_made_from(all, shared, marked)
+  proof stations_moved(all, shared, marked, legs)
   proof sinkings_are_found(all, shared, marked)
   prove are_starts_bracketed(all, marked) by { starts_are_bracketed(all, shared, marked) }
   proof exact_dates_are_read(all, shared, marked, stations)

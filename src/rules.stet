@@ -9,6 +9,32 @@ spec fn has_several_stations(episode: Episode, station_count: Int) -> Bool {
     and every supporter in episode.supporters { supporter.station < station_count }
 }
 
+// On one of the episode's days, two of its stations had its motion.
+spec fn is_shared(episode: Episode, timeline: Timeline) -> Bool {
+  any slot, day in timeline.days {
+    holds(episode, day) and any a in episode.stations() {
+      any b in episode.stations() {
+        changes.is_established(timeline, slot, episode.motion, [a, b])
+      }
+    }
+  }
+}
+
+// The leg has the episode's motion on one of its days, or within two days for a sinking. A station
+// that swells alone may stand for a pause.
+spec fn is_part_of(leg: Leg, episode: Episode) -> Bool {
+  slack = if episode.motion == :sinking { 2 } else { 0 }
+  (leg.motion == episode.motion or (episode.motion == :pause and leg.motion == :swelling))
+    and leg.from - slack < episode.last_day
+    and episode.first_day <= leg.to + slack
+}
+
+spec fn did_stations_move(episode: Episode, legs: [List<Leg>]) -> Bool {
+  every station in episode.stations() {
+    station < legs.size and any leg in legs[station] { is_part_of(leg, episode) }
+  }
+}
+
 spec fn are_in_order(all: [Episode]) -> Bool {
   every j, episode in all {
     episode.first_day <= episode.last_day

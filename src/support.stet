@@ -31,6 +31,11 @@ pub fn stations(timeline: Timeline, change: Change, end: Size) -> List<Size> {
     }
   }
 
+  claim every station in result {
+    change.witnesses.has(station)
+      or any slot in change.slot..end { timeline.is_marked(station, slot, change.motion) }
+  }
+
   var found = List<Size>()
   for station, marks in timeline.marks {
     if change.witnesses.has(station) or agrees(marks[change.slot..end], change) {
@@ -42,6 +47,10 @@ pub fn stations(timeline: Timeline, change: Change, end: Size) -> List<Size> {
 }
 
 fn agrees(marks: [Mark], change: Change) -> Bool {
+  claim if result or change.motion == :sinking {
+    result == any mark in marks { mark.motion == change.motion }
+  }
+
   alike = marks.count(mark => mark.motion == change.motion)
   if change.motion == :sinking { return alike > 0 }
   2 * alike > marks.count(mark => mark.motion is not none)

@@ -2,6 +2,7 @@
 part of catalog
 
 // The change's witnesses support the episode, and so does every station that sinks in a sinking.
+// Any other supporter has the change's motion in one of its slots.
 spec fn has_its_stations(
   episode: Episode,
   change: Change,
@@ -9,6 +10,10 @@ spec fn has_its_stations(
   timeline: Timeline,
 ) -> Bool {
   (every witness in change.witnesses { episode.stations().has(witness) })
+    and (every station in episode.stations() {
+      change.witnesses.has(station)
+        or any slot in change.slot..end_slot { timeline.is_marked(station, slot, change.motion) }
+    })
     and every station in 0..timeline.marks.size {
       every slot in change.slot..end_slot {
         if change.motion == :sinking and timeline.is_marked(station, slot, :sinking) {
@@ -52,6 +57,25 @@ spec fn are_complete(all: [Change], timeline: Timeline) -> Bool {
     and every slot in 1..timeline.days.size {
       if changes.is_shared_sinking(timeline, slot) { changes.is_in_sinking(all, slot) }
     }
+}
+
+proof fn stations_moved(found: [Episode], all: [Change], timeline: Timeline, legs: [List<Leg>]) {
+  require are_made_from(found, all, timeline),
+    are_complete(all, timeline),
+    timeline.follows(legs, 2)
+  claim every episode in found { is_shared(episode, timeline) }
+  claim every episode in found { did_stations_move(episode, legs) }
+
+  prove every i, episode in found { is_shared(episode, timeline) } by {
+    spec pair = [all[i].witnesses[0], all[i].witnesses[1]]
+    prove holds(episode, timeline.days[all[i].slot])
+    prove changes.is_established(timeline, all[i].slot, episode.motion, pair)
+  }
+
+  prove every i, episode in found { did_stations_move(episode, legs) } by {
+    spec end_slot = if i + 1 == all.size { timeline.days.size } else { all[i + 1].slot }
+    prove every slot in all[i].slot..end_slot { holds(episode, timeline.days[slot]) }
+  }
 }
 
 proof fn sinkings_are_found(found: [Episode], all: [Change], timeline: Timeline) {
