@@ -69,6 +69,10 @@ pub fn catalog(stations: [Station], thresholds: Thresholds) -> List<Episode> {
   // Each END begins exactly where README.md says, no later and no earlier.
   claim every i, episode in result { has_exact_end(episode, result.get(i + 1)?.start, timeline) }
 
+  // What a station does after it has stopped is no part of its movement, and nothing before is
+  // lost.
+  claim every episode in result { has_its_movements(episode, timeline) }
+
   // A start or an end is a single day only if the stations that took part were read on both sides.
   claim are_exact_dates_read(result, stations)
 
@@ -161,7 +165,8 @@ fn recovery(episode: Episode, history: History, legs: [List<Leg>]) -> Recovery? 
 }
 
 fn episodes(timeline: Timeline, all: [Change]) -> List<Episode> {
-  proved require is_rising(timeline.days), changes.are_sound(all, timeline)
+  proved require timeline.is_whole(), changes.are_sound(all, timeline)
+  claim every episode in result { has_its_movements(episode, timeline) }
   claim result.size == all.size
   claim every episode in result { has_several_stations(episode, timeline.marks.size) }
   claim if all.size > 0 {
@@ -175,16 +180,26 @@ fn episodes(timeline: Timeline, all: [Change]) -> List<Episode> {
   claim every i, episode in result { has_exact_end(episode, result.get(i + 1)?.start, timeline) }
 
   starts = start_ranges(timeline.days, all)
-  List.filled_by(all.size, i => {
-    episode_of(
-      timeline,
-      all[i],
-      all.get(i + 1)?.slot else timeline.days.size,
-      starts[i],
-      starts.get(i + 1),
-      i == 0,
-    )
-  })
+  var found = List<Episode>()
+  for i, change in all {
+    invariant found.size == i
+    invariant every j, episode in found {
+      is_episode_of(
+        episode,
+        all[j],
+        all.get(j + 1)?.slot else timeline.days.size,
+        starts[j],
+        starts.get(j + 1),
+        j == 0,
+        timeline,
+      )
+    }
+
+    end_slot = all.get(i + 1)?.slot else timeline.days.size
+    found.push(episode_of(timeline, change, end_slot, starts[i], starts.get(i + 1), i == 0))
+  }
+
+  found
 }
 
 // Returns the episode that runs from this change until `end_slot`, where the next one starts.
@@ -196,7 +211,7 @@ fn episode_of(
   next: Range?,
   is_first: Bool,
 ) -> Episode {
-  proved require is_rising(timeline.days), 1 <= change.slot < end_slot <= timeline.days.size
+  proved require timeline.is_whole(), 1 <= change.slot < end_slot <= timeline.days.size
   proved require changes.is_established(timeline, change.slot, change.motion, change.witnesses)
   proved require if next is some(range) {
     end_slot < timeline.days.size and range.latest == timeline.days[end_slot]
@@ -204,21 +219,9 @@ fn episode_of(
     end_slot == timeline.days.size
   }
 
-  proved require timeline.days[0] <= start.earliest
-  proved require start.latest == timeline.days[change.slot]
-    or (change.slot == 1 and start.latest == timeline.days[0])
-  claim has_exact_end(result, next, timeline)
-  claim result.motion == change.motion and result.start == start
-  claim result.first_day == if is_first { timeline.days[0] } else { start.latest }
-  claim result.last_day
-    == if next is some(range) { range.latest - 1 } else { timeline.days[end_slot - 1] }
-  claim has_several_stations(result, timeline.marks.size) and ends_as_seen(result, timeline)
-  claim has_its_stations(result, change, end_slot, timeline)
-  claim result.end.latest == result.last_day
-  claim if next is some(range) { result.end.earliest < range.earliest }
-  claim if (if next is some(range) { start.earliest < range.earliest }) {
-    start.earliest <= result.end.earliest
-  }
+  proved require ending.is_start_of(start, change, timeline)
+  proved require if next is some(range) { start.earliest < range.earliest }
+  claim is_episode_of(result, change, end_slot, start, next, is_first, timeline)
 
   var end = if next is some(range) {
     Range { earliest: range.earliest - 1, latest: range.latest - 1 }
@@ -228,8 +231,10 @@ fn episode_of(
 
   stations = support.stations(timeline, change, end_slot)
   if change.motion != :pause {
-    shared = ending.last_shared_day(timeline, change, end_slot, stations, start)
-    sure = ending.last_sure_day(timeline, change.motion, end_slot, stations, shared)
+    shared = ending.last_shared_day(timeline, stations, change, start, end.latest)
+    sure = ending.last_sure_day(timeline, stations, change.motion, shared, end.latest)
+    prove sure == start.earliest
+      or any station in stations { is_seen(timeline, station, change.motion, sure, end.latest) }
     end.earliest = min(end.earliest, sure)
   }
 
@@ -241,7 +246,7 @@ fn episode_of(
 
   // These are two different stations, and both are among the supporters.
   prove change.witnesses[0] < change.witnesses[1]
-  Episode {
+  episode = Episode {
     motion: change.motion,
     first_day: if is_first { timeline.days[0] } else { start.latest },
     last_day: end.latest,
@@ -249,6 +254,22 @@ fn episode_of(
     end,
     supporters,
   }
+
+  spec narrow = support.Extent {
+    ..episode.extent(),
+    first: timeline.days[change.slot],
+    last: timeline.days[end_slot - 1],
+  }
+
+  prove every supporter in episode.supporters {
+    support.is_measured(supporter, timeline, episode.extent())
+  } by {
+    support.extent_is_widened(supporter, timeline, narrow, episode.extent())
+  }
+
+  prove has_exact_end(episode, next, timeline)
+  prove ends_as_seen(episode, timeline)
+  episode
 }
 
 fn start_ranges(days: [Day], all: [Change]) -> List<Range> {

@@ -47,26 +47,30 @@ pub spec fn is_carried(
       and any station in stations { goes_on(timeline, stations, station, motion, from, to) })
 }
 
-// Of the days from `first` to `last`, this is the last on which two of the stations show the
-// motion. If they never do, it's `start`.
+// `shared` is the last day, from the end of `start` to `last`, on which two of the stations show
+// the motion. If they never do, it's the first day of `start`.
 pub spec fn is_last_shared(
   timeline: Timeline,
   stations: [Size],
   motion: Motion,
-  start: Int,
-  first: Int,
+  start: Range,
   last: Int,
   shared: Int,
 ) -> Bool {
-  (shared == start or any slot, day in timeline.days {
-    first <= day <= last and day == shared and do_two_show(timeline, stations, motion, slot)
+  opaque
+
+  (shared == start.earliest or any slot, day in timeline.days {
+    start.latest <= day <= last and day == shared and do_two_show(timeline, stations, motion, slot)
   })
     and every slot, day in timeline.days {
-      if first <= day <= last and do_two_show(timeline, stations, motion, slot) { day <= shared }
+      if start.latest <= day <= last and do_two_show(timeline, stations, motion, slot) {
+        day <= shared
+      }
     }
 }
 
-// It's the last day, up to `last`, to which one station carries the motion from the day `shared`.
+// `sure` is the last day, up to `last`, to which one station carries the motion from the day
+// `shared`.
 pub spec fn is_last_carried(
   timeline: Timeline,
   stations: [Size],
@@ -75,6 +79,8 @@ pub spec fn is_last_carried(
   last: Int,
   sure: Int,
 ) -> Bool {
+  opaque
+
   sure <= last
     and is_carried(timeline, stations, motion, shared, sure)
     and every day in timeline.days {
@@ -82,20 +88,21 @@ pub spec fn is_last_carried(
     }
 }
 
-// It's the last day, from `first` on, on which any two stations are seen with the motion. If
-// there's none, it's `start`.
+// `confirmed` is the last day, from the end of `start` on, on which any two stations are seen with
+// the motion. If there's none, it's the first day of `start`.
 pub spec fn is_last_confirmed(
   timeline: Timeline,
   motion: Motion,
-  start: Int,
-  first: Int,
+  start: Range,
   confirmed: Int,
 ) -> Bool {
-  (confirmed == start or any slot, day in timeline.days {
-    first <= day and day == confirmed and are_two_seen(timeline, motion, slot)
+  opaque
+
+  (confirmed == start.earliest or any slot, day in timeline.days {
+    start.latest <= day and day == confirmed and are_two_seen(timeline, motion, slot)
   })
     and every slot, day in timeline.days {
-      if first <= day and are_two_seen(timeline, motion, slot) { day <= confirmed }
+      if start.latest <= day and are_two_seen(timeline, motion, slot) { day <= confirmed }
     }
 }
 
@@ -107,17 +114,20 @@ spec fn are_two_seen(timeline: Timeline, motion: Motion, slot: Size) -> Bool {
   }
 }
 
+// The start ends on the change's day, unless the episode was under way from the first day.
+pub spec fn is_start_of(start: Range, change: Change, timeline: Timeline) -> Bool {
+  is_rising(timeline.days)
+    and change.slot < timeline.days.size
+    and timeline.days[0] <= start.earliest
+    and (start.latest == timeline.days[change.slot]
+      or (change.slot == 1 and start.latest == timeline.days[0]))
+}
+
 // The last episode is known to have lasted for as long as two stations showed it.
 pub fn open_end(timeline: Timeline, change: Change, start: Range) -> Range {
-  proved require is_rising(timeline.days), change.slot < timeline.days.size
-  claim result.latest == timeline.days[timeline.days.size - 1]
-  claim is_last_confirmed(
-    timeline,
-    change.motion,
-    start.earliest,
-    timeline.days[change.slot],
-    result.earliest,
-  )
+  proved require is_start_of(start, change, timeline)
+  claim result.latest == timeline.days[timeline.days.size - 1] and start.earliest <= result.earliest
+  claim is_last_confirmed(timeline, change.motion, start, result.earliest)
 
   latest = timeline.days[timeline.days.size - 1]
   for slot in reverse change.slot..timeline.days.size {
@@ -133,28 +143,22 @@ pub fn open_end(timeline: Timeline, change: Change, start: Range) -> Range {
   Range { earliest: start.earliest, latest }
 }
 
-// Returns the last day before the slot `end` on which two of these stations show the change's
-// motion, or else the first day of its start.
+// Returns the last day, up to `last_day`, on which two of these stations show the change's motion,
+// or else the first day of its start.
 pub fn last_shared_day(
   timeline: Timeline,
-  change: Change,
-  end: Size,
   stations: [Size],
+  change: Change,
   start: Range,
+  last_day: Day,
 ) -> Day {
-  proved require is_rising(timeline.days),
+  proved require is_start_of(start, change, timeline),
     is_rising(stations),
-    change.slot < end <= timeline.days.size
-  claim is_last_shared(
-    timeline,
-    stations,
-    change.motion,
-    start.earliest,
-    timeline.days[change.slot],
-    timeline.days[end - 1],
-    result,
-  )
+    timeline.days[change.slot] <= last_day
+  claim start.earliest <= result <= last_day
+  claim is_last_shared(timeline, stations, change.motion, start, last_day, result)
 
+  end = timeline.slot_after(last_day)
   for slot in reverse change.slot..end {
     invariant every later in slot..end { not do_two_show(timeline, stations, change.motion, later) }
 
@@ -164,25 +168,25 @@ pub fn last_shared_day(
   start.earliest
 }
 
-// Returns the last day before the slot `end` to which any one of these stations goes on without a
+// Returns the last day, up to `last_day`, to which any one of these stations goes on without a
 // break from the day `shared`.
 pub fn last_sure_day(
   timeline: Timeline,
-  motion: Motion,
-  end: Size,
   stations: [Size],
+  motion: Motion,
   shared: Day,
+  last_day: Day,
 ) -> Day {
   proved require is_rising(timeline.days),
-    0 < end <= timeline.days.size,
-    timeline.days[0] <= shared <= timeline.days[end - 1]
-  claim is_last_carried(timeline, stations, motion, shared, timeline.days[end - 1], result)
+    timeline.days.size > 0,
+    timeline.days[0] <= shared <= last_day
+  claim shared <= result and is_last_carried(timeline, stations, motion, shared, last_day, result)
 
   // A station that was doing something else on that day starts anew, and doesn't go on.
   next = timeline.slot_after(shared)
   var going_on = stations.filter(station => not timeline.marks[station][next - 1].rules_out(motion))
   var sure = shared
-  for slot in next..end {
+  for slot in next..timeline.slot_after(last_day) {
     invariant sure == if slot == next { shared } else { timeline.days[slot - 1] }
     invariant is_carried(timeline, stations, motion, shared, sure)
     invariant every station: Size {

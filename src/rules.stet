@@ -68,8 +68,7 @@ spec fn ends_when_sure(episode: Episode, in_doubt: Int, timeline: Timeline) -> B
         timeline,
         episode.stations(),
         episode.motion,
-        episode.start.earliest,
-        episode.start.latest,
+        episode.start,
         episode.last_day,
         shared,
       )
@@ -91,9 +90,23 @@ spec fn ends_when_sure(episode: Episode, in_doubt: Int, timeline: Timeline) -> B
 spec fn has_exact_end(episode: Episode, next: Range?, timeline: Timeline) -> Bool {
   if next is some(start) { return ends_when_sure(episode, start.earliest - 1, timeline) }
   any confirmed: Day {
-    ending.is_last_confirmed(
-      timeline, episode.motion, episode.start.earliest, episode.start.latest, confirmed,
-    ) and ends_when_sure(episode, confirmed, timeline)
+    ending.is_last_confirmed(timeline, episode.motion, episode.start, confirmed)
+      and ends_when_sure(episode, confirmed, timeline)
+  }
+}
+
+spec fn Episode.extent(self) -> support.Extent {
+  support.Extent {
+    motion: @motion,
+    first: @start.latest,
+    earliest_end: @end.earliest,
+    last: @last_day,
+  }
+}
+
+spec fn has_its_movements(episode: Episode, timeline: Timeline) -> Bool {
+  every supporter in episode.supporters {
+    support.is_measured(supporter, timeline, episode.extent())
   }
 }
 

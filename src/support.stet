@@ -1,5 +1,7 @@
 // Finds the stations that support an episode, and how far each of them moved in it.
 import ./changes { Change }
+import ./counting
+import ./motion { Motion }
 import ./network { Day, is_rising }
 import ./timeline { Mark, Timeline }
 
@@ -56,6 +58,56 @@ fn agrees(marks: [Mark], change: Change) -> Bool {
   2 * alike > marks.count(mark => mark.motion is not none)
 }
 
+// The days of an episode, which may have ended as early as `earliest_end`.
+pub spec data Extent { motion: Motion, first: Int, earliest_end: Int, last: Int }
+
+// The swelling or the sinking may be over by this slot, and the station is seen to have stopped.
+spec fn has_left(timeline: Timeline, station: Size, slot: Size, extent: Extent) -> Bool {
+  slot < timeline.days.size
+    and extent.motion != :pause
+    and timeline.days[slot] > extent.earliest_end
+    and timeline.is_stopped(station, slot, extent.motion)
+}
+
+// The slots `from..to` are all of the episode's until the station leaves it. Only a station's own
+// fall may reach beyond them.
+spec fn is_part(timeline: Timeline, station: Size, from: Size, to: Size, extent: Extent) -> Bool {
+  (every slot, day in timeline.days {
+    if from <= slot < to {
+      not has_left(timeline, station, slot, extent)
+        and (extent.first <= day <= extent.last
+          or (extent.motion == :sinking and timeline.is_marked(station, slot, :sinking)))
+    } else if slot < from {
+      slot == 0 or day < extent.first
+    } else {
+      day > extent.last or has_left(timeline, station, to, extent)
+    }
+  })
+}
+
+// The movement is the sum of the station's rises in its part of the episode. Falls count toward a
+// sinking, and the rest toward anything else.
+pub spec fn is_measured(supporter: Supporter, timeline: Timeline, extent: Extent) -> Bool {
+  opaque
+
+  station = supporter.station
+  station < timeline.marks.size and any to in 0..=timeline.marks[station].size {
+    any from in 0..=to {
+      is_part(timeline, station, from, to, extent)
+        and identical(
+          supporter.movement,
+          total_rise(timeline.marks[station][from..to], extent.motion == :sinking),
+        )
+    }
+  }
+}
+
+spec fn total_rise(marks: [Mark], of_falls: Bool) -> F64 {
+  marks
+    .filter_map(mark => if (mark.motion == :sinking) == of_falls { mark.rise } else { none })
+    .sum()
+}
+
 // Returns one station's part in that episode, which may have ended as early as `earliest_end`.
 pub fn measured(
   timeline: Timeline,
@@ -64,7 +116,14 @@ pub fn measured(
   end: Size,
   earliest_end: Day,
 ) -> Supporter {
+  proved require timeline.is_whole(), change.slot < end <= timeline.days.size
   claim result.station == station
+  claim is_measured(result, timeline, Extent {
+    motion: change.motion,
+    first: timeline.days[change.slot],
+    earliest_end,
+    last: timeline.days[end - 1],
+  })
 
   marks = timeline.marks[station][..]
   var from = change.slot, to = end
@@ -74,11 +133,18 @@ pub fn measured(
     // filled in across an outage counts from the first day of START.
     (near_from, near_to) = timeline.slots_near(from, to)
     while from > 0 and marks[from - 1].motion == :sinking {
+      invariant from <= change.slot
+        and every slot in from..change.slot { marks[slot].motion == :sinking }
+
       is_in_start = marks[from - 1].is_filled_in and from > change.earliest
       if from > near_from or is_in_start { from -= 1 } else { break }
     }
 
-    while to < near_to and marks[to].motion == :sinking { to += 1 }
+    while to < near_to and marks[to].motion == :sinking {
+      invariant end <= to <= marks.size and every slot in end..to { marks[slot].motion == :sinking }
+
+      to += 1
+    }
   }
 
   // Once a swelling or a sinking may be over, a station that stops has no more part in it.
@@ -89,12 +155,52 @@ pub fn measured(
     }
   }
 
-  // A fall outside a sinking episode is one station's alone, and is left out.
-  counted = marks[from..to].filter(mark => (mark.motion == :sinking) == is_sinking)
+  prove is_part(timeline, station, from, to, Extent {
+    motion: change.motion,
+    first: timeline.days[change.slot],
+    earliest_end,
+    last: timeline.days[end - 1],
+  })
+
+  movement = counted_rise(timeline.marks[station][from..to], is_sinking)
   Supporter {
     station,
-    movement: counted.filter_map(mark => mark.rise).sum(),
+    movement,
     is_approximate: marks[change.earliest..end].any(mark => mark.rise is none or mark.is_inferred),
+  }
+}
+
+// A fall outside a sinking episode is one station's alone, and is left out.
+fn counted_rise(marks: [Mark], is_sinking: Bool) -> F64 {
+  claim identical(result, total_rise(marks, is_sinking))
+
+  marks
+    .filter_map(mark => if (mark.motion == :sinking) == is_sinking { mark.rise } else { none })
+    .sum()
+}
+
+// An extent may take in days that have no slot, and the first day, which has no movement.
+pub proof fn extent_is_widened(
+  supporter: Supporter,
+  timeline: Timeline,
+  narrow: Extent,
+  wide: Extent,
+) {
+  require timeline.is_whole(), is_measured(supporter, timeline, narrow)
+  require wide.motion == narrow.motion, wide.earliest_end == narrow.earliest_end
+  require wide.first <= narrow.first, narrow.last <= wide.last
+  require every slot, day in timeline.days {
+    (slot == 0 or not wide.first <= day < narrow.first) and not narrow.last < day <= wide.last
+  }
+
+  claim is_measured(supporter, timeline, wide)
+
+  prove every to in 0..=timeline.days.size {
+    every from in 0..=to {
+      if is_part(timeline, supporter.station, from, to, narrow) {
+        is_part(timeline, supporter.station, from, to, wide)
+      }
+    }
   }
 }
 
@@ -102,6 +208,22 @@ pub fn measured(
 // can't make it large.
 pub fn typical_movement(all: [Supporter]) -> F64 {
   require all.size > 0
+  claim any supporter in all { identical(supporter.movement, result) }
+  claim if every supporter in all { supporter.movement.is_finite() } {
+    2 * all.count(supporter => supporter.movement.abs() >= result.abs()) > all.size
+      and 2 * all.count(supporter => supporter.movement.abs() <= result.abs()) >= all.size
+  }
 
-  all.map(supporter => supporter.movement).sorted_by(movement => movement.abs())[(all.size - 1) / 2]
+  by_size = all.sorted_by(supporter => supporter.movement.abs())
+  middle = (all.size - 1) / 2
+  typical = by_size[middle].movement
+  prove if every supporter in all { supporter.movement.is_finite() } {
+    by_size.count(each => each.movement.abs() >= typical.abs()) >= all.size - middle
+      and by_size.count(each => each.movement.abs() <= typical.abs()) > middle
+  } by {
+    counting.run_is_counted(by_size, middle, all.size, each => each.movement.abs() >= typical.abs())
+    counting.run_is_counted(by_size, 0, middle + 1, each => each.movement.abs() <= typical.abs())
+  }
+
+  typical
 }

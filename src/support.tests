@@ -1,5 +1,4 @@
 import ./drawing { drawn }
-import ./motion { Motion }
 
 // The first two stations are the witnesses. The episode's end is exact, unless `earliest_end` is
 // given.

@@ -23,6 +23,32 @@ spec fn has_its_stations(
     }
 }
 
+// All that's known of one episode, which runs from this change until `end_slot`.
+spec fn is_episode_of(
+  episode: Episode,
+  change: Change,
+  end_slot: Int,
+  start: Range,
+  next: Range?,
+  is_first: Bool,
+  timeline: Timeline,
+) -> Bool {
+  0 < end_slot <= timeline.days.size
+    and episode.motion == change.motion
+    and episode.start == start
+    and episode.first_day == (if is_first { timeline.days[0] } else { start.latest })
+    and episode.last_day
+      == (if next is some(range) { range.latest - 1 } else { timeline.days[end_slot - 1] })
+    and episode.end.latest == episode.last_day
+    and start.earliest <= episode.end.earliest
+    and (if next is some(range) { episode.end.earliest < range.earliest })
+    and has_several_stations(episode, timeline.marks.size)
+    and has_its_stations(episode, change, end_slot, timeline)
+    and ends_as_seen(episode, timeline)
+    and has_exact_end(episode, next, timeline)
+    and has_its_movements(episode, timeline)
+}
+
 // Each episode has the motion, the dates and the stations of its change.
 spec fn are_made_from(found: [Episode], all: [Change], timeline: Timeline) -> Bool {
   days = timeline.days
