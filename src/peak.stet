@@ -1,4 +1,5 @@
 // Says when the ground was back at the height from which it sank.
+import ./counting
 import ./motion { Leg, trusted_days }
 import ./network { Day, Range }
 import ./timeline { sinking_slack_days }
@@ -70,30 +71,91 @@ pub fn History.station_recovery(self, legs: [Leg], sinking: Range) -> Recovery {
   if @today - legs[legs.size - 1].to <= trusted_days { :not_yet } else { :unknown }
 }
 
+spec fn back_by(stations: [Recovery], day: Int) -> Int {
+  stations.count(recovery => recovery is :regained(range) and range.latest <= day)
+}
+
+spec fn maybe_back_by(stations: [Recovery], day: Int) -> Int {
+  stations.count(recovery => recovery is :regained(range) and range.earliest <= day)
+}
+
+// The range runs from the first day when enough stations may have been back to the first when they
+// surely were. So it holds the true day, wherever in its own range each station got back.
+pub spec fn is_vote_of(shared: Recovery, stations: [Recovery]) -> Bool {
+  opaque
+
+  back = stations.count(recovery => recovery is :regained(_))
+  waiting = stations.count(recovery => recovery is :not_yet)
+  needed = max((back + waiting + 1) / 2, 2)
+  match shared {
+    :unknown => back + waiting < 2
+    :not_yet => back + waiting >= 2 and back < needed
+    :regained(range) => maybe_back_by(stations, range.earliest - 1)
+        < needed
+        <= maybe_back_by(stations, range.earliest)
+      and back_by(stations, range.latest - 1) < needed <= back_by(stations, range.latest)
+  }
+}
+
 // The ground has regained its peak once half of the stations that can tell have, and at least two.
 pub fn shared_recovery(stations: [Recovery]) -> Recovery {
   spec back = stations.count(recovery => recovery is :regained(_))
   spec waiting = stations.count(recovery => recovery is :not_yet)
   claim (result is :regained(_)) == (back >= 2 and back >= waiting)
   claim (result is :unknown) == (back + waiting < 2)
+  claim is_vote_of(result, stations)
+  claim if result is :regained(range) {
+    (any recovery in stations {
+      recovery is :regained(own) and own.earliest == range.earliest
+    }) and any recovery in stations { recovery is :regained(own) and own.latest == range.latest }
+  }
 
-  var returns = List<Range>(), still_below = 0
+  var earliest = List<Day>(), latest = List<Day>(), still_below = 0
   for at, recovery in stations {
-    invariant returns.size == stations[..at].count(each => each is :regained(_))
+    invariant earliest.size == latest.size == stations[..at].count(each => each is :regained(_))
+    invariant every day: Int {
+      earliest.count(each => each <= day) == maybe_back_by(stations[..at], day)
+    }
+
+    invariant every day: Int {
+      latest.count(each => each <= day) == back_by(stations[..at], day)
+    }
+
+    invariant every day in earliest {
+      any each in stations { each is :regained(own) and own.earliest == day }
+    }
+
+    invariant every day in latest {
+      any each in stations { each is :regained(own) and own.latest == day }
+    }
 
     match recovery {
-      :regained(range) => returns.push(range)
+      :regained(range) => {
+        earliest.push(range.earliest)
+        latest.push(range.latest)
+      }
       :not_yet => still_below += 1
       :unknown => {}
     }
   }
 
-  can_tell = returns.size + still_below
+  can_tell = latest.size + still_below
   if can_tell < 2 { return :unknown }
   needed = max(can_tell.ceil_div(2), 2)
-  if returns.size < needed { return :not_yet }
-  :regained(Range {
-    earliest: returns.map(range => range.earliest).sorted()[needed - 1],
-    latest: returns.map(range => range.latest).sorted()[needed - 1],
-  })
+  if latest.size < needed { return :not_yet }
+  :regained(Range { earliest: nth_day(earliest, needed), latest: nth_day(latest, needed) })
+}
+
+// Returns the first day by which `n` of these days have come.
+fn nth_day(days: [Day], n: Int) -> Day {
+  require 1 <= n <= days.size
+  claim days.has(result)
+  claim days.count(day => day <= result - 1) < n <= days.count(day => day <= result)
+
+  in_order = days.sorted()
+  nth = in_order[n - 1]
+  proof counting.run_is_counted(in_order, 0, n, day => day <= nth)
+  proof counting.run_is_counted(in_order, n - 1, days.size, day => day >= nth)
+  proof counts_overlap(in_order, day => day <= nth - 1, day => day >= nth)
+  nth
 }
