@@ -1,4 +1,6 @@
 // Says when the ground was back at the height from which it sank.
+part peak_rules
+
 import ./counting
 import ./motion { Leg, trusted_days }
 import ./network { Day, Range }
@@ -21,18 +23,30 @@ fn touches(leg: Leg, sinking: Range, slack: Int) -> Bool {
 // Returns the first leg of the station's part in a sinking. Slack is the last resort, as it may
 // reach another sinking.
 fn start_of_fall(legs: [Leg], sinking: Range) -> Size? {
-  for slack in [0, sinking_slack_days] {
-    var at =
-      legs.find_where(leg => leg.motion == :sinking and touches(leg, sinking, slack)) else continue
-    while at > 0 and legs[at - 1].motion == :sinking { at -= 1 }
-    return at
+  claim result == fall_in(legs, sinking)
+
+  spec found = legs.find_where(leg => leg.motion == :sinking and is_near(leg, sinking, 0))
+    else legs.find_where(leg => leg.motion == :sinking and is_near(leg, sinking, 2))
+  var at = try (first_fall(legs, sinking, 0) else first_fall(legs, sinking, sinking_slack_days))
+  while at > 0 and legs[at - 1].motion == :sinking {
+    invariant at < legs.size and top_of_fall(legs, at) == top_of_fall(legs, found else 0)
+
+    at -= 1
   }
 
-  none
+  at
+}
+
+fn first_fall(legs: [Leg], sinking: Range, slack: Int) -> Int? {
+  claim result == legs.find_where(leg => leg.motion == :sinking and is_near(leg, sinking, slack))
+
+  legs.find_where(leg => leg.motion == :sinking and touches(leg, sinking, slack))
 }
 
 // Heights can't be compared across a swap that may hide a sinking.
 fn History.trusted_rise(self, leg: Leg) -> F64? {
+  claim identical(result, if @can_compare(leg) { leg.rise } else { none })
+
   if leg.has_swap and @sinkings.any(sinking => touches(leg, sinking, sinking_slack_days)) {
     none
   } else {
@@ -42,11 +56,16 @@ fn History.trusted_rise(self, leg: Leg) -> F64? {
 
 // Returns how far the station has stood above the end of these legs, since it last sank.
 fn History.peak(self, legs: [Leg]) -> F64 {
+  claim identical(result, @peak_of(legs))
+
   var peak = 0.0, height = 0.0
-  for leg in reverse legs {
+  for at, leg in reverse legs {
+    invariant identical(height, height_at(legs, at)) and identical(peak, highest_from(legs, at))
+    invariant every later in legs[at..] { later.motion != :sinking and @can_compare(later) }
+
     if leg.motion == :sinking { break }
     height -= @trusted_rise(leg) else break
-    peak = max(peak, height)
+    if height > peak { peak = height }
   }
 
   peak
@@ -54,6 +73,11 @@ fn History.peak(self, legs: [Leg]) -> F64 {
 
 // Returns when one station got back to its peak, which may be only after further sinkings.
 pub fn History.station_recovery(self, legs: [Leg], sinking: Range) -> Recovery {
+  claim @is_recovery(result, legs, sinking)
+  claim if result is :regained(range) {
+    any leg in legs { range.earliest == leg.from + 1 and range.latest == leg.to }
+  }
+
   fall = start_of_fall(legs, sinking) else return :unknown
 
   // A station that went silent long before the sinking never saw the peak.
@@ -61,7 +85,11 @@ pub fn History.station_recovery(self, legs: [Leg], sinking: Range) -> Recovery {
 
   peak = @peak(legs[..fall])
   var height = 0.0
-  for leg in legs[fall..] {
+  for at in fall..legs.size {
+    invariant identical(height, rise_in(legs, fall, at))
+    invariant every earlier in fall..at { not @settles(legs, sinking, fall, earlier) }
+
+    leg = legs[at]
     height += @trusted_rise(leg) else return :unknown
     if leg.motion != :sinking and leg.to > sinking.earliest and height >= peak - rounding {
       return :regained(Range { earliest: leg.from + 1, latest: leg.to })
