@@ -73,15 +73,30 @@ pub fn catalog(stations: [Station], thresholds: Thresholds) -> List<Episode> {
   // lost.
   claim every episode in result { has_its_movements(episode, timeline) }
 
+  // Every sinking, and nothing else, says when its stations were back at their peaks.
+  claim are_peaks_judged(result, all_legs(stations, thresholds))
+
+  // A peak is regained between two readings at those stations, so a gap makes that a range.
+  claim every episode in result { is_peak_read(episode, stations) }
+
   // A start or an end is a single day only if the stations that took part were read on both sides.
   claim are_exact_dates_read(result, stations)
 
   legs = all_legs(stations, thresholds)
   marked = timeline_of(stations, legs)
   shared = changes.shared_changes(marked, thresholds)
-  all = with_recoveries(episodes(marked, shared), legs)
+  dated = episodes(marked, shared)
+  all = with_recoveries(dated, legs)
+  prove every i, episode in all { has_exact_end(episode, all.get(i + 1)?.start, marked) } by {
+    end_is_kept(dated[i], episode, dated.get(i + 1)?.start, marked)
+  }
+
   prove are_made_from(all, shared, marked)
   proof stations_moved(all, shared, marked, legs)
+  prove every episode in all { is_peak_read(episode, stations) } by {
+    peak_is_read(episode, stations, legs)
+  }
+
   proof sinkings_are_found(all, shared, marked)
   prove are_starts_bracketed(all, marked) by { starts_are_bracketed(all, shared, marked) }
   proof exact_dates_are_read(all, shared, marked, stations)
@@ -147,6 +162,9 @@ fn with_recoveries(all: [Episode], legs: [List<Leg>]) -> List<Episode> {
       and identical(episode.supporters, all[i].supporters)
   }
 
+  claim are_peaks_judged(result, legs)
+  claim every episode in result { is_between_legs(episode.recovery, episode.stations(), legs) }
+
   last = all.last() else return []
   sinkings = all.filter(episode => episode.motion == :sinking)
   history = History {
@@ -154,14 +172,22 @@ fn with_recoveries(all: [Episode], legs: [List<Leg>]) -> List<Episode> {
     today: last.last_day,
   }
 
-  all.map(episode => Episode { ..episode, recovery: recovery(episode, history, legs) })
+  prove is_history_of(history, all)
+  judged = all.map(episode => Episode { ..episode, recovery: recovery(episode, history, legs) })
+  prove is_history_of(history, judged)
+  judged
 }
 
 fn recovery(episode: Episode, history: History, legs: [List<Leg>]) -> Recovery? {
+  claim is_judged(Episode { ..episode, recovery: result }, history, legs)
+  claim is_between_legs(result, episode.stations(), legs)
+
   if episode.motion != :sinking { return none }
-  peak.shared_recovery(episode.supporters.map(supporter => {
-    history.station_recovery(legs[supporter.station], episode.possible_days())
-  }))
+  span = episode.possible_days()
+  own = episode.supporters.map(supporter => history.station_recovery(legs[supporter.station], span))
+  shared = peak.shared_recovery(own)
+  prove is_recovery_of(shared, episode.stations(), span, history, legs)
+  shared
 }
 
 fn episodes(timeline: Timeline, all: [Change]) -> List<Episode> {

@@ -191,3 +191,51 @@ spec fn are_sinkings_found(all: [Episode], timeline: Timeline) -> Bool {
     }
   }
 }
+
+// The days of the catalog's sinkings, and its last day.
+spec fn is_history_of(history: History, all: [Episode]) -> Bool {
+  all.size > 0 and history.today == all[all.size - 1].last_day and every range: Range {
+    history.sinkings.has(range)
+      == any episode in all { episode.motion == :sinking and is_span_of(range, episode) }
+  }
+}
+
+spec fn is_span_of(range: Range, episode: Episode) -> Bool {
+  range.earliest == episode.start.earliest and range.latest == episode.last_day
+}
+
+// The recovery is the vote of these stations, each of which is judged by its own legs.
+spec fn is_recovery_of(
+  recovery: Recovery,
+  stations: [Size],
+  sinking: Range,
+  history: History,
+  legs: [List<Leg>],
+) -> Bool {
+  opaque
+
+  any own: List<Recovery> {
+    own.size == stations.size and peak.is_vote_of(recovery, own) and every i, station in stations {
+      station < legs.size and history.is_recovery(own[i], legs[station], sinking)
+    }
+  }
+}
+
+spec fn is_judged(episode: Episode, history: History, legs: [List<Leg>]) -> Bool {
+  recovery = episode.recovery else return episode.motion != :sinking
+  episode.motion == :sinking and any span: Range {
+    is_span_of(span, episode) and is_recovery_of(recovery, episode.stations(), span, history, legs)
+  }
+}
+
+spec fn are_peaks_judged(all: [Episode], legs: [List<Leg>]) -> Bool {
+  all.size == 0 or any history: History {
+    is_history_of(history, all) and every episode in all { is_judged(episode, history, legs) }
+  }
+}
+
+spec fn is_peak_read(episode: Episode, stations: [Station]) -> Bool {
+  if episode.recovery is some(:regained(range)) {
+    is_read(episode, stations, range.earliest - 1) and is_read(episode, stations, range.latest)
+  }
+}

@@ -76,6 +76,42 @@ spec fn are_made_from(found: [Episode], all: [Change], timeline: Timeline) -> Bo
     }
 }
 
+// A regained peak's range begins with a leg of one of these stations, and ends with one.
+spec fn is_between_legs(recovery: Recovery?, stations: [Size], legs: [List<Leg>]) -> Bool {
+  if recovery is some(:regained(range)) {
+    (any station in stations {
+      station < legs.size and any leg in legs[station] { leg.from + 1 == range.earliest }
+    })
+      and any station in stations {
+        station < legs.size and any leg in legs[station] { leg.to == range.latest }
+      }
+  }
+}
+
+proof fn end_is_kept(before: Episode, after: Episode, next: Range?, timeline: Timeline) {
+  require has_exact_end(before, next, timeline),
+    identical(after, Episode { ..before, recovery: after.recovery })
+  claim has_exact_end(after, next, timeline)
+
+  prove after.stations() == before.stations()
+  prove every day: Day {
+    ends_when_sure(after, day, timeline) == ends_when_sure(before, day, timeline)
+  }
+}
+
+proof fn peak_is_read(episode: Episode, stations: [Station], legs: [List<Leg>]) {
+  require are_legs_of(legs, stations), is_between_legs(episode.recovery, episode.stations(), legs)
+  claim is_peak_read(episode, stations)
+
+  prove every station in episode.stations() {
+    if station < legs.size {
+      every leg in legs[station] {
+        is_read(episode, stations, leg.from) and is_read(episode, stations, leg.to)
+      }
+    }
+  }
+}
+
 // Every slot that two stations sink in comes under a change to sinking.
 spec fn are_complete(all: [Change], timeline: Timeline) -> Bool {
   is_rising(timeline.days)
