@@ -227,6 +227,40 @@ test "wherever a gap falls, each change is within its range" (
   }
 }
 
+type EarlyDay = Int where 10 <= it <= 130
+data Outage { first: EarlyDay, days: GapDays }
+
+// The ground swells from day 31, sinks on days 61 and 62, is back at its peak on day 112, and stops
+// after day 122. Each of the two near stations has its own outage, and two distant ones watch.
+fn with_outages(outages: [Outage; 2]) -> List<Station> {
+  heights = ground([(30, 0.0), (30, 4.0), (2, -100.0), (60, 4.0), (40, 0.0)])
+  near_ones = List.filled_by(2, i => {
+    plain = station("NEAR", heights, [1.0, 0.6][i])
+    with_gap(plain, outages[i].first, outages[i].first + outages[i].days - 1)
+  })
+
+  near_ones + List.filled(2, station("FAR", heights, 0.0))
+}
+
+test "wherever two outages fall, the catalog is true to the ground" (outages: [Outage; 2]) {
+  found = catalog(with_outages(outages), Thresholds {})
+  expect found.map(episode => episode.motion) == [:pause, :swelling, :sinking, :swelling, :pause]
+  for i, day in [31, 61, 63, 123] {
+    expect found[i].end.earliest <= day - 1 <= found[i].end.latest
+    expect found[i + 1].start.earliest <= day <= found[i + 1].start.latest
+  }
+
+  for i, sign in [1.0, -1.0, 1.0] {
+    expect found[i + 1].supporters.map(each => Int(each.station)) == [0, 1]
+    expect found[i + 1].supporters.all(each => sign * each.movement > 0.0)
+  }
+
+  // A peak that a gap hides is taken to be the last height that was seen.
+  if outages.all(outage => outage.first > 63 or outage.first + outage.days < 60) {
+    expect found[2].recovery is some(:regained(range)) and range.earliest <= 112 <= range.latest
+  }
+}
+
 type StillDays = Int where 0 <= it <= 25
 type OutageDays = Int where 0 <= it <= 40
 
@@ -378,4 +412,10 @@ test "a station that's back in mid-fall doesn't turn the swelling before into a 
   [_, swelling, sinking, _] = catalog(stations, Thresholds {}) else panic("expected four episodes")
   expect swelling.supporters.map(each => each.movement.round()) == [112.0, 46.0]
   expect sinking.supporters.map(each => each.movement.round()) == [-180.0, -86.0]
+}
+
+test "a peak that's read just after an outage isn't taken for wild readings" {
+  outages = [Outage { first: 46, days: 13 }; 2]
+  expect catalog(with_outages(outages), Thresholds {})[2].recovery
+    == :regained(Range { earliest: 112, latest: 112 })
 }

@@ -81,11 +81,28 @@ fn noise_of(all: [Point]) -> F64 {
   max(medians[0] / 0.6745 / 6.0.sqrt(), least_noise)
 }
 
+// Returns the station's height at its next reading, had it gone on across the gap before that as it
+// did over as many days before the gap.
+fn carried_across_gap(all: [Point], at: Size) -> F64 {
+  last = all[at]
+  gap = all[at + 1].day - last.day
+  var first = at
+  while gap > 1
+      and first > 0
+      and all[first - 1].run == last.run
+      and last.day - all[first - 1].day <= gap {
+    first -= 1
+  }
+
+  2.0 * last.height - all[first].height
+}
+
 // Snow on an antenna or a bad solution throws a reading or two far off, and then the station is
-// back where it was. After a real step it stays away.
-fn is_spike(before: Point, inside: [Point], after: Point, threshold: F64) -> Bool {
+// back where it was. After a real step it stays away. A reading that's near `expected` isn't too
+// high, since it may be the peak that the ground reached in a gap and then sank from.
+fn is_spike(before: Point, inside: [Point], after: Point, expected: F64, threshold: F64) -> Bool {
   margin = max(threshold, (after.height - before.height).abs())
-  above = max(before.height, after.height) + margin
+  above = max(max(before.height, after.height), expected) + margin
   below = min(before.height, after.height) - margin
   before.run == after.run and inside.all(point => point.height > above or point.height < below)
 }
@@ -104,7 +121,14 @@ fn without_spikes(all: [Point], threshold: F64) -> List<Point> {
     kept.push(before)
     at += 1
     width = [2, 1].first_where(n => {
-      at + n < all.size and is_spike(before, all[at..at + n], all[at + n], threshold)
+      at + n < all.size
+        and is_spike(
+          before,
+          all[at..at + n],
+          all[at + n],
+          carried_across_gap(all, at - 1),
+          threshold,
+        )
     })
 
     at += width else 0

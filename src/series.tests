@@ -40,3 +40,10 @@ test "a wild first reading is dropped, but not a wild newest one or a fast trend
     == [1, 2, 3, 4]
   expect without_loose_ends(daily([0.0, 30.0, 60.0, 90.0]), 10.0).size == 4
 }
+
+test "after a gap, a high reading is wild only if the trend before doesn't explain it" {
+  rate = each(0.0, 4.0)
+  before = List.filled_by(21, day => Point { day, height: rate * F64(day - 20), run: 0 })
+  after = [(40, 80.0), (41, 0.0), (42, 0.0)].map(((day, height)) => Point { day, height, run: 0 })
+  expect without_spikes(before + after, 10.0).any(point => point.day == 40) == (rate > 0.0)
+}
