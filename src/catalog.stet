@@ -69,8 +69,7 @@ pub fn catalog(stations: [Station], thresholds: Thresholds) -> List<Episode> {
   // Each END begins exactly where README.md says, no later and no earlier.
   claim every i, episode in result { has_exact_end(episode, result.get(i + 1)?.start, timeline) }
 
-  // What a station does after it has stopped is no part of its movement, and nothing before is
-  // lost.
+  // A station's movement has all that it did before it stopped, and nothing that it did after.
   claim every episode in result { has_its_movements(episode, timeline) }
 
   // Every sinking, and nothing else, says when its stations were back at their peaks.
@@ -87,11 +86,12 @@ pub fn catalog(stations: [Station], thresholds: Thresholds) -> List<Episode> {
   shared = changes.shared_changes(marked, thresholds)
   dated = episodes(marked, shared)
   all = with_recoveries(dated, legs)
+
+  // Adding the recoveries leaves each END as it was.
   prove every i, episode in all { has_exact_end(episode, all.get(i + 1)?.start, marked) } by {
     end_is_kept(dated[i], episode, dated.get(i + 1)?.start, marked)
   }
 
-  prove are_made_from(all, shared, marked)
   proof stations_moved(all, shared, marked, legs)
   prove every episode in all { is_peak_read(episode, stations) } by {
     peak_is_read(episode, stations, legs)
@@ -117,16 +117,7 @@ pub proof fn swaps_change_nothing(plain: [Station], jumped: [Station], threshold
   }
 
   legs_ignore_swaps(plain, jumped, thresholds)
-  prove every day: Day { is_observed(jumped, day) == is_observed(plain, day) }
   same_members_sorted(network.observed_days(jumped), network.observed_days(plain), (a, b) => a < b)
-}
-
-spec fn are_legs_of(legs: [List<Leg>], stations: [Station]) -> Bool {
-  legs.size == stations.size and every i, own_legs in legs {
-    motion.are_measured(own_legs) and motion.are_end_to_end(own_legs) and every leg in own_legs {
-      stations[i].has_reading(leg.from) and stations[i].has_reading(leg.to)
-    }
-  }
 }
 
 fn all_legs(stations: [Station], thresholds: Thresholds) -> List<List<Leg>> {
@@ -173,9 +164,7 @@ fn with_recoveries(all: [Episode], legs: [List<Leg>]) -> List<Episode> {
   }
 
   prove is_history_of(history, all)
-  judged = all.map(episode => Episode { ..episode, recovery: recovery(episode, history, legs) })
-  prove is_history_of(history, judged)
-  judged
+  all.map(episode => Episode { ..episode, recovery: recovery(episode, history, legs) })
 }
 
 fn recovery(episode: Episode, history: History, legs: [List<Leg>]) -> Recovery? {
@@ -185,14 +174,11 @@ fn recovery(episode: Episode, history: History, legs: [List<Leg>]) -> Recovery? 
   if episode.motion != :sinking { return none }
   span = episode.possible_days()
   own = episode.supporters.map(supporter => history.station_recovery(legs[supporter.station], span))
-  shared = peak.shared_recovery(own)
-  prove is_recovery_of(shared, episode.stations(), span, history, legs)
-  shared
+  peak.shared_recovery(own)
 }
 
 fn episodes(timeline: Timeline, all: [Change]) -> List<Episode> {
   proved require timeline.is_whole(), changes.are_sound(all, timeline)
-  claim every episode in result { has_its_movements(episode, timeline) }
   claim result.size == all.size
   claim every episode in result { has_several_stations(episode, timeline.marks.size) }
   claim if all.size > 0 {
@@ -201,7 +187,7 @@ fn episodes(timeline: Timeline, all: [Change]) -> List<Episode> {
 
   claim every i in 1..result.size { is_dated_by(timeline.days, result[i].start) }
   claim are_made_from(result, all, timeline) and do_ends_meet_starts(result)
-
+  claim every episode in result { has_its_movements(episode, timeline) }
   claim every episode in result { ends_as_seen(episode, timeline) }
   claim every i, episode in result { has_exact_end(episode, result.get(i + 1)?.start, timeline) }
 
@@ -268,8 +254,6 @@ fn episode_of(
     support.measured(timeline, station, change, end_slot, end.earliest)
   })
 
-  prove supporters.map(supporter => supporter.station) == stations
-
   // These are two different stations, and both are among the supporters.
   prove change.witnesses[0] < change.witnesses[1]
   episode = Episode {
@@ -293,8 +277,6 @@ fn episode_of(
     support.extent_is_widened(supporter, timeline, narrow, episode.extent())
   }
 
-  prove has_exact_end(episode, next, timeline)
-  prove ends_as_seen(episode, timeline)
   episode
 }
 

@@ -245,7 +245,6 @@ fn add_change(edit changes: List<Change>, timeline: Timeline, slot: Size, take a
 
   var earliest = slot
   while earliest > floor and not is_too_early(timeline, earliest - 1, agreed) {
-    invariant floor <= earliest <= slot
     invariant every later in earliest..slot {
       not is_read_otherwise(timeline, later, agreed.motion, agreed.witnesses)
     }

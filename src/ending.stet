@@ -188,7 +188,6 @@ pub fn last_sure_day(
   var sure = shared
   for slot in next..timeline.slot_after(last_day) {
     invariant sure == if slot == next { shared } else { timeline.days[slot - 1] }
-    invariant is_carried(timeline, stations, motion, shared, sure)
     invariant every station: Size {
       going_on.has(station)
         == (stations.has(station)
@@ -207,15 +206,12 @@ pub fn last_sure_day(
             not goes_on(timeline, stations, station, motion, shared, day)
           }
         }
-      } by {
-        prove not going_on.has(station)
       }
 
       break
     }
 
     sure = timeline.days[slot]
-    prove going_on.has(going_on[0])
     prove goes_on(timeline, stations, going_on[0], motion, shared, sure)
   }
 

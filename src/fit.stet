@@ -127,7 +127,6 @@ fn best_cuts(points: [Point], penalty: F64) -> List<Size> {
   var cuts: List<Size> = [points.size], end: Size = points.size
   while end > 0 {
     invariant cuts.size > 0 and cuts[0] == points.size and cuts[cuts.size - 1] == end
-    invariant every i in 1..cuts.size { cuts[i] < cuts[i - 1] }
 
     end = last_cut[end - 1]
     cuts.push(end)

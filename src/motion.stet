@@ -310,6 +310,7 @@ fn fitted_legs(moves: [Move], thresholds: Thresholds) -> List<Leg> {
   all
 }
 
+// Forgetting a leg's motion leaves its rise, so each spell still adds up.
 proof fn spells_are_kept(all: [Leg], before: [Leg], least: F64, less: F64) {
   require only_forgets(all, before), are_in_spells(all, before, least)
   require every total: F64 {
@@ -325,12 +326,5 @@ proof fn spells_are_kept(all: [Leg], before: [Leg], least: F64, less: F64) {
         before[from..to].filter_map(leg => leg.rise),
       )
     }
-  } by {
-    same_rises(all[from..to], before[from..to])
   }
-}
-
-proof fn same_rises(all: [Leg], before: [Leg]) {
-  require are_alike(all, before)
-  claim identical(all.filter_map(leg => leg.rise), before.filter_map(leg => leg.rise))
 }

@@ -1,7 +1,6 @@
 // Says when the ground was back at the height from which it sank.
 part peak_rules
 
-import ./counting
 import ./motion { Leg, trusted_days }
 import ./network { Day, Range }
 import ./timeline { sinking_slack_days }
@@ -61,7 +60,6 @@ fn History.peak(self, legs: [Leg]) -> F64 {
   var peak = 0.0, height = 0.0
   for at, leg in reverse legs {
     invariant identical(height, height_at(legs, at)) and identical(peak, highest_from(legs, at))
-    invariant every later in legs[at..] { later.motion != :sinking and @can_compare(later) }
 
     if leg.motion == :sinking { break }
     height -= @trusted_rise(leg) else break
@@ -180,10 +178,5 @@ fn nth_day(days: [Day], n: Int) -> Day {
   claim days.has(result)
   claim days.count(day => day <= result - 1) < n <= days.count(day => day <= result)
 
-  in_order = days.sorted()
-  nth = in_order[n - 1]
-  proof counting.run_is_counted(in_order, 0, n, day => day <= nth)
-  proof counting.run_is_counted(in_order, n - 1, days.size, day => day >= nth)
-  proof counts_overlap(in_order, day => day <= nth - 1, day => day >= nth)
-  nth
+  days.sorted()[n - 1]
 }

@@ -113,10 +113,6 @@ fn without_spikes(all: [Point], threshold: F64) -> List<Point> {
 
   var kept = List<Point>(), at = 0
   while at < all.size {
-    invariant every point in kept {
-      every i in at..all.size { point.day < all[i].day }
-    }
-
     before = all[at]
     kept.push(before)
     at += 1
@@ -151,10 +147,6 @@ fn without_loose_ends(all: [Point], threshold: F64) -> List<Point> {
 
   var kept = List<Point>()
   for at, point in all {
-    invariant every earlier in kept {
-      every i in at..all.size { earlier.day < all[i].day }
-    }
-
     is_first = at == 0 or all[at - 1].run != point.run
     is_last = at + 1 < all.size and all[at + 1].run != point.run
     if is_first and at + 2 < all.size and is_loose(point, all[at + 1], all[at + 2], threshold) {

@@ -1,6 +1,5 @@
 // Finds the stations that support an episode, and how far each of them moved in it.
 import ./changes { Change }
-import ./counting
 import ./motion { Motion }
 import ./network { Day, is_rising }
 import ./timeline { Mark, Timeline }
@@ -140,11 +139,7 @@ pub fn measured(
       if from > near_from or is_in_start { from -= 1 } else { break }
     }
 
-    while to < near_to and marks[to].motion == :sinking {
-      invariant end <= to <= marks.size and every slot in end..to { marks[slot].motion == :sinking }
-
-      to += 1
-    }
+    while to < near_to and marks[to].motion == :sinking { to += 1 }
   }
 
   // Once a swelling or a sinking may be over, a station that stops has no more part in it.
@@ -194,14 +189,6 @@ pub proof fn extent_is_widened(
   }
 
   claim is_measured(supporter, timeline, wide)
-
-  prove every to in 0..=timeline.days.size {
-    every from in 0..=to {
-      if is_part(timeline, supporter.station, from, to, narrow) {
-        is_part(timeline, supporter.station, from, to, wide)
-      }
-    }
-  }
 }
 
 // Returns the median movement. Of two middle ones it takes the smaller, so that one station alone
@@ -221,9 +208,14 @@ pub fn typical_movement(all: [Supporter]) -> F64 {
     by_size.count(each => each.movement.abs() >= typical.abs()) >= all.size - middle
       and by_size.count(each => each.movement.abs() <= typical.abs()) > middle
   } by {
-    counting.run_is_counted(by_size, middle, all.size, each => each.movement.abs() >= typical.abs())
-    counting.run_is_counted(by_size, 0, middle + 1, each => each.movement.abs() <= typical.abs())
+    run_is_counted(by_size, middle, all.size, each => each.movement.abs() >= typical.abs())
   }
 
   typical
+}
+
+// At least as many items pass a test as there are in a run that passes it.
+proof fn run_is_counted<T: Exact>(items: [T], from: Int, to: Int, passes: fn(T) -> Bool) {
+  require 0 <= from <= to <= items.size, every i in from..to { passes(items[i]) }
+  claim items.count(passes) >= to - from
 }

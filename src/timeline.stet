@@ -137,8 +137,6 @@ pub fn Timeline.new(take days: List<Day>, legs: [List<Leg>]) -> Timeline {
   spec blank = timeline
   for station, own_legs in legs {
     invariant timeline.has_same_days(blank) and timeline.is_backed_by(legs, 0)
-    invariant every movement in hidden { blank.is_in_a_leg(movement, legs) }
-    invariant timeline.keeps(legs[..station])
 
     for at, leg in own_legs {
       invariant timeline.has_same_days(blank) and timeline.is_backed_by(legs, 0)
@@ -312,7 +310,6 @@ fn Timeline.spread(edit self, station: Size, leg: Leg) {
 
   span = @span_of(leg)
   for slot in span.from..span.to {
-    invariant @has_same_days(old self) and @is_whole() and @marks.size == old @marks.size
     invariant every other, marks in @marks {
       every each, mark in marks {
         if other == station and span.from <= each < slot {
@@ -413,8 +410,6 @@ fn Timeline.place(edit self, hidden: [Hidden], legs: ProofOnly<List<List<Leg>>>)
     }
 
     for movement in group {
-      invariant @has_same_days(old self) and @follows(legs, 0)
-
       prove (old self).is_in_a_leg(movement, legs)
       var best = movement.span.from
       for slot in movement.span.from..movement.span.to {
@@ -481,8 +476,6 @@ fn Timeline.align_sinkings(edit self, legs: ProofOnly<List<List<Leg>>>) {
 
     all = Span { from: 0, to: @days.size }
     for spell in spans_where(all, slot => sinkers[slot].has(Size(station))) {
-      invariant @has_same_days(old self) and @follows(legs, sinking_slack_days)
-
       if sinkers[spell.from..spell.to].any(stations => stations.size >= 2) { continue }
       (near_from, near_to) = @slots_near(spell.from, spell.to)
       var from = spell.from, to = spell.to
@@ -497,10 +490,6 @@ fn Timeline.align_sinkings(edit self, legs: ProofOnly<List<List<Leg>>>) {
 
       prove every slot in spell.from..spell.to {
         any leg in legs[station] { shows(leg, :sinking, @days[slot], 0) }
-      }
-
-      prove every slot in from..to {
-        any leg in legs[station] { shows(leg, :sinking, @days[slot], sinking_slack_days) }
       }
 
       for edit mark in @marks[station][from..to] {

@@ -102,14 +102,6 @@ proof fn end_is_kept(before: Episode, after: Episode, next: Range?, timeline: Ti
 proof fn peak_is_read(episode: Episode, stations: [Station], legs: [List<Leg>]) {
   require are_legs_of(legs, stations), is_between_legs(episode.recovery, episode.stations(), legs)
   claim is_peak_read(episode, stations)
-
-  prove every station in episode.stations() {
-    if station < legs.size {
-      every leg in legs[station] {
-        is_read(episode, stations, leg.from) and is_read(episode, stations, leg.to)
-      }
-    }
-  }
 }
 
 // Every slot that two stations sink in comes under a change to sinking.
@@ -165,6 +157,7 @@ proof fn starts_are_bracketed(found: [Episode], all: [Change], timeline: Timelin
     begins_by_latest(found[i], all[i], all[i - 1], timeline)
   }
 
+  // A START begins after a reading that shows it hadn't, unless the one before holds it back.
   prove every i in 1..all.size { had_not_begun(found[i], timeline) or shares_doubt(found, i) } by {
     spec slot = all[i].earliest - 1
     if all[i].earliest == all[i - 1].earliest
@@ -186,12 +179,6 @@ proof fn begins_by_latest(episode: Episode, change: Change, before: Change, time
   require episode.start.latest == timeline.days[change.slot],
     episode.start.earliest > timeline.days[change.earliest - 1]
   claim had_begun(episode, timeline)
-
-  spec pair = [change.witnesses[0], change.witnesses[1]]
-  prove changes.is_established(timeline, change.slot, change.motion, pair)
-  prove every slot in change.earliest..change.slot {
-    not changes.is_read_otherwise(timeline, slot, change.motion, pair)
-  }
 }
 
 spec fn reads_only_readings(timeline: Timeline, stations: [Station]) -> Bool {
@@ -213,6 +200,9 @@ proof fn exact_dates_are_read(
   claim are_exact_dates_read(found, stations)
 
   prove every i in 1..all.size { is_read(found[i], stations, found[i].start.latest) }
+
+  // A START is one day either because the START before is the day before, or because a reading
+  // that day showed the sinking before, or one of this episode's witnesses doing something else.
   prove every i in 1..all.size {
     if found[i].start.earliest == found[i].start.latest {
       is_read(found[i], stations, found[i].start.latest - 1)
@@ -242,6 +232,7 @@ proof fn legs_ignore_swaps(plain: [Station], jumped: [Station], thresholds: Thre
     identical(a, b)
   }
 
+  // The fit sees a station only through its moves.
   prove every i, station in plain {
     if motion.legs(station, thresholds) returns a and motion.legs(jumped[i], thresholds) returns b {
       identical(a, b)
