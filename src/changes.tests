@@ -62,3 +62,18 @@ test "weak stations that rise on for long keep a swelling going" {
   weak = "w".repeat(52) + "p".repeat(10)
   expect changes_in([strong, strong, weak, weak]) == "swelling 1 ABCD, pause 53 CD"
 }
+
+test "two weak stations have to rise on by twice the least movement" {
+  strong = "uu" + "p".repeat(60)
+  days = each(39, 40)
+  weak = "w".repeat(2 + days) + "p".repeat(60 - days)
+  expect changes_in([strong, strong, weak, weak])
+    == if days < 40 { "swelling 1 ABCD, pause 3 AB" } else { "swelling 1 ABCD, pause 43 CD" }
+}
+
+test "a swelling doesn't begin while two other stations are seen sinking, but may while one is" {
+  expect changes_in(["ddd????", "ddd????", "????uuu", "????uuu"])
+    == "sinking 1 AB, swelling 4..5 CD"
+  expect changes_in(["ddd????", "dd?????", "????uuu", "????uuu"])
+    == "sinking 1 AB, swelling 3..5 CD"
+}

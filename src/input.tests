@@ -62,3 +62,59 @@ test "damaged positions are read or refused, with no panic" (position: u16, new_
   if new_byte is some(byte) { bytes[index] = byte } else { bytes.truncate(index) }
   _ = complaint(bytes.utf8_lossy())
 }
+
+type DayOfMonth = Int where 1 <= it <= 28
+data Row { is_first_station: Bool, day: DayOfMonth, mm: i16? }
+
+fn Row.name(self) -> Text {
+  if @is_first_station { "A" } else { "B" }
+}
+
+fn Row.line(self) -> Text {
+  "{@name()},1970-01-{@day.zero_pad(2)},{if @mm is some(mm) { "{mm}" } else { "" }}\n"
+}
+
+test "every row with a height is kept, or else two are for one day" (rows: List<Row>) {
+  heights = rows.filter_map(row => row.mm.map(mm => (row.name(), row.day - 1, 1000 * Int(mm))))
+  text = header + rows.map(row => row.line()).join("")
+  if Set.of(heights.map(((name, day, _)) => (name, day))).size < heights.size {
+    expect complaint(text).contains("already has a position")
+    return
+  }
+
+  kept = read_positions(text).flat_map(station => {
+    station.readings.map(reading => (station.name, Int(reading.day), Int(reading.height)))
+  })
+
+  expect kept == heights.sorted()
+}
+
+test "a bad row stops the run, wherever it is" {
+  var lines: List<Text> = ["A,2024-01-01,1", "A,2024-01-02,", "B,2024-01-01,3"]
+  at = each(0..=3)
+  lines.insert(
+    at,
+    each(
+      "C,2024-01-01,1,5",
+      "C,2024-01-01",
+      "C,,1",
+      "C,1/2/2024,",
+      ",2024-01-01,",
+      "C,2024-01-01,inf",
+    ),
+  )
+  expect complaint(header + lines.join("\n")).contains("line {at + 2}")
+}
+
+test "a bad row of the log is refused, even for a visit or an unknown station" {
+  var stations = read_positions(header + "A,1970-01-01,0")
+  row = each(
+    "A,1970-02-30,visit",
+    "Z,soon,antenna",
+    "Z,1970-01-02,swap",
+    "A,1970-01-02,",
+    ",1970-01-02,visit",
+    "A,1970-01-02",
+  )
+  expect read_log("station,date,event\n{row}\nA,1970-01-03,antenna", edit stations) fails
+}

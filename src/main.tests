@@ -222,6 +222,21 @@ test "a station's later subsidence is no part of a swelling" with scenarios {
   expect_output(two_stations([(9, 0.0), (20, 5.0), (30, -4.0)], (25, 59)), expected)
 }
 
+test "a peak that only one station can judge is unknown" with scenarios {
+  stations = two_stations([(19, 5.0), (1, -100.0), (30, 0.0)], (30, 50))
+  with_files(as_csv(stations), empty_log, () => {
+    expect run_command("positions log").stdout.contains("-60 mm  unknown ")
+    expect run_command("positions log --json").stdout.contains(`"peak":{"status":"unknown"}`)
+  })
+}
+
+test "each rate's option sets its own threshold" with scenarios {
+  with_files(as_csv(two_stations([(19, 0.0), (30, -4.0), (30, 0.0)])), empty_log, () => {
+    expect not run_command("positions log --swelling-rate 2").stdout.contains("sinking")
+    expect run_command("positions log --sinking-rate 2").stdout.contains("sinking")
+  })
+}
+
 test "the thresholds can be changed" with scenarios {
   with_files(two_cycles(), swap_log, () => {
     expect not run_command("positions log --swelling-rate 3").stdout.contains("swelling")

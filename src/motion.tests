@@ -62,3 +62,58 @@ test "a gap that ends lower is part of a fall beside it" {
   expect spells(with_gap(station("A", heights), 32, 40))
     == "1 swelling 120, 31 sinking -60, 32 ~sinking -24, 42 swelling 84"
 }
+
+// The ground changes its rate by 1 mm a day after day 60, so it takes 2.5 days to tell.
+fn gentle_bend(before: F64, after: F64) -> Station {
+  station("A", ground([(60, before), (60, after)]))
+}
+
+fn unclear_days(watched: Station) -> List<Int> {
+  legs(watched, Thresholds {}).filter(leg => leg.motion is none).map(leg => Int(leg.to))
+}
+
+test "the days between a gentle bend and an outage near it say nothing" {
+  bent = if each(true, false) { gentle_bend(0.0, 1.0) } else { gentle_bend(1.0, 0.0) }
+  expect unclear_days(with_gap(bent, 65, 70)) == [61, 62, 63, 64]
+  expect unclear_days(with_gap(bent, 52, 57)) == [59, 60, 61]
+  expect unclear_days(with_gap(bent, 66, 71)).is_empty()
+  expect unclear_days(with_gap(bent, 51, 56)).is_empty()
+}
+
+test "it takes three missed days to make an outage" {
+  expect unclear_days(with_gap(gentle_bend(0.0, 1.0), 64, 66)) == [61, 62, 63]
+  expect unclear_days(with_gap(gentle_bend(0.0, 1.0), 64, 65)).is_empty()
+}
+
+test "a trend is carried over a swap between readings seven days apart, but not eight" {
+  swapped = with_swap(station("A", ground([(60, 2.0)])), 33, -400.0)
+  expect spells(with_gap(swapped, 31, 36)) == "1 swelling 60, 31 ~unknown 14, 38 swelling 46"
+  expect spells(with_gap(swapped, 31, 37)) == "1 swelling 60, 31 ~unknown 0, 39 swelling 44"
+}
+
+test "a swelling stalls only in a gap of a week or more" {
+  stalled = station("A", ground([(30, 10.0), (4, 0.0), (30, 10.0)]))
+  expect spells(with_gap(stalled, 30, 36)) == "1 swelling 290, 30 ~pause 40, 38 swelling 270"
+  expect spells(with_gap(stalled, 30, 35)) == "1 swelling 600"
+}
+
+test "a swelling that changes its rate in a gap goes on" {
+  expect spells(with_gap(station("A", ground([(30, 1.0), (30, 3.0)])), 29, 32)) == "1 swelling 120"
+}
+
+test "a sinking has to exceed five times the noise, however low the threshold" {
+  drop = each(4.5, 5.5)
+  dropped = station("A", ground([(30, 0.0), (1, -drop), (30, 0.0)]))
+  expect legs(dropped, Thresholds { movement: 1.0 }).any(leg => leg.motion == :sinking)
+    == (drop > 5.0)
+}
+
+test "a gap joins a fall on either side, if it's lower by over half of what noise could explain" {
+  fall = Leg { from: 0, to: 1, rise: -60.0, motion: :sinking }
+  still = Leg { ..fall, rise: 0.0, motion: :pause }
+  (before, after) = each((fall, still), (still, fall), (still, still))
+  drop = each(2.0, 3.0)
+  var all = [before, Leg { from: 1, to: 9, rise: -drop }, after]
+  join_gap_to_fall(edit all, 1, Series { points: [], noise: 1.0 })
+  expect (all[1].motion == :sinking) == (drop > 2.5 and before != after)
+}

@@ -54,3 +54,9 @@ test "a sinking isn't mistaken for one just before it" {
   heights = ground([(28, 0.0), (1, -40.0), (1, 100.0), (1, -200.0), (69, 0.0)])
   expect recovery_of(station("A", heights)) == :not_yet
 }
+
+test "a station's fall may be two days from the sinking, but not three" {
+  fallen = [33, 34].map(day => station("A", ground([(day - 1, 4.0), (1, -40.0), (100 - day, 4.0)])))
+  expect recovery_of(fallen[0]) == :regained(on(43))
+  expect recovery_of(fallen[1]) == :unknown
+}

@@ -57,7 +57,7 @@ fn signed(mm: F64) -> Text {
   sign + mm.abs().to_fixed(0)
 }
 
-expect [12.5, 0.4, -0.4, -0.5].map(mm => signed(mm)) == ["+13", "0", "0", "-1"]
+expect [12.5, 0.5, 0.4, -0.4, -0.5].map(mm => signed(mm)) == ["+13", "+1", "0", "0", "-1"]
 
 data Dates { earliest: time.Date, latest: time.Date }
 data StationEntry { name: Text, movement_mm: F64, is_approximate: Bool }

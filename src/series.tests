@@ -47,3 +47,23 @@ test "after a gap, a high reading is wild only if the trend before doesn't expla
   after = [(40, 80.0), (41, 0.0), (42, 0.0)].map(((day, height)) => Point { day, height, run: 0 })
   expect without_spikes(before + after, 10.0).any(point => point.day == 40) == (rate > 0.0)
 }
+
+test "a reading between the two sides of a step isn't wild, nor one that's a little beyond" {
+  expect kept_days([0.0, 0.0, 150.0, 100.0, 100.0]).size == 5
+  expect kept_days([0.0, 0.0, -150.0, -100.0, -100.0]).size == 5
+}
+
+test "a gap is judged by as many days before it, back to the last swap" {
+  swap_day = each(0, 18)
+  points = [0, 5, 10, 15, 18, 20, 30, 99].map(day => {
+    Point { day, height: F64(day), run: if day < swap_day { 0 } else { 1 } }
+  })
+
+  expect carried_across_gap(points, 5) == if swap_day == 0 { 30.0 } else { 22.0 }
+  expect carried_across_gap(daily([0.0, 5.0, 9.0]), 1) == 5.0
+}
+
+test "a wild reading just before a swap is dropped, however short the record" {
+  points = daily([0.0, 1.0, 80.0]) + [Point { day: 3, height: 0.0, run: 1 }]
+  expect without_loose_ends(points, 10.0).map(point => Int(point.day)) == [0, 1, 3]
+}

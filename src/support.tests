@@ -67,3 +67,15 @@ test "one station can't make the typical movement large" {
   expect typical_movement(both) == -2.0
   expect typical_movement(both + [Supporter { ..both[0], movement: 9.0 }]) == 9.0
 }
+
+test "a station's own fall counts from two days before the others' to two days after" {
+  expect movements(["uddddddddu", "uuuuduuuuu"], :sinking, 5, 6) == ["0: -150", "1: -30"]
+}
+
+test "an earlier fall counts from the first day of the start, if it's filled in across an outage" {
+  is_filled_in = each(false, true)
+  var timeline = drawn(["dddddddddu", "uuuuuuuudu"])
+  for edit mark in timeline.marks[0][1..9] { mark.is_filled_in = is_filled_in }
+  change = Change { motion: :sinking, earliest: 4, slot: 9, witnesses: [0, 1] }
+  expect measured(timeline, 0, change, 10, 9).movement == if is_filled_in { -180.0 } else { -90.0 }
+}

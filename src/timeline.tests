@@ -45,3 +45,7 @@ test "a leg's rise is shared among its slots by their days" {
   timeline = Timeline([0, 1, 4], [[Leg { from: 0, to: 4, rise: 8.0, motion: :swelling }]])
   expect timeline.marks[0].map(mark => mark.rise) == [none, 2.0, 6.0]
 }
+
+test "a sinking that already overlaps another isn't stretched" {
+  expect laid_out(["uddduu", "uuuduu"]) == ["uddduu", "uuuduu"]
+}

@@ -23,6 +23,13 @@ project=$(dirname "$0")/..
 expect_exit 0 "$PROGRAM" "$project/examples/positions.csv" "$project/examples/log.csv"
 grep -E '^(KIND|pause|swelling|sinking) ' "$project/README.md" | diff - out
 
+# A catalog that couldn't be written isn't reported as a success.
+if [ -w /dev/full ]; then
+  expect_exit 3 sh -c '"$@" > /dev/full' sh \
+    "$PROGRAM" "$project/examples/positions.csv" "$project/examples/log.csv"
+  expect_text err 'the output is incomplete'
+fi
+
 printf 'station,date,up_mm\nA,2024-01-01,0\n' > positions
 printf 'station,date,event\n' > log
 expect_exit 1 "$PROGRAM" positions log
