@@ -47,5 +47,5 @@ test "a leg's rise is shared among its slots by their days" {
 }
 
 test "a sinking that already overlaps another isn't stretched" {
-  expect laid_out(["uddduu", "uuuduu"]) == ["uddduu", "uuuduu"]
+  expect laid_out(["udduuu", "uuduuu", "uuuudu"]) == ["udduuu", "uuduuu", "uuDDdu"]
 }
