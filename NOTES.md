@@ -7,7 +7,11 @@
   So if A stops and slowly subsides while B swells on to an exact END, A's subsidence still counts.
 - **Should a station support an episode for what it did alone?** The supporting stations were to stay
   as they were. So one that stood still and then fell alone within a sinking's END is listed with 0,
-  and that 0 takes part in the median.
+  and that 0 takes part in the median. Likewise, one that joined a swelling late is dropped if it then
+  stands still for most of END. So rule 8 holds for each station's movement, but not for the median.
+- **Should a peak that a short gap may have hidden get a date?** If the ground swelled on in a gap of up
+  to a week before it sank, the peak is taken to be the last height seen. PEAK REGAINED is then too
+  early, and may be a single day. Rule 5 could be read to ask for `unknown` there.
 
 ## Rules that must always hold
 
@@ -68,5 +72,6 @@
   so within the END of the episode before.
 - An episode's movement leaves out a fall that only one station saw. Of two middle stations, the
   median takes the one that moved less.
+- If a swap breaks the comparison before a sinking, the station's peak is its highest since that swap.
 - A peak may be regained after further sinkings. A station can't tell if it was silent for over a week
   before the sinking or at the end of the record, or if a swap breaks the comparison.
