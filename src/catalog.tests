@@ -419,3 +419,9 @@ test "a peak that's read just after an outage isn't taken for wild readings" {
   expect catalog(with_outages(outages), Thresholds {})[2].recovery
     == :regained(Range { earliest: 112, latest: 112 })
 }
+
+test "a sinking that's read just before an outage isn't taken for wild readings" {
+  heights = ground([(60, 4.0), (1, -100.0), (60, 4.0)])
+  expect outline([1.0, 0.6].map(share => with_gap(station("S", heights, share), 62, 85)))
+    == "swelling 0 to 60, sinking 61 to 61..85, swelling 62..86 to 121"
+}
