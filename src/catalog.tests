@@ -425,3 +425,24 @@ test "a sinking that's read just before an outage isn't taken for wild readings"
   expect outline([1.0, 0.6].map(share => with_gap(station("S", heights, share), 62, 85)))
     == "swelling 0 to 60, sinking 61 to 61..85, swelling 62..86 to 121"
 }
+
+type FallSize = Int where 50 <= it <= 200
+type SwellingRate = Int where 2 <= it <= 8
+
+test "a fall that two stations read is a sinking, whatever outages are beside it" (
+  fall: FallSize,
+  rate: SwellingRate,
+  swells_before: Bool,
+  days_read: [FewDays; 2],
+  down: [OutageDays; 2],
+) {
+  heights =
+    ground([(80, if swells_before { F64(rate) } else { 0.0 }), (1, F64(-fall)), (99, F64(rate))])
+  stations = [1.0, 0.6].map(share => {
+    before = with_gap(station("S", heights, share), 80 - days_read[0] - down[0], 79 - days_read[0])
+    with_gap(before, 82 + days_read[1], 81 + days_read[1] + down[1])
+  })
+
+  sinkings = catalog(stations, Thresholds {}).filter(episode => episode.motion == :sinking)
+  expect sinkings.size == 1 and sinkings[0].start.earliest <= 81 <= sinkings[0].last_day
+}
