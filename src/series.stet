@@ -81,30 +81,38 @@ fn noise_of(all: [Point]) -> F64 {
   max(medians[0] / 0.6745 / 6.0.sqrt(), least_noise)
 }
 
-// Returns the station's height at its next reading, had it gone on across the gap before that as it
-// did over as many days before the gap.
-fn carried_across_gap(all: [Point], at: Size) -> F64 {
+// Returns how far the station rose in this many days up to the point `at`, since its last swap.
+fn rise_before(all: [Point], at: Size, days: Int) -> F64 {
   last = all[at]
-  gap = all[at + 1].day - last.day
-  var first = at
-  while gap > 1
-      and first > 0
-      and all[first - 1].run == last.run
-      and last.day - all[first - 1].day <= gap {
-    first -= 1
-  }
+  beyond = all[..at].find_last_where(point => point.run != last.run or last.day - point.day > days)
+  last.height - all[(beyond else -1) + 1].height
+}
 
-  2.0 * last.height - all[first].height
+// Returns how far the station rose in this many days from the point `at`, until its next swap.
+fn rise_after(all: [Point], at: Size, days: Int) -> F64 {
+  first = all[at]
+  beyond = all[at..].find_where(point => point.run != first.run or point.day - first.day > days)
+  all[at + (beyond else all.size - at) - 1].height - first.height
+}
+
+// Returns how far the ground may have risen unseen in the gap that ends at the point `at`, had it
+// moved as it did before the point `before` or after the point `after`.
+fn rise_in_gap(all: [Point], at: Size, before: Size, after: Size) -> F64 {
+  days = all[at].day - all[at - 1].day
+  if days == 1 { return 0.0 }
+  max(max(rise_before(all, before, days), rise_after(all, after, days)), 0.0)
 }
 
 // Snow on an antenna or a bad solution throws a reading or two far off, and then the station is
-// back where it was. After a real step it stays away. A reading that's near `expected` isn't too
-// high, since it may be the peak that the ground reached in a gap and then sank from.
-fn is_spike(before: Point, inside: [Point], after: Point, expected: F64, threshold: F64) -> Bool {
-  margin = max(threshold, (after.height - before.height).abs())
-  above = max(max(before.height, after.height), expected) + margin
-  below = min(before.height, after.height) - margin
-  before.run == after.run and inside.all(point => point.height > above or point.height < below)
+// back where it was. After a real step it stays away, unless a gap hides the swelling that led up
+// to the peak or back from the trough. This judges the points between `before` and `after`.
+fn is_spike(all: [Point], before: Size, after: Size, threshold: F64) -> Bool {
+  (from, to) = (all[before].height, all[after].height)
+  margin = max(threshold, (to - from).abs())
+  above = max(to, from + rise_in_gap(all, before + 1, before, after)) + margin
+  below = min(from, to - rise_in_gap(all, after, before, after)) - margin
+  all[before].run == all[after].run
+    and all[before + 1..after].all(point => point.height > above or point.height < below)
 }
 
 fn without_spikes(all: [Point], threshold: F64) -> List<Point> {
@@ -113,20 +121,9 @@ fn without_spikes(all: [Point], threshold: F64) -> List<Point> {
 
   var kept = List<Point>(), at = 0
   while at < all.size {
-    before = all[at]
-    kept.push(before)
+    kept.push(all[at])
     at += 1
-    width = [2, 1].first_where(n => {
-      at + n < all.size
-        and is_spike(
-          before,
-          all[at..at + n],
-          all[at + n],
-          carried_across_gap(all, at - 1),
-          threshold,
-        )
-    })
-
+    width = [2, 1].first_where(n => at + n < all.size and is_spike(all, at - 1, at + n, threshold))
     at += width else 0
   }
 

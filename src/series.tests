@@ -53,14 +53,23 @@ test "a reading between the two sides of a step isn't wild, nor one that's a lit
   expect kept_days([0.0, 0.0, -150.0, -100.0, -100.0]).size == 5
 }
 
-test "a gap is judged by as many days before it, back to the last swap" {
+test "before a gap, a low reading is wild only if neither trend explains the way back" {
+  (rate_before, rate_after) = (each(0.0, 4.0), each(0.0, 4.0))
+  before = List.filled_by(21, day => Point { day, height: rate_before * F64(day - 20), run: 0 })
+  after = List.filled_by(21, day => Point { day: 41 + day, height: rate_after * F64(day), run: 0 })
+  kept = without_spikes(before + [Point { day: 21, height: -80.0, run: 0 }] + after, 10.0)
+  expect kept.any(point => point.day == 21) == (rate_before > 0.0 or rate_after > 0.0)
+}
+
+test "a gap is judged by as many days on each side of it, as far as a swap" {
   swap_day = each(0, 18)
   points = [0, 5, 10, 15, 18, 20, 30, 99].map(day => {
     Point { day, height: F64(day), run: if day < swap_day { 0 } else { 1 } }
   })
 
-  expect carried_across_gap(points, 5) == if swap_day == 0 { 30.0 } else { 22.0 }
-  expect carried_across_gap(daily([0.0, 5.0, 9.0]), 1) == 5.0
+  expect rise_before(points, 5, 10) == if swap_day == 0 { 10.0 } else { 2.0 }
+  expect rise_after(points, 2, 10) == if swap_day == 0 { 10.0 } else { 5.0 }
+  expect rise_in_gap(daily([0.0, 5.0, 9.0]), 2, 1, 2) == 0.0
 }
 
 test "a wild reading just before a swap is dropped, however short the record" {
