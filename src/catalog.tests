@@ -446,3 +446,9 @@ test "a fall that two stations read is a sinking, whatever outages are beside it
   sinkings = catalog(stations, Thresholds {}).filter(episode => episode.motion == :sinking)
   expect sinkings.size == 1 and sinkings[0].start.earliest <= 81 <= sinkings[0].last_day
 }
+
+test "a swap in the middle of a slow swelling doesn't erase it" {
+  heights = ground([(100, 0.0), (50, 0.7), (100, 0.0)])
+  expect outline([with_swap(station("A", heights), 125, 80.0), station("B", heights)])
+    == "pause 0 to 100, swelling 101 to 150, pause 151 to 250"
+}
