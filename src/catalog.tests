@@ -452,3 +452,22 @@ test "a swap in the middle of a slow swelling doesn't erase it" {
   expect outline([with_swap(station("A", heights), 125, 80.0), station("B", heights)])
     == "pause 0 to 100, swelling 101 to 150, pause 151 to 250"
 }
+
+type SwellingDay = Int where 10 <= it <= 50
+type TotalRise = Int where 31 <= it <= 200
+
+test "swaps inside a steady swelling change no date or movement" (
+  total: TotalRise,
+  swaps: [(Bool, SwellingDay, Jump); 3],
+) {
+  heights = ground([(100, 0.0), (60, F64(total) / 60.0), (100, 0.0)])
+  var stations = [station("A", heights), station("B", heights)]
+  for (is_at_first, day, jump) in swaps {
+    edit serviced = stations[if is_at_first { 0 } else { 1 }]
+    serviced = with_swap(serviced, 100 + day, F64(jump))
+  }
+
+  expect outline(stations) == "pause 0 to 100, swelling 101 to 160, pause 161 to 260"
+  expect catalog(stations, Thresholds {})[1].supporters.map(each => each.movement.round())
+    == [F64(total); 2]
+}
