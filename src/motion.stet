@@ -173,6 +173,11 @@ spec fn are_in_spells(marked: [Leg], all: [Leg], least: F64) -> Bool {
 // Wherever the station is said to swell or sink, its fitted height went that way by `least` in all.
 pub spec fn do_spells_add_up(all: [Leg], least: F64) -> Bool { are_in_spells(all, all, least) }
 
+// A swelling goes on across a swap that its trend is carried over.
+fn Leg.continues(self, motion: Motion?) -> Bool {
+  @motion == motion or (motion == :swelling and @motion is none and @has_swap and @rise is not none)
+}
+
 // A spell of swelling or sinking counts only if it adds up to `least`.
 fn forget_small_spells(edit all: [Leg], least: F64) {
   claim only_forgets(all, old all) and are_in_spells(all, old all, least)
@@ -183,7 +188,7 @@ fn forget_small_spells(edit all: [Leg], least: F64) {
     invariant identical(all[start..], (old all)[start..])
 
     motion = all[start].motion
-    end = start + (all[start..].find_where(leg => leg.motion != motion) else all.size - start)
+    end = start + (all[start..].find_where(leg => not leg.continues(motion)) else all.size - start)
     total = all[start..end].filter_map(leg => leg.rise).sum()
     is_enough = if motion == :swelling { total >= least } else { -total >= least }
     prove identical(all[start..end], (old all)[start..end])
