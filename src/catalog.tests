@@ -471,3 +471,9 @@ test "swaps inside a steady swelling change no date or movement" (
   expect catalog(stations, Thresholds {})[1].supporters.map(each => each.movement.round())
     == [F64(total); 2]
 }
+
+test "a sinking in an outage is found on the day that the stations come back" {
+  heights = ground([(60, 4.0), (1, -300.0), (20, 4.0)])
+  expect outline([1.0, 0.6].map(share => with_gap(station("S", heights, share), 41, 80)))
+    == "swelling 0 to 40..80, sinking 41..81 to 41..81"
+}
