@@ -477,3 +477,39 @@ test "a sinking in an outage is found on the day that the stations come back" {
   expect outline([1.0, 0.6].map(share => with_gap(station("S", heights, share), 41, 80)))
     == "swelling 0 to 40..80, sinking 41..81 to 41..81"
 }
+
+type LongOutage = Int where 3 <= it <= 60
+type PauseRate = Int where -4 <= it <= 0
+
+// Both stations are down from day 61, and are then read for the last few days of the record.
+fn back_at_the_end(heights: [F64], down: Int, seed: Int?) -> List<Station> {
+  List.filled_by(2, i => {
+    plain = with_gap(station("S", heights, [1.0, 0.6][i]), 61, 60 + down)
+    if seed is some(first) { with_noise(plain, 2.0, first + i) } else { plain }
+  })
+}
+
+test "ground that's lower after an outage sank in it, however few readings follow" (
+  rate: SwellingRate,
+  down: LongOutage,
+  lower: FallSize,
+  days_after: FewDays,
+  seed: Seed?,
+) {
+  fall = F64(lower + rate * down)
+  heights = ground([(60 + down, F64(rate)), (1, -fall), (days_after, 0.0)])
+  found = catalog(back_at_the_end(heights, down, seed), Thresholds {})
+  expect found.map(episode => episode.motion).starts_with([:swelling, :sinking])
+  expect found[0].supporters.all(each => each.movement > 0.0)
+  expect found[1].supporters.all(each => each.movement < 0.0)
+}
+
+test "slow subsidence through an outage is no sinking, however few readings follow" (
+  rate: PauseRate,
+  down: LongOutage,
+  days_after: FewDays,
+) {
+  heights = ground([(61 + down + days_after, F64(rate))])
+  expect catalog(back_at_the_end(heights, down, none), Thresholds {}).map(episode => episode.motion)
+    == [:pause]
+}
