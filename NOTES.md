@@ -58,7 +58,8 @@
   and the other doesn't, the input is refused.
 - A gap hides a sinking only if the ground is lower after it. A swelling that just falls short across
   a gap of a week or more gets a pause there, though it may have sunk and recovered.
-- An outage that ends lower, right before or after a station's fall, is part of that fall.
+- An outage that ends lower, right before or after a station's fall, is part of that fall. Any other
+  hides a fall if it ends lower than the station's slow subsidence on either side explains.
 - A station's gap supports only the greatest sinking or swelling that others saw in it. Its net change
   goes to that episode, so a hidden sinking is understated, and its peak is the last one seen.
 - One and the same station has to carry the last sure day forward, and not one that was seen doing

@@ -499,9 +499,12 @@ test "ground that's lower after an outage sank in it, however few readings follo
   fall = F64(lower + rate * down)
   heights = ground([(60 + down, F64(rate)), (1, -fall), (days_after, 0.0)])
   found = catalog(back_at_the_end(heights, down, seed), Thresholds {})
-  expect found.map(episode => episode.motion).starts_with([:swelling, :sinking])
-  expect found[0].supporters.all(each => each.movement > 0.0)
-  expect found[1].supporters.all(each => each.movement < 0.0)
+  expect found[0].motion == :swelling and found[0].supporters.all(each => each.movement > 0.0)
+
+  // In noise, five readings around the gap may lie on a line that's only slow subsidence.
+  if seed is none or 0.6 * F64(lower) > 5.0 * F64(down + 5) {
+    expect found[1].motion == :sinking and found[1].supporters.all(each => each.movement < 0.0)
+  }
 }
 
 test "slow subsidence through an outage is no sinking, however few readings follow" (

@@ -137,17 +137,30 @@ spec fn only_forgets(all: [Leg], before: [Leg]) -> Bool {
     and every i, leg in all { leg.motion is none or leg.motion == before[i].motion }
 }
 
-// A line fits any two readings, so the fit may make one slow stretch of a gap in which a fall began
-// or ended. If the station was lower after the gap, that's part of the fall beside it.
-fn join_gap_to_fall(edit all: [Leg], at: Size, series: Series) {
+fn is_trend(stretch: Stretch, thresholds: Thresholds) -> Bool {
+  motion_of(stretch, thresholds) is some(:swelling | :pause)
+}
+
+// Returns how fast the station subsided in the nearest trend before or after the stretch `at`. It's
+// 0 if it did in neither, and none if the station has no trend at all.
+fn subsidence_beside(stretches: [Stretch], at: Size, thresholds: Thresholds) -> F64? {
+  before = stretches[..at].last_where(stretch => is_trend(stretch, thresholds))?.rate
+  after = stretches[at + 1..].first_where(stretch => is_trend(stretch, thresholds))?.rate
+  if before is none and after is none { return none }
+  min(min(before else 0.0, after else 0.0), 0.0)
+}
+
+// A line fits a few readings around a gap, so the fit may make one slow stretch of a gap that hides
+// a fall. The station sank if it's lower than `subsidence` explains, or lower at all beside a fall.
+fn find_fall_in_gap(edit all: [Leg], at: Size, series: Series, subsidence: F64?) {
   claim are_alike(all, old all) and if are_measured(old all) { are_measured(all) }
 
   leg = all[at]
-  is_lower = leg.rise is some(rise) and rise <= -series.resolution() / 2.0
   beside = all[max(at - 1, 0)..min(at + 2, all.size)]
-  if is_lower and not leg.has_swap and beside.any(each => each.motion == :sinking) {
-    all[at].motion = :sinking
-  }
+  slow_rate = if beside.any(each => each.motion == :sinking) { 0.0 } else { subsidence else return }
+  slow_fall = slow_rate * F64(leg.to - leg.from)
+  is_lower = leg.rise is some(rise) and rise - slow_fall <= -series.resolution() / 2.0
+  if is_lower and not leg.has_swap { all[at].motion = :sinking }
 }
 
 // The legs add up to at least `least` in the direction of this motion, and none has another.
@@ -290,11 +303,16 @@ fn fitted_legs(moves: [Move], thresholds: Thresholds) -> List<Leg> {
   series = Series(moves)
   stretches = fit.stretches(series)
   var all = legs_along(series, stretches, thresholds)
-  for stretch in stretches {
+  for i, stretch in stretches {
     invariant joins(all, series.points) and are_measured(all)
 
-    if stretch.to - stretch.from == 2 and all[stretch.from].is_outage() {
-      join_gap_to_fall(edit all, stretch.from, series)
+    if stretch.to - stretch.from >= trend_readings { continue }
+    for at in stretch.from..stretch.to - 1 {
+      invariant joins(all, series.points) and are_measured(all)
+
+      if all[at].is_outage() {
+        find_fall_in_gap(edit all, at, series, subsidence_beside(stretches, i, thresholds))
+      }
     }
   }
 

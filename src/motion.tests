@@ -114,6 +114,10 @@ test "a gap joins a fall on either side, if it's lower by over half of what nois
   (before, after) = each((fall, still), (still, fall), (still, still))
   drop = each(2.0, 3.0)
   var all = [before, Leg { from: 1, to: 9, rise: -drop }, after]
-  join_gap_to_fall(edit all, 1, Series { points: [], noise: 1.0 })
+  find_fall_in_gap(edit all, 1, Series { points: [], noise: 1.0 }, none)
   expect (all[1].motion == :sinking) == (drop > 2.5 and before != after)
+}
+
+test "a station with no trend can't tell a sinking in a gap from slow subsidence" {
+  expect spells(with_gap(station("A", ground([(400, -1.0)])), 1, 399)) == "1 ~unknown -400"
 }
