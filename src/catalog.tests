@@ -516,3 +516,10 @@ test "slow subsidence through an outage is no sinking, however few readings foll
   expect catalog(back_at_the_end(heights, down, none), Thresholds {}).map(episode => episode.motion)
     == [:pause]
 }
+
+test "what a lone station loses in an outage is no part of the swelling before" {
+  heights = ground([(9, 0.0), (20, 5.0), (50, -4.0)])
+  stations = [with_gap(station("A", heights), 30, 69), with_gap(station("B", heights, 0.6), 25, 79)]
+  [_, swelling] = catalog(stations, Thresholds {}) else panic("expected two episodes")
+  expect swelling.supporters.map(each => each.movement.round()) == [100.0, 45.0]
+}
