@@ -523,3 +523,23 @@ test "what a lone station loses in an outage is no part of the swelling before" 
   [_, swelling] = catalog(stations, Thresholds {}) else panic("expected two episodes")
   expect swelling.supporters.map(each => each.movement.round()) == [100.0, 45.0]
 }
+
+type FallingRate = Int where -20 <= it <= -1
+
+test "a lone station that goes down after a swelling keeps its rise, wherever its outage is" (
+  rate: FallingRate,
+  days_before: FewDays,
+  down: OutageDays,
+  days_after: StillDays,
+) {
+  heights = ground([(40, 5.0), (days_before + down + days_after + 1, F64(rate))])
+  stations = [
+    with_gap(station("A", heights), 41 + days_before, 40 + days_before + down),
+    with_gap(station("B", heights, 0.6), 31, 200),
+  ]
+
+  [swelling] = catalog(stations, Thresholds {}) else panic("expected one episode")
+
+  // It takes five readings to show that a swelling has stopped, and the last rise may be in them.
+  expect 200.0 - 5.0 + 5.0 * F64(max(rate, -5)) <= swelling.supporters[0].movement <= 200.5
+}

@@ -60,12 +60,23 @@ fn agrees(marks: [Mark], change: Change) -> Bool {
 // The days of an episode, which may have ended as early as `earliest_end`.
 pub spec data Extent { motion: Motion, first: Int, earliest_end: Int, last: Int }
 
+// The slot is in a gap, across which the station went down and didn't swell.
+spec fn is_lower_after_gap(timeline: Timeline, station: Size, slot: Size) -> Bool {
+  timeline.has_mark(station, slot)
+    and not timeline.is_marked(station, slot, :swelling)
+    and (timeline.marks[station][slot].is_inferred or timeline.marks[station][slot].is_filled_in)
+    and timeline.marks[station][slot].rise is some(rise)
+    and rise < 0.0
+}
+
 // The swelling or the sinking may be over by this slot, and the station is seen to have stopped.
+// One that comes back lower from a gap has stopped swelling.
 spec fn has_left(timeline: Timeline, station: Size, slot: Size, extent: Extent) -> Bool {
   slot < timeline.days.size
     and extent.motion != :pause
     and timeline.days[slot] > extent.earliest_end
-    and timeline.is_stopped(station, slot, extent.motion)
+    and (timeline.is_stopped(station, slot, extent.motion)
+      or (extent.motion == :swelling and is_lower_after_gap(timeline, station, slot)))
 }
 
 // The slots `from..to` are all of the episode's until the station leaves it. Only a station's own
