@@ -68,7 +68,8 @@
 - Even then, a station isn't seen sinking in an outage of 3 days or more. Nor is it seen swelling in
   one while another of the episode's stations is seen doing something else.
 - One day's readings can show that a station has stopped sinking, but it takes a trend or a sudden fall
-  to show that it has stopped swelling. What a gap hides shows neither.
+  to show that it has stopped swelling. What a gap hides shows neither, except that a station that
+  comes back lower after END's first day adds no more to a swelling's movement.
 - A station's whole fall counts toward a sinking, even if it began a day or two before the others' and
   so within the END of the episode before.
 - An episode's movement leaves out a fall that only one station saw. Of two middle stations, the

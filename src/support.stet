@@ -156,7 +156,7 @@ pub fn measured(
   // Once a swelling or a sinking may be over, a station that stops has no more part in it.
   if change.motion != :pause {
     in_doubt = max(timeline.slot_after(earliest_end), change.slot)
-    if marks[in_doubt..end].find_where(mark => mark.rules_out(change.motion)) is some(stop) {
+    if marks[in_doubt..end].find_where(mark => ends_part(mark, change.motion)) is some(stop) {
       to = in_doubt + stop
     }
   }
@@ -174,6 +174,12 @@ pub fn measured(
     movement,
     is_approximate: marks[change.earliest..end].any(mark => mark.rise is none or mark.is_inferred),
   }
+}
+
+// A station that comes back lower from a gap has stopped swelling, though nobody saw when.
+fn ends_part(mark: Mark, motion: Motion) -> Bool {
+  is_lower = (mark.is_inferred or mark.is_filled_in) and mark.rise is some(rise) and rise < 0.0
+  mark.rules_out(motion) or (motion == :swelling and mark.motion != :swelling and is_lower)
 }
 
 // A fall outside a sinking episode is one station's alone, and is left out.
