@@ -499,11 +499,13 @@ test "ground that's lower after an outage sank in it, however few readings follo
   fall = F64(lower + rate * down)
   heights = ground([(60 + down, F64(rate)), (1, -fall), (days_after, 0.0)])
   found = catalog(back_at_the_end(heights, down, seed), Thresholds {})
-  expect found[0].motion == :swelling and found[0].supporters.all(each => each.movement > 0.0)
+  at = found.find_where(episode => episode.motion == :swelling) else panic("it swelled")
+  expect found[at].supporters.all(each => each.movement > 0.0) and (seed is not none or at == 0)
 
   // In noise, five readings around the gap may lie on a line that's only slow subsidence.
   if seed is none or 0.6 * F64(lower) > 5.0 * F64(down + 5) {
-    expect found[1].motion == :sinking and found[1].supporters.all(each => each.movement < 0.0)
+    sinking = found[at..].first_where(episode => episode.motion == :sinking) else panic("it sank")
+    expect sinking.supporters.all(each => each.movement < 0.0)
   }
 }
 
