@@ -545,3 +545,10 @@ test "a lone station that goes down after a swelling keeps its rise, wherever it
   // It takes five readings to show that a swelling has stopped, and the last rise may be in them.
   expect 200.0 - 5.0 + 5.0 * F64(max(rate, -5)) <= swelling.supporters[0].movement <= 200.5
 }
+
+test "two sinkings are two episodes, though a station was replaced between them" {
+  heights = ground([(50, 3.0), (1, -100.0), (600, 0.0), (1, -50.0), (50, 0.0)])
+  lost = with_gap(station("B", heights, 0.6), 52, 702)
+  expect outline([station("A", heights), lost, with_gap(station("C", heights), 0, 60)])
+    == "swelling 0 to 50, sinking 51 to 51..651, sinking 652 to 652, pause 653 to 702"
+}
