@@ -552,3 +552,38 @@ test "two sinkings are two episodes, though a station was replaced between them"
   expect outline([station("A", heights), lost, with_gap(station("C", heights), 0, 60)])
     == "swelling 0 to 50, sinking 51 to 51..651, sinking 652 to 652, pause 653 to 702"
 }
+
+type DaysApart = Int where 5 <= it <= 60
+
+test "falls that are five days or more apart are two sinkings, whoever saw the days between" (
+  apart: DaysApart,
+  rate: SlowRate,
+  down: (StillDays, StillDays),
+  is_replaced: Bool,
+) {
+  heights = ground([(30, 3.0), (1, -100.0), (apart, F64(rate)), (1, -200.0), (30, 0.0)])
+  second = 32 + apart
+  other = station("B", heights, 0.6)
+  (lost, back) = (32 + min(down.0, apart - 2), second - 1 - min(down.1, apart - 2))
+  others: List<Station> = if is_replaced {
+    [with_gap(other, lost, 200), with_gap(other, 0, back - 1)]
+  } else {
+    [with_gap(other, lost, back - 1)]
+  }
+
+  sinkings = catalog([station("A", heights)] + others, Thresholds {})
+    .filter(episode => episode.motion == :sinking)
+  expect sinkings.map(sinking => sinking.supporters[0].movement.round()) == [-100.0, -200.0]
+  expect sinkings[1].start.earliest <= second <= sinkings[1].start.latest
+}
+
+test "a swelling that new stations see begin isn't the one that the old stations saw" (
+  still: OutageDays,
+  lost: FewDays,
+) {
+  heights = ground([(50, 3.0), (still + 10, 0.0), (50, 3.0)])
+  old_ones = [1.0, 0.6].map(share => with_gap(station("OLD", heights, share), 50 - lost, 200))
+  new_ones = [1.0, 0.6].map(share => with_gap(station("NEW", heights, share), 0, 50))
+  expect outline(old_ones + new_ones)
+    == "swelling 0 to {49 - lost}..{still + 60}, swelling {still + 61} to {still + 110}"
+}
