@@ -41,7 +41,7 @@
   its readings on either side are at most 7 days apart.
 - One or two wild readings are dropped if the station then comes back. So is a wild first reading, or
   one beside a swap. The newest is always kept, so a sinking on the last day may vanish the next.
-  A peak after a gap, or a trough before one, is kept if the rise on either side of it explains it.
+  A peak after a gap, or a trough before one, is kept if twice the rise on either side explains it.
 - A station's swelling or sinking also has to exceed five times its noise, taken as at least 1 mm.
 - A trend needs five readings, and a pause needs enough of them to rule out swelling.
 - Two stations' sinkings are the same one if they're at most 2 days apart.

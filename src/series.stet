@@ -96,11 +96,12 @@ fn rise_after(all: [Point], at: Size, days: Int) -> F64 {
 }
 
 // Returns how far the ground may have risen unseen in the gap that ends at the point `at`, had it
-// moved as it did before the point `before` or after the point `after`.
+// moved twice as far as it did before the point `before` or after the point `after`. Swelling may
+// well be faster after a sinking than it was before.
 fn rise_in_gap(all: [Point], at: Size, before: Size, after: Size) -> F64 {
   days = all[at].day - all[at - 1].day
   if days == 1 { return 0.0 }
-  max(max(rise_before(all, before, days), rise_after(all, after, days)), 0.0)
+  2.0 * max(max(rise_before(all, before, days), rise_after(all, after, days)), 0.0)
 }
 
 // Snow on an antenna or a bad solution throws a reading or two far off, and then the station is

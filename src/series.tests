@@ -76,3 +76,10 @@ test "a wild reading just before a swap is dropped, however short the record" {
   points = daily([0.0, 1.0, 80.0]) + [Point { day: 3, height: 0.0, run: 1 }]
   expect without_loose_ends(points, 10.0).map(point => Int(point.day)) == [0, 1, 3]
 }
+
+test "the ground may come back from a trough twice as fast as it rose before, but no faster" {
+  depth = each(80.0, 100.0)
+  before = List.filled_by(21, day => Point { day, height: 2.0 * F64(day - 20), run: 0 })
+  after = [(21, -depth), (41, 0.0), (42, 0.0)].map(((day, height)) => Point { day, height, run: 0 })
+  expect without_spikes(before + after, 10.0).any(point => point.day == 21) == (depth < 90.0)
+}
