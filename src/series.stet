@@ -95,12 +95,12 @@ fn rise_after(all: [Point], at: Size, days: Int) -> F64 {
   all[at + (beyond else all.size - at) - 1].height - first.height
 }
 
-// Returns how far the ground may have risen unseen in the gap that ends at the point `at`, had it
-// moved twice as far as it did before the point `before` or after the point `after`. Swelling may
-// well be faster after a sinking than it was before.
-fn rise_in_gap(all: [Point], at: Size, before: Size, after: Size) -> F64 {
-  days = all[at].day - all[at - 1].day
-  if days == 1 { return 0.0 }
+// Returns how far the ground may have risen in the gaps among these points, had it moved twice as
+// far as it did before the point `before` or after the point `after`. Swelling may well be faster
+// after a sinking than it was before.
+fn rise_in_gaps(all: [Point], among: [Point], before: Size, after: Size) -> F64 {
+  days = among[among.size - 1].day - among[0].day
+  if days < among.size { return 0.0 }
   2.0 * max(max(rise_before(all, before, days), rise_after(all, after, days)), 0.0)
 }
 
@@ -110,8 +110,8 @@ fn rise_in_gap(all: [Point], at: Size, before: Size, after: Size) -> F64 {
 fn is_spike(all: [Point], before: Size, after: Size, threshold: F64) -> Bool {
   (from, to) = (all[before].height, all[after].height)
   margin = max(threshold, (to - from).abs())
-  above = max(to, from + rise_in_gap(all, before + 1, before, after)) + margin
-  below = min(from, to - rise_in_gap(all, after, before, after)) - margin
+  above = max(to, from + rise_in_gaps(all, all[before..after], before, after)) + margin
+  below = min(from, to - rise_in_gaps(all, all[before + 1..=after], before, after)) - margin
   all[before].run == all[after].run
     and all[before + 1..after].all(point => point.height > above or point.height < below)
 }

@@ -69,7 +69,8 @@ test "a gap is judged by as many days on each side of it, as far as a swap" {
 
   expect rise_before(points, 5, 10) == if swap_day == 0 { 10.0 } else { 2.0 }
   expect rise_after(points, 2, 10) == if swap_day == 0 { 10.0 } else { 5.0 }
-  expect rise_in_gap(daily([0.0, 5.0, 9.0]), 2, 1, 2) == 0.0
+  steady = daily([0.0, 5.0, 9.0])
+  expect rise_in_gaps(steady, steady[1..], 1, 2) == 0.0
 }
 
 test "a wild reading just before a swap is dropped, however short the record" {
@@ -82,4 +83,10 @@ test "the ground may come back from a trough twice as fast as it rose before, bu
   before = List.filled_by(21, day => Point { day, height: 2.0 * F64(day - 20), run: 0 })
   after = [(21, -depth), (41, 0.0), (42, 0.0)].map(((day, height)) => Point { day, height, run: 0 })
   expect without_spikes(before + after, 10.0).any(point => point.day == 21) == (depth < 90.0)
+}
+
+test "a trough and a peak with a gap between them aren't a pair of wild readings" {
+  before = List.filled_by(31, day => Point { day, height: 2.0 * F64(day - 30), run: 0 })
+  after = [(31, -60.0), (61, 60.0), (62, 0.0)].map(((day, height)) => Point { day, height, run: 0 })
+  expect without_spikes(before + after, 10.0).any(point => point.day == 31)
 }
