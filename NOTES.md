@@ -46,6 +46,9 @@
 - A trend needs five readings, and a pause needs enough of them to rule out swelling.
 - Two stations' sinkings are the same one if they're at most 2 days apart.
 - Only stations that moved in a swelling or a sinking can end it with a pause, and it takes two.
+- A sinking follows a sinking if one of its stations was seen not to sink for 5 days between them,
+  while none was seen sinking. A swelling follows a swelling if two of its stations were seen not to
+  swell for 5 days, while none swelled. The days between are in the first one's END.
 - Stations that stop swelling overrule weaker ones that rise on, unless two of those go on to rise
   by twice `--min-movement`.
 - A pause of under 5 days isn't listed, unless it's the last episode.
@@ -71,7 +74,7 @@
   to show that it has stopped swelling. What a gap hides shows neither, except that a station that
   comes back lower after END's first day adds no more to a swelling's movement.
 - A station's whole fall counts toward a sinking, even if it began a day or two before the others' and
-  so within the END of the episode before.
+  so within the END of the episode before. It stops where it's shared with the next sinking.
 - An episode's movement leaves out a fall that only one station saw. Of two middle stations, the
   median takes the one that moved less.
 - If a swap breaks the comparison before a sinking, the station's peak is its highest since that swap.

@@ -51,12 +51,27 @@ pub spec fn is_bracketed(change: Change, before: Change, timeline: Timeline) -> 
     }
 }
 
+// Somewhere between these two slots, one of the witnesses was seen without the motion.
+spec fn is_parted(
+  timeline: Timeline,
+  motion: Motion,
+  witnesses: [Size],
+  before: Size,
+  after: Size,
+) -> Bool {
+  any slot in before + 1..after {
+    any station in witnesses { timeline.is_stopped(station, slot, motion) }
+  }
+}
+
 // The changes are in order, and several stations establish each of them.
 pub spec fn are_sound(changes: [Change], timeline: Timeline) -> Bool {
   every j, change in changes {
     1 <= change.earliest <= change.slot < timeline.days.size
       and is_established(timeline, change.slot, change.motion, change.witnesses)
-      and (j == 0 or changes[j - 1].motion != change.motion)
+      and (j == 0
+        or changes[j - 1].motion != change.motion
+        or is_parted(timeline, change.motion, change.witnesses, changes[j - 1].slot, change.slot))
       and (j == 0 or is_bracketed(change, changes[j - 1], timeline))
       and every i in 0..j { changes[i].slot < change.slot }
   }
@@ -149,12 +164,12 @@ fn Watch.decide(edit self, timeline: Timeline, slot: Size, thresholds: Threshold
       agreement(:swelling, rising) else agreement(:pause, recovered)
     }
     some(:swelling) => {
-      pause = try agreement(:pause, still.filter(station => @movers.has(station)))
-      if rising.size < 2 or @overrule(timeline, slot, pause.witnesses, rising, thresholds) {
+      if agreement(:pause, still.filter(station => @movers.has(station))) is some(pause)
+          and (rising.size < 2 or @overrule(timeline, slot, pause.witnesses, rising, thresholds)) {
         return pause
       }
 
-      none
+      agreement(:swelling, rising)
     }
   }
 }
@@ -219,6 +234,28 @@ fn is_too_early(timeline: Timeline, slot: Size, agreed: Agreement) -> Bool {
     or timeline.is_any_read(otherwise, slot)
 }
 
+// Says whether the witnesses take the last change's motion up anew, after they were seen to rest
+// from it for as long as a pause. It takes two to part swellings. One can part sinkings, which are
+// sudden and which two stations each saw.
+fn is_anew(timeline: Timeline, last: Change, slot: Size, witnesses: [Size]) -> Bool {
+  claim if result { is_parted(timeline, last.motion, witnesses, last.slot, slot) }
+
+  is_sinking = last.motion == :sinking
+  var days_at_rest = 0
+  for earlier in reverse last.slot + 1..slot {
+    marked = timeline.stations_in(last.motion, earlier)
+    if marked.size >= 2 and timeline.is_any_read(marked, earlier) { break }
+    moving = if is_sinking { timeline.seen_moving(marked, :sinking, earlier) } else { marked }
+    resting = witnesses.filter(station => timeline.marks[station][earlier].rules_out(last.motion))
+    if moving.is_empty() and resting.size >= if is_sinking { 1 } else { 2 } {
+      days_at_rest += timeline.days[earlier] - timeline.days[earlier - 1]
+      if days_at_rest >= shortest_pause_days { return true }
+    }
+  }
+
+  false
+}
+
 // Adds a change, unless it only goes on with the motion of the last one.
 fn add_change(edit changes: List<Change>, timeline: Timeline, slot: Size, take agreed: Agreement) {
   proved require are_sound(changes, timeline), every change in changes { change.slot < slot }
@@ -239,7 +276,10 @@ fn add_change(edit changes: List<Change>, timeline: Timeline, slot: Size, take a
 
   var floor: Size = 1
   if changes.last() is some(last) {
-    if last.motion == agreed.motion { return }
+    if last.motion == agreed.motion and not is_anew(timeline, last, slot, agreed.witnesses) {
+      return
+    }
+
     floor = last.earliest
   }
 
@@ -277,10 +317,10 @@ pub fn shared_changes(timeline: Timeline, thresholds: Thresholds) -> List<Change
     // A trend that's filled in across a gap can't date a change, so that waits for a reading. The
     // first episode needs none, as it was already under way.
     if watch.decide(timeline, slot, thresholds) is some(agreed)
-        and motion != agreed.motion
         and (motion is none or timeline.is_any_read(agreed.witnesses, slot)) {
       motion = agreed.motion
       add_change(edit changes, timeline, slot, agreed)
+      if changes.last()?.slot == slot { watch.movers.clear() }
     }
 
     if motion is some(current) { watch.note(timeline, slot, current) }

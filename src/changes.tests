@@ -77,3 +77,20 @@ test "a swelling doesn't begin while two other stations are seen sinking, but ma
   expect changes_in(["ddd????", "dd?????", "????uuu", "????uuu"])
     == "sinking 1 AB, swelling 3..5 CD"
 }
+
+test "one witness's five days of rest part two sinkings, unless a station is seen to sink on" {
+  expect changes_in(["dpppppd", "d.....?", "??????d"]) == "sinking 1 AB, sinking 7 AC"
+  expect changes_in(["dppppd", "d....?", "?????d"]) == "sinking 1 AB"
+  expect changes_in(["ddddddd", "d??????", "ppppppd"]) == "sinking 1 AB"
+}
+
+test "it takes two witnesses' rest to part two swellings, and no station swelling on" {
+  expect changes_in(["u??????", "u??????", "ppppppu", "ppppppu"]) == "swelling 1 AB, swelling 7 CD"
+  expect changes_in(["u?????u", "upppppu"]) == "swelling 1 AB"
+  expect changes_in(["uuuuuuu", "u??????", "ppppppu", "ppppppu"]) == "swelling 1 AB"
+}
+
+test "the stations of the swelling before have no say in the end of a new one" {
+  expect changes_in(["u??????pp", "u??????pp", "ppppppuu?", "ppppppuu?"])
+    == "swelling 1 AB, swelling 7 CD"
+}

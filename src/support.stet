@@ -150,7 +150,8 @@ pub fn measured(
       if from > near_from or is_in_start { from -= 1 } else { break }
     }
 
-    while to < near_to and marks[to].motion == :sinking { to += 1 }
+    // A fall that it shares with another station belongs to the next sinking.
+    while to < near_to and timeline.stations_in(:sinking, to) == [station] { to += 1 }
   }
 
   // Once a swelling or a sinking may be over, a station that stops has no more part in it.
