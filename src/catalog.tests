@@ -606,3 +606,27 @@ test "a station whose outage joins two falls doesn't count the second in the fir
   expect catalog(stations, Thresholds {})[1].supporters.map(each => each.movement.round())
     == [-100.0, -63.0]
 }
+
+fn first_recovery(stations: [Station]) -> Recovery? {
+  catalog(stations, Thresholds {}).filter_map(episode => episode.recovery).first()
+}
+
+fn regained(earliest: Day, latest: Day) -> Recovery { :regained(Range { earliest, latest }) }
+
+test "a peak that an outage hid is regained in a range that holds the true day" {
+  heights = ground([(60, 4.0), (1, -200.0), (90, 4.0)])  // It's back on day 111.
+  expect first_recovery([1.0, 0.6].map(share => with_gap(station("S", heights, share), 41, 60)))
+    == regained(91, 111)
+}
+
+test "a swap just before a sinking doesn't hide the peak before it" {
+  heights = ground([(40, 4.0), (40, -2.0), (1, -48.0), (80, 4.0)])  // It's back on day 113.
+  expect first_recovery([1.0, 0.6].map(share => with_swap(station("S", heights, share), 78, 0.0)))
+    == regained(93, 113)
+}
+
+test "a peak may have been regained in a gap that hides the next sinking" {
+  heights = ground([(60, 4.0), (1, -100.0), (30, 4.0), (1, -152.0), (60, 4.0)])  // On day 86.
+  expect first_recovery([1.0, 0.6].map(share => with_gap(station("S", heights, share), 80, 95)))
+    == regained(80, 125)
+}
