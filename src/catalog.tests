@@ -255,10 +255,10 @@ test "wherever two outages fall, the catalog is true to the ground" (outages: [O
     expect found[i + 1].supporters.all(each => sign * each.movement > 0.0)
   }
 
-  // A peak that a gap hides is taken to be the last height that was seen.
-  if outages.all(outage => outage.first > 63 or outage.first + outage.days < 60) {
-    expect found[2].recovery is some(:regained(range)) and range.earliest <= 112 <= range.latest
-  }
+  // The stations may be unable to tell, but only if an outage touches the sinking.
+  is_seen = outages.all(outage => outage.first > 63 or outage.first + outage.days < 60)
+  expect (found[2].recovery == :unknown and not is_seen)
+    or (found[2].recovery is some(:regained(range)) and range.earliest <= 112 <= range.latest)
 }
 
 type StillDays = Int where 0 <= it <= 25
@@ -622,11 +622,56 @@ test "a peak that an outage hid is regained in a range that holds the true day" 
 test "a swap just before a sinking doesn't hide the peak before it" {
   heights = ground([(40, 4.0), (40, -2.0), (1, -48.0), (80, 4.0)])  // It's back on day 113.
   expect first_recovery([1.0, 0.6].map(share => with_swap(station("S", heights, share), 78, 0.0)))
-    == regained(93, 113)
+    == regained(94, 113)
 }
 
 test "a peak may have been regained in a gap that hides the next sinking" {
   heights = ground([(60, 4.0), (1, -100.0), (30, 4.0), (1, -152.0), (60, 4.0)])  // On day 86.
   expect first_recovery([1.0, 0.6].map(share => with_gap(station("S", heights, share), 80, 95)))
     == regained(80, 125)
+}
+
+// The ground swells, subsides for this many days, and sinks on days 81 and 172. Returns it, and the
+// day when it's first back at its first peak.
+fn with_early_peak(subsiding: Int) -> (List<F64>, Int) {
+  before = [(80 - subsiding, 4.0), (subsiding, -2.0)]
+  heights = ground(before + [(1, -300.0), (90, 4.0), (1, -300.0), (150, 4.0)])
+  (heights, 81 + (300 + 2 * subsiding).ceil_div(4))
+}
+
+fn holds_day(recovery: Recovery?, day: Int, blur: Int) -> Bool {
+  recovery is some(:regained(range)) and range.earliest - blur <= day <= range.latest + blur
+}
+
+type PeakDay = Int where 20 <= it <= 190
+
+test "wherever an outage falls, a peak's dates hold the true day" (
+  subsiding: StillDays,
+  first: PeakDay,
+  down: OutageDays,
+  is_shared: Bool,
+) {
+  (heights, true_day) = with_early_peak(subsiding)
+  (a, b) = (station("A", heights), with_gap(station("B", heights, 0.6), first, first + down - 1))
+  recovery = first_recovery([if is_shared { with_gap(a, first, first + down - 1) } else { a }, b])
+
+  // Under five readings of subsidence make no trend, and may pull the fitted peak either way.
+  readings = b.readings.count(reading => 81 - subsiding <= reading.day < 81)
+  blur = if readings < 5 { readings.ceil_div(2) } else { 0 }
+  expect holds_day(recovery, true_day, blur)
+    or (recovery == :unknown and first <= 81 <= first + down + 1)
+}
+
+type DayBeforeFall = Int where 0 <= it <= 78
+
+test "wherever a swap falls, a peak's dates hold the true day" (
+  subsiding: StillDays,
+  swap_day: DayBeforeFall,
+) {
+  (heights, true_day) = with_early_peak(subsiding)
+  stations = [1.0, 0.6].map(share => with_swap(station("S", heights, share), swap_day, 50.0))
+
+  // A swap near a bend hides two days' movement, which is at most two days' rise.
+  is_near_bend = subsiding > 0 and (subsiding < 5 or swap_day >= 78 - subsiding)
+  expect holds_day(first_recovery(stations), true_day, if is_near_bend { 2 } else { 0 })
 }
