@@ -9,9 +9,6 @@
   as they were. So one that stood still and then fell alone within a sinking's END is listed with 0,
   and that 0 takes part in the median. Likewise, one that joined a swelling late is dropped if it then
   stands still for most of END. So rule 8 holds for each station's movement, but not for the median.
-- **Should a peak that a short gap may have hidden get a date?** If the ground swelled on in a gap of up
-  to a week before it sank, the peak is taken to be the last height seen. PEAK REGAINED is then too
-  early, and may be a single day. Rule 5 could be read to ask for `unknown` there.
 
 ## Rules that must always hold
 
@@ -64,7 +61,7 @@
 - An outage that ends lower, right before or after a station's fall, is part of that fall. Any other
   hides a fall if it ends lower than the station's slow subsidence on either side explains.
 - A station's gap supports only the greatest sinking or swelling that others saw in it. Its net change
-  goes to that episode, so a hidden sinking is understated, and its peak is the last one seen.
+  goes to that episode, so a hidden sinking is understated.
 - One and the same station has to carry the last sure day forward, and not one that was seen doing
   something else on the day that it's carried from. A swap or an unclear day is a break. So is a gap,
   unless the station did the same before, across and after it.
@@ -77,6 +74,10 @@
   so within the END of the episode before. It stops where it's shared with the next sinking.
 - An episode's movement leaves out a fall that only one station saw. Of two middle stations, the
   median takes the one that moved less.
-- If a swap breaks the comparison before a sinking, the station's peak is its highest since that swap.
+- A peak that a gap or a swap may hide lies between the highest that was seen since, and the highest
+  that's possible. For that, a swelling goes on through a gap that hides a fall, a subsidence begins
+  with the gap before it, and what a swap hides is no movement. PEAK REGAINED runs from the first
+  height to the second. It may also begin in a gap that hides a later sinking.
 - A peak may be regained after further sinkings. A station can't tell if it was silent for over a week
-  before the sinking or at the end of the record, or if a swap breaks the comparison.
+  before the sinking's START or at the end of the record, if a swap breaks the comparison after its
+  fall, or if it may have been back but never surely was.

@@ -173,7 +173,10 @@ fn recovery(episode: Episode, history: History, legs: [List<Leg>]) -> Recovery? 
 
   if episode.motion != :sinking { return none }
   span = episode.possible_days()
-  own = episode.supporters.map(supporter => history.station_recovery(legs[supporter.station], span))
+  own = episode.supporters.map(supporter => {
+    history.station_recovery(legs[supporter.station], span, episode.start.latest)
+  })
+
   peak.shared_recovery(own)
 }
 

@@ -53,27 +53,83 @@ fn History.trusted_rise(self, leg: Leg) -> F64? {
   }
 }
 
-// Returns how far the station has stood above the end of these legs, since it last sank.
-fn History.peak(self, legs: [Leg]) -> F64 {
-  claim identical(result, @peak_of(legs))
+// Returns how far the station has stood above the end of these legs, from the leg `from` on. A rise
+// that's unknown counts as none. With `in_gaps`, it's how far it may have stood in a gap too.
+fn highest_since(legs: [Leg], from: Size, in_gaps: Bool) -> F64 {
+  require from <= legs.size
+  claim identical(result, highest_from(legs, from, in_gaps))
 
   var peak = 0.0, height = 0.0
-  for at, leg in reverse legs {
-    invariant identical(height, height_at(legs, at)) and identical(peak, highest_from(legs, at))
+  for at in reverse from..legs.size {
+    invariant identical(height, height_at(legs, at))
+      and identical(peak, highest_from(legs, at, in_gaps))
 
-    if leg.motion == :sinking { break }
-    height -= @trusted_rise(leg) else break
-    if height > peak { peak = height }
+    if in_gaps and subsidence_in_gap(legs, at) is some(lost) { peak = max(peak, height + lost) }
+    height -= legs[at].rise else 0.0
+    peak = max(peak, height)
   }
 
   peak
 }
 
-// Returns when one station got back to its peak, which may be only after further sinkings.
-pub fn History.station_recovery(self, legs: [Leg], sinking: Range) -> Recovery {
-  claim @is_recovery(result, legs, sinking)
+// Returns how far the station may have subsided unseen in the leg `at`, if that's a gap in which
+// the subsidence after it may have begun.
+fn subsidence_in_gap(legs: [Leg], at: Size) -> F64? {
+  claim identical(result, unseen_subsidence(legs, at))
+
+  after = try legs.get(at + 1)
+  rise = try after.rise
+  if not (legs[at].is_hidden and rise < 0.0) { return none }
+  -rise / F64(after.to - after.from) * F64(legs[at].to - legs[at].from - 1)
+}
+
+// Returns how far the station surely stood above the end of these legs, since it last sank.
+fn History.least_peak(self, legs: [Leg]) -> F64 {
+  claim identical(result, @least_peak_of(legs))
+
+  last_break = legs.find_last_where(leg => leg.motion == :sinking or @trusted_rise(leg) is none)
+  highest_since(legs, (last_break else -1) + 1, in_gaps: false)
+}
+
+// Returns how far the station may have stood above the start of its fall. Its peak may have come
+// before a swap, unless that hides another sinking, or in a gap.
+fn History.greatest_peak(self, legs: [Leg], fall: Size, sinking: Range, began_by: Day) -> F64 {
+  require fall < legs.size
+  claim identical(result, @greatest_peak_of(legs, fall, sinking, began_by))
+
+  last_break = legs[..fall].find_last_where(
+    leg => leg.motion == :sinking
+      or (leg.has_swap
+        and @sinkings.any(other => other != sinking and touches(leg, other, sinking_slack_days)))
+  )
+  seen = highest_since(legs[..fall], (last_break else -1) + 1, in_gaps: true)
+  peak = max(seen, swelling_in_gap(legs, fall, began_by) else 0.0)
+
+  // One reading between a gap and the fall can't show that the ground hadn't subsided in the gap.
+  if fall == 0 { return peak }
+  unseen = swelling_in_gap(legs, fall - 1, began_by) else return peak
+  max(peak, unseen - (legs[fall - 1].rise else return peak))
+}
+
+// Returns how far the station may have swelled on unseen before the day `until`, if the leg `at` is
+// a gap after a swelling.
+fn swelling_in_gap(legs: [Leg], at: Size, until: Day) -> F64? {
+  require at < legs.size
+  claim identical(result, unseen_rise(legs, at, until))
+
+  days = min(legs[at].to, until) - legs[at].from - 1
+  if at == 0 or days <= 0 or legs[at - 1].motion != :swelling { return none }
+  before = legs[at - 1]
+  (try before.rise) / F64(before.to - before.from) * F64(days)
+}
+
+// Returns when one station got back to its peak, which may be only after further sinkings. The
+// range runs from when it may have been back at the least peak to when it was at the greatest.
+pub fn History.station_recovery(self, legs: [Leg], sinking: Range, began_by: Day) -> Recovery {
+  claim @is_recovery(result, legs, sinking, began_by)
   claim if result is :regained(range) {
-    any leg in legs { range.earliest == leg.from + 1 and range.latest == leg.to }
+    (any leg in legs { range.earliest == leg.from + 1 })
+      and any leg in legs { range.latest == leg.to }
   }
 
   fall = start_of_fall(legs, sinking) else return :unknown
@@ -81,20 +137,33 @@ pub fn History.station_recovery(self, legs: [Leg], sinking: Range) -> Recovery {
   // A station that went silent long before the sinking never saw the peak.
   if sinking.earliest - legs[fall].from > trusted_days { return :unknown }
 
-  peak = @peak(legs[..fall])
-  var height = 0.0
+  least = @least_peak(legs[..fall])
+  greatest = @greatest_peak(legs, fall, sinking, began_by)
+  var height = 0.0, first_chance: Size? = none
   for at in fall..legs.size {
     invariant identical(height, rise_in(legs, fall, at))
-    invariant every earlier in fall..at { not @settles(legs, sinking, fall, earlier) }
+    invariant every earlier in fall..at { not @settles(legs, sinking, fall, earlier, greatest) }
+    invariant is_first_chance(first_chance, legs, sinking, fall, at, least)
 
     leg = legs[at]
+    may_have_peaked = at > fall
+      and leg.motion == :sinking
+      and swelling_in_gap(legs, at, leg.to) is some(unseen)
+      and height + unseen >= least - rounding
     height += @trusted_rise(leg) else return :unknown
-    if leg.motion != :sinking and leg.to > sinking.earliest and height >= peak - rounding {
-      return :regained(Range { earliest: leg.from + 1, latest: leg.to })
+    is_after_fall = leg.motion != :sinking and leg.to > sinking.earliest
+    if first_chance is none
+        and (may_have_peaked or (is_after_fall and height >= least - rounding)) {
+      first_chance = at
+    }
+
+    if is_after_fall and height >= greatest - rounding {
+      return :regained(Range { earliest: legs[first_chance else at].from + 1, latest: leg.to })
     }
   }
 
-  if @today - legs[legs.size - 1].to <= trusted_days { :not_yet } else { :unknown }
+  is_watching = @today - legs[legs.size - 1].to <= trusted_days
+  if is_watching and first_chance is none { :not_yet } else { :unknown }
 }
 
 spec fn back_by(stations: [Recovery], day: Int) -> Int {

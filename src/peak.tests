@@ -7,7 +7,7 @@ fn on(day: Day) -> Range { Range { earliest: day, latest: day } }
 // The ground sinks on days 31 and 52, and the recovery is from the first of them.
 fn recovery_of(watched: Station) -> Recovery {
   history = History { sinkings: [on(31), on(52)], today: 100 }
-  history.station_recovery(motion.legs(watched, Thresholds {}), on(31))
+  history.station_recovery(motion.legs(watched, Thresholds {}), on(31), 31)
 }
 
 fn sinking_by(mm: F64) -> Station {

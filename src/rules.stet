@@ -209,6 +209,7 @@ spec fn is_recovery_of(
   recovery: Recovery,
   stations: [Size],
   sinking: Range,
+  began_by: Day,
   history: History,
   legs: [List<Leg>],
 ) -> Bool {
@@ -216,7 +217,7 @@ spec fn is_recovery_of(
 
   any own: List<Recovery> {
     own.size == stations.size and peak.is_vote_of(recovery, own) and every i, station in stations {
-      station < legs.size and history.is_recovery(own[i], legs[station], sinking)
+      station < legs.size and history.is_recovery(own[i], legs[station], sinking, began_by)
     }
   }
 }
@@ -224,7 +225,8 @@ spec fn is_recovery_of(
 spec fn is_judged(episode: Episode, history: History, legs: [List<Leg>]) -> Bool {
   recovery = episode.recovery else return episode.motion != :sinking
   episode.motion == :sinking and any span: Range {
-    is_span_of(span, episode) and is_recovery_of(recovery, episode.stations(), span, history, legs)
+    is_span_of(span, episode)
+      and is_recovery_of(recovery, episode.stations(), span, episode.start.latest, history, legs)
   }
 }
 
