@@ -79,3 +79,15 @@ test "an earlier fall counts from the first day of the start, if it's filled in 
   change = Change { motion: :sinking, earliest: 4, slot: 9, witnesses: [0, 1] }
   expect measured(timeline, 0, change, 10, 9).movement == if is_filled_in { -180.0 } else { -90.0 }
 }
+
+fn typical_of(movements: [F64]) -> F64 {
+  typical_movement(movements.map(movement => Supporter {
+    station: 0,
+    movement,
+    is_approximate: false,
+  }))
+}
+
+test "the typical movement of stations that go both ways is their median" {
+  expect typical_of([-30.0, 2.0, 40.0]) == 2.0
+}
