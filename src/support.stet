@@ -215,8 +215,9 @@ pub fn typical_movement(all: [Supporter]) -> F64 {
   require all.size > 0
   claim any supporter in all { identical(supporter.movement, result) }
   claim if every supporter in all { supporter.movement.is_finite() } {
-    2 * all.count(supporter => supporter.movement.abs() >= result.abs()) > all.size
-      and 2 * all.count(supporter => supporter.movement.abs() <= result.abs()) >= all.size
+    2 * all.count(supporter => supporter.movement >= result) >= all.size
+      and 2 * all.count(supporter => supporter.movement <= result) >= all.size
+      and 2 * all.count(supporter => supporter.movement.abs() >= result.abs()) > all.size
   }
 
   by_size = all.sorted_by(supporter => supporter.movement.abs())
