@@ -220,14 +220,24 @@ pub fn typical_movement(all: [Supporter]) -> F64 {
       and 2 * all.count(supporter => supporter.movement.abs() >= result.abs()) > all.size
   }
 
-  by_size = all.sorted_by(supporter => supporter.movement.abs())
-  middle = (all.size - 1) / 2
-  typical = by_size[middle].movement
+  ranked = all.sorted_by(supporter => supporter.movement)
+  (low, high) = ((all.size - 1) / 2, all.size / 2)
+  middle = if ranked[high].movement.abs() < ranked[low].movement.abs() { high } else { low }
+  typical = ranked[middle].movement
   prove if every supporter in all { supporter.movement.is_finite() } {
-    by_size.count(each => each.movement.abs() >= typical.abs()) >= all.size - middle
-      and by_size.count(each => each.movement.abs() <= typical.abs()) > middle
+    ranked.count(each => each.movement >= typical) >= all.size - middle
+      and ranked.count(each => each.movement <= typical) > middle
+      and 2 * ranked.count(each => each.movement.abs() >= typical.abs()) > all.size
   } by {
-    run_is_counted(by_size, middle, all.size, each => each.movement.abs() >= typical.abs())
+    run_is_counted(ranked, middle, all.size, each => each.movement >= typical)
+    run_is_counted(ranked, 0, middle + 1, each => each.movement <= typical)
+    if ranked[low].movement >= 0.0 {
+      run_is_counted(ranked, low, all.size, each => each.movement.abs() >= typical.abs())
+    } else if ranked[high].movement <= 0.0 {
+      run_is_counted(ranked, 0, high + 1, each => each.movement.abs() >= typical.abs())
+    } else {
+      run_is_counted(ranked, 0, all.size, each => each.movement.abs() >= typical.abs())
+    }
   }
 
   typical
