@@ -675,3 +675,12 @@ test "wherever a swap falls, a peak's dates hold the true day" (
   is_near_bend = subsiding > 0 and (subsiding < 5 or swap_day >= 78 - subsiding)
   expect holds_day(first_recovery(stations), true_day, if is_near_bend { 2 } else { 0 })
 }
+
+fn sinks_at(stations: [Station], sinking_rate: F64) -> Bool {
+  catalog(stations, Thresholds { sinking_rate }).any(episode => episode.motion == :sinking)
+}
+
+test "a one-day fall that's slower than the sinking rate is no sinking" {
+  heights = ground([(30, 0.0), (1, -30.0), (30, 0.0)])
+  expect not sinks_at([station("A", heights), station("B", heights)], 50.0)
+}
