@@ -684,3 +684,26 @@ test "a one-day fall that's slower than the sinking rate is no sinking" {
   heights = ground([(30, 0.0), (1, -30.0), (30, 0.0)])
   expect not sinks_at([station("A", heights), station("B", heights)], 50.0)
 }
+
+type FallDays = Int where 1 <= it <= 8
+type DailyFall = Int where 25 <= it <= 100
+
+test "a fall is a sinking exactly if it's as fast as the sinking rate, however long it lasts" (
+  days: FallDays,
+  daily: DailyFall,
+  rate: DailyFall,
+  before: SlowRate,
+) {
+  heights = ground([(30, F64(before)), (days, F64(-daily)), (30, 0.0)])
+  expect sinks_at([station("A", heights), station("B", heights)], F64(rate) + 0.5) == (daily > rate)
+}
+
+test "a gap hides a sinking only if its whole fall in one day would be fast enough" (
+  fall: DailyFall,
+  rate: DailyFall,
+  days_after: StillDays,
+) {
+  heights = ground([(70, 0.0), (1, F64(-fall)), (days_after, 0.0)])
+  stations = List.filled(2, with_gap(station("S", heights), 41, 70))
+  expect sinks_at(stations, F64(rate) + 0.5) == (fall > rate)
+}
