@@ -56,8 +56,9 @@
   and a filled-in fall within START goes to the sinking.
 - Two stations overlap only where both can tell what the ground did. If one sinks for all of that time
   and the other doesn't, the input is refused.
-- A gap hides a sinking only if the ground is lower after it. A swelling that just falls short across
-  a gap of a week or more gets a pause there, though it may have sunk and recovered.
+- A gap hides a sinking only if the ground is lower after it, by at least a day of `--sinking-rate`.
+  A swelling that just falls short across a gap of a week or more gets a pause there, though it may
+  have sunk and recovered.
 - An outage that ends lower, right before or after a station's fall, is part of that fall. Any other
   hides a fall if it ends lower than the station's slow subsidence on either side explains.
 - A station's gap supports only the greatest sinking or swelling that others saw in it. Its net change

@@ -54,6 +54,12 @@ fn leg_within(series: Series, at: Size, stretch: Stretch, thresholds: Thresholds
   Leg { from: from.day, to: to.day, rise: if is_bridged { rise } else { none }, has_swap: true }
 }
 
+// Says whether a step is lower than slow subsidence and noise explain, and would be sudden if it
+// all came in one day.
+fn is_fall(rise: F64, slow_fall: F64, series: Series, thresholds: Thresholds) -> Bool {
+  rise - slow_fall <= -series.resolution() / 2.0 and rise <= -thresholds.sinking_rate
+}
+
 // Returns the leg from the last point of one stretch to the first of the next.
 fn leg_between(series: Series, left: Stretch, right: Stretch, thresholds: Thresholds) -> Leg {
   from = series.points[left.to - 1]
@@ -73,7 +79,7 @@ fn leg_between(series: Series, left: Stretch, right: Stretch, thresholds: Thresh
   slow_fall = min(min(rate_if(:pause, left, before), rate_if(:pause, right, after)), 0.0) * days
   steady_rise = min(rate_if(:swelling, left, before), rate_if(:swelling, right, after)) * days
 
-  motion: Motion? = if is_step and rise - slow_fall <= -series.resolution() / 2.0 {
+  motion: Motion? = if is_step and is_fall(rise, slow_fall, series, thresholds) {
     :sinking
   } else if days > F64(trusted_days) and steady_rise > 0.0 and steady_rise - rise >= least {
     :pause  // The swelling stalled in the gap. It may have sunk too, but nothing shows that.
@@ -152,14 +158,24 @@ fn subsidence_beside(stretches: [Stretch], at: Size, thresholds: Thresholds) -> 
 
 // A line fits a few readings around a gap, so the fit may make one slow stretch of a gap that hides
 // a fall. The station sank if it's lower than `subsidence` explains, or lower at all beside a fall.
-fn find_fall_in_gap(edit all: [Leg], at: Size, series: Series, subsidence: F64?) {
+fn find_fall_in_gap(
+  edit all: [Leg],
+  at: Size,
+  series: Series,
+  subsidence: F64?,
+  thresholds: Thresholds,
+) {
   claim are_alike(all, old all) and if are_measured(old all) { are_measured(all) }
 
   leg = all[at]
   beside = all[max(at - 1, 0)..min(at + 2, all.size)]
-  slow_rate = if beside.any(each => each.motion == :sinking) { 0.0 } else { subsidence else return }
-  slow_fall = slow_rate * F64(leg.to - leg.from)
-  is_lower = leg.rise is some(rise) and rise - slow_fall <= -series.resolution() / 2.0
+  rise = leg.rise else return
+  is_lower = if beside.any(each => each.motion == :sinking) {
+    rise <= -series.resolution() / 2.0
+  } else {
+    subsidence is some(rate) and is_fall(rise, rate * F64(leg.to - leg.from), series, thresholds)
+  }
+
   if is_lower and not leg.has_swap { all[at].motion = :sinking }
 }
 
@@ -311,7 +327,13 @@ fn fitted_legs(moves: [Move], thresholds: Thresholds) -> List<Leg> {
       invariant joins(all, series.points) and are_measured(all)
 
       if all[at].is_outage() {
-        find_fall_in_gap(edit all, at, series, subsidence_beside(stretches, i, thresholds))
+        find_fall_in_gap(
+          edit all,
+          at,
+          series,
+          subsidence_beside(stretches, i, thresholds),
+          thresholds,
+        )
       }
     }
   }

@@ -114,7 +114,7 @@ test "a gap joins a fall on either side, if it's lower by over half of what nois
   (before, after) = each((fall, still), (still, fall), (still, still))
   drop = each(2.0, 3.0)
   var all = [before, Leg { from: 1, to: 9, rise: -drop }, after]
-  find_fall_in_gap(edit all, 1, Series { points: [], noise: 1.0 }, none)
+  find_fall_in_gap(edit all, 1, Series { points: [], noise: 1.0 }, none, Thresholds {})
   expect (all[1].motion == :sinking) == (drop > 2.5 and before != after)
 }
 
