@@ -707,3 +707,9 @@ test "a gap hides a sinking only if its whole fall in one day would be fast enou
   stations = List.filled(2, with_gap(station("S", heights), 41, 70))
   expect sinks_at(stations, F64(rate) + 0.5) == (fall > rate)
 }
+
+test "a rise of 90 mm in three days is a swelling" {
+  heights = ground([(100, 0.0), (3, 30.0), (100, 0.0)])
+  expect outline([station("A", heights), station("B", heights, 0.6)])
+    == "pause 0 to 100, swelling 101 to 103, pause 104 to 203"
+}
