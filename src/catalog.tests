@@ -713,3 +713,20 @@ test "a rise of 90 mm in three days is a swelling" {
   expect outline([station("A", heights), station("B", heights, 0.6)])
     == "pause 0 to 100, swelling 101 to 103, pause 104 to 203"
 }
+
+type RiseDays = Int where 1 <= it <= 12
+type FastRise = Int where 60 <= it <= 300
+
+test "a rise far beyond the noise is a swelling, however few days it takes" (
+  days: RiseDays,
+  total: FastRise,
+  then_sinks: Bool,
+) {
+  // One or two high readings right before a fall would be wild ones.
+  fall = if then_sinks and days > 2 { -500.0 } else { 0.0 }
+  heights = ground([(60, 0.0), (days, F64(total) / F64(days)), (1, fall), (60, 0.0)])
+  found = catalog([station("A", heights), station("B", heights, 0.6)], Thresholds {})
+  expect found.size >= 3 and found[1].motion == :swelling
+  expect (found[1].first_day, found[1].last_day) == (61, 60 + days)
+  expect found[1].supporters[0].movement.round() == F64(total)
+}
