@@ -40,7 +40,8 @@
   one beside a swap. The newest is always kept, so a sinking on the last day may vanish the next.
   A peak after a gap, or a trough before one, is kept if twice the rise on either side explains it.
 - A station's swelling or sinking also has to exceed five times its noise, taken as at least 1 mm.
-- A trend needs five readings, and a pause needs enough of them to rule out swelling.
+- A trend needs five readings, unless they rise faster than `--swelling-rate` by five times the rate's
+  error. A pause needs enough of them to rule out swelling.
 - Two stations' sinkings are the same one if they're at most 2 days apart.
 - Only stations that moved in a swelling or a sinking can end it with a pause, and it takes two.
 - A sinking follows a sinking if one of its stations was seen not to sink for 5 days between them,

@@ -29,12 +29,16 @@ pub const trusted_days = 7
 // A gap of at least this many days is an outage, and not just a missed reading or two.
 const outage_days = 3
 
-// Fewer readings than this don't make a trend.
+// Fewer readings than this don't make a trend, unless they rise too fast for noise to explain.
 const trend_readings = 5
 
 fn motion_of(stretch: Stretch, thresholds: Thresholds) -> Motion? {
   if stretch.rate <= -thresholds.sinking_rate { return :sinking }
-  if stretch.to - stretch.from < trend_readings { return none }
+  if stretch.to - stretch.from < trend_readings {
+    is_plain = stretch.rate - series.significant * stretch.rate_error >= thresholds.swelling_rate
+    return if is_plain { :swelling } else { none }
+  }
+
   if stretch.rate >= thresholds.swelling_rate { return :swelling }
 
   // A short or noisy stretch may look level while the ground swells.

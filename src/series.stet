@@ -14,7 +14,7 @@ pub data Series { points: List<Point>, noise: F64 }
 const least_noise = 1.0
 
 // A difference of this many times the noise isn't chance.
-const significant = 5.0
+pub const significant = 5.0
 
 pub spec fn are_in_order(all: [Point]) -> Bool {
   every j in 0..all.size {
