@@ -45,8 +45,8 @@
 - Two stations' sinkings are the same one if they're at most 2 days apart.
 - Only stations that moved in a swelling or a sinking can end it with a pause, and it takes two.
 - A sinking follows a sinking if one of its stations was seen not to sink for 5 days between them,
-  while none was seen sinking. A swelling follows a swelling if two of its stations were seen not to
-  swell for 5 days, while none swelled. The days between are in the first one's END.
+  while none was seen sinking and no two sank in an outage. A swelling follows a swelling if two of its
+  stations were seen not to swell for 5 days, while none swelled. Those days are in the first one's END.
 - Stations that stop swelling overrule weaker ones that rise on, unless two of those go on to rise
   by twice `--min-movement`.
 - A pause of under 5 days isn't listed, unless it's the last episode.

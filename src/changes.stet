@@ -244,7 +244,10 @@ fn is_anew(timeline: Timeline, last: Change, slot: Size, witnesses: [Size]) -> B
   var days_at_rest = 0
   for earlier in reverse last.slot + 1..slot {
     marked = timeline.stations_in(last.motion, earlier)
-    if marked.size >= 2 and timeline.is_any_read(marked, earlier) { break }
+    if marked.size >= 2 {
+      if timeline.is_any_read(marked, earlier) { break } else { continue }
+    }
+
     moving = if is_sinking { timeline.seen_moving(marked, :sinking, earlier) } else { marked }
     resting = witnesses.filter(station => timeline.marks[station][earlier].rules_out(last.motion))
     if moving.is_empty() and resting.size >= if is_sinking { 1 } else { 2 } {

@@ -94,3 +94,15 @@ test "the stations of the swelling before have no say in the end of a new one" {
   expect changes_in(["u??????pp", "u??????pp", "ppppppuu?", "ppppppuu?"])
     == "swelling 1 AB, swelling 7 CD"
 }
+
+test "a sinking that two stations fill in across their outages isn't parted by a third's rest" {
+  var timeline = drawn(["dddddddd", "dddddddd", "pppppppd"])
+  for station in 0..2 {
+    for slot in 2..8 {
+      timeline.marks[station][slot].is_filled_in = true
+      timeline.is_read[station][slot] = false
+    }
+  }
+
+  expect shared_changes(timeline, Thresholds {}).map(change => change.motion) == [:sinking]
+}
