@@ -49,3 +49,15 @@ test "a leg's rise is shared among its slots by their days" {
 test "a sinking that already overlaps another isn't stretched" {
   expect laid_out(["udduuu", "uuduuu", "uuuudu"]) == ["udduuu", "uuduuu", "uuDDdu"]
 }
+
+test "where a hidden movement goes doesn't depend on the order of the stations" {
+  watching = [
+    Leg { from: 0, to: 4, rise: 40.0, motion: :swelling },
+    Leg { from: 4, to: 5, rise: 10.0, motion: :swelling },
+  ]
+  early = [Leg { from: 0, to: 2, rise: 30.0, motion: :swelling, is_hidden: true }]
+  late = [Leg { ..early[0], to: 5 }]
+  days: List<Day> = [0, 1, 2, 3, 4, 5]
+  expect Timeline(days, [watching, early, late]).marks[2].map(mark => mark.motion)
+    == Timeline(days, [watching, late, early]).marks[1].map(mark => mark.motion)
+}
