@@ -61,3 +61,26 @@ test "where a hidden movement goes doesn't depend on the order of the stations" 
   expect Timeline(days, [watching, early, late]).marks[2].map(mark => mark.motion)
     == Timeline(days, [watching, late, early]).marks[1].map(mark => mark.motion)
 }
+
+type StationRead = Int where 0 <= it <= 3
+
+// One station's day: it's read one time in four, and then this is the leg that ends there.
+data DrawnDay { read: StationRead, motion: Motion, is_hidden: Bool }
+
+fn legs_of(drawn_days: [DrawnDay]) -> List<Leg> {
+  var legs = List<Leg>()
+  for at, day in drawn_days {
+    if day.read != 0 { continue }
+    from = legs.last()?.to else 0
+    rise = if day.motion == :sinking { -60.0 } else { 60.0 }
+    legs.push(Leg { from, to: at + 1, rise, motion: day.motion, is_hidden: day.is_hidden })
+  }
+
+  legs
+}
+
+test "no station's marks depend on the order of the stations" (stations: [[DrawnDay; 16]; 4]) {
+  days = List.filled_by(17, day => Day(day))
+  legs = stations.map(drawn_days => legs_of(drawn_days))
+  expect Timeline(days, legs.reversed()).marks.reversed() == Timeline(days, legs).marks
+}
