@@ -428,7 +428,7 @@ fn Timeline.from_first_reading(self, spell: Span, motion: Motion) -> Span {
   claim result.to == spell.to and (result.from == spell.from or spell.from < result.from < spell.to)
 
   var from = spell.from
-  while from + 1 < spell.to and not @is_any_read(@stations_in(motion, from), from) { from += 1 }
+  while from + 1 < spell.to and not @is_any_read(@stations_seen(motion, from), from) { from += 1 }
   Span { from, to: spell.to }
 }
 
