@@ -4,11 +4,23 @@
 
 - **Should a station that stops before END's first day be cut off there too?** Rule 8 can be read so,
   but the ticket that gave it cuts a station off only after END's first day, and the program does that.
-  So if A stops and slowly subsides while B swells on to an exact END, A's subsidence still counts.
-- **Should a station support an episode for what it did alone?** The supporting stations were to stay
-  as they were. So one that stood still and then fell alone within a sinking's END is listed with 0,
-  and that 0 takes part in the median. Likewise, one that joined a swelling late is dropped if it then
-  stands still for most of END. So rule 8 holds for each station's movement, but not for the median.
+  So if A rises 150 mm and then subsides 120 mm while B swells on to an exact END, A is listed as +30.
+- **Should a station support an episode for what it did alone?** The supporting stations and the median
+  were to stay as they were. So one that stood still and then fell alone within a sinking's END is
+  listed with 0, and two such stations turn a MOVEMENT of -60 mm into 0. Likewise, one that joined a
+  swelling late is dropped if it then stands still for most of END. So rule 8 holds for each station's
+  movement, but not for the median. The alternative is to choose supporters by the sure days alone.
+- **Should a wild-looking reading be kept if another station has it too?** Each station is judged
+  alone, so that snow on several antennas is no sinking. But a real fall is lost if it's a station's
+  last reading before an outage with a swap in it, or if no trend explains its way back in an outage.
+- **Should one station's pause count if another's outage confirms it?** That's enough for a sinking.
+  But if A stands still for 100 days of a swelling, and B comes back from an outage as far short as
+  that explains, there's one unbroken swelling. With both down, there's a pause.
+- **Should stations that watched a slow subsidence overrule a sinking in others' gaps?** Two stations
+  that come back 60 mm lower make a sinking, even if two others saw the ground subside as far slowly.
+  Nothing tells those others from distant stations, which have no say.
+- **Should a station that was put up after the peak have a vote on it?** It does, with the highest
+  that it saw. If half of the stations came during a subsidence, PEAK REGAINED is too early.
 
 ## Rules that must always hold
 
