@@ -328,8 +328,6 @@ fn fitted_legs(moves: [Move], thresholds: Thresholds) -> List<Leg> {
 
     if stretch.to - stretch.from >= trend_readings { continue }
     for at in stretch.from..stretch.to - 1 {
-      invariant joins(all, series.points) and are_measured(all)
-
       if all[at].is_outage() {
         find_fall_in_gap(
           edit all,

@@ -231,6 +231,8 @@ pub fn typical_movement(all: [Supporter]) -> F64 {
   } by {
     run_is_counted(ranked, middle, all.size, each => each.movement >= typical)
     run_is_counted(ranked, 0, middle + 1, each => each.movement <= typical)
+
+    // Those as large in size lie above the middle, below it, or if it straddles 0, on both sides.
     if ranked[low].movement >= 0.0 {
       run_is_counted(ranked, low, all.size, each => each.movement.abs() >= typical.abs())
     } else if ranked[high].movement <= 0.0 {
