@@ -222,6 +222,49 @@ test "a station's later subsidence is no part of a swelling" with scenarios {
   expect_output(two_stations([(9, 0.0), (20, 5.0), (30, -4.0)], (25, 59)), expected)
 }
 
+test "a station that subsides while another swells on keeps its rise" with scenarios {
+  expected = """
+    KIND      START       END         MOVEMENT  PEAK REGAINED  STATIONS
+    pause     2023-01-01  2023-01-11      0 mm                 A 0, B 0
+    swelling  2023-01-12  2023-03-12   +100 mm                 B +180, A +100
+    sinking   2023-03-13  2023-03-13    -60 mm  not yet        A -100, B -60
+    pause     2023-03-14  ongoing         0 mm                 A 0, B 0
+
+    """
+  a = station("A", ground([(10, 0.0), (20, 5.0), (40, -4.0), (1, -100.0), (10, 0.0)]))
+  b = station("B", ground([(10, 0.0), (60, 3.0), (1, -60.0), (10, 0.0)]))
+  expect_output([in_2023(a), in_2023(b)], expected)
+}
+
+test "a swelling has the rises on both sides of a subsidence or a small drop" with scenarios {
+  expected = """
+    \{"episodes":[\{"kind":"pause","first_day":"2023-01-01","last_day":"2023-01-11",
+    "start":\{"earliest":"2023-01-01","latest":"2023-01-01"},
+    "end":\{"earliest":"2023-01-11","latest":"2023-01-11"},"movement_mm":0,"stations":[
+    \{"name":"A","movement_mm":0,"is_approximate":false},
+    \{"name":"B","movement_mm":0,"is_approximate":false}]},
+    \{"kind":"swelling","first_day":"2023-01-12","last_day":"2023-03-12",
+    "start":\{"earliest":"2023-01-12","latest":"2023-01-12"},
+    "end":\{"earliest":"2023-03-12","latest":"2023-03-12"},"movement_mm":150,"stations":[
+    \{"name":"B","movement_mm":177,"is_approximate":false},
+    \{"name":"A","movement_mm":150,"is_approximate":false}]},
+    \{"kind":"sinking","first_day":"2023-03-13","last_day":"2023-03-13",
+    "start":\{"earliest":"2023-03-13","latest":"2023-03-13"},
+    "end":\{"earliest":"2023-03-13","latest":"2023-03-13"},"movement_mm":-60,
+    "peak":\{"status":"not_yet"},"stations":[
+    \{"name":"A","movement_mm":-100,"is_approximate":false},
+    \{"name":"B","movement_mm":-60,"is_approximate":false}]},
+    \{"kind":"pause","first_day":"2023-03-14","last_day":"2023-03-23",
+    "start":\{"earliest":"2023-03-14","latest":"2023-03-14"},
+    "end":\{"earliest":"2023-03-23","latest":"2023-03-23"},"movement_mm":0,"stations":[
+    \{"name":"A","movement_mm":0,"is_approximate":false},
+    \{"name":"B","movement_mm":0,"is_approximate":false}]}]}
+    """
+  a = station("A", ground([(10, 0.0), (20, 5.0), (30, -4.0), (10, 5.0), (1, -100.0), (10, 0.0)]))
+  b = station("B", ground([(10, 0.0), (30, 3.0), (1, -15.0), (29, 3.0), (1, -60.0), (10, 0.0)]))
+  expect_output([in_2023(a), in_2023(b)], expected.replace("\n", "") + "\n", "--json")
+}
+
 test "a peak that only one station can judge is unknown" with scenarios {
   stations = two_stations([(19, 5.0), (1, -100.0), (30, 0.0)], (30, 50))
   with_files(as_csv(stations), empty_log, () => {
