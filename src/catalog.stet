@@ -72,6 +72,9 @@ pub fn catalog(stations: [Station], thresholds: Thresholds) -> List<Episode> {
   // A station's movement has all that it did before it stopped, and nothing that it did after.
   claim every episode in result { has_its_movements(episode, timeline) }
 
+  // No station goes down in a swelling.
+  claim every episode in result { is_upward_if_swelling(episode) }
+
   // Every sinking, and nothing else, says when its stations were back at their peaks.
   claim are_peaks_judged(result, all_legs(stations, thresholds))
 

@@ -730,3 +730,21 @@ test "a rise far beyond the noise is a swelling, however few days it takes" (
   expect (found[1].first_day, found[1].last_day) == (61, 60 + days)
   expect found[1].supporters[0].movement.round() == F64(total)
 }
+
+table Lull   | days: Int | rate: F64 {
+  subsidence | 30        | -4.0
+  small_drop | 1         | -15.0
+  lone_fall  | 1         | -150.0
+  standstill | 30        | 0.0
+  creep      | 30        | 0.3
+}
+
+test "a station's movement in a confirmed swelling is all that it rose" (lulls: [Lull; 3]) {
+  var spells: List<(Int, F64)> = [(20, 5.0)]
+  for lull in lulls { spells += [(lull.days, lull.rate), (20, 5.0)] }
+  heights = ground(spells)
+  steady = station("B", ground([(heights.size - 1, 3.0)]))
+  [swelling] = catalog([station("A", heights), steady], Thresholds {}) else panic("expected one")
+  risen = 400.0 + 9.0 * F64(lulls.count(lull => lull == :creep))
+  expect swelling.supporters[0].movement.round() == risen
+}

@@ -110,6 +110,10 @@ spec fn has_its_movements(episode: Episode, timeline: Timeline) -> Bool {
   }
 }
 
+spec fn is_upward_if_swelling(episode: Episode) -> Bool {
+  episode.motion != :swelling or every supporter in episode.supporters { supporter.movement >= 0.0 }
+}
+
 spec fn Episode.stations(self) -> [Size] { @supporters.map(supporter => supporter.station) }
 
 // One of the episode's own stations has a reading on this day.
