@@ -2,9 +2,6 @@
 
 ## Open questions about the spec
 
-- **Should a station that stops before END's first day be cut off there too?** Rule 8 can be read so,
-  but the ticket that gave it cuts a station off only after END's first day, and the program does that.
-  So if A rises 150 mm and then subsides 120 mm while B swells on to an exact END, A is listed as +30.
 - **Should a station support an episode for what it did alone?** The supporting stations and the median
   were to stay as they were. So one that stood still and then fell alone within a sinking's END is
   listed with 0, and two such stations turn a MOVEMENT of -60 mm into 0. Likewise, one that joined a
@@ -34,6 +31,7 @@
    were last seen doing so.
 8. What one station does after it has stopped swelling or sinking, with no other to confirm it, never
    changes that episode's movement. This applies after END's first day.
+9. No station that's listed for a swelling has a downward movement.
 
 ## Other rules that a user would notice
 

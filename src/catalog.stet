@@ -194,6 +194,7 @@ fn episodes(timeline: Timeline, all: [Change]) -> List<Episode> {
   claim every i in 1..result.size { is_dated_by(timeline.days, result[i].start) }
   claim are_made_from(result, all, timeline) and do_ends_meet_starts(result)
   claim every episode in result { has_its_movements(episode, timeline) }
+  claim every episode in result { is_upward_if_swelling(episode) }
   claim every episode in result { ends_as_seen(episode, timeline) }
   claim every i, episode in result { has_exact_end(episode, result.get(i + 1)?.start, timeline) }
 

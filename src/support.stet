@@ -95,8 +95,7 @@ spec fn is_part(timeline: Timeline, station: Size, from: Size, to: Size, extent:
   })
 }
 
-// The movement is the sum of the station's rises in its part of the episode. Falls count toward a
-// sinking, and the rest toward anything else.
+// The movement is the sum of what counts in the station's part of the episode.
 pub spec fn is_measured(supporter: Supporter, timeline: Timeline, extent: Extent) -> Bool {
   opaque
 
@@ -106,16 +105,19 @@ pub spec fn is_measured(supporter: Supporter, timeline: Timeline, extent: Extent
       is_part(timeline, station, from, to, extent)
         and identical(
           supporter.movement,
-          total_rise(timeline.marks[station][from..to], extent.motion == :sinking),
+          total_rise(timeline.marks[station][from..to], extent.motion),
         )
     }
   }
 }
 
-spec fn total_rise(marks: [Mark], of_falls: Bool) -> F64 {
-  marks
-    .filter_map(mark => if (mark.motion == :sinking) == of_falls { mark.rise } else { none })
-    .sum()
+spec fn total_rise(marks: [Mark], motion: Motion) -> F64 {
+  marks.filter_map(mark => if counts_toward(mark, motion) { mark.rise } else { none }).sum()
+}
+
+spec fn counts_toward(mark: Mark, motion: Motion) -> Bool {
+  if motion == :swelling { return mark.rise is some(rise) and rise > 0.0 }
+  (mark.motion == :sinking) == (motion == :sinking)
 }
 
 // Returns one station's part in that episode, which may have ended as early as `earliest_end`.
@@ -128,6 +130,7 @@ pub fn measured(
 ) -> Supporter {
   proved require timeline.is_whole(), change.slot < end <= timeline.days.size
   claim result.station == station
+  claim if change.motion == :swelling { result.movement >= 0.0 }
   claim is_measured(result, timeline, Extent {
     motion: change.motion,
     first: timeline.days[change.slot],
@@ -137,8 +140,7 @@ pub fn measured(
 
   marks = timeline.marks[station][..]
   var from = change.slot, to = end
-  is_sinking = change.motion == :sinking
-  if is_sinking {
+  if change.motion == :sinking {
     // A station's own fall may begin a little before the others', or end a little after. One that's
     // filled in across an outage counts from the first day of START.
     (near_from, near_to) = timeline.slots_near(from, to)
@@ -169,7 +171,7 @@ pub fn measured(
     last: timeline.days[end - 1],
   })
 
-  movement = counted_rise(timeline.marks[station][from..to], is_sinking)
+  movement = movement_in(timeline.marks[station][from..to], change.motion)
   Supporter {
     station,
     movement,
@@ -183,13 +185,26 @@ fn ends_part(mark: Mark, motion: Motion) -> Bool {
   mark.rules_out(motion) or (motion == :swelling and mark.motion != :swelling and is_lower)
 }
 
-// A fall outside a sinking episode is one station's alone, and is left out.
-fn counted_rise(marks: [Mark], is_sinking: Bool) -> F64 {
-  claim identical(result, total_rise(marks, is_sinking))
+// Only rises count toward a swelling, and only falls toward a sinking. A fall in a pause is one
+// station's alone, and is left out.
+fn counted_rise(mark: Mark, motion: Motion) -> F64? {
+  claim identical(result, if counts_toward(mark, motion) { mark.rise } else { none })
 
-  marks
-    .filter_map(mark => if (mark.motion == :sinking) == is_sinking { mark.rise } else { none })
-    .sum()
+  rise = try mark.rise
+  counts = match motion {
+    :swelling => rise > 0.0
+    :sinking => mark.motion == :sinking
+    :pause => mark.motion != :sinking
+  }
+
+  if counts { rise } else { none }
+}
+
+fn movement_in(marks: [Mark], motion: Motion) -> F64 {
+  claim identical(result, total_rise(marks, motion))
+  claim if motion == :swelling { result >= 0.0 }
+
+  marks.filter_map(mark => counted_rise(mark, motion)).sum()
 }
 
 // An extent may take in days that have no slot, and the first day, which has no movement.

@@ -47,6 +47,7 @@ spec fn is_episode_of(
     and ends_as_seen(episode, timeline)
     and has_exact_end(episode, next, timeline)
     and has_its_movements(episode, timeline)
+    and is_upward_if_swelling(episode)
 }
 
 // Each episode has the motion, the dates and the stations of its change.
