@@ -265,6 +265,31 @@ test "a swelling has the rises on both sides of a subsidence or a small drop" wi
   expect_output([in_2023(a), in_2023(b)], expected.replace("\n", "") + "\n", "--json")
 }
 
+test "stations that each fall alone within a sinking's end don't support it" with scenarios {
+  expected = """
+    KIND      START       END                     MOVEMENT  PEAK REGAINED  STATIONS
+    swelling  2023-01-01  2023-01-21                +60 mm                 A +100, B +60
+    sinking   2023-01-22  2023-01-22..2023-02-07    -60 mm  not yet        A -100, B ~-60
+    pause     2023-02-08  ongoing                     0 mm                 A 0, B ~0, D 0
+
+    """
+  c = station("C", ground([(26, 0.0), (1, -80.0)]))
+  d = station("D", ground([(36, 0.0), (1, -80.0), (24, 0.0)]))
+  sinking = two_stations([(20, 5.0), (1, -100.0), (40, 0.0)], (22, 45))
+  expect_output(sinking + [in_2023(c), in_2023(d)], expected)
+}
+
+test "a station that stands still after a swelling still supports it" with scenarios {
+  expected = """
+    KIND      START       END                  MOVEMENT  PEAK REGAINED  STATIONS
+    pause     2023-01-01  2023-01-11               0 mm                 A 0, B 0, C 0
+    swelling  2023-01-12  2023-02-10 or later   +104 mm                 A ~+150, C +104, B ~+90
+
+    """
+  c = station("C", ground([(18, 0.0), (26, 4.0), (50, 0.0)]))
+  expect_output(two_stations([(10, 0.0), (30, 5.0)]) + [in_2023(c)], expected)
+}
+
 test "a peak that only one station can judge is unknown" with scenarios {
   stations = two_stations([(19, 5.0), (1, -100.0), (30, 0.0)], (30, 50))
   with_files(as_csv(stations), empty_log, () => {
