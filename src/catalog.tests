@@ -157,13 +157,13 @@ test "a station carries a swelling across its own outage if nobody saw otherwise
     == "swelling 0 to 50, sinking 51 to 52, swelling 53 to 82"
 }
 
-test "a station that only falls alone within a sinking's end supports it with no movement" {
+test "a station that only falls alone within a sinking's end doesn't support it" {
   heights = ground([(20, 5.0), (1, -100.0), (20, 0.0)])
   late = station("C", ground([(30, 0.0), (1, -80.0), (10, 0.0)]))
   stations = [station("A", heights), with_gap(station("B", heights, 0.6), 22, 41), late]
   expect outline(stations) == "swelling 0 to 20, sinking 21 to 21..31, pause 32 to 41"
   sinking = catalog(stations, Thresholds {})[1]
-  expect sinking.supporters.map(each => each.movement.round()) == [-100.0, -60.0, 0.0]
+  expect sinking.supporters.map(each => each.movement.round()) == [-100.0, -60.0]
 }
 
 type Seed = Int where 0 <= it < 1_000_000
@@ -302,7 +302,7 @@ test "a station that goes on alone adds to the movement until it stops, whatever
   motion: Motion = if is_sinking { :sinking } else { :swelling }
   (own, other, rise) = if is_sinking { ("d", "u", -30.0) } else { ("u", "d", 12.0) }
   stop = each("p", other).repeat(2)
-  alone = own.repeat(days_alone) + stop + afterwards.map(deed => deed.drawing).join("") + "???"
+  alone = own.repeat(days_alone) + stop + drawing_of(afterwards) + "???"
   drawings = [alone, "?".repeat(alone.size)].map(middle => {
     "ppppp{own}{middle}{if is_last { "" } else { other }}"
   })
@@ -359,14 +359,7 @@ test "any history has a consistent catalog" (steps: [Step; 6], starts_in_year_ze
     expect episode.start.earliest <= episode.end.earliest
       and episode.start.latest <= episode.end.latest
     expect episode.supporters.all(supporter => supporter.movement.is_finite())
-    if episode.motion == :sinking {
-      // A station that only fell alone, after the sinking may have ended, has no movement in it.
-      is_end_in_doubt = episode.end.earliest < episode.end.latest
-      expect episode.supporters.count(each => each.movement < 0.0) >= 2
-      expect episode.supporters.all(
-        each => each.movement < 0.0 or (is_end_in_doubt and each.movement == 0.0)
-      )
-    }
+    if episode.motion == :sinking { expect episode.supporters.all(each => each.movement < 0.0) }
 
     if episode.recovery is some(:regained(range)) { expect range.latest > episode.start.earliest }
   }
@@ -747,4 +740,28 @@ test "a station's movement in a confirmed swelling is all that it rose" (lulls: 
   [swelling] = catalog([station("A", heights), steady], Thresholds {}) else panic("expected one")
   risen = 400.0 + 9.0 * F64(lulls.count(lull => lull == :creep))
   expect swelling.supporters[0].movement.round() == risen
+}
+
+fn drawing_of(deeds: [Deed]) -> Text { deeds.map(deed => deed.drawing).join("") }
+
+fn listed_for(motion: Motion, drawings: [Text]) -> List<(Int, F64)> {
+  drawn_episode(motion, drawings.map(drawing => drawing[..])).supporters
+    .map(each => (Int(each.station), each.movement))
+}
+
+test "a station supports an episode for what it did before it stopped, whatever it does next" (
+  is_sinking: Bool,
+  days_joined: FewDays,
+  afterwards: [Deed; 16],
+  is_last: Bool,
+) {
+  motion: Motion = if is_sinking { :sinking } else { :swelling }
+  (own, other, rise) = if is_sinking { ("d", "u", -30.0) } else { ("u", "d", 12.0) }
+  joined = "p".repeat(5 - days_joined) + own.repeat(days_joined)
+  third = "{joined}pp{drawing_of(afterwards)}????"
+  lost = own.repeat(5) + "?".repeat(21) + if is_last { "?" } else { other }
+
+  var expected: List<(Int, F64)> = [(0, 5.0 * rise), (1, 5.0 * rise)]
+  if days_joined >= if is_sinking { 1 } else { 3 } { expected.push((2, F64(days_joined) * rise)) }
+  expect listed_for(motion, [lost, lost, third]) == expected
 }
