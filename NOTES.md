@@ -2,11 +2,10 @@
 
 ## Open questions about the spec
 
-- **Should a station support an episode for what it did alone?** The supporting stations and the median
-  were to stay as they were. So one that stood still and then fell alone within a sinking's END is
-  listed with 0, and two such stations turn a MOVEMENT of -60 mm into 0. Likewise, one that joined a
-  swelling late is dropped if it then stands still for most of END. So rule 8 holds for each station's
-  movement, but not for the median. The alternative is to choose supporters by the sure days alone.
+- **Which END is right when several fit, or none?** The supporters depend on END's first day, and it
+  depends on them. The program takes the latest day that fits, so two stations that join late confirm
+  each other. Rarely none fits: C swells, stands still for long, and then swells again with A. It passes
+  on the early END that leaves it out, but not on the late one that it makes. It's listed, with the late.
 - **Should a wild-looking reading be kept if another station has it too?** Each station is judged
   alone, so that snow on several antennas is no sinking. But a real fall is lost if it's a station's
   last reading before an outage with a swap in it, or if no trend explains its way back in an outage.
@@ -30,7 +29,7 @@
 7. The ground is never said to have surely been still sinking or swelling after the episode's stations
    were last seen doing so.
 8. What one station does after it has stopped swelling or sinking, with no other to confirm it, never
-   changes that episode's movement. This applies after END's first day.
+   changes that episode's supporters, their movements or its MOVEMENT.
 9. No station that's listed for a swelling has a downward movement.
 
 ## Other rules that a user would notice

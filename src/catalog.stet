@@ -82,7 +82,7 @@ pub fn catalog(stations: [Station], thresholds: Thresholds) -> List<Episode> {
   claim every episode in result { is_peak_read(episode, stations) }
 
   // A start or an end is a single day only if the stations that took part were read on both sides.
-  claim are_exact_dates_read(result, stations)
+  claim are_exact_dates_read(result, stations, timeline)
 
   legs = all_legs(stations, thresholds)
   marked = timeline_of(stations, legs)
@@ -222,6 +222,7 @@ fn episodes(timeline: Timeline, all: [Change]) -> List<Episode> {
 }
 
 // Returns the episode that runs from this change until `end_slot`, where the next one starts.
+// Its supporters and END's first day depend on each other, so this takes the latest day that fits.
 fn episode_of(
   timeline: Timeline,
   change: Change,
@@ -242,13 +243,45 @@ fn episode_of(
   proved require if next is some(range) { start.earliest < range.earliest }
   claim is_episode_of(result, change, end_slot, start, next, is_first, timeline)
 
-  var end = if next is some(range) {
-    Range { earliest: range.earliest - 1, latest: range.latest - 1 }
-  } else {
-    ending.open_end(timeline, change, start)
+  in_doubt = end_before(next, timeline, change, start).earliest
+  var nearest = start.earliest
+  for cutoff in ending.possible_first_days(timeline, change.motion, start, in_doubt) {
+    episode = episode_cut_at(cutoff, timeline, change, end_slot, start, next, is_first)
+    if episode.end.earliest == cutoff { return episode }
+    if episode.end.earliest > cutoff { nearest = max(nearest, cutoff) }
   }
 
-  stations = support.stations(timeline, change, end_slot)
+  // A station may make a swelling so long that it no longer mostly swelled in it. It's kept.
+  if change.motion == :sinking { panic("a longer sinking loses no station, so some day fits") }
+  episode_cut_at(nearest, timeline, change, end_slot, start, next, is_first)
+}
+
+// Returns that episode, with the supporters that it would have if its END began on `cutoff`.
+fn episode_cut_at(
+  cutoff: Day,
+  timeline: Timeline,
+  change: Change,
+  end_slot: Size,
+  start: Range,
+  next: Range?,
+  is_first: Bool,
+) -> Episode {
+  proved require timeline.is_whole(), 1 <= change.slot < end_slot <= timeline.days.size
+  proved require changes.is_established(timeline, change.slot, change.motion, change.witnesses)
+  proved require if next is some(range) {
+    end_slot < timeline.days.size and range.latest == timeline.days[end_slot]
+  } else {
+    end_slot == timeline.days.size
+  }
+
+  proved require ending.is_start_of(start, change, timeline)
+  proved require if next is some(range) { start.earliest < range.earliest }
+  claim if change.motion != :sinking or result.end.earliest == cutoff {
+    is_episode_of(result, change, end_slot, start, next, is_first, timeline)
+  }
+
+  var end = end_before(next, timeline, change, start)
+  stations = support.stations(timeline, change, end_slot, cutoff)
   if change.motion != :pause {
     shared = ending.last_shared_day(timeline, stations, change, start, end.latest)
     sure = ending.last_sure_day(timeline, stations, change.motion, shared, end.latest)
@@ -285,6 +318,14 @@ fn episode_of(
   }
 
   episode
+}
+
+// Returns the END that an episode has before its own stations are asked.
+fn end_before(next: Range?, timeline: Timeline, change: Change, start: Range) -> Range {
+  proved require ending.is_start_of(start, change, timeline)
+
+  range = next else return ending.open_end(timeline, change, start)
+  Range { earliest: range.earliest - 1, latest: range.latest - 1 }
 }
 
 fn start_ranges(days: [Day], all: [Change]) -> List<Range> {

@@ -765,3 +765,63 @@ test "a station supports an episode for what it did before it stopped, whatever 
   if days_joined >= if is_sinking { 1 } else { 3 } { expected.push((2, F64(days_joined) * rise)) }
   expect listed_for(motion, [lost, lost, third]) == expected
 }
+
+// Describes the first episode that has this motion by its stations and its end.
+fn stations_and_end(motion: Motion, drawings: [Str]) -> Text {
+  episode = drawn_episode(motion, drawings)
+  "{episode.supporters.map(each => each.station)} to {days_of(episode.end)}"
+}
+
+test "a station that stands still later carries the end, and may bring in another" {
+  (a, b, late) = ("uuuu??????????????pd", "uuuu???????????????d", "?????puuu???????????")
+  expect stations_and_end(:swelling, [a, b, late]) == "[0, 1] to 4..19"
+  expect stations_and_end(:swelling, [a, b, late, "puuuuuuuuppppppppp??"])
+    == "[0, 1, 2, 3] to 9..19"
+}
+
+test "two stations that join late confirm each other, whatever one of them does next" {
+  expect stations_and_end(:sinking, ["d???pu", "d????u", "ppd???", "ppd???"])
+    == "[0, 1, 2, 3] to 3..5"
+  third = "pppuuuupp{each("p", "u", "d").repeat(4)}??"
+  expect stations_and_end(:swelling, [
+    "uu???????????pd",
+    "uu????????????d",
+    third,
+    "pppuuuu????????",
+  ]) == "[0, 1, 2, 3] to 7..14"
+}
+
+test "a station that would support a swelling only if it were left out is listed" {
+  expect stations_and_end(:swelling, ["uuuu??????ud", "uuuu???????d", "puuuppppppup"])
+    == "[0, 1, 2] to 11"
+}
+
+test "stations that are cut off from a sinking may still date the next start" {
+  var timeline = drawn(["d????u", "d????u", "??ddd?", "????d?"])
+  for edit mark in timeline.marks[2][4..6] { mark.is_filled_in = true }
+  for silent in 0..3 { timeline.is_read[silent][4..6].fill(false) }
+  [sinking, swelling] = episodes(timeline, changes.shared_changes(timeline, Thresholds {}))
+    else panic("expected two episodes")
+  expect sinking.supporters.map(each => Int(each.station)) == [0, 1]
+  expect days_of(sinking.end) == "1..5" and days_of(swelling.start) == "6"
+}
+
+fn any_timeline(deeds: [[Deed; 14]]) -> Timeline {
+  drawings = deeds.map(own => drawing_of(own))
+  drawn(drawings.map(drawing => drawing[..]))
+}
+
+test "an end begins on the latest of all days that fit its supporters" (deeds: [[Deed; 14]; 4]) {
+  timeline = any_timeline(deeds)
+  all = changes.shared_changes(timeline, Thresholds {})
+  found = episodes(timeline, all)
+  for i, episode in found {
+    (end_slot, next) = (all.get(i + 1)?.slot else timeline.days.size, found.get(i + 1)?.start)
+    for day in reverse episode.start.earliest..=episode.last_day {
+      tried = episode_cut_at(day, timeline, all[i], end_slot, episode.start, next, i == 0)
+      if tried.end.earliest != day { continue }
+      expect episode == tried
+      break
+    }
+  }
+}

@@ -217,3 +217,24 @@ pub fn last_sure_day(
 
   sure
 }
+
+// Returns each day on which END could begin with some choice of stations, latest first. That's
+// `in_doubt`, an earlier day after which a station may have broken off, or the first of `start`.
+pub fn possible_first_days(
+  timeline: Timeline,
+  motion: Motion,
+  start: Range,
+  in_doubt: Day,
+) -> List<Day> {
+  var days: List<Day> = [in_doubt]
+  for slot in reverse timeline.slot_after(start.earliest)..timeline.slot_after(in_doubt) {
+    is_break = timeline.days[slot] < in_doubt and timeline.marks.any(marks => {
+      marks[slot].seen() == motion
+        and (marks[slot + 1].seen() != motion or marks[slot + 1].is_filled_in)
+    })
+
+    if is_break { days.push(timeline.days[slot]) }
+  }
+
+  days + [start.earliest]
+}

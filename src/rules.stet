@@ -175,13 +175,22 @@ spec fn do_ends_meet_starts(all: [Episode]) -> Bool {
   }
 }
 
-spec fn are_exact_dates_read(all: [Episode], stations: [Station]) -> Bool {
+// The day is after the first of this sinking's END, so stations that were cut off may have read it.
+// Two stations were sinking then, and one of them was read.
+spec fn is_read_in_end(episode: Episode, timeline: Timeline, day: Int) -> Bool {
+  episode.motion == :sinking and episode.end.earliest < day and any slot, each in timeline.days {
+    each == day and changes.is_shared_sinking(timeline, slot)
+  }
+}
+
+spec fn are_exact_dates_read(all: [Episode], stations: [Station], timeline: Timeline) -> Bool {
   every i in 1..all.size {
     is_read(all[i], stations, all[i].start.latest)
       and if all[i].start.earliest == all[i].start.latest
           or all[i - 1].end.earliest == all[i - 1].end.latest {
             is_read(all[i], stations, all[i].start.latest - 1)
               or is_read(all[i - 1], stations, all[i].start.latest - 1)
+              or is_read_in_end(all[i - 1], timeline, all[i].start.latest - 1)
           }
   }
 }

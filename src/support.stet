@@ -16,8 +16,10 @@ pub spec fn are_distinct(all: [Supporter]) -> Bool {
   }
 }
 
-// Returns the stations that support the episode that runs from this change until the slot `end`.
-pub fn stations(timeline: Timeline, change: Change, end: Size) -> List<Size> {
+// Returns the stations that support the episode that runs from this change until the slot `end`,
+// and may have ended as early as `earliest_end`. Each is judged on its own part.
+pub fn stations(timeline: Timeline, change: Change, end: Size, earliest_end: Day) -> List<Size> {
+  proved require timeline.is_whole(), change.slot < end <= timeline.days.size
   claim is_rising(result)
   claim every station in result { station < timeline.marks.size }
   claim every witness in change.witnesses {
@@ -27,7 +29,9 @@ pub fn stations(timeline: Timeline, change: Change, end: Size) -> List<Size> {
   claim every station in 0..timeline.marks.size {
     every slot in change.slot..end {
       if change.motion == :sinking and timeline.is_marked(station, slot, :sinking) {
-        result.has(station)
+        result.has(station) or any stop in change.slot..slot {
+          timeline.days[stop] > earliest_end and timeline.is_stopped(station, stop, :sinking)
+        }
       }
     }
   }
@@ -39,7 +43,8 @@ pub fn stations(timeline: Timeline, change: Change, end: Size) -> List<Size> {
 
   var found = List<Size>()
   for station, marks in timeline.marks {
-    if change.witnesses.has(station) or agrees(marks[change.slot..end], change) {
+    to = end_of_part(timeline, station, change, end, earliest_end)
+    if change.witnesses.has(station) or agrees(marks[change.slot..to], change) {
       found.push(station)
     }
   }
@@ -156,14 +161,8 @@ pub fn measured(
     while to < near_to and timeline.stations_in(:sinking, to) == [station] { to += 1 }
   }
 
-  // Once a swelling or a sinking may be over, a station that stops has no more part in it.
-  if change.motion != :pause {
-    in_doubt = max(timeline.slot_after(earliest_end), change.slot)
-    if marks[in_doubt..end].find_where(mark => ends_part(mark, change.motion)) is some(stop) {
-      to = in_doubt + stop
-    }
-  }
-
+  stop = end_of_part(timeline, station, change, end, earliest_end)
+  if stop < end { to = stop }
   prove is_part(timeline, station, from, to, Extent {
     motion: change.motion,
     first: timeline.days[change.slot],
@@ -177,6 +176,21 @@ pub fn measured(
     movement,
     is_approximate: marks[change.earliest..end].any(mark => mark.rise is none or mark.is_inferred),
   }
+}
+
+// Returns the slot in which the station is cut off, or else `end`. Once a swelling or a sinking may
+// be over, a station that stops has no more part in it.
+fn end_of_part(
+  timeline: Timeline,
+  station: Size,
+  change: Change,
+  end: Size,
+  earliest_end: Day,
+) -> Size {
+  if change.motion == :pause { return end }
+  in_doubt = max(timeline.slot_after(earliest_end), change.slot)
+  stop = timeline.marks[station][in_doubt..end].find_where(mark => ends_part(mark, change.motion))
+  in_doubt + (stop else return end)
 }
 
 // A station that comes back lower from a gap has stopped swelling, though nobody saw when.

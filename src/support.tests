@@ -11,7 +11,7 @@ fn movements(
 ) -> List<Text> {
   change = Change { motion, earliest: slot, slot, witnesses: [0, 1] }
   timeline = drawn(drawings)
-  stations(timeline, change, end).map(station => {
+  stations(timeline, change, end, earliest_end else end - 1).map(station => {
     supporter = measured(timeline, station, change, end, earliest_end else end - 1)
     "{supporter.station}: {if supporter.is_approximate { "~" } else { "" }}{supporter.movement}"
   })

@@ -1,8 +1,8 @@
 // Why a catalog's claims follow from how each of its episodes is built.
 part of catalog
 
-// The change's witnesses support the episode, and so does every station that sinks in a sinking.
-// Any other supporter has the change's motion in one of its slots.
+// The change's witnesses support the episode, and so does every station that sinks in a sinking by
+// END's first day. Any other supporter has the change's motion in one of its slots.
 spec fn has_its_stations(
   episode: Episode,
   change: Change,
@@ -16,7 +16,10 @@ spec fn has_its_stations(
     })
     and every station in 0..timeline.marks.size {
       every slot in change.slot..end_slot {
-        if change.motion == :sinking and timeline.is_marked(station, slot, :sinking) {
+        if change.motion == :sinking
+            and timeline.is_marked(station, slot, :sinking)
+            and slot < timeline.days.size
+            and timeline.days[slot] <= episode.end.earliest {
           episode.stations().has(station)
         }
       }
@@ -198,7 +201,7 @@ proof fn exact_dates_are_read(
 ) {
   require are_made_from(found, all, timeline), are_complete(all, timeline)
   require reads_only_readings(timeline, stations), do_ends_meet_starts(found)
-  claim are_exact_dates_read(found, stations)
+  claim are_exact_dates_read(found, stations, timeline)
 
   prove every i in 1..all.size { is_read(found[i], stations, found[i].start.latest) }
 
@@ -208,6 +211,7 @@ proof fn exact_dates_are_read(
     if found[i].start.earliest == found[i].start.latest {
       is_read(found[i], stations, found[i].start.latest - 1)
         or is_read(found[i - 1], stations, found[i].start.latest - 1)
+        or is_read_in_end(found[i - 1], timeline, found[i].start.latest - 1)
     }
   } by {
     spec slot = all[i].slot - 1
@@ -218,6 +222,7 @@ proof fn exact_dates_are_read(
       if changes.is_shared_sinking(timeline, slot) {
         prove all[i - 1].motion == :sinking
         prove is_read(found[i - 1], stations, timeline.days[slot])
+          or is_read_in_end(found[i - 1], timeline, timeline.days[slot])
       } else {
         prove changes.is_read_otherwise(timeline, slot, all[i].motion, all[i].witnesses)
         prove is_read(found[i], stations, timeline.days[slot])
