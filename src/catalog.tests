@@ -825,3 +825,22 @@ test "an end begins on the latest of all days that fit its supporters" (deeds: [
     }
   }
 }
+
+fn falls_in(stations: [Station]) -> List<List<F64>> {
+  catalog(stations, Thresholds {})
+    .filter(episode => episode.motion == :sinking)
+    .map(sinking => sinking.supporters.map(each => each.movement.round()))
+}
+
+test "a station whose fall is within two days of two sinkings fell in both" {
+  stations = [20, 20, 22, 24].map(days => {
+    station("S", ground([(days, 4.0), (1, -100.0), (50 - days, 4.0)]))
+  })
+
+  expect falls_in(stations) == [[-100.0, -100.0, -100.0], [-100.0, -100.0]]
+}
+
+test "a day's rise in the middle of a fall isn't taken off a sinking" {
+  heights = ground([(30, 0.0), (3, -50.0), (1, 8.0), (3, -50.0), (30, 0.0)])
+  expect falls_in([station("A", heights), station("B", heights)]) == [[-300.0, -300.0]]
+}
