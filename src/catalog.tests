@@ -844,3 +844,18 @@ test "a day's rise in the middle of a fall isn't taken off a sinking" {
   heights = ground([(30, 0.0), (3, -50.0), (1, 8.0), (3, -50.0), (30, 0.0)])
   expect falls_in([station("A", heights), station("B", heights)]) == [[-300.0, -300.0]]
 }
+
+test "whatever each station does, those listed for a sinking fell" (deeds: [[Deed; 14]; 4]) {
+  timeline = any_timeline(deeds)
+  for episode in episodes(timeline, changes.shared_changes(timeline, Thresholds {})) {
+    expect episode.motion != :sinking or episode.supporters.all(each => each.movement < 0.0)
+  }
+}
+
+test "however the stations' falls are staggered, each that's listed has its fall" {
+  stations = [0, each(0..3), each(0..5), each(0..7)].map(late => {
+    station("S", ground([(20 + late, 4.0), (1, -100.0), (30 - late, 4.0)]))
+  })
+
+  expect falls_in(stations).all(falls => falls.all(fall => fall == -100.0))
+}
