@@ -30,7 +30,7 @@
    were last seen doing so.
 8. What one station does after it has stopped swelling or sinking, with no other to confirm it, never
    changes that episode's supporters, their movements or its MOVEMENT.
-9. No station that's listed for a swelling has a downward movement.
+9. Every station listed for a sinking fell in it, and none listed for a swelling has a downward movement.
 
 ## Other rules that a user would notice
 
@@ -82,7 +82,8 @@
   to show that it has stopped swelling. What a gap hides shows neither, except that a station that
   comes back lower after END's first day adds no more to a swelling's movement.
 - A station's whole fall counts toward a sinking, even if it began a day or two before the others' and
-  so within the END of the episode before. It stops where it's shared with the next sinking.
+  so within the END of the episode before. It stops where it's shared with the next sinking, unless
+  that leaves one of the first sinking's stations with no fall. Its fall's nearest day then counts in both.
 - An episode's movement leaves out a fall that only one station saw. Of two middle stations, the
   median takes the one that moved less.
 - A peak that a gap or a swap may hide lies between the highest that was seen since, and the highest

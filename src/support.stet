@@ -121,8 +121,13 @@ spec fn total_rise(marks: [Mark], motion: Motion) -> F64 {
 }
 
 spec fn counts_toward(mark: Mark, motion: Motion) -> Bool {
-  if motion == :swelling { return mark.rise is some(rise) and rise > 0.0 }
-  (mark.motion == :sinking) == (motion == :sinking)
+  mark.rise is some(rise)
+    and (if motion == :swelling {
+      rise > 0.0
+    } else {
+      (mark.motion == :sinking) == (motion == :sinking)
+    })
+    and (if motion == :sinking { rise < 0.0 })
 }
 
 // Returns one station's part in that episode, which may have ended as early as `earliest_end`.
@@ -159,6 +164,7 @@ pub fn measured(
 
     // A fall that it shares with another station belongs to the next sinking.
     while to < near_to and timeline.stations_in(:sinking, to) == [station] { to += 1 }
+    (from, to) = reaching_a_fall(marks, from, to)
   }
 
   stop = end_of_part(timeline, station, change, end, earliest_end)
@@ -177,6 +183,22 @@ pub fn measured(
     is_approximate: marks[change.earliest..end].any(mark => mark.rise is none or mark.is_inferred),
   }
 }
+
+// A station may be in a sinking only because it fell just after it, or just before. Then this
+// widens the slots `from..to` to the nearest day of that fall, even if another sinking has it too.
+fn reaching_a_fall(marks: [Mark], from: Size, to: Size) -> (Size, Size) {
+  claim result.0 <= from and to <= result.1
+  claim every slot, mark in marks {
+    if result.0 <= slot < from or to <= slot < result.1 { mark.motion == :sinking }
+  }
+
+  var first = from, end = to
+  while marks.get(end)?.motion == :sinking and not has_fall(marks[first..end]) { end += 1 }
+  while marks.get(first - 1)?.motion == :sinking and not has_fall(marks[first..end]) { first -= 1 }
+  (first, end)
+}
+
+fn has_fall(marks: [Mark]) -> Bool { marks.any(mark => counted_rise(mark, :sinking) is not none) }
 
 // Returns the slot in which the station is cut off, or else `end`. Once a swelling or a sinking may
 // be over, a station that stops has no more part in it.
@@ -207,7 +229,7 @@ fn counted_rise(mark: Mark, motion: Motion) -> F64? {
   rise = try mark.rise
   counts = match motion {
     :swelling => rise > 0.0
-    :sinking => mark.motion == :sinking
+    :sinking => mark.motion == :sinking and rise < 0.0
     :pause => mark.motion != :sinking
   }
 
