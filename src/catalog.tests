@@ -859,3 +859,14 @@ test "however the stations' falls are staggered, each that's listed has its fall
 
   expect falls_in(stations).all(falls => falls.all(fall => fall == -100.0))
 }
+
+// Both stations sink on day 32, when A is down. B falls again on day 41, when A rises by `step`.
+fn lone_fall_after_gap(fall: F64, step: F64, rate: F64) -> List<Station> {
+  a = station("A", ground([(31, 0.0), (1, -fall), (8, 0.0), (1, step), (30, rate)]))
+  b = station("B", ground([(31, 0.0), (1, -50.0), (8, 0.0), (1, -50.0), (30, 0.0)]))
+  [with_gap(a, 31, 39), b]
+}
+
+test "a level day beside a hidden fall doesn't confirm another station's sinking" {
+  expect falls_in(lone_fall_after_gap(60.0, 0.0, 8.0)) == [[-60.0, -50.0]]
+}
