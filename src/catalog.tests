@@ -870,3 +870,10 @@ fn lone_fall_after_gap(fall: F64, step: F64, rate: F64) -> List<Station> {
 test "a level day beside a hidden fall doesn't confirm another station's sinking" {
   expect falls_in(lone_fall_after_gap(60.0, 0.0, 8.0)) == [[-60.0, -50.0]]
 }
+
+test "whatever a station does after a hidden fall, it's only listed where it fell" {
+  stations = lone_fall_after_gap(each(60.0, 80.0), each(-1.0, 0.0, 2.0), each(0.0, 8.0, 20.0))
+  seed = each(0..60)
+  noisy = with_noise(stations[0], if seed == 0 { 0.0 } else { 2.0 }, seed)
+  expect falls_in([noisy, stations[1]]).all(falls => falls.all(fall => fall < 0.0))
+}
