@@ -71,6 +71,7 @@
   have sunk and recovered.
 - An outage that ends lower, right before or after a station's fall, is part of that fall. Any other
   hides a fall if it ends lower than the station's slow subsidence on either side explains.
+- A station can be sinking on a day when it doesn't go down only if it's seen falling just before or after.
 - A station's gap supports only the greatest sinking or swelling that others saw in it. Its net change
   goes to that episode, so a hidden sinking is understated.
 - One and the same station has to carry the last sure day forward, and not one that was seen doing

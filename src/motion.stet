@@ -255,14 +255,36 @@ fn doubt_bend(edit all: [Leg], left: Stretch, right: Stretch, series: Series) {
 }
 
 // A gap is filled in only if the ground did the same thing before it, across it and after it.
+fn is_hidden_at(all: [Leg], at: Size) -> Bool {
+  is_steady = 0 < at < all.size - 1 and all[at - 1].motion == all[at].motion == all[at + 1].motion
+  all[at].to - all[at].from > 1 and not is_steady
+}
+
+fn is_seen_falling(all: [Leg], at: Int) -> Bool {
+  leg = all.get(at) else return false
+  leg.motion == :sinking and leg.rise is some(rise) and rise < 0.0 and not is_hidden_at(all, at)
+}
+
+// A day that doesn't go down may be part of a fall that's seen beside it. It's no part of a fall in
+// a gap, which may have been long before or after.
+fn forget_stray_days(edit all: [Leg]) {
+  claim only_forgets(all, old all)
+
+  for at in 0..all.size {
+    if all[at].motion == :sinking
+        and all[at].rise is some(rise)
+        and rise >= 0.0
+        and not is_seen_falling(all, at - 1)
+        and not is_seen_falling(all, at + 1) {
+      all[at].motion = none
+    }
+  }
+}
+
 fn mark_hidden(edit all: [Leg]) {
   claim only_forgets(all, old all) and are_gaps_hidden(all)
 
-  for at in 0..all.size {
-    motion = all[at].motion
-    is_steady = 0 < at < all.size - 1 and all[at - 1].motion == motion == all[at + 1].motion
-    all[at].is_hidden = all[at].to - all[at].from > 1 and not is_steady
-  }
+  for at in 0..all.size { all[at].is_hidden = is_hidden_at(all, at) }
 }
 
 // Each leg begins on the day that the one before it ends.
@@ -352,6 +374,7 @@ fn fitted_legs(moves: [Move], thresholds: Thresholds) -> List<Leg> {
     }
   }
 
+  forget_stray_days(edit all)
   mark_hidden(edit all)
   proof spells_are_kept(all, fitted, least_movement(series, thresholds), thresholds.movement)
   all
