@@ -123,8 +123,8 @@ fn in_2023(plain: Station) -> Station {
   }
 }
 
-fn expect_output(stations: [Station], expected: Str, options: Str = "") {
-  with_files(as_csv(stations), empty_log, () => {
+fn expect_output(stations: [Station], expected: Str, options: Str = "", log_rows: Str = "") {
+  with_files(as_csv(stations), empty_log + log_rows, () => {
     expect run_command("positions log {options}") == CommandResult { stdout: expected }
   })
 }
@@ -288,6 +288,37 @@ test "a station that stands still after a swelling still supports it" with scena
     """
   c = station("C", ground([(18, 0.0), (26, 4.0), (50, 0.0)]))
   expect_output(two_stations([(10, 0.0), (30, 5.0)]) + [in_2023(c)], expected)
+}
+
+// Both stations read a fall on January 22, and come back on February 11 with new antennas.
+fn silent_after_fall() -> List<Station> {
+  heights = ground([(20, 5.0), (1, -100.0), (40, 0.0)])
+  [station("A", heights), station("B", heights, 0.6)].map(
+    plain => in_2023(with_jump(with_gap(plain, 22, 40), 41, 30.0))
+  )
+}
+
+test "a sinking stays listed if the swaps come three days or more after it" with scenarios {
+  expected = """
+    KIND      START                   END                     MOVEMENT  PEAK REGAINED  STATIONS
+    swelling  2023-01-01              2023-01-21                +60 mm                 A +100, B +60
+    sinking   2023-01-22              2023-01-22..2023-02-11    -60 mm  unknown        A ~-100, B ~-60
+    pause     2023-01-23..2023-02-12  ongoing                     0 mm                 A ~0, B ~0
+
+    """
+  log_rows = "A,2023-01-25,antenna\nB,2023-02-05,antenna\n"
+  expect_output(silent_after_fall(), expected, log_rows: log_rows)
+}
+
+test "a last reading two days before a swap may be the swap's jump" with scenarios {
+  expected = """
+    KIND      START                   END                     MOVEMENT  PEAK REGAINED  STATIONS
+    swelling  2023-01-01              2023-01-21..2023-02-11    +60 mm                 A ~+100, B ~+60
+    pause     2023-01-22..2023-02-12  ongoing                     0 mm                 A ~0, B ~0
+
+    """
+  log_rows = "A,2023-01-24,antenna\nB,2023-01-24,antenna\n"
+  expect_output(silent_after_fall(), expected, log_rows: log_rows)
 }
 
 test "a peak that only one station can judge is unknown" with scenarios {
