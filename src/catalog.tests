@@ -877,3 +877,29 @@ test "whatever a station does after a hidden fall, it's only listed where it fel
   noisy = with_noise(stations[0], if seed == 0 { 0.0 } else { 2.0 }, seed)
   expect falls_in([noisy, stations[1]]).all(falls => falls.all(fall => fall < 0.0))
 }
+
+test "a fall that two stations read stays a sinking, whatever follows their later swaps" (
+  fall: FallSize,
+  rates: [SteadyRate; 2],
+  days_read: [FewDays; 2],
+  waits: [OutageDays; 2],
+  jump: Jump,
+) {
+  swap_day = 34 + days_read[0] + waits[0]
+  back = swap_day + waits[1]
+  before = ground([(30, F64(rates[0])), (1, F64(-fall)), (days_read[0], 0.0)])
+  heights =
+    before + ground([(back - before.size, 0.0), (days_read[1] + each(0, 30), F64(rates[1]))])
+  stations = [1.0, 0.6].map(share => {
+    with_swap(with_gap(station("S", heights, share), before.size, back - 1), swap_day, F64(jump))
+  })
+
+  while_silent = falls_in(stations.map(each => with_gap(each, back, heights.size)))
+  expect falls_in(stations).map(falls => falls.size) == while_silent.map(falls => falls.size)
+
+  // A few level readings after the fall may be fitted with the slope that follows the swap.
+  expect falls_in(stations) == while_silent or (days_read[0] > 0 and rates[1] != 0)
+
+  // A fall that only undoes three days' rise may make the readings before it look wild.
+  expect fall <= 3 * rates[0] or while_silent == [[F64(-fall), (0.6 * F64(-fall)).round()]]
+}
