@@ -47,6 +47,7 @@
   its readings on either side are at most 7 days apart.
 - One or two wild readings are dropped if the station then comes back. So is a wild first reading, or
   one beside a swap. The newest is always kept, so a sinking on the last day may vanish the next.
+  So is the last before a swap that's logged 3 or more days after it. Of several swaps, the first counts.
   A peak after a gap, or a trough before one, is kept if twice the rise on either side explains it.
 - A station's swelling or sinking also has to exceed five times its noise, taken as at least 1 mm.
 - A trend needs five readings, unless they rise faster than `--swelling-rate` by five times the rate's

@@ -37,7 +37,11 @@ pub fn Series.new(moves: [Move]) -> Series {
   all = points(moves)
   noise = noise_of(all)
   threshold = significant * noise
-  Series { points: without_loose_ends(without_spikes(all, threshold), threshold), noise }
+  before_swaps = moves.filter(move => move.is_swapped_soon).map(move => move.from)
+  Series {
+    points: without_loose_ends(without_spikes(all, threshold), before_swaps, threshold),
+    noise,
+  }
 }
 
 // Returns the smallest difference in height that can't be noise.
@@ -137,9 +141,9 @@ fn is_loose(end: Point, next: Point, beyond: Point, threshold: F64) -> Bool {
 }
 
 // A wild reading at the end of a run has only one side to be judged from. It may be a swap that was
-// logged a day off, so it's dropped. The newest reading is kept, as it may be the start of a
-// sinking.
-fn without_loose_ends(all: [Point], threshold: F64) -> List<Point> {
+// logged a day off, so it's dropped. But a run's last reading may be the start of a sinking, so
+// it's kept unless it's on one of the days just `before_swaps`.
+fn without_loose_ends(all: [Point], before_swaps: [Day], threshold: F64) -> List<Point> {
   proved require are_in_order(all)
   claim are_kept_from(result, all)
 
@@ -151,7 +155,8 @@ fn without_loose_ends(all: [Point], threshold: F64) -> List<Point> {
       continue
     }
 
-    if is_last and at >= 2 and is_loose(point, all[at - 1], all[at - 2], threshold) { continue }
+    may_be_swap = is_last and before_swaps.has(point.day)
+    if may_be_swap and at >= 2 and is_loose(point, all[at - 1], all[at - 2], threshold) { continue }
     kept.push(point)
   }
 

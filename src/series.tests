@@ -36,9 +36,10 @@ test "a peak, a trough and a drop in the newest reading are kept" {
 }
 
 test "a wild first reading is dropped, but not a wild newest one or a fast trend" {
-  expect without_loose_ends(daily([80.0, 0.0, 1.0, 0.0, -80.0]), 10.0).map(point => Int(point.day))
+  expect without_loose_ends(daily([80.0, 0.0, 1.0, 0.0, -80.0]), [], 10.0)
+      .map(point => Int(point.day))
     == [1, 2, 3, 4]
-  expect without_loose_ends(daily([0.0, 30.0, 60.0, 90.0]), 10.0).size == 4
+  expect without_loose_ends(daily([0.0, 30.0, 60.0, 90.0]), [], 10.0).size == 4
 }
 
 test "after a gap, a high reading is wild only if the trend before doesn't explain it" {
@@ -75,7 +76,7 @@ test "a gap is judged by as many days on each side of it, as far as a swap" {
 
 test "a wild reading just before a swap is dropped, however short the record" {
   points = daily([0.0, 1.0, 80.0]) + [Point { day: 3, height: 0.0, run: 1 }]
-  expect without_loose_ends(points, 10.0).map(point => Int(point.day)) == [0, 1, 3]
+  expect without_loose_ends(points, [2], 10.0).map(point => Int(point.day)) == [0, 1, 3]
 }
 
 test "the ground may come back from a trough twice as fast as it rose before, but no faster" {

@@ -3,7 +3,15 @@
 import ./network { Day, Reading, Station }
 
 // The way from one reading to the next. Its rise is in micrometers, or none if a swap spoils it.
-pub data Move { from: Day, to: Day, rise: Int? }
+pub data Move {
+  from: Day,
+  to: Day,
+  rise: Int?,
+  is_swapped_soon: Bool = false,  // the first reading may show a swap that was logged late
+}
+
+// A swap may be logged this many days after it was made.
+const logging_days = 2
 
 pub spec fn are_end_to_end(all: [Move]) -> Bool {
   every i, move in all {
@@ -28,6 +36,10 @@ pub fn moves(readings: [Reading], swaps: [Day]) -> List<Move> {
     (move.rise is none) == any day in swaps { move.from <= day <= move.to }
   }
 
+  claim every move in result {
+    move.is_swapped_soon == any day in swaps { move.from <= day <= move.to and day - move.from < 3 }
+  }
+
   claim every i, move in result {
     if move.rise is some(rise) { rise == readings[i + 1].height - readings[i].height }
   }
@@ -36,7 +48,12 @@ pub fn moves(readings: [Reading], swaps: [Day]) -> List<Move> {
     from = readings[i]
     to = readings[i + 1]
     has_swap = swaps.any(day => from.day <= day <= to.day)
-    Move { from: from.day, to: to.day, rise: if has_swap { none } else { to.height - from.height } }
+    Move {
+      from: from.day,
+      to: to.day,
+      rise: if has_swap { none } else { to.height - from.height },
+      is_swapped_soon: has_swap and swaps.any(day => 0 <= day - from.day <= logging_days),
+    }
   })
 }
 
@@ -87,3 +104,9 @@ test "only the moves that touch a swap lose their rise" {
 }
 
 expect moves([], [1]).is_empty()
+
+test "the first of a gap's swaps says whether it came soon" {
+  readings = [10, 30].map(day => Reading { day, height: 0 })
+  first = each(9..15)
+  expect moves(readings, [25, first])[0].is_swapped_soon == (10 <= first <= 12)
+}
