@@ -321,6 +321,52 @@ test "a last reading two days before a swap may be the swap's jump" with scenari
   expect_output(silent_after_fall(), expected, log_rows: log_rows)
 }
 
+test "stations that were put up in a subsidence have no vote on the peak" with scenarios {
+  expected = """
+    KIND      START       END         MOVEMENT  PEAK REGAINED  STATIONS
+    swelling  2023-01-01  2023-01-21    +50 mm                 A +100, B +50
+    pause     2023-01-22  2023-02-20    -15 mm                 A -60, B -30, C ~-15, D ~-12
+    sinking   2023-02-21  2023-02-21    -60 mm  2023-04-02     A -100, C -75, D -60, B -50
+    swelling  2023-02-22  ongoing      +120 mm                 A +200, C +150, D +120, B +100
+
+    """
+  heights = ground([(20, 5.0), (30, -2.0), (1, -100.0), (50, 4.0)])
+  stations = [
+    station("A", heights),
+    station("B", heights, 0.5),
+    with_gap(station("C", heights, 0.75), 0, 39),
+    with_gap(station("D", heights, 0.6), 0, 39),
+  ]
+
+  expect_output(stations.map(each => in_2023(each)), expected)
+}
+
+test "swaps in an outage hide a peak, unless the ground swells after them" with scenarios {
+  expected = """
+    KIND      START       END         MOVEMENT  PEAK REGAINED  STATIONS
+    swelling  2023-01-01  2023-02-10    +75 mm                 A ~+125, B ~+75
+    sinking   2023-02-11  2023-02-11    -60 mm  2023-03-03     A -100, B -60
+    swelling  2023-02-12  2023-03-08    +75 mm                 A +125, B +75
+    pause     2023-03-09  2023-04-17    -20 mm                 A ~-34, B ~-20
+    sinking   2023-04-18  2023-04-18    -60 mm  unknown        A -100, B -60
+    swelling  2023-04-19  ongoing      +120 mm                 A +200, B +120
+
+    """
+  spells = [(40, 5.0), (1, -100.0), (25, 5.0), (40, -2.0), (1, -100.0), (50, 4.0)]
+  stations = [station("A", ground(spells)), station("B", ground(spells), 0.6)].map(plain => {
+    serviced_once = with_jump(with_gap(plain, 11, 24), 25, -45.0)
+    in_2023(with_jump(with_gap(serviced_once, 73, 94), 95, 30.0))
+  })
+
+  log_rows = """
+    A,2023-01-26,antenna
+    B,2023-01-26,antenna
+    A,2023-04-06,antenna
+    B,2023-04-06,antenna
+    """
+  expect_output(stations, expected, log_rows: log_rows)
+}
+
 test "a peak that only one station can judge is unknown" with scenarios {
   stations = two_stations([(19, 5.0), (1, -100.0), (30, 0.0)], (30, 50))
   with_files(as_csv(stations), empty_log, () => {
