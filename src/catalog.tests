@@ -903,3 +903,26 @@ test "a fall that two stations read stays a sinking, whatever follows their late
   // A fall that only undoes three days' rise may make the readings before it look wild.
   expect fall <= 3 * rates[0] or while_silent == [[F64(-fall), (0.6 * F64(-fall)).round()]]
 }
+
+type SubsidingDay = Int where 56 <= it <= 75
+
+test "stations that start afresh in a subsidence never make a peak's dates wrong" (
+  back: SubsidingDay,
+  down: OutageDays?,
+  has_old_stations: Bool,
+) {
+  (heights, true_day) = with_early_peak(25)
+  var stations = [1.0, 0.8, 0.6].map(share => {
+    plain = station("NEW", heights, share)
+    days = down else return with_gap(plain, 0, back - 1)
+    with_swap(with_gap(plain, back - 7 - days, back - 1), back - 1, 50.0)
+  })
+
+  stations.push(station("FAR", heights, 0.0))  // The record begins with this one.
+  if has_old_stations {
+    stations += [station("A", heights), station("B", heights, 0.5)]
+  }
+
+  expect first_recovery(stations)
+    == if has_old_stations { regained(true_day, true_day) } else { Recovery.unknown }
+}
