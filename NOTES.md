@@ -15,8 +15,6 @@
 - **Should stations that watched a slow subsidence overrule a sinking in others' gaps?** Two stations
   that come back 60 mm lower make a sinking, even if two others saw the ground subside as far slowly.
   Nothing tells those others from distant stations, which have no say.
-- **Should a station that was put up after the peak have a vote on it?** It does, with the highest
-  that it saw. If half of the stations came during a subsidence, PEAK REGAINED is too early.
 
 ## Rules that must always hold
 
@@ -94,4 +92,5 @@
   height to the second. It may also begin in a gap that hides a later sinking.
 - A peak may be regained after further sinkings. A station can't tell if it was silent for over a week
   before the sinking's START or at the end of the record, if a swap breaks the comparison after its
-  fall, or if it may have been back but never surely was.
+  fall, or if it may have been back but never surely was. Nor can it after a fresh start, as README.md says.
+- For a fresh start, a dropped reading counts as none. One on a swap's own day counts on both sides of it.

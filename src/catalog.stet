@@ -163,6 +163,7 @@ fn with_recoveries(all: [Episode], legs: [List<Leg>]) -> List<Episode> {
   sinkings = all.filter(episode => episode.motion == :sinking)
   history = History {
     sinkings: sinkings.map(sinking => sinking.possible_days()),
+    first_day: all[0].first_day,
     today: last.last_day,
   }
 

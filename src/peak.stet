@@ -8,9 +8,9 @@ import ./timeline { sinking_slack_days }
 // It's unknown if too few readings can be compared with the peak.
 pub type Recovery = regained(Range) | not_yet | unknown
 
-// What every recovery is judged against: the days on which the ground may have sunk, and the last
-// observed day.
-pub data History { sinkings: List<Range>, today: Day }
+// What every recovery is judged against: the days on which the ground may have sunk, and the first
+// and last observed days.
+pub data History { sinkings: List<Range>, first_day: Day, today: Day }
 
 // Fitted heights that are equal may differ by this much rounding, in millimeters.
 const rounding = 0.001
@@ -123,6 +123,20 @@ fn swelling_in_gap(legs: [Leg], at: Size, until: Day) -> F64? {
   (try before.rise) / F64(before.to - before.from) * F64(days)
 }
 
+// Says whether the station made a fresh start before its fall, and neither swelled nor sank in
+// between. It makes one if it's put up late, and at a swap in a long gap.
+fn History.is_fresh(self, legs: [Leg], fall: Size) -> Bool {
+  require fall < legs.size
+  claim result == @may_have_missed_peak(legs, fall)
+
+  last = legs[..fall].find_last_where(
+    leg => is_long_swap(leg) or leg.motion is some(:swelling | :sinking)
+  )
+  if last is some(at) { is_long_swap(legs[at]) } else { legs[0].from - @first_day > trusted_days }
+}
+
+fn is_long_swap(leg: Leg) -> Bool { leg.has_swap and leg.to - leg.from > trusted_days }
+
 // Returns when one station got back to its peak, which may be only after further sinkings. The
 // range runs from when it may have been back at the least peak to when it was at the greatest.
 pub fn History.station_recovery(self, legs: [Leg], sinking: Range, began_by: Day) -> Recovery {
@@ -136,6 +150,9 @@ pub fn History.station_recovery(self, legs: [Leg], sinking: Range, began_by: Day
 
   // A station that went silent long before the sinking never saw the peak.
   if sinking.earliest - legs[fall].from > trusted_days { return :unknown }
+
+  // After a fresh start, only a swelling shows that the ground wasn't already past its peak.
+  if @is_fresh(legs, fall) { return :unknown }
 
   least = @least_peak(legs[..fall])
   greatest = @greatest_peak(legs, fall, sinking, began_by)

@@ -6,7 +6,7 @@ fn on(day: Day) -> Range { Range { earliest: day, latest: day } }
 
 // The ground sinks on days 31 and 52, and the recovery is from the first of them.
 fn recovery_of(watched: Station) -> Recovery {
-  history = History { sinkings: [on(31), on(52)], today: 100 }
+  history = History { sinkings: [on(31), on(52)], first_day: 0, today: 100 }
   history.station_recovery(motion.legs(watched, Thresholds {}), on(31), 31)
 }
 
@@ -59,4 +59,27 @@ test "a station's fall may be two days from the sinking, but not three" {
   fallen = [33, 34].map(day => station("A", ground([(day - 1, 4.0), (1, -40.0), (100 - day, 4.0)])))
   expect recovery_of(fallen[0]) == :regained(on(43))
   expect recovery_of(fallen[1]) == :unknown
+}
+
+// It subsides until it sinks on day 31, and then swells.
+fn subsiding() -> Station { station("A", ground([(30, -1.0), (1, -40.0), (69, 4.0)])) }
+
+test "a station starts afresh eight days after the record's first, but not seven" {
+  expect recovery_of(with_gap(subsiding(), 0, 6)) == :regained(on(47))
+  expect recovery_of(with_gap(subsiding(), 0, 7)) == :unknown
+}
+
+test "a swap is a fresh start between readings eight days apart, but not seven" {
+  swapped = with_swap(subsiding(), 13, 70.0)
+  expect recovery_of(with_gap(swapped, 11, 16)) == :regained(on(49))
+  expect recovery_of(with_gap(swapped, 11, 17)) == :unknown
+  expect recovery_of(with_gap(subsiding(), 11, 17)) == :regained(on(49))
+}
+
+test "a swelling or a fall clears a fresh start, but not a later one" {
+  moved = each((10, 4.0), (10, -10.0))
+  heights = ground([(8, 0.0), moved, (12, 0.0), (1, -40.0), (69, 4.0)])
+  late = with_gap(station("A", heights), 0, 7)
+  expect recovery_of(late) == :regained(on(41))
+  expect recovery_of(with_swap(with_gap(late, 19, 25), 22, 0.0)) == :unknown
 }

@@ -163,6 +163,24 @@ spec fn History.settles(self, legs: [Leg], sinking: Range, fall: Int, at: Int, p
     and (not @can_compare(legs[at]) or is_back(legs, sinking, fall, at, peak))
 }
 
+// The leg `at` begins with the station's first reading, over 7 days after the record's, or with the
+// first after a swap whose readings are over 7 days apart.
+spec fn History.is_fresh_start(self, legs: [Leg], at: Int) -> Bool {
+  if not (0 <= at < legs.size) { return false }
+  if at == 0 { return legs[0].from > @first_day + 7 }
+  legs[at - 1].has_swap and legs[at - 1].to > legs[at - 1].from + 7
+}
+
+// It made a fresh start since any earlier fall, and didn't swell between that and this fall.
+spec fn History.may_have_missed_peak(self, legs: [Leg], fall: Int) -> Bool {
+  opaque
+
+  fall < legs.size and any start in 0..=fall {
+    @is_fresh_start(legs, start)
+      and every at in start..fall { legs[at].motion != :sinking and legs[at].motion != :swelling }
+  }
+}
+
 // The range begins with the first leg that may have reached the least peak, and ends with the first
 // that reached the greatest.
 pub spec fn History.is_recovery(
@@ -175,7 +193,9 @@ pub spec fn History.is_recovery(
   opaque
 
   fall = fall_in(legs, sinking) else return recovery == :unknown
-  if not (0 <= fall < legs.size) or sinking.earliest - legs[fall].from > 7 {
+  if not (0 <= fall < legs.size)
+      or sinking.earliest - legs[fall].from > 7
+      or @may_have_missed_peak(legs, fall) {
     return recovery == :unknown
   }
 

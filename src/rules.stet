@@ -205,12 +205,15 @@ spec fn are_sinkings_found(all: [Episode], timeline: Timeline) -> Bool {
   }
 }
 
-// The days of the catalog's sinkings, and its last day.
+// The days of the catalog's sinkings, and its first and last days.
 spec fn is_history_of(history: History, all: [Episode]) -> Bool {
-  all.size > 0 and history.today == all[all.size - 1].last_day and every range: Range {
-    history.sinkings.has(range)
-      == any episode in all { episode.motion == :sinking and is_span_of(range, episode) }
-  }
+  all.size > 0
+    and history.first_day == all[0].first_day
+    and history.today == all[all.size - 1].last_day
+    and every range: Range {
+      history.sinkings.has(range)
+        == any episode in all { episode.motion == :sinking and is_span_of(range, episode) }
+    }
 }
 
 spec fn is_span_of(range: Range, episode: Episode) -> Bool {
