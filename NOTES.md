@@ -6,15 +6,6 @@
   depends on them. The program takes the latest day that fits, so two stations that join late confirm
   each other. Rarely none fits: C swells, stands still for long, and then swells again with A. It passes
   on the early END that leaves it out, but not on the late one that it makes. It's listed, with the late.
-- **Should a wild-looking reading be kept if another station has it too?** Each station is judged
-  alone, so that snow on several antennas is no sinking. But a real fall is lost if it's a station's
-  last reading before an outage with a swap in it, or if no trend explains its way back in an outage.
-- **Should one station's pause count if another's outage confirms it?** That's enough for a sinking.
-  But if A stands still for 100 days of a swelling, and B comes back from an outage as far short as
-  that explains, there's one unbroken swelling. With both down, there's a pause.
-- **Should stations that watched a slow subsidence overrule a sinking in others' gaps?** Two stations
-  that come back 60 mm lower make a sinking, even if two others saw the ground subside as far slowly.
-  Nothing tells those others from distant stations, which have no say.
 
 ## Rules that must always hold
 

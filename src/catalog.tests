@@ -926,3 +926,20 @@ test "stations that start afresh in a subsidence never make a peak's dates wrong
   expect first_recovery(stations)
     == if has_old_stations { regained(true_day, true_day) } else { Recovery.unknown }
 }
+
+test "a wild reading isn't kept because another station has it too" {
+  heights = ground([(30, 0.0), (1, -80.0), (1, 80.0), (30, 0.0)])
+  expect outline([station("A", heights), station("B", heights)]) == "pause 0 to 62"
+}
+
+test "one station's pause isn't confirmed by another's outage" {
+  heights = ground([(30, 4.0), (100, 0.0), (30, 4.0)])
+  expect outline([station("A", heights), with_gap(station("B", heights), 26, 135)])
+    == "swelling 0 to 160"
+}
+
+test "stations that watched a slow subsidence don't overrule a sinking in others' gaps" {
+  watching = station("S", ground([(30, 0.0), (30, -2.0), (30, 0.0)]))
+  down = with_gap(watching, 26, 65)
+  expect falls_in([watching, watching, down, down]) == [[-60.0, -60.0]]
+}
