@@ -2,6 +2,14 @@
 
 ## Open questions about the spec
 
+- **Should rule 8 outrank the episodes' dates?** An episode counts as confirmed until END's first day,
+  and the list of episodes and each START were to stay. But a lone fall can move those, and so reach the
+  stations and MOVEMENT. If A falls alone in the 5 days between two sinkings, they're one, which has that
+  fall. If C stops swelling and falls alone before the pause that it helps to establish, the pause's
+  START begins later, and so may the swelling's END. C's part then has more still days, and may fail.
+- **Should a swelling have what a station gained in a gap in which it stalled?** Stations that were
+  watching overrule the stall, and the gap is then left out, as before. So one that comes back 40 mm
+  higher, where its trend gave 80, has a `~` and none of the 40.
 - **Which END is right when several fit, or none?** The supporters depend on END's first day, and it
   depends on them. The program takes the latest day that fits, so two stations that join late confirm
   each other. Rarely none fits: C swells, stands still for long, and then swells again with A. It passes
