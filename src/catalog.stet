@@ -82,6 +82,7 @@ pub fn catalog(stations: [Station], thresholds: Thresholds) -> List<Episode> {
   claim every episode in result { is_peak_read(episode, stations) }
 
   // A start or an end is a single day only if the stations that took part were read on both sides.
+  // They may have been cut off from a sinking whose END is a range.
   claim are_exact_dates_read(result, stations, timeline)
 
   legs = all_legs(stations, thresholds)

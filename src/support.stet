@@ -121,13 +121,9 @@ spec fn total_rise(marks: [Mark], motion: Motion) -> F64 {
 }
 
 spec fn counts_toward(mark: Mark, motion: Motion) -> Bool {
-  mark.rise is some(rise)
-    and (if motion == :swelling {
-      rise > 0.0
-    } else {
-      (mark.motion == :sinking) == (motion == :sinking)
-    })
-    and (if motion == :sinking { rise < 0.0 })
+  rise = mark.rise else return false
+  if motion == :swelling { return rise > 0.0 }
+  if mark.motion == :sinking { motion == :sinking and rise < 0.0 } else { motion == :pause }
 }
 
 // Returns one station's part in that episode, which may have ended as early as `earliest_end`.
