@@ -2,18 +2,10 @@
 
 ## Open questions about the spec
 
-- **Should rule 8 outrank the episodes' dates?** An episode counts as confirmed until END's first day,
-  and the list of episodes and each START were to stay. But a lone fall can move those, and so reach the
-  stations and MOVEMENT. If A falls alone in the 5 days between two sinkings, they're one, which has that
-  fall. If C stops swelling and falls alone before the pause that it helps to establish, the pause's
-  START begins later, and so may the swelling's END. C's part then has more still days, and may fail.
-- **Should a swelling have what a station gained in a gap in which it stalled?** Stations that were
-  watching overrule the stall, and the gap is then left out, as before. So one that comes back 40 mm
-  higher, where its trend gave 80, has a `~` and none of the 40.
-- **Which END is right when several fit, or none?** The supporters depend on END's first day, and it
-  depends on them. The program takes the latest day that fits, so two stations that join late confirm
-  each other. Rarely none fits: C swells, stands still for long, and then swells again with A. It passes
-  on the early END that leaves it out, but not on the late one that it makes. It's listed, with the late.
+- **What is PEAK DUE if a swap since a station's last reading will break the comparison?** Say that it
+  was last read 7 days ago, and swapped since. It has a FROM PEAK and a RATE, but PEAK REGAINED's rules
+  would never give it a day. It gets `no date`. With `unknown` it would leave the vote, and the ground
+  could then be due on a day that has passed.
 
 ## Rules that must always hold
 
@@ -26,8 +18,13 @@
 7. The ground is never said to have surely been still sinking or swelling after the episode's stations
    were last seen doing so.
 8. What one station does after it has stopped swelling or sinking, with no other to confirm it, never
-   changes that episode's supporters, their movements or its MOVEMENT.
+   changes that episode's supporters, their movements or its MOVEMENT. This doesn't outrank the episodes'
+   dates: where a lone fall changes those, the supporters and movements follow them.
 9. Every station listed for a sinking fell in it, and none listed for a swelling has a downward movement.
+10. Without noise, if all of a sinking's stations are due and go on at their RATE, read daily, the
+    ground's PEAK DUE date becomes its PEAK REGAINED.
+11. One station alone never gives the ground a number or a date, and every due date ends after today.
+12. No jump at a logged swap, and no good row after `--as-of`, changes any answer.
 
 ## Other rules that a user would notice
 
@@ -93,3 +90,10 @@
   before the sinking's START or at the end of the record, if a swap breaks the comparison after its
   fall, or if it may have been back but never surely was. Nor can it after a fresh start, as README.md says.
 - For a fresh start, a dropped reading counts as none. One on a swap's own day counts on both sides of it.
+- The supporters depend on END's first day, and it depends on them. It's the latest day that fits, so two
+  stations that join late confirm each other. If none fits, because a station supports a swelling only on
+  the early END that leaves it out, that station is listed, with the late END that it makes.
+- A wild reading that was dropped isn't one of the five that a RATE needs.
+- A peak that would be due after 9999-12-31 has `no date`.
+- `--outlook` refuses the input that the catalog refuses. So does an `--as-of` that leaves too little.
+- The warning about a swap at a station with no positions goes by the rows up to `--as-of`.
