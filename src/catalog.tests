@@ -943,3 +943,18 @@ test "stations that watched a slow subsidence don't overrule a sinking in others
   down = with_gap(watching, 26, 65)
   expect falls_in([watching, watching, down, down]) == [[-60.0, -60.0]]
 }
+
+test "a lone fall that joins two sinkings counts in the one that they make" {
+  steady = station("B", ground([(30, 0.0), (1, -100.0), (5, 0.0), (1, -100.0), (30, 0.0)]))
+  expect falls_in([steady, steady]) == [[-100.0, -100.0], [-100.0, -100.0]]
+  expect falls_in([with_jump(steady, 34, -50.0), steady]) == [[-250.0, -200.0]]
+}
+
+test "a swelling leaves out what a station gained in a gap in which it stalled" {
+  watching = station("A", ground([(80, 4.0)]))
+  stalled = with_gap(station("C", ground([(35, 4.0), (10, 0.0), (35, 4.0)])), 31, 49)
+  [swelling] =
+    catalog([watching, watching, stalled], Thresholds {}) else panic("expected one episode")
+  expect swelling.supporters.map(each => (each.movement.round(), each.is_approximate))
+    == [(320.0, false), (320.0, false), (240.0, true)]
+}
