@@ -44,8 +44,11 @@ fn station_name(cell: Str, line: Int) -> Text {
 
 fn height_from_mm(mm: F64) -> Height? { Height.of(try (mm * 1000.0).round().to_int()) }
 
-// Returns the stations in order of their names. The rows may come in any order.
-pub fn read_positions(text: Str) -> List<Station> {
+fn is_after(day: Day, as_of: Day?) -> Bool { as_of is some(last) and day > last }
+
+// Returns the stations in order of their names. The rows may come in any order. Those after `as_of`
+// are checked, and then left out.
+pub fn read_positions(text: Str, as_of: Day? = none) -> List<Station> {
   var heights = Map<Text, Map<Day, Height>>()
   for_each_row(text, (row: PositionRow, line: Int) => {
     name = station_name(row.station, line)
@@ -61,6 +64,9 @@ pub fn read_positions(text: Str) -> List<Station> {
     by_day[day] = height
   })
 
+  for _, edit by_day in heights { by_day.retain((day, _) => not is_after(day, as_of)) }
+  heights.retain((_, by_day) => not by_day.is_empty())
+
   stations = heights.map((name, by_day) => Station {
     name,
     readings: by_day.map((day, height) => Reading { day, height }).sorted_by(each => each.day),
@@ -70,13 +76,15 @@ pub fn read_positions(text: Str) -> List<Station> {
 }
 
 // Gives each station its swaps. Returns the names that have a swap in the log, but no positions.
-pub fn read_log(text: Str, edit stations: List<Station>) -> List<Text> {
+// Rows after `as_of` are checked, and then left out.
+pub fn read_log(text: Str, edit stations: List<Station>, as_of: Day? = none) -> List<Text> {
   var unknown = List<Text>()
   for_each_row(text, (row: LogRow, line: Int) => {
     name = station_name(row.station, line)
-    if not row.event.causes_step { return }
+    day = row.date.day_number()
+    if not row.event.causes_step or is_after(day, as_of) { return }
     if edit stations.first_where(each => each.name == name) is some(station) {
-      station.swaps.push(row.date.day_number())
+      station.swaps.push(day)
     } else {
       unknown.push_unique(name)
     }

@@ -2,6 +2,7 @@
 import cli
 import io
 import system
+import time
 import ./catalog
 import ./input
 import ./motion { Thresholds }
@@ -17,13 +18,16 @@ data Options {
   positions: cli.File,                            // CSV with the columns station, date and up_mm
   log: cli.File,                                  // CSV with the columns station, date and event
   json: Bool,                                     // print JSON in place of a table
+  as_of: time.Date?,                              // leave out the rows after this date
   swelling_rate: Positive = usual.swelling_rate,  // the slowest rise that's swelling, in mm a day
   sinking_rate: Positive = usual.sinking_rate,    // the slowest fall that's sudden, in mm a day
   // the least that a station has to swell or sink in all, in mm
   min_movement: Positive = usual.movement,
 }
 
-Options is cli.Cli { positions as "POSITIONS", log as "LOG" }
+Options is cli.Cli {
+  positions as "POSITIONS", log as "LOG", as_of as "--as-of DATE"
+}
 
 data Failure { exit_code: u8, message: Text }
 
@@ -38,11 +42,12 @@ fn bad_input(file: cli.File, problem: Str) -> Failure {
 fn read_stations(options: Options) -> List<Station> {
   positions = read_text(options.positions)
   log = read_text(options.log)
-  var stations = input.read_positions(positions) catch e {
+  as_of = options.as_of?.day_number()
+  var stations = input.read_positions(positions, as_of) catch e {
     fail bad_input(options.positions, "{e}")
   }
 
-  unknown = input.read_log(log, edit stations) catch e { fail bad_input(options.log, "{e}") }
+  unknown = input.read_log(log, edit stations, as_of) catch e { fail bad_input(options.log, "{e}") }
   for name in unknown {
     Log.line("groundswell: warning: the log has a swap at {name}, which has no positions")
   }
