@@ -23,6 +23,12 @@ pub data Leg {
   is_hidden: Bool = false,  // it happened somewhere in a gap, and not throughout
 }
 
+// All that the fit says of one station.
+pub data Track {
+  legs: List<Leg>,
+  rate: F64?,  // the slope of its newest stretch, or none if that has too few readings for a trend
+}
+
 // A trend is trusted across this many days that weren't measured, such as those around a swap.
 pub const trusted_days = 7
 
@@ -331,14 +337,18 @@ pub fn legs(station: Station, thresholds: Thresholds) -> List<Leg> {
     station.has_reading(leg.from) and station.has_reading(leg.to)
   }
 
-  fitted_legs(swaps.moves(station.readings, station.swaps), thresholds)
+  track(station, thresholds).legs
 }
 
-fn fitted_legs(moves: [Move], thresholds: Thresholds) -> List<Leg> {
+pub fn track(station: Station, thresholds: Thresholds) -> Track {
+  fitted_track(swaps.moves(station.readings, station.swaps), thresholds)
+}
+
+fn fitted_track(moves: [Move], thresholds: Thresholds) -> Track {
   proved require swaps.are_end_to_end(moves)
-  claim are_measured(result) and do_spells_add_up(result, thresholds.movement)
-  claim are_end_to_end(result) and are_gaps_hidden(result)
-  claim every leg in result {
+  claim are_measured(result.legs) and do_spells_add_up(result.legs, thresholds.movement)
+  claim are_end_to_end(result.legs) and are_gaps_hidden(result.legs)
+  claim every leg in result.legs {
     swaps.is_an_end(moves, leg.from) and swaps.is_an_end(moves, leg.to)
   }
 
@@ -377,7 +387,12 @@ fn fitted_legs(moves: [Move], thresholds: Thresholds) -> List<Leg> {
   forget_stray_days(edit all)
   mark_hidden(edit all)
   proof spells_are_kept(all, fitted, least_movement(series, thresholds), thresholds.movement)
-  all
+  Track { legs: all, rate: newest_rate(stretches) }
+}
+
+fn newest_rate(stretches: [Stretch]) -> F64? {
+  newest = try stretches.last()
+  if newest.to - newest.from >= trend_readings { newest.rate } else { none }
 }
 
 // Forgetting a leg's motion leaves its rise, so each spell still adds up.

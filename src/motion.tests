@@ -121,3 +121,19 @@ test "a gap joins a fall on either side, if it's lower by over half of what nois
 test "a station with no trend can't tell a sinking in a gap from slow subsidence" {
   expect spells(with_gap(station("A", ground([(400, -1.0)])), 1, 399)) == "1 ~unknown -400"
 }
+
+fn rate_of(watched: Station) -> F64? {
+  track(watched, Thresholds {}).rate.map(rate => (rate * 1000.0).round() / 1000.0)
+}
+
+test "a station's rate is its newest stretch's, once that has five readings" {
+  (days, rate) = (each(0..8), each(2.5, 0.0, -1.0))
+  refilling = station("A", ground([(30, 4.0), (1, -100.0), (days, rate)]))
+  expect rate_of(refilling) == if days + 1 >= 5 { rate } else { none }
+}
+
+test "a rate is fitted across swaps and gaps" {
+  expect rate_of(with_gap(with_swap(cycle(), each(70..=91), 300.0), 80, 85)) == 4.0
+}
+
+expect rate_of(station("A", [])) is none
