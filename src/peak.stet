@@ -12,6 +12,9 @@ pub type Recovery = regained(Range) | not_yet | unknown
 // and last observed days.
 pub data History { sinkings: List<Range>, first_day: Day, today: Day }
 
+// How far above its peak a station stands, in millimeters. The two differ if the peak is in doubt.
+pub data FromPeak { lowest: F64, highest: F64 }
+
 // Fitted heights that are equal may differ by this much rounding, in millimeters.
 const rounding = 0.001
 
@@ -137,6 +140,29 @@ fn History.is_fresh(self, legs: [Leg], fall: Size) -> Bool {
 
 fn is_long_swap(leg: Leg) -> Bool { leg.has_swap and leg.to - leg.from > trusted_days }
 
+// A station that went silent long before the sinking never saw the peak. After a fresh start, only
+// a swelling shows that the ground wasn't already past it.
+fn History.has_missed_peak(self, legs: [Leg], fall: Size, sinking: Range) -> Bool {
+  require fall < legs.size
+
+  sinking.earliest - legs[fall].from > trusted_days or @is_fresh(legs, fall)
+}
+
+// Returns where one station stood at its last reading, or none if it missed the peak or a swap
+// since then breaks the comparison.
+pub fn History.from_peak(self, legs: [Leg], sinking: Range, began_by: Day) -> FromPeak? {
+  fall = try start_of_fall(legs, sinking)
+  if @has_missed_peak(legs, fall, sinking) { return none }
+
+  var height = 0.0
+  for at in fall..legs.size { height += try @trusted_rise(legs[at]) }
+
+  FromPeak {
+    lowest: height - @greatest_peak(legs, fall, sinking, began_by),
+    highest: height - @least_peak(legs[..fall]),
+  }
+}
+
 // Returns when one station got back to its peak, which may be only after further sinkings. The
 // range runs from when it may have been back at the least peak to when it was at the greatest.
 pub fn History.station_recovery(self, legs: [Leg], sinking: Range, began_by: Day) -> Recovery {
@@ -147,12 +173,7 @@ pub fn History.station_recovery(self, legs: [Leg], sinking: Range, began_by: Day
   }
 
   fall = start_of_fall(legs, sinking) else return :unknown
-
-  // A station that went silent long before the sinking never saw the peak.
-  if sinking.earliest - legs[fall].from > trusted_days { return :unknown }
-
-  // After a fresh start, only a swelling shows that the ground wasn't already past its peak.
-  if @is_fresh(legs, fall) { return :unknown }
+  if @has_missed_peak(legs, fall, sinking) { return :unknown }
 
   least = @least_peak(legs[..fall])
   greatest = @greatest_peak(legs, fall, sinking, began_by)

@@ -83,3 +83,27 @@ test "a swelling or a fall clears a fresh start, but not a later one" {
   expect recovery_of(late) == :regained(on(41))
   expect recovery_of(with_swap(with_gap(late, 19, 25), 22, 0.0)) == :unknown
 }
+
+fn from_peak_of(watched: Station) -> (F64, F64)? {
+  history = History { sinkings: [on(31), on(52)], first_day: 0, today: 100 }
+  found = try history.from_peak(motion.legs(watched, Thresholds {}), on(31), 31)
+  (found.lowest.round(), found.highest.round())
+}
+
+test "a station's height is measured from its peak, through later sinkings and swaps" {
+  expect from_peak_of(sinking_by(300.0)) == (-68.0, -68.0)
+  expect from_peak_of(with_swap(sinking_by(300.0), 70, 500.0)) == (-68.0, -68.0)
+  expect from_peak_of(subsiding()) == (206.0, 206.0)
+}
+
+test "a peak before a swap that may hide a fall gives a range of heights" {
+  expect from_peak_of(with_swap(subsiding(), 28, 70.0)) == (206.0, 235.0)
+}
+
+test "a station has no height from a peak that it missed, or can no longer compare with" {
+  expect from_peak_of(with_gap(sinking_by(300.0), 15, 33)) is none
+  expect from_peak_of(with_gap(subsiding(), 0, 7)) is none
+  swapped_when_back = with_swap(sinking_by(40.0), 52, 0.0)
+  expect recovery_of(swapped_when_back) == :regained(on(41))
+  expect from_peak_of(swapped_when_back) is none
+}
