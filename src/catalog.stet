@@ -26,7 +26,17 @@ pub data Episode {
 
 // Returns the episodes in order. There are none if no two stations overlap for long enough.
 pub fn catalog(stations: [Station], thresholds: Thresholds) -> List<Episode> {
-  spec timeline = timeline_of(stations, all_legs(stations, thresholds))
+  catalog_from(stations, all_legs(stations, thresholds), thresholds)
+}
+
+// Returns the catalog of stations that have been fitted already.
+pub fn catalog_from(
+  stations: [Station],
+  legs: [List<Leg>],
+  thresholds: Thresholds,
+) -> List<Episode> {
+  proved require are_legs_of(legs, stations)
+  spec timeline = timeline_of(stations, legs)
 
   // There's a catalog exactly if two stations overlap.
   claim (result.size > 0)
@@ -40,7 +50,7 @@ pub fn catalog(stations: [Station], thresholds: Thresholds) -> List<Episode> {
   claim every episode in result { is_shared(episode, timeline) }
 
   // Each supporting station moved that way, by the fit to its own readings.
-  claim every episode in result { did_stations_move(episode, all_legs(stations, thresholds)) }
+  claim every episode in result { did_stations_move(episode, legs) }
 
   // Episodes never overlap.
   claim are_in_order(result)
@@ -76,7 +86,7 @@ pub fn catalog(stations: [Station], thresholds: Thresholds) -> List<Episode> {
   claim every episode in result { is_upward_if_swelling(episode) }
 
   // Every sinking, and nothing else, says when its stations were back at their peaks.
-  claim are_peaks_judged(result, all_legs(stations, thresholds))
+  claim are_peaks_judged(result, legs)
 
   // A peak is regained between two readings at those stations, so a gap makes that a range.
   claim every episode in result { is_peak_read(episode, stations) }
@@ -85,7 +95,6 @@ pub fn catalog(stations: [Station], thresholds: Thresholds) -> List<Episode> {
   // They may have been cut off from a sinking whose END is a range.
   claim are_exact_dates_read(result, stations, timeline)
 
-  legs = all_legs(stations, thresholds)
   marked = timeline_of(stations, legs)
   shared = changes.shared_changes(marked, thresholds)
   dated = episodes(marked, shared)
@@ -144,7 +153,21 @@ fn timeline_of(stations: [Station], legs: [List<Leg>]) -> Timeline {
   Timeline(network.observed_days(stations), legs)
 }
 
-fn Episode.possible_days(self) -> Range { Range { earliest: @start.earliest, latest: @last_day } }
+pub fn Episode.possible_days(self) -> Range {
+  Range { earliest: @start.earliest, latest: @last_day }
+}
+
+pub fn history_of(all: [Episode]) -> History {
+  require all.size > 0
+  claim is_history_of(result, all)
+
+  sinkings = all.filter(episode => episode.motion == :sinking)
+  History {
+    sinkings: sinkings.map(sinking => sinking.possible_days()),
+    first_day: all[0].first_day,
+    today: all[all.size - 1].last_day,
+  }
+}
 
 fn with_recoveries(all: [Episode], legs: [List<Leg>]) -> List<Episode> {
   claim result.size == all.size
@@ -160,15 +183,8 @@ fn with_recoveries(all: [Episode], legs: [List<Leg>]) -> List<Episode> {
   claim are_peaks_judged(result, legs)
   claim every episode in result { is_between_legs(episode.recovery, episode.stations(), legs) }
 
-  last = all.last() else return []
-  sinkings = all.filter(episode => episode.motion == :sinking)
-  history = History {
-    sinkings: sinkings.map(sinking => sinking.possible_days()),
-    first_day: all[0].first_day,
-    today: last.last_day,
-  }
-
-  prove is_history_of(history, all)
+  if all.is_empty() { return [] }
+  history = history_of(all)
   all.map(episode => Episode { ..episode, recovery: recovery(episode, history, legs) })
 }
 
