@@ -1,0 +1,73 @@
+import ./ground { ground, station, with_gap, with_swap }
+import ./network { Reading, Station }
+
+fn on(day: Day) -> Range { Range { earliest: day, latest: day } }
+
+// The record begins on `first_day`, the ground sinks 31 days later, and today is 29 after that.
+fn prospect_of(
+  watched: Station,
+  thresholds: Thresholds = Thresholds {},
+  first_day: Day = 0,
+) -> Prospect {
+  sinking = on(first_day + 31)
+  history = History { sinkings: [sinking], first_day, today: first_day + 60 }
+  of_station(
+    motion.track(watched, thresholds),
+    watched.swaps,
+    sinking,
+    sinking.latest,
+    history,
+    thresholds,
+  )
+}
+
+fn refilling(fall: F64, rate: F64) -> Station {
+  station("A", ground([(30, 4.0), (1, -fall), (29, rate)]))
+}
+
+test "a station is due on the first day that its rate reaches the peak" {
+  expect prospect_of(refilling(58.0, 2.0)).peak == :regained(on(60))
+  expect prospect_of(refilling(59.0, 2.0)).peak == :due(on(61))
+  expect prospect_of(refilling(100.0, 2.0)).peak == :due(on(81))
+  expect prospect_of(refilling(100.1, 2.0)).peak == :due(on(82))
+}
+
+test "a station has a date if it rises as fast as the swelling rate, and not otherwise" {
+  rate = F64(each(1..30)) / 10.0
+  expect prospect_of(refilling(100.0, rate), Thresholds { swelling_rate: rate }).peak is :due(_)
+  expect prospect_of(refilling(100.0, rate), Thresholds { swelling_rate: rate + 0.001 }).peak
+    == :no_date
+}
+
+test "a date may be 1000 days away, but not 1001" {
+  expect prospect_of(refilling(1029.0, 1.0)).peak == :due(on(1060))
+  expect prospect_of(refilling(1030.0, 1.0)).peak == :no_date
+}
+
+test "a date may be the calendar's last, but no later" {
+  last = 2_932_896
+  plain = refilling(100.0, 2.0)
+  first_day = last - each(80, 81)
+  moved = plain.readings.map(reading => Reading { ..reading, day: reading.day + first_day })
+  expect prospect_of(Station { ..plain, readings: moved }, first_day: first_day).peak
+    == if first_day == last - 81 { PeakDue.due(on(last)) } else { :no_date }
+}
+
+test "a station that has been silent for seven days may be back already" {
+  expect prospect_of(with_gap(refilling(50.0, 2.0), 54, 60)).peak
+    == :due(Range { earliest: 54, latest: 61 })
+  expect prospect_of(with_gap(refilling(100.0, 2.0), 54, 60)).peak == :due(on(81))
+}
+
+test "one that has been silent for eight has no numbers, but stays regained" {
+  expect prospect_of(with_gap(refilling(100.0, 2.0), 53, 60))
+    == Prospect { from_peak: none, rate: none, peak: :unknown }
+  expect prospect_of(with_gap(refilling(40.0, 2.0), 53, 60))
+    == Prospect { from_peak: none, rate: none, peak: :regained(on(51)) }
+}
+
+test "a station has no date if its trend can't be carried across a swap in its silence" {
+  swapped = with_swap(refilling(100.0, 2.0), 58, 70.0)
+  expect prospect_of(with_gap(swapped, 55, 60)).peak == :due(on(81))
+  expect prospect_of(with_gap(swapped, 54, 60)).peak == :no_date
+}
