@@ -1,7 +1,7 @@
 // Says how far a station or the ground is from a sinking's peak, and when it would get back.
 import ./motion { Leg, Thresholds, Track, trusted_days }
 import ./network { Day, Range }
-import ./peak { FromPeak, History }
+import ./peak { FromPeak, History, Recovery }
 
 pub type PeakDue = regained(Range) | due(Range) | no_date | unknown
 
@@ -60,4 +60,49 @@ fn legs_ahead(last_read: Day, rate: F64, swaps: [Day], today: Day) -> List<Leg> 
   }
 
   ahead
+}
+
+// Returns the ground's prospect, from those of a sinking's stations and its PEAK REGAINED.
+pub fn of_ground(stations: [Prospect], recovery: Recovery?, is_swelling: Bool) -> Prospect {
+  heights = stations.filter_map(station => station.from_peak)
+  from_peak = if shared_level(heights.map(each => each.lowest)) is some(lowest)
+      and shared_level(heights.map(each => each.highest)) is some(highest) {
+    FromPeak { lowest, highest }
+  } else {
+    none
+  }
+
+  Prospect {
+    from_peak,
+    rate: shared_level(stations.filter_map(station => station.rate)),
+    peak: if recovery is some(:regained(range)) {
+      :regained(range)
+    } else {
+      shared_due(stations, is_swelling)
+    },
+  }
+}
+
+// Returns the most that half of these numbers, and at least two, reach.
+fn shared_level(numbers: [F64]) -> F64? {
+  if numbers.size < 2 { return none }
+  needed = max(numbers.size.ceil_div(2), 2)
+  numbers.sorted_by(number => number)[numbers.size - needed]
+}
+
+// A station with no date can tell, but never gets back.
+fn PeakDue.vote(self) -> Recovery {
+  match self {
+    :regained(range) | :due(range) => :regained(range)
+    :no_date => :not_yet
+    :unknown => :unknown
+  }
+}
+
+fn shared_due(stations: [Prospect], is_swelling: Bool) -> PeakDue {
+  match peak.shared_recovery(stations.map(station => station.peak.vote())) {
+    :regained(range) if is_swelling => :due(range)
+    :regained(_) | :not_yet => :no_date
+    :unknown => :unknown
+  }
 }

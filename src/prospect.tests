@@ -71,3 +71,41 @@ test "a station has no date if its trend can't be carried across a swap in its s
   expect prospect_of(with_gap(swapped, 55, 60)).peak == :due(on(81))
   expect prospect_of(with_gap(swapped, 54, 60)).peak == :no_date
 }
+
+test "the ground's number is the most that half of the stations, and at least two, reach" {
+  numbers = [3.0, -1.0, 9.0, 5.0, 0.0, 7.0]
+  expect List.filled_by(7, count => shared_level(numbers[..count]))
+    == [none, none, -1.0, 3.0, 5.0, 3.0, 5.0]
+}
+
+test "the ends of the ground's range are taken separately, and a blank has no vote" {
+  ranges = [(-30.0, 10.0), (-20.0, -20.0), (-40.0, 0.0)].map(((lowest, highest)) => Prospect {
+    from_peak: FromPeak { lowest, highest },
+    rate: none,
+    peak: :no_date,
+  })
+
+  blank = Prospect { from_peak: none, rate: 4.0, peak: :unknown }
+  expect of_ground(ranges + [blank, blank], :unknown, true)
+    == Prospect { from_peak: FromPeak { lowest: -30.0, highest: 0.0 }, rate: 4.0, peak: :no_date }
+}
+
+fn vote_of(peaks: [PeakDue], recovery: Recovery = :not_yet, is_swelling: Bool = true) -> PeakDue {
+  stations = peaks.map(due => Prospect { from_peak: none, rate: none, peak: due })
+  of_ground(stations, recovery, is_swelling).peak
+}
+
+test "the ground's date is a vote on past and due days, while it swells" {
+  (past, soon, late) = (PeakDue.regained(on(50)), PeakDue.due(on(70)), PeakDue.due(on(80)))
+  expect vote_of([late, past, soon, :unknown, :unknown]) == soon
+  expect vote_of([late, past, soon, :no_date, :no_date]) == late
+  expect vote_of([past, soon, :no_date, :no_date, :no_date]) == :no_date
+  expect vote_of([soon, :no_date]) == :no_date
+  expect vote_of([soon, late], is_swelling: false) == :no_date
+  expect vote_of([soon, :unknown], is_swelling: each(false, true)) == :unknown
+}
+
+test "the ground is regained if the catalog says so, though most stations are only due" {
+  (past, begun) = (PeakDue.regained(on(50)), PeakDue.due(Range { earliest: 55, latest: 70 }))
+  expect vote_of([past, past, begun, begun, begun], :regained(on(50))) == past
+}
