@@ -7,6 +7,7 @@ import ./catalog
 import ./input
 import ./motion { Thresholds }
 import ./network { Station }
+import ./outlook
 import ./report
 
 const usual = Thresholds {}
@@ -18,6 +19,7 @@ data Options {
   positions: cli.File,                            // CSV with the columns station, date and up_mm
   log: cli.File,                                  // CSV with the columns station, date and event
   json: Bool,                                     // print JSON in place of a table
+  outlook: Bool,                                  // print how far it is to the peak, and when
   as_of: time.Date?,                              // leave out the rows after this date
   swelling_rate: Positive = usual.swelling_rate,  // the slowest rise that's swelling, in mm a day
   sinking_rate: Positive = usual.sinking_rate,    // the slowest fall that's sudden, in mm a day
@@ -55,6 +57,16 @@ fn read_stations(options: Options) -> List<Station> {
   stations
 }
 
+fn catalog_text(stations: [Station], thresholds: Thresholds, is_json: Bool) -> Text? {
+  episodes = catalog.catalog(stations, thresholds)
+  if episodes.is_empty() { return none }
+  if is_json { report.as_json(episodes, stations) } else { report.as_table(episodes, stations) }
+}
+
+fn outlook_text(stations: [Station], thresholds: Thresholds) -> Text? {
+  report.outlook_as_table(try outlook.outlook(stations, thresholds), stations)
+}
+
 fn run(options: Options) {
   stations = read_stations(options)
   thresholds = Thresholds {
@@ -63,19 +75,16 @@ fn run(options: Options) {
     movement: options.min_movement,
   }
 
-  episodes = catalog.catalog(stations, thresholds)
-  if episodes.is_empty() {
-    fail bad_input(
-      options.positions,
-      "no two stations overlap for long enough to establish an episode",
-    )
+  answer = if options.outlook {
+    outlook_text(stations, thresholds)
+  } else {
+    catalog_text(stations, thresholds, options.json)
   }
 
-  output = if options.json {
-    report.as_json(episodes, stations)
-  } else {
-    report.as_table(episodes, stations)
-  }
+  output = answer else fail bad_input(
+    options.positions,
+    "no two stations overlap for long enough to establish an episode",
+  )
 
   io.with_stdout(print => print(output)) catch e {
     fail Failure { exit_code: 3, message: "the output is incomplete: {e.text()}" }

@@ -107,6 +107,8 @@ test "--json prints the same catalog" with scenarios {
   })
 }
 
+const new_year = 19_358  // 2023-01-01
+
 // The ground moves from 2023-01-01 on. A feels all of it, and B feels 60% and misses the days
 // `down`.
 fn two_stations(spells: [(Int, F64)], down: (Int, Int)? = none) -> List<Station> {
@@ -119,7 +121,7 @@ fn two_stations(spells: [(Int, F64)], down: (Int, Int)? = none) -> List<Station>
 fn in_2023(plain: Station) -> Station {
   Station {
     ..plain,
-    readings: plain.readings.map(each => Reading { ..each, day: each.day + 19_358 }),
+    readings: plain.readings.map(each => Reading { ..each, day: each.day + new_year }),
   }
 }
 
@@ -399,7 +401,7 @@ test "too little input for an episode exits with 1" with scenarios {
   }
 
   with_files(positions, empty_log, () => {
-    expect run_command("positions log")
+    expect run_command("positions log {each("", "--outlook")}")
       == refusal(1, "positions: no two stations overlap for long enough to establish an episode")
   })
 }
@@ -436,7 +438,7 @@ test "a missing file or a wrong command line exits with 2" with scenarios {
 // The ground sinks on January 17 and is back on February 6. A's antenna is swapped after that.
 fn refilled() -> List<Station> {
   [a, b] = two_stations([(15, 5.0), (1, -100.0), (30, 5.0)]) else panic("expected two stations")
-  [with_jump(a, 19_358 + 40, 50.0), b]
+  [with_jump(a, new_year + 40, 50.0), b]
 }
 
 const refilled_log = "A,2023-02-10,antenna\n"
@@ -462,7 +464,7 @@ test "--as-of is the same as cutting both files, down to the warnings" with scen
   last = "{date(each(-1, 0, 14, 15, 61, 70, 89, 90, 102, 120, 200))}"
   positions = two_cycles() + "LATE,1970-04-01,7\n"
   log = swap_log + "LATE,1970-03-01,antenna\nSENG,1970-03-13,radome\nNONE,1970-04-01,antenna\n"
-  options = each("", "--json")
+  options = each("", "--json", "--outlook")
   with_files(positions, log, () => {
     then = run_command("positions log --as-of {last} {options}")
     write_file("positions", without_rows_after(last, positions))
@@ -490,4 +492,119 @@ test "a bad date for --as-of exits with 2" with scenarios {
     day = each("", "soon", "1970-02-30", "1970-3-1", "19700301", "1970-03-01T00:00:00Z")
     expect run_command("positions log --as-of {day}").exit_code == 2
   })
+}
+
+fn moving(name: Str, spells: [(Int, F64)]) -> Station { in_2023(station(name, ground(spells))) }
+
+test "--outlook says how far the ground and its stations have to go" with scenarios {
+  expected = """
+    SINKING     STATION  FROM PEAK  RATE  PEAK DUE
+    2023-01-22  ground      -40 mm  +4.0  2023-02-19
+    2023-01-22  A           -65 mm  +5.0  2023-02-19
+    2023-01-22  B           -50 mm  +4.0  2023-02-19
+    2023-01-22  C           -36 mm  +3.0  2023-02-18
+    2023-01-22  D           -40 mm  +2.0  2023-02-26
+
+    """
+  stations = [
+    moving("A", [(20, 6.0), (1, -140.0), (15, 5.0)]),
+    with_jump(moving("B", [(20, 5.0), (1, -110.0), (15, 4.0)]), new_year + 29, 85.0),
+    moving("C", [(20, 4.0), (1, -81.0), (15, 3.0)]),
+    moving("D", [(20, 3.0), (1, -70.0), (15, 2.0)]),
+    moving("E", [(36, 0.0)]),
+  ]
+  expect_output(stations, expected, "--outlook", "B,2023-01-30,antenna\n")
+}
+
+test "a peak that an outage hid gives the outlook ranges" with scenarios {
+  expected = """
+    SINKING                 STATION    FROM PEAK  RATE  PEAK DUE
+    2023-01-22..2023-02-01  ground     -30..0 mm  +3.0  2023-03-03..2023-03-13
+    2023-01-22..2023-02-01  A        -30..+10 mm  +4.0  2023-03-01..2023-03-11
+    2023-01-22..2023-02-01  B          -30..0 mm  +3.0  2023-03-03..2023-03-13
+    2023-01-22..2023-02-01  C        -40..-20 mm  +2.0  2023-03-13..2023-03-23
+
+    """
+  stations = [
+    moving("A", [(20, 4.0), (10, 0.0), (1, -110.0), (30, 4.0)]),
+    moving("B", [(20, 3.0), (10, 0.0), (1, -90.0), (30, 3.0)]),
+    moving("C", [(20, 2.0), (10, 0.0), (1, -80.0), (30, 2.0)]),
+  ]
+  expect_output(
+    stations.map(each => with_gap(each, new_year + 21, new_year + 30)),
+    expected,
+    "--outlook",
+  )
+}
+
+test "the outlook has an older peak that's still ahead" with scenarios {
+  expected = """
+    SINKING     STATION  FROM PEAK  RATE  PEAK DUE
+    2023-01-27  ground     -220 mm  +4.0  2023-04-09
+    2023-01-27  A          -220 mm  +5.0  2023-04-06
+    2023-01-27  B          -186 mm  +4.0  2023-04-09
+    2023-02-09  ground      +16 mm  +4.0  regained
+    2023-02-09  A           +20 mm  +5.0  regained
+    2023-02-09  B           +16 mm  +4.0  regained
+
+    """
+  a = moving("A", [(12, 5.0), (1, -40.0), (12, 5.0), (1, -300.0), (12, 5.0), (1, -40.0), (12, 5.0)])
+  b = moving("B", [(12, 4.0), (1, -32.0), (12, 4.0), (1, -250.0), (12, 4.0), (1, -32.0), (12, 4.0)])
+  expect_output([a, b], expected, "--outlook")
+}
+
+test "the outlook has blanks for a silent station, and after a swap in an outage" with scenarios {
+  expected = """
+    SINKING     STATION  FROM PEAK  RATE  PEAK DUE
+    2023-01-17  ground      -25 mm  +5.0  2023-02-24..2023-02-27
+    2023-01-17  A           -30 mm  +5.0  2023-03-04
+    2023-01-17  B           -25 mm  +5.0  2023-02-20..2023-02-27
+    2023-01-17  C                         unknown
+    2023-01-17  D                   +4.0  unknown
+    2023-01-17  E            -7 mm  +3.0  2023-02-24..2023-02-27
+
+    """
+  d = moving("D", [(15, 4.0), (1, -170.0), (40, 4.0)])
+  stations = [
+    moving("A", [(15, 5.0), (1, -230.0), (40, 5.0)]),
+    moving("B", [(15, 5.0), (1, -190.0), (33, 5.0)]),
+    moving("C", [(15, 4.0), (1, -180.0), (32, 4.0)]),
+    with_jump(with_gap(d, new_year + 30, new_year + 39), new_year + 35, -60.0),
+    moving("E", [(15, 3.0), (1, -118.0), (37, 3.0)]),
+  ]
+  expect_output(stations, expected, "--outlook", "D,2023-02-05,antenna\n")
+}
+
+test "the ground has no date in a pause, and its stations are in the catalog's order"
+    with scenarios {
+  expected = """
+    SINKING     STATION  FROM PEAK  RATE  PEAK DUE
+    2023-01-17  ground      -40 mm   0.0  no date
+    2023-01-17  B           -45 mm  +3.0  2023-03-08
+    2023-01-17  C           -40 mm   0.0  no date
+    2023-01-17  A           +15 mm   0.0  regained
+
+    """
+  stations = [
+    moving("A", [(15, 5.0), (1, -60.0), (15, 5.0), (20, 0.0)]),
+    moving("B", [(15, 4.0), (1, -150.0), (35, 3.0)]),
+    moving("C", [(15, 4.0), (1, -100.0), (15, 4.0), (20, 0.0)]),
+  ]
+  expect_output(stations, expected, "--outlook")
+}
+
+test "the outlook as of two days after a sinking has no rates" with scenarios {
+  expected = """
+    SINKING     STATION  FROM PEAK  RATE  PEAK DUE
+    2023-01-17  ground      -90 mm        no date
+    2023-01-17  A           -90 mm        no date
+    2023-01-17  B           -54 mm        no date
+
+    """
+  expect_output(refilled(), expected, "--outlook --as-of 2023-01-19", refilled_log)
+}
+
+test "with no sinking, the outlook is just its header" with scenarios {
+  header = "SINKING  STATION  FROM PEAK  RATE  PEAK DUE\n"
+  expect_output(two_stations([(20, 5.0)]), header, "--outlook")
 }

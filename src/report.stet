@@ -1,11 +1,15 @@
 // Writes the catalog out.
+part outlook_report
+
 import json { Json }
 import time
 import unicode
 import ./catalog { Episode }
 import ./motion { Motion }
 import ./network { Range, Station, date }
-import ./peak { Recovery }
+import ./outlook { Outlook, Refill }
+import ./peak { FromPeak, Recovery }
+import ./prospect { PeakDue, Prospect }
 import ./support { Supporter }
 
 // Returns a table for people, with a line for each episode.
@@ -31,8 +35,10 @@ pub fn as_table(episodes: [Episode], stations: [Station]) -> Text {
 }
 
 fn greatest_first(supporters: [Supporter]) -> List<Supporter> {
-  supporters.sorted_by(supporter => -supporter.movement.abs().round())
+  supporters.sorted_by(supporter => rank(supporter))
 }
+
+fn rank(supporter: Supporter) -> F64 { -supporter.movement.abs().round() }
 
 fn dates(range: Range) -> Text {
   if range.earliest == range.latest { return "{date(range.latest)}" }

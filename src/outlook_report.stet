@@ -1,0 +1,58 @@
+// Writes the outlook out.
+part of report
+
+// Returns a table for people, with lines for the ground and the stations of each sinking.
+pub fn outlook_as_table(ahead: Outlook, stations: [Station]) -> Text {
+  var rows: List<List<Text>> = [["SINKING", "STATION", "FROM PEAK", "RATE", "PEAK DUE"]]
+  for refill in ahead.refills {
+    rows.push(prospect_row(refill.sinking.start, "ground", refill.ground))
+    for (name, own) in in_catalog_order(refill, stations) {
+      rows.push(prospect_row(refill.sinking.start, name, own))
+    }
+  }
+
+  unicode.format_table(rows, [:left, :left, :right, :right])
+}
+
+// Returns each of the sinking's stations by its name, with its prospect.
+fn in_catalog_order(refill: Refill, stations: [Station]) -> List<(Text, Prospect)> {
+  supporters = refill.sinking.supporters
+  order = List.filled_by(supporters.size, at => at).sorted_by(at => rank(supporters[at]))
+  order.map(at => (stations[supporters[at].station].name, refill.stations[at]))
+}
+
+fn prospect_row(start: Range, name: Str, shown: Prospect) -> List<Text> {
+  [
+    dates(start),
+    name,
+    shown.from_peak.map(heights => from_peak_text(heights)) else "",
+    shown.rate.map(rate => rate_text(rate)) else "",
+    due_text(shown.peak),
+  ]
+}
+
+fn from_peak_text(heights: FromPeak) -> Text {
+  (lowest, highest) = (signed(heights.lowest), signed(heights.highest))
+  if lowest == highest { "{lowest} mm" } else { "{lowest}..{highest} mm" }
+}
+
+expect from_peak_text(FromPeak { lowest: -0.4, highest: 0.4 }) == "0 mm"
+expect from_peak_text(FromPeak { lowest: 0.4, highest: 0.6 }) == "0..+1 mm"
+
+fn rate_text(rate: F64) -> Text {
+  rounded = to_tenths(rate)
+  sign = if rounded > 0.0 { "+" } else { "" }
+  sign + rounded.to_fixed(1)
+}
+
+expect [2.25, 0.04, -0.04, -0.05, -12.0].map(rate => rate_text(rate))
+  == ["+2.3", "0.0", "0.0", "-0.1", "-12.0"]
+
+fn due_text(due: PeakDue) -> Text {
+  match due {
+    :regained(_) => "regained"
+    :due(range) => dates(range)
+    :no_date => "no date"
+    :unknown => "unknown"
+  }
+}
