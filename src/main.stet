@@ -63,8 +63,13 @@ fn catalog_text(stations: [Station], thresholds: Thresholds, is_json: Bool) -> T
   if is_json { report.as_json(episodes, stations) } else { report.as_table(episodes, stations) }
 }
 
-fn outlook_text(stations: [Station], thresholds: Thresholds) -> Text? {
-  report.outlook_as_table(try outlook.outlook(stations, thresholds), stations)
+fn outlook_text(stations: [Station], thresholds: Thresholds, is_json: Bool) -> Text? {
+  ahead = try outlook.outlook(stations, thresholds)
+  if is_json {
+    report.outlook_as_json(ahead, stations)
+  } else {
+    report.outlook_as_table(ahead, stations)
+  }
 }
 
 fn run(options: Options) {
@@ -76,7 +81,7 @@ fn run(options: Options) {
   }
 
   answer = if options.outlook {
-    outlook_text(stations, thresholds)
+    outlook_text(stations, thresholds, options.json)
   } else {
     catalog_text(stations, thresholds, options.json)
   }

@@ -65,7 +65,7 @@ type Jump = Int where -1_000_000 <= it <= 1_000_000
 data Swap { day: Day, is_at_first: Bool, jump: Jump, own_day_error: Jump }
 
 // The stations are spelled in lower case in the log, and `scale` multiplies what each swap does.
-fn printed_with_swaps(swaps: [Swap], scale: F64) -> CommandResult {
+fn printed_with_swaps(swaps: [Swap], scale: F64, options: Str) -> CommandResult {
   heights = ground([(30, 0.0), (30, 4.0), (2, -50.0), (68, 4.0)])
   var stations = [station("A", heights), station("B", heights, 0.6)], log = copy empty_log
   for swap in swaps {
@@ -77,14 +77,16 @@ fn printed_with_swaps(swaps: [Swap], scale: F64) -> CommandResult {
 
   write_file("positions", as_csv(stations))
   write_file("log", log)
-  run_command("positions log --json")
+  run_command("positions log --json {options}")
 }
 
 test "no logged jump changes what's printed" (swaps: [Swap; 3]) with scenarios {
   scenarios.run(main, autostart: false, () => {
-    level = printed_with_swaps(swaps, 0.0)
-    expect level.exit_code == 0
-    expect printed_with_swaps(swaps, 1.0) == level
+    for options in ["", "--outlook"] {
+      level = printed_with_swaps(swaps, 0.0, options)
+      expect level.exit_code == 0
+      expect printed_with_swaps(swaps, 1.0, options) == level
+    }
   })
 }
 
@@ -605,6 +607,31 @@ test "the outlook as of two days after a sinking has no rates" with scenarios {
 }
 
 test "with no sinking, the outlook is just its header" with scenarios {
-  header = "SINKING  STATION  FROM PEAK  RATE  PEAK DUE\n"
-  expect_output(two_stations([(20, 5.0)]), header, "--outlook")
+  (options, expected) = each(
+    ("--outlook", "SINKING  STATION  FROM PEAK  RATE  PEAK DUE\n"),
+    ("--outlook --json", `{"today":"2023-01-21","sinkings":[]}` + "\n"),
+  )
+  expect_output(two_stations([(20, 5.0)]), expected, options)
+}
+
+test "--json prints the outlook to a tenth, and leaves its blanks out" with scenarios {
+  expected = """
+    \{"today":"2023-02-16","sinkings":[\{"start":\{"earliest":"2023-01-17","latest":"2023-01-17"},
+    "ground":\{"from_peak_mm":\{"lowest":-22.5,"highest":-22.5},"mm_a_day":2.5,
+    "peak":\{"status":"due","earliest":"2023-02-25","latest":"2023-02-25"}},"stations":[
+    \{"name":"A","from_peak_mm":\{"lowest":-22.5,"highest":-22.5},"mm_a_day":2.5,
+    "peak":\{"status":"due","earliest":"2023-02-25","latest":"2023-02-25"}},
+    \{"name":"B","from_peak_mm":\{"lowest":20,"highest":20},"mm_a_day":4,
+    "peak":\{"status":"regained"}},
+    \{"name":"C","from_peak_mm":\{"lowest":-30,"highest":-30},"mm_a_day":0,
+    "peak":\{"status":"no_date"}},
+    \{"name":"D","peak":\{"status":"unknown"}}]}]}
+    """
+  stations = [
+    moving("A", [(15, 5.0), (1, -150.0), (15, 6.0), (15, 2.5)]),
+    moving("B", [(15, 4.0), (1, -100.0), (30, 4.0)]),
+    moving("C", [(15, 4.0), (1, -90.0), (15, 4.0), (15, 0.0)]),
+    moving("D", [(15, 3.0), (1, -80.0), (15, 3.0)]),
+  ]
+  expect_output(stations, expected.replace("\n", "") + "\n", "--outlook --json")
 }

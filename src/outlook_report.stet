@@ -56,3 +56,45 @@ fn due_text(due: PeakDue) -> Text {
     :unknown => "unknown"
   }
 }
+
+type DueEntry = regained | due(Dates) | no_date | unknown
+
+// The ground's has no name.
+data ProspectEntry { name: Text?, from_peak_mm: FromPeak?, mm_a_day: F64?, peak: DueEntry }
+data RefillEntry { start: Dates, ground: ProspectEntry, stations: List<ProspectEntry> }
+
+data OutlookDocument { today: time.Date, sinkings: List<RefillEntry> }
+OutlookDocument is Json
+DueEntry is Json { tag = :member("status") }
+
+// Returns the same outlook for programs.
+pub fn outlook_as_json(ahead: Outlook, stations: [Station]) -> Text {
+  sinkings = ahead.refills.map(refill => RefillEntry {
+    start: Dates.of(refill.sinking.start),
+    ground: ProspectEntry.of(none, refill.ground),
+    stations: in_catalog_order(refill, stations).map(((name, own)) => ProspectEntry.of(name, own)),
+  })
+
+  json.encode(OutlookDocument { today: date(ahead.today), sinkings }) + "\n"
+}
+
+fn ProspectEntry.of(take name: Text?, shown: Prospect) -> ProspectEntry {
+  ProspectEntry {
+    name,
+    from_peak_mm: shown.from_peak.map(heights => FromPeak {
+      lowest: to_tenths(heights.lowest),
+      highest: to_tenths(heights.highest),
+    }),
+    mm_a_day: shown.rate.map(rate => to_tenths(rate)),
+    peak: DueEntry.of(shown.peak),
+  }
+}
+
+fn DueEntry.of(due: PeakDue) -> DueEntry {
+  match due {
+    :regained(_) => :regained
+    :due(range) => :due(Dates.of(range))
+    :no_date => :no_date
+    :unknown => :unknown
+  }
+}
