@@ -1,7 +1,7 @@
 // Says how far the ground has to go to the peaks that it's still below, and when it would be there.
 import parallel
 import ./catalog { Episode }
-import ./motion { Thresholds, Track, trusted_days }
+import ./motion { Leg, Thresholds, Track, trusted_days }
 import ./network { Day, Station }
 import ./peak { History }
 import ./prospect { Prospect }
@@ -16,8 +16,12 @@ pub data Outlook { today: Day, refills: List<Refill> }
 pub fn outlook(stations: [Station], thresholds: Thresholds) -> Outlook? {
   tracks = all_tracks(stations, thresholds)
   episodes = catalog.catalog_from(stations, tracks.map(track => track.legs), thresholds)
-  if episodes.is_empty() { return none }
-  outlook_of(episodes, tracks, stations.map(station => station.swaps), thresholds)
+  today = (try episodes.last()).last_day
+  ahead = List.filled_by(
+    stations.size,
+    at => prospect.legs_ahead(stations[at], tracks[at].rate, today, thresholds),
+  )
+  outlook_of(episodes, tracks, ahead)
 }
 
 fn all_tracks(stations: [Station], thresholds: Thresholds) -> List<Track> {
@@ -25,12 +29,7 @@ fn all_tracks(stations: [Station], thresholds: Thresholds) -> List<Track> {
 }
 
 // Lists the newest sinking, and each older one whose peak is known to be still ahead.
-fn outlook_of(
-  episodes: [Episode],
-  tracks: [Track],
-  swaps: [List<Day>],
-  thresholds: Thresholds,
-) -> Outlook {
+fn outlook_of(episodes: [Episode], tracks: [Track], ahead: [List<Leg>]) -> Outlook {
   require episodes.size > 0
 
   history = catalog.history_of(episodes)
@@ -40,7 +39,7 @@ fn outlook_of(
   var refills = List<Refill>()
   for at, episode in episodes {
     if at != newest and episode.recovery is none | some(:regained(_)) { continue }
-    refill = refill_of(episode, tracks, swaps, history, is_swelling, thresholds)
+    refill = refill_of(episode, tracks, ahead, history, is_swelling)
     if at == newest or refill.ground.peak != :unknown { refills.push(refill) }
   }
 
@@ -50,15 +49,14 @@ fn outlook_of(
 fn refill_of(
   sinking: Episode,
   tracks: [Track],
-  swaps: [List<Day>],
+  ahead: [List<Leg>],
   history: History,
   is_swelling: Bool,
-  thresholds: Thresholds,
 ) -> Refill {
   (days, began_by) = (sinking.possible_days(), sinking.start.latest)
   stations = sinking.supporters.map(supporter => {
     at = supporter.station
-    prospect.of_station(tracks[at], swaps[at], days, began_by, history, thresholds)
+    prospect.of_station(tracks[at], ahead[at], days, began_by, history)
   })
 
   Refill { sinking, ground: prospect.of_ground(stations, sinking.recovery, is_swelling), stations }

@@ -50,3 +50,64 @@ test "the ground has a date seven days after a swelling was last confirmed, but 
   expect refill.stations.all(each => each.peak == :due(on(157)))
   expect refill.ground.peak == if days == 7 { PeakDue.due(on(157)) } else { :no_date }
 }
+
+// The stations go on steadily after `today`. Returns how many dates there were to check.
+fn expect_dates_come_true(stations: [Station], today: Int) -> Int {
+  so_far = stations.map(each => with_gap(each, today + 1, 9999))
+  ahead = outlook(so_far, Thresholds {}) else return 0
+  later = catalog.catalog(stations, Thresholds {})
+  var checked = 0
+  for refill in ahead.refills {
+    :due(range) = refill.ground.peak else continue
+    if not refill.stations.all(each => each.peak is :due(_)) { continue }
+    expect later.first_where(each => each.start == refill.sinking.start)?.recovery
+      == :regained(range)
+    checked += 1
+  }
+
+  checked
+}
+
+// The ground sinks on days 21 and 42, and is still below both peaks on day 65.
+fn sinking_twice() -> List<Station> {
+  pair([(20, 4.0), (1, -200.0), (20, 4.0), (1, -130.0), (90, 4.0)])
+}
+
+test "the ground's date comes true, wherever an outage falls" {
+  (first, days) = (each(1..55), each(1, 3, 7))
+  stations = sinking_twice()
+  both = stations.map(each => with_gap(each, first, first + days - 1))
+  expect expect_dates_come_true(both, 65) > 0
+  expect expect_dates_come_true([stations[0], both[1]], 65) > 0
+}
+
+test "the ground's date comes true, however a swap and gaps fall around a station's last reading" {
+  (last_read, days_missed, swap_day) = (each(58..=65), each(0, 3, 6), each(54..=66))
+  stations = sinking_twice()
+  patchy =
+    with_gap(with_gap(stations[1], last_read + 1, 65), last_read - days_missed, last_read - 1)
+  newcomer = with_gap(stations[0], 0, 44)  // It has no vote, but keeps the swelling confirmed.
+  serviced = [stations[0], with_swap(patchy, swap_day, 70.0), newcomer]
+
+  // There's no date only if the swap does keep PEAK REGAINED from having one.
+  later = catalog.catalog(serviced, Thresholds {})
+  expect expect_dates_come_true(serviced, 65)
+    == later.count(each => each.recovery is some(:regained(_)))
+}
+
+type Rate = Int where 2 <= it <= 6
+type Fall = Int where 130 <= it <= 300
+type SilentDays = Int where 0 <= it <= 7
+data Refiller { before: Rate, fall: Fall, after: Rate, silent: SilentDays }
+
+test "the ground's date comes true, whatever each station's rate" (refillers: [Refiller; 6]) {
+  stations = refillers.map(each => {
+    heights = ground([(20, F64(each.before)), (1, F64(-each.fall)), (160, F64(each.after))])
+    with_gap(station("S", heights), 42 - each.silent, 41)
+  })
+
+  far = station("FAR", ground([(41, 0.0)]))
+  for count in 2..=6 {
+    expect expect_dates_come_true(stations[..count] + [far], 41) == 1
+  }
+}

@@ -1,7 +1,9 @@
 // Says how far a station or the ground is from a sinking's peak, and when it would get back.
 import ./motion { Leg, Thresholds, Track, trusted_days }
-import ./network { Day, Range }
+import ./network { Day, Range, Reading, Station }
 import ./peak { FromPeak, History, Recovery }
+import ./series { Series }
+import ./swaps
 
 pub type PeakDue = regained(Range) | due(Range) | no_date | unknown
 
@@ -14,52 +16,88 @@ const horizon_days = 1000
 // Fitted rates that are equal may differ by this much rounding, in millimeters a day.
 const rounding = 1e-9
 
-// Returns one station's prospect for the sinking that may have had these days.
+// Returns one station's prospect for a sinking, given the legs that it has ahead of it.
 pub fn of_station(
   track: Track,
-  swaps: [Day],
+  ahead: [Leg],
   sinking: Range,
   began_by: Day,
   history: History,
-  thresholds: Thresholds,
 ) -> Prospect {
   is_watching = track.legs.last() is some(last) and history.today - last.to <= trusted_days
   from_peak = if is_watching { history.from_peak(track.legs, sinking, began_by) } else { none }
-  rate = if is_watching { track.rate } else { none }
 
   past = history.station_recovery(track.legs, sinking, began_by)
   due: PeakDue = if past is :regained(range) {
     :regained(range)
   } else if from_peak is none {
     :unknown
-  } else if rate is some(rising) and rising >= thresholds.swelling_rate - rounding {
-    last_read = track.legs[track.legs.size - 1].to
-    ahead = legs_ahead(last_read, rising, swaps, history.today)
+  } else {
     future = history.station_recovery(track.legs + ahead, sinking, began_by)
     if future is :regained(range) { :due(range) } else { :no_date }
-  } else {
-    :no_date
   }
 
-  Prospect { from_peak, rate, peak: due }
+  Prospect { from_peak, rate: if is_watching { track.rate } else { none }, peak: due }
 }
 
-// Returns the legs that a station would add if it rose on at this rate, and were read daily from
-// tomorrow until the horizon.
-fn legs_ahead(last_read: Day, rate: F64, swaps: [Day], today: Day) -> List<Leg> {
-  var ahead = List<Leg>(), from = last_read
-  for days in 1..=horizon_days {
-    to = Day.of(today + days) else break  // The calendar ends with the year 9999.
+// Returns the legs that a station would add if it rose on at its rate, and were read daily from
+// tomorrow until the horizon. There are none if it can have no date.
+pub fn legs_ahead(station: Station, trend: F64?, today: Day, thresholds: Thresholds) -> List<Leg> {
+  rate = trend else return []
+  if rate < thresholds.swelling_rate - rounding { return [] }
 
-    // A swap in the station's silence may still break the comparison.
-    has_swap = days == 1 and swaps.any(day => from <= day <= to)
-    is_lost = has_swap and to - from > trusted_days
-    rise = if is_lost { none } else { rate * F64(to - from) }
-    ahead.push(Leg { from, to, rise, has_swap })
-    from = to
+  days = days_ahead(station.readings[station.readings.size - 1].day, today)
+  var ahead = List.filled_by(days.size - 1, at => Leg {
+    from: days[at],
+    to: days[at + 1],
+    rise: rate * F64(days[at + 1] - days[at]),
+  })
+
+  // A recent swap may yet break the comparison with the peak.
+  for gap in recent_swap_gaps(station, rate, days.first_items(3)) {
+    if gap.latest - gap.earliest > trusted_days { return [] }
+    if gap.latest == today + 1 {
+      ahead[0] = Leg { ..ahead[0], from: gap.earliest, has_swap: true }
+    }
   }
 
   ahead
+}
+
+// Returns the day of the last reading, and each from tomorrow to the horizon or the calendar's end.
+fn days_ahead(last_read: Day, today: Day) -> List<Day> {
+  require last_read <= today
+
+  var days: List<Day> = [last_read]
+  for count in 0..horizon_days {
+    day = Day.of(today + 1 + count) else break
+    days.push(day)
+  }
+
+  days
+}
+
+// Supposes that the station rises on through these days, of which the first has its last reading.
+// For each that would follow a swap, this returns the days of the readings on either side. The
+// newest readings may be dropped as wild once others follow them, which widens those gaps.
+fn recent_swap_gaps(station: Station, rate: F64, days: [Day]) -> List<Range> {
+  var moves = swaps.moves(days.map(day => Reading { day, height: 0 }), station.swaps)
+  for edit move in moves {
+    micrometers =
+      (1000.0 * rate * F64(move.to - move.from)).round().to_int() else panic("a rate is finite")
+    if move.rise is not none { move.rise = micrometers }
+  }
+
+  points = Series(swaps.moves(station.readings, station.swaps) + moves).points
+  var gaps = List<Range>()
+  for at in 1..points.size {
+    (before, after) = (points[at - 1], points[at])
+    if after.day >= days[0] and before.run != after.run {
+      gaps.push(Range { earliest: before.day, latest: after.day })
+    }
+  }
+
+  gaps
 }
 
 // Returns the ground's prospect, from those of a sinking's stations and its PEAK REGAINED.

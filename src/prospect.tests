@@ -11,14 +11,9 @@ fn prospect_of(
 ) -> Prospect {
   sinking = on(first_day + 31)
   history = History { sinkings: [sinking], first_day, today: first_day + 60 }
-  of_station(
-    motion.track(watched, thresholds),
-    watched.swaps,
-    sinking,
-    sinking.latest,
-    history,
-    thresholds,
-  )
+  track = motion.track(watched, thresholds)
+  ahead = legs_ahead(watched, track.rate, history.today, thresholds)
+  of_station(track, ahead, sinking, sinking.latest, history)
 }
 
 fn refilling(fall: F64, rate: F64) -> Station {
