@@ -1,6 +1,6 @@
 // Says how far a station or the ground is from a sinking's peak, and when it would get back.
 import ./motion { Leg, Thresholds, Track, trusted_days }
-import ./network { Day, Range, Reading, Station }
+import ./network { Day, Range, Reading, Station, is_rising }
 import ./peak { FromPeak, History, Recovery }
 import ./series { Series }
 import ./swaps
@@ -67,9 +67,14 @@ pub fn legs_ahead(station: Station, trend: F64?, today: Day, thresholds: Thresho
 // Returns the day of the last reading, and each from tomorrow to the horizon or the calendar's end.
 fn days_ahead(last_read: Day, today: Day) -> List<Day> {
   require last_read <= today
+  claim result.first() == last_read and is_rising(result)
+  claim result.size <= 1001 and every at in 1..result.size { result[at] == today + at }
 
   var days: List<Day> = [last_read]
   for count in 0..horizon_days {
+    invariant days.size == count + 1 and days[0] == last_read
+    invariant every at in 1..days.size { days[at] == today + at }
+
     day = Day.of(today + 1 + count) else break
     days.push(day)
   }
@@ -81,6 +86,8 @@ fn days_ahead(last_read: Day, today: Day) -> List<Day> {
 // For each that would follow a swap, this returns the days of the readings on either side. The
 // newest readings may be dropped as wild once others follow them, which widens those gaps.
 fn recent_swap_gaps(station: Station, rate: F64, days: [Day]) -> List<Range> {
+  proved require is_rising(days), days.size > 0, station.readings.last()?.day == days[0]
+
   var moves = swaps.moves(days.map(day => Reading { day, height: 0 }), station.swaps)
   for edit move in moves {
     micrometers =
