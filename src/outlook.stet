@@ -1,10 +1,13 @@
 // Says how far the ground has to go to the peaks that it's still below, and when it would be there.
+part proofs/outlook
+
 import parallel
 import ./catalog { Episode }
 import ./motion { Leg, Thresholds, Track, trusted_days }
 import ./network { Day, Station }
 import ./peak { History }
 import ./prospect { Prospect }
+import ./swaps
 
 // `stations` has a prospect for each of the sinking's supporters, in their order.
 pub data Refill { sinking: Episode, ground: Prospect, stations: List<Prospect> }
@@ -12,20 +15,64 @@ pub data Refill { sinking: Episode, ground: Prospect, stations: List<Prospect> }
 // Today is the last observed day.
 pub data Outlook { today: Day, refills: List<Refill> }
 
+// The ground's row rests on several stations, and is regained exactly if the catalog says so.
+spec fn is_shared(refill: Refill) -> Bool {
+  refill.stations.size == refill.sinking.supporters.size
+    and prospect.needs_two(refill.ground, refill.stations)
+    and (refill.ground.peak is :regained(_)) == (refill.sinking.recovery is some(:regained(_)))
+}
+
 // Returns none if there's no catalog.
 pub fn outlook(stations: [Station], thresholds: Thresholds) -> Outlook? {
+  claim if result is some(found) {
+    every refill in found.refills { is_shared(refill) }
+  }
+
   tracks = all_tracks(stations, thresholds)
-  episodes = catalog.catalog_from(stations, tracks.map(track => track.legs), thresholds)
+  episodes = catalog.catalog_from(stations, legs_of(tracks), thresholds)
   today = (try episodes.last()).last_day
-  ahead = List.filled_by(
-    stations.size,
-    at => prospect.legs_ahead(stations[at], tracks[at].rate, today, thresholds),
-  )
-  outlook_of(episodes, tracks, ahead)
+  outlook_of(episodes, tracks, all_ahead(stations, tracks, today, thresholds))
+}
+
+// The whole outlook is the same, whatever the jumps at any number of swaps and stations.
+pub proof fn swaps_change_nothing(plain: [Station], jumped: [Station], thresholds: Thresholds) {
+  require plain.size == jumped.size
+  require every i, station in plain { swaps.differ_only_by_jumps(station, jumped[i]) }
+  claim if outlook(plain, thresholds) returns a and outlook(jumped, thresholds) returns b {
+    identical(a, b)
+  }
+
+  tracks_ignore_swaps(plain, jumped, thresholds)
+  prove every tracks: List<Track> {
+    every today: Day {
+      if all_ahead(plain, tracks, today, thresholds) returns a
+          and all_ahead(jumped, tracks, today, thresholds) returns b {
+        identical(a, b)
+      }
+    }
+  } by {
+    ahead_ignores_swaps(plain, jumped, tracks, today, thresholds)
+  }
+
+  same_members_sorted(network.observed_days(jumped), network.observed_days(plain), (a, b) => a < b)
 }
 
 fn all_tracks(stations: [Station], thresholds: Thresholds) -> List<Track> {
   parallel.map(stations, station => motion.track(station, thresholds))
+}
+
+fn legs_of(tracks: [Track]) -> List<List<Leg>> { tracks.map(track => track.legs) }
+
+fn all_ahead(
+  stations: [Station],
+  tracks: [Track],
+  today: Day,
+  thresholds: Thresholds,
+) -> List<List<Leg>> {
+  List.filled_by(
+    stations.size,
+    at => prospect.legs_ahead(stations[at], tracks[at].rate, today, thresholds),
+  )
 }
 
 // Lists the newest sinking, and each older one whose peak is known to be still ahead.

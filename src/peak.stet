@@ -151,11 +151,18 @@ fn History.has_missed_peak(self, legs: [Leg], fall: Size, sinking: Range) -> Boo
 // Returns where one station stood at its last reading, or none if it missed the peak or a swap
 // since then breaks the comparison.
 pub fn History.from_peak(self, legs: [Leg], sinking: Range, began_by: Day) -> FromPeak? {
+  claim @is_from_peak(result, legs, sinking, began_by)
+
   fall = try start_of_fall(legs, sinking)
   if @has_missed_peak(legs, fall, sinking) { return none }
 
   var height = 0.0
-  for at in fall..legs.size { height += try @trusted_rise(legs[at]) }
+  for at in fall..legs.size {
+    invariant identical(height, rise_in(legs, fall, at))
+    invariant every earlier in fall..at { @can_compare(legs[earlier]) }
+
+    height += try @trusted_rise(legs[at])
+  }
 
   FromPeak {
     lowest: height - @greatest_peak(legs, fall, sinking, began_by),

@@ -223,3 +223,28 @@ pub spec fn History.is_recovery(
       }
   }
 }
+
+// The heights are all that the station has moved since its fall began, less each peak. There are
+// none if it missed the peak, or if a leg since then can't be compared.
+pub spec fn History.is_from_peak(
+  self,
+  heights: FromPeak?,
+  legs: [Leg],
+  sinking: Range,
+  began_by: Int,
+) -> Bool {
+  opaque
+
+  fall = fall_in(legs, sinking) else return heights is none
+  if not (0 <= fall < legs.size)
+      or sinking.earliest - legs[fall].from > 7
+      or @may_have_missed_peak(legs, fall)
+      or any at in fall..legs.size { not @can_compare(legs[at]) } {
+    return heights is none
+  }
+
+  moved = rise_in(legs, fall, legs.size)
+  heights is some(found)
+    and identical(found.lowest, moved - @greatest_peak_of(legs, fall, sinking, began_by))
+    and identical(found.highest, moved - @least_peak_of(legs[..fall]))
+}

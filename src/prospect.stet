@@ -1,4 +1,6 @@
 // Says how far a station or the ground is from a sinking's peak, and when it would get back.
+part proofs/prospect
+
 import ./motion { Leg, Thresholds, Track, trusted_days }
 import ./network { Day, Range, Reading, Station, is_rising }
 import ./peak { FromPeak, History, Recovery }
@@ -107,8 +109,24 @@ fn recent_swap_gaps(station: Station, rate: F64, days: [Day]) -> List<Range> {
   gaps
 }
 
+// One station alone never gives the ground a number or a date, and two always give it a number.
+pub spec fn needs_two(ground: Prospect, stations: [Prospect]) -> Bool {
+  (ground.from_peak is not none) == (stations.count(each => each.from_peak is not none) >= 2)
+    and (ground.rate is not none) == (stations.count(each => each.rate is not none) >= 2)
+    and if ground.peak is :due(_) {
+      stations.count(each => each.peak is :due(_) | :regained(_)) >= 2
+    }
+}
+
 // Returns the ground's prospect, from those of a sinking's stations and its PEAK REGAINED.
 pub fn of_ground(stations: [Prospect], recovery: Recovery?, is_swelling: Bool) -> Prospect {
+  claim needs_two(result, stations)
+  claim (result.peak is :regained(_)) == (recovery is some(:regained(_)))
+  claim if result.peak is :due(_) { is_swelling }
+  claim if is_swelling and result.peak is not :regained(_) {
+    peak.is_vote_of(result.peak.vote(), votes(stations))
+  }
+
   heights = stations.filter_map(station => station.from_peak)
   from_peak = if shared_level(heights.map(each => each.lowest)) is some(lowest)
       and shared_level(heights.map(each => each.highest)) is some(highest) {
@@ -144,8 +162,11 @@ fn PeakDue.vote(self) -> Recovery {
   }
 }
 
+fn votes(stations: [Prospect]) -> List<Recovery> { stations.map(station => station.peak.vote()) }
+
 fn shared_due(stations: [Prospect], is_swelling: Bool) -> PeakDue {
-  match peak.shared_recovery(stations.map(station => station.peak.vote())) {
+  proof dates_are_votes(stations, votes(stations))
+  match peak.shared_recovery(votes(stations)) {
     :regained(range) if is_swelling => :due(range)
     :regained(_) | :not_yet => :no_date
     :unknown => :unknown
