@@ -4,8 +4,8 @@ part proofs/outlook
 import parallel
 import ./catalog { Episode }
 import ./motion { Leg, Thresholds, Track, trusted_days }
-import ./network { Day, Station }
-import ./peak { History }
+import ./network { Day, Range, Station }
+import ./peak { History, Recovery }
 import ./prospect { Prospect }
 import ./swaps
 
@@ -22,10 +22,16 @@ spec fn is_shared(refill: Refill) -> Bool {
     and (refill.ground.peak is :regained(_)) == (refill.sinking.recovery is some(:regained(_)))
 }
 
+// Every due date ends after today.
+spec fn ends_after(refill: Refill, today: Day) -> Bool {
+  (every station in refill.stations { station.is_timely(today) })
+    and if refill.ground.peak is :due(range) { range.latest > today }
+}
+
 // Returns none if there's no catalog.
 pub fn outlook(stations: [Station], thresholds: Thresholds) -> Outlook? {
   claim if result is some(found) {
-    every refill in found.refills { is_shared(refill) }
+    every refill in found.refills { is_shared(refill) and ends_after(refill, found.today) }
   }
 
   tracks = all_tracks(stations, thresholds)
@@ -69,15 +75,19 @@ fn all_ahead(
   today: Day,
   thresholds: Thresholds,
 ) -> List<List<Leg>> {
-  List.filled_by(
-    stations.size,
-    at => prospect.legs_ahead(stations[at], tracks[at].rate, today, thresholds),
-  )
+  List.filled_by(stations.size, at => {
+    moves = swaps.moves(stations[at].readings, stations[at].swaps)
+    prospect.legs_ahead(moves, stations[at].swaps, tracks[at].rate, today, thresholds)
+  })
 }
 
 // Lists the newest sinking, and each older one whose peak is known to be still ahead.
 fn outlook_of(episodes: [Episode], tracks: [Track], ahead: [List<Leg>]) -> Outlook {
   require episodes.size > 0
+  proved require catalog.are_peaks_judged(episodes, legs_of(tracks))
+  proved require every legs in ahead {
+    prospect.are_ahead(legs, episodes[episodes.size - 1].last_day)
+  }
 
   history = catalog.history_of(episodes)
   last = episodes[episodes.size - 1]
@@ -100,11 +110,20 @@ fn refill_of(
   history: History,
   is_swelling: Bool,
 ) -> Refill {
+  proved require every legs in ahead { prospect.are_ahead(legs, history.today) }
+  proved require is_judged_by(sinking, history, legs_of(tracks))
+  claim identical(result.sinking, sinking)
+    and is_shared(result)
+    and ends_after(result, history.today)
+
   (days, began_by) = (sinking.possible_days(), sinking.start.latest)
   stations = sinking.supporters.map(supporter => {
     at = supporter.station
     prospect.of_station(tracks[at], ahead[at], days, began_by, history)
   })
 
-  Refill { sinking, ground: prospect.of_ground(stations, sinking.recovery, is_swelling), stations }
+  ground = prospect.of_ground(stations, sinking.recovery, is_swelling)
+  refill = Refill { sinking, ground, stations }
+  proof ground_ends_after(refill, days, history, legs_of(tracks))
+  refill
 }

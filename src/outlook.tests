@@ -1,5 +1,4 @@
 import ./ground { ground, station, with_gap, with_swap }
-import ./network { Range }
 import ./prospect { PeakDue }
 
 fn on(day: Day) -> Range { Range { earliest: day, latest: day } }

@@ -1,5 +1,5 @@
 // Says when the ground was back at the height from which it sank.
-part peak_rules
+part peak_rules, proofs/peak
 
 import ./motion { Leg, trusted_days }
 import ./network { Day, Range }

@@ -5,7 +5,7 @@ import ./motion { Leg, Thresholds, Track, trusted_days }
 import ./network { Day, Range, Reading, Station, is_rising }
 import ./peak { FromPeak, History, Recovery }
 import ./series { Series }
-import ./swaps
+import ./swaps { Move }
 
 pub type PeakDue = regained(Range) | due(Range) | no_date | unknown
 
@@ -18,6 +18,32 @@ const horizon_days = 1000
 // Fitted rates that are equal may differ by this much rounding, in millimeters a day.
 const rounding = 1e-9
 
+pub spec fn are_ahead(legs: [Leg], today: Int) -> Bool {
+  every leg in legs { leg.motion is none and today < leg.to <= today + 1000 }
+}
+
+// A due date ends after today, and at most 1000 days after.
+pub spec fn Prospect.is_timely(self, today: Int) -> Bool {
+  if @peak is :due(range) { today < range.latest <= today + 1000 }
+}
+
+// A station is regained exactly if it is for PEAK REGAINED, and can tell if it can there.
+pub spec fn Prospect.keeps_vote(self, past: Recovery) -> Bool {
+  (@peak is :regained(_)) == (past is :regained(_)) and if past == :not_yet { @peak != :unknown }
+}
+
+pub spec fn Prospect.follows(
+  self,
+  history: History,
+  legs: [Leg],
+  sinking: Range,
+  began_by: Day,
+) -> Bool {
+  any past: Recovery {
+    history.is_recovery(past, legs, sinking, began_by) and @keeps_vote(past)
+  }
+}
+
 // Returns one station's prospect for a sinking, given the legs that it has ahead of it.
 pub fn of_station(
   track: Track,
@@ -26,17 +52,30 @@ pub fn of_station(
   began_by: Day,
   history: History,
 ) -> Prospect {
+  proved require are_ahead(ahead, history.today)
+  claim result.is_timely(history.today)
+  claim result.follows(history, track.legs, sinking, began_by)
+
   is_watching = track.legs.last() is some(last) and history.today - last.to <= trusted_days
   from_peak = if is_watching { history.from_peak(track.legs, sinking, began_by) } else { none }
 
   past = history.station_recovery(track.legs, sinking, began_by)
+  prove if past == :not_yet { from_peak is not none } by {
+    peak.waiting_has_height(history, track.legs, sinking, began_by)
+  }
+
   due: PeakDue = if past is :regained(range) {
     :regained(range)
   } else if from_peak is none {
     :unknown
   } else {
     future = history.station_recovery(track.legs + ahead, sinking, began_by)
-    if future is :regained(range) { :due(range) } else { :no_date }
+    if future is :regained(range) {
+      proof peak.return_is_ahead(history, track.legs, ahead, sinking, began_by, past, range)
+      :due(range)
+    } else {
+      :no_date
+    }
   }
 
   Prospect { from_peak, rate: if is_watching { track.rate } else { none }, peak: due }
@@ -44,11 +83,20 @@ pub fn of_station(
 
 // Returns the legs that a station would add if it rose on at its rate, and were read daily from
 // tomorrow until the horizon. There are none if it can have no date.
-pub fn legs_ahead(station: Station, trend: F64?, today: Day, thresholds: Thresholds) -> List<Leg> {
+pub fn legs_ahead(
+  moves: [Move],
+  swap_days: [Day],
+  trend: F64?,
+  today: Day,
+  thresholds: Thresholds,
+) -> List<Leg> {
+  proved require swaps.are_end_to_end(moves)
+  claim are_ahead(result, today)
+
   rate = trend else return []
   if rate < thresholds.swelling_rate - rounding { return [] }
 
-  days = days_ahead(station.readings[station.readings.size - 1].day, today)
+  days = days_ahead(moves[moves.size - 1].to, today)
   var ahead = List.filled_by(days.size - 1, at => Leg {
     from: days[at],
     to: days[at + 1],
@@ -56,7 +104,7 @@ pub fn legs_ahead(station: Station, trend: F64?, today: Day, thresholds: Thresho
   })
 
   // A recent swap may yet break the comparison with the peak.
-  for gap in recent_swap_gaps(station, rate, days.first_items(3)) {
+  for gap in recent_swap_gaps(moves, swap_days, rate, days.first_items(3)) {
     if gap.latest - gap.earliest > trusted_days { return [] }
     if gap.latest == today + 1 {
       ahead[0] = Leg { ..ahead[0], from: gap.earliest, has_swap: true }
@@ -87,17 +135,18 @@ fn days_ahead(last_read: Day, today: Day) -> List<Day> {
 // Supposes that the station rises on through these days, of which the first has its last reading.
 // For each that would follow a swap, this returns the days of the readings on either side. The
 // newest readings may be dropped as wild once others follow them, which widens those gaps.
-fn recent_swap_gaps(station: Station, rate: F64, days: [Day]) -> List<Range> {
-  proved require is_rising(days), days.size > 0, station.readings.last()?.day == days[0]
+fn recent_swap_gaps(moves: [Move], swap_days: [Day], rate: F64, days: [Day]) -> List<Range> {
+  proved require swaps.are_end_to_end(moves), is_rising(days)
+  proved require days.size > 0, moves.last()?.to == days[0]
 
-  var moves = swaps.moves(days.map(day => Reading { day, height: 0 }), station.swaps)
-  for edit move in moves {
+  var coming = swaps.moves(days.map(day => Reading { day, height: 0 }), swap_days)
+  for edit move in coming {
     micrometers =
       (1000.0 * rate * F64(move.to - move.from)).round().to_int() else panic("a rate is finite")
     if move.rise is not none { move.rise = micrometers }
   }
 
-  points = Series(swaps.moves(station.readings, station.swaps) + moves).points
+  points = Series(moves + coming).points
   var gaps = List<Range>()
   for at in 1..points.size {
     (before, after) = (points[at - 1], points[at])
@@ -123,6 +172,7 @@ pub fn of_ground(stations: [Prospect], recovery: Recovery?, is_swelling: Bool) -
   claim needs_two(result, stations)
   claim (result.peak is :regained(_)) == (recovery is some(:regained(_)))
   claim if result.peak is :due(_) { is_swelling }
+  claim is_voted_if_due(result, stations, recovery)
   claim if is_swelling and result.peak is not :regained(_) {
     peak.is_vote_of(result.peak.vote(), votes(stations))
   }

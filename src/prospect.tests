@@ -12,7 +12,8 @@ fn prospect_of(
   sinking = on(first_day + 31)
   history = History { sinkings: [sinking], first_day, today: first_day + 60 }
   track = motion.track(watched, thresholds)
-  ahead = legs_ahead(watched, track.rate, history.today, thresholds)
+  moves = swaps.moves(watched.readings, watched.swaps)
+  ahead = legs_ahead(moves, watched.swaps, track.rate, history.today, thresholds)
   of_station(track, ahead, sinking, sinking.latest, history)
 }
 

@@ -206,7 +206,7 @@ spec fn are_sinkings_found(all: [Episode], timeline: Timeline) -> Bool {
 }
 
 // The days of the catalog's sinkings, and its first and last days.
-spec fn is_history_of(history: History, all: [Episode]) -> Bool {
+pub spec fn is_history_of(history: History, all: [Episode]) -> Bool {
   all.size > 0
     and history.first_day == all[0].first_day
     and history.today == all[all.size - 1].last_day
@@ -238,7 +238,7 @@ spec fn is_recovery_of(
   }
 }
 
-spec fn is_judged(episode: Episode, history: History, legs: [List<Leg>]) -> Bool {
+pub spec fn is_judged(episode: Episode, history: History, legs: [List<Leg>]) -> Bool {
   recovery = episode.recovery else return episode.motion != :sinking
   episode.motion == :sinking and any span: Range {
     is_span_of(span, episode)
@@ -246,7 +246,7 @@ spec fn is_judged(episode: Episode, history: History, legs: [List<Leg>]) -> Bool
   }
 }
 
-spec fn are_peaks_judged(all: [Episode], legs: [List<Leg>]) -> Bool {
+pub spec fn are_peaks_judged(all: [Episode], legs: [List<Leg>]) -> Bool {
   all.size == 0 or any history: History {
     is_history_of(history, all) and every episode in all { is_judged(episode, history, legs) }
   }
