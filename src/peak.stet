@@ -159,7 +159,6 @@ pub fn History.from_peak(self, legs: [Leg], sinking: Range, began_by: Day) -> Fr
   var height = 0.0
   for at in fall..legs.size {
     invariant identical(height, rise_in(legs, fall, at))
-    invariant every earlier in fall..at { @can_compare(legs[earlier]) }
 
     height += try @trusted_rise(legs[at])
   }

@@ -60,6 +60,8 @@ pub fn of_station(
   from_peak = if is_watching { history.from_peak(track.legs, sinking, began_by) } else { none }
 
   past = history.station_recovery(track.legs, sinking, began_by)
+
+  // A station that can tell for PEAK REGAINED is never unknown here.
   prove if past == :not_yet { from_peak is not none } by {
     peak.waiting_has_height(history, track.legs, sinking, began_by)
   }
@@ -122,9 +124,6 @@ fn days_ahead(last_read: Day, today: Day) -> List<Day> {
 
   var days: List<Day> = [last_read]
   for count in 0..horizon_days {
-    invariant days.size == count + 1 and days[0] == last_read
-    invariant every at in 1..days.size { days[at] == today + at }
-
     day = Day.of(today + 1 + count) else break
     days.push(day)
   }

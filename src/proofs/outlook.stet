@@ -32,6 +32,7 @@ proof fn ahead_ignores_swaps(
     identical(a, b)
   }
 
+  // The legs ahead see a station's heights only through its moves.
   prove every i, station in plain {
     swaps.moves(station.readings, station.swaps) == swaps.moves(jumped[i].readings, jumped[i].swaps)
   } by {

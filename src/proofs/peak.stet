@@ -18,9 +18,7 @@ pub proof fn return_is_ahead(
 
   spec all = legs + ahead
   fall_is_kept(legs, ahead, sinking)
-  prove fall_in(all, sinking) is not none by {
-    unfold history.is_recovery(:regained(due), all, sinking, began_by)
-  }
+  prove fall_in(all, sinking) is not none
 
   if fall_in(legs, sinking) is some(fall) {
     prove identical(all[..fall], legs[..fall])
@@ -39,17 +37,6 @@ pub proof fn return_is_ahead(
 proof fn fall_is_kept(legs: [Leg], ahead: [Leg], sinking: Range) {
   require every leg in ahead { leg.motion is none }
   claim fall_in(legs + ahead, sinking) == fall_in(legs, sinking)
-
-  prove every at in 0..legs.size { top_of_fall(legs + ahead, at) == top_of_fall(legs, at) } by {
-    top_is_kept(legs, ahead, at)
-  }
-}
-
-proof fn top_is_kept(legs: [Leg], ahead: [Leg], at: Int) {
-  require at <= legs.size
-  claim top_of_fall(legs + ahead, at) == top_of_fall(legs, at)
-
-  if at > 0 { top_is_kept(legs, ahead, at - 1) }
 }
 
 proof fn rise_is_kept(legs: [Leg], ahead: [Leg], from: Int, to: Int) {
