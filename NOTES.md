@@ -2,6 +2,11 @@
 
 ## Open questions about the spec
 
+- **May rule 10 give way to the catalog's answers, which were to stay?** Each run fits the whole record
+  again, so new readings can change how an old bend of a few millimeters is fitted, even without noise.
+  If B rests for 4 days after a sinking and then rises 1 mm a day for 22, a longer record loses the rest,
+  and PEAK REGAINED comes 7 days before PEAK DUE. Also, a station that's within its range has no vote in
+  the catalog, so PEAK REGAINED can be earlier than PEAK DUE until all of the stations are surely back.
 - **What is PEAK DUE if a swap since a station's last reading will break the comparison?** Say that it
   was last read 7 days ago, and swapped since. It has a FROM PEAK and a RATE, but PEAK REGAINED's rules
   would never give it a day. It gets `no date`. With `unknown` it would leave the vote, and the ground

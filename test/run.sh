@@ -18,10 +18,13 @@ expect_text() {
   grep -qF -- "$2" "$1" || { echo "expected '$2' in $1, but got: $(cat "$1")"; exit 1; }
 }
 
-# The example prints the table that README.md shows.
+# The example prints the tables that README.md shows.
 project=$(dirname "$0")/..
 expect_exit 0 "$PROGRAM" "$project/examples/positions.csv" "$project/examples/log.csv"
 grep -E '^(KIND|pause|swelling|sinking) ' "$project/README.md" | diff - out
+expect_exit 0 "$PROGRAM" "$project/examples/positions.csv" "$project/examples/log.csv" \
+  --outlook --as-of 2024-04-15
+grep -E '^(SINKING|2024-03-26) ' "$project/README.md" | diff - out
 
 # A catalog that couldn't be written isn't reported as a success.
 if [ -w /dev/full ]; then
