@@ -110,3 +110,10 @@ test "the ground's date comes true, whatever each station's rate" (refillers: [R
     expect expect_dates_come_true(stations[..count] + [far], 41) == 1
   }
 }
+
+test "a silent station has no date if it was swapped during a later sinking" {
+  stations = pair([(20, 4.0), (1, -200.0), (20, 4.0), (1, -130.0), (2, 4.0)])
+  silent = with_gap(stations[0], 41, 44)
+  expect refills_of(stations + [silent])[0].stations[2].peak == :due(on(71))
+  expect refills_of(stations + [with_swap(silent, 42, 0.0)])[0].stations[2].peak == :no_date
+}

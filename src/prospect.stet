@@ -2,7 +2,7 @@
 part proofs/prospect
 
 import ./motion { Leg, Thresholds, Track, trusted_days }
-import ./network { Day, Range, Reading, Station, is_rising }
+import ./network { Day, Range, Reading, is_rising }
 import ./peak { FromPeak, History, Recovery }
 import ./series { Series }
 import ./swaps { Move }

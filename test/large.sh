@@ -31,3 +31,8 @@ test "$(grep -c '^pause' catalog)" = 1
 test "$(grep -c '^swelling' catalog)" = 20
 test "$(grep -c '^sinking' catalog)" = 19
 grep -q '^sinking  *2020-11-30  *2020-11-30 ' catalog
+
+# Only the newest sinking is left, and like the others it takes 99 days to refill, give or take one.
+"$PROGRAM" positions log --outlook > outlook
+test "$(grep -c '^20' outlook)" = 11
+grep -q '^2025-11-04  *ground .* +2.4  2026-02-1[012]$' outlook
