@@ -2,15 +2,7 @@
 
 ## Open questions about the spec
 
-- **May rule 10 give way to the catalog's answers, which were to stay?** Each run fits the whole record
-  again, so new readings can change how an old bend of a few millimeters is fitted, even without noise.
-  If B rests for 4 days after a sinking and then rises 1 mm a day for 22, a longer record loses the rest,
-  and PEAK REGAINED comes 7 days before PEAK DUE. Also, a station that's within its range has no vote in
-  the catalog, so PEAK REGAINED can be earlier than PEAK DUE until all of the stations are surely back.
-- **What is PEAK DUE if a swap since a station's last reading will break the comparison?** Say that it
-  was last read 7 days ago, and swapped since. It has a FROM PEAK and a RATE, but PEAK REGAINED's rules
-  would never give it a day. It gets `no date`. With `unknown` it would leave the vote, and the ground
-  could then be due on a day that has passed.
+None.
 
 ## Rules that must always hold
 
@@ -27,9 +19,13 @@
    dates: where a lone fall changes those, the supporters and movements follow them.
 9. Every station listed for a sinking fell in it, and none listed for a swelling has a downward movement.
 10. Without noise, if all of a sinking's stations are due and go on at their RATE, read daily, the
-    ground's PEAK DUE date becomes its PEAK REGAINED.
+    ground's PEAK DUE date becomes its PEAK REGAINED. That holds once all of them are surely back, and
+    only if the new readings leave the fit of the earlier ones as it was. Otherwise the catalog's answer stands.
 11. One station alone never gives the ground a number or a date, and every due date ends after today.
 12. No jump at a logged swap, and no good row after `--as-of`, changes any answer.
+13. With a reference, adding one amount to every station's height on a day, the reference's included,
+    changes no answer.
+14. The reference never supports an episode, or has a row in the outlook.
 
 ## Other rules that a user would notice
 
@@ -102,3 +98,7 @@
 - A peak that would be due after 9999-12-31 has `no date`.
 - `--outlook` refuses the input that the catalog refuses. So does an `--as-of` that leaves too little.
 - The warning about a swap at a station with no positions goes by the rows up to `--as-of`.
+- A swap at the reference counts as a swap at every station, since its jump is in all of their heights.
+- A station that was only read on days that the reference missed still has positions, so its swaps get
+  no warning.
+- The warning about the reference's missed days comes even if they leave too little for a catalog.
