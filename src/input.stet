@@ -2,7 +2,7 @@
 import csv
 import time
 import unicode
-import ./network { Day, Height, Reading, Station }
+import ./network { Day, Height, Reading, Station, max_position }
 
 data PositionRow { station: Text, date: time.Date, up_mm: F64? }
 PositionRow is csv.Csv
@@ -42,7 +42,9 @@ fn station_name(cell: Str, line: Int) -> Text {
   name
 }
 
-fn height_from_mm(mm: F64) -> Height? { Height.of(try (mm * 1000.0).round().to_int()) }
+fn height_from_mm(mm: F64) -> Height? {
+  try (mm * 1000.0).round().to_int(-max_position, max_position)
+}
 
 fn is_after(day: Day, as_of: Day?) -> Bool { as_of is some(last) and day > last }
 

@@ -30,6 +30,12 @@ test "a bad position is refused with its line" {
   expect complaint(good + row).contains("line 3")
 }
 
+test "a position may be 10,000 km from zero, but no further" {
+  row = header + "A,2024-01-01,{each("", "-")}10000000000"
+  expect complaint(row) == "accepted"
+  expect complaint(row + ".001") == "line 2: up_mm must be a number within 10,000 km of zero"
+}
+
 test "a missing column is refused, even with no rows" {
   expect complaint("station,date,height\n").contains("up_mm")
   var stations = List<Station>()

@@ -6,9 +6,12 @@ pub type Day = time.DayNumber
 // Some day from `earliest` to `latest`, including both.
 pub data Range { earliest: Day, latest: Day } where earliest <= latest
 
-// In micrometers, from any fixed level within 10,000 km, so even the Earth's center will do. Whole
-// numbers let the jump of an antenna swap cancel exactly.
-pub type Height = Int where -10_000_000_000_000 <= it <= 10_000_000_000_000
+// A position is measured from any fixed level within 10,000 km, so even the Earth's center will do.
+pub const max_position = 10_000_000_000_000
+
+// A position, or the difference of two, in micrometers. Whole numbers let the jump of an antenna
+// swap cancel exactly.
+pub type Height = Int where -2 * max_position <= it <= 2 * max_position
 
 pub data Reading { day: Day, height: Height }
 
