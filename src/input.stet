@@ -36,8 +36,10 @@ fn for_each_row<Row: csv.Csv + Owned, E>(text: Str, handle: fn(Row, Int) fails E
 fn quoted(cell: Str) -> Text { "\"" + cell.replace("\"", "\"\"") + "\"" }
 
 // One station under two spellings mustn't count as two, or lose its swaps.
+pub fn standard_name(spelling: Str) -> Text { unicode.upper(unicode.name_key(spelling)) }
+
 fn station_name(cell: Str, line: Int) -> Text {
-  name = unicode.upper(unicode.name_key(cell))
+  name = standard_name(cell)
   if name.is_empty() { fail BadRow { line, problem: "the station has no name" } }
   name
 }

@@ -8,6 +8,7 @@ import ./input
 import ./motion { Thresholds }
 import ./network { Station }
 import ./outlook
+import ./reference
 import ./report
 
 const usual = Thresholds {}
@@ -21,6 +22,7 @@ data Options {
   json: Bool,                                     // print JSON in place of a table
   outlook: Bool,                                  // print how far it is to the peak, and when
   as_of: time.Date?,                              // leave out the rows after this date
+  reference: Text?,                               // measure the other stations from this one
   swelling_rate: Positive = usual.swelling_rate,  // the slowest rise that's swelling, in mm a day
   sinking_rate: Positive = usual.sinking_rate,    // the slowest fall that's sudden, in mm a day
   // the least that a station has to swell or sink in all, in mm
@@ -28,7 +30,10 @@ data Options {
 }
 
 Options is cli.Cli {
-  positions as "POSITIONS", log as "LOG", as_of as "--as-of DATE"
+  positions as "POSITIONS",
+  log as "LOG",
+  as_of as "--as-of DATE",
+  reference as "--reference STATION"
 }
 
 data Failure { exit_code: u8, message: Text }
@@ -54,7 +59,19 @@ fn read_stations(options: Options) -> List<Station> {
     Log.line("groundswell: warning: the log has a swap at {name}, which has no positions")
   }
 
-  stations
+  spelling = options.reference else return stations
+  measured_from(stations, input.standard_name(spelling), options.positions)
+}
+
+fn measured_from(stations: [Station], name: Str, positions: cli.File) -> List<Station> {
+  measured = reference.measure_from(stations, name)
+    else fail bad_input(positions, "the reference {name} has no positions")
+  (shown, missed) = (system.unquoted_line(name), measured.missed_days)
+  if missed > 0 {
+    Log.line("groundswell: warning: {shown} missed {missed} of the other stations' days")
+  }
+
+  measured.stations
 }
 
 fn catalog_text(stations: [Station], thresholds: Thresholds, is_json: Bool) -> Text? {

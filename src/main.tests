@@ -635,3 +635,169 @@ test "--json prints the outlook to a tenth, and leaves its blanks out" with scen
   ]
   expect_output(stations, expected.replace("\n", "") + "\n", "--outlook --json")
 }
+
+// Adds each day's error, in millimeters and from 2023-01-01 on, to every station's height.
+fn with_shared_errors(stations: [Station], errors: [Int]) -> List<Station> {
+  stations.map(plain => Station {
+    ..plain,
+    readings: plain.readings.map(each => {
+      Reading { ..each, height: each.height + 1000 * errors[each.day - new_year] }
+    }),
+  })
+}
+
+// FAR stands still at 500 mm for this many days.
+fn far(days: Size) -> Station { in_2023(station("FAR", List.filled(days, 500.0))) }
+
+fn missed_warning(name: Str, days: Int) -> Text {
+  "groundswell: warning: {name} missed {days} of the other stations' days\n"
+}
+
+test "--reference cancels a dip that every station shares" with scenarios {
+  expected = """
+    KIND   START       END      MOVEMENT  PEAK REGAINED  STATIONS
+    pause  2023-01-01  ongoing      0 mm                 A 0, B 0
+
+    """
+  errors = List.filled_by(40, day => if 15 <= day < 20 { -40 } else { 0 })
+  stations = with_shared_errors(two_stations([(39, 0.0)]) + [far(40)], errors)
+  with_files(as_csv(stations), empty_log, () => {
+    expect run_command("positions log").stdout.contains("sinking")
+    expect run_command("positions log --reference FAR") == CommandResult { stdout: expected }
+  })
+}
+
+test "--reference finds the episodes under errors that change daily" with scenarios {
+  expected = """
+    KIND      START       END         MOVEMENT  PEAK REGAINED  STATIONS
+    pause     2023-01-01  2023-01-13      0 mm                 A 0, B 0, C 0
+    swelling  2023-01-14  2023-02-02    +60 mm                 A +100, B +60
+    sinking   2023-02-03  2023-02-03    -48 mm  2023-02-19     A -80, B -48
+    swelling  2023-02-04  2023-02-23    +60 mm                 A +100, B +60
+    pause     2023-02-24  ongoing         0 mm                 A 0, B 0, C 0
+
+    """
+  errors = [
+    -17, 11, 23, -21, -9, -18, 6, 23, 3, 5, 16, -1, 25, -12, -19, 6, -24, -1, 2, 13, 23, 24, -25,
+    19, 3, -8, 21, -11, 12, -19, -5, -24, -24, -24, 16, 9, -25, -1, 18, -12, 2, 21, -24, 8, -11, 23,
+    3, 6, 10, -11, -3, -11, 18, -11, 23, 4, -7, -24, 1, 10, 16, -19, -14, 15, 21, -7,
+  ]
+  near = two_stations([(12, 0.0), (20, 5.0), (1, -80.0), (20, 5.0), (12, 0.0)])
+  stations = near + [moving("C", [(65, 0.0)]), far(66)]
+  expect_output(with_shared_errors(stations, errors), expected, "--reference far")
+}
+
+test "days that the reference missed are a gap at every station, with one warning" with scenarios {
+  expected = """
+    KIND     START                   END                     MOVEMENT  PEAK REGAINED  STATIONS
+    pause    2023-01-01              2023-01-19..2023-01-23      0 mm                 A 0, B 0
+    sinking  2023-01-20..2023-01-24  2023-01-20..2023-01-24    -60 mm  not yet        A ~-100, B ~-60
+    pause    2023-01-21..2023-01-25  ongoing                     0 mm                 A ~0, B ~0
+
+    """
+  errors = [
+    -22, -20, -20, -2, -15, 22, 17, -6, -9, 13, -12, 13, -23, 12, 18, -15, 2, 15, 0, 21, 7, -2, 9,
+    3, 7, -8, -23, -24, -2, 4, -5, -1, 2, 8, -15, 10, -14, -10, -11, -24, -14, -5,
+  ]
+  stations = two_stations([(20, 0.0), (1, -100.0), (20, 0.0)])
+    + [with_gap(far(42), new_year + 19, new_year + 22)]
+  with_files(as_csv(with_shared_errors(stations, errors)), empty_log, () => {
+    expect run_command("positions log --reference FAR")
+      == CommandResult { stdout: expected, stderr: missed_warning("FAR", 4) }
+  })
+}
+
+test "--as-of comes before the reference, whose missed days can't be today" with scenarios {
+  expected = """
+    \{"today":"2023-02-18","sinkings":[\{"start":\{"earliest":"2023-02-03","latest":"2023-02-03"},
+    "ground":\{"from_peak_mm":\{"lowest":-75,"highest":-75},"mm_a_day":3,
+    "peak":\{"status":"due","earliest":"2023-03-05","latest":"2023-03-05"}},"stations":[
+    \{"name":"A","from_peak_mm":\{"lowest":-75,"highest":-75},"mm_a_day":5,
+    "peak":\{"status":"due","earliest":"2023-03-05","latest":"2023-03-05"}},
+    \{"name":"B","from_peak_mm":\{"lowest":-45,"highest":-45},"mm_a_day":3,
+    "peak":\{"status":"due","earliest":"2023-03-05","latest":"2023-03-05"}}]}]}
+    """
+  errors = [
+    -10, 12, 9, -17, -2, 13, 5, 15, 12, -21, 13, -25, 5, -9, 10, -11, -13, 20, 5, 9, 10, 5, 0, 15,
+    -16, -11, 15, -16, 8, -1, 22, -25, 17, 24, -21, -15, 23, 12, -23, -6, 24, -24, -8, 5, 13, 21,
+    -1, 20, 25, 2, 0, 21, 11, 3, -17, -2, -19, -23, -17,
+  ]
+  stations = two_stations([(12, 0.0), (20, 5.0), (1, -150.0), (25, 5.0)])
+    + [with_gap(far(59), new_year + 49, new_year + 56)]
+  with_files(as_csv(with_shared_errors(stations, errors)), empty_log, () => {
+    expect run_command("positions log --reference FAR --outlook --json --as-of 2023-02-21")
+      == CommandResult {
+        stdout: expected.replace("\n", "") + "\n",
+        stderr: missed_warning("FAR", 3),
+      }
+  })
+}
+
+test "a day on which only the reference was read isn't observed" with scenarios {
+  expected = """
+    \{"episodes":[\{"kind":"swelling","first_day":"2023-01-06","last_day":"2023-01-25",
+    "start":\{"earliest":"2023-01-06","latest":"2023-01-06"},
+    "end":\{"earliest":"2023-01-25","latest":"2023-01-25"},"movement_mm":57,"stations":[
+    \{"name":"A","movement_mm":95,"is_approximate":false},
+    \{"name":"B","movement_mm":57,"is_approximate":false}]}]}
+    """
+  errors = [
+    -10, -6, -19, 21, 0, 5, -16, -20, -21, -24, 0, 10, -7, 23, -22, -11, 8, 9, -2, -8, 24, -14, -19,
+    -9, -12, -24, 16, -9, -8, -13,
+  ]
+  near = two_stations([(24, 5.0)]).map(each => with_gap(each, new_year, new_year + 4))
+  stations = with_shared_errors(near + [far(30)], errors)
+  expect_output(stations, expected.replace("\n", "") + "\n", "--reference FAR --json")
+}
+
+test "the reference isn't one of the two stations that a catalog needs" with scenarios {
+  with_files(as_csv([moving("A", [(29, 0.0)]), far(30)][each(0, 1)..]), empty_log, () => {
+    expect run_command("positions log --reference FAR {each("", "--outlook")}")
+      == refusal(1, "positions: no two stations overlap for long enough to establish an episode")
+  })
+}
+
+test "a reference with no positions exits with 1" with scenarios {
+  positions = as_csv(two_stations([(29, 0.0)]) + [far(30)]) + each("", "HILL,2023-01-01,\n")
+  with_files(positions, empty_log, () => {
+    expect run_command("positions log --reference hill")
+      == refusal(1, "positions: the reference HILL has no positions")
+  })
+}
+
+test "so does one whose positions are all after --as-of" with scenarios {
+  stations = two_stations([(39, 0.0)]) + [with_gap(far(40), new_year, new_year + 29)]
+  with_files(as_csv(stations), empty_log, () => {
+    expect run_command("positions log --reference FAR --as-of 2023-01-30")
+      == refusal(1, "positions: the reference FAR has no positions")
+  })
+}
+
+test "the reference is matched and named as in the catalog, in Icelandic too" with scenarios {
+  stations = two_stations([(29, 0.0)]) + [Station { ..far(29), name: "Höfn" }]
+  with_files(as_csv(stations), empty_log, () => {
+    outcome = run_command("positions log --reference {each("höfn", "HO\u{308}FN", "' Höfn '")}")
+    expect outcome.exit_code == 0 and outcome.stderr == missed_warning("HÖFN", 1)
+    expect run_command("positions log --reference þorb")
+      == refusal(1, "positions: the reference ÞORB has no positions")
+  })
+}
+
+test "a station that shares no day with the reference only adds to the warning" with scenarios {
+  positions = as_csv(refilled() + [far(47)])
+  command = "positions log --reference FAR {each("", "--outlook")}"
+  with_files(positions, empty_log + refilled_log, () => {
+    without = run_command(command)
+    write_file("positions", positions + "AGED,2022-06-01,0\nAGED,2022-06-02,9\n")
+    write_file("log", empty_log + refilled_log + "AGED,2022-06-02,antenna\n")
+    expect run_command(command)
+      == CommandResult { stdout: without.stdout, stderr: missed_warning("FAR", 2) }
+  })
+}
+
+test "the warning comes even if the missed days leave too little" with scenarios {
+  with_files(as_csv(refilled() + [far(1)]), empty_log, () => {
+    outcome = run_command("positions log --reference FAR")
+    expect outcome.exit_code == 1 and outcome.stderr.starts_with(missed_warning("FAR", 46))
+  })
+}
