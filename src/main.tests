@@ -801,3 +801,77 @@ test "the warning comes even if the missed days leave too little" with scenarios
     expect outcome.exit_code == 1 and outcome.stderr.starts_with(missed_warning("FAR", 46))
   })
 }
+
+const forms: List<Text> = ["", "--json", "--outlook", "--outlook --json"]
+
+// Returns what's printed in each of the four forms, with FAR as the reference.
+fn printed_from_far(positions: Str, log_rows: Str = "") -> List<CommandResult> {
+  write_file("positions", positions)
+  write_file("log", empty_log + log_rows)
+  forms.map(options => run_command("positions log --reference FAR {options}"))
+}
+
+test "a swap at the reference is no movement, but a rise there looks like a sinking"
+    with scenarios {
+  still = """
+    KIND   START       END      MOVEMENT  PEAK REGAINED  STATIONS
+    pause  2023-01-01  ongoing      0 mm                 A 0, B 0
+
+    """
+  sunk = """
+    SINKING     STATION  FROM PEAK  RATE  PEAK DUE
+    2023-01-21  ground      -85 mm   0.0  no date
+    2023-01-21  A           -85 mm   0.0  no date
+    2023-01-21  B           -85 mm   0.0  no date
+
+    """
+  positions = as_csv(two_stations([(39, 0.0)]) + [with_jump(far(40), new_year + 20, 85.0)])
+  scenarios.run(main, autostart: false, () => {
+    expect printed_from_far(positions, "far,2023-01-21,antenna\n")[0]
+      == CommandResult { stdout: still }
+    expect printed_from_far(positions)[2] == CommandResult { stdout: sunk }
+  })
+}
+
+// The ground sinks on days 61 and 62, and hasn't refilled by day 130. FAR is the last station.
+fn refilling_with_far() -> List<Station> {
+  heights = ground([(30, 0.0), (30, 4.0), (2, -150.0), (68, 4.0)])
+  [
+    station("A", heights),
+    with_gap(station("B", heights, 0.6), 40, 44),
+    with_gap(station("FAR", List.filled(131, 500.0)), 80, 83),
+  ]
+}
+
+test "no logged jump at the reference changes what's printed" (swaps: [Swap; 3]) with scenarios {
+  plain = refilling_with_far()
+  var jumped = copy plain, log_rows = ""
+  for swap in swaps {
+    edit serviced = jumped[if swap.is_at_first { 0 } else { 2 }]
+    serviced = with_jump(serviced, swap.day, F64(swap.own_day_error))
+    serviced = with_jump(serviced, swap.day + 1, F64(swap.jump))
+    log_rows.add("{serviced.name},{date(swap.day)},antenna\n")
+  }
+
+  scenarios.run(main, autostart: false, () => {
+    level = printed_from_far(as_csv(plain), log_rows)
+    expect level.all(outcome => outcome.exit_code == 0 and not outcome.stdout.contains("FAR"))
+    expect printed_from_far(as_csv(jumped), log_rows) == level
+  })
+}
+
+test "a swap while the reference is down for over a week breaks every comparison" with scenarios {
+  stations = two_stations([(15, 5.0), (1, -200.0), (30, 5.0)])
+    + [with_jump(with_gap(far(47), new_year + 25, new_year + 34), new_year + 30, -85.0)]
+  expected = """
+    SINKING     STATION  FROM PEAK  RATE  PEAK DUE
+    2023-01-17  ground              +3.0  unknown
+    2023-01-17  A                   +5.0  unknown
+    2023-01-17  B                   +3.0  unknown
+
+    """
+  with_files(as_csv(stations), empty_log + "FAR,2023-01-31,radome\n", () => {
+    expect run_command("positions log --reference FAR --outlook")
+      == CommandResult { stdout: expected, stderr: missed_warning("FAR", 10) }
+  })
+}
