@@ -2,7 +2,7 @@
 import csv
 import time
 import unicode
-import ./network { Day, Height, Reading, Station, max_position }
+import ./network { Day, Millimeters, Reading, Station, max_position, ticks_per_micrometer }
 
 data PositionRow { station: Text, date: time.Date, up_mm: F64? }
 PositionRow is csv.Csv
@@ -44,8 +44,10 @@ fn station_name(cell: Str, line: Int) -> Text {
   name
 }
 
-fn height_from_mm(mm: F64) -> Height? {
-  try (mm * 1000.0).round().to_int(-max_position, max_position)
+fn reading_from_mm(day: Day, mm: F64) -> Reading? {
+  height = try (mm * 1000.0).round().to_int(-max_position, max_position)
+  exact = try Millimeters.from_float(mm, :half_even)
+  Reading { day, height, remainder: i32(exact.units - height * ticks_per_micrometer) }
 }
 
 fn is_after(day: Day, as_of: Day?) -> Bool { as_of is some(last) and day > last }
@@ -53,19 +55,19 @@ fn is_after(day: Day, as_of: Day?) -> Bool { as_of is some(last) and day > last 
 // Returns the stations in order of their names. The rows may come in any order. Those after `as_of`
 // are checked, and then left out.
 pub fn read_positions(text: Str, as_of: Day? = none) -> List<Station> {
-  var heights = Map<Text, Map<Day, Height>>()
+  var heights = Map<Text, Map<Day, Reading>>()
   for_each_row(text, (row: PositionRow, line: Int) => {
     name = station_name(row.station, line)
     mm = row.up_mm else return  // An empty height is a day with no reading.
-    height = height_from_mm(mm)
+    day = row.date.day_number()
+    reading = reading_from_mm(day, mm)
       else fail BadRow { line, problem: "up_mm must be a number within 10,000 km of zero" }
     edit by_day = heights.get_or_insert(name, Map())
-    day = row.date.day_number()
     if by_day.has(day) {
       fail BadRow { line, problem: "{name} already has a position for {row.date}" }
     }
 
-    by_day[day] = height
+    by_day[day] = reading
   })
 
   for _, edit by_day in heights { by_day.retain((day, _) => not is_after(day, as_of)) }
@@ -73,7 +75,7 @@ pub fn read_positions(text: Str, as_of: Day? = none) -> List<Station> {
 
   stations = heights.map((name, by_day) => Station {
     name,
-    readings: by_day.map((day, height) => Reading { day, height }).sorted_by(each => each.day),
+    readings: by_day.values().sorted_by(each => each.day),
   })
 
   stations.sorted_by(station => station.name[..])

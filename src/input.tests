@@ -17,7 +17,10 @@ test "rows are sorted, names lose their case, and other columns are ignored" {
     Station { name: "SENG", readings: [Reading { day: 1, height: 7000 }] },
     Station {
       name: "ÞORB",
-      readings: [Reading { day: 0, height: 0 }, Reading { day: 2, height: -1250 }],
+      readings: [
+        Reading { day: 0, height: 0, remainder: 40_000 },
+        Reading { day: 2, height: -1250 },
+      ],
     },
   ]
 }

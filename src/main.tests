@@ -2,7 +2,7 @@
 import json
 import server/scenarios { CommandResult, run_command, write_file }
 import ./ground { ground, station, with_gap, with_jump }
-import ./network { Reading, date }
+import ./network { Millimeters, Reading, date }
 
 const empty_log = "station,date,event\n"
 const two_days = """
@@ -873,5 +873,55 @@ test "a swap while the reference is down for over a week breaks every comparison
   with_files(as_csv(stations), empty_log + "FAR,2023-01-31,radome\n", () => {
     expect run_command("positions log --reference FAR --outlook")
       == CommandResult { stdout: expected, stderr: missed_warning("FAR", 10) }
+  })
+}
+
+// Each day's error is added to every station's height. The errors are in ticks, and repeat.
+fn csv_with_errors(stations: [Station], errors: [Int]) -> Text {
+  var text = "station,date,up_mm\n"
+  for watched in stations {
+    for reading in watched.readings {
+      mm = Millimeters.units(100_000 * reading.height + errors[reading.day % errors.size])
+      text.add("{watched.name},{date(reading.day)},{mm}\n")
+    }
+  }
+
+  text
+}
+
+test "a shared error of half a micrometer doesn't tip a fall that's just enough" with scenarios {
+  heights = ground([(19, 0.0), (1, -20.0), (19, 0.0)])
+  stations = [station("A", heights), station("B", heights), station("FAR", List.filled(40, 500.0))]
+  scenarios.run(main, autostart: false, () => {
+    level = printed_from_far(as_csv(stations))
+    expect level[0].stdout.contains("sinking")
+    error = each(50_000, -50_000, 30_050_000, 10_000_050_000, -51_200_050_000)
+    fallen_days = List.filled(20, 0) + List.filled(20, error)
+    expect printed_from_far(csv_with_errors(stations, fallen_days)) == level
+    expect printed_from_far(csv_with_errors(stations, fallen_days.reversed())) == level
+  })
+}
+
+type SharedError = Int where -100_000_000_000_000 <= it <= 100_000_000_000_000  // up to 1 km
+
+test "no error that every station shares changes what's printed" (errors: [SharedError; 11])
+    with scenarios {
+  stations = refilling_with_far()
+  scenarios.run(main, autostart: false, () => {
+    expect printed_from_far(csv_with_errors(stations, errors)) == printed_from_far(as_csv(stations))
+  })
+}
+
+test "the positions furthest apart can be measured from each other" with scenarios {
+  (up, down) = each(("", "-"), ("-", ""))
+  var positions = "station,date,up_mm\n"
+  for day in 0..10 {
+    for (name, sign) in [("A", up), ("B", up), ("FAR", down)] {
+      positions.add("{name},{date(day)},{sign}10000000000.00049\n")
+    }
+  }
+
+  with_files(positions, empty_log, () => {
+    expect run_command("positions log --reference FAR").stdout.ends_with(" A 0, B 0\n")
   })
 }

@@ -9,11 +9,16 @@ pub data Range { earliest: Day, latest: Day } where earliest <= latest
 // A position is measured from any fixed level within 10,000 km, so even the Earth's center will do.
 pub const max_position = 10_000_000_000_000
 
-// A position, or the difference of two, in micrometers. Whole numbers let the jump of an antenna
-// swap cancel exactly.
-pub type Height = Int where -2 * max_position <= it <= 2 * max_position
+// A position, or the rounded difference of two, in micrometers. Whole numbers let the jump of an
+// antenna swap cancel exactly.
+pub type Height = Int where -2 * max_position - 1 <= it <= 2 * max_position + 1
 
-pub data Reading { day: Day, height: Height }
+// The remainder is what rounding took off the height, in ticks. Only a reference needs it.
+pub data Reading { day: Day, height: Height, remainder: i32 = 0 }
+
+// A tick is a millimeter's eighth decimal place, the finest in which an Int holds any position.
+pub type Millimeters = Decimal(8)
+pub const ticks_per_micrometer = 100_000
 
 pub data Station {
   name: Text,

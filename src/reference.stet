@@ -1,5 +1,5 @@
 // Measures the stations from a distant one, which cancels the error that they all share on a day.
-import ./network { Day, Reading, Station }
+import ./network { Day, Reading, Station, ticks_per_micrometer }
 
 // `missed_days` counts the days on which another station was read, but the reference wasn't.
 pub data Measured { stations: List<Station>, missed_days: Size }
@@ -23,9 +23,17 @@ fn relative_to(station: Station, base: Station) -> Station {
   }
 }
 
+// It's the difference that's rounded, since an error that two heights share may round differently
+// in each. One micrometer can decide whether a fall is enough for a sinking.
 fn difference(own: Reading, level: Reading) -> Reading {
-  Reading { day: own.day, height: own.height - level.height }
+  exact = ticks(own) - ticks(level)
+  Reading {
+    day: own.day,
+    height: (exact + ticks_per_micrometer / 2).floor_div(ticks_per_micrometer),
+  }
 }
+
+fn ticks(reading: Reading) -> Int { reading.height * ticks_per_micrometer + reading.remainder }
 
 fn reading_on(station: Station, day: Day) -> Reading? {
   next = try station.readings.get(station.readings.partition_point(reading => reading.day < day))

@@ -27,3 +27,17 @@ test "the highest position can be measured from the lowest, and the lowest from 
     "FAR",
   )?.stations == [read_at("A", [(1, 2 * height)])]
 }
+
+test "a difference is rounded to the nearest micrometer, and a half upward" {
+  (own, level, rounded) = each(
+    (30_000, -30_000, 1),
+    (20_000, -30_000, 1),
+    (20_000, -29_999, 0),
+    (-20_000, 30_000, 0),
+    (-20_000, 30_001, -1),
+  )
+  expect difference(
+    Reading { day: 1, height: 7, remainder: i32(own) },
+    Reading { day: 1, height: 7, remainder: i32(level) },
+  ) == Reading { day: 1, height: rounded }
+}
