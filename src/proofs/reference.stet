@@ -112,9 +112,6 @@ proof fn jumps_carry_over(
   require is_measured(a, plain, base), is_measured(b, jumped, jumped_base)
   claim swaps.differ_only_by_jumps(a, b)
 
-  prove have_same_days(plain, jumped)
-  prove have_same_days(base, jumped_base)
-
   days_line_up(a, b)
   prove every i in 1..a.readings.size {
     if not any day in a.swaps { a.readings[i - 1].day <= day <= a.readings[i].day } {
