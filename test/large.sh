@@ -36,3 +36,8 @@ grep -q '^sinking  *2020-11-30  *2020-11-30 ' catalog
 "$PROGRAM" positions log --outlook > outlook
 test "$(grep -c '^20' outlook)" = 11
 grep -q '^2025-11-04  *ground .* +2.4  2026-02-1[012]$' outlook
+
+# S29 stands still, so the same sinkings are found from there.
+"$PROGRAM" positions log --reference S29 > measured
+test "$(grep -c S29 measured)" = 0
+test "$(awk '/^sinking/ { print $2 }' measured)" = "$(awk '/^sinking/ { print $2 }' catalog)"
