@@ -2,7 +2,10 @@
 
 ## Open questions about the spec
 
-None.
+- **Should a fault of the reference's instrument be able to make an episode?** The user vouches for its
+  ground, but a wild newest reading there, or a swap that's logged two days late, also shows at every
+  station. It's taken as their movement, as the reference's own would be, so rule 1 is no help against it.
+  The other stations' own heights can't settle it, since rule 13 lets any amount be added to those.
 
 ## Rules that must always hold
 
