@@ -925,3 +925,47 @@ test "the positions furthest apart can be measured from each other" with scenari
     expect run_command("positions log --reference FAR").stdout.ends_with(" A 0, B 0\n")
   })
 }
+
+const leap_year = 19_723  // 2024-01-01, so that day 100 is April 10
+
+fn in_2024(stations: [Station]) -> List<Station> {
+  stations.map(plain => Station {
+    ..plain,
+    readings: plain.readings.map(each => Reading { ..each, day: each.day + leap_year }),
+  })
+}
+
+// Four stations stand on the same ground, and C and D have this trouble.
+fn four_stations(spells: [(Int, F64)], trouble: fn(Station) -> Station) -> List<Station> {
+  [a, b, c, d] = ["A", "B", "C", "D"].map(name => station(name, ground(spells))) else panic("four")
+  in_2024([a, b, trouble(c), trouble(d)])
+}
+
+fn back_in_mid_fall() -> List<Station> {
+  four_stations([(59, 0.0), (40, 5.0), (3, -50.0), (90, 2.0)], plain => with_gap(plain, 50, 100))
+}
+
+test "stations that come back in mid-fall have no vote on the peak" with scenarios {
+  expected = """
+    KIND      START       END         MOVEMENT  PEAK REGAINED  STATIONS
+    pause     2024-01-01  2024-02-29      0 mm                 A 0, B 0, C ~0, D ~0
+    swelling  2024-03-01  2024-04-09   +100 mm                 A +200, B +200, C ~+100, D ~+100
+    sinking   2024-04-10  2024-04-12    -50 mm  2024-06-26     A -150, B -150, C ~-50, D ~-50
+    swelling  2024-04-13  ongoing      +180 mm                 A +180, B +180, C +180, D +180
+
+    """
+  expect_output(back_in_mid_fall(), expected)
+}
+
+test "stations that come back in mid-fall are unknown in the outlook" with scenarios {
+  expected = """
+    SINKING     STATION  FROM PEAK  RATE  PEAK DUE
+    2024-04-10  ground      -84 mm  +2.0  2024-06-26
+    2024-04-10  A           -84 mm  +2.0  2024-06-26
+    2024-04-10  B           -84 mm  +2.0  2024-06-26
+    2024-04-10  C                   +2.0  unknown
+    2024-04-10  D                   +2.0  unknown
+
+    """
+  expect_output(back_in_mid_fall(), expected, "--outlook --as-of 2024-05-15")
+}
