@@ -54,3 +54,7 @@ pub fn with_swap(take serviced: Station, day: Int, mm: F64) -> Station {
   serviced.swaps.push(day)
   with_jump(serviced, day, mm)
 }
+
+pub fn with_wild_reading(plain: Station, day: Int, mm: F64) -> Station {
+  with_jump(with_jump(plain, day, mm), day + 1, -mm)
+}

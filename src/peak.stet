@@ -152,6 +152,7 @@ fn History.has_missed_peak(self, legs: [Leg], fall: Size, sinking: Range) -> Boo
 // since then breaks the comparison.
 pub fn History.from_peak(self, legs: [Leg], sinking: Range, began_by: Day) -> FromPeak? {
   claim @is_from_peak(result, legs, sinking, began_by)
+  claim result is none or any leg in legs { 1 <= sinking.earliest - leg.from <= 7 }
 
   fall = try start_of_fall(legs, sinking)
   if @has_missed_peak(legs, fall, sinking) { return none }
@@ -177,6 +178,9 @@ pub fn History.station_recovery(self, legs: [Leg], sinking: Range, began_by: Day
     (any leg in legs { range.earliest == leg.from + 1 })
       and any leg in legs { range.latest == leg.to }
   }
+
+  // A station that wasn't read in the week before a sinking never votes on its peak.
+  claim result == :unknown or any leg in legs { 1 <= sinking.earliest - leg.from <= 7 }
 
   fall = start_of_fall(legs, sinking) else return :unknown
   if @has_missed_peak(legs, fall, sinking) { return :unknown }

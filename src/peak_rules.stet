@@ -181,6 +181,15 @@ spec fn History.may_have_missed_peak(self, legs: [Leg], fall: Int) -> Bool {
   }
 }
 
+// By the start of its fall, it had a reading in the 7 days before the sinking's first. Legs run
+// between the readings that were kept, so a dropped one doesn't count.
+spec fn has_usable_reading(legs: [Leg], fall: Int, sinking: Range) -> Bool {
+  opaque
+
+  fall < legs.size
+    and any read in 0..=fall { sinking.earliest - 7 <= legs[read].from < sinking.earliest }
+}
+
 // The range begins with the first leg that may have reached the least peak, and ends with the first
 // that reached the greatest.
 pub spec fn History.is_recovery(
@@ -194,7 +203,7 @@ pub spec fn History.is_recovery(
 
   fall = fall_in(legs, sinking) else return recovery == :unknown
   if not (0 <= fall < legs.size)
-      or sinking.earliest - legs[fall].from > 7
+      or not has_usable_reading(legs, fall, sinking)
       or @may_have_missed_peak(legs, fall) {
     return recovery == :unknown
   }
@@ -237,7 +246,7 @@ pub spec fn History.is_from_peak(
 
   fall = fall_in(legs, sinking) else return heights is none
   if not (0 <= fall < legs.size)
-      or sinking.earliest - legs[fall].from > 7
+      or not has_usable_reading(legs, fall, sinking)
       or @may_have_missed_peak(legs, fall)
       or any at in fall..legs.size { not @can_compare(legs[at]) } {
     return heights is none
