@@ -29,6 +29,7 @@
 13. With a reference, adding one amount to every station's height on a day, the reference's included,
     changes no answer.
 14. The reference never supports an episode, or has a row in the outlook.
+15. A station that has no usable reading from the week before a sinking never votes on its peak.
 
 ## Other rules that a user would notice
 
@@ -90,9 +91,12 @@
   that's possible. For that, a swelling goes on through a gap that hides a fall, a subsidence begins
   with the gap before it, and what a swap hides is no movement. PEAK REGAINED runs from the first
   height to the second. It may also begin in a gap that hides a later sinking.
-- A peak may be regained after further sinkings. A station can't tell if it was silent for over a week
-  before the sinking's START or at the end of the record, if a swap breaks the comparison after its
-  fall, or if it may have been back but never surely was. Nor can it after a fresh start, as README.md says.
+- A station can tell a peak only if it has a reading in the 7 days before START's first day, whenever it
+  comes back. A dropped reading doesn't count.
+- A peak may be regained after further sinkings. A station can't tell if its own fall began over a week
+  before START, if it was silent for over a week at the end of the record, if a swap breaks the comparison
+  after its fall, or if it may have been back but never surely was. Nor can it after a fresh start, as
+  README.md says.
 - For a fresh start, a dropped reading counts as none. One on a swap's own day counts on both sides of it.
 - The supporters depend on END's first day, and it depends on them. It's the latest day that fits, so two
   stations that join late confirm each other. If none fits, because a station supports a swelling only on

@@ -140,12 +140,20 @@ fn History.is_fresh(self, legs: [Leg], fall: Size) -> Bool {
 
 fn is_long_swap(leg: Leg) -> Bool { leg.has_swap and leg.to - leg.from > trusted_days }
 
-// A station that went silent long before the sinking never saw the peak. After a fresh start, only
+// Says whether the station was read in the week before the sinking, by the start of its fall.
+fn is_read_before(legs: [Leg], fall: Size, sinking: Range) -> Bool {
+  require fall < legs.size
+  claim result == has_usable_reading(legs, fall, sinking)
+
+  legs[..=fall].any(leg => 1 <= sinking.earliest - leg.from <= trusted_days)
+}
+
+// A station that wasn't read just before the sinking never saw the peak. After a fresh start, only
 // a swelling shows that the ground wasn't already past it.
 fn History.has_missed_peak(self, legs: [Leg], fall: Size, sinking: Range) -> Bool {
   require fall < legs.size
 
-  sinking.earliest - legs[fall].from > trusted_days or @is_fresh(legs, fall)
+  not is_read_before(legs, fall, sinking) or @is_fresh(legs, fall)
 }
 
 // Returns where one station stood at its last reading, or none if it missed the peak or a swap

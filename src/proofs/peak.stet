@@ -24,6 +24,7 @@ pub proof fn return_is_ahead(
     prove identical(all[..fall], legs[..fall])
     spec greatest = history.greatest_peak_of(legs, fall, sinking, began_by)
     prove identical(history.greatest_peak_of(all, fall, sinking, began_by), greatest)
+    prove has_usable_reading(all, fall, sinking) == has_usable_reading(legs, fall, sinking)
     prove history.may_have_missed_peak(all, fall) == history.may_have_missed_peak(legs, fall)
     prove every at in fall..legs.size {
       history.settles(all, sinking, fall, at, greatest)
