@@ -969,3 +969,35 @@ test "stations that come back in mid-fall are unknown in the outlook" with scena
     """
   expect_output(back_in_mid_fall(), expected, "--outlook --as-of 2024-05-15")
 }
+
+const three_day_fall: List<(Int, F64)> = [(99, 4.0), (3, -50.0), (90, 2.0)]
+
+test "stations that are swapped on the eve of a fall have no vote on the peak" with scenarios {
+  expected = """
+    KIND      START       END         MOVEMENT  PEAK REGAINED  STATIONS
+    swelling  2024-01-01  2024-04-09   +392 mm                 A +396, B +396, C ~+392, D ~+392
+    sinking   2024-04-10  2024-04-12   -100 mm  2024-06-26     A -150, B -150, C ~-100, D ~-100
+    swelling  2024-04-13  ongoing      +180 mm                 A +180, B +180, C +180, D +180
+
+    """
+  stations = four_stations(three_day_fall, plain => {
+    with_jump(plain, 99, if plain.name == "C" { 70.0 } else { -45.0 })
+  })
+
+  expect_output(stations, expected, log_rows: "C,2024-04-09,antenna\nD,2024-04-09,antenna\n")
+}
+
+test "a swap at the reference on the eve of a fall leaves the peak unknown" with scenarios {
+  expected = """
+    SINKING                 STATION  FROM PEAK  RATE  PEAK DUE
+    2024-04-09..2024-04-11  ground              +2.0  unknown
+    2024-04-09..2024-04-11  A                   +2.0  unknown
+    2024-04-09..2024-04-11  B                   +2.0  unknown
+
+    """
+  heights = ground(three_day_fall)
+  base = with_jump(station("FAR", heights, 0.0), 99, 70.0)
+  stations = in_2024([station("A", heights), station("B", heights), base])
+  options = "--reference FAR --outlook --as-of 2024-06-09"
+  expect_output(stations, expected, options, "FAR,2024-04-09,antenna\n")
+}
