@@ -691,6 +691,20 @@ test "a fall is a sinking exactly if it's as fast as the sinking rate, however l
   expect sinks_at([station("A", heights), station("B", heights)], F64(rate) + 0.5) == (daily > rate)
 }
 
+type DayNearFall = Int where 50 <= it <= 70
+
+test "swaps and outages around a fall never outvote two stations that saw its peak" (
+  days: FallDays,
+  swap_day: DayNearFall?,
+  back: DayNearFall,
+  down: OutageDays,
+) {
+  watching = station("S", ground([(60, 8.0), (days, -48.0), (60, 8.0)]))
+  var troubled = with_gap(watching, back - down, back - 1)
+  if swap_day is some(day) { troubled = with_swap(troubled, day, 70.0) }
+  expect holds_day(first_recovery([watching, watching, troubled, troubled]), 60 + 7 * days, 0)
+}
+
 test "a gap hides a sinking only if its whole fall in one day would be fast enough" (
   fall: DailyFall,
   rate: DailyFall,

@@ -145,3 +145,10 @@ test "a wild reading in the week before doesn't let a station tell the peak" {
 test "nobody can tell the peak of a sinking that begins the record" {
   expect listed(pair([(4, -50.0), (each(30, 60), 4.0)])) == [(0, :unknown)]
 }
+
+test "a station can tell the peak only if it was read after its swaps, and before the sinking" {
+  (swap_day, days_down) = (each(50..=63), each(0..4))
+  serviced = with_swap(with_swap(long_fall()[0], swap_day, 70.0), 30, -45.0)
+  expect can_tell(with_gap(serviced, swap_day + 1, swap_day + days_down))
+    == (swap_day + days_down < 60)
+}

@@ -181,13 +181,15 @@ spec fn History.may_have_missed_peak(self, legs: [Leg], fall: Int) -> Bool {
   }
 }
 
-// By the start of its fall, it had a reading in the 7 days before the sinking's first. Legs run
-// between the readings that were kept, so a dropped one doesn't count.
+// It had a reading in the 7 days before the sinking's first, and no swap from that day until its
+// fall. Legs run between the readings that were kept, so a dropped one doesn't count.
 spec fn has_usable_reading(legs: [Leg], fall: Int, sinking: Range) -> Bool {
   opaque
 
-  fall < legs.size
-    and any read in 0..=fall { sinking.earliest - 7 <= legs[read].from < sinking.earliest }
+  fall < legs.size and any read in 0..=fall {
+    sinking.earliest - 7 <= legs[read].from < sinking.earliest
+      and every at in read..fall { not legs[at].has_swap }
+  }
 }
 
 // The range begins with the first leg that may have reached the least peak, and ends with the first
