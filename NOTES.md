@@ -92,7 +92,8 @@
   with the gap before it, and what a swap hides is no movement. PEAK REGAINED runs from the first
   height to the second. It may also begin in a gap that hides a later sinking.
 - A station can tell a peak only if it has a reading in the 7 days before START's first day, whenever it
-  comes back. A dropped reading doesn't count.
+  comes back. That reading must be later than the day of every swap that it had before its fall. A dropped
+  reading doesn't count.
 - A peak may be regained after further sinkings. A station can't tell if its own fall began over a week
   before START, if it was silent for over a week at the end of the record, if a swap breaks the comparison
   after its fall, or if it may have been back but never surely was. Nor can it after a fresh start, as

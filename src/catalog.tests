@@ -664,6 +664,13 @@ test "wherever a swap falls, a peak's dates hold the true day" (
   (heights, true_day) = with_early_peak(subsiding)
   stations = [1.0, 0.6].map(share => with_swap(station("S", heights, share), swap_day, 50.0))
 
+  // The few readings after a swap may show no trend, and then the sinking's START takes them in.
+  sinking = catalog(stations, Thresholds {}).first_where(episode => episode.motion == :sinking)
+  if sinking is some(found) and swap_day >= 77 and found.start.earliest <= swap_day {
+    expect found.recovery == :unknown
+    return
+  }
+
   // A swap near a bend hides two days' movement, which is at most two days' rise.
   is_near_bend = subsiding > 0 and (subsiding < 5 or swap_day >= 78 - subsiding)
   expect holds_day(first_recovery(stations), true_day, if is_near_bend { 2 } else { 0 })
@@ -702,7 +709,14 @@ test "swaps and outages around a fall never outvote two stations that saw its pe
   watching = station("S", ground([(60, 8.0), (days, -48.0), (60, 8.0)]))
   var troubled = with_gap(watching, back - down, back - 1)
   if swap_day is some(day) { troubled = with_swap(troubled, day, 70.0) }
-  expect holds_day(first_recovery([watching, watching, troubled, troubled]), 60 + 7 * days, 0)
+  recovery = first_recovery([watching, watching, troubled, troubled])
+
+  // Under five readings between a swap and an outage may show no swelling to carry on to the peak.
+  if swap_day is some(day) and 1 <= back - down - 1 - day < 5 and back - down <= 60 and down > 0 {
+    expect recovery is some(:regained(range)) and range.earliest <= 60 + 7 * days
+  } else {
+    expect holds_day(recovery, 60 + 7 * days, 0)
+  }
 }
 
 test "a gap hides a sinking only if its whole fall in one day would be fast enough" (

@@ -140,12 +140,14 @@ fn History.is_fresh(self, legs: [Leg], fall: Size) -> Bool {
 
 fn is_long_swap(leg: Leg) -> Bool { leg.has_swap and leg.to - leg.from > trusted_days }
 
-// Says whether the station was read in the week before the sinking, by the start of its fall.
+// Says whether the station was read in the week before the sinking, between its last swap and the
+// start of its fall. A swap after that reading may hide the fall's first days.
 fn is_read_before(legs: [Leg], fall: Size, sinking: Range) -> Bool {
   require fall < legs.size
   claim result == has_usable_reading(legs, fall, sinking)
 
-  legs[..=fall].any(leg => 1 <= sinking.earliest - leg.from <= trusted_days)
+  last_swap = legs[..fall].find_last_where(leg => leg.has_swap)
+  legs[(last_swap else -1) + 1..=fall].any(leg => 1 <= sinking.earliest - leg.from <= trusted_days)
 }
 
 // A station that wasn't read just before the sinking never saw the peak. After a fresh start, only
