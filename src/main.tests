@@ -1,7 +1,7 @@
 // These tests run the real main on a simulated machine.
 import json
 import server/scenarios { CommandResult, run_command, write_file }
-import ./ground { ground, station, with_gap, with_jump }
+import ./ground { ground, station, with_gap, with_jump, with_wild_reading }
 import ./network { Millimeters, Reading, date }
 
 const empty_log = "station,date,event\n"
@@ -1000,4 +1000,44 @@ test "a swap at the reference on the eve of a fall leaves the peak unknown" with
   stations = in_2024([station("A", heights), station("B", heights), base])
   options = "--reference FAR --outlook --as-of 2024-06-09"
   expect_output(stations, expected, options, "FAR,2024-04-09,antenna\n")
+}
+
+test "a sinking in a fast swelling is listed" with scenarios {
+  expected = """
+    KIND      START       END         MOVEMENT  PEAK REGAINED  STATIONS
+    swelling  2024-01-01  2024-04-09   +990 mm                 A +990, B +990, C +990, D +990
+    sinking   2024-04-10  2024-04-12    -57 mm  2024-04-18     A -57, B -57, C -57, D -57
+    swelling  2024-04-13  ongoing      +600 mm                 A +600, B +600, C +600, D +600
+
+    """
+  expect_output(four_stations([(99, 10.0), (3, -19.0), (60, 10.0)], plain => plain), expected)
+}
+
+test "sinkings in a fast swelling have their whole size" with scenarios {
+  expected = """
+    KIND      START       END         MOVEMENT  PEAK REGAINED  STATIONS
+    swelling  2024-01-01  2024-01-31   +240 mm                 A +300, B +240
+    sinking   2024-02-01  2024-02-04    -80 mm  2024-02-14     A -100, B -80
+    swelling  2024-02-05  2024-03-05   +240 mm                 A +300, B +240
+    sinking   2024-03-06  2024-03-06    -22 mm  2024-03-09     A -28, B -22
+    swelling  2024-03-07  ongoing      +240 mm                 A +300, B +240
+
+    """
+  a = station("A", ground([(30, 10.0), (4, -25.0), (30, 10.0), (1, -28.0), (30, 10.0)]))
+  b = station("B", ground([(30, 8.0), (4, -20.0), (30, 8.0), (1, -22.0), (30, 8.0)]))
+  expect_output(in_2024([a, b]), expected)
+}
+
+test "wild readings in a fast swelling are no sinking" with scenarios {
+  expected = """
+    KIND      START       END      MOVEMENT  PEAK REGAINED  STATIONS
+    swelling  2024-01-01  ongoing   +800 mm                 A +800, B +800
+
+    """
+  var a = station("A", ground([(80, 10.0)]))
+  for (day, mm) in [(20, -60.0), (40, -40.0), (41, -40.0), (60, 60.0), (61, 60.0)] {
+    a = with_wild_reading(a, day, mm)
+  }
+
+  expect_output(in_2024([a, Station { ..a, name: "B" }]), expected)
 }
