@@ -927,9 +927,7 @@ test "a fall that two stations read stays a sinking, whatever follows their late
 
   // A few level readings after the fall may be fitted with the slope that follows the swap.
   expect falls_in(stations) == while_silent or (days_read[0] > 0 and rates[1] != 0)
-
-  // A fall that only undoes three days' rise may make the readings before it look wild.
-  expect fall <= 3 * rates[0] or while_silent == [[F64(-fall), (0.6 * F64(-fall)).round()]]
+  expect while_silent == [[F64(-fall), (0.6 * F64(-fall)).round()]]
 }
 
 type SubsidingDay = Int where 56 <= it <= 75

@@ -1,0 +1,97 @@
+// Whether the whole analysis finds the ground's true sinkings, and no others.
+import ./catalog
+import ./ground { ground, station, with_gap, with_swap, with_wild_reading }
+import ./motion { Thresholds }
+import ./network { Station }
+
+// Describes each sinking by its START, its END and its stations' falls.
+fn sinkings(stations: [Station], thresholds: Thresholds = Thresholds {}) -> List<Text> {
+  catalog.catalog(stations, thresholds).filter(episode => episode.motion == :sinking).map(found => {
+    (start, end) = (found.start, found.end)
+    falls = found.supporters.map(each => (-each.movement).to_fixed(1)).join(" ")
+    "{start.earliest}..{start.latest} to {end.earliest}..{end.latest}: {falls}"
+  })
+}
+
+// Describes a sinking that two stations measured exactly.
+fn exactly(first: Int, last: Int, mm: F64) -> Text {
+  "{first}..{first} to {last}..{last}: {mm.to_fixed(1)} {mm.to_fixed(1)}"
+}
+
+fn twice(watched: Station) -> List<Station> { List.filled(2, watched) }
+fn pair(spells: [(Int, F64)]) -> List<Station> { twice(station("S", ground(spells))) }
+
+const swelling_rates: List<F64> = [0.7, 3.3, 6.0, 10.0, 20.0, 50.0, 1000.0]
+
+test "no swelling hides or shrinks a fall that meets both thresholds, even just" {
+  (rate, days, daily) = (each(swelling_rates), each(1..=6), each(5.0, 7.0, 10.0, 20.0, 60.0))
+  total = F64(days) * daily
+  expected: List<Text> = if total >= 20.0 { [exactly(41, 40 + days, total)] } else { [] }
+  expect sinkings(pair([(40, rate), (days, -daily), (40, rate)])) == expected
+}
+
+test "nor does it if the thresholds are low" {
+  (rate, days, daily) = (each(swelling_rates), each(3..=6), each(2.0, 3.0, 19.0))
+  low = Thresholds { sinking_rate: 2.0, movement: 5.0 }
+  expect sinkings(pair([(40, rate), (days, -daily), (40, rate)]), low)
+    == [exactly(41, 40 + days, F64(days) * daily)]
+}
+
+type Rate = Int where 0 <= it <= 100
+type DailyFall = Int where 5 <= it <= 60
+type FallDays = Int where 1 <= it <= 8
+
+test "an uneven fall is whole, whatever the rates before and after it" (
+  rates: [Rate; 2],
+  daily: [DailyFall; 8],
+  days: FallDays,
+) {
+  fall = daily[..days].map(mm => (1, F64(-mm)))
+  total = -fall.sum(((_, rise)) => rise)
+  expected: List<Text> = if total >= 20.0 { [exactly(41, 40 + days, total)] } else { [] }
+  expect sinkings(pair([(40, F64(rates[0]))] + fall + [(40, F64(rates[1]))])) == expected
+}
+
+test "a fall stays whole as the readings after it come in" {
+  (rate, days_after) = (each(swelling_rates), each(0..6))
+  stations = pair([(40, rate), (2, -10.0), (1, -40.0), (days_after, rate)])
+  [found] = sinkings(stations) else panic("expected one sinking")
+  expect found.starts_with("41..41 to 43..") and found.ends_with(": 60.0 60.0")
+}
+
+test "missed days don't make a fast swelling look too noisy for a sinking" {
+  rate = each(swelling_rates)
+  var patchy = station("S", ground([(61, rate), (1, -25.0), (60, rate)]))
+  patchy.readings.retain(reading => reading.day % 3 != 0 or 59 <= reading.day <= 64)
+  expect sinkings(twice(patchy)) == [exactly(62, 62, 25.0)]
+}
+
+// Returns the days whose readings were kept.
+fn kept_days(watched: Station) -> List<Int> {
+  legs = motion.legs(watched, Thresholds {})
+  [Int(legs[0].from)] + legs.map(leg => Int(leg.to))
+}
+
+test "just the wild readings are dropped, however steep the trend that the station is back on" {
+  rate = each(swelling_rates + [0.0, -4.0, -10.0])
+  (first, second) = (each(-300.0, -40.0, 25.0, 60.0), each(0.0, -40.0, 25.0))
+  days_down = each(0, 1, 20)
+  last = if second == 0.0 { 30 } else { 31 }
+  plain = with_gap(station("S", ground([(80, rate)])), last + 1, last + days_down)
+  wild = with_wild_reading(with_wild_reading(plain, 30, first), 31, second)
+  expect kept_days(wild) == kept_days(with_gap(plain, 30, last))
+}
+
+test "a wild reading near a fall is dropped, and the fall's own are kept" {
+  (rate, day) = (each(swelling_rates), each(36, 37, 38, 45, 46, 47))
+  plain = station("S", ground([(40, rate), (3, -50.0), (40, rate)]))
+  expect kept_days(with_wild_reading(plain, day, each(-50.0, 50.0)))
+    == List.filled_by(84, at => Int(at)).filter(at => at != day)
+}
+
+test "a wild reading at the start or beside a swap is no sinking, however fast the swelling" {
+  rate = each(swelling_rates)
+  (day, sign) = each((0, 1.0), (39, -1.0), (41, 1.0))
+  serviced = with_swap(station("S", ground([(80, rate)])), 40, 70.0)
+  expect sinkings(twice(with_wild_reading(serviced, day, sign * (rate + 25.0)))).is_empty()
+}
