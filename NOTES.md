@@ -30,6 +30,7 @@
     changes no answer.
 14. The reference never supports an episode, or has a row in the outlook.
 15. A station that has no usable reading from the week before a sinking never votes on its peak.
+16. Without noise, no steady swelling is fast enough to hide or shrink a sinking that two stations saw.
 
 ## Other rules that a user would notice
 
@@ -44,10 +45,12 @@
 - A station's second position for one day is refused, even if the two agree.
 - A station can't see a sinking within a day or two of its own swap. Its trend is carried across it if
   its readings on either side are at most 7 days apart.
-- One or two wild readings are dropped if the station then comes back. So is a wild first reading, or
-  one beside a swap. The newest is always kept, so a sinking on the last day may vanish the next.
+- One or two wild readings are dropped if the station then comes back to its trend, however steep.
+  Readings that go down every day aren't wild. A wild first reading is dropped too, as is one beside a
+  swap. The newest is always kept, so a sinking on the last day may vanish the next.
   So is the last before a swap that's logged 3 or more days after it. Of several swaps, the first counts.
-  A peak after a gap, or a trough before one, is kept if twice the rise on either side explains it.
+  A peak after a gap, or a trough before one, is kept if twice the rise on either side explains it,
+  unless the station is on one straight line before and after.
 - A station's swelling or sinking also has to exceed five times its noise, taken as at least 1 mm.
 - A trend needs five readings, unless they rise faster than `--swelling-rate` by five times the rate's
   error. A pause needs enough of them to rule out swelling.
