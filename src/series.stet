@@ -83,18 +83,26 @@ fn Point.height_over(self, base: Point, rate: F64) -> F64 {
   @height - base.height - rate * F64(@day - base.day)
 }
 
-// Steady movement cancels in a second difference, and the median ignores the few sudden changes.
+// Steady movement cancels in a bend, and the median ignores the few sudden changes.
 fn noise_of(all: [Point]) -> F64 {
   var bends = List<F64>()
   for i in 2..all.size {
     if all[i - 2].run != all[i].run { continue }
-    bends.push((all[i].height - 2.0 * all[i - 1].height + all[i - 2].height).abs())
+    bends.push(bend(all[i - 2], all[i - 1], all[i]).abs())
   }
 
   medians = sorted.quantiles(bends, [0.5]) else return least_noise
 
-  // A normal variable's median size is 0.6745 deviations, and a bend has 6 times the variance.
-  max(medians[0] / 0.6745 / 6.0.sqrt(), least_noise)
+  // A normal variable's median size is 0.6745 deviations.
+  max(medians[0] / 0.6745, least_noise)
+}
+
+// Returns how far the middle point is above the line between the others, however many days apart
+// they are. It's scaled to have the noise of one reading.
+fn bend(first: Point, middle: Point, last: Point) -> F64 {
+  share = F64(middle.day - first.day) / F64(last.day - first.day)
+  variance = 1.0 + share.powi(2) + (1.0 - share).powi(2)
+  middle.height_over(first, rate_between(first, last)) / variance.sqrt()
 }
 
 // Returns how far the station rose in this many days up to the point `at`, since its last swap.

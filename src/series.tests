@@ -25,6 +25,12 @@ test "the noise is found under swelling and sinking" {
   expect 3.7 < noise_of(daily(heights)) < 4.4
 }
 
+test "missed days don't add to the noise" {
+  var rng = random.new(1)
+  heights = List.filled_by(3000, day => 50.0 * F64(day) + 4.0 * rng.normal())
+  expect 3.7 < noise_of(daily(heights).filter(point => point.day % 3 != 0)) < 4.4
+}
+
 test "one or two wild readings are dropped" {
   expect kept_days([0.0, 1.0, 60.0, 2.0, 3.0]) == [0, 1, 3, 4]
   expect kept_days([0.0, -50.0, -70.0, 2.0, 3.0]) == [0, 3, 4]
