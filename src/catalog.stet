@@ -139,7 +139,9 @@ fn all_legs(stations: [Station], thresholds: Thresholds) -> List<List<Leg>> {
     if motion.legs(station, thresholds) returns own_legs { identical(result[i], own_legs) }
   }
 
-  claim every own_legs in result { motion.do_spells_add_up(own_legs, thresholds.movement) }
+  claim every own_legs in result {
+    motion.do_spells_add_up(own_legs, thresholds.movement - 1e-6)
+  }
 
   parallel.map(stations, station => motion.legs(station, thresholds))
 }

@@ -38,8 +38,15 @@ const outage_days = 3
 // Fewer readings than this don't make a trend, unless they rise too fast for noise to explain.
 const trend_readings = 5
 
+// A fitted movement that just meets a threshold may fall short by this much, in millimeters.
+const rounding = 1e-6
+
+fn is_sudden(daily_rise: F64, thresholds: Thresholds) -> Bool {
+  -daily_rise >= thresholds.sinking_rate - rounding
+}
+
 fn motion_of(stretch: Stretch, thresholds: Thresholds) -> Motion? {
-  if stretch.rate <= -thresholds.sinking_rate { return :sinking }
+  if is_sudden(stretch.rate, thresholds) { return :sinking }
   if stretch.to - stretch.from < trend_readings {
     is_plain = stretch.rate - series.significant * stretch.rate_error >= thresholds.swelling_rate
     return if is_plain { :swelling } else { none }
@@ -67,7 +74,7 @@ fn leg_within(series: Series, at: Size, stretch: Stretch, thresholds: Thresholds
 // Says whether a step is lower than slow subsidence and noise explain, and would be sudden if it
 // all came in one day.
 fn is_fall(rise: F64, slow_fall: F64, series: Series, thresholds: Thresholds) -> Bool {
-  rise - slow_fall <= -series.resolution() / 2.0 and rise <= -thresholds.sinking_rate
+  rise - slow_fall <= -series.resolution() / 2.0 and is_sudden(rise, thresholds)
 }
 
 // Returns the leg from the last point of one stretch to the first of the next.
@@ -135,7 +142,7 @@ fn rate_if(wanted: Motion, stretch: Stretch, motion: Motion?) -> F64 {
 }
 
 fn least_movement(series: Series, thresholds: Thresholds) -> F64 {
-  max(thresholds.movement, series.resolution())
+  max(thresholds.movement - rounding, series.resolution() - rounding)
 }
 
 // The legs have the same days and rises.
@@ -329,7 +336,7 @@ pub spec fn are_gaps_hidden(all: [Leg]) -> Bool {
 
 // Returns a station's legs, in order.
 pub fn legs(station: Station, thresholds: Thresholds) -> List<Leg> {
-  claim are_measured(result) and do_spells_add_up(result, thresholds.movement)
+  claim are_measured(result) and do_spells_add_up(result, thresholds.movement - 1e-6)
 
   // A movement is only ever dated by the station's own readings.
   claim are_end_to_end(result) and are_gaps_hidden(result)
@@ -346,7 +353,7 @@ pub fn track(station: Station, thresholds: Thresholds) -> Track {
 
 fn fitted_track(moves: [Move], thresholds: Thresholds) -> Track {
   proved require swaps.are_end_to_end(moves)
-  claim are_measured(result.legs) and do_spells_add_up(result.legs, thresholds.movement)
+  claim are_measured(result.legs) and do_spells_add_up(result.legs, thresholds.movement - 1e-6)
   claim are_end_to_end(result.legs) and are_gaps_hidden(result.legs)
   claim every leg in result.legs {
     swaps.is_an_end(moves, leg.from) and swaps.is_an_end(moves, leg.to)
@@ -386,7 +393,7 @@ fn fitted_track(moves: [Move], thresholds: Thresholds) -> Track {
 
   forget_stray_days(edit all)
   mark_hidden(edit all)
-  proof spells_are_kept(all, fitted, least_movement(series, thresholds), thresholds.movement)
+  proof spells_are_kept(all, fitted, least_movement(series, thresholds), thresholds.movement - 1e-6)
   Track { legs: all, rate: newest_rate(stretches) }
 }
 
