@@ -1,6 +1,9 @@
 // Fits straight stretches to one station's heights.
 import ./series { Point, Series }
 
+// A squared error under this, in square millimeters, is only rounding.
+const negligible_error = 1e-4
+
 // Running sums for a least-squares line. Each run of points gets its own level, and all share one
 // slope, so a line can cross a swap without knowing the size of its jump.
 data Sums {
@@ -44,6 +47,8 @@ fn Sums.slope(self) -> F64 {
 }
 
 fn Sums.squared_error(self) -> F64 { @height_height - @slope() * @day_height }
+
+fn Sums.is_exact(self) -> Bool { @squared_error() < negligible_error + 1e-14 * @height_height }
 
 // A line through the points `from..to` of a series.
 pub data Stretch {
@@ -156,7 +161,17 @@ fn sharpened_cut(series: Series, from: Size, cut: Size, to: Size) -> Size {
   moved = points.partition_point(point => F64(point.day) <= day + 0.5)
   if not (from + 2 <= moved <= to - 2) { return cut }
   loss = split_error(points, from, moved, to) - split_error(points, from, cut, to)
-  if loss < penalty(series) { moved } else { cut }
+  allowed = if is_plain_edge(points, left, right) { negligible_error } else { penalty(series) }
+  if loss < allowed { moved } else { cut }
+}
+
+// Says whether the ground goes down beside a line that has no scatter, so that noise didn't choose
+// the cut. An uneven fall's line may meet that one anywhere.
+fn is_plain_edge(points: [Point], left: Stretch, right: Stretch) -> Bool {
+  goes_down = min(left.rate, right.rate) < 0.0 or right.first_height < left.last_height
+  goes_down and [left, right].any(line => {
+    line.to - line.from > 2 and Sums.of(points[line.from..line.to]).is_exact()
+  })
 }
 
 fn split_error(points: [Point], from: Size, cut: Size, to: Size) -> F64 {

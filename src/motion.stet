@@ -96,7 +96,14 @@ fn leg_between(series: Series, left: Stretch, right: Stretch, thresholds: Thresh
   slow_fall = min(min(rate_if(:pause, left, before), rate_if(:pause, right, after)), 0.0) * days
   steady_rise = min(rate_if(:swelling, left, before), rate_if(:swelling, right, after)) * days
 
-  motion: Motion? = if is_step and is_fall(rise, slow_fall, series, thresholds) {
+  // A line through an uneven fall may understate one of its days, which clean readings don't.
+  is_read_falling = series.is_clean()
+    and days == 1.0
+    and rise < 0.0
+    and is_sudden(to.height - from.height, thresholds)
+
+  motion: Motion? = if is_read_falling
+      or (is_step and is_fall(rise, slow_fall, series, thresholds)) {
     :sinking
   } else if days > F64(trusted_days) and steady_rise > 0.0 and steady_rise - rise >= least {
     :pause  // The swelling stalled in the gap. It may have sunk too, but nothing shows that.

@@ -52,6 +52,9 @@ pub fn Series.new(moves: [Move]) -> Series {
 // Returns the smallest difference in height that can't be noise.
 pub fn Series.resolution(self) -> F64 { significant * @noise }
 
+// Says whether the readings are as good as any can be.
+pub fn Series.is_clean(self) -> Bool { @noise <= least_noise }
+
 fn points(moves: [Move]) -> List<Point> {
   proved require swaps.are_end_to_end(moves)
   claim are_in_order(result) and every point in result { swaps.is_an_end(moves, point.day) }
