@@ -1,6 +1,6 @@
 // Whether the whole analysis finds the ground's true sinkings, and no others.
 import ./catalog
-import ./ground { ground, station, with_gap, with_swap, with_wild_reading }
+import ./ground { ground, station, with_gap, with_noise, with_swap, with_wild_reading }
 import ./motion { Thresholds }
 import ./network { Station }
 
@@ -94,4 +94,18 @@ test "a wild reading at the start or beside a swap is no sinking, however fast t
   (day, sign) = each((0, 1.0), (39, -1.0), (41, 1.0))
   serviced = with_swap(station("S", ground([(80, rate)])), 40, 70.0)
   expect sinkings(twice(with_wild_reading(serviced, day, sign * (rate + 25.0)))).is_empty()
+}
+
+// Returns three stations on this ground, with this much noise.
+fn noisy(heights: [F64], mm: F64, seed: Int) -> List<Station> {
+  List.filled_by(3, i => with_noise(station("S", heights), mm, 4 * seed + i))
+}
+
+// The ground is still, swells for 60 days, falls 42 mm in this many, and swells on.
+fn falling_after(still: Int, days: Int) -> List<F64> {
+  ground([(still, 0.0), (60, 2.0), (days, -42.0 / F64(days)), (47, 2.0)])
+}
+
+test "a three-day fall after five still years is found in noise" {
+  expect sinkings(noisy(falling_after(1890, 3), 5.0, each(1..=5))).size == 1
 }
