@@ -3,6 +3,7 @@ import ./catalog
 import ./ground { ground, station, with_gap, with_noise, with_swap, with_wild_reading }
 import ./motion { Thresholds }
 import ./network { Station }
+import ./reference
 
 // Describes each sinking by its START, its END and its stations' falls.
 fn sinkings(stations: [Station], thresholds: Thresholds = Thresholds {}) -> List<Text> {
@@ -108,4 +109,36 @@ fn falling_after(still: Int, days: Int) -> List<F64> {
 
 test "a three-day fall after five still years is found in noise" {
   expect sinkings(noisy(falling_after(1890, 3), 5.0, each(1..=5))).size == 1
+}
+
+// Returns the first day of each sinking in one draw. The stations have 5 mm of noise, or else they
+// and a reference have 3 mm.
+fn drawn_sinkings(heights: [F64], has_reference: Bool, seed: Int) -> List<Int> {
+  var stations = noisy(heights, if has_reference { 3.0 } else { 5.0 }, seed)
+  if has_reference {
+    far = with_noise(station("FAR", heights, 0.0), 3.0, 4 * seed + 3)
+    stations = reference.measure_from(stations + [far], "FAR")?.stations else panic("FAR is there")
+  }
+
+  found = catalog.catalog(stations, Thresholds {}).filter(episode => episode.motion == :sinking)
+  found.map(sinking => Int(sinking.first_day))
+}
+
+test "noise seldom hides a fall of 42 mm, however long the record before it" {
+  set_time_limit(120s)
+  (still, days, has_reference) = (each(60, 1890), each(1..=4), each(false, true))
+  heights = falling_after(still, days)
+  draws = List.filled_by(100, seed => drawn_sinkings(heights, has_reference, seed))
+  expect draws.count(found => found.is_empty()) <= if has_reference { 2 } else { 10 }
+  for found in draws {
+    expect found.size <= 1 and found.all(day => (day - (still + 61)).abs() <= 2)
+  }
+}
+
+test "the same noise makes no sinking on still ground" {
+  set_time_limit(120s)
+  (heights, has_reference) = (ground([(2000, 0.0)]), each(false, true))
+  for seed in 0..100 {
+    expect drawn_sinkings(heights, has_reference, seed).is_empty()
+  }
 }
