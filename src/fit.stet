@@ -4,6 +4,11 @@ import ./series { Point, Series }
 // A squared error under this, in square millimeters, is only rounding.
 const negligible_error = 1e-4
 
+// A ramp takes at most this many readings from either side of a step, and has at most this many
+// missed days.
+const ramp_reach = 5
+const ramp_missed_days = 2
+
 // Running sums for a least-squares line. Each run of points gets its own level, and all share one
 // slope, so a line can cross a swap without knowing the size of its jump.
 data Sums {
@@ -58,6 +63,7 @@ pub data Stretch {
   rate_error: F64,    // the rate's standard error, which is infinite if it's unknown
   first_height: F64,  // of the line, on the day and in the run of its first point
   last_height: F64,
+  squared_error: F64,
 }
 
 fn Stretch.fitted(series: Series, from: Size, to: Size) -> Stretch {
@@ -71,6 +77,7 @@ fn Stretch.fitted(series: Series, from: Size, to: Size) -> Stretch {
     rate_error: series.noise / sums.day_day.sqrt(),
     first_height: height_on(points[0], points, rate),
     last_height: height_on(points[points.size - 1], points, rate),
+    squared_error: sums.squared_error(),
   }
 }
 
@@ -178,6 +185,75 @@ fn split_error(points: [Point], from: Size, cut: Size, to: Size) -> F64 {
   Sums.of(points[from..cut]).squared_error() + Sums.of(points[cut..to]).squared_error()
 }
 
+// A fall that runs straight from the end of one line to the start of the next.
+data Ramp { before: Stretch, fall: Stretch, after: Stretch }
+
+fn Ramp.between(series: Series, before: Stretch, after: Stretch) -> Ramp {
+  points = series.points[before.to..after.from]
+  top = Point { ..series.points[before.to - 1], height: before.last_height }
+  rate = (after.first_height - top.height) / F64(series.points[after.from].day - top.day)
+  fall = Stretch {
+    ..Stretch.fitted(series, before.to, after.from),
+    rate,
+    first_height: top.height + rate * F64(points[0].day - top.day),
+    last_height: top.height + rate * F64(points[points.size - 1].day - top.day),
+    squared_error: points.sum(point => point.height_over(top, rate).powi(2)),
+  }
+
+  Ramp { before, fall, after }
+}
+
+fn Ramp.squared_error(self) -> F64 {
+  @before.squared_error + @fall.squared_error + @after.squared_error
+}
+
+// In noise, a fall of a few days may not save the penalty for a stretch of its own, least of all in
+// a long record. It's then fitted as a step that no day's readings show. This returns the ramp that
+// fits best in place of such a step, if any fits better. A ramp adds only one number, its length,
+// and is only looked for here, so its price is Akaike's, whatever the length of the record.
+fn best_ramp(series: Series, left: Stretch, right: Stretch) -> Ramp? {
+  claim if result is some(ramp) { ramp.divides(left.from, right.to) }
+
+  if right.first_height - left.last_height > -series.resolution() / 2.0 { return none }
+
+  // Each line keeps at least two readings.
+  cut = right.from
+  var afters = List<Stretch>()
+  for start in cut..=min(cut + ramp_reach, right.to - 2) {
+    afters.push(Stretch.fitted(series, start, right.to))
+  }
+
+  var best: Ramp? = none
+  var least = left.squared_error + right.squared_error - 2.0 * series.noise * series.noise
+  for end in max(cut - ramp_reach, left.from + 2)..=cut {
+    before = Stretch.fitted(series, left.from, end)
+    for after in afters {
+      if after.from <= end or not is_unbroken(series.points[end - 1..=after.from]) { continue }
+      ramp = Ramp.between(series, before, after)
+      if ramp.squared_error() < least {
+        least = ramp.squared_error()
+        best = ramp
+      }
+    }
+  }
+
+  best
+}
+
+// Says whether these points have no swap or outage among them.
+fn is_unbroken(points: [Point]) -> Bool {
+  (first, last) = (points[0], points[points.size - 1])
+  first.run == last.run and last.day - first.day < points.size + ramp_missed_days
+}
+
+spec fn Ramp.divides(self, from: Int, to: Int) -> Bool {
+  @before.from == from
+    and @before.to == @fall.from
+    and @fall.to == @after.from
+    and @after.to == to
+    and from < @fall.from < @fall.to < to
+}
+
 // The stretches hold each of this many points once, in order.
 pub spec fn divides(all: [Stretch], size: Int) -> Bool {
   size == (if all.size == 0 { 0 } else { all[all.size - 1].to }) and every i, stretch in all {
@@ -195,5 +271,19 @@ pub fn stretches(series: Series) -> List<Stretch> {
     cuts[i] = sharpened_cut(series, cuts[i - 1], cuts[i], cuts[i + 1])
   }
 
-  List.filled_by(cuts.size - 1, i => Stretch.fitted(series, cuts[i], cuts[i + 1]))
+  var all = List<Stretch>()
+  for i in 1..cuts.size {
+    invariant divides(all, cuts[i - 1])
+
+    right = Stretch.fitted(series, cuts[i - 1], cuts[i])
+    if all.last() is some(left) and best_ramp(series, left, right) is some(ramp) {
+      all[all.size - 1] = ramp.before
+      all.push(ramp.fall)
+      all.push(ramp.after)
+    } else {
+      all.push(right)
+    }
+  }
+
+  all
 }

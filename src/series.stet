@@ -82,7 +82,7 @@ fn points(moves: [Move]) -> List<Point> {
 fn rate_between(a: Point, b: Point) -> F64 { (b.height - a.height) / F64(b.day - a.day) }
 
 // Returns how far the point is above the line that goes through `base` at this rate.
-fn Point.height_over(self, base: Point, rate: F64) -> F64 {
+pub fn Point.height_over(self, base: Point, rate: F64) -> F64 {
   @height - base.height - rate * F64(@day - base.day)
 }
 
