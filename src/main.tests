@@ -1041,3 +1041,19 @@ test "wild readings in a fast swelling are no sinking" with scenarios {
 
   expect_output(in_2024([a, Station { ..a, name: "B" }]), expected)
 }
+
+test "a movement from a gap in which others saw a sinking is approximate" with scenarios {
+  expected = """
+    KIND      START       END         MOVEMENT  PEAK REGAINED  STATIONS
+    swelling  2024-01-01  2024-04-09   +709 mm                 A +792, B +792, C ~+709, D ~+709
+    sinking   2024-04-10  2024-04-10    -80 mm  2024-05-20     A -80, B -80
+    swelling  2024-04-11  ongoing      +120 mm                 C ~+121, D ~+121, A +120, B +120
+
+    """
+  stations = four_stations([(99, 8.0), (1, -80.0), (60, 2.0)], plain => with_gap(plain, 85, 101))
+  with_files(as_csv(stations), empty_log, () => {
+    expect run_command("positions log") == CommandResult { stdout: expected }
+    output = run_command("positions log --json").stdout
+    expect output.contains(`{"name":"C","movement_mm":709,"is_approximate":true}`)
+  })
+}
