@@ -984,3 +984,33 @@ test "a swelling leaves out what a station gained in a gap in which it stalled" 
   expect swelling.supporters.map(each => (each.movement.round(), each.is_approximate))
     == [(320.0, false), (320.0, false), (240.0, true)]
 }
+
+test "a movement is true to the ground or approximate, wherever a gap falls" {
+  (first, down, days) = (each(45, 58, 60, 61, 62, 64, 65, 70), each(1, 2, 5, 17, 30), each(1, 5))
+  watching = station("S", ground([(60, 8.0), (days, -60.0 / F64(days)), (60, 6.0)]))
+  patchy = with_gap(watching, first, first + down - 1)
+  found = catalog([watching, watching, patchy], Thresholds {})
+  expect found.size == 3
+  for i, mm in [480.0, -60.0, 360.0] {
+    for supporter in found[i].supporters {
+      expect supporter.is_approximate or supporter.movement.round() == mm
+
+      // Those that watched have no ~, and neither has a gap that's well inside a swelling.
+      if supporter.station < 2 or first + down < 55 or first > 66 + days {
+        expect not supporter.is_approximate
+      }
+    }
+  }
+}
+
+test "a gap makes a movement approximate exactly if two others were seen sinking in it" {
+  fall_days = [each(30, 31, 40, 51, 52), each(30, 31, 40, 51, 52)]
+  rate = each(0.0, 4.0)
+  others = fall_days.map(day => with_jump(station("S", ground([(90, rate)])), day, -60.0))
+  steady = with_gap(station("S", ground([(90, rate)])), 31, 50)
+  is_seen = fall_days.all(day => 31 <= day <= 51)
+  for episode in catalog(others + [steady], Thresholds {}) {
+    own = episode.supporters.first_where(each => each.station == 2) else continue
+    expect own.is_approximate == (is_seen and episode.first_day <= 51 and episode.last_day >= 31)
+  }
+}
