@@ -88,6 +88,8 @@
 - A station's whole fall counts toward a sinking, even if it began a day or two before the others' and
   so within the END of the episode before. It stops where it's shared with the next sinking, unless
   that leaves one of the first sinking's stations with no fall. Its fall's nearest day then counts in both.
+- A station's movement has a `~` if its own part touches a gap in which two other stations were seen
+  sinking, on the same day or not. One missed day or dropped reading is such a gap.
 - An episode's movement leaves out a fall that only one station saw. Of two middle stations, the
   median takes the one that moved less.
 - A peak that a gap or a swap may hide lies between the highest that was seen since, and the highest

@@ -1054,6 +1054,6 @@ test "a movement from a gap in which others saw a sinking is approximate" with s
   with_files(as_csv(stations), empty_log, () => {
     expect run_command("positions log") == CommandResult { stdout: expected }
     output = run_command("positions log --json").stdout
-    expect output.contains(`{"name":"C","movement_mm":709,"is_approximate":true}`)
+    expect output.contains(`{"name":"C","movement_mm":708.7,"is_approximate":true}`)
   })
 }

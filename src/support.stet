@@ -176,7 +176,8 @@ pub fn measured(
   Supporter {
     station,
     movement,
-    is_approximate: marks[change.earliest..end].any(mark => mark.rise is none or mark.is_inferred),
+    is_approximate: marks[change.earliest..end].any(mark => mark.rise is none or mark.is_inferred)
+      or timeline.has_blind_spot(station, from, to),
   }
 }
 

@@ -28,13 +28,15 @@ pub data Timeline {
   days: List<Day>,
   marks: List<List<Mark>>,    // by station, and then by slot
   is_read: List<List<Bool>>,  // likewise, and true if one of the station's legs ends on that day
+  // by station, the gaps in which two others were seen sinking
+  blind_spots: List<List<Span>> = [],
 }
 
 // Stations may date the same sinking this many days apart.
 pub const sinking_slack_days = 2
 
 // The slots `from..to`.
-data Span { from: Size, to: Size }
+pub data Span { from: Size, to: Size }
 
 // A station's movement that happened at some time in a span.
 data Hidden { station: Size, span: Span, motion: Motion, rise: F64 }
@@ -161,7 +163,28 @@ pub fn Timeline.new(take days: List<Day>, legs: [List<Leg>]) -> Timeline {
 
   timeline.place(hidden, proof_only(legs))
   timeline.align_sinkings(proof_only(legs))
+  timeline.blind_spots = timeline.find_blind_spots(legs)
   timeline
+}
+
+// A station's own trend may run straight through a gap, though others saw the ground sink in it.
+fn Timeline.find_blind_spots(self, legs: [List<Leg>]) -> List<List<Span>> {
+  sinkers = List.filled_by(@days.size, slot => {
+    @seen_moving(@stations_in(:sinking, slot), :sinking, slot)
+  })
+
+  List.filled_by(legs.size, station => {
+    gaps = legs[station].filter(leg => leg.to - leg.from > 1).map(leg => @span_of(leg))
+    gaps.filter(gap => {
+      others = sinkers[gap.from..gap.to].flat_map(seen => seen.filter(other => other != station))
+      Set.of(others).size >= 2
+    })
+  })
+}
+
+// Says whether any of the slots `from..to` is in one of the station's blind spots.
+pub fn Timeline.has_blind_spot(self, station: Size, from: Size, to: Size) -> Bool {
+  @blind_spots[station].any(gap => max(gap.from, from) < min(gap.to, to))
 }
 
 // Says for each of these days whether a leg ends on it.
