@@ -220,14 +220,20 @@ fn best_ramp(series: Series, left: Stretch, right: Stretch) -> Ramp? {
   cut = right.from
   var afters = List<Stretch>()
   for start in cut..=min(cut + ramp_reach, right.to - 2) {
+    invariant every after in afters { after.from < after.to and after.to == right.to }
+
     afters.push(Stretch.fitted(series, start, right.to))
   }
 
   var best: Ramp? = none
   var least = left.squared_error + right.squared_error - 2.0 * series.noise * series.noise
   for end in max(cut - ramp_reach, left.from + 2)..=cut {
+    invariant if best is some(ramp) { ramp.divides(left.from, right.to) }
+
     before = Stretch.fitted(series, left.from, end)
     for after in afters {
+      invariant if best is some(ramp) { ramp.divides(left.from, right.to) }
+
       if after.from <= end or not is_unbroken(series.points[end - 1..=after.from]) { continue }
       ramp = Ramp.between(series, before, after)
       if ramp.squared_error() < least {
