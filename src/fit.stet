@@ -168,16 +168,16 @@ fn sharpened_cut(series: Series, from: Size, cut: Size, to: Size) -> Size {
   moved = points.partition_point(point => F64(point.day) <= day + 0.5)
   if not (from + 2 <= moved <= to - 2) { return cut }
   loss = split_error(points, from, moved, to) - split_error(points, from, cut, to)
-  allowed = if is_plain_edge(points, left, right) { negligible_error } else { penalty(series) }
+  allowed = if is_plain_edge(series, left, right) { negligible_error } else { penalty(series) }
   if loss < allowed { moved } else { cut }
 }
 
-// Says whether the ground goes down beside a line that has no scatter, so that noise didn't choose
-// the cut. An uneven fall's line may meet that one anywhere.
-fn is_plain_edge(points: [Point], left: Stretch, right: Stretch) -> Bool {
-  goes_down = min(left.rate, right.rate) < 0.0 or right.first_height < left.last_height
-  goes_down and [left, right].any(line => {
-    line.to - line.from > 2 and Sums.of(points[line.from..line.to]).is_exact()
+// Says whether the ground falls beside a line that has no scatter, so that noise didn't choose the
+// cut. An uneven fall's line may meet that one anywhere.
+fn is_plain_edge(series: Series, left: Stretch, right: Stretch) -> Bool {
+  rises = [left.rate, right.first_height - left.last_height, right.rate]
+  rises.any(rise => rise < -series.resolution() / 2.0) and [left, right].any(line => {
+    line.to - line.from > 2 and Sums.of(series.points[line.from..line.to]).is_exact()
   })
 }
 
