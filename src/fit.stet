@@ -185,6 +185,12 @@ fn split_error(points: [Point], from: Size, cut: Size, to: Size) -> F64 {
   Sums.of(points[from..cut]).squared_error() + Sums.of(points[cut..to]).squared_error()
 }
 
+// Two lines may be a step apart where the ground only bent, so the readings have to show it too.
+pub fn is_step(series: Series, left: Stretch, right: Stretch) -> Bool {
+  rise = right.first_height - left.last_height
+  (series.points[right.from].height - series.points[left.to - 1].height) * rise >= rise * rise / 2.0
+}
+
 // A fall that runs straight from the end of one line to the start of the next.
 data Ramp { before: Stretch, fall: Stretch, after: Stretch }
 
@@ -207,14 +213,22 @@ fn Ramp.squared_error(self) -> F64 {
   @before.squared_error + @fall.squared_error + @after.squared_error
 }
 
+// Returns how much squared error a ramp has to save, or none if there's no step down between these
+// stretches. It adds only one number, its length, so it's cheap however long the record is. But a
+// step that noisy readings show is left alone unless it's three deviations worse.
+fn ramp_price(series: Series, left: Stretch, right: Stretch) -> F64? {
+  if right.first_height - left.last_height > -series.resolution() / 2.0 { return none }
+  variances = if is_step(series, left, right) and not series.is_clean() { 9.0 } else { 2.0 }
+  variances * series.noise * series.noise
+}
+
 // In noise, a fall of a few days may not save the penalty for a stretch of its own, least of all in
 // a long record. It's then fitted as a step that no day's readings show. This returns the ramp that
-// fits best in place of such a step, if any fits better. A ramp adds only one number, its length,
-// and is only looked for here, so its price is Akaike's, whatever the length of the record.
+// fits best in place of such a step, if any is worth its price.
 fn best_ramp(series: Series, left: Stretch, right: Stretch) -> Ramp? {
   claim if result is some(ramp) { ramp.divides(left.from, right.to) }
 
-  if right.first_height - left.last_height > -series.resolution() / 2.0 { return none }
+  price = try ramp_price(series, left, right)
 
   // Each line keeps at least two readings.
   cut = right.from
@@ -226,7 +240,7 @@ fn best_ramp(series: Series, left: Stretch, right: Stretch) -> Ramp? {
   }
 
   var best: Ramp? = none
-  var least = left.squared_error + right.squared_error - 2.0 * series.noise * series.noise
+  var least = left.squared_error + right.squared_error - price
   for end in max(cut - ramp_reach, left.from + 2)..=cut {
     invariant if best is some(ramp) { ramp.divides(left.from, right.to) }
 

@@ -90,9 +90,7 @@ fn leg_between(series: Series, left: Stretch, right: Stretch, thresholds: Thresh
   before = motion_of(left, thresholds)
   after = motion_of(right, thresholds)
   least = least_movement(series, thresholds)
-
-  // Two lines may be a step apart where the ground only bent, so the readings have to show it too.
-  is_step = (to.height - from.height) * rise >= rise * rise / 2.0
+  is_step = fit.is_step(series, left, right)
   slow_fall = min(min(rate_if(:pause, left, before), rate_if(:pause, right, after)), 0.0) * days
   steady_rise = min(rate_if(:swelling, left, before), rate_if(:swelling, right, after)) * days
 

@@ -142,3 +142,9 @@ test "the same noise makes no sinking on still ground" {
     expect drawn_sinkings(heights, has_reference, seed).is_empty()
   }
 }
+
+test "noise doesn't spread a small one-day fall over more days" {
+  stations = noisy(ground([(60, 2.0), (1, -24.0), (47, 2.0)]), 3.0, each(0..200))
+  [found] = sinkings(stations) else panic("expected one sinking")
+  expect found.starts_with("61..61 to 61..")
+}
