@@ -172,11 +172,11 @@ fn sharpened_cut(series: Series, from: Size, cut: Size, to: Size) -> Size {
   if loss < allowed { moved } else { cut }
 }
 
-// Says whether the ground falls beside a line that has no scatter, so that noise didn't choose the
-// cut. An uneven fall's line may meet that one anywhere.
+// Says whether the readings drop at the cut, beside a line that has no scatter. Then noise didn't
+// choose the cut. An uneven fall's line may meet that one anywhere.
 fn is_plain_edge(series: Series, left: Stretch, right: Stretch) -> Bool {
-  rises = [left.rate, right.first_height - left.last_height, right.rate]
-  rises.any(rise => rise < -series.resolution() / 2.0) and [left, right].any(line => {
+  drop = series.points[left.to - 1].height - series.points[right.from].height
+  drop > series.resolution() / 2.0 and [left, right].any(line => {
     line.to - line.from > 2 and Sums.of(series.points[line.from..line.to]).is_exact()
   })
 }
@@ -213,11 +213,15 @@ fn Ramp.squared_error(self) -> F64 {
   @before.squared_error + @fall.squared_error + @after.squared_error
 }
 
+fn is_lower(series: Series, left: Stretch, right: Stretch) -> Bool {
+  left.last_height - right.first_height >= series.resolution() / 2.0
+}
+
 // Returns how much squared error a ramp has to save, or none if there's no step down between these
 // stretches. It adds only one number, its length, so it's cheap however long the record is. But a
 // step that noisy readings show is left alone unless it's three deviations worse.
 fn ramp_price(series: Series, left: Stretch, right: Stretch) -> F64? {
-  if right.first_height - left.last_height > -series.resolution() / 2.0 { return none }
+  if not is_lower(series, left, right) { return none }
   variances = if is_step(series, left, right) and not series.is_clean() { 9.0 } else { 2.0 }
   variances * series.noise * series.noise
 }
@@ -249,6 +253,7 @@ fn best_ramp(series: Series, left: Stretch, right: Stretch) -> Ramp? {
       invariant if best is some(ramp) { ramp.divides(left.from, right.to) }
 
       if after.from <= end or not is_unbroken(series.points[end - 1..=after.from]) { continue }
+      if not is_lower(series, before, after) { continue }
       ramp = Ramp.between(series, before, after)
       if ramp.squared_error() < least {
         least = ramp.squared_error()

@@ -148,3 +148,9 @@ test "noise doesn't spread a small one-day fall over more days" {
   [found] = sinkings(stations) else panic("expected one sinking")
   expect found.starts_with("61..61 to 61..")
 }
+
+test "three still days before a fall aren't taken for a ramp" {
+  heights = ground([(23, 3.0), (3, 0.0), (3, -40.0), (27, 0.0)])
+  expect sinkings([station("A", heights), station("B", heights, 0.6)])
+    == ["27..27 to 29..29: 120.0 72.0"]
+}
