@@ -150,7 +150,8 @@ fn goes_down_daily(all: [Point]) -> Bool {
 }
 
 // Says whether the station is on one straight line up to the point `before`, and from `after` on.
-fn is_back_on_line(all: [Point], before: Size, after: Size, threshold: F64) -> Bool {
+// It has to be within one reading's noise, or a small step could pass for that by chance.
+fn is_back_on_line(all: [Point], before: Size, after: Size, noise: F64) -> Bool {
   earlier = all.get(before - 1) else return false
   later = all.get(after + 1) else return false
   (from, to) = (all[before], all[after])
@@ -162,8 +163,7 @@ fn is_back_on_line(all: [Point], before: Size, after: Size, threshold: F64) -> B
     rises += [rise_before(all, before, days), rise_after(all, after, days)]
   }
 
-  earlier.run == later.run
-    and rises.all(rise => (to.height - from.height - rise).abs() <= threshold)
+  earlier.run == later.run and rises.all(rise => (to.height - from.height - rise).abs() <= noise)
 }
 
 // How a station moved on one side of some suspect readings, in millimeters a day.
@@ -182,10 +182,17 @@ fn Side.of(all: [Point], at: Size, step: Int, threshold: F64) -> Side {
     near += step
   }
 
+  median = calm.sorted_by(rate => rate).get(calm.size / 2)
+  lesser = rates.first_items(2).min_by(rate => rate) else 0.0
   Side {
-    trend: calm.sorted_by(rate => rate).get(calm.size / 2),
-    swelling: max(rates.first_items(2).min_by(rate => rate) else 0.0, 0.0),
+    trend: median.map(rate => beyond_noise(rate, threshold)),
+    swelling: max(beyond_noise(lesser, threshold), 0.0),
   }
+}
+
+// A few moves can't tell a rate from 0 if it's within one reading's noise.
+fn beyond_noise(rate: F64, threshold: F64) -> F64 {
+  if rate.abs() > threshold / significant { rate } else { 0.0 }
 }
 
 // Says whether the points between `before` and `after` are further from a trend than the station is
@@ -243,7 +250,8 @@ fn without_spikes(all: [Point], threshold: F64) -> List<Point> {
   proved require are_in_order(all)
   claim are_kept_from(result, all)
 
-  rest = without_wild(all, threshold, (_, from, to) => is_back_on_line(all, from, to, threshold))
+  noise = threshold / significant
+  rest = without_wild(all, threshold, (_, from, to) => is_back_on_line(all, from, to, noise))
   without_wild(rest, threshold, (kept, from, to) => is_spike(rest, kept, from, to, threshold))
 }
 

@@ -97,3 +97,8 @@ test "a trough and a peak with a gap between them aren't a pair of wild readings
   after = [(31, -60.0), (61, 60.0), (62, 0.0)].map(((day, height)) => Point { day, height, run: 0 })
   expect without_spikes(before + after, 10.0).any(point => point.day == 31)
 }
+
+test "a small step isn't wild because noise tilts the moves beside it" {
+  expect kept_days([0.0, 0.0, 0.0, 3.0, 0.0, 0.0, -21.0, -14.0, -17.0, -18.0, -18.0, -18.0]).size
+    == 12
+}
