@@ -2,15 +2,17 @@
 
 ## Open questions about the spec
 
-- **Should a fault of the reference's instrument be able to make an episode?** The user vouches for its
-  ground, but a wild newest reading there, or a swap that's logged two days late, also shows at every
-  station. It's taken as their movement, as the reference's own would be, so rule 1 is no help against it.
-  The other stations' own heights can't settle it, since rule 13 lets any amount be added to those.
+- **Should a station vote on a peak if it has only a few readings between a swap and an outage?** It has
+  the reading that rule 15 asks for, so it votes. But it has no trend to carry across the outage, so its
+  peak can be too low by up to six days of swelling, and its date exact and early.
+- **Should readings ever be trusted to better than 1 mm?** They aren't. So with a `--sinking-rate` under
+  its default, an uneven fall can lose a first or last day of a few millimeters, even without noise.
 
 ## Rules that must always hold
 
-1. One station alone never establishes an episode.
-2. A logged antenna swap never counts as ground movement, however large its jump.
+1. One station alone never establishes an episode, though a fault at the reference may.
+2. A logged antenna swap never counts as ground movement, however large its jump. One that's logged even a
+   day late may.
 3. No day is in two episodes, and every observed day is in one.
 4. A change that happened while nobody was measuring gets a date range, and never a made-up day.
 5. The ground isn't said to have regained its peak until several stations are back at theirs.

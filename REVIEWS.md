@@ -1,5 +1,8 @@
 # Reviews
 
+Each review describes the commit that it names. Of the five bugs below, the late swap is now a limit and the
+others are fixed, as is the swap on the eve of a fall. README.md has today's limits.
+
 ## 2027-01-07, at 607346f
 
 Two bugs. Both need ordinary noise to show.
