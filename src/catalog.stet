@@ -115,6 +115,11 @@ pub fn catalog_from(
   proof exact_dates_are_read(all, shared, marked, stations)
   if all.size > 0 {
     proof end_to_end_divides(all, marked.days[0], marked.days[marked.days.size - 1])
+
+    // Those are the first and last observed days.
+    prove every day: Day {
+      if is_observed(stations, day) { marked.days[0] <= day <= marked.days[marked.days.size - 1] }
+    }
   }
 
   all

@@ -246,12 +246,8 @@ fn best_ramp(series: Series, left: Stretch, right: Stretch) -> Ramp? {
   var best: Ramp? = none
   var least = left.squared_error + right.squared_error - price
   for end in max(cut - ramp_reach, left.from + 2)..=cut {
-    invariant if best is some(ramp) { ramp.divides(left.from, right.to) }
-
     before = Stretch.fitted(series, left.from, end)
     for after in afters {
-      invariant if best is some(ramp) { ramp.divides(left.from, right.to) }
-
       if after.from <= end or not is_unbroken(series.points[end - 1..=after.from]) { continue }
       if not is_lower(series, before, after) { continue }
       ramp = Ramp.between(series, before, after)
@@ -291,8 +287,6 @@ pub fn stretches(series: Series) -> List<Stretch> {
 
   var cuts = best_cuts(series.points, penalty(series))
   for i in 1..cuts.size - 1 {
-    invariant are_cuts(cuts, series.points.size)
-
     cuts[i] = sharpened_cut(series, cuts[i - 1], cuts[i], cuts[i + 1])
   }
 
