@@ -53,8 +53,6 @@ fn Sums.slope(self) -> F64 {
 
 fn Sums.squared_error(self) -> F64 { @height_height - @slope() * @day_height }
 
-fn Sums.is_exact(self) -> Bool { @squared_error() < negligible_error + 1e-14 * @height_height }
-
 // A line through the points `from..to` of a series.
 pub data Stretch {
   from: Size,
@@ -168,17 +166,13 @@ fn sharpened_cut(series: Series, from: Size, cut: Size, to: Size) -> Size {
   moved = points.partition_point(point => F64(point.day) <= day + 0.5)
   if not (from + 2 <= moved <= to - 2) { return cut }
   loss = split_error(points, from, moved, to) - split_error(points, from, cut, to)
-  allowed = if is_plain_edge(series, left, right) { negligible_error } else { penalty(series) }
-  if loss < allowed { moved } else { cut }
-}
 
-// Says whether the readings drop at the cut, beside a line that has no scatter. Then noise didn't
-// choose the cut. An uneven fall's line may meet that one anywhere.
-fn is_plain_edge(series: Series, left: Stretch, right: Stretch) -> Bool {
-  drop = series.points[left.to - 1].height - series.points[right.from].height
-  drop > series.resolution() / 2.0 and [left, right].any(line => {
-    line.to - line.from > 2 and Sums.of(series.points[line.from..line.to]).is_exact()
-  })
+  // Noise didn't choose a cut where clean readings drop, and an uneven fall's lines may meet
+  // anywhere.
+  drop = points[cut - 1].height - points[cut].height
+  is_plain = series.is_clean() and drop > series.resolution() / 2.0
+  allowed = if is_plain { negligible_error } else { penalty(series) }
+  if loss < allowed { moved } else { cut }
 }
 
 fn split_error(points: [Point], from: Size, cut: Size, to: Size) -> F64 {
@@ -222,6 +216,10 @@ fn is_lower(series: Series, left: Stretch, right: Stretch) -> Bool {
 // step that noisy readings show is left alone unless it's three deviations worse.
 fn ramp_price(series: Series, left: Stretch, right: Stretch) -> F64? {
   if not is_lower(series, left, right) { return none }
+
+  // A fall that has a stretch of its own needs no ramp.
+  if min(left.rate, right.rate) <= -series.resolution() / 2.0 { return none }
+
   variances = if is_step(series, left, right) and not series.is_clean() { 9.0 } else { 2.0 }
   variances * series.noise * series.noise
 }

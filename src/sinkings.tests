@@ -53,6 +53,11 @@ test "an uneven fall is whole, whatever the rates before and after it" (
   expect sinkings(pair([(40, F64(rates[0]))] + fall + [(40, F64(rates[1]))])) == expected
 }
 
+test "a fall that speeds up and slows down is whole" {
+  fall = [5.0, 7.0, 11.0, 11.0, 9.0].map(mm => (1, -mm))
+  expect sinkings(pair([(40, 0.0)] + fall + [(40, 0.0)])) == [exactly(41, 45, 43.0)]
+}
+
 test "a fall stays whole as the readings after it come in" {
   (rate, days_after) = (each(swelling_rates), each(0..6))
   stations = pair([(40, rate), (2, -10.0), (1, -40.0), (days_after, rate)])
