@@ -646,7 +646,16 @@ test "wherever an outage falls, a peak's dates hold the true day" (
 ) {
   (heights, true_day) = with_early_peak(subsiding)
   (a, b) = (station("A", heights), with_gap(station("B", heights, 0.6), first, first + down - 1))
-  recovery = first_recovery([if is_shared { with_gap(a, first, first + down - 1) } else { a }, b])
+  stations = [if is_shared { with_gap(a, first, first + down - 1) } else { a }, b]
+  sinking = catalog(stations, Thresholds {}).first_where(episode => episode.motion == :sinking)
+    else panic("it sank")
+  recovery = sinking.recovery
+
+  // A short subsidence makes START a range, which may begin before B is back.
+  if not b.readings.any(reading => 1 <= sinking.start.earliest - reading.day <= 7) {
+    expect recovery == :unknown
+    return
+  }
 
   // Under five readings of subsidence make no trend, and may pull the fitted peak either way.
   readings = b.readings.count(reading => 81 - subsiding <= reading.day < 81)
