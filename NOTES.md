@@ -4,7 +4,7 @@
 
 - **Should a station vote on a peak if it has only a few readings between a swap and an outage?** It has
   the reading that rule 15 asks for, so it votes. But it has no trend to carry across the outage, so its
-  peak can be too low by up to six days of swelling, and its date exact and early.
+  peak can be too low, and its date exact and early.
 - **Should readings ever be trusted to better than 1 mm?** They aren't. So with a `--sinking-rate` under
   its default, an uneven fall can lose a first or last day of a few millimeters, even without noise.
 
