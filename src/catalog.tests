@@ -1,5 +1,5 @@
-import ./drawing { drawn }
-import ./ground { ground, station, with_gap, with_jump, with_noise, with_swap }
+import ./tests/helpers/drawing { drawn }
+import ./tests/helpers/ground { ground, station, with_gap, with_jump, with_noise, with_swap }
 import ./network { Reading }
 
 fn days_of(range: Range) -> Text {
@@ -16,12 +16,12 @@ fn outline(stations: [Station]) -> Text {
 fn cycle() -> List<F64> { ground([(30, 0.0), (30, 4.0), (2, -50.0), (38, 4.0)]) }
 fn near() -> Station { station("NEAR", cycle()) }
 fn middle() -> Station { station("MIDDLE", cycle(), 0.5) }
-fn far() -> Station { station("FAR", cycle(), 0.0) }
+fn distant() -> Station { station("DISTANT", cycle(), 0.0) }
 
 const whole_cycle = "pause 0 to 30, swelling 31 to 60, sinking 61 to 62, swelling 63 to 100"
 
 test "a cycle has its dates, movements and stations" {
-  stations = [far(), middle(), near()]
+  stations = [distant(), middle(), near()]
   expect outline(stations) == whole_cycle
   supporters = catalog(stations, Thresholds {}).map(episode => {
     episode.supporters.map(each => (Int(each.station), each.movement.round()))
@@ -37,7 +37,7 @@ test "a cycle has its dates, movements and stations" {
 
 test "one station's cycle is no episode" {
   expect outline([near()]) == ""
-  expect outline([near(), far(), far()]) == "pause 0 to 100"
+  expect outline([near(), distant(), distant()]) == "pause 0 to 100"
 }
 
 test "swaps at two stations on one day are a sinking only if they aren't logged" {
@@ -61,7 +61,7 @@ test "a swap during a sinking takes that station out of it" {
 
 test "a sinking in a gap gets a range, whether or not distant stations watch" {
   var stations: List<Station> = [with_gap(near(), 58, 65), with_gap(middle(), 58, 65)]
-  if each(false, true) { stations += [far(), far()] }
+  if each(false, true) { stations += [distant(), distant()] }
   expect outline(stations)
     == "pause 0 to 30, swelling 31 to 57..65, sinking 58..66 to 58..66, swelling 59..67 to 100"
 }
@@ -178,7 +178,7 @@ test "the size of a logged jump changes nothing" (day: CycleDay, jumps: [Jump; 2
 }
 
 test "swaps on still ground leave one pause" (swaps: [(CycleDay, Jump); 4]) {
-  var stations = [far(), far()]
+  var stations = [distant(), distant()]
   for (day, jump) in swaps {
     for edit serviced in stations { serviced = with_swap(serviced, day, F64(jump)) }
   }
@@ -206,7 +206,8 @@ type SpellDays = Int where 1 <= it <= 25
 
 test "whatever one station does, still ground is one pause" (spells: [(SpellDays, i8); 6]) {
   wild = station("WILD", ground(spells.map(((days, rate)) => (Int(days), F64(rate)))))
-  expect catalog([far(), wild, far()], Thresholds {}).map(episode => episode.motion) == [:pause]
+  expect catalog([distant(), wild, distant()], Thresholds {}).map(episode => episode.motion)
+    == [:pause]
 }
 
 type GapDays = Int where 1 <= it <= 15
@@ -219,7 +220,7 @@ test "wherever a gap falls, each change is within its range" (
   heights = ground([(30, 0.0), (30, 4.0), (2, -100.0), (30, 4.0), (40, 0.0)])
   var stations =
     [1.0, 0.6].map(share => with_gap(station("S", heights, share), first, first + days - 1))
-  if has_distant_stations { stations += List.filled(2, station("FAR", heights, 0.0)) }
+  if has_distant_stations { stations += List.filled(2, station("DISTANT", heights, 0.0)) }
   found = catalog(stations, Thresholds {})
   expect found.map(episode => episode.motion) == [:pause, :swelling, :sinking, :swelling, :pause]
   for i, day in [31, 61, 63, 93] {
@@ -239,7 +240,7 @@ fn with_outages(outages: [Outage; 2]) -> List<Station> {
     with_gap(plain, outages[i].first, outages[i].first + outages[i].days - 1)
   })
 
-  near_ones + List.filled(2, station("FAR", heights, 0.0))
+  near_ones + List.filled(2, station("DISTANT", heights, 0.0))
 }
 
 test "wherever two outages fall, the catalog is true to the ground" (outages: [Outage; 2]) {
@@ -377,13 +378,13 @@ test "a gentle change in an outage keeps its range in noise" {
   expect pause.start.earliest <= 201 <= pause.start.latest
 }
 
-// B moves alone from day 27, and A joins it on day 36, while both are down and FAR is watching.
+// B moves alone from day 27, and A joins it on day 36, while both are down and DISTANT watches.
 fn joined_in_outage(rate: F64) -> List<Station> {
   moving = [(35, 10), (26, 19)].map(((still, days)) => {
     with_gap(station("S", ground([(still, 0.0), (days, rate), (30, 0.0)])), 31, 40)
   })
 
-  moving + [station("FAR", ground([(75, 0.0)]))]
+  moving + [station("DISTANT", ground([(75, 0.0)]))]
 }
 
 test "a change isn't dated by a trend that's filled in across an outage" {
@@ -953,7 +954,7 @@ test "stations that start afresh in a subsidence never make a peak's dates wrong
     with_swap(with_gap(plain, back - 7 - days, back - 1), back - 1, 50.0)
   })
 
-  stations.push(station("FAR", heights, 0.0))  // The record begins with this one.
+  stations.push(station("DISTANT", heights, 0.0))  // The record begins with this one.
   if has_old_stations {
     stations += [station("A", heights), station("B", heights, 0.5)]
   }

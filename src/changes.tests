@@ -1,4 +1,4 @@
-import ./drawing { drawn }
+import ./tests/helpers/drawing { drawn }
 
 // Describes each change by its motion, days and witnesses.
 fn changes_in(drawings: [Str]) -> Text {

@@ -4,7 +4,7 @@ fn series_of(days: Size, noise: F64, height: fn(Int) -> F64) -> Series {
   Series { points: List.filled_by(days, day => Point { day, height: height(day), run: 0 }), noise }
 }
 
-fn outline(series: Series) -> List<(Int, F64)> {
+fn starts_and_rates(series: Series) -> List<(Int, F64)> {
   stretches(series).map(stretch => (Int(stretch.from), stretch.rate.round()))
 }
 
@@ -13,7 +13,7 @@ test "a rest, a rise and a drop are three stretches" {
     if day <= 30 { 0.0 } else if day < 60 { 3.0 * F64(day - 30) } else { 5.0 }
   })
 
-  expect outline(series) == [(0, 0.0), (31, 3.0), (60, 0.0)]
+  expect starts_and_rates(series) == [(0, 0.0), (31, 3.0), (60, 0.0)]
 }
 
 test "a line crosses a swap" {
@@ -59,7 +59,10 @@ fn least_cost(points: [Point], price: F64) -> F64 {
   least
 }
 
-test "no other cuts are cheaper" (samples: [(i8, Bool, u8); 9], price: u8) {
+test "no cuts are cheaper than those that the fit chooses" (
+  samples: [(i8, Bool, u8); 9],
+  price: u8,
+) {
   var points = List<Point>(), day = 0, run = 0
   for (height, skips_days, luck) in samples {
     day += if skips_days { 3 } else { 1 }

@@ -1,7 +1,7 @@
 // These tests run the real main on a simulated machine.
 import json
 import server/scenarios { CommandResult, run_command, write_file }
-import ./ground { ground, station, with_gap, with_jump, with_wild_reading }
+import ./tests/helpers/ground { ground, station, with_gap, with_jump, with_wild_reading }
 import ./network { Millimeters, Reading, date }
 
 const empty_log = "station,date,event\n"
@@ -60,9 +60,9 @@ test "the catalog is a table" with scenarios {
   })
 }
 
-type Day = Int where 0 <= it <= 130
+type RecordDay = Int where 0 <= it <= 130
 type Jump = Int where -1_000_000 <= it <= 1_000_000
-data Swap { day: Day, is_at_first: Bool, jump: Jump, own_day_error: Jump }
+data Swap { day: RecordDay, is_at_first: Bool, jump: Jump, own_day_error: Jump }
 
 // The stations are spelled in lower case in the log, and `scale` multiplies what each swap does.
 fn printed_with_swaps(swaps: [Swap], scale: F64, options: Str) -> CommandResult {
@@ -90,7 +90,7 @@ test "no logged jump changes what's printed" (swaps: [Swap; 3]) with scenarios {
   })
 }
 
-test "--json prints the same catalog" with scenarios {
+test "--json prints the catalog, with its ranges and peaks" with scenarios {
   hidden_sinking = """
     \{"kind":"sinking","first_day":"1970-04-17","last_day":"1970-04-17",
     "start":\{"earliest":"1970-04-11","latest":"1970-04-17"},
@@ -149,7 +149,8 @@ test "a sinking before an outage may have ended when it was last seen" with scen
   expect_output(outage_after_sinking(), expected)
 }
 
-test "the JSON has the same range, and still gives its days to the sinking" with scenarios {
+test "the JSON has the range of a sinking's end, and gives those days to the sinking"
+    with scenarios {
   expected = """
     \{"episodes":[\{"kind":"swelling","first_day":"2023-01-01","last_day":"2023-01-20",
     "start":\{"earliest":"2023-01-01","latest":"2023-01-01"},
@@ -647,7 +648,7 @@ fn with_shared_errors(stations: [Station], errors: [Int]) -> List<Station> {
 }
 
 // FAR stands still at 500 mm for this many days.
-fn far(days: Size) -> Station { in_2023(station("FAR", List.filled(days, 500.0))) }
+fn still_reference(days: Size) -> Station { in_2023(station("FAR", List.filled(days, 500.0))) }
 
 fn missed_warning(name: Str, days: Int) -> Text {
   "groundswell: warning: {name} missed {days} of the other stations' days\n"
@@ -660,7 +661,7 @@ test "--reference cancels a dip that every station shares" with scenarios {
 
     """
   errors = List.filled_by(40, day => if 15 <= day < 20 { -40 } else { 0 })
-  stations = with_shared_errors(two_stations([(39, 0.0)]) + [far(40)], errors)
+  stations = with_shared_errors(two_stations([(39, 0.0)]) + [still_reference(40)], errors)
   with_files(as_csv(stations), empty_log, () => {
     expect run_command("positions log").stdout.contains("sinking")
     expect run_command("positions log --reference FAR") == CommandResult { stdout: expected }
@@ -683,7 +684,7 @@ test "--reference finds the episodes under errors that change daily" with scenar
     3, 6, 10, -11, -3, -11, 18, -11, 23, 4, -7, -24, 1, 10, 16, -19, -14, 15, 21, -7,
   ]
   near = two_stations([(12, 0.0), (20, 5.0), (1, -80.0), (20, 5.0), (12, 0.0)])
-  stations = near + [moving("C", [(65, 0.0)]), far(66)]
+  stations = near + [moving("C", [(65, 0.0)]), still_reference(66)]
   expect_output(with_shared_errors(stations, errors), expected, "--reference far")
 }
 
@@ -700,7 +701,7 @@ test "days that the reference missed are a gap at every station, with one warnin
     3, 7, -8, -23, -24, -2, 4, -5, -1, 2, 8, -15, 10, -14, -10, -11, -24, -14, -5,
   ]
   stations = two_stations([(20, 0.0), (1, -100.0), (20, 0.0)])
-    + [with_gap(far(42), new_year + 19, new_year + 22)]
+    + [with_gap(still_reference(42), new_year + 19, new_year + 22)]
   with_files(as_csv(with_shared_errors(stations, errors)), empty_log, () => {
     expect run_command("positions log --reference FAR")
       == CommandResult { stdout: expected, stderr: missed_warning("FAR", 4) }
@@ -723,7 +724,7 @@ test "--as-of comes before the reference, whose missed days can't be today" with
     -1, 20, 25, 2, 0, 21, 11, 3, -17, -2, -19, -23, -17,
   ]
   stations = two_stations([(12, 0.0), (20, 5.0), (1, -150.0), (25, 5.0)])
-    + [with_gap(far(59), new_year + 49, new_year + 56)]
+    + [with_gap(still_reference(59), new_year + 49, new_year + 56)]
   with_files(as_csv(with_shared_errors(stations, errors)), empty_log, () => {
     expect run_command("positions log --reference FAR --outlook --json --as-of 2023-02-21")
       == CommandResult {
@@ -746,27 +747,32 @@ test "a day on which only the reference was read isn't observed" with scenarios 
     -9, -12, -24, 16, -9, -8, -13,
   ]
   near = two_stations([(24, 5.0)]).map(each => with_gap(each, new_year, new_year + 4))
-  stations = with_shared_errors(near + [far(30)], errors)
+  stations = with_shared_errors(near + [still_reference(30)], errors)
   expect_output(stations, expected.replace("\n", "") + "\n", "--reference FAR --json")
 }
 
 test "the reference isn't one of the two stations that a catalog needs" with scenarios {
-  with_files(as_csv([moving("A", [(29, 0.0)]), far(30)][each(0, 1)..]), empty_log, () => {
-    expect run_command("positions log --reference FAR {each("", "--outlook")}")
-      == refusal(1, "positions: no two stations overlap for long enough to establish an episode")
-  })
+  with_files(
+    as_csv([moving("A", [(29, 0.0)]), still_reference(30)][each(0, 1)..]),
+    empty_log,
+    () => {
+      expect run_command("positions log --reference FAR {each("", "--outlook")}")
+        == refusal(1, "positions: no two stations overlap for long enough to establish an episode")
+    },
+  )
 }
 
 test "a reference with no positions exits with 1" with scenarios {
-  positions = as_csv(two_stations([(29, 0.0)]) + [far(30)]) + each("", "HILL,2023-01-01,\n")
+  positions =
+    as_csv(two_stations([(29, 0.0)]) + [still_reference(30)]) + each("", "HILL,2023-01-01,\n")
   with_files(positions, empty_log, () => {
     expect run_command("positions log --reference hill")
       == refusal(1, "positions: the reference HILL has no positions")
   })
 }
 
-test "so does one whose positions are all after --as-of" with scenarios {
-  stations = two_stations([(39, 0.0)]) + [with_gap(far(40), new_year, new_year + 29)]
+test "a reference whose positions are all after --as-of exits with 1" with scenarios {
+  stations = two_stations([(39, 0.0)]) + [with_gap(still_reference(40), new_year, new_year + 29)]
   with_files(as_csv(stations), empty_log, () => {
     expect run_command("positions log --reference FAR --as-of 2023-01-30")
       == refusal(1, "positions: the reference FAR has no positions")
@@ -774,7 +780,7 @@ test "so does one whose positions are all after --as-of" with scenarios {
 }
 
 test "the reference is matched and named as in the catalog, in Icelandic too" with scenarios {
-  stations = two_stations([(29, 0.0)]) + [Station { ..far(29), name: "Höfn" }]
+  stations = two_stations([(29, 0.0)]) + [Station { ..still_reference(29), name: "Höfn" }]
   with_files(as_csv(stations), empty_log, () => {
     outcome = run_command("positions log --reference {each("höfn", "HO\u{308}FN", "' Höfn '")}")
     expect outcome.exit_code == 0 and outcome.stderr == missed_warning("HÖFN", 1)
@@ -784,7 +790,7 @@ test "the reference is matched and named as in the catalog, in Icelandic too" wi
 }
 
 test "a station that shares no day with the reference only adds to the warning" with scenarios {
-  positions = as_csv(refilled() + [far(47)])
+  positions = as_csv(refilled() + [still_reference(47)])
   command = "positions log --reference FAR {each("", "--outlook")}"
   with_files(positions, empty_log + refilled_log, () => {
     without = run_command(command)
@@ -795,8 +801,8 @@ test "a station that shares no day with the reference only adds to the warning" 
   })
 }
 
-test "the warning comes even if the missed days leave too little" with scenarios {
-  with_files(as_csv(refilled() + [far(1)]), empty_log, () => {
+test "the reference's missed days get their warning even if they leave too little" with scenarios {
+  with_files(as_csv(refilled() + [still_reference(1)]), empty_log, () => {
     outcome = run_command("positions log --reference FAR")
     expect outcome.exit_code == 1 and outcome.stderr.starts_with(missed_warning("FAR", 46))
   })
@@ -805,7 +811,7 @@ test "the warning comes even if the missed days leave too little" with scenarios
 const forms: List<Text> = ["", "--json", "--outlook", "--outlook --json"]
 
 // Returns what's printed in each of the four forms, with FAR as the reference.
-fn printed_from_far(positions: Str, log_rows: Str = "") -> List<CommandResult> {
+fn printed_with_reference(positions: Str, log_rows: Str = "") -> List<CommandResult> {
   write_file("positions", positions)
   write_file("log", empty_log + log_rows)
   forms.map(options => run_command("positions log --reference FAR {options}"))
@@ -825,16 +831,17 @@ test "a swap at the reference is no movement, but a rise there looks like a sink
     2023-01-21  B           -85 mm   0.0  no date
 
     """
-  positions = as_csv(two_stations([(39, 0.0)]) + [with_jump(far(40), new_year + 20, 85.0)])
+  positions =
+    as_csv(two_stations([(39, 0.0)]) + [with_jump(still_reference(40), new_year + 20, 85.0)])
   scenarios.run(main, autostart: false, () => {
-    expect printed_from_far(positions, "far,2023-01-21,antenna\n")[0]
+    expect printed_with_reference(positions, "far,2023-01-21,antenna\n")[0]
       == CommandResult { stdout: still }
-    expect printed_from_far(positions)[2] == CommandResult { stdout: sunk }
+    expect printed_with_reference(positions)[2] == CommandResult { stdout: sunk }
   })
 }
 
 // The ground sinks on days 61 and 62, and hasn't refilled by day 130. FAR is the last station.
-fn refilling_with_far() -> List<Station> {
+fn refilling_with_reference() -> List<Station> {
   heights = ground([(30, 0.0), (30, 4.0), (2, -150.0), (68, 4.0)])
   [
     station("A", heights),
@@ -844,7 +851,7 @@ fn refilling_with_far() -> List<Station> {
 }
 
 test "no logged jump at the reference changes what's printed" (swaps: [Swap; 3]) with scenarios {
-  plain = refilling_with_far()
+  plain = refilling_with_reference()
   var jumped = copy plain, log_rows = ""
   for swap in swaps {
     edit serviced = jumped[if swap.is_at_first { 0 } else { 2 }]
@@ -854,15 +861,15 @@ test "no logged jump at the reference changes what's printed" (swaps: [Swap; 3])
   }
 
   scenarios.run(main, autostart: false, () => {
-    level = printed_from_far(as_csv(plain), log_rows)
+    level = printed_with_reference(as_csv(plain), log_rows)
     expect level.all(outcome => outcome.exit_code == 0 and not outcome.stdout.contains("FAR"))
-    expect printed_from_far(as_csv(jumped), log_rows) == level
+    expect printed_with_reference(as_csv(jumped), log_rows) == level
   })
 }
 
 test "a swap while the reference is down for over a week breaks every comparison" with scenarios {
   stations = two_stations([(15, 5.0), (1, -200.0), (30, 5.0)])
-    + [with_jump(with_gap(far(47), new_year + 25, new_year + 34), new_year + 30, -85.0)]
+    + [with_jump(with_gap(still_reference(47), new_year + 25, new_year + 34), new_year + 30, -85.0)]
   expected = """
     SINKING     STATION  FROM PEAK  RATE  PEAK DUE
     2023-01-17  ground              +3.0  unknown
@@ -893,12 +900,12 @@ test "a shared error of half a micrometer doesn't tip a fall that's just enough"
   heights = ground([(19, 0.0), (1, -20.0), (19, 0.0)])
   stations = [station("A", heights), station("B", heights), station("FAR", List.filled(40, 500.0))]
   scenarios.run(main, autostart: false, () => {
-    level = printed_from_far(as_csv(stations))
+    level = printed_with_reference(as_csv(stations))
     expect level[0].stdout.contains("sinking")
     error = each(50_000, -50_000, 30_050_000, 10_000_050_000, -51_200_050_000)
     fallen_days = List.filled(20, 0) + List.filled(20, error)
-    expect printed_from_far(csv_with_errors(stations, fallen_days)) == level
-    expect printed_from_far(csv_with_errors(stations, fallen_days.reversed())) == level
+    expect printed_with_reference(csv_with_errors(stations, fallen_days)) == level
+    expect printed_with_reference(csv_with_errors(stations, fallen_days.reversed())) == level
   })
 }
 
@@ -906,9 +913,10 @@ type SharedError = Int where -100_000_000_000_000 <= it <= 100_000_000_000_000  
 
 test "no error that every station shares changes what's printed" (errors: [SharedError; 11])
     with scenarios {
-  stations = refilling_with_far()
+  stations = refilling_with_reference()
   scenarios.run(main, autostart: false, () => {
-    expect printed_from_far(csv_with_errors(stations, errors)) == printed_from_far(as_csv(stations))
+    expect printed_with_reference(csv_with_errors(stations, errors))
+      == printed_with_reference(as_csv(stations))
   })
 }
 

@@ -1,4 +1,4 @@
-import ./ground { ground, station, with_gap, with_swap }
+import ./tests/helpers/ground { ground, station, with_gap, with_swap }
 
 // Describes each spell by its first day, motion and rise. A ~ marks one that's hidden in a gap.
 fn spells(watched: Station) -> Text {
@@ -13,12 +13,12 @@ fn spells(watched: Station) -> Text {
   described.join(", ")
 }
 
-fn cycle() -> Station {
+fn sinking_once() -> Station {
   station("A", ground([(30, 0.0), (30, 4.0), (1, -100.0), (30, 4.0)]))
 }
 
 test "a station rests, swells, sinks and swells again" {
-  expect spells(cycle()) == "1 pause 0, 31 swelling 120, 61 sinking -100, 62 swelling 120"
+  expect spells(sinking_once()) == "1 pause 0, 31 swelling 120, 61 sinking -100, 62 swelling 120"
 }
 
 test "a sinking may last several days" {
@@ -47,7 +47,7 @@ test "a gap in steady movement is filled in" {
 }
 
 test "a drop, a rise or a stall in a gap is hidden" {
-  expect spells(with_gap(cycle(), 58, 63))
+  expect spells(with_gap(sinking_once(), 58, 63))
     == "1 pause 0, 31 swelling 108, 58 ~sinking -76, 65 swelling 108"
   expect spells(with_gap(station("A", ground([(35, 0.0), (10, 5.0), (35, 0.0)])), 31, 49))
     == "1 pause 0, 31 ~swelling 50, 51 pause 0"
@@ -133,7 +133,7 @@ test "a station's rate is its newest stretch's, once that has five readings" {
 }
 
 test "a rate is fitted across swaps and gaps" {
-  expect rate_of(with_gap(with_swap(cycle(), each(70..=91), 300.0), 80, 85)) == 4.0
+  expect rate_of(with_gap(with_swap(sinking_once(), each(70..=91), 300.0), 80, 85)) == 4.0
 }
 
 expect rate_of(station("A", [])) is none

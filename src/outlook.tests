@@ -1,4 +1,4 @@
-import ./ground { ground, station, with_gap, with_swap, with_wild_reading }
+import ./tests/helpers/ground { ground, station, with_gap, with_swap, with_wild_reading }
 import ./prospect { PeakDue }
 
 fn on(day: Day) -> Range { Range { earliest: day, latest: day } }
@@ -105,9 +105,9 @@ test "the ground's date comes true, whatever each station's rate" (refillers: [R
     with_gap(station("S", heights), 42 - each.silent, 41)
   })
 
-  far = station("FAR", ground([(41, 0.0)]))
+  distant = station("DISTANT", ground([(41, 0.0)]))
   for count in 2..=6 {
-    expect expect_dates_come_true(stations[..count] + [far], 41) == 1
+    expect expect_dates_come_true(stations[..count] + [distant], 41) == 1
   }
 }
 

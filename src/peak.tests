@@ -1,4 +1,4 @@
-import ./ground { ground, station, with_gap, with_swap }
+import ./tests/helpers/ground { ground, station, with_gap, with_swap }
 import ./motion { Thresholds }
 import ./network { Station }
 

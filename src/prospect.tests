@@ -1,4 +1,4 @@
-import ./ground { ground, station, with_gap, with_swap }
+import ./tests/helpers/ground { ground, station, with_gap, with_swap }
 import ./network { Reading, Station }
 
 fn on(day: Day) -> Range { Range { earliest: day, latest: day } }
@@ -55,7 +55,7 @@ test "a station that has been silent for seven days may be back already" {
   expect prospect_of(with_gap(refilling(100.0, 2.0), 54, 60)).peak == :due(on(81))
 }
 
-test "one that has been silent for eight has no numbers, but stays regained" {
+test "a station that has been silent for eight days has no numbers, but stays regained" {
   expect prospect_of(with_gap(refilling(100.0, 2.0), 53, 60))
     == Prospect { from_peak: none, rate: none, peak: :unknown }
   expect prospect_of(with_gap(refilling(40.0, 2.0), 53, 60))

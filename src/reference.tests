@@ -6,9 +6,9 @@ fn read_at(name: Str, heights: [(Int, Int)], swaps: [Day] = []) -> Station {
 
 test "each other station is measured from the reference, on the days that both were read" {
   a = read_at("A", [(1, 10), (2, 20), (3, 30), (4, 40)])
-  far = read_at("FAR", [(0, 7), (2, 500), (4, -5), (5, 7)])
+  base = read_at("FAR", [(0, 7), (2, 500), (4, -5), (5, 7)])
   z = read_at("Z", [(3, 1), (6, 1)])
-  expect measure_from([a, far, z], "FAR")
+  expect measure_from([a, base, z], "FAR")
     == Measured { stations: [read_at("A", [(2, -480), (4, 45)]), read_at("Z", [])], missed_days: 3 }
 }
 

@@ -1,4 +1,4 @@
-import ./drawing { drawn }
+import ./tests/helpers/drawing { drawn }
 
 // The first two stations are the witnesses. The episode's end is exact, unless `earliest_end` is
 // given.
@@ -48,7 +48,7 @@ test "an unclear day stops a sinking, but not a swelling" {
   expect movements(["u???u", "u????"], :swelling, 1, 6, 1) == ["0: 24", "1: 12"]
 }
 
-test "a station's outage doesn't stop it" {
+test "an outage doesn't end a station's part in a sinking" {
   expect movements(["d...d", "d????"], :sinking, 1, 6, 1) == ["0: ~-60", "1: -30"]
   expect movements(["d...?d", "d?????"], :sinking, 1, 7, 1) == ["0: -60", "1: -30"]
 }

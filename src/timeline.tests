@@ -1,4 +1,4 @@
-import ./drawing { drawn }
+import ./tests/helpers/drawing { drawn }
 
 // Draws the marks of a drawn timeline, with a capital for one that's inferred.
 fn laid_out(drawings: [Str]) -> List<Text> {

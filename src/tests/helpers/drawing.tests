@@ -1,7 +1,7 @@
 // Timelines that are drawn as text, for the tests of other modules.
-import ./motion { Leg, Motion }
-import ./network { Day }
-import ./timeline { Timeline }
+import ../../motion { Leg, Motion }
+import ../../network { Day }
+import ../../timeline { Timeline }
 
 // Each station has a letter a day, from day 1: u for up, w for weakly up, p for pause, d for down
 // and ? for unclear. Dots before a letter are a gap that hides it.

@@ -1,6 +1,6 @@
 // Made-up ground and stations, for the tests of other modules. Day 0 is 1970-01-01.
 import random
-import ./network { Reading, Station }
+import ../../network { Reading, Station }
 
 // Returns the heights, in millimeters, of ground that starts at 0 on day 0 and then moves for each
 // number of days at its rate.

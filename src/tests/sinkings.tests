@@ -1,9 +1,9 @@
 // Whether the whole analysis finds the ground's true sinkings, and no others.
-import ./catalog
-import ./ground { ground, station, with_gap, with_noise, with_swap, with_wild_reading }
-import ./motion { Thresholds }
-import ./network { Station }
-import ./reference
+import ../catalog
+import ./helpers/ground { ground, station, with_gap, with_noise, with_swap, with_wild_reading }
+import ../motion { Thresholds }
+import ../network { Station }
+import ../reference
 
 // Describes each sinking by its START, its END and its stations' falls.
 fn sinkings(stations: [Station], thresholds: Thresholds = Thresholds {}) -> List<Text> {
@@ -31,7 +31,7 @@ test "no swelling hides or shrinks a fall that meets both thresholds, even just"
   expect sinkings(pair([(40, rate), (days, -daily), (40, rate)])) == expected
 }
 
-test "nor does it if the thresholds are low" {
+test "no swelling hides or shrinks a fall if the thresholds are low" {
   (rate, days, daily) = (each(swelling_rates), each(3..=6), each(2.0, 3.0, 19.0))
   low = Thresholds { sinking_rate: 2.0, movement: 5.0 }
   expect sinkings(pair([(40, rate), (days, -daily), (40, rate)]), low)
@@ -72,8 +72,8 @@ test "missed days don't make a fast swelling look too noisy for a sinking" {
   expect sinkings(twice(patchy)) == [exactly(62, 62, 25.0)]
 }
 
-// Returns the days whose readings were kept.
-fn kept_days(watched: Station) -> List<Int> {
+// Returns the days of the readings that the fit went by.
+fn fitted_days(watched: Station) -> List<Int> {
   legs = motion.legs(watched, Thresholds {})
   [Int(legs[0].from)] + legs.map(leg => Int(leg.to))
 }
@@ -85,13 +85,13 @@ test "just the wild readings are dropped, however steep the trend that the stati
   last = if second == 0.0 { 30 } else { 31 }
   plain = with_gap(station("S", ground([(80, rate)])), last + 1, last + days_down)
   wild = with_wild_reading(with_wild_reading(plain, 30, first), 31, second)
-  expect kept_days(wild) == kept_days(with_gap(plain, 30, last))
+  expect fitted_days(wild) == fitted_days(with_gap(plain, 30, last))
 }
 
 test "a wild reading near a fall is dropped, and the fall's own are kept" {
   (rate, day) = (each(swelling_rates), each(36, 37, 38, 45, 46, 47))
   plain = station("S", ground([(40, rate), (3, -50.0), (40, rate)]))
-  expect kept_days(with_wild_reading(plain, day, each(-50.0, 50.0)))
+  expect fitted_days(with_wild_reading(plain, day, each(-50.0, 50.0)))
     == List.filled_by(84, at => Int(at)).filter(at => at != day)
 }
 
@@ -121,8 +121,8 @@ test "a three-day fall after five still years is found in noise" {
 fn drawn_sinkings(heights: [F64], has_reference: Bool, seed: Int) -> List<Int> {
   var stations = noisy(heights, if has_reference { 3.0 } else { 5.0 }, seed)
   if has_reference {
-    far = with_noise(station("FAR", heights, 0.0), 3.0, 4 * seed + 3)
-    stations = reference.measure_from(stations + [far], "FAR")?.stations else panic("FAR is there")
+    base = with_noise(station("FAR", heights, 0.0), 3.0, 4 * seed + 3)
+    stations = reference.measure_from(stations + [base], "FAR")?.stations else panic("FAR is there")
   }
 
   found = catalog.catalog(stations, Thresholds {}).filter(episode => episode.motion == :sinking)
@@ -140,7 +140,7 @@ test "noise seldom hides a fall of 42 mm, however long the record before it" {
   }
 }
 
-test "the same noise makes no sinking on still ground" {
+test "noise makes no sinking on still ground, with or without a reference" {
   set_time_limit(120s)
   (heights, has_reference) = (ground([(2000, 0.0)]), each(false, true))
   for seed in 0..100 {
