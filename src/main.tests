@@ -1,7 +1,9 @@
 // These tests run the real main on a simulated machine.
 import json
 import server/scenarios { CommandResult, run_command, write_file }
-import ./tests/helpers/ground { ground, station, with_gap, with_jump, with_wild_reading }
+import ./tests/helpers/ground {
+  ground, in_year, pair, station, with_gap, with_jump, with_wild_reading,
+}
 import ./network { Millimeters, Reading, date }
 
 const empty_log = "station,date,event\n"
@@ -13,11 +15,13 @@ const two_days = """
   B,2024-01-02,0
   """
 
-fn as_csv(stations: [Station]) -> Text {
+// Each day's error is added to every station's height. The errors are in ticks, and repeat.
+fn as_csv(stations: [Station], errors: [Int] = [0]) -> Text {
   var text = "station,date,up_mm\n"
   for watched in stations {
     for reading in watched.readings {
-      text.add("{watched.name},{date(reading.day)},{F64(reading.height) / 1000.0}\n")
+      mm = Millimeters.units(100_000 * reading.height + errors[reading.day % errors.size])
+      text.add("{watched.name},{date(reading.day)},{mm.text().without_trailing_zeros()}\n")
     }
   }
 
@@ -109,24 +113,6 @@ test "--json prints the catalog, with its ranges and peaks" with scenarios {
   })
 }
 
-const new_year = 19_358  // 2023-01-01
-
-// The ground moves from 2023-01-01 on. A feels all of it, and B feels 60% and misses the days
-// `down`.
-fn two_stations(spells: [(Int, F64)], down: (Int, Int)? = none) -> List<Station> {
-  heights = ground(spells)
-  var b = station("B", heights, 0.6)
-  if down is some((first, last)) { b = with_gap(b, first, last) }
-  [station("A", heights), b].map(each => in_2023(each))
-}
-
-fn in_2023(plain: Station) -> Station {
-  Station {
-    ..plain,
-    readings: plain.readings.map(each => Reading { ..each, day: each.day + new_year }),
-  }
-}
-
 fn expect_output(stations: [Station], expected: Str, options: Str = "", log_rows: Str = "") {
   with_files(as_csv(stations), empty_log + log_rows, () => {
     expect run_command("positions log {options}") == CommandResult { stdout: expected }
@@ -134,8 +120,8 @@ fn expect_output(stations: [Station], expected: Str, options: Str = "", log_rows
 }
 
 fn outage_after_sinking() -> List<Station> {
-  two_stations([(19, 5.0), (1, -100.0), (20, 0.0), (20, 5.0)], (22, 49))
-    + [in_2023(station("C", ground([(60, 0.0)])))]
+  pair([(19, 5.0), (1, -100.0), (20, 0.0), (20, 5.0)], down: (22, 49))
+    + [station("C", ground([(60, 0.0)]))]
 }
 
 test "a sinking before an outage may have ended when it was last seen" with scenarios {
@@ -146,7 +132,7 @@ test "a sinking before an outage may have ended when it was last seen" with scen
     swelling  2023-02-11  ongoing                   +60 mm                 A +100, B ~+60
 
     """
-  expect_output(outage_after_sinking(), expected)
+  expect_output(in_year(2023, outage_after_sinking()), expected)
 }
 
 test "the JSON has the range of a sinking's end, and gives those days to the sinking"
@@ -169,7 +155,7 @@ test "the JSON has the range of a sinking's end, and gives those days to the sin
     \{"name":"A","movement_mm":100,"is_approximate":false},
     \{"name":"B","movement_mm":60,"is_approximate":true}]}]}
     """
-  expect_output(outage_after_sinking(), expected.replace("\n", "") + "\n", "--json")
+  expect_output(in_year(2023, outage_after_sinking()), expected.replace("\n", "") + "\n", "--json")
 }
 
 test "a swelling is sure for as long as one station goes on with it" with scenarios {
@@ -180,7 +166,10 @@ test "a swelling is sure for as long as one station goes on with it" with scenar
     swelling  2023-02-11  ongoing                   +45 mm                 A +75, B +45
 
     """
-  expect_output(two_stations([(19, 5.0), (20, 0.0), (1, -100.0), (15, 5.0)], (16, 38)), expected)
+  expect_output(
+    in_year(2023, pair([(19, 5.0), (20, 0.0), (1, -100.0), (15, 5.0)], down: (16, 38))),
+    expected,
+  )
 }
 
 test "a pause that's too short to list isn't surely sinking" with scenarios {
@@ -191,7 +180,7 @@ test "a pause that's too short to list isn't surely sinking" with scenarios {
     swelling  2023-01-26  ongoing                   +75 mm                 A +125, B +75
 
     """
-  expect_output(two_stations([(19, 5.0), (1, -100.0), (4, 0.0), (25, 5.0)]), expected)
+  expect_output(in_year(2023, pair([(19, 5.0), (1, -100.0), (4, 0.0), (25, 5.0)])), expected)
 }
 
 test "a swelling that goes on through an outage keeps its exact end" with scenarios {
@@ -202,7 +191,7 @@ test "a swelling that goes on through an outage keeps its exact end" with scenar
     swelling  2023-02-11  ongoing       +45 mm                 A +75, B +45
 
     """
-  expect_output(two_stations([(39, 5.0), (1, -100.0), (15, 5.0)], (16, 36)), expected)
+  expect_output(in_year(2023, pair([(39, 5.0), (1, -100.0), (15, 5.0)], down: (16, 36))), expected)
 }
 
 test "a station's later fall alone is no part of a sinking" with scenarios {
@@ -214,7 +203,7 @@ test "a station's later fall alone is no part of a sinking" with scenarios {
 
     """
   spells = [(19, 5.0), (1, -100.0), (15, 5.0), (1, -80.0), (24, 5.0)]
-  expect_output(two_stations(spells, (21, 37)), expected)
+  expect_output(in_year(2023, pair(spells, down: (21, 37))), expected)
 }
 
 test "a station's later subsidence is no part of a swelling" with scenarios {
@@ -224,7 +213,7 @@ test "a station's later subsidence is no part of a swelling" with scenarios {
     swelling  2023-01-11  2023-01-25 or later    +45 mm                 A +100, B ~+45
 
     """
-  expect_output(two_stations([(9, 0.0), (20, 5.0), (30, -4.0)], (25, 59)), expected)
+  expect_output(in_year(2023, pair([(9, 0.0), (20, 5.0), (30, -4.0)], down: (25, 59))), expected)
 }
 
 test "a station that subsides while another swells on keeps its rise" with scenarios {
@@ -238,7 +227,7 @@ test "a station that subsides while another swells on keeps its rise" with scena
     """
   a = station("A", ground([(10, 0.0), (20, 5.0), (40, -4.0), (1, -100.0), (10, 0.0)]))
   b = station("B", ground([(10, 0.0), (60, 3.0), (1, -60.0), (10, 0.0)]))
-  expect_output([in_2023(a), in_2023(b)], expected)
+  expect_output(in_year(2023, [a, b]), expected)
 }
 
 test "a swelling has the rises on both sides of a subsidence or a small drop" with scenarios {
@@ -267,7 +256,7 @@ test "a swelling has the rises on both sides of a subsidence or a small drop" wi
     """
   a = station("A", ground([(10, 0.0), (20, 5.0), (30, -4.0), (10, 5.0), (1, -100.0), (10, 0.0)]))
   b = station("B", ground([(10, 0.0), (30, 3.0), (1, -15.0), (29, 3.0), (1, -60.0), (10, 0.0)]))
-  expect_output([in_2023(a), in_2023(b)], expected.replace("\n", "") + "\n", "--json")
+  expect_output(in_year(2023, [a, b]), expected.replace("\n", "") + "\n", "--json")
 }
 
 test "stations that each fall alone within a sinking's end don't support it" with scenarios {
@@ -280,8 +269,8 @@ test "stations that each fall alone within a sinking's end don't support it" wit
     """
   c = station("C", ground([(26, 0.0), (1, -80.0)]))
   d = station("D", ground([(36, 0.0), (1, -80.0), (24, 0.0)]))
-  sinking = two_stations([(20, 5.0), (1, -100.0), (40, 0.0)], (22, 45))
-  expect_output(sinking + [in_2023(c), in_2023(d)], expected)
+  sinking = pair([(20, 5.0), (1, -100.0), (40, 0.0)], down: (22, 45))
+  expect_output(in_year(2023, sinking + [c, d]), expected)
 }
 
 test "a station that stands still after a swelling still supports it" with scenarios {
@@ -292,14 +281,14 @@ test "a station that stands still after a swelling still supports it" with scena
 
     """
   c = station("C", ground([(18, 0.0), (26, 4.0), (50, 0.0)]))
-  expect_output(two_stations([(10, 0.0), (30, 5.0)]) + [in_2023(c)], expected)
+  expect_output(in_year(2023, pair([(10, 0.0), (30, 5.0)]) + [c]), expected)
 }
 
 // Both stations read a fall on January 22, and come back on February 11 with new antennas.
 fn silent_after_fall() -> List<Station> {
   heights = ground([(20, 5.0), (1, -100.0), (40, 0.0)])
   [station("A", heights), station("B", heights, 0.6)].map(
-    plain => in_2023(with_jump(with_gap(plain, 22, 40), 41, 30.0))
+    plain => with_jump(with_gap(plain, 22, 40), 41, 30.0)
   )
 }
 
@@ -312,7 +301,7 @@ test "a sinking stays listed if the swaps come three days or more after it" with
 
     """
   log_rows = "A,2023-01-25,antenna\nB,2023-02-05,antenna\n"
-  expect_output(silent_after_fall(), expected, log_rows: log_rows)
+  expect_output(in_year(2023, silent_after_fall()), expected, log_rows: log_rows)
 }
 
 test "a last reading two days before a swap may be the swap's jump" with scenarios {
@@ -323,7 +312,7 @@ test "a last reading two days before a swap may be the swap's jump" with scenari
 
     """
   log_rows = "A,2023-01-24,antenna\nB,2023-01-24,antenna\n"
-  expect_output(silent_after_fall(), expected, log_rows: log_rows)
+  expect_output(in_year(2023, silent_after_fall()), expected, log_rows: log_rows)
 }
 
 test "stations that were put up in a subsidence have no vote on the peak" with scenarios {
@@ -343,7 +332,7 @@ test "stations that were put up in a subsidence have no vote on the peak" with s
     with_gap(station("D", heights, 0.6), 0, 39),
   ]
 
-  expect_output(stations.map(each => in_2023(each)), expected)
+  expect_output(in_year(2023, stations), expected)
 }
 
 test "swaps in an outage hide a peak, unless the ground swells after them" with scenarios {
@@ -360,7 +349,7 @@ test "swaps in an outage hide a peak, unless the ground swells after them" with 
   spells = [(40, 5.0), (1, -100.0), (25, 5.0), (40, -2.0), (1, -100.0), (50, 4.0)]
   stations = [station("A", ground(spells)), station("B", ground(spells), 0.6)].map(plain => {
     serviced_once = with_jump(with_gap(plain, 11, 24), 25, -45.0)
-    in_2023(with_jump(with_gap(serviced_once, 73, 94), 95, 30.0))
+    with_jump(with_gap(serviced_once, 73, 94), 95, 30.0)
   })
 
   log_rows = """
@@ -369,19 +358,19 @@ test "swaps in an outage hide a peak, unless the ground swells after them" with 
     A,2023-04-06,antenna
     B,2023-04-06,antenna
     """
-  expect_output(stations, expected, log_rows: log_rows)
+  expect_output(in_year(2023, stations), expected, log_rows: log_rows)
 }
 
 test "a peak that only one station can judge is unknown" with scenarios {
-  stations = two_stations([(19, 5.0), (1, -100.0), (30, 0.0)], (30, 50))
-  with_files(as_csv(stations), empty_log, () => {
+  stations = pair([(19, 5.0), (1, -100.0), (30, 0.0)], down: (30, 50))
+  with_files(as_csv(in_year(2023, stations)), empty_log, () => {
     expect run_command("positions log").stdout.contains("-60 mm  unknown ")
     expect run_command("positions log --json").stdout.contains(`"peak":{"status":"unknown"}`)
   })
 }
 
 test "each rate's option sets its own threshold" with scenarios {
-  with_files(as_csv(two_stations([(19, 0.0), (30, -4.0), (30, 0.0)])), empty_log, () => {
+  with_files(as_csv(in_year(2023, pair([(19, 0.0), (30, -4.0), (30, 0.0)]))), empty_log, () => {
     expect not run_command("positions log --swelling-rate 2").stdout.contains("sinking")
     expect run_command("positions log --sinking-rate 2").stdout.contains("sinking")
   })
@@ -440,8 +429,8 @@ test "a missing file or a wrong command line exits with 2" with scenarios {
 
 // The ground sinks on January 17 and is back on February 6. A's antenna is swapped after that.
 fn refilled() -> List<Station> {
-  [a, b] = two_stations([(15, 5.0), (1, -100.0), (30, 5.0)]) else panic("expected two stations")
-  [with_jump(a, new_year + 40, 50.0), b]
+  [a, b] = pair([(15, 5.0), (1, -100.0), (30, 5.0)]) else panic("expected two stations")
+  [with_jump(a, 40, 50.0), b]
 }
 
 const refilled_log = "A,2023-02-10,antenna\n"
@@ -454,7 +443,7 @@ test "--as-of prints the catalog of that day" with scenarios {
     swelling  2023-01-18  ongoing       +42 mm                 A +70, B +42
 
     """
-  expect_output(refilled(), expected, "--as-of 2023-01-31", refilled_log)
+  expect_output(in_year(2023, refilled()), expected, "--as-of 2023-01-31", refilled_log)
 }
 
 fn without_rows_after(last: Str, file: Str) -> Text {
@@ -497,7 +486,7 @@ test "a bad date for --as-of exits with 2" with scenarios {
   })
 }
 
-fn moving(name: Str, spells: [(Int, F64)]) -> Station { in_2023(station(name, ground(spells))) }
+fn moving(name: Str, spells: [(Int, F64)]) -> Station { station(name, ground(spells)) }
 
 test "--outlook says how far the ground and its stations have to go" with scenarios {
   expected = """
@@ -511,12 +500,12 @@ test "--outlook says how far the ground and its stations have to go" with scenar
     """
   stations = [
     moving("A", [(20, 6.0), (1, -140.0), (15, 5.0)]),
-    with_jump(moving("B", [(20, 5.0), (1, -110.0), (15, 4.0)]), new_year + 29, 85.0),
+    with_jump(moving("B", [(20, 5.0), (1, -110.0), (15, 4.0)]), 29, 85.0),
     moving("C", [(20, 4.0), (1, -81.0), (15, 3.0)]),
     moving("D", [(20, 3.0), (1, -70.0), (15, 2.0)]),
     moving("E", [(36, 0.0)]),
   ]
-  expect_output(stations, expected, "--outlook", "B,2023-01-30,antenna\n")
+  expect_output(in_year(2023, stations), expected, "--outlook", "B,2023-01-30,antenna\n")
 }
 
 test "a peak that an outage hid gives the outlook ranges" with scenarios {
@@ -533,11 +522,7 @@ test "a peak that an outage hid gives the outlook ranges" with scenarios {
     moving("B", [(20, 3.0), (10, 0.0), (1, -90.0), (30, 3.0)]),
     moving("C", [(20, 2.0), (10, 0.0), (1, -80.0), (30, 2.0)]),
   ]
-  expect_output(
-    stations.map(each => with_gap(each, new_year + 21, new_year + 30)),
-    expected,
-    "--outlook",
-  )
+  expect_output(in_year(2023, stations.map(each => with_gap(each, 21, 30))), expected, "--outlook")
 }
 
 test "the outlook has an older peak that's still ahead" with scenarios {
@@ -553,7 +538,7 @@ test "the outlook has an older peak that's still ahead" with scenarios {
     """
   a = moving("A", [(12, 5.0), (1, -40.0), (12, 5.0), (1, -300.0), (12, 5.0), (1, -40.0), (12, 5.0)])
   b = moving("B", [(12, 4.0), (1, -32.0), (12, 4.0), (1, -250.0), (12, 4.0), (1, -32.0), (12, 4.0)])
-  expect_output([a, b], expected, "--outlook")
+  expect_output(in_year(2023, [a, b]), expected, "--outlook")
 }
 
 test "the outlook has blanks for a silent station, and after a swap in an outage" with scenarios {
@@ -572,10 +557,10 @@ test "the outlook has blanks for a silent station, and after a swap in an outage
     moving("A", [(15, 5.0), (1, -230.0), (40, 5.0)]),
     moving("B", [(15, 5.0), (1, -190.0), (33, 5.0)]),
     moving("C", [(15, 4.0), (1, -180.0), (32, 4.0)]),
-    with_jump(with_gap(d, new_year + 30, new_year + 39), new_year + 35, -60.0),
+    with_jump(with_gap(d, 30, 39), 35, -60.0),
     moving("E", [(15, 3.0), (1, -118.0), (37, 3.0)]),
   ]
-  expect_output(stations, expected, "--outlook", "D,2023-02-05,antenna\n")
+  expect_output(in_year(2023, stations), expected, "--outlook", "D,2023-02-05,antenna\n")
 }
 
 test "the ground has no date in a pause, and its stations are in the catalog's order"
@@ -593,7 +578,7 @@ test "the ground has no date in a pause, and its stations are in the catalog's o
     moving("B", [(15, 4.0), (1, -150.0), (35, 3.0)]),
     moving("C", [(15, 4.0), (1, -100.0), (15, 4.0), (20, 0.0)]),
   ]
-  expect_output(stations, expected, "--outlook")
+  expect_output(in_year(2023, stations), expected, "--outlook")
 }
 
 test "the outlook as of two days after a sinking has no rates" with scenarios {
@@ -604,7 +589,7 @@ test "the outlook as of two days after a sinking has no rates" with scenarios {
     2023-01-17  B           -54 mm        no date
 
     """
-  expect_output(refilled(), expected, "--outlook --as-of 2023-01-19", refilled_log)
+  expect_output(in_year(2023, refilled()), expected, "--outlook --as-of 2023-01-19", refilled_log)
 }
 
 test "with no sinking, the outlook is just its header" with scenarios {
@@ -612,7 +597,7 @@ test "with no sinking, the outlook is just its header" with scenarios {
     ("--outlook", "SINKING  STATION  FROM PEAK  RATE  PEAK DUE\n"),
     ("--outlook --json", `{"today":"2023-01-21","sinkings":[]}` + "\n"),
   )
-  expect_output(two_stations([(20, 5.0)]), expected, options)
+  expect_output(in_year(2023, pair([(20, 5.0)])), expected, options)
 }
 
 test "--json prints the outlook to a tenth, and leaves its blanks out" with scenarios {
@@ -634,21 +619,21 @@ test "--json prints the outlook to a tenth, and leaves its blanks out" with scen
     moving("C", [(15, 4.0), (1, -90.0), (15, 4.0), (15, 0.0)]),
     moving("D", [(15, 3.0), (1, -80.0), (15, 3.0)]),
   ]
-  expect_output(stations, expected.replace("\n", "") + "\n", "--outlook --json")
+  expect_output(in_year(2023, stations), expected.replace("\n", "") + "\n", "--outlook --json")
 }
 
-// Adds each day's error, in millimeters and from 2023-01-01 on, to every station's height.
+// Adds each day's error, in millimeters, to every station's height.
 fn with_shared_errors(stations: [Station], errors: [Int]) -> List<Station> {
   stations.map(plain => Station {
     ..plain,
     readings: plain.readings.map(each => {
-      Reading { ..each, height: each.height + 1000 * errors[each.day - new_year] }
+      Reading { ..each, height: each.height + 1000 * errors[each.day] }
     }),
   })
 }
 
 // FAR stands still at 500 mm for this many days.
-fn still_reference(days: Size) -> Station { in_2023(station("FAR", List.filled(days, 500.0))) }
+fn still_reference(days: Size) -> Station { station("FAR", List.filled(days, 500.0)) }
 
 fn missed_warning(name: Str, days: Int) -> Text {
   "groundswell: warning: {name} missed {days} of the other stations' days\n"
@@ -661,8 +646,8 @@ test "--reference cancels a dip that every station shares" with scenarios {
 
     """
   errors = List.filled_by(40, day => if 15 <= day < 20 { -40 } else { 0 })
-  stations = with_shared_errors(two_stations([(39, 0.0)]) + [still_reference(40)], errors)
-  with_files(as_csv(stations), empty_log, () => {
+  stations = with_shared_errors(pair([(39, 0.0)]) + [still_reference(40)], errors)
+  with_files(as_csv(in_year(2023, stations)), empty_log, () => {
     expect run_command("positions log").stdout.contains("sinking")
     expect run_command("positions log --reference FAR") == CommandResult { stdout: expected }
   })
@@ -683,9 +668,9 @@ test "--reference finds the episodes under errors that change daily" with scenar
     19, 3, -8, 21, -11, 12, -19, -5, -24, -24, -24, 16, 9, -25, -1, 18, -12, 2, 21, -24, 8, -11, 23,
     3, 6, 10, -11, -3, -11, 18, -11, 23, 4, -7, -24, 1, 10, 16, -19, -14, 15, 21, -7,
   ]
-  near = two_stations([(12, 0.0), (20, 5.0), (1, -80.0), (20, 5.0), (12, 0.0)])
+  near = pair([(12, 0.0), (20, 5.0), (1, -80.0), (20, 5.0), (12, 0.0)])
   stations = near + [moving("C", [(65, 0.0)]), still_reference(66)]
-  expect_output(with_shared_errors(stations, errors), expected, "--reference far")
+  expect_output(in_year(2023, with_shared_errors(stations, errors)), expected, "--reference far")
 }
 
 test "days that the reference missed are a gap at every station, with one warning" with scenarios {
@@ -700,9 +685,8 @@ test "days that the reference missed are a gap at every station, with one warnin
     -22, -20, -20, -2, -15, 22, 17, -6, -9, 13, -12, 13, -23, 12, 18, -15, 2, 15, 0, 21, 7, -2, 9,
     3, 7, -8, -23, -24, -2, 4, -5, -1, 2, 8, -15, 10, -14, -10, -11, -24, -14, -5,
   ]
-  stations = two_stations([(20, 0.0), (1, -100.0), (20, 0.0)])
-    + [with_gap(still_reference(42), new_year + 19, new_year + 22)]
-  with_files(as_csv(with_shared_errors(stations, errors)), empty_log, () => {
+  stations = pair([(20, 0.0), (1, -100.0), (20, 0.0)]) + [with_gap(still_reference(42), 19, 22)]
+  with_files(as_csv(in_year(2023, with_shared_errors(stations, errors))), empty_log, () => {
     expect run_command("positions log --reference FAR")
       == CommandResult { stdout: expected, stderr: missed_warning("FAR", 4) }
   })
@@ -723,9 +707,9 @@ test "--as-of comes before the reference, whose missed days can't be today" with
     -16, -11, 15, -16, 8, -1, 22, -25, 17, 24, -21, -15, 23, 12, -23, -6, 24, -24, -8, 5, 13, 21,
     -1, 20, 25, 2, 0, 21, 11, 3, -17, -2, -19, -23, -17,
   ]
-  stations = two_stations([(12, 0.0), (20, 5.0), (1, -150.0), (25, 5.0)])
-    + [with_gap(still_reference(59), new_year + 49, new_year + 56)]
-  with_files(as_csv(with_shared_errors(stations, errors)), empty_log, () => {
+  stations =
+    pair([(12, 0.0), (20, 5.0), (1, -150.0), (25, 5.0)]) + [with_gap(still_reference(59), 49, 56)]
+  with_files(as_csv(in_year(2023, with_shared_errors(stations, errors))), empty_log, () => {
     expect run_command("positions log --reference FAR --outlook --json --as-of 2023-02-21")
       == CommandResult {
         stdout: expected.replace("\n", "") + "\n",
@@ -746,14 +730,18 @@ test "a day on which only the reference was read isn't observed" with scenarios 
     -10, -6, -19, 21, 0, 5, -16, -20, -21, -24, 0, 10, -7, 23, -22, -11, 8, 9, -2, -8, 24, -14, -19,
     -9, -12, -24, 16, -9, -8, -13,
   ]
-  near = two_stations([(24, 5.0)]).map(each => with_gap(each, new_year, new_year + 4))
+  near = pair([(24, 5.0)]).map(each => with_gap(each, 0, 4))
   stations = with_shared_errors(near + [still_reference(30)], errors)
-  expect_output(stations, expected.replace("\n", "") + "\n", "--reference FAR --json")
+  expect_output(
+    in_year(2023, stations),
+    expected.replace("\n", "") + "\n",
+    "--reference FAR --json",
+  )
 }
 
 test "the reference isn't one of the two stations that a catalog needs" with scenarios {
   with_files(
-    as_csv([moving("A", [(29, 0.0)]), still_reference(30)][each(0, 1)..]),
+    as_csv(in_year(2023, [moving("A", [(29, 0.0)]), still_reference(30)][each(0, 1)..])),
     empty_log,
     () => {
       expect run_command("positions log --reference FAR {each("", "--outlook")}")
@@ -763,8 +751,8 @@ test "the reference isn't one of the two stations that a catalog needs" with sce
 }
 
 test "a reference with no positions exits with 1" with scenarios {
-  positions =
-    as_csv(two_stations([(29, 0.0)]) + [still_reference(30)]) + each("", "HILL,2023-01-01,\n")
+  positions = as_csv(in_year(2023, pair([(29, 0.0)]) + [still_reference(30)]))
+    + each("", "HILL,2023-01-01,\n")
   with_files(positions, empty_log, () => {
     expect run_command("positions log --reference hill")
       == refusal(1, "positions: the reference HILL has no positions")
@@ -772,16 +760,16 @@ test "a reference with no positions exits with 1" with scenarios {
 }
 
 test "a reference whose positions are all after --as-of exits with 1" with scenarios {
-  stations = two_stations([(39, 0.0)]) + [with_gap(still_reference(40), new_year, new_year + 29)]
-  with_files(as_csv(stations), empty_log, () => {
+  stations = pair([(39, 0.0)]) + [with_gap(still_reference(40), 0, 29)]
+  with_files(as_csv(in_year(2023, stations)), empty_log, () => {
     expect run_command("positions log --reference FAR --as-of 2023-01-30")
       == refusal(1, "positions: the reference FAR has no positions")
   })
 }
 
 test "the reference is matched and named as in the catalog, in Icelandic too" with scenarios {
-  stations = two_stations([(29, 0.0)]) + [Station { ..still_reference(29), name: "Höfn" }]
-  with_files(as_csv(stations), empty_log, () => {
+  stations = pair([(29, 0.0)]) + [Station { ..still_reference(29), name: "Höfn" }]
+  with_files(as_csv(in_year(2023, stations)), empty_log, () => {
     outcome = run_command("positions log --reference {each("höfn", "HO\u{308}FN", "' Höfn '")}")
     expect outcome.exit_code == 0 and outcome.stderr == missed_warning("HÖFN", 1)
     expect run_command("positions log --reference þorb")
@@ -790,7 +778,7 @@ test "the reference is matched and named as in the catalog, in Icelandic too" wi
 }
 
 test "a station that shares no day with the reference only adds to the warning" with scenarios {
-  positions = as_csv(refilled() + [still_reference(47)])
+  positions = as_csv(in_year(2023, refilled() + [still_reference(47)]))
   command = "positions log --reference FAR {each("", "--outlook")}"
   with_files(positions, empty_log + refilled_log, () => {
     without = run_command(command)
@@ -802,7 +790,7 @@ test "a station that shares no day with the reference only adds to the warning" 
 }
 
 test "the reference's missed days get their warning even if they leave too little" with scenarios {
-  with_files(as_csv(refilled() + [still_reference(1)]), empty_log, () => {
+  with_files(as_csv(in_year(2023, refilled() + [still_reference(1)])), empty_log, () => {
     outcome = run_command("positions log --reference FAR")
     expect outcome.exit_code == 1 and outcome.stderr.starts_with(missed_warning("FAR", 46))
   })
@@ -831,8 +819,7 @@ test "a swap at the reference is no movement, but a rise there looks like a sink
     2023-01-21  B           -85 mm   0.0  no date
 
     """
-  positions =
-    as_csv(two_stations([(39, 0.0)]) + [with_jump(still_reference(40), new_year + 20, 85.0)])
+  positions = as_csv(in_year(2023, pair([(39, 0.0)]) + [with_jump(still_reference(40), 20, 85.0)]))
   scenarios.run(main, autostart: false, () => {
     expect printed_with_reference(positions, "far,2023-01-21,antenna\n")[0]
       == CommandResult { stdout: still }
@@ -868,8 +855,8 @@ test "no logged jump at the reference changes what's printed" (swaps: [Swap; 3])
 }
 
 test "a swap while the reference is down for over a week breaks every comparison" with scenarios {
-  stations = two_stations([(15, 5.0), (1, -200.0), (30, 5.0)])
-    + [with_jump(with_gap(still_reference(47), new_year + 25, new_year + 34), new_year + 30, -85.0)]
+  stations = pair([(15, 5.0), (1, -200.0), (30, 5.0)])
+    + [with_jump(with_gap(still_reference(47), 25, 34), 30, -85.0)]
   expected = """
     SINKING     STATION  FROM PEAK  RATE  PEAK DUE
     2023-01-17  ground              +3.0  unknown
@@ -877,23 +864,10 @@ test "a swap while the reference is down for over a week breaks every comparison
     2023-01-17  B                   +3.0  unknown
 
     """
-  with_files(as_csv(stations), empty_log + "FAR,2023-01-31,radome\n", () => {
+  with_files(as_csv(in_year(2023, stations)), empty_log + "FAR,2023-01-31,radome\n", () => {
     expect run_command("positions log --reference FAR --outlook")
       == CommandResult { stdout: expected, stderr: missed_warning("FAR", 10) }
   })
-}
-
-// Each day's error is added to every station's height. The errors are in ticks, and repeat.
-fn csv_with_errors(stations: [Station], errors: [Int]) -> Text {
-  var text = "station,date,up_mm\n"
-  for watched in stations {
-    for reading in watched.readings {
-      mm = Millimeters.units(100_000 * reading.height + errors[reading.day % errors.size])
-      text.add("{watched.name},{date(reading.day)},{mm}\n")
-    }
-  }
-
-  text
 }
 
 test "a shared error of half a micrometer doesn't tip a fall that's just enough" with scenarios {
@@ -904,8 +878,8 @@ test "a shared error of half a micrometer doesn't tip a fall that's just enough"
     expect level[0].stdout.contains("sinking")
     error = each(50_000, -50_000, 30_050_000, 10_000_050_000, -51_200_050_000)
     fallen_days = List.filled(20, 0) + List.filled(20, error)
-    expect printed_with_reference(csv_with_errors(stations, fallen_days)) == level
-    expect printed_with_reference(csv_with_errors(stations, fallen_days.reversed())) == level
+    expect printed_with_reference(as_csv(stations, fallen_days)) == level
+    expect printed_with_reference(as_csv(stations, fallen_days.reversed())) == level
   })
 }
 
@@ -915,7 +889,7 @@ test "no error that every station shares changes what's printed" (errors: [Share
     with scenarios {
   stations = refilling_with_reference()
   scenarios.run(main, autostart: false, () => {
-    expect printed_with_reference(csv_with_errors(stations, errors))
+    expect printed_with_reference(as_csv(stations, errors))
       == printed_with_reference(as_csv(stations))
   })
 }
@@ -934,19 +908,10 @@ test "the positions furthest apart can be measured from each other" with scenari
   })
 }
 
-const leap_year = 19_723  // 2024-01-01, so that day 100 is April 10
-
-fn in_2024(stations: [Station]) -> List<Station> {
-  stations.map(plain => Station {
-    ..plain,
-    readings: plain.readings.map(each => Reading { ..each, day: each.day + leap_year }),
-  })
-}
-
 // Four stations stand on the same ground, and C and D have this trouble.
 fn four_stations(spells: [(Int, F64)], trouble: fn(Station) -> Station) -> List<Station> {
   [a, b, c, d] = ["A", "B", "C", "D"].map(name => station(name, ground(spells))) else panic("four")
-  in_2024([a, b, trouble(c), trouble(d)])
+  in_year(2024, [a, b, trouble(c), trouble(d)])
 }
 
 fn back_in_mid_fall() -> List<Station> {
@@ -1005,7 +970,7 @@ test "a swap at the reference on the eve of a fall leaves the peak unknown" with
     """
   heights = ground(three_day_fall)
   base = with_jump(station("FAR", heights, 0.0), 99, 70.0)
-  stations = in_2024([station("A", heights), station("B", heights), base])
+  stations = in_year(2024, [station("A", heights), station("B", heights), base])
   options = "--reference FAR --outlook --as-of 2024-06-09"
   expect_output(stations, expected, options, "FAR,2024-04-09,antenna\n")
 }
@@ -1033,7 +998,7 @@ test "sinkings in a fast swelling have their whole size" with scenarios {
     """
   a = station("A", ground([(30, 10.0), (4, -25.0), (30, 10.0), (1, -28.0), (30, 10.0)]))
   b = station("B", ground([(30, 8.0), (4, -20.0), (30, 8.0), (1, -22.0), (30, 8.0)]))
-  expect_output(in_2024([a, b]), expected)
+  expect_output(in_year(2024, [a, b]), expected)
 }
 
 test "wild readings in a fast swelling are no sinking" with scenarios {
@@ -1047,7 +1012,7 @@ test "wild readings in a fast swelling are no sinking" with scenarios {
     a = with_wild_reading(a, day, mm)
   }
 
-  expect_output(in_2024([a, Station { ..a, name: "B" }]), expected)
+  expect_output(in_year(2024, [a, Station { ..a, name: "B" }]), expected)
 }
 
 test "a movement from a gap in which others saw a sinking is approximate" with scenarios {

@@ -1,7 +1,5 @@
-import ./tests/helpers/ground { ground, station, with_gap, with_swap, with_wild_reading }
+import ./tests/helpers/ground { ground, on, pair, station, with_gap, with_swap, with_wild_reading }
 import ./prospect { PeakDue }
-
-fn on(day: Day) -> Range { Range { earliest: day, latest: day } }
 
 fn refills_of(stations: [Station]) -> List<Refill> {
   outlook(stations, Thresholds {})?.refills else panic("expected a catalog")
@@ -12,28 +10,27 @@ fn listed(stations: [Station]) -> List<(Int, PeakDue)> {
   refills_of(stations).map(refill => (Int(refill.sinking.start.earliest), refill.ground.peak))
 }
 
-fn pair(spells: [(Int, F64)]) -> List<Station> {
-  [station("A", ground(spells)), station("B", ground(spells), 0.8)]
-}
-
 test "there's no outlook without a catalog, and an empty one without a sinking" {
-  expect outlook(pair([(30, 4.0)])[..each(0, 1)], Thresholds {}) is none
-  expect outlook(pair([(30, 4.0)]), Thresholds {}) == Outlook { today: 30, refills: [] }
+  expect outlook(pair([(30, 4.0)], share: 0.8)[..each(0, 1)], Thresholds {}) is none
+  expect outlook(pair([(30, 4.0)], share: 0.8), Thresholds {}) == Outlook { today: 30, refills: [] }
 }
 
 test "an older sinking is listed until it's regained or unknown, and the newest always is" {
-  stations = pair([(12, 5.0), (1, -40.0), (12, 5.0), (1, -300.0), (12, 5.0), (1, -40.0), (12, 5.0)])
+  stations = pair(
+    [(12, 5.0), (1, -40.0), (12, 5.0), (1, -300.0), (12, 5.0), (1, -40.0), (12, 5.0)],
+    share: 0.8,
+  )
   expect listed(stations) == [(26, :due(on(95))), (39, :regained(on(47)))]
   expect listed([stations[0], with_gap(stations[1], 44, 51)]) == [(39, :unknown)]
 }
 
 test "an older sinking with no date is listed" {
-  expect listed(pair([(12, 5.0), (1, -300.0), (12, 5.0), (1, -40.0), (12, 0.0)]))
+  expect listed(pair([(12, 5.0), (1, -300.0), (12, 5.0), (1, -40.0), (12, 0.0)], share: 0.8))
     == [(13, :no_date), (26, :no_date)]
 }
 
 test "an older sinking whose range has begun is listed, though the catalog can't tell" {
-  plain = pair([(25, 5.0), (1, -100.0), (17, 5.0), (1, -40.0), (10, 5.0)])
+  plain = pair([(25, 5.0), (1, -100.0), (17, 5.0), (1, -40.0), (10, 5.0)], share: 0.8)
   stations = plain.map(each => with_gap(each, 21, 30))
   expect refills_of(stations)[0].sinking.recovery == :unknown
   expect listed(stations)
@@ -44,8 +41,9 @@ test "the ground has a date seven days after a swelling was last confirmed, but 
   days = each(7, 8)
 
   // After a small drop, the stations have a rate but haven't yet risen enough to be swelling.
-  [refill] = refills_of(pair([(20, 5.0), (1, -200.0), (20, 5.0), (1, -15.0), (days - 1, 1.0)]))
-    else panic("expected one sinking")
+  [refill] = refills_of(
+    pair([(20, 5.0), (1, -200.0), (20, 5.0), (1, -15.0), (days - 1, 1.0)], share: 0.8)
+  ) else panic("expected one sinking")
   expect refill.stations.all(each => each.peak == :due(on(157)))
   expect refill.ground.peak == if days == 7 { PeakDue.due(on(157)) } else { :no_date }
 }
@@ -69,7 +67,7 @@ fn expect_dates_come_true(stations: [Station], today: Int) -> Int {
 
 // The ground sinks on days 21 and 42, and is still below both peaks on day 65.
 fn sinking_twice() -> List<Station> {
-  pair([(20, 4.0), (1, -200.0), (20, 4.0), (1, -130.0), (90, 4.0)])
+  pair([(20, 4.0), (1, -200.0), (20, 4.0), (1, -130.0), (90, 4.0)], share: 0.8)
 }
 
 test "the ground's date comes true, wherever an outage falls" {
@@ -112,14 +110,16 @@ test "the ground's date comes true, whatever each station's rate" (refillers: [R
 }
 
 test "a silent station has no date if it was swapped during a later sinking" {
-  stations = pair([(20, 4.0), (1, -200.0), (20, 4.0), (1, -130.0), (2, 4.0)])
+  stations = pair([(20, 4.0), (1, -200.0), (20, 4.0), (1, -130.0), (2, 4.0)], share: 0.8)
   silent = with_gap(stations[0], 41, 44)
   expect refills_of(stations + [silent])[0].stations[2].peak == :due(on(71))
   expect refills_of(stations + [with_swap(silent, 42, 0.0)])[0].stations[2].peak == :no_date
 }
 
 // The ground sinks on days 61 to 64, and is due back at its peak on day 164.
-fn long_fall() -> List<Station> { pair([(20, 0.0), (40, 8.0), (4, -50.0), (30, 2.0)]) }
+fn long_fall() -> List<Station> {
+  pair([(20, 0.0), (40, 8.0), (4, -50.0), (30, 2.0)], share: 0.8)
+}
 
 // Says whether this station can tell the peak, beside two that saw all of the long fall.
 fn can_tell(third: Station) -> Bool {
@@ -143,7 +143,7 @@ test "a wild reading in the week before doesn't let a station tell the peak" {
 }
 
 test "nobody can tell the peak of a sinking that begins the record" {
-  expect listed(pair([(4, -50.0), (each(30, 60), 4.0)])) == [(0, :unknown)]
+  expect listed(pair([(4, -50.0), (each(30, 60), 4.0)], share: 0.8)) == [(0, :unknown)]
 }
 
 test "a station can tell the peak only if it was read after its swaps, and before the sinking" {

@@ -1,8 +1,6 @@
-import ./tests/helpers/ground { ground, station, with_gap, with_swap }
+import ./tests/helpers/ground { ground, on, station, with_gap, with_swap }
 import ./motion { Thresholds }
 import ./network { Station }
-
-fn on(day: Day) -> Range { Range { earliest: day, latest: day } }
 
 // The ground sinks on days 31 and 52, and the recovery is from the first of them.
 fn recovery_of(watched: Station) -> Recovery {

@@ -1,7 +1,5 @@
-import ./tests/helpers/ground { ground, station, with_gap, with_swap }
+import ./tests/helpers/ground { ground, on, station, with_gap, with_swap }
 import ./network { Reading, Station }
-
-fn on(day: Day) -> Range { Range { earliest: day, latest: day } }
 
 // The record begins on `first_day`, the ground sinks 31 days later, and today is 29 after that.
 fn prospect_of(

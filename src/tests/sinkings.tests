@@ -1,6 +1,8 @@
 // Whether the whole analysis finds the ground's true sinkings, and no others.
 import ../catalog
-import ./helpers/ground { ground, station, with_gap, with_noise, with_swap, with_wild_reading }
+import ./helpers/ground {
+  ground, pair, station, with_gap, with_noise, with_swap, with_wild_reading,
+}
 import ../motion { Thresholds }
 import ../network { Station }
 import ../reference
@@ -20,7 +22,6 @@ fn exactly(first: Int, last: Int, mm: F64) -> Text {
 }
 
 fn twice(watched: Station) -> List<Station> { List.filled(2, watched) }
-fn pair(spells: [(Int, F64)]) -> List<Station> { twice(station("S", ground(spells))) }
 
 const swelling_rates: List<F64> = [0.7, 3.3, 6.0, 10.0, 20.0, 50.0, 1000.0]
 
@@ -28,13 +29,13 @@ test "no swelling hides or shrinks a fall that meets both thresholds, even just"
   (rate, days, daily) = (each(swelling_rates), each(1..=6), each(5.0, 7.0, 10.0, 20.0, 60.0))
   total = F64(days) * daily
   expected: List<Text> = if total >= 20.0 { [exactly(41, 40 + days, total)] } else { [] }
-  expect sinkings(pair([(40, rate), (days, -daily), (40, rate)])) == expected
+  expect sinkings(pair([(40, rate), (days, -daily), (40, rate)], share: 1.0)) == expected
 }
 
 test "no swelling hides or shrinks a fall if the thresholds are low" {
   (rate, days, daily) = (each(swelling_rates), each(3..=6), each(2.0, 3.0, 19.0))
   low = Thresholds { sinking_rate: 2.0, movement: 5.0 }
-  expect sinkings(pair([(40, rate), (days, -daily), (40, rate)]), low)
+  expect sinkings(pair([(40, rate), (days, -daily), (40, rate)], share: 1.0), low)
     == [exactly(41, 40 + days, F64(days) * daily)]
 }
 
@@ -50,17 +51,18 @@ test "an uneven fall is whole, whatever the rates before and after it" (
   fall = daily[..days].map(mm => (1, F64(-mm)))
   total = -fall.sum(((_, rise)) => rise)
   expected: List<Text> = if total >= 20.0 { [exactly(41, 40 + days, total)] } else { [] }
-  expect sinkings(pair([(40, F64(rates[0]))] + fall + [(40, F64(rates[1]))])) == expected
+  expect sinkings(pair([(40, F64(rates[0]))] + fall + [(40, F64(rates[1]))], share: 1.0))
+    == expected
 }
 
 test "a fall that speeds up and slows down is whole" {
   fall = [5.0, 7.0, 11.0, 11.0, 9.0].map(mm => (1, -mm))
-  expect sinkings(pair([(40, 0.0)] + fall + [(40, 0.0)])) == [exactly(41, 45, 43.0)]
+  expect sinkings(pair([(40, 0.0)] + fall + [(40, 0.0)], share: 1.0)) == [exactly(41, 45, 43.0)]
 }
 
 test "a fall stays whole as the readings after it come in" {
   (rate, days_after) = (each(swelling_rates), each(0..6))
-  stations = pair([(40, rate), (2, -10.0), (1, -40.0), (days_after, rate)])
+  stations = pair([(40, rate), (2, -10.0), (1, -40.0), (days_after, rate)], share: 1.0)
   [found] = sinkings(stations) else panic("expected one sinking")
   expect found.starts_with("41..41 to 43..") and found.ends_with(": 60.0 60.0")
 }

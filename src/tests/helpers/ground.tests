@@ -1,6 +1,7 @@
 // Made-up ground and stations, for the tests of other modules. Day 0 is 1970-01-01.
 import random
-import ../../network { Reading, Station }
+import time
+import ../../network { Day, Range, Reading, Station }
 
 // Returns the heights, in millimeters, of ground that starts at 0 on day 0 and then moves for each
 // number of days at its rate.
@@ -27,6 +28,26 @@ pub fn station(name: Str, heights: [F64], share: F64 = 1.0) -> Station {
     }),
   }
 }
+
+// A feels all of the ground's movement. B feels this share of it, and misses the days `down`.
+pub fn pair(spells: [(Int, F64)], share: F64 = 0.6, down: (Int, Int)? = none) -> List<Station> {
+  heights = ground(spells)
+  var b = station("B", heights, share)
+  if down is some((first, last)) { b = with_gap(b, first, last) }
+  [station("A", heights), b]
+}
+
+// Moves the stations' records in time, so that day 0 becomes January 1 of this year.
+pub fn in_year(year: Int, stations: [Station]) -> List<Station> {
+  first = time.Date.of(year, 1, 1)?.day_number() else panic("expected a year of the calendar")
+  stations.map(plain => Station {
+    name: plain.name,
+    readings: plain.readings.map(each => Reading { ..each, day: first + each.day }),
+    swaps: plain.swaps.map(day => first + day),
+  })
+}
+
+pub fn on(day: Day) -> Range { Range { earliest: day, latest: day } }
 
 pub fn with_noise(plain: Station, mm: F64, seed: Int) -> Station {
   var rng = random.new(seed), readings = copy plain.readings
