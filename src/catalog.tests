@@ -1,29 +1,19 @@
+import ./network { Reading }
+import ./tests/helpers/answers { catalog_of, days_of, falls_in, outline, sinks_at }
 import ./tests/helpers/drawing { drawn }
 import ./tests/helpers/ground { ground, station, with_gap, with_jump, with_noise, with_swap }
-import ./network { Reading }
-
-fn days_of(range: Range) -> Text {
-  if range.earliest == range.latest { "{range.latest}" } else { "{range.earliest}..{range.latest}" }
+import ./tests/helpers/networks {
+  distant, joined_in_outage, middle, near, two_days, whole_cycle, with_outages,
 }
-
-// Describes each episode by its motion, start and end.
-fn outline(stations: [Station]) -> Text {
-  described = catalog(stations, Thresholds {})
-    .map(episode => "{episode.motion.name} {days_of(episode.start)} to {days_of(episode.end)}")
-  described.join(", ")
+import ./tests/helpers/ranges {
+  CycleDay, FallDays, FallSize, FewDays, GapDays, Jump, Outage, OutageDays, Seed, SlowRate,
+  SteadyRate, SteepFall, StillDays,
 }
-
-fn cycle() -> List<F64> { ground([(30, 0.0), (30, 4.0), (2, -50.0), (38, 4.0)]) }
-fn near() -> Station { station("NEAR", cycle()) }
-fn middle() -> Station { station("MIDDLE", cycle(), 0.5) }
-fn distant() -> Station { station("DISTANT", cycle(), 0.0) }
-
-const whole_cycle = "pause 0 to 30, swelling 31 to 60, sinking 61 to 62, swelling 63 to 100"
 
 test "a cycle has its dates, movements and stations" {
   stations = [distant(), middle(), near()]
   expect outline(stations) == whole_cycle
-  supporters = catalog(stations, Thresholds {}).map(episode => {
+  supporters = catalog_of(stations).map(episode => {
     episode.supporters.map(each => (Int(each.station), each.movement.round()))
   })
 
@@ -56,7 +46,7 @@ test "swaps that are logged a day off still aren't movement" {
 test "a swap during a sinking takes that station out of it" {
   stations = [near(), middle(), with_swap(with_gap(near(), 61, 62), 62, -500.0)]
   expect outline(stations) == whole_cycle
-  expect catalog(stations, Thresholds {})[2].supporters.map(each => Int(each.station)) == [0, 1]
+  expect catalog_of(stations)[2].supporters.map(each => Int(each.station)) == [0, 1]
 }
 
 test "a sinking in a gap gets a range, whether or not distant stations watch" {
@@ -82,7 +72,7 @@ test "stations that are never read on the same day still agree" {
   var even = near(), odd = middle()
   even.readings.retain(reading => reading.day % 2 == 0)
   odd.readings.retain(reading => reading.day % 2 == 1)
-  expect catalog([even, odd], Thresholds {}).map(episode => episode.motion)
+  expect catalog_of([even, odd]).map(episode => episode.motion)
     == [:pause, :swelling, :sinking, :swelling]
 }
 
@@ -90,7 +80,7 @@ test "noise alone is one pause" {
   seed = each(0..10)
   still = ground([(700, 0.0)])
   stations = List.filled_by(6, i => with_noise(station("S", still), 5.0, seed * 10 + i))
-  expect catalog(stations, Thresholds {}).map(episode => episode.motion) == [:pause]
+  expect catalog_of(stations).map(episode => episode.motion) == [:pause]
 }
 
 // Returns the first episode that has this motion, in a drawn timeline.
@@ -162,19 +152,15 @@ test "a station that only falls alone within a sinking's end doesn't support it"
   late = station("C", ground([(30, 0.0), (1, -80.0), (10, 0.0)]))
   stations = [station("A", heights), with_gap(station("B", heights, 0.6), 22, 41), late]
   expect outline(stations) == "swelling 0 to 20, sinking 21 to 21..31, pause 32 to 41"
-  sinking = catalog(stations, Thresholds {})[1]
+  sinking = catalog_of(stations)[1]
   expect sinking.supporters.map(each => each.movement.round()) == [-100.0, -60.0]
 }
-
-type Seed = Int where 0 <= it < 1_000_000
-type CycleDay = Int where 0 <= it <= 100
-type Jump = Int where -1_000_000 <= it <= 1_000_000
 
 test "the size of a logged jump changes nothing" (day: CycleDay, jumps: [Jump; 2], seed: Seed) {
   stations = [with_noise(near(), 3.0, seed), with_noise(middle(), 3.0, seed + 1)]
   jumped = List.filled_by(2, i => with_swap(stations[i], day, F64(jumps[i])))
   level = stations.map(plain => with_swap(plain, day, 0.0))
-  expect catalog(jumped, Thresholds {}) == catalog(level, Thresholds {})
+  expect catalog_of(jumped) == catalog_of(level)
 }
 
 test "swaps on still ground leave one pause" (swaps: [(CycleDay, Jump); 4]) {
@@ -183,11 +169,9 @@ test "swaps on still ground leave one pause" (swaps: [(CycleDay, Jump); 4]) {
     for edit serviced in stations { serviced = with_swap(serviced, day, F64(jump)) }
   }
 
-  [only] = catalog(stations, Thresholds {}) else panic("expected one episode")
+  [only] = catalog_of(stations) else panic("expected one episode")
   expect only.motion == :pause and only.supporters.all(each => each.movement == 0.0)
 }
-
-type SteadyRate = Int where -4 <= it <= 20
 
 test "two stations that overlap for a month get a catalog of all their days" (
   rates: [SteadyRate; 2],
@@ -197,7 +181,7 @@ test "two stations that overlap for a month get a catalog of all their days" (
   [a, b] = rates.map(rate => station("S", ground([(last_day, F64(rate))]))) else panic("two rates")
   early = with_gap(a, last_day - alone[1] + 1, last_day)
   late = with_gap(b, 0, alone[0] - 1)
-  found = catalog([early, late], Thresholds {})
+  found = catalog_of([early, late])
   expect found.map(episode => (episode.first_day, episode.last_day)) == [(0, last_day)]
   expect found[0].motion == if rates.all(rate => rate > 0) { :swelling } else { :pause }
 }
@@ -206,11 +190,8 @@ type SpellDays = Int where 1 <= it <= 25
 
 test "whatever one station does, still ground is one pause" (spells: [(SpellDays, i8); 6]) {
   wild = station("WILD", ground(spells.map(((days, rate)) => (Int(days), F64(rate)))))
-  expect catalog([distant(), wild, distant()], Thresholds {}).map(episode => episode.motion)
-    == [:pause]
+  expect catalog_of([distant(), wild, distant()]).map(episode => episode.motion) == [:pause]
 }
-
-type GapDays = Int where 1 <= it <= 15
 
 test "wherever a gap falls, each change is within its range" (
   first: CycleDay,
@@ -221,30 +202,15 @@ test "wherever a gap falls, each change is within its range" (
   var stations =
     [1.0, 0.6].map(share => with_gap(station("S", heights, share), first, first + days - 1))
   if has_distant_stations { stations += List.filled(2, station("DISTANT", heights, 0.0)) }
-  found = catalog(stations, Thresholds {})
+  found = catalog_of(stations)
   expect found.map(episode => episode.motion) == [:pause, :swelling, :sinking, :swelling, :pause]
   for i, day in [31, 61, 63, 93] {
     expect found[i + 1].start.earliest <= day <= found[i + 1].start.latest
   }
 }
 
-type EarlyDay = Int where 10 <= it <= 130
-data Outage { first: EarlyDay, days: GapDays }
-
-// The ground swells from day 31, sinks on days 61 and 62, is back at its peak on day 112, and stops
-// after day 122. Each of the two near stations has its own outage, and two distant ones watch.
-fn with_outages(outages: [Outage; 2]) -> List<Station> {
-  heights = ground([(30, 0.0), (30, 4.0), (2, -100.0), (60, 4.0), (40, 0.0)])
-  near_ones = List.filled_by(2, i => {
-    plain = station("NEAR", heights, [1.0, 0.6][i])
-    with_gap(plain, outages[i].first, outages[i].first + outages[i].days - 1)
-  })
-
-  near_ones + List.filled(2, station("DISTANT", heights, 0.0))
-}
-
 test "wherever two outages fall, the catalog is true to the ground" (outages: [Outage; 2]) {
-  found = catalog(with_outages(outages), Thresholds {})
+  found = catalog_of(with_outages(outages))
   expect found.map(episode => episode.motion) == [:pause, :swelling, :sinking, :swelling, :pause]
   for i, day in [31, 61, 63, 123] {
     expect found[i].end.earliest <= day - 1 <= found[i].end.latest
@@ -262,9 +228,6 @@ test "wherever two outages fall, the catalog is true to the ground" (outages: [O
     or (found[2].recovery is some(:regained(range)) and range.earliest <= 112 <= range.latest)
 }
 
-type StillDays = Int where 0 <= it <= 25
-type OutageDays = Int where 0 <= it <= 40
-
 test "wherever one station is down, no end begins after the ground last moved" (
   still: [StillDays; 2],
   first: CycleDay,
@@ -272,7 +235,7 @@ test "wherever one station is down, no end begins after the ground last moved" (
 ) {
   heights = ground([(30, 5.0), (still[0], 0.0), (2, -100.0), (still[1], 0.0), (60, 5.0)])
   stations = [station("A", heights), with_gap(station("B", heights, 0.6), first, first + days - 1)]
-  for episode in catalog(stations, Thresholds {}) {
+  for episode in catalog_of(stations) {
     if episode.motion == :pause { continue }
     sign = if episode.motion == :swelling { 1.0 } else { -1.0 }
     var last_moved = episode.last_day
@@ -291,8 +254,6 @@ table Deed | drawing: Str {
   unclear  | "?"
   gap      | "."
 }
-
-type FewDays = Int where 0 <= it <= 4
 
 test "a station that goes on alone adds to the movement until it stops, whatever it does next" (
   is_sinking: Bool,
@@ -315,7 +276,6 @@ test "a station that goes on alone adds to the movement until it stops, whatever
 
 // Two falls are the same sinking if they're at most two days apart.
 type DaysBetween = Int where 2 <= it <= 25
-type SlowRate = Int where -4 <= it <= 5
 
 test "a station's second fall alone never adds to a sinking" (
   between: DaysBetween,
@@ -323,7 +283,7 @@ test "a station's second fall alone never adds to a sinking" (
 ) {
   heights = ground([(20, 5.0), (1, -100.0), (between, F64(rate)), (1, -80.0), (20, 5.0)])
   stations = [station("A", heights), with_gap(station("B", heights, 0.6), 22, 100)]
-  [_, sinking] = catalog(stations, Thresholds {}) else panic("expected two episodes")
+  [_, sinking] = catalog_of(stations) else panic("expected two episodes")
   expect sinking.supporters.map(each => each.movement.round()) == [-100.0, -60.0]
 }
 
@@ -352,7 +312,7 @@ test "any history has a consistent catalog" (steps: [Step; 6], starts_in_year_ze
     if edit stations.get(step.swapped_at) is some(serviced) { serviced.swaps.push(day) }
   }
 
-  found = catalog(stations, Thresholds {})
+  found = catalog_of(stations)
   for i, episode in found {
     expect i == 0
       or found[i - 1].motion != episode.motion
@@ -373,18 +333,9 @@ test "a gentle change in an outage keeps its range in noise" {
     with_noise(with_gap(with_gap(station("S", heights), 100, 105), 196, 201), 4.0, seed * 10 + i)
   })
 
-  [_, swelling, pause] = catalog(stations, Thresholds {}) else panic("expected three episodes")
+  [_, swelling, pause] = catalog_of(stations) else panic("expected three episodes")
   expect swelling.start.earliest <= 101 <= swelling.start.latest
   expect pause.start.earliest <= 201 <= pause.start.latest
-}
-
-// B moves alone from day 27, and A joins it on day 36, while both are down and DISTANT watches.
-fn joined_in_outage(rate: F64) -> List<Station> {
-  moving = [(35, 10), (26, 19)].map(((still, days)) => {
-    with_gap(station("S", ground([(still, 0.0), (days, rate), (30, 0.0)])), 31, 40)
-  })
-
-  moving + [station("DISTANT", ground([(75, 0.0)]))]
 }
 
 test "a change isn't dated by a trend that's filled in across an outage" {
@@ -396,7 +347,7 @@ test "a change isn't dated by a trend that's filled in across an outage" {
 
 test "a hidden movement, and any fall, goes to the episode that began in the outage" {
   movements = [10.0, -10.0].map(rate => {
-    catalog(joined_in_outage(rate), Thresholds {})[1].supporters.map(each => each.movement.round())
+    catalog_of(joined_in_outage(rate))[1].supporters.map(each => each.movement.round())
   })
 
   expect movements == [[100.0, 50.0], [-100.0, -150.0]]
@@ -405,14 +356,14 @@ test "a hidden movement, and any fall, goes to the episode that began in the out
 test "a station that's back in mid-fall doesn't turn the swelling before into a loss" {
   heights = ground([(40, 0.0), (28, 4.0), (3, -60.0), (30, 0.0)])
   stations = [station("A", heights), with_gap(station("B", heights, 0.6), 60, 69)]
-  [_, swelling, sinking, _] = catalog(stations, Thresholds {}) else panic("expected four episodes")
+  [_, swelling, sinking, _] = catalog_of(stations) else panic("expected four episodes")
   expect swelling.supporters.map(each => each.movement.round()) == [112.0, 46.0]
   expect sinking.supporters.map(each => each.movement.round()) == [-180.0, -86.0]
 }
 
 test "a peak that's read just after an outage isn't taken for wild readings" {
   outages = [Outage { first: 46, days: 13 }; 2]
-  expect catalog(with_outages(outages), Thresholds {})[2].recovery
+  expect catalog_of(with_outages(outages))[2].recovery
     == :regained(Range { earliest: 112, latest: 112 })
 }
 
@@ -422,7 +373,6 @@ test "a sinking that's read just before an outage isn't taken for wild readings"
     == "swelling 0 to 60, sinking 61 to 61..85, swelling 62..86 to 121"
 }
 
-type FallSize = Int where 50 <= it <= 200
 type SwellingRate = Int where 2 <= it <= 8
 
 test "a fall that two stations read is a sinking, whatever outages are beside it" (
@@ -439,7 +389,7 @@ test "a fall that two stations read is a sinking, whatever outages are beside it
     with_gap(before, 82 + days_read[1], 81 + days_read[1] + down[1])
   })
 
-  sinkings = catalog(stations, Thresholds {}).filter(episode => episode.motion == :sinking)
+  sinkings = catalog_of(stations).filter(episode => episode.motion == :sinking)
   expect sinkings.size == 1 and sinkings[0].start.earliest <= 81 <= sinkings[0].last_day
 }
 
@@ -464,8 +414,7 @@ test "swaps inside a steady swelling change no date or movement" (
   }
 
   expect outline(stations) == "pause 0 to 100, swelling 101 to 160, pause 161 to 260"
-  expect catalog(stations, Thresholds {})[1].supporters.map(each => each.movement.round())
-    == [F64(total); 2]
+  expect catalog_of(stations)[1].supporters.map(each => each.movement.round()) == [F64(total); 2]
 }
 
 test "a sinking in an outage is found on the day that the stations come back" {
@@ -494,7 +443,7 @@ test "ground that's lower after an outage sank in it, however few readings follo
 ) {
   fall = F64(lower + rate * down)
   heights = ground([(60 + down, F64(rate)), (1, -fall), (days_after, 0.0)])
-  found = catalog(back_at_the_end(heights, down, seed), Thresholds {})
+  found = catalog_of(back_at_the_end(heights, down, seed))
   at = found.find_where(episode => episode.motion == :swelling) else panic("it swelled")
   expect found[at].supporters.all(each => each.movement > 0.0) and (seed is not none or at == 0)
 
@@ -511,14 +460,13 @@ test "slow subsidence through an outage is no sinking, however few readings foll
   days_after: FewDays,
 ) {
   heights = ground([(61 + down + days_after, F64(rate))])
-  expect catalog(back_at_the_end(heights, down, none), Thresholds {}).map(episode => episode.motion)
-    == [:pause]
+  expect catalog_of(back_at_the_end(heights, down, none)).map(episode => episode.motion) == [:pause]
 }
 
 test "what a lone station loses in an outage is no part of the swelling before" {
   heights = ground([(9, 0.0), (20, 5.0), (50, -4.0)])
   stations = [with_gap(station("A", heights), 30, 69), with_gap(station("B", heights, 0.6), 25, 79)]
-  [_, swelling] = catalog(stations, Thresholds {}) else panic("expected two episodes")
+  [_, swelling] = catalog_of(stations) else panic("expected two episodes")
   expect swelling.supporters.map(each => each.movement.round()) == [100.0, 45.0]
 }
 
@@ -536,7 +484,7 @@ test "a lone station that goes down after a swelling keeps its rise, wherever it
     with_gap(station("B", heights, 0.6), 31, 200),
   ]
 
-  [swelling] = catalog(stations, Thresholds {}) else panic("expected one episode")
+  [swelling] = catalog_of(stations) else panic("expected one episode")
 
   // It takes five readings to show that a swelling has stopped, and the last rise may be in them.
   expect 200.0 - 5.0 + 5.0 * F64(max(rate, -5)) <= swelling.supporters[0].movement <= 200.5
@@ -568,8 +516,8 @@ test "falls that are five days or more apart are two sinkings, whoever saw the d
     [with_gap(other, lost, back - 1)]
   }
 
-  sinkings = catalog([station("A", heights)] + others, Thresholds {})
-    .filter(episode => episode.motion == :sinking)
+  sinkings =
+    catalog_of([station("A", heights)] + others).filter(episode => episode.motion == :sinking)
   falls = sinkings.map(sinking => sinking.supporters[0].movement.round())
 
   // One or two readings between a long outage and a fall may look wild, and that fall is then lost.
@@ -597,12 +545,11 @@ test "a swelling that new stations see begin isn't the one that the old stations
 test "a station whose outage joins two falls doesn't count the second in the first" {
   heights = ground([(30, 3.0), (1, -100.0), (5, -1.0), (1, -200.0), (30, 0.0)])
   stations = [station("A", heights), with_gap(station("B", heights, 0.6), 32, 35)]
-  expect catalog(stations, Thresholds {})[1].supporters.map(each => each.movement.round())
-    == [-100.0, -63.0]
+  expect catalog_of(stations)[1].supporters.map(each => each.movement.round()) == [-100.0, -63.0]
 }
 
 fn first_recovery(stations: [Station]) -> Recovery? {
-  catalog(stations, Thresholds {}).filter_map(episode => episode.recovery).first()
+  catalog_of(stations).filter_map(episode => episode.recovery).first()
 }
 
 fn regained(earliest: Day, latest: Day) -> Recovery { :regained(Range { earliest, latest }) }
@@ -648,8 +595,8 @@ test "wherever an outage falls, a peak's dates hold the true day" (
   (heights, true_day) = with_early_peak(subsiding)
   (a, b) = (station("A", heights), with_gap(station("B", heights, 0.6), first, first + down - 1))
   stations = [if is_shared { with_gap(a, first, first + down - 1) } else { a }, b]
-  sinking = catalog(stations, Thresholds {}).first_where(episode => episode.motion == :sinking)
-    else panic("it sank")
+  sinking =
+    catalog_of(stations).first_where(episode => episode.motion == :sinking) else panic("it sank")
   recovery = sinking.recovery
 
   // A short subsidence makes START a range, which may begin before B is back.
@@ -675,7 +622,7 @@ test "wherever a swap falls, a peak's dates hold the true day" (
   stations = [1.0, 0.6].map(share => with_swap(station("S", heights, share), swap_day, 50.0))
 
   // The few readings after a swap may show no trend, and then the sinking's START takes them in.
-  sinking = catalog(stations, Thresholds {}).first_where(episode => episode.motion == :sinking)
+  sinking = catalog_of(stations).first_where(episode => episode.motion == :sinking)
   if sinking is some(found) and swap_day >= 77 and found.start.earliest <= swap_day {
     expect found.recovery == :unknown
     return
@@ -686,22 +633,15 @@ test "wherever a swap falls, a peak's dates hold the true day" (
   expect holds_day(first_recovery(stations), true_day, if is_near_bend { 2 } else { 0 })
 }
 
-fn sinks_at(stations: [Station], sinking_rate: F64) -> Bool {
-  catalog(stations, Thresholds { sinking_rate }).any(episode => episode.motion == :sinking)
-}
-
 test "a one-day fall that's slower than the sinking rate is no sinking" {
   heights = ground([(30, 0.0), (1, -30.0), (30, 0.0)])
   expect not sinks_at([station("A", heights), station("B", heights)], 50.0)
 }
 
-type FallDays = Int where 1 <= it <= 8
-type DailyFall = Int where 25 <= it <= 100
-
 test "a fall is a sinking exactly if it's as fast as the sinking rate, however long it lasts" (
   days: FallDays,
-  daily: DailyFall,
-  rate: DailyFall,
+  daily: SteepFall,
+  rate: SteepFall,
   before: SlowRate,
 ) {
   heights = ground([(30, F64(before)), (days, F64(-daily)), (30, 0.0)])
@@ -730,8 +670,8 @@ test "swaps and outages around a fall never outvote two stations that saw its pe
 }
 
 test "a gap hides a sinking only if its whole fall in one day would be fast enough" (
-  fall: DailyFall,
-  rate: DailyFall,
+  fall: SteepFall,
+  rate: SteepFall,
   days_after: StillDays,
 ) {
   heights = ground([(70, 0.0), (1, F64(-fall)), (days_after, 0.0)])
@@ -756,7 +696,7 @@ test "a rise far beyond the noise is a swelling, however few days it takes" (
   // One or two high readings right before a fall would be wild ones.
   fall = if then_sinks and days > 2 { -500.0 } else { 0.0 }
   heights = ground([(60, 0.0), (days, F64(total) / F64(days)), (1, fall), (60, 0.0)])
-  found = catalog([station("A", heights), station("B", heights, 0.6)], Thresholds {})
+  found = catalog_of([station("A", heights), station("B", heights, 0.6)])
   expect found.size >= 3 and found[1].motion == :swelling
   expect (found[1].first_day, found[1].last_day) == (61, 60 + days)
   expect found[1].supporters[0].movement.round() == F64(total)
@@ -775,7 +715,7 @@ test "a station's movement in a confirmed swelling is all that it rose" (lulls: 
   for lull in lulls { spells += [(lull.days, lull.rate), (20, 5.0)] }
   heights = ground(spells)
   steady = station("B", ground([(heights.size - 1, 3.0)]))
-  [swelling] = catalog([station("A", heights), steady], Thresholds {}) else panic("expected one")
+  [swelling] = catalog_of([station("A", heights), steady]) else panic("expected one")
   risen = 400.0 + 9.0 * F64(lulls.count(lull => lull == :creep))
   expect swelling.supporters[0].movement.round() == risen
 }
@@ -862,12 +802,6 @@ test "an end begins on the latest of all days that fit its supporters" (deeds: [
       break
     }
   }
-}
-
-fn falls_in(stations: [Station]) -> List<List<F64>> {
-  catalog(stations, Thresholds {})
-    .filter(episode => episode.motion == :sinking)
-    .map(sinking => sinking.supporters.map(each => each.movement.round()))
 }
 
 test "a station whose fall is within two days of two sinkings fell in both" {
@@ -989,8 +923,7 @@ test "a lone fall that joins two sinkings counts in the one that they make" {
 test "a swelling leaves out what a station gained in a gap in which it stalled" {
   watching = station("A", ground([(80, 4.0)]))
   stalled = with_gap(station("C", ground([(35, 4.0), (10, 0.0), (35, 4.0)])), 31, 49)
-  [swelling] =
-    catalog([watching, watching, stalled], Thresholds {}) else panic("expected one episode")
+  [swelling] = catalog_of([watching, watching, stalled]) else panic("expected one episode")
   expect swelling.supporters.map(each => (each.movement.round(), each.is_approximate))
     == [(320.0, false), (320.0, false), (240.0, true)]
 }
@@ -999,7 +932,7 @@ test "a movement is true to the ground or approximate, wherever a gap falls" {
   (first, down, days) = (each(45, 58, 60, 61, 62, 64, 65, 70), each(1, 2, 5, 17, 30), each(1, 5))
   watching = station("S", ground([(60, 8.0), (days, -60.0 / F64(days)), (60, 6.0)]))
   patchy = with_gap(watching, first, first + down - 1)
-  found = catalog([watching, watching, patchy], Thresholds {})
+  found = catalog_of([watching, watching, patchy])
   expect found.size == 3
   for i, mm in [480.0, -60.0, 360.0] {
     for supporter in found[i].supporters {
@@ -1019,7 +952,7 @@ test "a gap makes a movement approximate exactly if two others were seen sinking
   others = fall_days.map(day => with_jump(station("S", ground([(90, rate)])), day, -60.0))
   steady = with_gap(station("S", ground([(90, rate)])), 31, 50)
   is_seen = fall_days.all(day => 31 <= day <= 51)
-  for episode in catalog(others + [steady], Thresholds {}) {
+  for episode in catalog_of(others + [steady]) {
     own = episode.supporters.first_where(each => each.station == 2) else continue
     expect own.is_approximate == (is_seen and episode.first_day <= 51 and episode.last_day >= 31)
   }

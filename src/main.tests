@@ -1,52 +1,17 @@
 // These tests run the real main on a simulated machine.
 import json
 import server/scenarios { CommandResult, run_command, write_file }
+import ./network { Reading, date }
+import ./tests/helpers/command {
+  as_csv, empty_log, expect_output, refusal, with_files, with_no_files,
+}
 import ./tests/helpers/ground {
   ground, in_year, pair, station, with_gap, with_jump, with_wild_reading,
 }
-import ./network { Millimeters, Reading, date }
-
-const empty_log = "station,date,event\n"
-const two_days = """
-  station,date,up_mm
-  A,2024-01-01,0
-  A,2024-01-02,0
-  B,2024-01-01,0
-  B,2024-01-02,0
-  """
-
-// Each day's error is added to every station's height. The errors are in ticks, and repeat.
-fn as_csv(stations: [Station], errors: [Int] = [0]) -> Text {
-  var text = "station,date,up_mm\n"
-  for watched in stations {
-    for reading in watched.readings {
-      mm = Millimeters.units(100_000 * reading.height + errors[reading.day % errors.size])
-      text.add("{watched.name},{date(reading.day)},{mm.text().without_trailing_zeros()}\n")
-    }
-  }
-
-  text
+import ./tests/helpers/networks {
+  four_stations, moving, refilled, refilled_log, swap_log, two_cycles, two_days,
 }
-
-// Two sinkings, of which the second is in a gap. THOB's antenna is swapped on January 16.
-fn two_cycles() -> Text {
-  heights = ground([(30, 0.0), (30, 4.0), (2, -50.0), (40, 4.0), (1, -200.0), (27, 4.0)])
-  as_csv([
-    with_gap(station("SENG", heights), 100, 105),
-    with_gap(with_jump(station("THOB", heights, 0.5), 15, 300.0), 100, 105),
-    station("REYK", heights, 0.0),
-  ])
-}
-
-const swap_log = "station,date,event\nTHOB,1970-01-16,antenna\n"
-
-fn with_files(positions: Str, log: Str, scene: fn()) {
-  scenarios.run(main, autostart: false, files: [("positions", positions), ("log", log)], scene)
-}
-
-fn refusal(exit_code: u8, message: Str) -> CommandResult {
-  CommandResult { exit_code, stderr: "groundswell: {message}\n" }
-}
+import ./tests/helpers/ranges { Swap }
 
 test "the catalog is a table" with scenarios {
   expected = """
@@ -63,10 +28,6 @@ test "the catalog is a table" with scenarios {
     expect run_command("positions log") == CommandResult { stdout: expected }
   })
 }
-
-type RecordDay = Int where 0 <= it <= 130
-type Jump = Int where -1_000_000 <= it <= 1_000_000
-data Swap { day: RecordDay, is_at_first: Bool, jump: Jump, own_day_error: Jump }
 
 // The stations are spelled in lower case in the log, and `scale` multiplies what each swap does.
 fn printed_with_swaps(swaps: [Swap], scale: F64, options: Str) -> CommandResult {
@@ -85,7 +46,7 @@ fn printed_with_swaps(swaps: [Swap], scale: F64, options: Str) -> CommandResult 
 }
 
 test "no logged jump changes what's printed" (swaps: [Swap; 3]) with scenarios {
-  scenarios.run(main, autostart: false, () => {
+  with_no_files(() => {
     for options in ["", "--outlook"] {
       level = printed_with_swaps(swaps, 0.0, options)
       expect level.exit_code == 0
@@ -110,12 +71,6 @@ test "--json prints the catalog, with its ranges and peaks" with scenarios {
       == ["pause", "swelling", "sinking", "swelling", "sinking", "swelling"]
     expect output.contains(hidden_sinking.replace("\n", ""))
     expect output.contains(`{"status":"regained","earliest":"1970-03-29","latest":"1970-03-29"}`)
-  })
-}
-
-fn expect_output(stations: [Station], expected: Str, options: Str = "", log_rows: Str = "") {
-  with_files(as_csv(stations), empty_log + log_rows, () => {
-    expect run_command("positions log {options}") == CommandResult { stdout: expected }
   })
 }
 
@@ -427,14 +382,6 @@ test "a missing file or a wrong command line exits with 2" with scenarios {
   })
 }
 
-// The ground sinks on January 17 and is back on February 6. A's antenna is swapped after that.
-fn refilled() -> List<Station> {
-  [a, b] = pair([(15, 5.0), (1, -100.0), (30, 5.0)]) else panic("expected two stations")
-  [with_jump(a, 40, 50.0), b]
-}
-
-const refilled_log = "A,2023-02-10,antenna\n"
-
 test "--as-of prints the catalog of that day" with scenarios {
   expected = """
     KIND      START       END         MOVEMENT  PEAK REGAINED  STATIONS
@@ -485,8 +432,6 @@ test "a bad date for --as-of exits with 2" with scenarios {
     expect run_command("positions log --as-of {day}").exit_code == 2
   })
 }
-
-fn moving(name: Str, spells: [(Int, F64)]) -> Station { station(name, ground(spells)) }
 
 test "--outlook says how far the ground and its stations have to go" with scenarios {
   expected = """
@@ -820,7 +765,7 @@ test "a swap at the reference is no movement, but a rise there looks like a sink
 
     """
   positions = as_csv(in_year(2023, pair([(39, 0.0)]) + [with_jump(still_reference(40), 20, 85.0)]))
-  scenarios.run(main, autostart: false, () => {
+  with_no_files(() => {
     expect printed_with_reference(positions, "far,2023-01-21,antenna\n")[0]
       == CommandResult { stdout: still }
     expect printed_with_reference(positions)[2] == CommandResult { stdout: sunk }
@@ -847,7 +792,7 @@ test "no logged jump at the reference changes what's printed" (swaps: [Swap; 3])
     log_rows.add("{serviced.name},{date(swap.day)},antenna\n")
   }
 
-  scenarios.run(main, autostart: false, () => {
+  with_no_files(() => {
     level = printed_with_reference(as_csv(plain), log_rows)
     expect level.all(outcome => outcome.exit_code == 0 and not outcome.stdout.contains("FAR"))
     expect printed_with_reference(as_csv(jumped), log_rows) == level
@@ -873,7 +818,7 @@ test "a swap while the reference is down for over a week breaks every comparison
 test "a shared error of half a micrometer doesn't tip a fall that's just enough" with scenarios {
   heights = ground([(19, 0.0), (1, -20.0), (19, 0.0)])
   stations = [station("A", heights), station("B", heights), station("FAR", List.filled(40, 500.0))]
-  scenarios.run(main, autostart: false, () => {
+  with_no_files(() => {
     level = printed_with_reference(as_csv(stations))
     expect level[0].stdout.contains("sinking")
     error = each(50_000, -50_000, 30_050_000, 10_000_050_000, -51_200_050_000)
@@ -888,7 +833,7 @@ type SharedError = Int where -100_000_000_000_000 <= it <= 100_000_000_000_000  
 test "no error that every station shares changes what's printed" (errors: [SharedError; 11])
     with scenarios {
   stations = refilling_with_reference()
-  scenarios.run(main, autostart: false, () => {
+  with_no_files(() => {
     expect printed_with_reference(as_csv(stations, errors))
       == printed_with_reference(as_csv(stations))
   })
@@ -906,12 +851,6 @@ test "the positions furthest apart can be measured from each other" with scenari
   with_files(positions, empty_log, () => {
     expect run_command("positions log --reference FAR").stdout.ends_with(" A 0, B 0\n")
   })
-}
-
-// Four stations stand on the same ground, and C and D have this trouble.
-fn four_stations(spells: [(Int, F64)], trouble: fn(Station) -> Station) -> List<Station> {
-  [a, b, c, d] = ["A", "B", "C", "D"].map(name => station(name, ground(spells))) else panic("four")
-  in_year(2024, [a, b, trouble(c), trouble(d)])
 }
 
 fn back_in_mid_fall() -> List<Station> {

@@ -1,14 +1,6 @@
-import ./tests/helpers/ground { ground, on, pair, station, with_gap, with_swap, with_wild_reading }
 import ./prospect { PeakDue }
-
-fn refills_of(stations: [Station]) -> List<Refill> {
-  outlook(stations, Thresholds {})?.refills else panic("expected a catalog")
-}
-
-// Describes each sinking that's listed by its first day, and when the ground is due.
-fn listed(stations: [Station]) -> List<(Int, PeakDue)> {
-  refills_of(stations).map(refill => (Int(refill.sinking.start.earliest), refill.ground.peak))
-}
+import ./tests/helpers/answers { listed, refills_of }
+import ./tests/helpers/ground { ground, on, pair, station, with_gap, with_swap, with_wild_reading }
 
 test "there's no outlook without a catalog, and an empty one without a sinking" {
   expect outlook(pair([(30, 4.0)], share: 0.8)[..each(0, 1)], Thresholds {}) is none
@@ -92,10 +84,10 @@ test "the ground's date comes true, however a swap and gaps fall around a statio
     == later.count(each => each.recovery is some(:regained(_)))
 }
 
-type Rate = Int where 2 <= it <= 6
+type RefillRate = Int where 2 <= it <= 6
 type Fall = Int where 130 <= it <= 300
 type SilentDays = Int where 0 <= it <= 7
-data Refiller { before: Rate, fall: Fall, after: Rate, silent: SilentDays }
+data Refiller { before: RefillRate, fall: Fall, after: RefillRate, silent: SilentDays }
 
 test "the ground's date comes true, whatever each station's rate" (refillers: [Refiller; 6]) {
   stations = refillers.map(each => {

@@ -1,29 +1,18 @@
 // Whether the whole analysis finds the ground's true sinkings, and no others.
-import ../catalog
-import ./helpers/ground {
-  ground, pair, station, with_gap, with_noise, with_swap, with_wild_reading,
-}
 import ../motion { Thresholds }
 import ../network { Station }
 import ../reference
-
-// Describes each sinking by its START, its END and its stations' falls.
-fn sinkings(stations: [Station], thresholds: Thresholds = Thresholds {}) -> List<Text> {
-  catalog.catalog(stations, thresholds).filter(episode => episode.motion == :sinking).map(found => {
-    (start, end) = (found.start, found.end)
-    falls = found.supporters.map(each => (-each.movement).to_fixed(1)).join(" ")
-    "{start.earliest}..{start.latest} to {end.earliest}..{end.latest}: {falls}"
-  })
+import ./helpers/answers { catalog_of, sinkings }
+import ./helpers/ground {
+  ground, pair, station, with_gap, with_noise, with_swap, with_wild_reading,
 }
+import ./helpers/networks { swelling_rates, twice }
+import ./helpers/ranges { FallDays }
 
 // Describes a sinking that two stations measured exactly.
 fn exactly(first: Int, last: Int, mm: F64) -> Text {
   "{first}..{first} to {last}..{last}: {mm.to_fixed(1)} {mm.to_fixed(1)}"
 }
-
-fn twice(watched: Station) -> List<Station> { List.filled(2, watched) }
-
-const swelling_rates: List<F64> = [0.7, 3.3, 6.0, 10.0, 20.0, 50.0, 1000.0]
 
 test "no swelling hides or shrinks a fall that meets both thresholds, even just" {
   (rate, days, daily) = (each(swelling_rates), each(1..=6), each(5.0, 7.0, 10.0, 20.0, 60.0))
@@ -41,7 +30,6 @@ test "no swelling hides or shrinks a fall if the thresholds are low" {
 
 type Rate = Int where 0 <= it <= 100
 type DailyFall = Int where 5 <= it <= 60
-type FallDays = Int where 1 <= it <= 8
 
 test "an uneven fall is whole, whatever the rates before and after it" (
   rates: [Rate; 2],
@@ -127,7 +115,7 @@ fn drawn_sinkings(heights: [F64], has_reference: Bool, seed: Int) -> List<Int> {
     stations = reference.measure_from(stations + [base], "FAR")?.stations else panic("FAR is there")
   }
 
-  found = catalog.catalog(stations, Thresholds {}).filter(episode => episode.motion == :sinking)
+  found = catalog_of(stations).filter(episode => episode.motion == :sinking)
   found.map(sinking => Int(sinking.first_day))
 }
 
