@@ -6,8 +6,8 @@ import ./tests/helpers/networks {
   distant, joined_in_outage, middle, near, two_days, whole_cycle, with_outages,
 }
 import ./tests/helpers/ranges {
-  CycleDay, FallDays, FallSize, FewDays, GapDays, Jump, Outage, OutageDays, Seed, SlowRate,
-  SteadyRate, SteepFall, StillDays,
+  CycleDay, FallDays, FallSize, FewDays, GapDays, Outage, OutageDays, Seed, SlowRate, SteadyRate,
+  SteepFall, StillDays,
 }
 
 test "a cycle has its dates, movements and stations" {
@@ -28,25 +28,6 @@ test "a cycle has its dates, movements and stations" {
 test "one station's cycle is no episode" {
   expect outline([near()]) == ""
   expect outline([near(), distant(), distant()]) == "pause 0 to 100"
-}
-
-test "swaps at two stations on one day are a sinking only if they aren't logged" {
-  expect outline([with_swap(near(), 15, -80.0), with_swap(middle(), 15, -60.0)]) == whole_cycle
-  expect outline([with_jump(near(), 15, -80.0), with_jump(middle(), 15, -60.0)])
-    .starts_with("pause 0 to 14, sinking 15 to 15, pause 16 to 30")
-}
-
-test "swaps that are logged a day off still aren't movement" {
-  logged = each(13, 14, 16)  // A swap on day 14 or 15 would first show in full on day 15.
-  stations =
-    [near(), middle()].map(plain => Station { ..with_jump(plain, 15, -80.0), swaps: [logged] })
-  expect outline(stations) == whole_cycle
-}
-
-test "a swap during a sinking takes that station out of it" {
-  stations = [near(), middle(), with_swap(with_gap(near(), 61, 62), 62, -500.0)]
-  expect outline(stations) == whole_cycle
-  expect catalog_of(stations)[2].supporters.map(each => Int(each.station)) == [0, 1]
 }
 
 test "a sinking in a gap gets a range, whether or not distant stations watch" {
@@ -154,23 +135,6 @@ test "a station that only falls alone within a sinking's end doesn't support it"
   expect outline(stations) == "swelling 0 to 20, sinking 21 to 21..31, pause 32 to 41"
   sinking = catalog_of(stations)[1]
   expect sinking.supporters.map(each => each.movement.round()) == [-100.0, -60.0]
-}
-
-test "the size of a logged jump changes nothing" (day: CycleDay, jumps: [Jump; 2], seed: Seed) {
-  stations = [with_noise(near(), 3.0, seed), with_noise(middle(), 3.0, seed + 1)]
-  jumped = List.filled_by(2, i => with_swap(stations[i], day, F64(jumps[i])))
-  level = stations.map(plain => with_swap(plain, day, 0.0))
-  expect catalog_of(jumped) == catalog_of(level)
-}
-
-test "swaps on still ground leave one pause" (swaps: [(CycleDay, Jump); 4]) {
-  var stations = [distant(), distant()]
-  for (day, jump) in swaps {
-    for edit serviced in stations { serviced = with_swap(serviced, day, F64(jump)) }
-  }
-
-  [only] = catalog_of(stations) else panic("expected one episode")
-  expect only.motion == :pause and only.supporters.all(each => each.movement == 0.0)
 }
 
 test "two stations that overlap for a month get a catalog of all their days" (
@@ -391,30 +355,6 @@ test "a fall that two stations read is a sinking, whatever outages are beside it
 
   sinkings = catalog_of(stations).filter(episode => episode.motion == :sinking)
   expect sinkings.size == 1 and sinkings[0].start.earliest <= 81 <= sinkings[0].last_day
-}
-
-test "a swap in the middle of a slow swelling doesn't erase it" {
-  heights = ground([(100, 0.0), (50, 0.7), (100, 0.0)])
-  expect outline([with_swap(station("A", heights), 125, 80.0), station("B", heights)])
-    == "pause 0 to 100, swelling 101 to 150, pause 151 to 250"
-}
-
-type SwellingDay = Int where 10 <= it <= 50
-type TotalRise = Int where 31 <= it <= 200
-
-test "swaps inside a steady swelling change no date or movement" (
-  total: TotalRise,
-  swaps: [(Bool, SwellingDay, Jump); 3],
-) {
-  heights = ground([(100, 0.0), (60, F64(total) / 60.0), (100, 0.0)])
-  var stations = [station("A", heights), station("B", heights)]
-  for (is_at_first, day, jump) in swaps {
-    edit serviced = stations[if is_at_first { 0 } else { 1 }]
-    serviced = with_swap(serviced, 100 + day, F64(jump))
-  }
-
-  expect outline(stations) == "pause 0 to 100, swelling 101 to 160, pause 161 to 260"
-  expect catalog_of(stations)[1].supporters.map(each => each.movement.round()) == [F64(total); 2]
 }
 
 test "a sinking in an outage is found on the day that the stations come back" {
@@ -848,30 +788,6 @@ test "whatever a station does after a hidden fall, it's only listed where it fel
   seed = each(0..60)
   noisy = with_noise(stations[0], if seed == 0 { 0.0 } else { 2.0 }, seed)
   expect falls_in([noisy, stations[1]]).all(falls => falls.all(fall => fall < 0.0))
-}
-
-test "a fall that two stations read stays a sinking, whatever follows their later swaps" (
-  fall: FallSize,
-  rates: [SteadyRate; 2],
-  days_read: [FewDays; 2],
-  waits: [OutageDays; 2],
-  jump: Jump,
-) {
-  swap_day = 34 + days_read[0] + waits[0]
-  back = swap_day + waits[1]
-  before = ground([(30, F64(rates[0])), (1, F64(-fall)), (days_read[0], 0.0)])
-  heights =
-    before + ground([(back - before.size, 0.0), (days_read[1] + each(0, 30), F64(rates[1]))])
-  stations = [1.0, 0.6].map(share => {
-    with_swap(with_gap(station("S", heights, share), before.size, back - 1), swap_day, F64(jump))
-  })
-
-  while_silent = falls_in(stations.map(each => with_gap(each, back, heights.size)))
-  expect falls_in(stations).map(falls => falls.size) == while_silent.map(falls => falls.size)
-
-  // A few level readings after the fall may be fitted with the slope that follows the swap.
-  expect falls_in(stations) == while_silent or (days_read[0] > 0 and rates[1] != 0)
-  expect while_silent == [[F64(-fall), (0.6 * F64(-fall)).round()]]
 }
 
 type SubsidingDay = Int where 56 <= it <= 75

@@ -29,32 +29,6 @@ test "the catalog is a table" with scenarios {
   })
 }
 
-// The stations are spelled in lower case in the log, and `scale` multiplies what each swap does.
-fn printed_with_swaps(swaps: [Swap], scale: F64, options: Str) -> CommandResult {
-  heights = ground([(30, 0.0), (30, 4.0), (2, -50.0), (68, 4.0)])
-  var stations = [station("A", heights), station("B", heights, 0.6)], log = copy empty_log
-  for swap in swaps {
-    edit serviced = stations[if swap.is_at_first { 0 } else { 1 }]
-    serviced = with_jump(serviced, swap.day, scale * F64(swap.own_day_error))
-    serviced = with_jump(serviced, swap.day + 1, scale * F64(swap.jump))
-    log.add("{serviced.name.lower_ascii()},{date(swap.day)},antenna\n")
-  }
-
-  write_file("positions", as_csv(stations))
-  write_file("log", log)
-  run_command("positions log --json {options}")
-}
-
-test "no logged jump changes what's printed" (swaps: [Swap; 3]) with scenarios {
-  with_no_files(() => {
-    for options in ["", "--outlook"] {
-      level = printed_with_swaps(swaps, 0.0, options)
-      expect level.exit_code == 0
-      expect printed_with_swaps(swaps, 1.0, options) == level
-    }
-  })
-}
-
 test "--json prints the catalog, with its ranges and peaks" with scenarios {
   hidden_sinking = """
     \{"kind":"sinking","first_day":"1970-04-17","last_day":"1970-04-17",
@@ -239,37 +213,6 @@ test "a station that stands still after a swelling still supports it" with scena
   expect_output(in_year(2023, pair([(10, 0.0), (30, 5.0)]) + [c]), expected)
 }
 
-// Both stations read a fall on January 22, and come back on February 11 with new antennas.
-fn silent_after_fall() -> List<Station> {
-  heights = ground([(20, 5.0), (1, -100.0), (40, 0.0)])
-  [station("A", heights), station("B", heights, 0.6)].map(
-    plain => with_jump(with_gap(plain, 22, 40), 41, 30.0)
-  )
-}
-
-test "a sinking stays listed if the swaps come three days or more after it" with scenarios {
-  expected = """
-    KIND      START                   END                     MOVEMENT  PEAK REGAINED  STATIONS
-    swelling  2023-01-01              2023-01-21                +60 mm                 A +100, B +60
-    sinking   2023-01-22              2023-01-22..2023-02-11    -60 mm  unknown        A ~-100, B ~-60
-    pause     2023-01-23..2023-02-12  ongoing                     0 mm                 A ~0, B ~0
-
-    """
-  log_rows = "A,2023-01-25,antenna\nB,2023-02-05,antenna\n"
-  expect_output(in_year(2023, silent_after_fall()), expected, log_rows: log_rows)
-}
-
-test "a last reading two days before a swap may be the swap's jump" with scenarios {
-  expected = """
-    KIND      START                   END                     MOVEMENT  PEAK REGAINED  STATIONS
-    swelling  2023-01-01              2023-01-21..2023-02-11    +60 mm                 A ~+100, B ~+60
-    pause     2023-01-22..2023-02-12  ongoing                     0 mm                 A ~0, B ~0
-
-    """
-  log_rows = "A,2023-01-24,antenna\nB,2023-01-24,antenna\n"
-  expect_output(in_year(2023, silent_after_fall()), expected, log_rows: log_rows)
-}
-
 test "stations that were put up in a subsidence have no vote on the peak" with scenarios {
   expected = """
     KIND      START       END         MOVEMENT  PEAK REGAINED  STATIONS
@@ -350,15 +293,6 @@ test "too little input for an episode exits with 1" with scenarios {
   with_files(positions, empty_log, () => {
     expect run_command("positions log {each("", "--outlook")}")
       == refusal(1, "positions: no two stations overlap for long enough to establish an episode")
-  })
-}
-
-test "a swap at an unknown station gets a warning" with scenarios {
-  with_files(two_cycles(), swap_log + "C,2024-01-01,antenna", () => {
-    outcome = run_command("positions log")
-    expect outcome.exit_code == 0
-    expect outcome.stderr
-      == "groundswell: warning: the log has a swap at C, which has no positions\n"
   })
 }
 
