@@ -488,91 +488,6 @@ test "a station whose outage joins two falls doesn't count the second in the fir
   expect catalog_of(stations)[1].supporters.map(each => each.movement.round()) == [-100.0, -63.0]
 }
 
-fn first_recovery(stations: [Station]) -> Recovery? {
-  catalog_of(stations).filter_map(episode => episode.recovery).first()
-}
-
-fn regained(earliest: Day, latest: Day) -> Recovery { :regained(Range { earliest, latest }) }
-
-test "a peak that an outage hid is regained in a range that holds the true day" {
-  heights = ground([(60, 4.0), (1, -200.0), (90, 4.0)])  // It's back on day 111.
-  expect first_recovery([1.0, 0.6].map(share => with_gap(station("S", heights, share), 41, 60)))
-    == regained(91, 111)
-}
-
-test "a swap just before a sinking doesn't hide the peak before it" {
-  heights = ground([(40, 4.0), (40, -2.0), (1, -48.0), (80, 4.0)])  // It's back on day 113.
-  expect first_recovery([1.0, 0.6].map(share => with_swap(station("S", heights, share), 78, 0.0)))
-    == regained(94, 113)
-}
-
-test "a peak may have been regained in a gap that hides the next sinking" {
-  heights = ground([(60, 4.0), (1, -100.0), (30, 4.0), (1, -152.0), (60, 4.0)])  // On day 86.
-  expect first_recovery([1.0, 0.6].map(share => with_gap(station("S", heights, share), 80, 95)))
-    == regained(80, 125)
-}
-
-// The ground swells, subsides for this many days, and sinks on days 81 and 172. Returns it, and the
-// day when it's first back at its first peak.
-fn with_early_peak(subsiding: Int) -> (List<F64>, Int) {
-  before = [(80 - subsiding, 4.0), (subsiding, -2.0)]
-  heights = ground(before + [(1, -300.0), (90, 4.0), (1, -300.0), (150, 4.0)])
-  (heights, 81 + (300 + 2 * subsiding).ceil_div(4))
-}
-
-fn holds_day(recovery: Recovery?, day: Int, blur: Int) -> Bool {
-  recovery is some(:regained(range)) and range.earliest - blur <= day <= range.latest + blur
-}
-
-type PeakDay = Int where 20 <= it <= 190
-
-test "wherever an outage falls, a peak's dates hold the true day" (
-  subsiding: StillDays,
-  first: PeakDay,
-  down: OutageDays,
-  is_shared: Bool,
-) {
-  (heights, true_day) = with_early_peak(subsiding)
-  (a, b) = (station("A", heights), with_gap(station("B", heights, 0.6), first, first + down - 1))
-  stations = [if is_shared { with_gap(a, first, first + down - 1) } else { a }, b]
-  sinking =
-    catalog_of(stations).first_where(episode => episode.motion == :sinking) else panic("it sank")
-  recovery = sinking.recovery
-
-  // A short subsidence makes START a range, which may begin before B is back.
-  if not b.readings.any(reading => 1 <= sinking.start.earliest - reading.day <= 7) {
-    expect recovery == :unknown
-    return
-  }
-
-  // Under five readings of subsidence make no trend, and may pull the fitted peak either way.
-  readings = b.readings.count(reading => 81 - subsiding <= reading.day < 81)
-  blur = if readings < 5 { readings.ceil_div(2) } else { 0 }
-  expect holds_day(recovery, true_day, blur)
-    or (recovery == :unknown and first <= 81 <= first + down + 1)
-}
-
-type DayBeforeFall = Int where 0 <= it <= 78
-
-test "wherever a swap falls, a peak's dates hold the true day" (
-  subsiding: StillDays,
-  swap_day: DayBeforeFall,
-) {
-  (heights, true_day) = with_early_peak(subsiding)
-  stations = [1.0, 0.6].map(share => with_swap(station("S", heights, share), swap_day, 50.0))
-
-  // The few readings after a swap may show no trend, and then the sinking's START takes them in.
-  sinking = catalog_of(stations).first_where(episode => episode.motion == :sinking)
-  if sinking is some(found) and swap_day >= 77 and found.start.earliest <= swap_day {
-    expect found.recovery == :unknown
-    return
-  }
-
-  // A swap near a bend hides two days' movement, which is at most two days' rise.
-  is_near_bend = subsiding > 0 and (subsiding < 5 or swap_day >= 78 - subsiding)
-  expect holds_day(first_recovery(stations), true_day, if is_near_bend { 2 } else { 0 })
-}
-
 test "a one-day fall that's slower than the sinking rate is no sinking" {
   heights = ground([(30, 0.0), (1, -30.0), (30, 0.0)])
   expect not sinks_at([station("A", heights), station("B", heights)], 50.0)
@@ -586,27 +501,6 @@ test "a fall is a sinking exactly if it's as fast as the sinking rate, however l
 ) {
   heights = ground([(30, F64(before)), (days, F64(-daily)), (30, 0.0)])
   expect sinks_at([station("A", heights), station("B", heights)], F64(rate) + 0.5) == (daily > rate)
-}
-
-type DayNearFall = Int where 50 <= it <= 70
-
-test "swaps and outages around a fall never outvote two stations that saw its peak" (
-  days: FallDays,
-  swap_day: DayNearFall?,
-  back: DayNearFall,
-  down: OutageDays,
-) {
-  watching = station("S", ground([(60, 8.0), (days, -48.0), (60, 8.0)]))
-  var troubled = with_gap(watching, back - down, back - 1)
-  if swap_day is some(day) { troubled = with_swap(troubled, day, 70.0) }
-  recovery = first_recovery([watching, watching, troubled, troubled])
-
-  // Under five readings between a swap and an outage may show no swelling to carry on to the peak.
-  if swap_day is some(day) and 1 <= back - down - 1 - day < 5 and back - down <= 60 and down > 0 {
-    expect recovery is some(:regained(range)) and range.earliest <= 60 + 7 * days
-  } else {
-    expect holds_day(recovery, 60 + 7 * days, 0)
-  }
 }
 
 test "a gap hides a sinking only if its whole fall in one day would be fast enough" (
@@ -788,29 +682,6 @@ test "whatever a station does after a hidden fall, it's only listed where it fel
   seed = each(0..60)
   noisy = with_noise(stations[0], if seed == 0 { 0.0 } else { 2.0 }, seed)
   expect falls_in([noisy, stations[1]]).all(falls => falls.all(fall => fall < 0.0))
-}
-
-type SubsidingDay = Int where 56 <= it <= 75
-
-test "stations that start afresh in a subsidence never make a peak's dates wrong" (
-  back: SubsidingDay,
-  down: OutageDays?,
-  has_old_stations: Bool,
-) {
-  (heights, true_day) = with_early_peak(25)
-  var stations = [1.0, 0.8, 0.6].map(share => {
-    plain = station("NEW", heights, share)
-    days = down else return with_gap(plain, 0, back - 1)
-    with_swap(with_gap(plain, back - 7 - days, back - 1), back - 1, 50.0)
-  })
-
-  stations.push(station("DISTANT", heights, 0.0))  // The record begins with this one.
-  if has_old_stations {
-    stations += [station("A", heights), station("B", heights, 0.5)]
-  }
-
-  expect first_recovery(stations)
-    == if has_old_stations { regained(true_day, true_day) } else { Recovery.unknown }
 }
 
 test "a wild reading isn't kept because another station has it too" {

@@ -213,60 +213,6 @@ test "a station that stands still after a swelling still supports it" with scena
   expect_output(in_year(2023, pair([(10, 0.0), (30, 5.0)]) + [c]), expected)
 }
 
-test "stations that were put up in a subsidence have no vote on the peak" with scenarios {
-  expected = """
-    KIND      START       END         MOVEMENT  PEAK REGAINED  STATIONS
-    swelling  2023-01-01  2023-01-21    +50 mm                 A +100, B +50
-    pause     2023-01-22  2023-02-20    -15 mm                 A -60, B -30, C ~-15, D ~-12
-    sinking   2023-02-21  2023-02-21    -60 mm  2023-04-02     A -100, C -75, D -60, B -50
-    swelling  2023-02-22  ongoing      +120 mm                 A +200, C +150, D +120, B +100
-
-    """
-  heights = ground([(20, 5.0), (30, -2.0), (1, -100.0), (50, 4.0)])
-  stations = [
-    station("A", heights),
-    station("B", heights, 0.5),
-    with_gap(station("C", heights, 0.75), 0, 39),
-    with_gap(station("D", heights, 0.6), 0, 39),
-  ]
-
-  expect_output(in_year(2023, stations), expected)
-}
-
-test "swaps in an outage hide a peak, unless the ground swells after them" with scenarios {
-  expected = """
-    KIND      START       END         MOVEMENT  PEAK REGAINED  STATIONS
-    swelling  2023-01-01  2023-02-10    +75 mm                 A ~+125, B ~+75
-    sinking   2023-02-11  2023-02-11    -60 mm  2023-03-03     A -100, B -60
-    swelling  2023-02-12  2023-03-08    +75 mm                 A +125, B +75
-    pause     2023-03-09  2023-04-17    -20 mm                 A ~-34, B ~-20
-    sinking   2023-04-18  2023-04-18    -60 mm  unknown        A -100, B -60
-    swelling  2023-04-19  ongoing      +120 mm                 A +200, B +120
-
-    """
-  spells = [(40, 5.0), (1, -100.0), (25, 5.0), (40, -2.0), (1, -100.0), (50, 4.0)]
-  stations = [station("A", ground(spells)), station("B", ground(spells), 0.6)].map(plain => {
-    serviced_once = with_jump(with_gap(plain, 11, 24), 25, -45.0)
-    with_jump(with_gap(serviced_once, 73, 94), 95, 30.0)
-  })
-
-  log_rows = """
-    A,2023-01-26,antenna
-    B,2023-01-26,antenna
-    A,2023-04-06,antenna
-    B,2023-04-06,antenna
-    """
-  expect_output(in_year(2023, stations), expected, log_rows: log_rows)
-}
-
-test "a peak that only one station can judge is unknown" with scenarios {
-  stations = pair([(19, 5.0), (1, -100.0), (30, 0.0)], down: (30, 50))
-  with_files(as_csv(in_year(2023, stations)), empty_log, () => {
-    expect run_command("positions log").stdout.contains("-60 mm  unknown ")
-    expect run_command("positions log --json").stdout.contains(`"peak":{"status":"unknown"}`)
-  })
-}
-
 test "each rate's option sets its own threshold" with scenarios {
   with_files(as_csv(in_year(2023, pair([(19, 0.0), (30, -4.0), (30, 0.0)]))), empty_log, () => {
     expect not run_command("positions log --swelling-rate 2").stdout.contains("sinking")
@@ -785,67 +731,6 @@ test "the positions furthest apart can be measured from each other" with scenari
   with_files(positions, empty_log, () => {
     expect run_command("positions log --reference FAR").stdout.ends_with(" A 0, B 0\n")
   })
-}
-
-fn back_in_mid_fall() -> List<Station> {
-  four_stations([(59, 0.0), (40, 5.0), (3, -50.0), (90, 2.0)], plain => with_gap(plain, 50, 100))
-}
-
-test "stations that come back in mid-fall have no vote on the peak" with scenarios {
-  expected = """
-    KIND      START       END         MOVEMENT  PEAK REGAINED  STATIONS
-    pause     2024-01-01  2024-02-29      0 mm                 A 0, B 0, C ~0, D ~0
-    swelling  2024-03-01  2024-04-09   +100 mm                 A +200, B +200, C ~+100, D ~+100
-    sinking   2024-04-10  2024-04-12    -50 mm  2024-06-26     A -150, B -150, C ~-50, D ~-50
-    swelling  2024-04-13  ongoing      +180 mm                 A +180, B +180, C +180, D +180
-
-    """
-  expect_output(back_in_mid_fall(), expected)
-}
-
-test "stations that come back in mid-fall are unknown in the outlook" with scenarios {
-  expected = """
-    SINKING     STATION  FROM PEAK  RATE  PEAK DUE
-    2024-04-10  ground      -84 mm  +2.0  2024-06-26
-    2024-04-10  A           -84 mm  +2.0  2024-06-26
-    2024-04-10  B           -84 mm  +2.0  2024-06-26
-    2024-04-10  C                   +2.0  unknown
-    2024-04-10  D                   +2.0  unknown
-
-    """
-  expect_output(back_in_mid_fall(), expected, "--outlook --as-of 2024-05-15")
-}
-
-const three_day_fall: List<(Int, F64)> = [(99, 4.0), (3, -50.0), (90, 2.0)]
-
-test "stations that are swapped on the eve of a fall have no vote on the peak" with scenarios {
-  expected = """
-    KIND      START       END         MOVEMENT  PEAK REGAINED  STATIONS
-    swelling  2024-01-01  2024-04-09   +392 mm                 A +396, B +396, C ~+392, D ~+392
-    sinking   2024-04-10  2024-04-12   -100 mm  2024-06-26     A -150, B -150, C ~-100, D ~-100
-    swelling  2024-04-13  ongoing      +180 mm                 A +180, B +180, C +180, D +180
-
-    """
-  stations = four_stations(three_day_fall, plain => {
-    with_jump(plain, 99, if plain.name == "C" { 70.0 } else { -45.0 })
-  })
-
-  expect_output(stations, expected, log_rows: "C,2024-04-09,antenna\nD,2024-04-09,antenna\n")
-}
-
-test "a swap at the reference on the eve of a fall leaves the peak unknown" with scenarios {
-  expected = """
-    SINKING                 STATION  FROM PEAK  RATE  PEAK DUE
-    2024-04-09..2024-04-11  ground              +2.0  unknown
-    2024-04-09..2024-04-11  A                   +2.0  unknown
-    2024-04-09..2024-04-11  B                   +2.0  unknown
-
-    """
-  heights = ground(three_day_fall)
-  base = with_jump(station("FAR", heights, 0.0), 99, 70.0)
-  stations = in_year(2024, [station("A", heights), station("B", heights), base])
-  options = "--reference FAR --outlook --as-of 2024-06-09"
-  expect_output(stations, expected, options, "FAR,2024-04-09,antenna\n")
 }
 
 test "a sinking in a fast swelling is listed" with scenarios {

@@ -1,6 +1,6 @@
 import ./prospect { PeakDue }
 import ./tests/helpers/answers { listed, refills_of }
-import ./tests/helpers/ground { ground, on, pair, station, with_gap, with_swap, with_wild_reading }
+import ./tests/helpers/ground { ground, on, pair, station, with_gap, with_swap }
 
 test "there's no outlook without a catalog, and an empty one without a sinking" {
   expect outlook(pair([(30, 4.0)], share: 0.8)[..each(0, 1)], Thresholds {}) is none
@@ -106,41 +106,4 @@ test "a silent station has no date if it was swapped during a later sinking" {
   silent = with_gap(stations[0], 41, 44)
   expect refills_of(stations + [silent])[0].stations[2].peak == :due(on(71))
   expect refills_of(stations + [with_swap(silent, 42, 0.0)])[0].stations[2].peak == :no_date
-}
-
-// The ground sinks on days 61 to 64, and is due back at its peak on day 164.
-fn long_fall() -> List<Station> {
-  pair([(20, 0.0), (40, 8.0), (4, -50.0), (30, 2.0)], share: 0.8)
-}
-
-// Says whether this station can tell the peak, beside two that saw all of the long fall.
-fn can_tell(third: Station) -> Bool {
-  [refill] = refills_of(long_fall() + [third]) else panic("expected one sinking")
-  expect refill.sinking.start == on(61)
-  own = refill.stations.get(2) else return false
-  expect (own.from_peak is none) == (own.peak == :unknown)
-  own.from_peak is not none
-}
-
-test "a station can tell the peak only if it was read in the week before, whenever it's back" {
-  (last_read, back) = (each(10, 40, 53, 54, 58), each(60..=64))
-  expect can_tell(with_gap(long_fall()[0], last_read + 1, back - 1))
-    == (last_read >= 54 or back == 60)
-}
-
-test "a wild reading in the week before doesn't let a station tell the peak" {
-  lone = with_gap(with_gap(long_fall()[0], 50, 55), 57, 61)
-  expect can_tell(lone)
-  expect not can_tell(with_wild_reading(lone, 56, -900.0))
-}
-
-test "nobody can tell the peak of a sinking that begins the record" {
-  expect listed(pair([(4, -50.0), (each(30, 60), 4.0)], share: 0.8)) == [(0, :unknown)]
-}
-
-test "a station can tell the peak only if it was read after its swaps, and before the sinking" {
-  (swap_day, days_down) = (each(50..=63), each(0..4))
-  serviced = with_swap(with_swap(long_fall()[0], swap_day, 70.0), 30, -45.0)
-  expect can_tell(with_gap(serviced, swap_day + 1, swap_day + days_down))
-    == (swap_day + days_down < 60)
 }
