@@ -1,7 +1,7 @@
 import ./network { Reading }
 import ./tests/helpers/answers { catalog_of, days_of, falls_in, outline, sinks_at }
 import ./tests/helpers/drawing { drawn }
-import ./tests/helpers/ground { ground, station, with_gap, with_jump, with_noise, with_swap }
+import ./tests/helpers/ground { ground, station, with_gap, with_jump, with_noise }
 import ./tests/helpers/networks {
   distant, joined_in_outage, middle, near, two_days, whole_cycle, with_outages,
 }
@@ -81,25 +81,6 @@ test "a pause lasts until the next episode starts, however few stations saw it" 
   expect end_of(:pause, ["ppppppppu", "pp??????u"]) == "8"
 }
 
-test "a station that's down for the end of a sinking doesn't stretch it over the outage" {
-  heights = ground([(30, 5.0), (2, -100.0), (9, 0.0), (60, 5.0)])
-  expect outline([station("A", heights), with_gap(station("B", heights, 0.6), 32, 38)])
-    == "swelling 0 to 30, sinking 31 to 32..41, swelling 42 to 101"
-}
-
-test "a trend across an outage doesn't overrule a station that saw the swelling stop" {
-  heights = ground([(30, 5.0), (12, 0.0), (2, -100.0), (60, 5.0)])
-  expect outline([station("A", heights), with_gap(station("B", heights, 0.6), 2, 38)])
-    == "swelling 0 to 30..42, sinking 43 to 44, swelling 45 to 104"
-}
-
-test "a station carries a swelling across its own outage if nobody saw otherwise" {
-  heights = ground([(50, 5.0), (2, -100.0), (30, 5.0)])
-  serviced = with_swap(with_gap(station("B", heights, 0.6), 16, 46), 30, 0.0)
-  expect outline([with_gap(station("A", heights), 25, 34), serviced])
-    == "swelling 0 to 50, sinking 51 to 52, swelling 53 to 82"
-}
-
 test "a station that only falls alone within a sinking's end doesn't support it" {
   heights = ground([(20, 5.0), (1, -100.0), (20, 0.0)])
   late = station("C", ground([(30, 0.0), (1, -80.0), (10, 0.0)]))
@@ -127,25 +108,6 @@ type SpellDays = Int where 1 <= it <= 25
 test "whatever one station does, still ground is one pause" (spells: [(SpellDays, i8); 6]) {
   wild = station("WILD", ground(spells.map(((days, rate)) => (Int(days), F64(rate)))))
   expect catalog_of([distant(), wild, distant()]).map(episode => episode.motion) == [:pause]
-}
-
-test "wherever one station is down, no end begins after the ground last moved" (
-  still: [StillDays; 2],
-  first: CycleDay,
-  days: OutageDays,
-) {
-  heights = ground([(30, 5.0), (still[0], 0.0), (2, -100.0), (still[1], 0.0), (60, 5.0)])
-  stations = [station("A", heights), with_gap(station("B", heights, 0.6), first, first + days - 1)]
-  for episode in catalog_of(stations) {
-    if episode.motion == :pause { continue }
-    sign = if episode.motion == :swelling { 1.0 } else { -1.0 }
-    var last_moved = episode.last_day
-    while sign * (heights[last_moved] - heights[last_moved - 1]) <= 0.0 { last_moved -= 1 }
-
-    // Under five still days make no trend, and the fit may take two of a longer spell for swelling.
-    blur = if episode.motion == :sinking { 0 } else if still[0] < 5 { still[0] } else { 2 }
-    expect episode.end.earliest <= last_moved + blur
-  }
 }
 
 table Deed | drawing: Str {

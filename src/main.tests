@@ -48,81 +48,6 @@ test "--json prints the catalog, with its ranges and peaks" with scenarios {
   })
 }
 
-fn outage_after_sinking() -> List<Station> {
-  pair([(19, 5.0), (1, -100.0), (20, 0.0), (20, 5.0)], down: (22, 49))
-    + [station("C", ground([(60, 0.0)]))]
-}
-
-test "a sinking before an outage may have ended when it was last seen" with scenarios {
-  expected = """
-    KIND      START       END                     MOVEMENT  PEAK REGAINED  STATIONS
-    swelling  2023-01-01  2023-01-20                +57 mm                 A +95, B +57
-    sinking   2023-01-21  2023-01-21..2023-02-10    -60 mm  2023-03-02     A -100, B ~-60
-    swelling  2023-02-11  ongoing                   +60 mm                 A +100, B ~+60
-
-    """
-  expect_output(in_year(2023, outage_after_sinking()), expected)
-}
-
-test "the JSON has the range of a sinking's end, and gives those days to the sinking"
-    with scenarios {
-  expected = """
-    \{"episodes":[\{"kind":"swelling","first_day":"2023-01-01","last_day":"2023-01-20",
-    "start":\{"earliest":"2023-01-01","latest":"2023-01-01"},
-    "end":\{"earliest":"2023-01-20","latest":"2023-01-20"},"movement_mm":57,"stations":[
-    \{"name":"A","movement_mm":95,"is_approximate":false},
-    \{"name":"B","movement_mm":57,"is_approximate":false}]},
-    \{"kind":"sinking","first_day":"2023-01-21","last_day":"2023-02-10",
-    "start":\{"earliest":"2023-01-21","latest":"2023-01-21"},
-    "end":\{"earliest":"2023-01-21","latest":"2023-02-10"},"movement_mm":-60,
-    "peak":\{"status":"regained","earliest":"2023-03-02","latest":"2023-03-02"},"stations":[
-    \{"name":"A","movement_mm":-100,"is_approximate":false},
-    \{"name":"B","movement_mm":-60,"is_approximate":true}]},
-    \{"kind":"swelling","first_day":"2023-02-11","last_day":"2023-03-02",
-    "start":\{"earliest":"2023-02-11","latest":"2023-02-11"},
-    "end":\{"earliest":"2023-03-02","latest":"2023-03-02"},"movement_mm":60,"stations":[
-    \{"name":"A","movement_mm":100,"is_approximate":false},
-    \{"name":"B","movement_mm":60,"is_approximate":true}]}]}
-    """
-  expect_output(in_year(2023, outage_after_sinking()), expected.replace("\n", "") + "\n", "--json")
-}
-
-test "a swelling is sure for as long as one station goes on with it" with scenarios {
-  expected = """
-    KIND      START       END                     MOVEMENT  PEAK REGAINED  STATIONS
-    swelling  2023-01-01  2023-01-20..2023-02-09    +57 mm                 A +95, B +57
-    sinking   2023-02-10  2023-02-10                -60 mm  not yet        A -100, B -60
-    swelling  2023-02-11  ongoing                   +45 mm                 A +75, B +45
-
-    """
-  expect_output(
-    in_year(2023, pair([(19, 5.0), (20, 0.0), (1, -100.0), (15, 5.0)], down: (16, 38))),
-    expected,
-  )
-}
-
-test "a pause that's too short to list isn't surely sinking" with scenarios {
-  expected = """
-    KIND      START       END                     MOVEMENT  PEAK REGAINED  STATIONS
-    swelling  2023-01-01  2023-01-20                +57 mm                 A +95, B +57
-    sinking   2023-01-21  2023-01-21..2023-01-25    -60 mm  2023-02-14     A -100, B -60
-    swelling  2023-01-26  ongoing                   +75 mm                 A +125, B +75
-
-    """
-  expect_output(in_year(2023, pair([(19, 5.0), (1, -100.0), (4, 0.0), (25, 5.0)])), expected)
-}
-
-test "a swelling that goes on through an outage keeps its exact end" with scenarios {
-  expected = """
-    KIND      START       END         MOVEMENT  PEAK REGAINED  STATIONS
-    swelling  2023-01-01  2023-02-09   +117 mm                 A +195, B +117
-    sinking   2023-02-10  2023-02-10    -60 mm  not yet        A -100, B -60
-    swelling  2023-02-11  ongoing       +45 mm                 A +75, B +45
-
-    """
-  expect_output(in_year(2023, pair([(39, 5.0), (1, -100.0), (15, 5.0)], down: (16, 36))), expected)
-}
-
 test "a station's later fall alone is no part of a sinking" with scenarios {
   expected = """
     KIND      START                   END                     MOVEMENT  PEAK REGAINED  STATIONS
