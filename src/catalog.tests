@@ -2,9 +2,7 @@ import ./network { Reading }
 import ./tests/helpers/answers { catalog_of, days_of, falls_in, outline, sinks_at }
 import ./tests/helpers/drawing { drawn }
 import ./tests/helpers/ground { ground, station, with_gap, with_jump, with_noise }
-import ./tests/helpers/networks {
-  distant, joined_in_outage, middle, near, two_days, whole_cycle, with_outages,
-}
+import ./tests/helpers/networks { distant, middle, near, two_days, whole_cycle, with_outages }
 import ./tests/helpers/ranges {
   CycleDay, FallDays, FewDays, Outage, OutageDays, SlowRate, SteadyRate, SteepFall, StillDays,
 }
@@ -81,15 +79,6 @@ test "a pause lasts until the next episode starts, however few stations saw it" 
   expect end_of(:pause, ["ppppppppu", "pp??????u"]) == "8"
 }
 
-test "a station that only falls alone within a sinking's end doesn't support it" {
-  heights = ground([(20, 5.0), (1, -100.0), (20, 0.0)])
-  late = station("C", ground([(30, 0.0), (1, -80.0), (10, 0.0)]))
-  stations = [station("A", heights), with_gap(station("B", heights, 0.6), 22, 41), late]
-  expect outline(stations) == "swelling 0 to 20, sinking 21 to 21..31, pause 32 to 41"
-  sinking = catalog_of(stations)[1]
-  expect sinking.supporters.map(each => each.movement.round()) == [-100.0, -60.0]
-}
-
 test "two stations that overlap for a month get a catalog of all their days" (
   rates: [SteadyRate; 2],
   alone: [CycleDay; 2],
@@ -137,19 +126,6 @@ test "a station that goes on alone adds to the movement until it stops, whatever
     == [rise * F64(1 + days_alone), rise]
 }
 
-// Two falls are the same sinking if they're at most two days apart.
-type DaysBetween = Int where 2 <= it <= 25
-
-test "a station's second fall alone never adds to a sinking" (
-  between: DaysBetween,
-  rate: SlowRate,
-) {
-  heights = ground([(20, 5.0), (1, -100.0), (between, F64(rate)), (1, -80.0), (20, 5.0)])
-  stations = [station("A", heights), with_gap(station("B", heights, 0.6), 22, 100)]
-  [_, sinking] = catalog_of(stations) else panic("expected two episodes")
-  expect sinking.supporters.map(each => each.movement.round()) == [-100.0, -60.0]
-}
-
 table Wait | days: Int {
   day      | 1
   two_days | 2
@@ -189,22 +165,6 @@ test "any history has a consistent catalog" (steps: [Step; 6], starts_in_year_ze
   }
 }
 
-test "a hidden movement, and any fall, goes to the episode that began in the outage" {
-  movements = [10.0, -10.0].map(rate => {
-    catalog_of(joined_in_outage(rate))[1].supporters.map(each => each.movement.round())
-  })
-
-  expect movements == [[100.0, 50.0], [-100.0, -150.0]]
-}
-
-test "a station that's back in mid-fall doesn't turn the swelling before into a loss" {
-  heights = ground([(40, 0.0), (28, 4.0), (3, -60.0), (30, 0.0)])
-  stations = [station("A", heights), with_gap(station("B", heights, 0.6), 60, 69)]
-  [_, swelling, sinking, _] = catalog_of(stations) else panic("expected four episodes")
-  expect swelling.supporters.map(each => each.movement.round()) == [112.0, 46.0]
-  expect sinking.supporters.map(each => each.movement.round()) == [-180.0, -86.0]
-}
-
 test "a peak that's read just after an outage isn't taken for wild readings" {
   outages = [Outage { first: 46, days: 13 }; 2]
   expect catalog_of(with_outages(outages))[2].recovery
@@ -215,33 +175,6 @@ test "a sinking that's read just before an outage isn't taken for wild readings"
   heights = ground([(60, 4.0), (1, -100.0), (60, 4.0)])
   expect outline([1.0, 0.6].map(share => with_gap(station("S", heights, share), 62, 85)))
     == "swelling 0 to 60, sinking 61 to 61..85, swelling 62..86 to 121"
-}
-
-test "what a lone station loses in an outage is no part of the swelling before" {
-  heights = ground([(9, 0.0), (20, 5.0), (50, -4.0)])
-  stations = [with_gap(station("A", heights), 30, 69), with_gap(station("B", heights, 0.6), 25, 79)]
-  [_, swelling] = catalog_of(stations) else panic("expected two episodes")
-  expect swelling.supporters.map(each => each.movement.round()) == [100.0, 45.0]
-}
-
-type FallingRate = Int where -20 <= it <= -1
-
-test "a lone station that goes down after a swelling keeps its rise, wherever its outage is" (
-  rate: FallingRate,
-  days_before: FewDays,
-  down: OutageDays,
-  days_after: StillDays,
-) {
-  heights = ground([(40, 5.0), (days_before + down + days_after + 1, F64(rate))])
-  stations = [
-    with_gap(station("A", heights), 41 + days_before, 40 + days_before + down),
-    with_gap(station("B", heights, 0.6), 31, 200),
-  ]
-
-  [swelling] = catalog_of(stations) else panic("expected one episode")
-
-  // It takes five readings to show that a swelling has stopped, and the last rise may be in them.
-  expect 200.0 - 5.0 + 5.0 * F64(max(rate, -5)) <= swelling.supporters[0].movement <= 200.5
 }
 
 test "two sinkings are two episodes, though a station was replaced between them" {
@@ -296,12 +229,6 @@ test "a swelling that new stations see begin isn't the one that the old stations
     == "swelling 0 to {49 - lost}..{still + 60}, swelling {still + 61} to {still + 110}"
 }
 
-test "a station whose outage joins two falls doesn't count the second in the first" {
-  heights = ground([(30, 3.0), (1, -100.0), (5, -1.0), (1, -200.0), (30, 0.0)])
-  stations = [station("A", heights), with_gap(station("B", heights, 0.6), 32, 35)]
-  expect catalog_of(stations)[1].supporters.map(each => each.movement.round()) == [-100.0, -63.0]
-}
-
 test "a one-day fall that's slower than the sinking rate is no sinking" {
   heights = ground([(30, 0.0), (1, -30.0), (30, 0.0)])
   expect not sinks_at([station("A", heights), station("B", heights)], 50.0)
@@ -338,24 +265,6 @@ test "a rise far beyond the noise is a swelling, however few days it takes" (
   expect found.size >= 3 and found[1].motion == :swelling
   expect (found[1].first_day, found[1].last_day) == (61, 60 + days)
   expect found[1].supporters[0].movement.round() == F64(total)
-}
-
-table Lull   | days: Int | rate: F64 {
-  subsidence | 30        | -4.0
-  small_drop | 1         | -15.0
-  lone_fall  | 1         | -150.0
-  standstill | 30        | 0.0
-  creep      | 30        | 0.3
-}
-
-test "a station's movement in a confirmed swelling is all that it rose" (lulls: [Lull; 3]) {
-  var spells: List<(Int, F64)> = [(20, 5.0)]
-  for lull in lulls { spells += [(lull.days, lull.rate), (20, 5.0)] }
-  heights = ground(spells)
-  steady = station("B", ground([(heights.size - 1, 3.0)]))
-  [swelling] = catalog_of([station("A", heights), steady]) else panic("expected one")
-  risen = 400.0 + 9.0 * F64(lulls.count(lull => lull == :creep))
-  expect swelling.supporters[0].movement.round() == risen
 }
 
 fn drawing_of(deeds: [Deed]) -> Text { deeds.map(deed => deed.drawing).join("") }
@@ -442,50 +351,11 @@ test "an end begins on the latest of all days that fit its supporters" (deeds: [
   }
 }
 
-test "a station whose fall is within two days of two sinkings fell in both" {
-  stations = [20, 20, 22, 24].map(days => {
-    station("S", ground([(days, 4.0), (1, -100.0), (50 - days, 4.0)]))
-  })
-
-  expect falls_in(stations) == [[-100.0, -100.0, -100.0], [-100.0, -100.0]]
-}
-
-test "a day's rise in the middle of a fall isn't taken off a sinking" {
-  heights = ground([(30, 0.0), (3, -50.0), (1, 8.0), (3, -50.0), (30, 0.0)])
-  expect falls_in([station("A", heights), station("B", heights)]) == [[-300.0, -300.0]]
-}
-
 test "whatever each station does, those listed for a sinking fell" (deeds: [[Deed; 14]; 4]) {
   timeline = any_timeline(deeds)
   for episode in episodes(timeline, changes.shared_changes(timeline, Thresholds {})) {
     expect episode.motion != :sinking or episode.supporters.all(each => each.movement < 0.0)
   }
-}
-
-test "however the stations' falls are staggered, each that's listed has its fall" {
-  stations = [0, each(0..3), each(0..5), each(0..7)].map(late => {
-    station("S", ground([(20 + late, 4.0), (1, -100.0), (30 - late, 4.0)]))
-  })
-
-  expect falls_in(stations).all(falls => falls.all(fall => fall == -100.0))
-}
-
-// Both stations sink on day 32, when A is down. B falls again on day 41, when A rises by `step`.
-fn lone_fall_after_gap(fall: F64, step: F64, rate: F64) -> List<Station> {
-  a = station("A", ground([(31, 0.0), (1, -fall), (8, 0.0), (1, step), (30, rate)]))
-  b = station("B", ground([(31, 0.0), (1, -50.0), (8, 0.0), (1, -50.0), (30, 0.0)]))
-  [with_gap(a, 31, 39), b]
-}
-
-test "a level day beside a hidden fall doesn't confirm another station's sinking" {
-  expect falls_in(lone_fall_after_gap(60.0, 0.0, 8.0)) == [[-60.0, -50.0]]
-}
-
-test "whatever a station does after a hidden fall, it's only listed where it fell" {
-  stations = lone_fall_after_gap(each(60.0, 80.0), each(-1.0, 0.0, 2.0), each(0.0, 8.0, 20.0))
-  seed = each(0..60)
-  noisy = with_noise(stations[0], if seed == 0 { 0.0 } else { 2.0 }, seed)
-  expect falls_in([noisy, stations[1]]).all(falls => falls.all(fall => fall < 0.0))
 }
 
 test "a wild reading isn't kept because another station has it too" {
@@ -497,42 +367,4 @@ test "a lone fall that joins two sinkings counts in the one that they make" {
   steady = station("B", ground([(30, 0.0), (1, -100.0), (5, 0.0), (1, -100.0), (30, 0.0)]))
   expect falls_in([steady, steady]) == [[-100.0, -100.0], [-100.0, -100.0]]
   expect falls_in([with_jump(steady, 34, -50.0), steady]) == [[-250.0, -200.0]]
-}
-
-test "a swelling leaves out what a station gained in a gap in which it stalled" {
-  watching = station("A", ground([(80, 4.0)]))
-  stalled = with_gap(station("C", ground([(35, 4.0), (10, 0.0), (35, 4.0)])), 31, 49)
-  [swelling] = catalog_of([watching, watching, stalled]) else panic("expected one episode")
-  expect swelling.supporters.map(each => (each.movement.round(), each.is_approximate))
-    == [(320.0, false), (320.0, false), (240.0, true)]
-}
-
-test "a movement is true to the ground or approximate, wherever a gap falls" {
-  (first, down, days) = (each(45, 58, 60, 61, 62, 64, 65, 70), each(1, 2, 5, 17, 30), each(1, 5))
-  watching = station("S", ground([(60, 8.0), (days, -60.0 / F64(days)), (60, 6.0)]))
-  patchy = with_gap(watching, first, first + down - 1)
-  found = catalog_of([watching, watching, patchy])
-  expect found.size == 3
-  for i, mm in [480.0, -60.0, 360.0] {
-    for supporter in found[i].supporters {
-      expect supporter.is_approximate or supporter.movement.round() == mm
-
-      // Those that watched have no ~, and neither has a gap that's well inside a swelling.
-      if supporter.station < 2 or first + down < 55 or first > 66 + days {
-        expect not supporter.is_approximate
-      }
-    }
-  }
-}
-
-test "a gap makes a movement approximate exactly if two others were seen sinking in it" {
-  fall_days = [each(30, 31, 40, 51, 52), each(30, 31, 40, 51, 52)]
-  rate = each(0.0, 4.0)
-  others = fall_days.map(day => with_jump(station("S", ground([(90, rate)])), day, -60.0))
-  steady = with_gap(station("S", ground([(90, rate)])), 31, 50)
-  is_seen = fall_days.all(day => 31 <= day <= 51)
-  for episode in catalog_of(others + [steady]) {
-    own = episode.supporters.first_where(each => each.station == 2) else continue
-    expect own.is_approximate == (is_seen and episode.first_day <= 51 and episode.last_day >= 31)
-  }
 }

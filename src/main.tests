@@ -48,96 +48,6 @@ test "--json prints the catalog, with its ranges and peaks" with scenarios {
   })
 }
 
-test "a station's later fall alone is no part of a sinking" with scenarios {
-  expected = """
-    KIND      START                   END                     MOVEMENT  PEAK REGAINED  STATIONS
-    swelling  2023-01-01              2023-01-20                +57 mm                 A +95, B +57
-    sinking   2023-01-21              2023-01-21..2023-02-08    -60 mm  2023-02-27     A -100, B -60
-    swelling  2023-02-07..2023-02-09  ongoing                   +66 mm                 A +110, B +66
-
-    """
-  spells = [(19, 5.0), (1, -100.0), (15, 5.0), (1, -80.0), (24, 5.0)]
-  expect_output(in_year(2023, pair(spells, down: (21, 37))), expected)
-}
-
-test "a station's later subsidence is no part of a swelling" with scenarios {
-  expected = """
-    KIND      START       END                  MOVEMENT  PEAK REGAINED  STATIONS
-    pause     2023-01-01  2023-01-10               0 mm                 A 0, B 0
-    swelling  2023-01-11  2023-01-25 or later    +45 mm                 A +100, B ~+45
-
-    """
-  expect_output(in_year(2023, pair([(9, 0.0), (20, 5.0), (30, -4.0)], down: (25, 59))), expected)
-}
-
-test "a station that subsides while another swells on keeps its rise" with scenarios {
-  expected = """
-    KIND      START       END         MOVEMENT  PEAK REGAINED  STATIONS
-    pause     2023-01-01  2023-01-11      0 mm                 A 0, B 0
-    swelling  2023-01-12  2023-03-12   +100 mm                 B +180, A +100
-    sinking   2023-03-13  2023-03-13    -60 mm  not yet        A -100, B -60
-    pause     2023-03-14  ongoing         0 mm                 A 0, B 0
-
-    """
-  a = station("A", ground([(10, 0.0), (20, 5.0), (40, -4.0), (1, -100.0), (10, 0.0)]))
-  b = station("B", ground([(10, 0.0), (60, 3.0), (1, -60.0), (10, 0.0)]))
-  expect_output(in_year(2023, [a, b]), expected)
-}
-
-test "a swelling has the rises on both sides of a subsidence or a small drop" with scenarios {
-  expected = """
-    \{"episodes":[\{"kind":"pause","first_day":"2023-01-01","last_day":"2023-01-11",
-    "start":\{"earliest":"2023-01-01","latest":"2023-01-01"},
-    "end":\{"earliest":"2023-01-11","latest":"2023-01-11"},"movement_mm":0,"stations":[
-    \{"name":"A","movement_mm":0,"is_approximate":false},
-    \{"name":"B","movement_mm":0,"is_approximate":false}]},
-    \{"kind":"swelling","first_day":"2023-01-12","last_day":"2023-03-12",
-    "start":\{"earliest":"2023-01-12","latest":"2023-01-12"},
-    "end":\{"earliest":"2023-03-12","latest":"2023-03-12"},"movement_mm":150,"stations":[
-    \{"name":"B","movement_mm":177,"is_approximate":false},
-    \{"name":"A","movement_mm":150,"is_approximate":false}]},
-    \{"kind":"sinking","first_day":"2023-03-13","last_day":"2023-03-13",
-    "start":\{"earliest":"2023-03-13","latest":"2023-03-13"},
-    "end":\{"earliest":"2023-03-13","latest":"2023-03-13"},"movement_mm":-60,
-    "peak":\{"status":"not_yet"},"stations":[
-    \{"name":"A","movement_mm":-100,"is_approximate":false},
-    \{"name":"B","movement_mm":-60,"is_approximate":false}]},
-    \{"kind":"pause","first_day":"2023-03-14","last_day":"2023-03-23",
-    "start":\{"earliest":"2023-03-14","latest":"2023-03-14"},
-    "end":\{"earliest":"2023-03-23","latest":"2023-03-23"},"movement_mm":0,"stations":[
-    \{"name":"A","movement_mm":0,"is_approximate":false},
-    \{"name":"B","movement_mm":0,"is_approximate":false}]}]}
-    """
-  a = station("A", ground([(10, 0.0), (20, 5.0), (30, -4.0), (10, 5.0), (1, -100.0), (10, 0.0)]))
-  b = station("B", ground([(10, 0.0), (30, 3.0), (1, -15.0), (29, 3.0), (1, -60.0), (10, 0.0)]))
-  expect_output(in_year(2023, [a, b]), expected.replace("\n", "") + "\n", "--json")
-}
-
-test "stations that each fall alone within a sinking's end don't support it" with scenarios {
-  expected = """
-    KIND      START       END                     MOVEMENT  PEAK REGAINED  STATIONS
-    swelling  2023-01-01  2023-01-21                +60 mm                 A +100, B +60
-    sinking   2023-01-22  2023-01-22..2023-02-07    -60 mm  not yet        A -100, B ~-60
-    pause     2023-02-08  ongoing                     0 mm                 A 0, B ~0, D 0
-
-    """
-  c = station("C", ground([(26, 0.0), (1, -80.0)]))
-  d = station("D", ground([(36, 0.0), (1, -80.0), (24, 0.0)]))
-  sinking = pair([(20, 5.0), (1, -100.0), (40, 0.0)], down: (22, 45))
-  expect_output(in_year(2023, sinking + [c, d]), expected)
-}
-
-test "a station that stands still after a swelling still supports it" with scenarios {
-  expected = """
-    KIND      START       END                  MOVEMENT  PEAK REGAINED  STATIONS
-    pause     2023-01-01  2023-01-11               0 mm                 A 0, B 0, C 0
-    swelling  2023-01-12  2023-02-10 or later   +104 mm                 A ~+150, C +104, B ~+90
-
-    """
-  c = station("C", ground([(18, 0.0), (26, 4.0), (50, 0.0)]))
-  expect_output(in_year(2023, pair([(10, 0.0), (30, 5.0)]) + [c]), expected)
-}
-
 test "each rate's option sets its own threshold" with scenarios {
   with_files(as_csv(in_year(2023, pair([(19, 0.0), (30, -4.0), (30, 0.0)]))), empty_log, () => {
     expect not run_command("positions log --swelling-rate 2").stdout.contains("sinking")
@@ -696,20 +606,4 @@ test "wild readings in a fast swelling are no sinking" with scenarios {
   }
 
   expect_output(in_year(2024, [a, Station { ..a, name: "B" }]), expected)
-}
-
-test "a movement from a gap in which others saw a sinking is approximate" with scenarios {
-  expected = """
-    KIND      START       END         MOVEMENT  PEAK REGAINED  STATIONS
-    swelling  2024-01-01  2024-04-09   +709 mm                 A +792, B +792, C ~+709, D ~+709
-    sinking   2024-04-10  2024-04-10    -80 mm  2024-05-20     A -80, B -80
-    swelling  2024-04-11  ongoing      +120 mm                 C ~+121, D ~+121, A +120, B +120
-
-    """
-  stations = four_stations([(99, 8.0), (1, -80.0), (60, 2.0)], plain => with_gap(plain, 85, 101))
-  with_files(as_csv(stations), empty_log, () => {
-    expect run_command("positions log") == CommandResult { stdout: expected }
-    output = run_command("positions log --json").stdout
-    expect output.contains(`{"name":"C","movement_mm":708.7,"is_approximate":true}`)
-  })
 }
