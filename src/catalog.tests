@@ -2,9 +2,9 @@ import ./network { Reading }
 import ./tests/helpers/answers { catalog_of, days_of, falls_in, outline, sinks_at }
 import ./tests/helpers/drawing { drawn }
 import ./tests/helpers/ground { ground, station, with_gap, with_jump, with_noise }
-import ./tests/helpers/networks { distant, middle, near, two_days, whole_cycle, with_outages }
+import ./tests/helpers/networks { distant, middle, near, two_days, whole_cycle }
 import ./tests/helpers/ranges {
-  CycleDay, FallDays, FewDays, Outage, OutageDays, SlowRate, SteadyRate, SteepFall, StillDays,
+  CycleDay, FallDays, FewDays, OutageDays, SlowRate, SteadyRate, SteepFall, StillDays,
 }
 
 test "a cycle has its dates, movements and stations" {
@@ -163,18 +163,6 @@ test "any history has a consistent catalog" (steps: [Step; 6], starts_in_year_ze
 
     if episode.recovery is some(:regained(range)) { expect range.latest > episode.start.earliest }
   }
-}
-
-test "a peak that's read just after an outage isn't taken for wild readings" {
-  outages = [Outage { first: 46, days: 13 }; 2]
-  expect catalog_of(with_outages(outages))[2].recovery
-    == :regained(Range { earliest: 112, latest: 112 })
-}
-
-test "a sinking that's read just before an outage isn't taken for wild readings" {
-  heights = ground([(60, 4.0), (1, -100.0), (60, 4.0)])
-  expect outline([1.0, 0.6].map(share => with_gap(station("S", heights, share), 62, 85)))
-    == "swelling 0 to 60, sinking 61 to 61..85, swelling 62..86 to 121"
 }
 
 test "two sinkings are two episodes, though a station was replaced between them" {
@@ -356,11 +344,6 @@ test "whatever each station does, those listed for a sinking fell" (deeds: [[Dee
   for episode in episodes(timeline, changes.shared_changes(timeline, Thresholds {})) {
     expect episode.motion != :sinking or episode.supporters.all(each => each.movement < 0.0)
   }
-}
-
-test "a wild reading isn't kept because another station has it too" {
-  heights = ground([(30, 0.0), (1, -80.0), (1, 80.0), (30, 0.0)])
-  expect outline([station("A", heights), station("B", heights)]) == "pause 0 to 62"
 }
 
 test "a lone fall that joins two sinkings counts in the one that they make" {

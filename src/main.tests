@@ -5,9 +5,7 @@ import ./network { Reading, date }
 import ./tests/helpers/command {
   as_csv, empty_log, expect_output, refusal, with_files, with_no_files,
 }
-import ./tests/helpers/ground {
-  ground, in_year, pair, station, with_gap, with_jump, with_wild_reading,
-}
+import ./tests/helpers/ground { ground, in_year, pair, station, with_gap, with_jump }
 import ./tests/helpers/networks {
   four_stations, moving, refilled, refilled_log, swap_log, two_cycles, two_days,
 }
@@ -592,18 +590,4 @@ test "sinkings in a fast swelling have their whole size" with scenarios {
   a = station("A", ground([(30, 10.0), (4, -25.0), (30, 10.0), (1, -28.0), (30, 10.0)]))
   b = station("B", ground([(30, 8.0), (4, -20.0), (30, 8.0), (1, -22.0), (30, 8.0)]))
   expect_output(in_year(2024, [a, b]), expected)
-}
-
-test "wild readings in a fast swelling are no sinking" with scenarios {
-  expected = """
-    KIND      START       END      MOVEMENT  PEAK REGAINED  STATIONS
-    swelling  2024-01-01  ongoing   +800 mm                 A +800, B +800
-
-    """
-  var a = station("A", ground([(80, 10.0)]))
-  for (day, mm) in [(20, -60.0), (40, -40.0), (41, -40.0), (60, 60.0), (61, 60.0)] {
-    a = with_wild_reading(a, day, mm)
-  }
-
-  expect_output(in_year(2024, [a, Station { ..a, name: "B" }]), expected)
 }

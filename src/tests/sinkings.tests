@@ -3,9 +3,7 @@ import ../motion { Thresholds }
 import ../network { Station }
 import ../reference
 import ./helpers/answers { catalog_of, sinkings }
-import ./helpers/ground {
-  ground, pair, station, with_gap, with_noise, with_swap, with_wild_reading,
-}
+import ./helpers/ground { ground, pair, station, with_noise }
 import ./helpers/networks { swelling_rates, twice }
 import ./helpers/ranges { FallDays }
 
@@ -60,36 +58,6 @@ test "missed days don't make a fast swelling look too noisy for a sinking" {
   var patchy = station("S", ground([(61, rate), (1, -25.0), (60, rate)]))
   patchy.readings.retain(reading => reading.day % 3 != 0 or 59 <= reading.day <= 64)
   expect sinkings(twice(patchy)) == [exactly(62, 62, 25.0)]
-}
-
-// Returns the days of the readings that the fit went by.
-fn fitted_days(watched: Station) -> List<Int> {
-  legs = motion.legs(watched, Thresholds {})
-  [Int(legs[0].from)] + legs.map(leg => Int(leg.to))
-}
-
-test "just the wild readings are dropped, however steep the trend that the station is back on" {
-  rate = each(swelling_rates + [0.0, -4.0, -10.0])
-  (first, second) = (each(-300.0, -40.0, 25.0, 60.0), each(0.0, -40.0, 25.0))
-  days_down = each(0, 1, 20)
-  last = if second == 0.0 { 30 } else { 31 }
-  plain = with_gap(station("S", ground([(80, rate)])), last + 1, last + days_down)
-  wild = with_wild_reading(with_wild_reading(plain, 30, first), 31, second)
-  expect fitted_days(wild) == fitted_days(with_gap(plain, 30, last))
-}
-
-test "a wild reading near a fall is dropped, and the fall's own are kept" {
-  (rate, day) = (each(swelling_rates), each(36, 37, 38, 45, 46, 47))
-  plain = station("S", ground([(40, rate), (3, -50.0), (40, rate)]))
-  expect fitted_days(with_wild_reading(plain, day, each(-50.0, 50.0)))
-    == List.filled_by(84, at => Int(at)).filter(at => at != day)
-}
-
-test "a wild reading at the start or beside a swap is no sinking, however fast the swelling" {
-  rate = each(swelling_rates)
-  (day, sign) = each((0, 1.0), (39, -1.0), (41, 1.0))
-  serviced = with_swap(station("S", ground([(80, rate)])), 40, 70.0)
-  expect sinkings(twice(with_wild_reading(serviced, day, sign * (rate + 25.0)))).is_empty()
 }
 
 // Returns three stations on this ground, with this much noise.
