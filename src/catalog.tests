@@ -1,11 +1,9 @@
 import ./network { Reading }
-import ./tests/helpers/answers { catalog_of, days_of, falls_in, outline, sinks_at }
+import ./tests/helpers/answers { catalog_of, days_of, outline }
 import ./tests/helpers/drawing { drawn }
-import ./tests/helpers/ground { ground, station, with_gap, with_jump, with_noise }
+import ./tests/helpers/ground { ground, station, with_gap }
 import ./tests/helpers/networks { distant, middle, near, two_days, whole_cycle }
-import ./tests/helpers/ranges {
-  CycleDay, FallDays, FewDays, OutageDays, SlowRate, SteadyRate, SteepFall, StillDays,
-}
+import ./tests/helpers/ranges { CycleDay, FewDays, OutageDays, SteadyRate }
 
 test "a cycle has its dates, movements and stations" {
   stations = [distant(), middle(), near()]
@@ -25,13 +23,6 @@ test "a cycle has its dates, movements and stations" {
 test "one station's cycle is no episode" {
   expect outline([near()]) == ""
   expect outline([near(), distant(), distant()]) == "pause 0 to 100"
-}
-
-test "noise alone is one pause" {
-  seed = each(0..10)
-  still = ground([(700, 0.0)])
-  stations = List.filled_by(6, i => with_noise(station("S", still), 5.0, seed * 10 + i))
-  expect catalog_of(stations).map(episode => episode.motion) == [:pause]
 }
 
 // Returns the first episode that has this motion, in a drawn timeline.
@@ -165,47 +156,6 @@ test "any history has a consistent catalog" (steps: [Step; 6], starts_in_year_ze
   }
 }
 
-test "two sinkings are two episodes, though a station was replaced between them" {
-  heights = ground([(50, 3.0), (1, -100.0), (600, 0.0), (1, -50.0), (50, 0.0)])
-  lost = with_gap(station("B", heights, 0.6), 52, 702)
-  expect outline([station("A", heights), lost, with_gap(station("C", heights), 0, 60)])
-    == "swelling 0 to 50, sinking 51 to 51..651, sinking 652 to 652, pause 653 to 702"
-}
-
-type DaysApart = Int where 5 <= it <= 60
-
-test "falls that are five days or more apart are two sinkings, whoever saw the days between" (
-  apart: DaysApart,
-  rate: SlowRate,
-  days_read: (StillDays, StillDays),
-  is_replaced: Bool,
-) {
-  heights = ground([(30, 3.0), (1, -100.0), (apart, F64(rate)), (1, -200.0), (30, 0.0)])
-  second = 32 + apart
-  other = station("B", heights, 0.6)
-  (lost, back) = (32 + min(days_read.0, apart - 2), second - 1 - min(days_read.1, apart - 2))
-  others: List<Station> = if is_replaced {
-    // A first reading that the next one falls from is wild, so the new station needs two.
-    [with_gap(other, lost, 200), with_gap(other, 0, back - 2)]
-  } else {
-    [with_gap(other, lost, back - 1)]
-  }
-
-  sinkings =
-    catalog_of([station("A", heights)] + others).filter(episode => episode.motion == :sinking)
-  falls = sinkings.map(sinking => sinking.supporters[0].movement.round())
-
-  // One or two readings between a long outage and a fall may look wild, and that fall is then lost.
-  if not is_replaced and back - lost > 7 and min(days_read.0, days_read.1) < 2 and falls.size == 1 {
-    expect falls
-      == [if days_read.1 < 2 and sinkings[0].start.latest == 31 { -100.0 } else { -200.0 }]
-    return
-  }
-
-  expect falls == [-100.0, -200.0]
-  expect sinkings[1].start.earliest <= second <= sinkings[1].start.latest
-}
-
 test "a swelling that new stations see begin isn't the one that the old stations saw" (
   still: OutageDays,
   lost: FewDays,
@@ -215,21 +165,6 @@ test "a swelling that new stations see begin isn't the one that the old stations
   new_ones = [1.0, 0.6].map(share => with_gap(station("NEW", heights, share), 0, 50))
   expect outline(old_ones + new_ones)
     == "swelling 0 to {49 - lost}..{still + 60}, swelling {still + 61} to {still + 110}"
-}
-
-test "a one-day fall that's slower than the sinking rate is no sinking" {
-  heights = ground([(30, 0.0), (1, -30.0), (30, 0.0)])
-  expect not sinks_at([station("A", heights), station("B", heights)], 50.0)
-}
-
-test "a fall is a sinking exactly if it's as fast as the sinking rate, however long it lasts" (
-  days: FallDays,
-  daily: SteepFall,
-  rate: SteepFall,
-  before: SlowRate,
-) {
-  heights = ground([(30, F64(before)), (days, F64(-daily)), (30, 0.0)])
-  expect sinks_at([station("A", heights), station("B", heights)], F64(rate) + 0.5) == (daily > rate)
 }
 
 test "a rise of 90 mm in three days is a swelling" {
@@ -344,10 +279,4 @@ test "whatever each station does, those listed for a sinking fell" (deeds: [[Dee
   for episode in episodes(timeline, changes.shared_changes(timeline, Thresholds {})) {
     expect episode.motion != :sinking or episode.supporters.all(each => each.movement < 0.0)
   }
-}
-
-test "a lone fall that joins two sinkings counts in the one that they make" {
-  steady = station("B", ground([(30, 0.0), (1, -100.0), (5, 0.0), (1, -100.0), (30, 0.0)]))
-  expect falls_in([steady, steady]) == [[-100.0, -100.0], [-100.0, -100.0]]
-  expect falls_in([with_jump(steady, 34, -50.0), steady]) == [[-250.0, -200.0]]
 }

@@ -6,9 +6,7 @@ import ./tests/helpers/command {
   as_csv, empty_log, expect_output, refusal, with_files, with_no_files,
 }
 import ./tests/helpers/ground { ground, in_year, pair, station, with_gap, with_jump }
-import ./tests/helpers/networks {
-  four_stations, moving, refilled, refilled_log, swap_log, two_cycles, two_days,
-}
+import ./tests/helpers/networks { moving, refilled, refilled_log, swap_log, two_cycles, two_days }
 import ./tests/helpers/ranges { Swap }
 
 test "the catalog is a table" with scenarios {
@@ -564,30 +562,4 @@ test "the positions furthest apart can be measured from each other" with scenari
   with_files(positions, empty_log, () => {
     expect run_command("positions log --reference FAR").stdout.ends_with(" A 0, B 0\n")
   })
-}
-
-test "a sinking in a fast swelling is listed" with scenarios {
-  expected = """
-    KIND      START       END         MOVEMENT  PEAK REGAINED  STATIONS
-    swelling  2024-01-01  2024-04-09   +990 mm                 A +990, B +990, C +990, D +990
-    sinking   2024-04-10  2024-04-12    -57 mm  2024-04-18     A -57, B -57, C -57, D -57
-    swelling  2024-04-13  ongoing      +600 mm                 A +600, B +600, C +600, D +600
-
-    """
-  expect_output(four_stations([(99, 10.0), (3, -19.0), (60, 10.0)], plain => plain), expected)
-}
-
-test "sinkings in a fast swelling have their whole size" with scenarios {
-  expected = """
-    KIND      START       END         MOVEMENT  PEAK REGAINED  STATIONS
-    swelling  2024-01-01  2024-01-31   +240 mm                 A +300, B +240
-    sinking   2024-02-01  2024-02-04    -80 mm  2024-02-14     A -100, B -80
-    swelling  2024-02-05  2024-03-05   +240 mm                 A +300, B +240
-    sinking   2024-03-06  2024-03-06    -22 mm  2024-03-09     A -28, B -22
-    swelling  2024-03-07  ongoing      +240 mm                 A +300, B +240
-
-    """
-  a = station("A", ground([(30, 10.0), (4, -25.0), (30, 10.0), (1, -28.0), (30, 10.0)]))
-  b = station("B", ground([(30, 8.0), (4, -20.0), (30, 8.0), (1, -22.0), (30, 8.0)]))
-  expect_output(in_year(2024, [a, b]), expected)
 }

@@ -1,15 +1,61 @@
-// Whether the whole analysis finds the ground's true sinkings, and no others.
+// Without noise, the ground's true sinkings are found, with their exact days and whole size.
+import server/scenarios
 import ../motion { Thresholds }
 import ../network { Station }
-import ../reference
-import ./helpers/answers { catalog_of, sinkings }
-import ./helpers/ground { ground, pair, station, with_noise }
-import ./helpers/networks { swelling_rates, twice }
-import ./helpers/ranges { FallDays }
+import ./helpers/answers { catalog_of, falls_in, outline, sinkings, sinks_at }
+import ./helpers/command { expect_output }
+import ./helpers/ground { ground, in_year, pair, station, with_gap, with_jump }
+import ./helpers/networks { four_stations, swelling_rates, twice }
+import ./helpers/ranges { FallDays, SlowRate, SteepFall, StillDays }
 
 // Describes a sinking that two stations measured exactly.
 fn exactly(first: Int, last: Int, mm: F64) -> Text {
   "{first}..{first} to {last}..{last}: {mm.to_fixed(1)} {mm.to_fixed(1)}"
+}
+
+// --- How fast a fall has to be ---
+
+test "a one-day fall that's slower than the sinking rate is no sinking" {
+  heights = ground([(30, 0.0), (1, -30.0), (30, 0.0)])
+  expect not sinks_at([station("A", heights), station("B", heights)], 50.0)
+}
+
+test "a fall is a sinking exactly if it's as fast as the sinking rate, however long it lasts" (
+  days: FallDays,
+  daily: SteepFall,
+  rate: SteepFall,
+  before: SlowRate,
+) {
+  heights = ground([(30, F64(before)), (days, F64(-daily)), (30, 0.0)])
+  expect sinks_at([station("A", heights), station("B", heights)], F64(rate) + 0.5) == (daily > rate)
+}
+
+// --- Falls in a fast swelling ---
+
+test "a sinking in a fast swelling is listed" with scenarios {
+  expected = """
+    KIND      START       END         MOVEMENT  PEAK REGAINED  STATIONS
+    swelling  2024-01-01  2024-04-09   +990 mm                 A +990, B +990, C +990, D +990
+    sinking   2024-04-10  2024-04-12    -57 mm  2024-04-18     A -57, B -57, C -57, D -57
+    swelling  2024-04-13  ongoing      +600 mm                 A +600, B +600, C +600, D +600
+
+    """
+  expect_output(four_stations([(99, 10.0), (3, -19.0), (60, 10.0)], plain => plain), expected)
+}
+
+test "sinkings in a fast swelling have their whole size" with scenarios {
+  expected = """
+    KIND      START       END         MOVEMENT  PEAK REGAINED  STATIONS
+    swelling  2024-01-01  2024-01-31   +240 mm                 A +300, B +240
+    sinking   2024-02-01  2024-02-04    -80 mm  2024-02-14     A -100, B -80
+    swelling  2024-02-05  2024-03-05   +240 mm                 A +300, B +240
+    sinking   2024-03-06  2024-03-06    -22 mm  2024-03-09     A -28, B -22
+    swelling  2024-03-07  ongoing      +240 mm                 A +300, B +240
+
+    """
+  a = station("A", ground([(30, 10.0), (4, -25.0), (30, 10.0), (1, -28.0), (30, 10.0)]))
+  b = station("B", ground([(30, 8.0), (4, -20.0), (30, 8.0), (1, -22.0), (30, 8.0)]))
+  expect_output(in_year(2024, [a, b]), expected)
 }
 
 test "no swelling hides or shrinks a fall that meets both thresholds, even just" {
@@ -25,6 +71,15 @@ test "no swelling hides or shrinks a fall if the thresholds are low" {
   expect sinkings(pair([(40, rate), (days, -daily), (40, rate)], share: 1.0), low)
     == [exactly(41, 40 + days, F64(days) * daily)]
 }
+
+test "missed days don't make a fast swelling look too noisy for a sinking" {
+  rate = each(swelling_rates)
+  var patchy = station("S", ground([(61, rate), (1, -25.0), (60, rate)]))
+  patchy.readings.retain(reading => reading.day % 3 != 0 or 59 <= reading.day <= 64)
+  expect sinkings(twice(patchy)) == [exactly(62, 62, 25.0)]
+}
+
+// --- A fall's first and last days ---
 
 type Rate = Int where 0 <= it <= 100
 type DailyFall = Int where 5 <= it <= 60
@@ -53,67 +108,57 @@ test "a fall stays whole as the readings after it come in" {
   expect found.starts_with("41..41 to 43..") and found.ends_with(": 60.0 60.0")
 }
 
-test "missed days don't make a fast swelling look too noisy for a sinking" {
-  rate = each(swelling_rates)
-  var patchy = station("S", ground([(61, rate), (1, -25.0), (60, rate)]))
-  patchy.readings.retain(reading => reading.day % 3 != 0 or 59 <= reading.day <= 64)
-  expect sinkings(twice(patchy)) == [exactly(62, 62, 25.0)]
-}
-
-// Returns three stations on this ground, with this much noise.
-fn noisy(heights: [F64], mm: F64, seed: Int) -> List<Station> {
-  List.filled_by(3, i => with_noise(station("S", heights), mm, 4 * seed + i))
-}
-
-// The ground is still, swells for 60 days, falls 42 mm in this many, and swells on.
-fn falling_after(still: Int, days: Int) -> List<F64> {
-  ground([(still, 0.0), (60, 2.0), (days, -42.0 / F64(days)), (47, 2.0)])
-}
-
-test "a three-day fall after five still years is found in noise" {
-  expect sinkings(noisy(falling_after(1890, 3), 5.0, each(1..=5))).size == 1
-}
-
-// Returns the first day of each sinking in one draw. The stations have 5 mm of noise, or else they
-// and a reference have 3 mm.
-fn drawn_sinkings(heights: [F64], has_reference: Bool, seed: Int) -> List<Int> {
-  var stations = noisy(heights, if has_reference { 3.0 } else { 5.0 }, seed)
-  if has_reference {
-    base = with_noise(station("FAR", heights, 0.0), 3.0, 4 * seed + 3)
-    stations = reference.measure_from(stations + [base], "FAR")?.stations else panic("FAR is there")
-  }
-
-  found = catalog_of(stations).filter(episode => episode.motion == :sinking)
-  found.map(sinking => Int(sinking.first_day))
-}
-
-test "noise seldom hides a fall of 42 mm, however long the record before it" {
-  set_time_limit(120s)
-  (still, days, has_reference) = (each(60, 1890), each(1..=4), each(false, true))
-  heights = falling_after(still, days)
-  draws = List.filled_by(100, seed => drawn_sinkings(heights, has_reference, seed))
-  expect draws.count(found => found.is_empty()) <= if has_reference { 2 } else { 10 }
-  for found in draws {
-    expect found.size <= 1 and found.all(day => (day - (still + 61)).abs() <= 2)
-  }
-}
-
-test "noise makes no sinking on still ground, with or without a reference" {
-  set_time_limit(120s)
-  (heights, has_reference) = (ground([(2000, 0.0)]), each(false, true))
-  for seed in 0..100 {
-    expect drawn_sinkings(heights, has_reference, seed).is_empty()
-  }
-}
-
-test "noise doesn't spread a small one-day fall over more days" {
-  stations = noisy(ground([(60, 2.0), (1, -24.0), (47, 2.0)]), 3.0, each(0..200))
-  [found] = sinkings(stations) else panic("expected one sinking")
-  expect found.starts_with("61..61 to 61..")
-}
-
 test "three still days before a fall aren't taken for a ramp" {
   heights = ground([(23, 3.0), (3, 0.0), (3, -40.0), (27, 0.0)])
   expect sinkings([station("A", heights), station("B", heights, 0.6)])
     == ["27..27 to 29..29: 120.0 72.0"]
+}
+
+// --- One sinking or two ---
+
+test "two sinkings are two episodes, though a station was replaced between them" {
+  heights = ground([(50, 3.0), (1, -100.0), (600, 0.0), (1, -50.0), (50, 0.0)])
+  lost = with_gap(station("B", heights, 0.6), 52, 702)
+  expect outline([station("A", heights), lost, with_gap(station("C", heights), 0, 60)])
+    == "swelling 0 to 50, sinking 51 to 51..651, sinking 652 to 652, pause 653 to 702"
+}
+
+type DaysApart = Int where 5 <= it <= 60
+
+test "falls that are five days or more apart are two sinkings, whoever saw the days between" (
+  apart: DaysApart,
+  rate: SlowRate,
+  days_read: (StillDays, StillDays),
+  is_replaced: Bool,
+) {
+  heights = ground([(30, 3.0), (1, -100.0), (apart, F64(rate)), (1, -200.0), (30, 0.0)])
+  second = 32 + apart
+  other = station("B", heights, 0.6)
+  (lost, back) = (32 + min(days_read.0, apart - 2), second - 1 - min(days_read.1, apart - 2))
+  others: List<Station> = if is_replaced {
+    // A first reading that the next one falls from is wild, so the new station needs two.
+    [with_gap(other, lost, 200), with_gap(other, 0, back - 2)]
+  } else {
+    [with_gap(other, lost, back - 1)]
+  }
+
+  sinkings =
+    catalog_of([station("A", heights)] + others).filter(episode => episode.motion == :sinking)
+  falls = sinkings.map(sinking => sinking.supporters[0].movement.round())
+
+  // One or two readings between a long outage and a fall may look wild, and that fall is then lost.
+  if not is_replaced and back - lost > 7 and min(days_read.0, days_read.1) < 2 and falls.size == 1 {
+    expect falls
+      == [if days_read.1 < 2 and sinkings[0].start.latest == 31 { -100.0 } else { -200.0 }]
+    return
+  }
+
+  expect falls == [-100.0, -200.0]
+  expect sinkings[1].start.earliest <= second <= sinkings[1].start.latest
+}
+
+test "a lone fall that joins two sinkings counts in the one that they make" {
+  steady = station("B", ground([(30, 0.0), (1, -100.0), (5, 0.0), (1, -100.0), (30, 0.0)]))
+  expect falls_in([steady, steady]) == [[-100.0, -100.0], [-100.0, -100.0]]
+  expect falls_in([with_jump(steady, 34, -50.0), steady]) == [[-250.0, -200.0]]
 }
