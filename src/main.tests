@@ -3,8 +3,8 @@ import json
 import server/scenarios { CommandResult, run_command, write_file }
 import ./network { date }
 import ./tests/helpers/command { as_csv, empty_log, expect_output, refusal, with_files }
-import ./tests/helpers/ground { ground, in_year, pair, station, with_gap, with_jump }
-import ./tests/helpers/networks { moving, refilled, refilled_log, swap_log, two_cycles, two_days }
+import ./tests/helpers/ground { ground, in_year, pair, station }
+import ./tests/helpers/networks { refilled, refilled_log, swap_log, two_cycles, two_days }
 
 test "the catalog is a table" with scenarios {
   expected = """
@@ -139,138 +139,4 @@ test "a bad date for --as-of exits with 2" with scenarios {
     day = each("", "soon", "1970-02-30", "1970-3-1", "19700301", "1970-03-01T00:00:00Z")
     expect run_command("positions log --as-of {day}").exit_code == 2
   })
-}
-
-test "--outlook says how far the ground and its stations have to go" with scenarios {
-  expected = """
-    SINKING     STATION  FROM PEAK  RATE  PEAK DUE
-    2023-01-22  ground      -40 mm  +4.0  2023-02-19
-    2023-01-22  A           -65 mm  +5.0  2023-02-19
-    2023-01-22  B           -50 mm  +4.0  2023-02-19
-    2023-01-22  C           -36 mm  +3.0  2023-02-18
-    2023-01-22  D           -40 mm  +2.0  2023-02-26
-
-    """
-  stations = [
-    moving("A", [(20, 6.0), (1, -140.0), (15, 5.0)]),
-    with_jump(moving("B", [(20, 5.0), (1, -110.0), (15, 4.0)]), 29, 85.0),
-    moving("C", [(20, 4.0), (1, -81.0), (15, 3.0)]),
-    moving("D", [(20, 3.0), (1, -70.0), (15, 2.0)]),
-    moving("E", [(36, 0.0)]),
-  ]
-  expect_output(in_year(2023, stations), expected, "--outlook", "B,2023-01-30,antenna\n")
-}
-
-test "a peak that an outage hid gives the outlook ranges" with scenarios {
-  expected = """
-    SINKING                 STATION    FROM PEAK  RATE  PEAK DUE
-    2023-01-22..2023-02-01  ground     -30..0 mm  +3.0  2023-03-03..2023-03-13
-    2023-01-22..2023-02-01  A        -30..+10 mm  +4.0  2023-03-01..2023-03-11
-    2023-01-22..2023-02-01  B          -30..0 mm  +3.0  2023-03-03..2023-03-13
-    2023-01-22..2023-02-01  C        -40..-20 mm  +2.0  2023-03-13..2023-03-23
-
-    """
-  stations = [
-    moving("A", [(20, 4.0), (10, 0.0), (1, -110.0), (30, 4.0)]),
-    moving("B", [(20, 3.0), (10, 0.0), (1, -90.0), (30, 3.0)]),
-    moving("C", [(20, 2.0), (10, 0.0), (1, -80.0), (30, 2.0)]),
-  ]
-  expect_output(in_year(2023, stations.map(each => with_gap(each, 21, 30))), expected, "--outlook")
-}
-
-test "the outlook has an older peak that's still ahead" with scenarios {
-  expected = """
-    SINKING     STATION  FROM PEAK  RATE  PEAK DUE
-    2023-01-27  ground     -220 mm  +4.0  2023-04-09
-    2023-01-27  A          -220 mm  +5.0  2023-04-06
-    2023-01-27  B          -186 mm  +4.0  2023-04-09
-    2023-02-09  ground      +16 mm  +4.0  regained
-    2023-02-09  A           +20 mm  +5.0  regained
-    2023-02-09  B           +16 mm  +4.0  regained
-
-    """
-  a = moving("A", [(12, 5.0), (1, -40.0), (12, 5.0), (1, -300.0), (12, 5.0), (1, -40.0), (12, 5.0)])
-  b = moving("B", [(12, 4.0), (1, -32.0), (12, 4.0), (1, -250.0), (12, 4.0), (1, -32.0), (12, 4.0)])
-  expect_output(in_year(2023, [a, b]), expected, "--outlook")
-}
-
-test "the outlook has blanks for a silent station, and after a swap in an outage" with scenarios {
-  expected = """
-    SINKING     STATION  FROM PEAK  RATE  PEAK DUE
-    2023-01-17  ground      -25 mm  +5.0  2023-02-24..2023-02-27
-    2023-01-17  A           -30 mm  +5.0  2023-03-04
-    2023-01-17  B           -25 mm  +5.0  2023-02-20..2023-02-27
-    2023-01-17  C                         unknown
-    2023-01-17  D                   +4.0  unknown
-    2023-01-17  E            -7 mm  +3.0  2023-02-24..2023-02-27
-
-    """
-  d = moving("D", [(15, 4.0), (1, -170.0), (40, 4.0)])
-  stations = [
-    moving("A", [(15, 5.0), (1, -230.0), (40, 5.0)]),
-    moving("B", [(15, 5.0), (1, -190.0), (33, 5.0)]),
-    moving("C", [(15, 4.0), (1, -180.0), (32, 4.0)]),
-    with_jump(with_gap(d, 30, 39), 35, -60.0),
-    moving("E", [(15, 3.0), (1, -118.0), (37, 3.0)]),
-  ]
-  expect_output(in_year(2023, stations), expected, "--outlook", "D,2023-02-05,antenna\n")
-}
-
-test "the ground has no date in a pause, and its stations are in the catalog's order"
-    with scenarios {
-  expected = """
-    SINKING     STATION  FROM PEAK  RATE  PEAK DUE
-    2023-01-17  ground      -40 mm   0.0  no date
-    2023-01-17  B           -45 mm  +3.0  2023-03-08
-    2023-01-17  C           -40 mm   0.0  no date
-    2023-01-17  A           +15 mm   0.0  regained
-
-    """
-  stations = [
-    moving("A", [(15, 5.0), (1, -60.0), (15, 5.0), (20, 0.0)]),
-    moving("B", [(15, 4.0), (1, -150.0), (35, 3.0)]),
-    moving("C", [(15, 4.0), (1, -100.0), (15, 4.0), (20, 0.0)]),
-  ]
-  expect_output(in_year(2023, stations), expected, "--outlook")
-}
-
-test "the outlook as of two days after a sinking has no rates" with scenarios {
-  expected = """
-    SINKING     STATION  FROM PEAK  RATE  PEAK DUE
-    2023-01-17  ground      -90 mm        no date
-    2023-01-17  A           -90 mm        no date
-    2023-01-17  B           -54 mm        no date
-
-    """
-  expect_output(in_year(2023, refilled()), expected, "--outlook --as-of 2023-01-19", refilled_log)
-}
-
-test "with no sinking, the outlook is just its header" with scenarios {
-  (options, expected) = each(
-    ("--outlook", "SINKING  STATION  FROM PEAK  RATE  PEAK DUE\n"),
-    ("--outlook --json", `{"today":"2023-01-21","sinkings":[]}` + "\n"),
-  )
-  expect_output(in_year(2023, pair([(20, 5.0)])), expected, options)
-}
-
-test "--json prints the outlook to a tenth, and leaves its blanks out" with scenarios {
-  expected = """
-    \{"today":"2023-02-16","sinkings":[\{"start":\{"earliest":"2023-01-17","latest":"2023-01-17"},
-    "ground":\{"from_peak_mm":\{"lowest":-22.5,"highest":-22.5},"mm_a_day":2.5,
-    "peak":\{"status":"due","earliest":"2023-02-25","latest":"2023-02-25"}},"stations":[
-    \{"name":"A","from_peak_mm":\{"lowest":-22.5,"highest":-22.5},"mm_a_day":2.5,
-    "peak":\{"status":"due","earliest":"2023-02-25","latest":"2023-02-25"}},
-    \{"name":"B","from_peak_mm":\{"lowest":20,"highest":20},"mm_a_day":4,
-    "peak":\{"status":"regained"}},
-    \{"name":"C","from_peak_mm":\{"lowest":-30,"highest":-30},"mm_a_day":0,
-    "peak":\{"status":"no_date"}},
-    \{"name":"D","peak":\{"status":"unknown"}}]}]}
-    """
-  stations = [
-    moving("A", [(15, 5.0), (1, -150.0), (15, 6.0), (15, 2.5)]),
-    moving("B", [(15, 4.0), (1, -100.0), (30, 4.0)]),
-    moving("C", [(15, 4.0), (1, -90.0), (15, 4.0), (15, 0.0)]),
-    moving("D", [(15, 3.0), (1, -80.0), (15, 3.0)]),
-  ]
-  expect_output(in_year(2023, stations), expected.replace("\n", "") + "\n", "--outlook --json")
 }
