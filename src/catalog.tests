@@ -1,3 +1,4 @@
+// How episodes are built from drawn timelines. The whole analysis is tested by subject, in tests/.
 import ./tests/helpers/answers { days_of }
 import ./tests/helpers/drawing { drawn }
 import ./tests/helpers/ranges { FewDays }
@@ -8,6 +9,23 @@ fn drawn_episode(motion: Motion, drawings: [Str]) -> Episode {
   all = episodes(timeline, changes.shared_changes(timeline, Thresholds {}))
   all.first_where(episode => episode.motion == motion) else panic("expected such an episode")
 }
+
+table Deed | drawing: Str {
+  rise     | "u"
+  stand    | "p"
+  fall     | "d"
+  unclear  | "?"
+  gap      | "."
+}
+
+fn drawing_of(deeds: [Deed]) -> Text { deeds.map(deed => deed.drawing).join("") }
+
+fn any_timeline(deeds: [[Deed; 14]]) -> Timeline {
+  drawings = deeds.map(own => drawing_of(own))
+  drawn(drawings.map(drawing => drawing[..]))
+}
+
+// --- END and the last sure day ---
 
 fn end_of(motion: Motion, drawings: [Str]) -> Text { days_of(drawn_episode(motion, drawings).end) }
 
@@ -47,34 +65,7 @@ test "a pause lasts until the next episode starts, however few stations saw it" 
   expect end_of(:pause, ["ppppppppu", "pp??????u"]) == "8"
 }
 
-table Deed | drawing: Str {
-  rise     | "u"
-  stand    | "p"
-  fall     | "d"
-  unclear  | "?"
-  gap      | "."
-}
-
-test "a station that goes on alone adds to the movement until it stops, whatever it does next" (
-  is_sinking: Bool,
-  days_alone: FewDays,
-  afterwards: [Deed; 12],
-  is_last: Bool,
-) {
-  motion: Motion = if is_sinking { :sinking } else { :swelling }
-  (own, other, rise) = if is_sinking { ("d", "u", -30.0) } else { ("u", "d", 12.0) }
-  stop = each("p", other).repeat(2)
-  alone = own.repeat(days_alone) + stop + drawing_of(afterwards) + "???"
-  drawings = [alone, "?".repeat(alone.size)].map(middle => {
-    "ppppp{own}{middle}{if is_last { "" } else { other }}"
-  })
-
-  expect drawn_episode(motion, drawings.map(drawing => drawing[..])).supporters
-      .map(each => each.movement)
-    == [rise * F64(1 + days_alone), rise]
-}
-
-fn drawing_of(deeds: [Deed]) -> Text { deeds.map(deed => deed.drawing).join("") }
+// --- Supporters and their movements ---
 
 fn listed_for(motion: Motion, drawings: [Text]) -> List<(Int, F64)> {
   drawn_episode(motion, drawings.map(drawing => drawing[..])).supporters
@@ -97,6 +88,34 @@ test "a station supports an episode for what it did before it stopped, whatever 
   if days_joined >= if is_sinking { 1 } else { 3 } { expected.push((2, F64(days_joined) * rise)) }
   expect listed_for(motion, [lost, lost, third]) == expected
 }
+
+test "a station that goes on alone adds to the movement until it stops, whatever it does next" (
+  is_sinking: Bool,
+  days_alone: FewDays,
+  afterwards: [Deed; 12],
+  is_last: Bool,
+) {
+  motion: Motion = if is_sinking { :sinking } else { :swelling }
+  (own, other, rise) = if is_sinking { ("d", "u", -30.0) } else { ("u", "d", 12.0) }
+  stop = each("p", other).repeat(2)
+  alone = own.repeat(days_alone) + stop + drawing_of(afterwards) + "???"
+  drawings = [alone, "?".repeat(alone.size)].map(middle => {
+    "ppppp{own}{middle}{if is_last { "" } else { other }}"
+  })
+
+  expect drawn_episode(motion, drawings.map(drawing => drawing[..])).supporters
+      .map(each => each.movement)
+    == [rise * F64(1 + days_alone), rise]
+}
+
+test "whatever each station does, those listed for a sinking fell" (deeds: [[Deed; 14]; 4]) {
+  timeline = any_timeline(deeds)
+  for episode in episodes(timeline, changes.shared_changes(timeline, Thresholds {})) {
+    expect episode.motion != :sinking or episode.supporters.all(each => each.movement < 0.0)
+  }
+}
+
+// --- END's first day and the supporters depend on each other ---
 
 // Describes the first episode that has this motion by its stations and its end.
 fn stations_and_end(motion: Motion, drawings: [Str]) -> Text {
@@ -138,11 +157,6 @@ test "stations that are cut off from a sinking may still date the next start" {
   expect days_of(sinking.end) == "1..5" and days_of(swelling.start) == "6"
 }
 
-fn any_timeline(deeds: [[Deed; 14]]) -> Timeline {
-  drawings = deeds.map(own => drawing_of(own))
-  drawn(drawings.map(drawing => drawing[..]))
-}
-
 test "an end begins on the latest of all days that fit its supporters" (deeds: [[Deed; 14]; 4]) {
   timeline = any_timeline(deeds)
   all = changes.shared_changes(timeline, Thresholds {})
@@ -155,12 +169,5 @@ test "an end begins on the latest of all days that fit its supporters" (deeds: [
       expect episode == tried
       break
     }
-  }
-}
-
-test "whatever each station does, those listed for a sinking fell" (deeds: [[Deed; 14]; 4]) {
-  timeline = any_timeline(deeds)
-  for episode in episodes(timeline, changes.shared_changes(timeline, Thresholds {})) {
-    expect episode.motion != :sinking or episode.supporters.all(each => each.movement < 0.0)
   }
 }

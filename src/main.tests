@@ -1,9 +1,11 @@
-// These tests run the real main on a simulated machine.
+// The command's formats, options and exit codes. The rules are tested by subject, in tests/.
 import json
 import server/scenarios { CommandResult, run_command }
 import ./tests/helpers/command { as_csv, empty_log, refusal, with_files }
 import ./tests/helpers/ground { ground, in_year, pair, station }
 import ./tests/helpers/networks { swap_log, two_cycles, two_days }
+
+// --- Formats ---
 
 test "the catalog is a table" with scenarios {
   expected = """
@@ -40,6 +42,8 @@ test "--json prints the catalog, with its ranges and peaks" with scenarios {
   })
 }
 
+// --- Thresholds ---
+
 test "each rate's option sets its own threshold" with scenarios {
   with_files(as_csv(in_year(2023, pair([(19, 0.0), (30, -4.0), (30, 0.0)]))), empty_log, () => {
     expect not run_command("positions log --swelling-rate 2").stdout.contains("sinking")
@@ -55,6 +59,8 @@ test "the thresholds can be changed" with scenarios {
       == 2
   })
 }
+
+// --- Refusals ---
 
 test "too little input for an episode exits with 1" with scenarios {
   positions = match each(0..3) {
