@@ -1,4 +1,5 @@
 // The days are divided into episodes, and one station alone never establishes one.
+import ../catalog { Episode }
 import ../network { Reading, Station }
 import ./helpers/answers { catalog_of, outline }
 import ./helpers/ground { ground, station, with_gap }
@@ -47,9 +48,9 @@ table Wait | days: Int {
 // Each step waits, moves the ground, and says which stations are read and which are swapped.
 data Step { wait: Wait, rise: i16, repeats: SpellDays, read_at: [Bool; 3], swapped_at: u8 }
 
-test "any history has a consistent catalog" (steps: [Step; 6], starts_in_year_zero: Bool) {
+fn stations_after(steps: [Step], first_day: Int) -> List<Station> {
   var stations = List.filled(3, Station { name: "S", readings: [] })
-  var day = if starts_in_year_zero { -719_529 } else { 0 }, height = 0
+  var day = first_day, height = 0
   for step in steps {
     for turn in 0..step.repeats {
       day += if turn == 0 { step.wait.days } else { 1 }
@@ -62,7 +63,10 @@ test "any history has a consistent catalog" (steps: [Step; 6], starts_in_year_ze
     if edit stations.get(step.swapped_at) is some(serviced) { serviced.swaps.push(day) }
   }
 
-  found = catalog_of(stations)
+  stations
+}
+
+fn expect_consistent(found: [Episode]) {
   for i, episode in found {
     expect i == 0
       or found[i - 1].motion != episode.motion
@@ -74,6 +78,18 @@ test "any history has a consistent catalog" (steps: [Step; 6], starts_in_year_ze
 
     if episode.recovery is some(:regained(range)) { expect range.latest > episode.start.earliest }
   }
+}
+
+test "any history has a consistent catalog" (steps: [Step; 6], starts_in_year_zero: Bool) {
+  first_day = if starts_in_year_zero { -719_529 } else { 0 }
+  expect_consistent(catalog_of(stations_after(steps, first_day)))
+}
+
+// Few of the generated histories get back to a peak.
+test "a history that regains its peak has a consistent catalog" {
+  found = catalog_of([near(), middle()])
+  expect found.any(episode => episode.recovery is some(:regained(_)))
+  expect_consistent(found)
 }
 
 // --- A lone station ---
