@@ -1,7 +1,7 @@
 // The command's formats, options and exit codes. The rules are tested by subject, in tests/.
 import json
 import server/scenarios { CommandResult, run_command }
-import ./tests/helpers/command { as_csv, empty_log, refusal, with_files }
+import ./tests/helpers/command { as_csv, empty_log, expect_output, refusal, with_files }
 import ./tests/helpers/ground { ground, in_year, pair, station }
 import ./tests/helpers/networks { swap_log, two_cycles, two_days }
 
@@ -60,6 +60,18 @@ test "the thresholds can be changed" with scenarios {
   })
 }
 
+test "low thresholds find a slow swelling and a small sinking" with scenarios {
+  expected = """
+    KIND      START       END         MOVEMENT  PEAK REGAINED  STATIONS
+    swelling  2023-01-01  2023-02-20    +15 mm                 A +15, B +15
+    sinking   2023-02-21  2023-02-24    -12 mm  2023-04-05     A -12, B -12
+    swelling  2023-02-25  ongoing       +15 mm                 A +15, B +15
+
+    """
+  stations = in_year(2023, pair([(50, 0.3), (4, -3.0), (50, 0.3)], share: 1.0))
+  expect_output(stations, expected, "--swelling-rate 0.2 --sinking-rate 2 --min-movement 10")
+}
+
 // --- Refusals ---
 
 test "too little input for an episode exits with 1" with scenarios {
@@ -85,6 +97,15 @@ test "bad input exits with 1, and names its file and line" with scenarios {
 test "a bad log exits with 1" with scenarios {
   with_files(two_days, empty_log + ",2024-01-01,antenna", () => {
     expect run_command("positions log") == refusal(1, "log: line 2: the station has no name")
+  })
+}
+
+test "a misspelled event exits with 1, and names its line" with scenarios {
+  positions = as_csv(in_year(2023, pair([(20, 4.0)], share: 0.5)))
+  with_files(positions, empty_log + "A,2023-01-06,visit\nB,2023-01-11,antena\n", () => {
+    outcome = run_command("positions log")
+    expect outcome.exit_code == 1 and outcome.stdout == ""
+    expect outcome.stderr.starts_with("groundswell: log: ") and outcome.stderr.contains("line 3")
   })
 }
 

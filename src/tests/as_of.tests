@@ -1,9 +1,9 @@
 // --as-of answers as if neither file had a later row.
 import server/scenarios { run_command, write_file }
 import ../network { date }
-import ./helpers/command { expect_output, with_files }
-import ./helpers/ground { in_year }
-import ./helpers/networks { refilled, refilled_log, swap_log, two_cycles }
+import ./helpers/command { as_csv, empty_log, expect_output, refusal, with_files }
+import ./helpers/ground { in_year, pair, with_gap }
+import ./helpers/networks { moving, refilled, refilled_log, swap_log, two_cycles }
 
 test "--as-of prints the catalog of that day" with scenarios {
   expected = """
@@ -46,6 +46,15 @@ test "a bad row after --as-of still stops the run" with scenarios {
   with_files(two_cycles() + position, swap_log + event, () => {
     outcome = run_command("positions log --as-of 1970-04-01")
     expect outcome.exit_code == 1 and outcome == run_command("positions log")
+  })
+}
+
+test "a second position after --as-of is refused, on a day that the reference missed too"
+    with scenarios {
+  stations = pair([(40, 4.0)], share: 0.5) + [with_gap(moving("FAR", [(40, 0.0)]), 35, 35)]
+  with_files(as_csv(in_year(2023, stations)) + "a,2023-02-05,140\n", empty_log, () => {
+    expect run_command("positions log --reference FAR --as-of 2023-01-31")
+      == refusal(1, "positions: line 124: A already has a position for 2023-02-05")
   })
 }
 

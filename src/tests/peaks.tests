@@ -197,6 +197,24 @@ test "nobody can tell the peak of a sinking that begins the record" {
   expect listed(pair([(4, -50.0), (each(30, 60), 4.0)], share: 0.8)) == [(0, :unknown)]
 }
 
+test "a sinking that begins the record is listed with an unknown peak" with scenarios {
+  expected = """
+    KIND      START       END         MOVEMENT  PEAK REGAINED  STATIONS
+    sinking   2023-01-01  2023-01-05    -60 mm  unknown        A -100, B -60
+    swelling  2023-01-06  ongoing      +120 mm                 A +200, B +120
+
+    """
+  expect_output(in_year(2023, pair([(4, -25.0), (40, 5.0)])), expected)
+}
+
+test "a station with only a few readings between a swap and an outage still votes" {
+  readings = each(1..=4)
+  serviced = with_swap(long_fall()[0], 55 - readings, 70.0)
+
+  // A lone one is the first after the swap, and so far above the next that it's dropped as wild.
+  expect can_tell(with_gap(serviced, 56, 61)) == (readings > 1)
+}
+
 type DayNearFall = Int where 50 <= it <= 70
 
 test "swaps and outages around a fall never outvote two stations that saw its peak" (

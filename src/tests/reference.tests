@@ -236,6 +236,16 @@ test "a station that shares no day with the reference only adds to the warning" 
   })
 }
 
+test "the reference's missed days get their warning even if the outlook is empty" with scenarios {
+  later = pair([(40, 4.0)], share: 0.5) + [moving("FAR", [(40, 0.0)])]
+  stations = later.map(each => with_gap(each, 0, 4)) + [moving("C", [(4, 4.0)])]
+  header = "SINKING  STATION  FROM PEAK  RATE  PEAK DUE\n"
+  with_files(as_csv(in_year(2023, stations)), empty_log, () => {
+    expect run_command("positions log --reference FAR --outlook")
+      == CommandResult { stdout: header, stderr: missed_warning("FAR", 5) }
+  })
+}
+
 test "the reference's missed days get their warning even if they leave too little" with scenarios {
   with_files(as_csv(in_year(2023, refilled() + [still_reference(1)])), empty_log, () => {
     outcome = run_command("positions log --reference FAR")
@@ -281,6 +291,22 @@ test "no logged jump at the reference changes what's printed" (swaps: [Swap; 3])
     level = printed_with_reference(as_csv(plain), log_rows)
     expect level.all(outcome => outcome.exit_code == 0 and not outcome.stdout.contains("FAR"))
     expect printed_with_reference(as_csv(jumped), log_rows) == level
+  })
+}
+
+test "a swelling is carried across a swap in a short outage at the reference" with scenarios {
+  expected = """
+    KIND      START       END         MOVEMENT  PEAK REGAINED  STATIONS
+    swelling  2023-01-01  2023-01-31    +60 mm                 A +120, B +60
+    sinking   2023-02-01  2023-02-01    -50 mm  2023-02-26     A -100, B -50
+    swelling  2023-02-02  ongoing       +80 mm                 A +160, B +80
+
+    """
+  base = with_jump(with_gap(still_reference(72), 14, 16), 15, 80.0)
+  stations = pair([(30, 4.0), (1, -100.0), (40, 4.0)], share: 0.5) + [base]
+  with_files(as_csv(in_year(2023, stations)), empty_log + "FAR,2023-01-16,antenna\n", () => {
+    expect run_command("positions log --reference FAR")
+      == CommandResult { stdout: expected, stderr: missed_warning("FAR", 3) }
   })
 }
 

@@ -123,6 +123,21 @@ test "two sinkings are two episodes, though a station was replaced between them"
     == "swelling 0 to 50, sinking 51 to 51..651, sinking 652 to 652, pause 653 to 702"
 }
 
+test "the days between two sinkings that one station saw are in the first one's end"
+    with scenarios {
+  expected = """
+    KIND      START       END                     MOVEMENT  PEAK REGAINED  STATIONS
+    swelling  2023-01-01  2023-01-21                +60 mm                 A +100, B +60
+    sinking   2023-01-22  2023-01-22..2023-02-21    -60 mm  unknown        A -100, B ~-60
+    sinking   2023-02-22  2023-02-22                -40 mm  unknown        A -50, C -40
+    pause     2023-02-23  ongoing                     0 mm                 A 0, C 0
+
+    """
+  spells = [(20, 5.0), (1, -100.0), (30, 0.0), (1, -50.0), (20, 0.0)]
+  c = with_gap(station("C", ground([(51, 0.0), (1, -40.0), (20, 0.0)])), 0, 30)
+  expect_output(in_year(2023, pair(spells, down: (22, 72)) + [c]), expected)
+}
+
 type DaysApart = Int where 5 <= it <= 60
 
 test "falls that are five days or more apart are two sinkings, whoever saw the days between" (

@@ -165,3 +165,37 @@ test "a swap at an unknown station gets a warning" with scenarios {
       == "groundswell: warning: the log has a swap at C, which has no positions\n"
   })
 }
+
+test "a receiver's or a radome's step is removed, but a fall at a visit counts" with scenarios {
+  expected = """
+    KIND     START       END         MOVEMENT  PEAK REGAINED  STATIONS
+    pause    2023-01-01  2023-02-09      0 mm                 A 0, B 0
+    sinking  2023-02-10  2023-02-10    -40 mm  not yet        A -50, B -40
+    pause    2023-02-11  ongoing         0 mm                 A 0, B 0
+
+    """
+  log = """
+    station,date,event
+    a,2023-01-16,receiver
+    B,2023-01-16,radome
+    A,2023-02-10,visit
+    B,2023-02-10,visit
+    HILL,2023-01-10,antenna
+    """
+
+  // The rows run backward, with mixed spellings, an extra column and one empty height.
+  var positions = "date,east_mm,up_mm,station\n"
+  for (name, fall) in [("B", 40.0), ("A", 50.0)] {
+    heights = ground([(14, 0.0), (1, -60.0), (24, 0.0), (1, -fall), (20, 0.0)])
+    for at, reading in reverse in_year(2023, [station(name, heights)])[0].readings {
+      mm = if name == "A" and at == 28 { "" } else { "{reading.height / 1000}" }
+      spelling = if at % 2 == 0 { copy name } else { name.lower_ascii() }
+      positions.add("{date(reading.day)},3,{mm},{spelling}\n")
+    }
+  }
+
+  warning = "groundswell: warning: the log has a swap at HILL, which has no positions\n"
+  with_files(positions, log, () => {
+    expect run_command("positions log") == CommandResult { stdout: expected, stderr: warning }
+  })
+}
