@@ -2,6 +2,7 @@
 import random
 import time
 import ../../network { Day, Range, Reading, Station }
+import ../../series { Point }
 
 // Returns the heights, in millimeters, of ground that starts at 0 on day 0 and then moves for each
 // number of days at its rate.
@@ -12,6 +13,11 @@ pub fn ground(spells: [(Int, F64)]) -> List<F64> {
   }
 
   heights
+}
+
+// Returns a point a day from day 0, with no swap among them.
+pub fn daily_points(heights: [F64]) -> List<Point> {
+  List.filled_by(heights.size, day => Point { day, height: heights[day], run: 0 })
 }
 
 fn micrometers(mm: F64) -> Int {
