@@ -170,7 +170,7 @@ fn sharpened_cut(series: Series, from: Size, cut: Size, to: Size) -> Size {
   // Noise didn't choose a cut where clean readings drop, and an uneven fall's lines may meet
   // anywhere.
   drop = points[cut - 1].height - points[cut].height
-  is_plain = series.is_clean() and drop > series.resolution() / 2.0
+  is_plain = series.is_clean() and drop > series.least_step()
   allowed = if is_plain { negligible_error } else { penalty(series) }
   if loss < allowed { moved } else { cut }
 }
@@ -208,7 +208,7 @@ fn Ramp.squared_error(self) -> F64 {
 }
 
 fn is_lower(series: Series, left: Stretch, right: Stretch) -> Bool {
-  left.last_height - right.first_height >= series.resolution() / 2.0
+  left.last_height - right.first_height >= series.least_step()
 }
 
 // Returns how much squared error a ramp has to save, or none if there's no step down between these
@@ -218,7 +218,7 @@ fn ramp_price(series: Series, left: Stretch, right: Stretch) -> F64? {
   if not is_lower(series, left, right) { return none }
 
   // A fall that has a stretch of its own needs no ramp.
-  if min(left.rate, right.rate) <= -series.resolution() / 2.0 { return none }
+  if min(left.rate, right.rate) <= -series.least_step() { return none }
 
   variances = if is_step(series, left, right) and not series.is_clean() { 9.0 } else { 2.0 }
   variances * series.noise * series.noise

@@ -29,8 +29,9 @@ pub data Track {
   rate: F64?,  // the slope of its newest stretch, or none if that has too few readings for a trend
 }
 
-// A trend is trusted across this many days that weren't measured, such as those around a swap.
-pub const trusted_days = 7
+// A trend is carried across a swap or a gap if the readings on either side are at most this many
+// days apart.
+pub const carried_days = 7
 
 // A gap of at least this many days is an outage, and not just a missed reading or two.
 const outage_days = 3
@@ -67,14 +68,14 @@ fn leg_within(series: Series, at: Size, stretch: Stretch, thresholds: Thresholds
   if from.run == to.run { return Leg { from: from.day, to: to.day, rise, motion } }
 
   // Nothing is known across a swap, but a steady trend is likely to have gone on.
-  is_bridged = motion is some(:swelling | :pause) and to.day - from.day <= trusted_days
+  is_bridged = motion is some(:swelling | :pause) and to.day - from.day <= carried_days
   Leg { from: from.day, to: to.day, rise: if is_bridged { rise } else { none }, has_swap: true }
 }
 
 // Says whether a step is lower than slow subsidence and noise explain, and would be sudden if it
 // all came in one day.
 fn is_fall(rise: F64, slow_fall: F64, series: Series, thresholds: Thresholds) -> Bool {
-  rise - slow_fall <= -series.resolution() / 2.0 and is_sudden(rise, thresholds)
+  rise - slow_fall <= -series.least_step() and is_sudden(rise, thresholds)
 }
 
 // Returns the leg from the last point of one stretch to the first of the next.
@@ -103,7 +104,7 @@ fn leg_between(series: Series, left: Stretch, right: Stretch, thresholds: Thresh
   motion: Motion? = if is_read_falling
       or (is_step and is_fall(rise, slow_fall, series, thresholds)) {
     :sinking
-  } else if days > F64(trusted_days) and steady_rise > 0.0 and steady_rise - rise >= least {
+  } else if days > F64(carried_days) and steady_rise > 0.0 and steady_rise - rise >= least {
     :pause  // The swelling stalled in the gap. It may have sunk too, but nothing shows that.
   } else if is_step and rise >= max(least, thresholds.swelling_rate * days) {
     :swelling
@@ -193,7 +194,7 @@ fn find_fall_in_gap(
   beside = all[max(at - 1, 0)..min(at + 2, all.size)]
   rise = leg.rise else return
   is_lower = if beside.any(each => each.motion == :sinking) {
-    rise <= -series.resolution() / 2.0
+    rise <= -series.least_step()
   } else {
     subsidence is some(rate) and is_fall(rise, rate * F64(leg.to - leg.from), series, thresholds)
   }
@@ -263,7 +264,7 @@ fn doubt_bend(edit all: [Leg], left: Stretch, right: Stretch, series: Series) {
   if all[bend].is_outage() or all[bend].motion == :sinking { return }
 
   // For this many days, the two lines are too close to be told apart.
-  doubt = series.resolution() / 2.0 / (left.rate - right.rate).abs()
+  doubt = series.least_step() / (left.rate - right.rate).abs()
   day = all[bend].to
   for at in left.from..right.to - 1 {
     distance = if at < bend { day - all[at].to } else { all[at].from - day }

@@ -3,11 +3,14 @@ part proofs/outlook
 
 import parallel
 import ./catalog { Episode }
-import ./motion { Leg, Thresholds, Track, trusted_days }
+import ./motion { Leg, Thresholds, Track }
 import ./network { Day, Range, Station }
 import ./peak { History, Recovery }
 import ./prospect { Prospect }
 import ./swaps
+
+// The ground has a date only until this many days after its swelling was last sure.
+const unconfirmed_days = 7
 
 // `stations` has a prospect for each of the sinking's supporters, in their order.
 pub data Refill { sinking: Episode, ground: Prospect, stations: List<Prospect> }
@@ -91,7 +94,7 @@ fn outlook_of(episodes: [Episode], tracks: [Track], ahead: [List<Leg>]) -> Outlo
 
   history = catalog.history_of(episodes)
   last = episodes[episodes.size - 1]
-  is_swelling = last.motion == :swelling and history.today - last.end.earliest <= trusted_days
+  is_swelling = last.motion == :swelling and history.today - last.end.earliest <= unconfirmed_days
   newest = episodes.find_last_where(episode => episode.motion == :sinking)
   var refills = List<Refill>()
   for at, episode in episodes {

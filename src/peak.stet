@@ -1,7 +1,7 @@
 // Says when the ground was back at the height from which it sank.
 part peak_rules, proofs/peak
 
-import ./motion { Leg, trusted_days }
+import ./motion { Leg }
 import ./network { Day, Range }
 import ./timeline { sinking_slack_days }
 
@@ -14,6 +14,16 @@ pub data History { sinkings: List<Range>, first_day: Day, today: Day }
 
 // How far above its peak a station stands, in millimeters. The two differ if the peak is in doubt.
 pub data FromPeak { lowest: F64, highest: F64 }
+
+// To tell a peak, a station needs a reading in this many days before the sinking's START.
+const peak_reading_days = 7
+
+// A station starts afresh if it's put up over this many days after the record's first, or has a
+// swap between readings that are further apart than this.
+const fresh_start_days = 7
+
+// A station is still watching if its last reading is at most this many days before today.
+pub const longest_silence_days = 7
 
 // Fitted heights that are equal may differ by this much rounding, in millimeters.
 const rounding = 0.001
@@ -135,10 +145,14 @@ fn History.is_fresh(self, legs: [Leg], fall: Size) -> Bool {
   last = legs[..fall].find_last_where(
     leg => is_long_swap(leg) or leg.motion is some(:swelling | :sinking)
   )
-  if last is some(at) { is_long_swap(legs[at]) } else { legs[0].from - @first_day > trusted_days }
+  if last is some(at) {
+    is_long_swap(legs[at])
+  } else {
+    legs[0].from - @first_day > fresh_start_days
+  }
 }
 
-fn is_long_swap(leg: Leg) -> Bool { leg.has_swap and leg.to - leg.from > trusted_days }
+fn is_long_swap(leg: Leg) -> Bool { leg.has_swap and leg.to - leg.from > fresh_start_days }
 
 // Says whether the station was read in the week before the sinking, between its last swap and the
 // start of its fall. A swap after that reading may hide the fall's first days.
@@ -147,7 +161,9 @@ fn is_read_before(legs: [Leg], fall: Size, sinking: Range) -> Bool {
   claim result == has_usable_reading(legs, fall, sinking)
 
   last_swap = legs[..fall].find_last_where(leg => leg.has_swap)
-  legs[(last_swap else -1) + 1..=fall].any(leg => 1 <= sinking.earliest - leg.from <= trusted_days)
+  legs[(last_swap else -1) + 1..=fall].any(
+    leg => 1 <= sinking.earliest - leg.from <= peak_reading_days
+  )
 }
 
 // A station that wasn't read just before the sinking never saw the peak. After a fresh start, only
@@ -220,7 +236,7 @@ pub fn History.station_recovery(self, legs: [Leg], sinking: Range, began_by: Day
     }
   }
 
-  is_watching = @today - legs[legs.size - 1].to <= trusted_days
+  is_watching = @today - legs[legs.size - 1].to <= longest_silence_days
   if is_watching and first_chance is none { :not_yet } else { :unknown }
 }
 

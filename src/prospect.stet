@@ -1,7 +1,7 @@
 // Says how far a station or the ground is from a sinking's peak, and when it would get back.
 part proofs/prospect
 
-import ./motion { Leg, Thresholds, Track, trusted_days }
+import ./motion { Leg, Thresholds, Track, carried_days }
 import ./network { Day, Range, Reading, is_rising }
 import ./peak { FromPeak, History, Recovery }
 import ./series { Series }
@@ -56,7 +56,8 @@ pub fn of_station(
   claim result.is_timely(history.today)
   claim result.follows(history, track.legs, sinking, began_by)
 
-  is_watching = track.legs.last() is some(last) and history.today - last.to <= trusted_days
+  is_watching =
+    track.legs.last() is some(last) and history.today - last.to <= peak.longest_silence_days
   from_peak = if is_watching { history.from_peak(track.legs, sinking, began_by) } else { none }
 
   past = history.station_recovery(track.legs, sinking, began_by)
@@ -107,7 +108,7 @@ pub fn legs_ahead(
 
   // A recent swap may yet break the comparison with the peak.
   for gap in recent_swap_gaps(moves, swap_days, rate, days.first_items(3)) {
-    if gap.latest - gap.earliest > trusted_days { return [] }
+    if gap.latest - gap.earliest > carried_days { return [] }
     if gap.latest == today + 1 {
       ahead[0] = Leg { ..ahead[0], from: gap.earliest, has_swap: true }
     }

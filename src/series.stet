@@ -36,6 +36,10 @@ pub fn Series.new(moves: [Move]) -> Series {
 // Returns the smallest difference in height that can't be noise.
 pub fn Series.resolution(self) -> F64 { significant * @noise }
 
+// Returns the smallest step in the fit that counts. It's less than the resolution, since a line
+// rests on several readings.
+pub fn Series.least_step(self) -> F64 { @resolution() / 2.0 }
+
 // Says whether the readings are as good as any can be.
 pub fn Series.is_clean(self) -> Bool { @noise <= least_noise }
 
