@@ -86,39 +86,80 @@ fn leg_between(series: Series, left: Stretch, right: Stretch, thresholds: Thresh
     return Leg { from: from.day, to: to.day, rise: none, has_swap: true }
   }
 
-  days = F64(to.day - from.day)
-  rise = right.first_height - left.last_height
-  before = motion_of(left, thresholds)
-  after = motion_of(right, thresholds)
-  least = least_movement(series, thresholds)
-  is_step = fit.is_step(series, left, right)
-  slow_fall = min(min(rate_if(:pause, left, before), rate_if(:pause, right, after)), 0.0) * days
-  steady_rise = min(rate_if(:swelling, left, before), rate_if(:swelling, right, after)) * days
-
-  // A line through an uneven fall may understate one of its days, which clean readings don't.
-  is_read_falling = series.is_clean()
-    and days == 1.0
-    and rise < 0.0
-    and is_sudden(to.height - from.height, thresholds)
-
-  motion: Motion? = if is_read_falling
-      or (is_step and is_fall(rise, slow_fall, series, thresholds)) {
-    :sinking
-  } else if days > F64(carried_days) and steady_rise > 0.0 and steady_rise - rise >= least {
-    :pause  // The swelling stalled in the gap. It may have sunk too, but nothing shows that.
-  } else if is_step and rise >= max(least, thresholds.swelling_rate * days) {
-    :swelling
-  } else if before == after and before is not some(:sinking) {
-    before
-  } else if days > 1.0 {
-    none
-  } else if (rise - left.rate).abs() <= (rise - right.rate).abs() {
-    before
-  } else {
-    after
+  joint = Joint {
+    before: Slope.of(left, thresholds),
+    after: Slope.of(right, thresholds),
+    days: F64(to.day - from.day),
+    rise: right.first_height - left.last_height,
+    read_rise: to.height - from.height,
+    is_step: fit.is_step(series, left, right),
   }
 
-  Leg { from: from.day, to: to.day, rise, motion }
+  motion = joint.own_motion(series, thresholds) else joint.motion_beside()
+  Leg { from: from.day, to: to.day, rise: joint.rise, motion }
+}
+
+// The way from one stretch to the next, with no swap in it.
+data Joint {
+  before: Slope,
+  after: Slope,
+  days: F64,
+  rise: F64,       // from the end of one line to the start of the next
+  read_rise: F64,  // from the one reading to the other
+  is_step: Bool,   // the readings bear the lines' rise out
+}
+
+// What the stretch on one side of a joint does.
+data Slope { rate: F64, motion: Motion? }
+
+fn Slope.of(stretch: Stretch, thresholds: Thresholds) -> Slope {
+  Slope { rate: stretch.rate, motion: motion_of(stretch, thresholds) }
+}
+
+fn Slope.rate_if(self, wanted: Motion) -> F64 {
+  if @motion == wanted { @rate } else { 0.0 }
+}
+
+// Returns what the ground did in the joint, if the stretches beside it don't explain its rise.
+fn Joint.own_motion(self, series: Series, thresholds: Thresholds) -> Motion? {
+  least = least_movement(series, thresholds)
+  if @falls(series, thresholds) { return :sinking }
+  if @stalls(least) { return :pause }
+  if @steps_up(least, thresholds) { :swelling } else { none }
+}
+
+// The lines may show a fall, and so may clean readings a day apart. Those are asked too, since a
+// line through an uneven fall may understate one of its days.
+fn Joint.falls(self, series: Series, thresholds: Thresholds) -> Bool {
+  slow_fall = min(@lesser_rate(:pause), 0.0) * @days
+  do_lines_fall = @is_step and is_fall(@rise, slow_fall, series, thresholds)
+  do_readings_fall = series.is_clean() and @days == 1.0 and is_sudden(@read_rise, thresholds)
+  do_lines_fall or (do_readings_fall and @rise < 0.0)
+}
+
+// Says whether a swelling fell short by `least` in a gap that it can't be carried across. It may
+// have sunk there too, but nothing shows that.
+fn Joint.stalls(self, least: F64) -> Bool {
+  steady_rise = @lesser_rate(:swelling) * @days
+  @days > F64(carried_days) and steady_rise > 0.0 and steady_rise - @rise >= least
+}
+
+fn Joint.steps_up(self, least: F64, thresholds: Thresholds) -> Bool {
+  @is_step and @rise >= max(least, thresholds.swelling_rate * @days)
+}
+
+// Returns the lesser of the two sides' rates. A side that lacks this motion counts as level.
+fn Joint.lesser_rate(self, motion: Motion) -> F64 {
+  min(@before.rate_if(motion), @after.rate_if(motion))
+}
+
+// Returns the motion that goes on through the joint. A trend does if both sides have it. Otherwise
+// a gap says nothing, and a single day goes with the side whose rate is nearer to its rise.
+fn Joint.motion_beside(self) -> Motion? {
+  if @before.motion == @after.motion and @before.motion != :sinking { return @before.motion }
+  if @days > 1.0 { return none }
+  is_like_before = (@rise - @before.rate).abs() <= (@rise - @after.rate).abs()
+  if is_like_before { @before.motion } else { @after.motion }
 }
 
 fn legs_along(series: Series, stretches: [Stretch], thresholds: Thresholds) -> List<Leg> {
@@ -141,10 +182,6 @@ fn legs_along(series: Series, stretches: [Stretch], thresholds: Thresholds) -> L
   }
 
   all
-}
-
-fn rate_if(wanted: Motion, stretch: Stretch, motion: Motion?) -> F64 {
-  if motion == wanted { stretch.rate } else { 0.0 }
 }
 
 fn least_movement(series: Series, thresholds: Thresholds) -> F64 {
