@@ -217,7 +217,28 @@ fn subsidence_beside(stretches: [Stretch], at: Size, thresholds: Thresholds) -> 
 }
 
 // A line fits a few readings around a gap, so the fit may make one slow stretch of a gap that hides
-// a fall. The station sank if it's lower than `subsidence` explains, or lower at all beside a fall.
+// a fall. This looks again at each outage in a stretch that's too short for a trend.
+fn find_falls_in_gaps(
+  edit all: [Leg],
+  stretches: [Stretch],
+  series: Series,
+  thresholds: Thresholds,
+) {
+  claim are_alike(all, old all) and if are_measured(old all) { are_measured(all) }
+
+  for i, stretch in stretches {
+    invariant are_alike(all, old all) and if are_measured(old all) { are_measured(all) }
+
+    if stretch.to - stretch.from >= trend_readings { continue }
+    for at in stretch.from..stretch.to - 1 {
+      if not all[at].is_outage() { continue }
+      subsidence = subsidence_beside(stretches, i, thresholds)
+      find_fall_in_gap(edit all, at, series, subsidence, thresholds)
+    }
+  }
+}
+
+// The station sank if it's lower than `subsidence` explains, or lower at all beside a fall.
 fn find_fall_in_gap(
   edit all: [Leg],
   at: Size,
@@ -292,8 +313,22 @@ fn forget_small_spells(edit all: [Leg], least: F64) {
 
 pub fn Leg.is_outage(self) -> Bool { @to - @from > outage_days }
 
-// The day of a gentle bend is only an estimate. If an outage is so near that the ground may have
-// bent in it, the legs from the bend to the outage say nothing, and the date becomes a range.
+// The day of a gentle bend, between a swelling and a pause, is only an estimate.
+fn doubt_bends(edit all: [Leg], stretches: [Stretch], series: Series, thresholds: Thresholds) {
+  claim only_forgets(all, old all)
+
+  for i in 1..stretches.size {
+    invariant only_forgets(all, old all)
+
+    motions = (motion_of(stretches[i - 1], thresholds), motion_of(stretches[i], thresholds))
+    if motions is (some(:swelling), some(:pause)) | (some(:pause), some(:swelling)) {
+      doubt_bend(edit all, stretches[i - 1], stretches[i], series)
+    }
+  }
+}
+
+// If an outage is so near that the ground may have bent in it, the legs from the bend to the outage
+// say nothing, and the date becomes a range.
 fn doubt_bend(edit all: [Leg], left: Stretch, right: Stretch, series: Series) {
   claim only_forgets(all, old all)
 
@@ -405,36 +440,19 @@ fn fitted_track(moves: [Move], thresholds: Thresholds) -> Track {
   series = Series(moves)
   stretches = fit.stretches(series)
   var all = legs_along(series, stretches, thresholds)
-  for i, stretch in stretches {
-    invariant joins(all, series.points) and are_measured(all)
 
-    if stretch.to - stretch.from >= trend_readings { continue }
-    for at in stretch.from..stretch.to - 1 {
-      if all[at].is_outage() {
-        find_fall_in_gap(
-          edit all,
-          at,
-          series,
-          subsidence_beside(stretches, i, thresholds),
-          thresholds,
-        )
-      }
-    }
-  }
-
+  // This is the only pass that gives a leg a motion, so it goes before all that judge them.
+  find_falls_in_gaps(edit all, stretches, series, thresholds)
   spec fitted = all
+
+  // A spell has to be added up whole, before the next two passes take legs out of it.
   forget_small_spells(edit all, least_movement(series, thresholds))
-  spec checked = all
-  for i in 1..stretches.size {
-    invariant only_forgets(all, checked)
+  doubt_bends(edit all, stretches, series, thresholds)
 
-    motions = (motion_of(stretches[i - 1], thresholds), motion_of(stretches[i], thresholds))
-    if motions is (some(:swelling), some(:pause)) | (some(:pause), some(:swelling)) {
-      doubt_bend(edit all, stretches[i - 1], stretches[i], series)
-    }
-  }
-
+  // A stray day is judged by the falls that are left beside it.
   forget_stray_days(edit all)
+
+  // Whether a gap is hidden depends on the motions around it, so they have to be final.
   mark_hidden(edit all)
   proof spells_are_kept(all, fitted, least_movement(series, thresholds), thresholds.movement - 1e-6)
   Track { legs: all, rate: newest_rate(stretches) }
