@@ -71,29 +71,10 @@ pub spec fn differ_only_by_jumps(plain: Station, jumped: Station) -> Bool {
     }
 }
 
+// The moves are the same, whatever the jumps at any number of logged swaps.
 pub proof fn jumps_are_ignored(plain: Station, jumped: Station) {
   require differ_only_by_jumps(plain, jumped)
   claim moves(jumped.readings, jumped.swaps) == moves(plain.readings, plain.swaps)
-}
-
-// A logged swap may shift all later readings by any amount, and turn its own day's into anything,
-// and the moves are still the same.
-pub proof fn jump_is_ignored(
-  plain: [Reading],
-  jumped: [Reading],
-  swaps: [Day],
-  swap_day: Day,
-  jump: Int,
-) {
-  require swaps.has(swap_day), plain.size == jumped.size
-  require every i in 1..plain.size { plain[i - 1].day < plain[i].day }
-  require every i, reading in plain {
-    jumped[i].day == reading.day
-      and (if reading.day < swap_day { jumped[i].height == reading.height })
-      and (if reading.day > swap_day { jumped[i].height == reading.height + jump })
-  }
-
-  claim moves(jumped, swaps) == moves(plain, swaps)
 }
 
 test "only the moves that touch a swap lose their rise" {
