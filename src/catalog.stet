@@ -2,6 +2,7 @@
 part rules, proofs/catalog
 
 import parallel
+import ./blind_spots { BlindSpots }
 import ./changes { Change }
 import ./ending
 import ./motion { Leg, Motion, Thresholds }
@@ -97,7 +98,7 @@ pub fn catalog_from(
 
   marked = timeline_of(stations, legs)
   shared = changes.shared_changes(marked, thresholds)
-  dated = episodes(marked, shared)
+  dated = episodes(marked, BlindSpots(marked, legs), shared)
   all = with_recoveries(dated, legs)
 
   // Adding the recoveries leaves each END as it was.
@@ -208,7 +209,7 @@ fn recovery(episode: Episode, history: History, legs: [List<Leg>]) -> Recovery? 
   peak.shared_recovery(own)
 }
 
-fn episodes(timeline: Timeline, all: [Change]) -> List<Episode> {
+fn episodes(timeline: Timeline, blind_spots: BlindSpots, all: [Change]) -> List<Episode> {
   proved require timeline.is_whole(), changes.are_sound(all, timeline)
   claim result.size == all.size
   claim every episode in result { has_several_stations(episode, timeline.marks.size) }
@@ -240,7 +241,9 @@ fn episodes(timeline: Timeline, all: [Change]) -> List<Episode> {
     }
 
     end_slot = all.get(i + 1)?.slot else timeline.days.size
-    found.push(episode_of(timeline, change, end_slot, starts[i], starts.get(i + 1), i == 0))
+    found.push(
+      episode_of(timeline, blind_spots, change, end_slot, starts[i], starts.get(i + 1), i == 0)
+    )
   }
 
   found
@@ -250,6 +253,7 @@ fn episodes(timeline: Timeline, all: [Change]) -> List<Episode> {
 // Its supporters and END's first day depend on each other, so this takes the latest day that fits.
 fn episode_of(
   timeline: Timeline,
+  blind_spots: BlindSpots,
   change: Change,
   end_slot: Size,
   start: Range,
@@ -271,20 +275,21 @@ fn episode_of(
   in_doubt = end_before(next, timeline, change, start).earliest
   var nearest = start.earliest
   for cutoff in ending.possible_first_days(timeline, change.motion, start, in_doubt) {
-    episode = episode_cut_at(cutoff, timeline, change, end_slot, start, next, is_first)
+    episode = episode_cut_at(cutoff, timeline, blind_spots, change, end_slot, start, next, is_first)
     if episode.end.earliest == cutoff { return episode }
     if episode.end.earliest > cutoff { nearest = max(nearest, cutoff) }
   }
 
   // A station may make a swelling so long that it no longer mostly swelled in it. It's kept.
   if change.motion == :sinking { panic("a longer sinking loses no station, so some day fits") }
-  episode_cut_at(nearest, timeline, change, end_slot, start, next, is_first)
+  episode_cut_at(nearest, timeline, blind_spots, change, end_slot, start, next, is_first)
 }
 
 // Returns that episode, with the supporters that it would have if its END began on `cutoff`.
 fn episode_cut_at(
   cutoff: Day,
   timeline: Timeline,
+  blind_spots: BlindSpots,
   change: Change,
   end_slot: Size,
   start: Range,
@@ -316,7 +321,7 @@ fn episode_cut_at(
   }
 
   supporters = stations.map(station => {
-    support.measured(timeline, station, change, end_slot, end.earliest)
+    support.measured(timeline, blind_spots, station, change, end_slot, end.earliest)
   })
 
   // These are two different stations, and both are among the supporters.

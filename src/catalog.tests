@@ -1,12 +1,16 @@
 // How episodes are built from drawn timelines. The whole analysis is tested by subject, in tests/.
 import ./tests/helpers/answers { days_of }
-import ./tests/helpers/drawing { drawn }
+import ./tests/helpers/drawing { drawn, drawn_blind_spots }
 import ./tests/helpers/ranges { FewDays }
 
-// Returns the first episode that has this motion, in a drawn timeline.
-fn drawn_episode(motion: Motion, drawings: [Str]) -> Episode {
+fn drawn_episodes(drawings: [Text]) -> List<Episode> {
   timeline = drawn(drawings)
-  all = episodes(timeline, changes.shared_changes(timeline, Thresholds {}))
+  episodes(timeline, drawn_blind_spots(drawings), changes.shared_changes(timeline, Thresholds {}))
+}
+
+// Returns the first episode that has this motion, in a drawn timeline.
+fn drawn_episode(motion: Motion, drawings: [Text]) -> Episode {
+  all = drawn_episodes(drawings)
   all.first_where(episode => episode.motion == motion) else panic("expected such an episode")
 }
 
@@ -20,14 +24,11 @@ table Deed | drawing: Str {
 
 fn drawing_of(deeds: [Deed]) -> Text { deeds.map(deed => deed.drawing).join("") }
 
-fn any_timeline(deeds: [[Deed; 14]]) -> Timeline {
-  drawings = deeds.map(own => drawing_of(own))
-  drawn(drawings.map(drawing => drawing[..]))
-}
+fn drawings_of(deeds: [[Deed; 14]]) -> List<Text> { deeds.map(own => drawing_of(own)) }
 
 // --- END and the last sure day ---
 
-fn end_of(motion: Motion, drawings: [Str]) -> Text { days_of(drawn_episode(motion, drawings).end) }
+fn end_of(motion: Motion, drawings: [Text]) -> Text { days_of(drawn_episode(motion, drawings).end) }
 
 test "one station carries the last sure day forward until its first break" {
   expect end_of(:swelling, ["uuuuuuuud", "uu??????d"]) == "8"
@@ -68,8 +69,7 @@ test "a pause lasts until the next episode starts, however few stations saw it" 
 // --- Supporters and their movements ---
 
 fn listed_for(motion: Motion, drawings: [Text]) -> List<(Int, F64)> {
-  drawn_episode(motion, drawings.map(drawing => drawing[..])).supporters
-    .map(each => (Int(each.station), each.movement))
+  drawn_episode(motion, drawings).supporters.map(each => (Int(each.station), each.movement))
 }
 
 test "a station supports an episode for what it did before it stopped, whatever it does next" (
@@ -103,14 +103,12 @@ test "a station that goes on alone adds to the movement until it stops, whatever
     "ppppp{own}{middle}{if is_last { "" } else { other }}"
   })
 
-  expect drawn_episode(motion, drawings.map(drawing => drawing[..])).supporters
-      .map(each => each.movement)
+  expect drawn_episode(motion, drawings).supporters.map(each => each.movement)
     == [rise * F64(1 + days_alone), rise]
 }
 
 test "whatever each station does, those listed for a sinking fell" (deeds: [[Deed; 14]; 4]) {
-  timeline = any_timeline(deeds)
-  for episode in episodes(timeline, changes.shared_changes(timeline, Thresholds {})) {
+  for episode in drawn_episodes(drawings_of(deeds)) {
     expect episode.motion != :sinking or episode.supporters.all(each => each.movement < 0.0)
   }
 }
@@ -118,7 +116,7 @@ test "whatever each station does, those listed for a sinking fell" (deeds: [[Dee
 // --- END's first day and the supporters depend on each other ---
 
 // Describes the first episode that has this motion by its stations and its end.
-fn stations_and_end(motion: Motion, drawings: [Str]) -> Text {
+fn stations_and_end(motion: Motion, drawings: [Text]) -> Text {
   episode = drawn_episode(motion, drawings)
   "{episode.supporters.map(each => each.station)} to {days_of(episode.end)}"
 }
@@ -148,23 +146,27 @@ test "a station that would support a swelling only if it were left out is listed
 }
 
 test "stations that are cut off from a sinking may still date the next start" {
-  var timeline = drawn(["d????u", "d????u", "??ddd?", "????d?"])
+  drawings: List<Text> = ["d????u", "d????u", "??ddd?", "????d?"]
+  var timeline = drawn(drawings)
   for edit mark in timeline.marks[2][4..6] { mark.is_filled_in = true }
   for silent in 0..3 { timeline.is_read[silent][4..6].fill(false) }
-  [sinking, swelling] = episodes(timeline, changes.shared_changes(timeline, Thresholds {}))
-    else panic("expected two episodes")
+  all = changes.shared_changes(timeline, Thresholds {})
+  [sinking, swelling] =
+    episodes(timeline, drawn_blind_spots(drawings), all) else panic("expected two episodes")
   expect sinking.supporters.map(each => Int(each.station)) == [0, 1]
   expect days_of(sinking.end) == "1..5" and days_of(swelling.start) == "6"
 }
 
 test "an end begins on the latest of all days that fit its supporters" (deeds: [[Deed; 14]; 4]) {
-  timeline = any_timeline(deeds)
+  drawings = drawings_of(deeds)
+  (timeline, blind_spots) = (drawn(drawings), drawn_blind_spots(drawings))
   all = changes.shared_changes(timeline, Thresholds {})
-  found = episodes(timeline, all)
+  found = episodes(timeline, blind_spots, all)
   for i, episode in found {
     (end_slot, next) = (all.get(i + 1)?.slot else timeline.days.size, found.get(i + 1)?.start)
     for day in reverse episode.start.earliest..=episode.last_day {
-      tried = episode_cut_at(day, timeline, all[i], end_slot, episode.start, next, i == 0)
+      tried =
+        episode_cut_at(day, timeline, blind_spots, all[i], end_slot, episode.start, next, i == 0)
       if tried.end.earliest != day { continue }
       expect episode == tried
       break

@@ -1,7 +1,7 @@
 import ./tests/helpers/drawing { drawn }
 
 // Describes each change by its motion, days and witnesses.
-fn changes_in(drawings: [Str]) -> Text {
+fn changes_in(drawings: [Text]) -> Text {
   described = shared_changes(drawn(drawings), Thresholds {}).map(change => {
     since = if change.earliest < change.slot { "{change.earliest}.." } else { "" }
     witnesses = change.witnesses.map(station => "{Char(u8('A' + station))}").join("")

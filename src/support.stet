@@ -1,8 +1,9 @@
 // Finds the stations that support an episode, and how far each of them moved in it.
+import ./blind_spots { BlindSpots }
 import ./changes { Change }
 import ./motion { Motion }
 import ./network { Day, is_rising }
-import ./timeline { Mark, Timeline }
+import ./timeline { Mark, Span, Timeline }
 
 pub data Supporter {
   station: Size,
@@ -129,6 +130,7 @@ spec fn counts_toward(mark: Mark, motion: Motion) -> Bool {
 // Returns one station's part in that episode, which may have ended as early as `earliest_end`.
 pub fn measured(
   timeline: Timeline,
+  blind_spots: BlindSpots,
   station: Size,
   change: Change,
   end: Size,
@@ -177,7 +179,7 @@ pub fn measured(
     station,
     movement,
     is_approximate: marks[change.earliest..end].any(mark => mark.rise is none or mark.is_inferred)
-      or timeline.has_blind_spot(station, from, to),
+      or blind_spots.touch(station, Span { from, to }),
   }
 }
 

@@ -1,9 +1,9 @@
-import ./tests/helpers/drawing { drawn }
+import ./tests/helpers/drawing { drawn, drawn_blind_spots }
 
 // The first two stations are the witnesses. The episode's end is exact, unless `earliest_end` is
 // given.
 fn movements(
-  drawings: [Str],
+  drawings: [Text],
   motion: Motion,
   slot: Size,
   end: Size,
@@ -12,7 +12,14 @@ fn movements(
   change = Change { motion, earliest: slot, slot, witnesses: [0, 1] }
   timeline = drawn(drawings)
   stations(timeline, change, end, earliest_end else end - 1).map(station => {
-    supporter = measured(timeline, station, change, end, earliest_end else end - 1)
+    supporter = measured(
+      timeline,
+      drawn_blind_spots(drawings),
+      station,
+      change,
+      end,
+      earliest_end else end - 1,
+    )
     "{supporter.station}: {if supporter.is_approximate { "~" } else { "" }}{supporter.movement}"
   })
 }
@@ -74,10 +81,12 @@ test "a station's own fall counts from two days before the others' to two days a
 
 test "an earlier fall counts from the first day of the start, if it's filled in across an outage" {
   is_filled_in = each(false, true)
-  var timeline = drawn(["dddddddddu", "uuuuuuuudu"])
+  drawings: List<Text> = ["dddddddddu", "uuuuuuuudu"]
+  var timeline = drawn(drawings)
   for edit mark in timeline.marks[0][1..9] { mark.is_filled_in = is_filled_in }
   change = Change { motion: :sinking, earliest: 4, slot: 9, witnesses: [0, 1] }
-  expect measured(timeline, 0, change, 10, 9).movement == if is_filled_in { -180.0 } else { -90.0 }
+  expect measured(timeline, drawn_blind_spots(drawings), 0, change, 10, 9).movement
+    == if is_filled_in { -180.0 } else { -90.0 }
 }
 
 fn typical_of(movements: [F64]) -> F64 {

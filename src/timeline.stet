@@ -28,8 +28,6 @@ pub data Timeline {
   days: List<Day>,
   marks: List<List<Mark>>,    // by station, and then by slot
   is_read: List<List<Bool>>,  // likewise, and true if one of the station's legs ends on that day
-  // by station, the gaps in which two others were seen sinking
-  blind_spots: List<List<Span>> = [],
 }
 
 // Stations may date the same sinking this many days apart.
@@ -163,28 +161,7 @@ pub fn Timeline.new(take days: List<Day>, legs: [List<Leg>]) -> Timeline {
 
   timeline.place(hidden, proof_only(legs))
   timeline.align_sinkings(proof_only(legs))
-  timeline.blind_spots = timeline.find_blind_spots(legs)
   timeline
-}
-
-// A station's own trend may run straight through a gap, though others saw the ground sink in it.
-fn Timeline.find_blind_spots(self, legs: [List<Leg>]) -> List<List<Span>> {
-  sinkers = List.filled_by(@days.size, slot => {
-    @seen_moving(@stations_in(:sinking, slot), :sinking, slot)
-  })
-
-  List.filled_by(legs.size, station => {
-    gaps = legs[station].filter(leg => leg.to - leg.from > 1).map(leg => @span_of(leg))
-    gaps.filter(gap => {
-      others = sinkers[gap.from..gap.to].flat_map(seen => seen.filter(other => other != station))
-      Set.of(others).size >= 2
-    })
-  })
-}
-
-// Says whether any of the slots `from..to` is in one of the station's blind spots.
-pub fn Timeline.has_blind_spot(self, station: Size, from: Size, to: Size) -> Bool {
-  @blind_spots[station].any(gap => max(gap.from, from) < min(gap.to, to))
 }
 
 // Says for each of these days whether a leg ends on it.
@@ -314,7 +291,8 @@ pub fn Timeline.slot_after(self, day: Day) -> Size {
   @days.partition_point(each => each <= day)
 }
 
-fn Timeline.span_of(self, leg: Leg) -> Span {
+// Returns the slots that the leg covers.
+pub fn Timeline.span_of(self, leg: Leg) -> Span {
   Span { from: @slot_after(leg.from), to: @slot_after(leg.to) }
 }
 

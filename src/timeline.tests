@@ -1,7 +1,7 @@
 import ./tests/helpers/drawing { drawn }
 
 // Draws the marks of a drawn timeline, with a capital for one that's inferred.
-fn laid_out(drawings: [Str]) -> List<Text> {
+fn laid_out(drawings: [Text]) -> List<Text> {
   drawn(drawings).marks.map(marks => {
     marks[1..]
       .map(mark => {
