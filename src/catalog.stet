@@ -224,94 +224,81 @@ fn episodes(timeline: Timeline, blind_spots: BlindSpots, all: [Change]) -> List<
   claim every episode in result { ends_as_seen(episode, timeline) }
   claim every i, episode in result { has_exact_end(episode, result.get(i + 1)?.start, timeline) }
 
-  starts = start_ranges(timeline.days, all)
-  var found = List<Episode>()
-  for i, change in all {
-    invariant found.size == i
-    invariant every j, episode in found {
-      is_episode_of(
-        episode,
-        all[j],
-        all.get(j + 1)?.slot else timeline.days.size,
-        starts[j],
-        starts.get(j + 1),
-        j == 0,
-        timeline,
-      )
-    }
-
-    end_slot = all.get(i + 1)?.slot else timeline.days.size
-    found.push(
-      episode_of(timeline, blind_spots, change, end_slot, starts[i], starts.get(i + 1), i == 0)
-    )
-  }
-
-  found
+  frames(timeline, all).map(frame => episode_of(frame, timeline, blind_spots))
 }
 
-// Returns the episode that runs from this change until `end_slot`, where the next one starts.
-// Its supporters and END's first day depend on each other, so this takes the latest day that fits.
-fn episode_of(
-  timeline: Timeline,
-  blind_spots: BlindSpots,
-  change: Change,
-  end_slot: Size,
+// Where an episode lies among the others, which is settled before its supporters are.
+data Frame {
+  change: Change,  // the one that begins it
+  end_slot: Size,  // that of the next change, or else the number of slots
   start: Range,
-  next: Range?,
+  next_start: Range?,
   is_first: Bool,
-) -> Episode {
-  proved require timeline.is_whole(), 1 <= change.slot < end_slot <= timeline.days.size
-  proved require changes.is_established(timeline, change.slot, change.motion, change.witnesses)
-  proved require if next is some(range) {
-    end_slot < timeline.days.size and range.latest == timeline.days[end_slot]
-  } else {
-    end_slot == timeline.days.size
-  }
+}
 
-  proved require ending.is_start_of(start, change, timeline)
-  proved require if next is some(range) { start.earliest < range.earliest }
-  claim is_episode_of(result, change, end_slot, start, next, is_first, timeline)
+spec fn Frame.fits(self, timeline: Timeline) -> Bool {
+  timeline.is_whole()
+    and 1 <= @change.slot < @end_slot <= timeline.days.size
+    and changes.is_established(timeline, @change.slot, @change.motion, @change.witnesses)
+    and ending.is_start_of(@start, @change, timeline)
+    and if @next_start is some(next) {
+      @end_slot < timeline.days.size
+        and next.latest == timeline.days[@end_slot]
+        and @start.earliest < next.earliest
+    } else {
+      @end_slot == timeline.days.size
+    }
+}
 
-  in_doubt = end_before(next, timeline, change, start).earliest
-  var nearest = start.earliest
-  for cutoff in ending.possible_first_days(timeline, change.motion, start, in_doubt) {
-    episode = episode_cut_at(cutoff, timeline, blind_spots, change, end_slot, start, next, is_first)
-    if episode.end.earliest == cutoff { return episode }
-    if episode.end.earliest > cutoff { nearest = max(nearest, cutoff) }
+fn frames(timeline: Timeline, all: [Change]) -> List<Frame> {
+  proved require timeline.is_whole(), changes.are_sound(all, timeline)
+
+  starts = start_ranges(timeline.days, all)
+  List.filled_by(all.size, i => Frame {
+    change: all[i],
+    end_slot: all.get(i + 1)?.slot else timeline.days.size,
+    start: starts[i],
+    next_start: starts.get(i + 1),
+    is_first: i == 0,
+  })
+}
+
+// An episode's supporters and `earliest_end`, the first day of its END, depend on each other. So
+// this takes the latest day that gives supporters who end it on that same day.
+fn episode_of(frame: Frame, timeline: Timeline, blind_spots: BlindSpots) -> Episode {
+  proved require frame.fits(timeline)
+  claim is_episode_of(result, frame, timeline)
+
+  motion = frame.change.motion
+  in_doubt = frame.narrowest_end(timeline).earliest
+  var nearest = frame.start.earliest
+  for earliest_end in ending.possible_earliest_ends(timeline, motion, frame.start, in_doubt) {
+    episode = episode_assuming(earliest_end, frame, timeline, blind_spots)
+    if episode.end.earliest == earliest_end { return episode }
+    if episode.end.earliest > earliest_end { nearest = max(nearest, earliest_end) }
   }
 
   // A station may make a swelling so long that it no longer mostly swelled in it. It's kept.
-  if change.motion == :sinking { panic("a longer sinking loses no station, so some day fits") }
-  episode_cut_at(nearest, timeline, blind_spots, change, end_slot, start, next, is_first)
+  if motion == :sinking { panic("a longer sinking loses no station, so some day fits") }
+  episode_assuming(nearest, frame, timeline, blind_spots)
 }
 
-// Returns that episode, with the supporters that it would have if its END began on `cutoff`.
-fn episode_cut_at(
-  cutoff: Day,
+// Returns the episode with the supporters that it would have if its END began on `earliest_end`,
+// and with the END that they give it.
+fn episode_assuming(
+  earliest_end: Day,
+  frame: Frame,
   timeline: Timeline,
   blind_spots: BlindSpots,
-  change: Change,
-  end_slot: Size,
-  start: Range,
-  next: Range?,
-  is_first: Bool,
 ) -> Episode {
-  proved require timeline.is_whole(), 1 <= change.slot < end_slot <= timeline.days.size
-  proved require changes.is_established(timeline, change.slot, change.motion, change.witnesses)
-  proved require if next is some(range) {
-    end_slot < timeline.days.size and range.latest == timeline.days[end_slot]
-  } else {
-    end_slot == timeline.days.size
+  proved require frame.fits(timeline)
+  claim if frame.change.motion != :sinking or result.end.earliest == earliest_end {
+    is_episode_of(result, frame, timeline)
   }
 
-  proved require ending.is_start_of(start, change, timeline)
-  proved require if next is some(range) { start.earliest < range.earliest }
-  claim if change.motion != :sinking or result.end.earliest == cutoff {
-    is_episode_of(result, change, end_slot, start, next, is_first, timeline)
-  }
-
-  var end = end_before(next, timeline, change, start)
-  stations = support.stations(timeline, change, end_slot, cutoff)
+  Frame { change, end_slot, start, .. } = frame
+  var end = frame.narrowest_end(timeline)
+  stations = support.stations(timeline, change, end_slot, earliest_end)
   if change.motion != :pause {
     shared = ending.last_shared_day(timeline, stations, change, start, end.latest)
     sure = ending.last_sure_day(timeline, stations, change.motion, shared, end.latest)
@@ -328,7 +315,7 @@ fn episode_cut_at(
   prove change.witnesses[0] < change.witnesses[1]
   episode = Episode {
     motion: change.motion,
-    first_day: if is_first { timeline.days[0] } else { start.latest },
+    first_day: if frame.is_first { timeline.days[0] } else { start.latest },
     last_day: end.latest,
     start,
     end,
@@ -350,12 +337,12 @@ fn episode_cut_at(
   episode
 }
 
-// Returns the END that an episode has before its own stations are asked.
-fn end_before(next: Range?, timeline: Timeline, change: Change, start: Range) -> Range {
-  proved require ending.is_start_of(start, change, timeline)
+// Returns the END that an episode has before its own stations are asked. They can only widen it.
+fn Frame.narrowest_end(self, timeline: Timeline) -> Range {
+  proved require ending.is_start_of(@start, @change, timeline)
 
-  range = next else return ending.open_end(timeline, change, start)
-  Range { earliest: range.earliest - 1, latest: range.latest - 1 }
+  next = @next_start else return ending.open_end(timeline, @change, @start)
+  Range { earliest: next.earliest - 1, latest: next.latest - 1 }
 }
 
 fn start_ranges(days: [Day], all: [Change]) -> List<Range> {

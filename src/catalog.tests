@@ -163,10 +163,9 @@ test "an end begins on the latest of all days that fit its supporters" (deeds: [
   all = changes.shared_changes(timeline, Thresholds {})
   found = episodes(timeline, blind_spots, all)
   for i, episode in found {
-    (end_slot, next) = (all.get(i + 1)?.slot else timeline.days.size, found.get(i + 1)?.start)
+    frame = frames(timeline, all)[i]
     for day in reverse episode.start.earliest..=episode.last_day {
-      tried =
-        episode_cut_at(day, timeline, blind_spots, all[i], end_slot, episode.start, next, i == 0)
+      tried = episode_assuming(day, frame, timeline, blind_spots)
       if tried.end.earliest != day { continue }
       expect episode == tried
       break

@@ -220,7 +220,7 @@ pub fn last_sure_day(
 
 // Returns each day on which END could begin with some choice of stations, latest first. That's
 // `in_doubt`, an earlier day after which a station may have broken off, or the first of `start`.
-pub fn possible_first_days(
+pub fn possible_earliest_ends(
   timeline: Timeline,
   motion: Motion,
   start: Range,

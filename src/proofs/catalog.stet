@@ -26,16 +26,9 @@ spec fn has_its_stations(
     }
 }
 
-// All that's known of one episode, which runs from this change until `end_slot`.
-spec fn is_episode_of(
-  episode: Episode,
-  change: Change,
-  end_slot: Int,
-  start: Range,
-  next: Range?,
-  is_first: Bool,
-  timeline: Timeline,
-) -> Bool {
+// All that's known of the episode in this frame.
+spec fn is_episode_of(episode: Episode, frame: Frame, timeline: Timeline) -> Bool {
+  Frame { change, end_slot, start, next_start: next, is_first } = frame
   0 < end_slot <= timeline.days.size
     and episode.motion == change.motion
     and episode.start == start
