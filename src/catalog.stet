@@ -8,7 +8,7 @@ import ./ending
 import ./motion { Leg, Motion, Thresholds }
 import ./network { Day, Range, Station, is_observed, is_rising }
 import ./peak { History, Recovery }
-import ./support { Supporter }
+import ./support { Draft, Supporter }
 import ./swaps
 import ./timeline { Timeline }
 
@@ -297,19 +297,9 @@ fn episode_assuming(
   }
 
   Frame { change, end_slot, start, .. } = frame
-  var end = frame.narrowest_end(timeline)
-  stations = support.stations(timeline, change, end_slot, earliest_end)
-  if change.motion != :pause {
-    shared = ending.last_shared_day(timeline, stations, change, start, end.latest)
-    sure = ending.last_sure_day(timeline, stations, change.motion, shared, end.latest)
-    prove sure == start.earliest
-      or any station in stations { is_seen(timeline, station, change.motion, sure, end.latest) }
-    end.earliest = min(end.earliest, sure)
-  }
-
-  supporters = stations.map(station => {
-    support.measured(timeline, blind_spots, station, change, end_slot, end.earliest)
-  })
+  stations = support.stations(timeline, Draft { change, end_slot, earliest_end })
+  end = frame.end_with(stations, timeline)
+  draft = Draft { change, end_slot, earliest_end: end.earliest }
 
   // These are two different stations, and both are among the supporters.
   prove change.witnesses[0] < change.witnesses[1]
@@ -319,22 +309,31 @@ fn episode_assuming(
     last_day: end.latest,
     start,
     end,
-    supporters,
-  }
-
-  spec narrow = support.Extent {
-    ..episode.extent(),
-    first: timeline.days[change.slot],
-    last: timeline.days[end_slot - 1],
+    supporters: stations.map(
+      station => support.supporter_of(timeline, blind_spots, station, draft)
+    ),
   }
 
   prove every supporter in episode.supporters {
-    support.is_measured(supporter, timeline, episode.extent())
+    support.has_its_movement(supporter, timeline, episode.extent())
   } by {
-    support.extent_is_widened(supporter, timeline, narrow, episode.extent())
+    support.extent_is_widened(supporter, timeline, draft.extent(timeline), episode.extent())
   }
 
   episode
+}
+
+// Returns the END that an episode has if these stations support it.
+fn Frame.end_with(self, stations: [Size], timeline: Timeline) -> Range {
+  proved require @fits(timeline), is_rising(stations)
+
+  end = @narrowest_end(timeline)
+  if @change.motion == :pause { return end }
+  shared = ending.last_shared_day(timeline, stations, @change, @start, end.latest)
+  sure = ending.last_sure_day(timeline, stations, @change.motion, shared, end.latest)
+  prove sure == @start.earliest
+    or any station in stations { is_seen(timeline, station, @change.motion, sure, end.latest) }
+  Range { earliest: min(end.earliest, sure), latest: end.latest }
 }
 
 // Returns the END that an episode has before its own stations are asked. They can only widen it.

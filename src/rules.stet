@@ -106,7 +106,7 @@ spec fn Episode.extent(self) -> support.Extent {
 
 spec fn has_its_movements(episode: Episode, timeline: Timeline) -> Bool {
   every supporter in episode.supporters {
-    support.is_measured(supporter, timeline, episode.extent())
+    support.has_its_movement(supporter, timeline, episode.extent())
   }
 }
 

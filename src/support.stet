@@ -17,35 +17,43 @@ pub spec fn are_distinct(all: [Supporter]) -> Bool {
   }
 }
 
-// Returns the stations that support the episode that runs from this change until the slot `end`,
-// and may have ended as early as `earliest_end`. Each is judged on its own part.
-pub fn stations(timeline: Timeline, change: Change, end: Size, earliest_end: Day) -> List<Size> {
-  proved require timeline.is_whole(), change.slot < end <= timeline.days.size
+// An episode that has no supporters yet. It runs from this change until `end_slot`, and its END
+// begins on the day `earliest_end`.
+pub data Draft { change: read Change, end_slot: Size, earliest_end: Day }
+
+pub spec fn Draft.fits(self, timeline: Timeline) -> Bool {
+  timeline.is_whole() and @change.slot < @end_slot <= timeline.days.size
+}
+
+// Returns the stations that support the episode. Each is judged on its own part.
+pub fn stations(timeline: Timeline, draft: Draft) -> List<Size> {
+  proved require draft.fits(timeline)
   claim is_rising(result)
   claim every station in result { station < timeline.marks.size }
-  claim every witness in change.witnesses {
+  claim every witness in draft.change.witnesses {
     if witness < timeline.marks.size { result.has(witness) }
   }
 
   claim every station in 0..timeline.marks.size {
-    every slot in change.slot..end {
-      if change.motion == :sinking and timeline.is_marked(station, slot, :sinking) {
-        result.has(station) or any stop in change.slot..slot {
-          timeline.days[stop] > earliest_end and timeline.is_stopped(station, stop, :sinking)
+    every slot in draft.change.slot..draft.end_slot {
+      if draft.change.motion == :sinking and timeline.is_marked(station, slot, :sinking) {
+        result.has(station) or any stop in draft.change.slot..slot {
+          timeline.days[stop] > draft.earliest_end and timeline.is_stopped(station, stop, :sinking)
         }
       }
     }
   }
 
   claim every station in result {
-    change.witnesses.has(station)
-      or any slot in change.slot..end { timeline.is_marked(station, slot, change.motion) }
+    draft.change.witnesses.has(station) or any slot in draft.change.slot..draft.end_slot {
+      timeline.is_marked(station, slot, draft.change.motion)
+    }
   }
 
   var found = List<Size>()
   for station, marks in timeline.marks {
-    to = end_of_part(timeline, station, change, end, earliest_end)
-    if change.witnesses.has(station) or agrees(marks[change.slot..to], change) {
+    to = end_of_part(timeline, station, draft)
+    if draft.change.witnesses.has(station) or agrees(marks[draft.change.slot..to], draft.change) {
       found.push(station)
     }
   }
@@ -65,6 +73,17 @@ fn agrees(marks: [Mark], change: Change) -> Bool {
 
 // The days of an episode, which may have ended as early as `earliest_end`.
 pub spec data Extent { motion: Motion, first: Int, earliest_end: Int, last: Int }
+
+pub spec fn Draft.extent(self, timeline: Timeline) -> Extent {
+  require @fits(timeline)
+
+  Extent {
+    motion: @change.motion,
+    first: timeline.days[@change.slot],
+    earliest_end: @earliest_end,
+    last: timeline.days[@end_slot - 1],
+  }
+}
 
 // The slot is in a gap, across which the station went down and didn't swell.
 spec fn is_lower_after_gap(timeline: Timeline, station: Size, slot: Size) -> Bool {
@@ -102,7 +121,7 @@ spec fn is_part(timeline: Timeline, station: Size, from: Size, to: Size, extent:
 }
 
 // The movement is the sum of what counts in the station's part of the episode.
-pub spec fn is_measured(supporter: Supporter, timeline: Timeline, extent: Extent) -> Bool {
+pub spec fn has_its_movement(supporter: Supporter, timeline: Timeline, extent: Extent) -> Bool {
   opaque
 
   station = supporter.station
@@ -127,91 +146,89 @@ spec fn counts_toward(mark: Mark, motion: Motion) -> Bool {
   if mark.motion == :sinking { motion == :sinking and rise < 0.0 } else { motion == :pause }
 }
 
-// Returns one station's part in that episode, which may have ended as early as `earliest_end`.
-pub fn measured(
+// Returns what one station did in the episode.
+pub fn supporter_of(
   timeline: Timeline,
   blind_spots: BlindSpots,
   station: Size,
-  change: Change,
-  end: Size,
-  earliest_end: Day,
+  draft: Draft,
 ) -> Supporter {
-  proved require timeline.is_whole(), change.slot < end <= timeline.days.size
+  proved require draft.fits(timeline)
   claim result.station == station
-  claim if change.motion == :swelling { result.movement >= 0.0 }
-  claim is_measured(result, timeline, Extent {
-    motion: change.motion,
-    first: timeline.days[change.slot],
-    earliest_end,
-    last: timeline.days[end - 1],
-  })
+  claim if draft.change.motion == :swelling { result.movement >= 0.0 }
+  claim has_its_movement(result, timeline, draft.extent(timeline))
 
-  marks = timeline.marks[station][..]
-  var from = change.slot, to = end
-  if change.motion == :sinking {
-    // A station's own fall may begin a little before the others', or end a little after. One that's
-    // filled in across an outage counts from the first day of START.
-    (near_from, near_to) = timeline.slots_near(from, to)
-    while from > 0 and marks[from - 1].motion == :sinking {
-      invariant from <= change.slot
-        and every slot in from..change.slot { marks[slot].motion == :sinking }
-
-      is_in_start = marks[from - 1].is_filled_in and from > change.earliest
-      if from > near_from or is_in_start { from -= 1 } else { break }
-    }
-
-    // A fall that it shares with another station belongs to the next sinking.
-    while to < near_to and timeline.stations_in(:sinking, to) == [station] { to += 1 }
-    (from, to) = reaching_a_fall(marks, from, to)
-  }
-
-  stop = end_of_part(timeline, station, change, end, earliest_end)
-  if stop < end { to = stop }
-  prove is_part(timeline, station, from, to, Extent {
-    motion: change.motion,
-    first: timeline.days[change.slot],
-    earliest_end,
-    last: timeline.days[end - 1],
-  })
-
-  movement = movement_in(timeline.marks[station][from..to], change.motion)
+  own = own_part(timeline, station, draft)
   Supporter {
     station,
-    movement,
-    is_approximate: marks[change.earliest..end].any(mark => mark.rise is none or mark.is_inferred)
-      or blind_spots.touch(station, Span { from, to }),
+    movement: movement_in(timeline.marks[station][own.from..own.to], draft.change.motion),
+    is_approximate: has_unseen_rise(timeline, station, draft) or blind_spots.touch(station, own),
   }
+}
+
+// Says whether any of the station's rises in the episode is missing or hidden in a gap.
+fn has_unseen_rise(timeline: Timeline, station: Size, draft: Draft) -> Bool {
+  marks = timeline.marks[station][draft.change.earliest..draft.end_slot]
+  marks.any(mark => mark.rise is none or mark.is_inferred)
+}
+
+// Returns the slots that the station's movement is summed over.
+fn own_part(timeline: Timeline, station: Size, draft: Draft) -> Span {
+  proved require draft.fits(timeline)
+  claim is_part(timeline, station, result.from, result.to, draft.extent(timeline))
+
+  var own = Span { from: draft.change.slot, to: draft.end_slot }
+  if draft.change.motion == :sinking { own = whole_fall(timeline, station, draft) }
+  stop = end_of_part(timeline, station, draft)
+  if stop < draft.end_slot { own.to = stop }
+  own
+}
+
+// Returns a sinking's slots, widened to the station's own fall. That may begin a little before the
+// others', or end a little after.
+fn whole_fall(timeline: Timeline, station: Size, draft: Draft) -> Span {
+  marks = timeline.marks[station][..]
+  var from = draft.change.slot, to = draft.end_slot
+  (near_from, near_to) = timeline.slots_near(from, to)
+  while from > 0 and marks[from - 1].motion == :sinking {
+    invariant from <= draft.change.slot
+      and every slot in from..draft.change.slot { marks[slot].motion == :sinking }
+
+    // A fall that's filled in across an outage counts from the first day of START.
+    is_in_start = marks[from - 1].is_filled_in and from > draft.change.earliest
+    if from > near_from or is_in_start { from -= 1 } else { break }
+  }
+
+  // A fall that it shares with another station belongs to the next sinking.
+  while to < near_to and timeline.stations_in(:sinking, to) == [station] { to += 1 }
+  reaching_a_fall(marks, from, to)
 }
 
 // A station may be in a sinking only because it fell just after it, or just before. Then this
 // widens the slots `from..to` to the nearest day of that fall, even if another sinking has it too.
-fn reaching_a_fall(marks: [Mark], from: Size, to: Size) -> (Size, Size) {
-  claim result.0 <= from and to <= result.1
+fn reaching_a_fall(marks: [Mark], from: Size, to: Size) -> Span {
+  claim result.from <= from and to <= result.to
   claim every slot, mark in marks {
-    if result.0 <= slot < from or to <= slot < result.1 { mark.motion == :sinking }
+    if result.from <= slot < from or to <= slot < result.to { mark.motion == :sinking }
   }
 
   var first = from, end = to
   while marks.get(end)?.motion == :sinking and not has_fall(marks[first..end]) { end += 1 }
   while marks.get(first - 1)?.motion == :sinking and not has_fall(marks[first..end]) { first -= 1 }
-  (first, end)
+  Span { from: first, to: end }
 }
 
 fn has_fall(marks: [Mark]) -> Bool { marks.any(mark => counted_rise(mark, :sinking) is not none) }
 
-// Returns the slot in which the station is cut off, or else `end`. Once a swelling or a sinking may
-// be over, a station that stops has no more part in it.
-fn end_of_part(
-  timeline: Timeline,
-  station: Size,
-  change: Change,
-  end: Size,
-  earliest_end: Day,
-) -> Size {
-  if change.motion == :pause { return end }
-  in_doubt = max(timeline.slot_after(earliest_end), change.slot)
-  stop = timeline.marks[station][in_doubt..end].find_where(mark => ends_part(mark, change.motion))
-  in_doubt + (stop else return end)
+// Returns the slot in which the station is cut off, or else `end_slot`. Once a swelling or a
+// sinking may be over, a station that stops has no more part in it.
+fn end_of_part(timeline: Timeline, station: Size, draft: Draft) -> Size {
+  Draft { change, end_slot, earliest_end } = draft
+  if change.motion == :pause { return end_slot }
+  first_unsure_slot = max(timeline.slot_after(earliest_end), change.slot)
+  unsure = timeline.marks[station][first_unsure_slot..end_slot]
+  stop = unsure.find_where(mark => ends_part(mark, change.motion)) else return end_slot
+  first_unsure_slot + stop
 }
 
 // A station that comes back lower from a gap has stopped swelling, though nobody saw when.
@@ -249,14 +266,14 @@ pub proof fn extent_is_widened(
   narrow: Extent,
   wide: Extent,
 ) {
-  require timeline.is_whole(), is_measured(supporter, timeline, narrow)
+  require timeline.is_whole(), has_its_movement(supporter, timeline, narrow)
   require wide.motion == narrow.motion, wide.earliest_end == narrow.earliest_end
   require wide.first <= narrow.first, narrow.last <= wide.last
   require every slot, day in timeline.days {
     (slot == 0 or not wide.first <= day < narrow.first) and not narrow.last < day <= wide.last
   }
 
-  claim is_measured(supporter, timeline, wide)
+  claim has_its_movement(supporter, timeline, wide)
 }
 
 // Returns the median movement. Of two middle ones it takes the smaller, so that one station alone

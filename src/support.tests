@@ -6,20 +6,14 @@ fn movements(
   drawings: [Text],
   motion: Motion,
   slot: Size,
-  end: Size,
+  end_slot: Size,
   earliest_end: Day? = none,
 ) -> List<Text> {
   change = Change { motion, earliest: slot, slot, witnesses: [0, 1] }
   timeline = drawn(drawings)
-  stations(timeline, change, end, earliest_end else end - 1).map(station => {
-    supporter = measured(
-      timeline,
-      drawn_blind_spots(drawings),
-      station,
-      change,
-      end,
-      earliest_end else end - 1,
-    )
+  draft = Draft { change, end_slot, earliest_end: earliest_end else end_slot - 1 }
+  stations(timeline, draft).map(station => {
+    supporter = supporter_of(timeline, drawn_blind_spots(drawings), station, draft)
     "{supporter.station}: {if supporter.is_approximate { "~" } else { "" }}{supporter.movement}"
   })
 }
@@ -85,7 +79,8 @@ test "an earlier fall counts from the first day of the start, if it's filled in 
   var timeline = drawn(drawings)
   for edit mark in timeline.marks[0][1..9] { mark.is_filled_in = is_filled_in }
   change = Change { motion: :sinking, earliest: 4, slot: 9, witnesses: [0, 1] }
-  expect measured(timeline, drawn_blind_spots(drawings), 0, change, 10, 9).movement
+  draft = Draft { change, end_slot: 10, earliest_end: 9 }
+  expect supporter_of(timeline, drawn_blind_spots(drawings), 0, draft).movement
     == if is_filled_in { -180.0 } else { -90.0 }
 }
 
