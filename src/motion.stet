@@ -164,7 +164,7 @@ fn Joint.motion_beside(self) -> Motion? {
 
 fn legs_along(series: Series, stretches: [Stretch], thresholds: Thresholds) -> List<Leg> {
   proved require fit.divides(stretches, series.points.size)
-  claim joins(result, series.points) and are_measured(result)
+  claim joins(result, series.points) and are_motions_justified(result)
 
   var all = List<Leg>()
   for i, stretch in stretches {
@@ -224,10 +224,11 @@ fn find_falls_in_gaps(
   series: Series,
   thresholds: Thresholds,
 ) {
-  claim are_alike(all, old all) and if are_measured(old all) { are_measured(all) }
+  claim are_alike(all, old all) and if are_motions_justified(old all) { are_motions_justified(all) }
 
   for i, stretch in stretches {
-    invariant are_alike(all, old all) and if are_measured(old all) { are_measured(all) }
+    invariant are_alike(all, old all)
+      and if are_motions_justified(old all) { are_motions_justified(all) }
 
     if stretch.to - stretch.from >= trend_readings { continue }
     for at in stretch.from..stretch.to - 1 {
@@ -246,7 +247,7 @@ fn find_fall_in_gap(
   subsidence: F64?,
   thresholds: Thresholds,
 ) {
-  claim are_alike(all, old all) and if are_measured(old all) { are_measured(all) }
+  claim are_alike(all, old all) and if are_motions_justified(old all) { are_motions_justified(all) }
 
   leg = all[at]
   beside = all[max(at - 1, 0)..min(at + 2, all.size)]
@@ -388,7 +389,7 @@ pub spec fn are_end_to_end(all: [Leg]) -> Bool {
 }
 
 // A leg says nothing of the ground's motion if a swap is in it, or if its rise is unknown.
-pub spec fn are_measured(all: [Leg]) -> Bool {
+pub spec fn are_motions_justified(all: [Leg]) -> Bool {
   every leg in all {
     leg.motion is none or (leg.rise is not none and not leg.has_swap)
   }
@@ -414,7 +415,7 @@ pub spec fn are_gaps_hidden(all: [Leg]) -> Bool {
 
 // Returns a station's legs, in order.
 pub fn legs(station: Station, thresholds: Thresholds) -> List<Leg> {
-  claim are_measured(result) and do_spells_add_up(result, thresholds.movement - 1e-6)
+  claim are_motions_justified(result) and do_spells_add_up(result, thresholds.movement - 1e-6)
 
   // A movement is only ever dated by the station's own readings.
   claim are_end_to_end(result) and are_gaps_hidden(result)
@@ -431,7 +432,8 @@ pub fn track(station: Station, thresholds: Thresholds) -> Track {
 
 fn fitted_track(moves: [Move], thresholds: Thresholds) -> Track {
   proved require swaps.are_end_to_end(moves)
-  claim are_measured(result.legs) and do_spells_add_up(result.legs, thresholds.movement - 1e-6)
+  claim are_motions_justified(result.legs)
+    and do_spells_add_up(result.legs, thresholds.movement - 1e-6)
   claim are_end_to_end(result.legs) and are_gaps_hidden(result.legs)
   claim every leg in result.legs {
     swaps.is_an_end(moves, leg.from) and swaps.is_an_end(moves, leg.to)

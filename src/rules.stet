@@ -261,8 +261,10 @@ spec fn is_peak_read(episode: Episode, stations: [Station]) -> Bool {
 // Each station's legs run from one of its readings to another.
 pub spec fn are_legs_of(legs: [List<Leg>], stations: [Station]) -> Bool {
   legs.size == stations.size and every i, own_legs in legs {
-    motion.are_measured(own_legs) and motion.are_end_to_end(own_legs) and every leg in own_legs {
-      stations[i].has_reading(leg.from) and stations[i].has_reading(leg.to)
-    }
+    motion.are_motions_justified(own_legs)
+      and motion.are_end_to_end(own_legs)
+      and every leg in own_legs {
+        stations[i].has_reading(leg.from) and stations[i].has_reading(leg.to)
+      }
   }
 }

@@ -112,7 +112,7 @@ spec fn Timeline.has_same_days(self, before: Timeline) -> Bool {
 pub fn Timeline.new(take days: List<Day>, legs: [List<Leg>]) -> Timeline {
   proved require is_rising(days),
     every own_legs in legs {
-      motion.are_measured(own_legs) and motion.are_end_to_end(own_legs)
+      motion.are_motions_justified(own_legs) and motion.are_end_to_end(own_legs)
     }
 
   proved require every own_legs in legs {
