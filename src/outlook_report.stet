@@ -6,7 +6,7 @@ pub fn outlook_as_table(ahead: Outlook, stations: [Station]) -> Text {
   var rows: List<List<Text>> = [["SINKING", "STATION", "FROM PEAK", "RATE", "PEAK DUE"]]
   for refill in ahead.refills {
     rows.push(prospect_row(refill.sinking.start, "ground", refill.ground))
-    for (name, own) in in_catalog_order(refill, stations) {
+    for (name, own) in listed_prospects(refill, stations) {
       rows.push(prospect_row(refill.sinking.start, name, own))
     }
   }
@@ -15,10 +15,9 @@ pub fn outlook_as_table(ahead: Outlook, stations: [Station]) -> Text {
 }
 
 // Returns each of the sinking's stations by its name, with its prospect.
-fn in_catalog_order(refill: Refill, stations: [Station]) -> List<(Text, Prospect)> {
+fn listed_prospects(refill: Refill, stations: [Station]) -> List<(Text, Prospect)> {
   supporters = refill.sinking.supporters
-  order = List.filled_by(supporters.size, at => at).sorted_by(at => rank(supporters[at]))
-  order.map(at => (stations[supporters[at].station].name, refill.stations[at]))
+  listing_order(supporters).map(at => (stations[supporters[at].station].name, refill.stations[at]))
 }
 
 fn prospect_row(start: Range, name: Str, shown: Prospect) -> List<Text> {
@@ -72,7 +71,7 @@ pub fn outlook_as_json(ahead: Outlook, stations: [Station]) -> Text {
   sinkings = ahead.refills.map(refill => RefillEntry {
     start: Dates.of(refill.sinking.start),
     ground: ProspectEntry.of(none, refill.ground),
-    stations: in_catalog_order(refill, stations).map(((name, own)) => ProspectEntry.of(name, own)),
+    stations: listed_prospects(refill, stations).map(((name, own)) => ProspectEntry.of(name, own)),
   })
 
   json.encode(OutlookDocument { today: date(ahead.today), sinkings }) + "\n"

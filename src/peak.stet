@@ -23,7 +23,7 @@ const peak_reading_days = 7
 const fresh_start_days = 7
 
 // A station is still watching if its last reading is at most this many days before today.
-pub const longest_silence_days = 7
+const longest_silence_days = 7
 
 // Fitted heights that are equal may differ by this much rounding, in millimeters.
 const rounding = 0.001
@@ -174,6 +174,10 @@ fn History.has_missed_peak(self, legs: [Leg], fall: Size, sinking: Range) -> Boo
   not is_read_before(legs, fall, sinking) or @is_fresh(legs, fall)
 }
 
+pub fn History.is_watching(self, legs: [Leg]) -> Bool {
+  legs.last() is some(last) and @today - last.to <= longest_silence_days
+}
+
 // Returns where one station stood at its last reading, or none if it missed the peak or a swap
 // since then breaks the comparison.
 pub fn History.from_peak(self, legs: [Leg], sinking: Range, began_by: Day) -> FromPeak? {
@@ -236,8 +240,7 @@ pub fn History.station_recovery(self, legs: [Leg], sinking: Range, began_by: Day
     }
   }
 
-  is_watching = @today - legs[legs.size - 1].to <= longest_silence_days
-  if is_watching and first_chance is none { :not_yet } else { :unknown }
+  if @is_watching(legs) and first_chance is none { :not_yet } else { :unknown }
 }
 
 spec fn back_by(stations: [Recovery], day: Int) -> Int {
@@ -266,7 +269,13 @@ pub spec fn is_vote_of(shared: Recovery, stations: [Recovery]) -> Bool {
   }
 }
 
-// The ground has regained its peak once half of the stations that can tell have, and at least two.
+// Returns how many of this many stations speak for the ground: half, and at least two. It's none if
+// there aren't two.
+pub fn quorum(voters: Int) -> Int? {
+  if voters < 2 { none } else { max(voters.ceil_div(2), 2) }
+}
+
+// The ground has regained its peak once a quorum of the stations that can tell have.
 pub fn shared_recovery(stations: [Recovery]) -> Recovery {
   spec back = stations.count(recovery => recovery is :regained(_))
   spec waiting = stations.count(recovery => recovery is :not_yet)
@@ -308,9 +317,7 @@ pub fn shared_recovery(stations: [Recovery]) -> Recovery {
     }
   }
 
-  can_tell = latest.size + still_below
-  if can_tell < 2 { return :unknown }
-  needed = max(can_tell.ceil_div(2), 2)
+  needed = quorum(latest.size + still_below) else return :unknown
   if latest.size < needed { return :not_yet }
   :regained(Range { earliest: nth_day(earliest, needed), latest: nth_day(latest, needed) })
 }

@@ -6,6 +6,7 @@ import ./network { Day, Range, Reading, is_rising }
 import ./peak { FromPeak, History, Recovery }
 import ./series { Series }
 import ./swaps { Move }
+import ./wild
 
 pub type PeakDue = regained(Range) | due(Range) | no_date | unknown
 
@@ -56,8 +57,7 @@ pub fn of_station(
   claim result.is_timely(history.today)
   claim result.follows(history, track.legs, sinking, began_by)
 
-  is_watching =
-    track.legs.last() is some(last) and history.today - last.to <= peak.longest_silence_days
+  is_watching = history.is_watching(track.legs)
   from_peak = if is_watching { history.from_peak(track.legs, sinking, began_by) } else { none }
 
   past = history.station_recovery(track.legs, sinking, began_by)
@@ -106,8 +106,10 @@ pub fn legs_ahead(
     rise: rate * F64(days[at + 1] - days[at]),
   })
 
-  // A recent swap may yet break the comparison with the peak.
-  for gap in recent_swap_gaps(moves, swap_days, rate, days.first_items(3)) {
+  // A recent swap may yet break the comparison with the peak. That's settled once enough readings
+  // follow the last one to say whether it's wild.
+  judging_days = days.first_items(1 + wild.readings_to_judge)
+  for gap in recent_swap_gaps(moves, swap_days, rate, judging_days) {
     if gap.latest - gap.earliest > carried_days { return [] }
     if gap.latest == today + 1 {
       ahead[0] = Leg { ..ahead[0], from: gap.earliest, has_swap: true }
@@ -196,10 +198,9 @@ pub fn of_ground(stations: [Prospect], recovery: Recovery?, is_swelling: Bool) -
   }
 }
 
-// Returns the most that half of these numbers, and at least two, reach.
+// Returns the most that a quorum of these numbers reach.
 fn shared_level(numbers: [F64]) -> F64? {
-  if numbers.size < 2 { return none }
-  needed = max(numbers.size.ceil_div(2), 2)
+  needed = try peak.quorum(numbers.size)
   numbers.sorted_by(number => number)[numbers.size - needed]
 }
 

@@ -16,7 +16,7 @@ import ./support { Supporter }
 pub fn as_table(episodes: [Episode], stations: [Station]) -> Text {
   var rows: List<List<Text>> = [["KIND", "START", "END", "MOVEMENT", "PEAK REGAINED", "STATIONS"]]
   for i, episode in episodes {
-    movements = greatest_first(episode.supporters).map(supporter => {
+    movements = listed_supporters(episode).map(supporter => {
       mark = if supporter.is_approximate { "~" } else { "" }
       "{stations[supporter.station].name} {mark}{signed(supporter.movement)}"
     })
@@ -34,11 +34,14 @@ pub fn as_table(episodes: [Episode], stations: [Station]) -> Text {
   unicode.format_table(rows, [:left, :left, :left, :right])
 }
 
-fn greatest_first(supporters: [Supporter]) -> List<Supporter> {
-  supporters.sorted_by(supporter => rank(supporter))
+// Returns the supporters' positions in the order that they're printed, the greatest movement first.
+fn listing_order(supporters: [Supporter]) -> List<Int> {
+  List.filled_by(supporters.size, at => at).sorted_by(at => -supporters[at].movement.abs().round())
 }
 
-fn rank(supporter: Supporter) -> F64 { -supporter.movement.abs().round() }
+fn listed_supporters(episode: Episode) -> List<Supporter> {
+  listing_order(episode.supporters).map(at => episode.supporters[at])
+}
 
 fn dates(range: Range) -> Text {
   if range.earliest == range.latest { return "{date(range.latest)}" }
@@ -94,7 +97,7 @@ pub fn as_json(episodes: [Episode], stations: [Station]) -> Text {
     end: Dates.of(episode.end),
     movement_mm: to_tenths(support.typical_movement(episode.supporters)),
     peak: episode.recovery.map(recovery => PeakEntry.of(recovery)),
-    stations: greatest_first(episode.supporters).map(supporter => StationEntry {
+    stations: listed_supporters(episode).map(supporter => StationEntry {
       name: stations[supporter.station].name,
       movement_mm: to_tenths(supporter.movement),
       is_approximate: supporter.is_approximate,

@@ -8,6 +8,10 @@ import ./series { Point, Series, are_in_order, rate_between }
 const trend_moves = 5
 const trend_days = 7
 
+// A reading can be judged once this many follow it: one to compare it with, and one to show how the
+// station moves from there.
+pub const readings_to_judge = 2
+
 // The points are in order, and each is on the day of one of `all`.
 spec fn are_kept_from(kept: [Point], all: [Point]) -> Bool {
   are_in_order(kept) and every point in kept {
@@ -226,7 +230,7 @@ fn without_wild_at_ends(series: Series, before_swaps: [Day]) -> Series {
 // Says whether the move from the point `at` is far larger than the next, or is a drop against the
 // next one's rise. The rest of its run comes after it if `step` is 1, or before it if that's -1.
 fn is_wild_at_end(series: Series, at: Size, step: Int) -> Bool {
-  beyond = series.points.get(at + 2 * step) else return false
+  beyond = series.points.get(at + readings_to_judge * step) else return false
   (end, next) = (series.points[at], series.points[at + step])
   resolution = series.resolution()
   is_large = (end.height - next.height).abs() > resolution + (next.height - beyond.height).abs()
