@@ -1,7 +1,6 @@
 // Divides the observed days into episodes.
 part rules, proofs/catalog
 
-import parallel
 import ./blind_spots { BlindSpots }
 import ./changes { Change }
 import ./ending
@@ -27,7 +26,7 @@ pub data Episode {
 
 // Returns the episodes in order. There are none if no two stations overlap for long enough.
 pub fn catalog(stations: [Station], thresholds: Thresholds) -> List<Episode> {
-  catalog_from(stations, all_legs(stations, thresholds), thresholds)
+  catalog_from(stations, motion.legs_of(motion.tracks(stations, thresholds)), thresholds)
 }
 
 // Returns the catalog of stations that have been fitted already.
@@ -135,21 +134,8 @@ pub proof fn swaps_change_nothing(plain: [Station], jumped: [Station], threshold
     identical(a, b)
   }
 
-  legs_ignore_swaps(plain, jumped, thresholds)
+  motion.tracks_ignore_swaps(plain, jumped, thresholds)
   same_members_sorted(network.observed_days(jumped), network.observed_days(plain), (a, b) => a < b)
-}
-
-fn all_legs(stations: [Station], thresholds: Thresholds) -> List<List<Leg>> {
-  claim are_legs_of(result, stations)
-  claim every i, station in stations {
-    if motion.legs(station, thresholds) returns own_legs { identical(result[i], own_legs) }
-  }
-
-  claim every own_legs in result {
-    motion.do_spells_add_up(own_legs, thresholds.movement - 1e-6)
-  }
-
-  parallel.map(stations, station => motion.legs(station, thresholds))
 }
 
 fn timeline_of(stations: [Station], legs: [List<Leg>]) -> Timeline {

@@ -1,4 +1,5 @@
 // Says what one station's ground did from each reading to the next.
+import parallel
 import ./fit { Stretch }
 import ./network { Day, Station }
 import ./series { Point, Series }
@@ -413,20 +414,54 @@ pub spec fn are_gaps_hidden(all: [Leg]) -> Bool {
   }
 }
 
-// Returns a station's legs, in order.
-pub fn legs(station: Station, thresholds: Thresholds) -> List<Leg> {
-  claim are_motions_justified(result) and do_spells_add_up(result, thresholds.movement - 1e-6)
-
-  // A movement is only ever dated by the station's own readings.
-  claim are_end_to_end(result) and are_gaps_hidden(result)
-  claim every leg in result {
-    station.has_reading(leg.from) and station.has_reading(leg.to)
+// Fits each station by itself, on all cores.
+pub fn tracks(stations: [Station], thresholds: Thresholds) -> List<Track> {
+  claim result.size == stations.size
+  claim every i, station in stations {
+    if track(station, thresholds) returns own { identical(result[i], own) }
   }
 
-  track(station, thresholds).legs
+  claim every own in result { do_spells_add_up(own.legs, thresholds.movement - 1e-6) }
+
+  parallel.map(stations, station => track(station, thresholds))
+}
+
+// No swap's jump changes any station's fit.
+pub proof fn tracks_ignore_swaps(plain: [Station], jumped: [Station], thresholds: Thresholds) {
+  require plain.size == jumped.size
+  require every i, station in plain { swaps.differ_only_by_jumps(station, jumped[i]) }
+  claim if tracks(plain, thresholds) returns a and tracks(jumped, thresholds) returns b {
+    identical(a, b)
+  }
+
+  prove every i, station in plain {
+    if track(station, thresholds) returns a and track(jumped[i], thresholds) returns b {
+      identical(a, b)
+    }
+  } by {
+    swaps.jumps_are_ignored(station, jumped[i])
+  }
+}
+
+pub fn legs_of(take all: List<Track>) -> List<List<Leg>> {
+  claim identical(result, (old all).map(each => each.legs))
+
+  // A long record has many legs, so they're moved and not copied.
+  var legs = List<List<Leg>>()
+  for each in take all { legs.push(each.legs) }
+  legs
 }
 
 pub fn track(station: Station, thresholds: Thresholds) -> Track {
+  claim are_motions_justified(result.legs)
+  claim do_spells_add_up(result.legs, thresholds.movement - 1e-6)
+
+  // A movement is only ever dated by the station's own readings.
+  claim are_end_to_end(result.legs) and are_gaps_hidden(result.legs)
+  claim every leg in result.legs {
+    station.has_reading(leg.from) and station.has_reading(leg.to)
+  }
+
   fitted_track(swaps.moves(station.readings, station.swaps), thresholds)
 }
 

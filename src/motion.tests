@@ -2,7 +2,7 @@ import ./tests/helpers/ground { ground, station, with_gap, with_swap }
 
 // Describes each spell by its first day, motion and rise. A ~ marks one that's hidden in a gap.
 fn spells(watched: Station) -> Text {
-  all = legs(watched, Thresholds {})
+  all = track(watched, Thresholds {}).legs
   described = all.chunks_by(leg => (leg.motion, leg.is_hidden)).map(spell => {
     mark = if spell[0].is_hidden { "~" } else { "" }
     name = if spell[0].motion is some(motion) { motion.name } else { "unknown" }
@@ -69,7 +69,7 @@ fn gentle_bend(before: F64, after: F64) -> Station {
 }
 
 fn unclear_days(watched: Station) -> List<Int> {
-  legs(watched, Thresholds {}).filter(leg => leg.motion is none).map(leg => Int(leg.to))
+  track(watched, Thresholds {}).legs.filter(leg => leg.motion is none).map(leg => Int(leg.to))
 }
 
 test "the days between a gentle bend and an outage near it say nothing" {
@@ -104,7 +104,7 @@ test "a swelling that changes its rate in a gap goes on" {
 test "a sinking has to exceed five times the noise, however low the threshold" {
   drop = each(4.5, 5.5)
   dropped = station("A", ground([(30, 0.0), (1, -drop), (30, 0.0)]))
-  expect legs(dropped, Thresholds { movement: 1.0 }).any(leg => leg.motion == :sinking)
+  expect track(dropped, Thresholds { movement: 1.0 }).legs.any(leg => leg.motion == :sinking)
     == (drop > 5.0)
 }
 

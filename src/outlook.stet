@@ -1,9 +1,8 @@
 // Says how far the ground has to go to the peaks that it's still below, and when it would be there.
 part proofs/outlook
 
-import parallel
 import ./catalog { Episode }
-import ./motion { Leg, Thresholds, Track }
+import ./motion { Leg, Thresholds, Track, legs_of }
 import ./network { Day, Range, Station }
 import ./peak { History, Recovery }
 import ./prospect { Prospect }
@@ -37,7 +36,7 @@ pub fn outlook(stations: [Station], thresholds: Thresholds) -> Outlook? {
     every refill in found.refills { is_shared(refill) and ends_after(refill, found.today) }
   }
 
-  tracks = all_tracks(stations, thresholds)
+  tracks = motion.tracks(stations, thresholds)
   episodes = catalog.catalog_from(stations, legs_of(tracks), thresholds)
   today = (try episodes.last()).last_day
   outlook_of(episodes, tracks, all_ahead(stations, tracks, today, thresholds))
@@ -51,7 +50,7 @@ pub proof fn swaps_change_nothing(plain: [Station], jumped: [Station], threshold
     identical(a, b)
   }
 
-  tracks_ignore_swaps(plain, jumped, thresholds)
+  motion.tracks_ignore_swaps(plain, jumped, thresholds)
   prove every tracks: List<Track> {
     every today: Day {
       if all_ahead(plain, tracks, today, thresholds) returns a
@@ -65,12 +64,6 @@ pub proof fn swaps_change_nothing(plain: [Station], jumped: [Station], threshold
 
   same_members_sorted(network.observed_days(jumped), network.observed_days(plain), (a, b) => a < b)
 }
-
-fn all_tracks(stations: [Station], thresholds: Thresholds) -> List<Track> {
-  parallel.map(stations, station => motion.track(station, thresholds))
-}
-
-fn legs_of(tracks: [Track]) -> List<List<Leg>> { tracks.map(track => track.legs) }
 
 fn all_ahead(
   stations: [Station],

@@ -5,7 +5,7 @@ import ./network { Station }
 // The ground sinks on days 31 and 52, and the recovery is from the first of them.
 fn recovery_of(watched: Station) -> Recovery {
   history = History { sinkings: [on(31), on(52)], first_day: 0, today: 100 }
-  history.station_recovery(motion.legs(watched, Thresholds {}), on(31), 31)
+  history.station_recovery(motion.track(watched, Thresholds {}).legs, on(31), 31)
 }
 
 fn sinking_by(mm: F64) -> Station {
@@ -84,7 +84,7 @@ test "a swelling or a fall clears a fresh start, but not a later one" {
 
 fn from_peak_of(watched: Station) -> (F64, F64)? {
   history = History { sinkings: [on(31), on(52)], first_day: 0, today: 100 }
-  found = try history.from_peak(motion.legs(watched, Thresholds {}), on(31), 31)
+  found = try history.from_peak(motion.track(watched, Thresholds {}).legs, on(31), 31)
   (found.lowest.round(), found.highest.round())
 }
 

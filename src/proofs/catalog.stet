@@ -224,23 +224,6 @@ proof fn exact_dates_are_read(
   }
 }
 
-proof fn legs_ignore_swaps(plain: [Station], jumped: [Station], thresholds: Thresholds) {
-  require plain.size == jumped.size
-  require every i, station in plain { swaps.differ_only_by_jumps(station, jumped[i]) }
-  claim if all_legs(plain, thresholds) returns a and all_legs(jumped, thresholds) returns b {
-    identical(a, b)
-  }
-
-  // The fit sees a station only through its moves.
-  prove every i, station in plain {
-    if motion.legs(station, thresholds) returns a and motion.legs(jumped[i], thresholds) returns b {
-      identical(a, b)
-    }
-  } by {
-    swaps.jumps_are_ignored(station, jumped[i])
-  }
-}
-
 // A range ends on an observed day, and is that day alone only if the day before was observed too.
 spec fn is_dated_by(days: [Day], start: Range) -> Bool {
   days.has(start.latest)

@@ -12,7 +12,7 @@ import ./helpers/ranges { Outage }
 
 // Returns the days of the readings that the fit went by.
 fn fitted_days(watched: Station) -> List<Int> {
-  legs = motion.legs(watched, Thresholds {})
+  legs = motion.track(watched, Thresholds {}).legs
   [Int(legs[0].from)] + legs.map(leg => Int(leg.to))
 }
 
