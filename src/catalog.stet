@@ -238,6 +238,7 @@ spec fn Frame.fits(self, timeline: Timeline) -> Bool {
 
 fn frames(timeline: Timeline, all: [Change]) -> List<Frame> {
   proved require timeline.is_whole(), changes.are_sound(all, timeline)
+  claim every frame in result { frame.fits(timeline) }
 
   starts = start_ranges(timeline.days, all)
   List.filled_by(all.size, i => Frame {
@@ -312,6 +313,9 @@ fn episode_assuming(
 // Returns the END that an episode has if these stations support it.
 fn Frame.end_with(self, stations: [Size], timeline: Timeline) -> Range {
   proved require @fits(timeline), is_rising(stations)
+  claim @change.motion == :pause or result.earliest <= @start.earliest or any station in stations {
+    is_seen(timeline, station, @change.motion, result.earliest, result.latest)
+  }
 
   end = @narrowest_end(timeline)
   if @change.motion == :pause { return end }

@@ -85,12 +85,17 @@ fn outlook_of(episodes: [Episode], tracks: [Track], ahead: [List<Leg>]) -> Outlo
     prospect.are_ahead(legs, episodes[episodes.size - 1].last_day)
   }
 
+  claim every refill in result.refills { is_shared(refill) and ends_after(refill, result.today) }
+
   history = catalog.history_of(episodes)
   last = episodes[episodes.size - 1]
   is_swelling = last.motion == :swelling and history.today - last.end.earliest <= unconfirmed_days
   newest = episodes.find_last_where(episode => episode.motion == :sinking)
   var refills = List<Refill>()
   for at, episode in episodes {
+    // The prover can find this by itself, but only in a long search.
+    invariant every each in refills { is_shared(each) and ends_after(each, history.today) }
+
     if at != newest and episode.recovery is none | some(:regained(_)) { continue }
     refill = refill_of(episode, tracks, ahead, history, is_swelling)
     if at == newest or refill.ground.peak != :unknown { refills.push(refill) }
