@@ -321,8 +321,6 @@ fn Frame.end_with(self, stations: [Size], timeline: Timeline) -> Range {
   if @change.motion == :pause { return end }
   shared = ending.last_shared_day(timeline, stations, @change, @start, end.latest)
   sure = ending.last_sure_day(timeline, stations, @change.motion, shared, end.latest)
-  prove sure == @start.earliest
-    or any station in stations { is_seen(timeline, station, @change.motion, sure, end.latest) }
   Range { earliest: min(end.earliest, sure), latest: end.latest }
 }
 

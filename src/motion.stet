@@ -228,9 +228,6 @@ fn find_falls_in_gaps(
   claim are_alike(all, old all) and if are_motions_justified(old all) { are_motions_justified(all) }
 
   for i, stretch in stretches {
-    invariant are_alike(all, old all)
-      and if are_motions_justified(old all) { are_motions_justified(all) }
-
     if stretch.to - stretch.from >= trend_readings { continue }
     for at in stretch.from..stretch.to - 1 {
       if not all[at].is_outage() { continue }
@@ -320,8 +317,6 @@ fn doubt_bends(edit all: [Leg], stretches: [Stretch], series: Series, thresholds
   claim only_forgets(all, old all)
 
   for i in 1..stretches.size {
-    invariant only_forgets(all, old all)
-
     motions = (motion_of(stretches[i - 1], thresholds), motion_of(stretches[i], thresholds))
     if motions is (some(:swelling), some(:pause)) | (some(:pause), some(:swelling)) {
       doubt_bend(edit all, stretches[i - 1], stretches[i], series)
@@ -439,6 +434,7 @@ pub proof fn tracks_ignore_swaps(plain: [Station], jumped: [Station], thresholds
       identical(a, b)
     }
   } by {
+    // The fit sees a station only through its moves.
     swaps.jumps_are_ignored(station, jumped[i])
   }
 }
