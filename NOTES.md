@@ -70,8 +70,6 @@
 
 ### Episodes
 
-- Slow subsidence is a pause. A pause is any time without shared swelling or sudden sinking, and its
-  movement may be negative.
 - Two stations' sinkings are the same one if they're at most 2 days apart.
 - Only stations that moved in a swelling or a sinking can end it with a pause, and it takes two.
 - Stations that stop swelling overrule weaker ones that rise on, unless two of those go on to rise
@@ -86,6 +84,8 @@
 ### START and END
 
 - Days that only one station saw stay with the episode that was under way, and make its dates a range.
+- A START reaches back to the day after one of its stations was read doing something else, or two stations
+  were sinking, unless the START before it is in the way.
 - A trend that's filled in across a gap doesn't date a change. A START ends on a day when one of the
   stations that establish it has a reading. A filled-in rise before that day goes to the episode before,
   and a filled-in fall within START goes to the sinking.
@@ -113,7 +113,6 @@
 
 ### Peaks
 
-- The previous peak is the highest that the ground stood since the sinking before, not the highest ever.
 - A peak that a gap or a swap may hide lies between the highest that was seen since, and the highest
   that's possible. For that, a swelling goes on through a gap that hides a fall, a subsidence begins
   with the gap before it, and what a swap hides is no movement.
@@ -121,6 +120,7 @@
 - A station can't tell a peak if its own fall began over a week before START, if it was silent for over a
   week at the end of the record, if a swap breaks the comparison after its fall, or if it may have been
   back but never surely was.
+- For a fresh start, a dropped reading counts as none. One on a swap's own day counts on both sides of it.
 
 ### The outlook
 

@@ -1,5 +1,5 @@
 // When one station is back at its peak, said slowly and plainly for the claims. It has its own
-// numbers, from NOTES.md, and calls none of the code.
+// numbers, from README.md and NOTES.md, and calls none of the code.
 part of peak
 
 spec fn is_near(leg: Leg, sinking: Range, slack: Int) -> Bool {
