@@ -24,7 +24,8 @@ pub fn two_cycles() -> Text {
 
 pub const swap_log = "station,date,event\nTHOB,1970-01-16,antenna\n"
 
-// The ground sinks on January 17 and is back on February 6. A's antenna is swapped after that.
+// The ground sinks on January 17 and is back on February 6. A's antenna is swapped after that, and
+// `refilled_log` has that in 2023.
 pub fn refilled() -> List<Station> {
   [a, b] = pair([(15, 5.0), (1, -100.0), (30, 5.0)]) else panic("expected two stations")
   [with_jump(a, 40, 50.0), b]
@@ -34,12 +35,13 @@ pub const refilled_log = "A,2023-02-10,antenna\n"
 
 pub fn moving(name: Str, spells: [(Int, F64)]) -> Station { station(name, ground(spells)) }
 
-// Four stations stand on the same ground, and C and D have this trouble.
+// Four stations stand on the same ground, and C and D have this trouble. Day 100 is 2024-04-10.
 pub fn four_stations(spells: [(Int, F64)], trouble: fn(Station) -> Station) -> List<Station> {
   [a, b, c, d] = ["A", "B", "C", "D"].map(name => station(name, ground(spells))) else panic("four")
   in_year(2024, [a, b, trouble(c), trouble(d)])
 }
 
+// The ground rests, swells, sinks on days 61 and 62, and swells again.
 pub fn cycle() -> List<F64> { ground([(30, 0.0), (30, 4.0), (2, -50.0), (38, 4.0)]) }
 
 pub fn near() -> Station { station("NEAR", cycle()) }
